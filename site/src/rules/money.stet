@@ -1,0 +1,34 @@
+// Money is a whole number of cents, so no sum is ever rounded by accident.
+import json { Json }
+
+pub type Money = Decimal(2)
+pub type Price = Money where 0 <= it <= 1_000_000
+
+// Each of these has a hundred of its smallest coin to the unit.
+pub table Currency | symbol: Str | label: Str {
+  dollar           | "$"         | "Dollar"
+  euro             | "€"         | "Euro"
+  pound            | "£"         | "Pound"
+  yuan             | "¥"         | "Yuan"
+  rupee            | "₹"         | "Rupee"
+}
+
+Currency is Json
+
+// Writes an amount in full, as in "$1,299.50" or "−$0.05".
+pub fn Currency.format(self, amount: Money) -> Text {
+  sign = if amount < 0 { "−" } else { "" }
+  cents = amount.units.abs()
+  "{sign}{@symbol}{(cents / 100).with_commas()}.{(cents % 100).zero_pad(2)}"
+}
+
+// Leaves off ".00", for a label that has little room.
+pub fn Currency.format_short(self, amount: Money) -> Text {
+  text = @format(amount)
+  text.strip_suffix(".00") else text
+}
+
+expect Currency.dollar.format(1299.5) == "$1,299.50"
+expect Currency.euro.format(-0.05) == "−€0.05"
+expect Currency.pound.format_short(100) == "£100"
+expect Currency.yuan.format_short(10.10) == "¥10.10"
