@@ -1,0 +1,114 @@
+// Which coupons go together, and the cheapest way to spend the ones that a viewer holds.
+import json { Json }
+import ./coupon { Drop, Kind }
+import ./money { Price }
+
+pub type Order = List<Kind>
+  where it.size == Kind.all.size and Kind.all.all(kind => it.has(kind)),
+    "must name each kind of coupon once"
+
+// The show's stated order of discounts, and the pairs of kinds that can't share a checkout.
+pub data Stacking {
+  order: Order = [:brand, :shop, :platform, :fan],
+  clashes: List<(Kind, Kind)> = [],
+}
+
+Stacking is Json
+
+pub fn Stacking.combines(self, a: Kind, b: Kind) -> Bool {
+  claim result == (a != b and not @clashes.has((a, b)) and not @clashes.has((b, a)))
+
+  a != b and not @clashes.any(pair => pair == (a, b) or pair == (b, a))
+}
+
+pub fn Stacking.set_combines(edit self, a: Kind, b: Kind, combines: Bool) {
+  @clashes.retain(pair => pair != (a, b) and pair != (b, a))
+  if not combines { @clashes.push((a, b)) }
+}
+
+// Whether one checkout can apply a coupon of the kind `later` after one of the kind `earlier`.
+pub fn Stacking.allows(self, earlier: Kind, later: Kind) -> Bool {
+  claim result == (@combines(earlier, later) and @rank(earlier) < @rank(later))
+
+  @rank(earlier) < @rank(later) and @combines(earlier, later)
+}
+
+pub fn Stacking.rank(self, kind: Kind) -> Size {
+  claim result < @order.size and @order[result] == kind
+
+  @order.find(kind) else panic("the order names every kind")
+}
+
+// One line of a receipt: a coupon, and the price before and after it.
+pub data Step { drop: Drop, before: Price, after: Price }
+
+pub fn total(price: Price, steps: [Step]) -> Price { steps.last()?.after else price }
+
+// Whether the till would print these steps for an item at this price. Each coupon works on what
+// the one before it left, its minimum spend is met, and every two of them are allowed together,
+// in this order.
+pub spec fn is_receipt(stacking: Stacking, price: Price, steps: [Step]) -> Bool {
+  (every i, step in steps {
+    step.before == (if i == 0 { price } else { steps[i - 1].after })
+      and step.before >= step.drop.coupon.min_spend
+      and step.after == step.drop.coupon.discount.apply(step.before)
+  })
+    and every later in 0..steps.size {
+      every earlier in 0..later {
+        stacking.allows(steps[earlier].drop.coupon.kind, steps[later].drop.coupon.kind)
+      }
+    }
+}
+
+pub spec fn is_paid_from(wallet: [Drop], steps: [Step]) -> Bool {
+  every step in steps { wallet.has(step.drop) }
+}
+
+// Tries every receipt that the wallet allows. Taking the best coupon first wouldn't do, since it
+// may bring the price under the minimum spend of a better one.
+pub fn cheapest(stacking: Stacking, price: Price, wallet: [Drop]) -> List<Step> {
+  claim is_receipt(stacking, price, result) and is_paid_from(wallet, result)
+  claim every rival: List<Step> {
+    if is_receipt(stacking, price, rival) and is_paid_from(wallet, rival) {
+      total(price, result) <= total(price, rival)
+    }
+  }
+
+  var best = List<Step>()
+  for at, drop in wallet {
+    invariant is_receipt(stacking, price, best) and is_paid_from(wallet, best)
+    invariant total(price, best) <= price
+    invariant every rival: List<Step> {
+      if is_receipt(stacking, price, rival)
+          and is_paid_from(wallet, rival)
+          and rival.size > 0
+          and wallet[..at].has(rival[0].drop) {
+        total(price, best) <= total(price, rival)
+      }
+    }
+
+    if price < drop.coupon.min_spend { continue }
+    first = Step { drop, before: price, after: drop.coupon.discount.apply(price) }
+    others = wallet.filter(other => stacking.allows(drop.coupon.kind, other.coupon.kind))
+    rest = cheapest(stacking, first.after, others)
+
+    prove every rival: List<Step> {
+      if is_receipt(stacking, price, rival)
+          and is_paid_from(wallet, rival)
+          and rival.size > 0
+          and rival[0].drop == drop {
+        total(first.after, rest) <= total(price, rival)
+      }
+    } by {
+      prove is_receipt(stacking, first.after, rival[1..])
+      prove is_paid_from(others, rival[1..])
+    }
+
+    // Of two receipts with the same total, the shorter is easier to explain.
+    if (total(first.after, rest), rest.size + 1) < (total(price, best), best.size) {
+      best = [first] + rest
+    }
+  }
+
+  best
+}
