@@ -1,0 +1,113 @@
+// A show's plan, and what it puts on the shelf in each minute.
+import json { Json }
+import ./coupon { Coupon, Drop }
+import ./money { Currency, Money, Price }
+import ./span { Span, longest_show }
+import ./stacking { Stacking }
+
+pub const shortest_show = 10
+pub const minutes_a_day = 24 * 60
+
+pub type Length = Int where shortest_show <= it <= longest_show
+pub type TimeOfDay = Int where 0 <= it < minutes_a_day
+
+pub data Product { key id: Int, name: Text, emoji: Text, list_price: Price, cost: Price }
+
+// A product is on sale while the host presents it, and to the end of the show if it stays listed.
+pub data Segment { product: Int, stays_listed: Bool = true }
+pub data Flash { product: Int, price: Price }
+pub data Gift { product: Int, name: Text, cost: Price }
+
+// The host says that this is tonight's lowest price for the product.
+pub data Boast { product: Int }
+
+pub type Content = segment(Segment) | flash(Flash) | coupon(Coupon) | gift(Gift) | boast(Boast)
+
+// Anything that's placed on the timeline.
+pub data Clip { key id: Int, span: Span, content: Content }
+
+pub data Show {
+  title: Text,
+  starts_at: TimeOfDay,
+  length: Length,
+  currency: Currency = :dollar,
+  stacking: Stacking = Stacking {},
+  products: List<Product>,
+  clips: List<Clip>,
+}
+
+Product is Json
+Segment is Json
+Flash is Json
+Gift is Json
+Boast is Json
+Content is Json
+Clip is Json
+Show is Json
+
+pub fn Show.is_on_sale(self, product: Product, minute: Int) -> Bool {
+  minute < @length and @clips.any(clip => {
+    clip.content is :segment(segment)
+      and segment.product == product.id
+      and (clip.span.has(minute) or (segment.stays_listed and clip.span.start <= minute))
+  })
+}
+
+fn Clip.flash_price(self, product: Product, minute: Int) -> Price? {
+  :flash(flash) = @content else return none
+  if flash.product == product.id and @span.has(minute) { flash.price } else { none }
+}
+
+// The price before coupons: the lowest of the list price and the flash prices that are running.
+pub fn Show.shelf_price(self, product: Product, minute: Int) -> Price {
+  claim result <= product.list_price
+  claim every clip in @clips {
+    if clip.content is :flash(flash) and flash.product == product.id and clip.span.has(minute) {
+      result <= flash.price
+    }
+  }
+
+  claim result == product.list_price or any clip in @clips {
+    clip.content == :flash(Flash { product: product.id, price: result }) and clip.span.has(minute)
+  }
+
+  var lowest = product.list_price
+  for clip in @clips {
+    if clip.flash_price(product, minute) is some(price) and price < lowest { lowest = price }
+  }
+
+  lowest
+}
+
+// Every one of these comes with an order that's placed in this minute.
+pub fn Show.gifts(self, product: Product, minute: Int) -> List<Gift> {
+  @clips.filter_map(clip => {
+    :gift(gift) = clip.content else return none
+    if gift.product == product.id and clip.span.has(minute) { some(gift) } else { none }
+  })
+}
+
+// What an order costs the shop, with its gifts.
+pub fn Show.cost(self, product: Product, minute: Int) -> Money {
+  product.cost + @gifts(product, minute).sum(gift => Money(gift.cost))
+}
+
+pub fn Show.has_boast(self, product: Product, minute: Int) -> Bool {
+  @clips.any(
+    clip => clip.content == :boast(Boast { product: product.id }) and clip.span.has(minute)
+  )
+}
+
+pub fn Clip.as_drop(self) -> Drop? {
+  :coupon(coupon) = @content else return none
+  Drop { id: @id, span: @span, coupon }
+}
+
+pub fn Show.drops(self) -> List<Drop> {
+  claim every drop: Drop {
+    result.has(drop)
+      == @clips.has(Clip { id: drop.id, span: drop.span, content: :coupon(drop.coupon) })
+  }
+
+  @clips.filter_map(clip => clip.as_drop())
+}
