@@ -63,6 +63,8 @@ pub fn Discount.apply(self, price: Price) -> Price {
   }
 }
 
+pub fn Coupon.covers(self, product: Int) -> Bool { @product is none or @product == product }
+
 // Whether a viewer who joined at `joined` can claim the coupon at `claimed`, and still have it
 // at `now`.
 pub spec fn can_hold(drop: Drop, joined: Int, claimed: Int, now: Int) -> Bool {
