@@ -1,9 +1,9 @@
 // What a viewer can buy, and the least that she can pay for it.
-import ./coupon { Coupon, Drop, can_hold }
+import ./coupon { Coupon, can_hold }
 import ./money { Price }
 import ./show { Clip, Product, Show }
 import ./span { Minute }
-import ./stacking { Step, cheapest, is_paid_from, is_receipt, total }
+import ./stacking { Step, Till, is_paid_from, is_receipt, total }
 
 // A coupon on a receipt, and when the viewer claimed it.
 pub data Line { claimed_at: Minute, step: Step }
@@ -44,42 +44,37 @@ fn is_usable(coupon: Coupon, product: Product, shelf_price: Price) -> Bool {
   coupon.covers(product.id) and (coupon.works_on_flash or shelf_price == product.list_price)
 }
 
-// All that decides a viewer's best price in some minute.
-pub data Offer { shelf_price: Price, wallet: List<Drop> }
+// Whether `found` is a purchase that the viewer can make at `now`, and none that she can make then
+// is cheaper. It's none only if she can make none at all.
+pub spec fn is_best(show: Show, product: Product, joined: Int, now: Int, found: Purchase?) -> Bool {
+  (if found is some(best) {
+    best.bought_at == now and is_possible(show, product, joined, best)
+  })
+    and every rival: Purchase {
+      if rival.bought_at == now and is_possible(show, product, joined, rival) {
+        found is some(best) and best.paid() <= rival.paid()
+      }
+    }
+}
 
-// This is none if she hasn't joined yet, or the product isn't on sale.
-pub fn offer(show: Show, product: Product, joined: Minute, now: Minute) -> Offer? {
+fn check_out(
+  edit till: Till,
+  show: Show,
+  product: Product,
+  joined: Minute,
+  now: Minute,
+) -> Purchase? {
+  proved require till.stacking == show.stacking
+  claim is_best(show, product, joined, now, result) and till.stacking == show.stacking
+  claim (result is none) == (now < joined or not show.is_on_sale(product, now))
+
   if now < joined or not show.is_on_sale(product, now) { return none }
   shelf_price = show.shelf_price(product, now)
   wallet = show.drops().filter(drop => {
     drop.standing(joined, now) is :held and is_usable(drop.coupon, product, shelf_price)
   })
 
-  Offer { shelf_price, wallet }
-}
-
-// The cheapest purchase that a viewer who joined at `joined` can make at `now`.
-pub fn best_purchase(show: Show, product: Product, joined: Minute, now: Minute) -> Purchase? {
-  claim (result is none) == (now < joined or not show.is_on_sale(product, now))
-  claim if result is some(best) {
-    best.bought_at == now and is_possible(show, product, joined, best)
-  }
-
-  claim every rival: Purchase {
-    if rival.bought_at == now and is_possible(show, product, joined, rival) {
-      result is some(best) and best.paid() <= rival.paid()
-    }
-  }
-
-  // She never spends a coupon that was offered only before she joined, or only after she bought.
-  claim if result is some(best) {
-    every line in best.lines {
-      joined < line.step.drop.span.end and line.step.drop.span.start <= now
-    }
-  }
-
-  Offer { shelf_price, wallet } = try offer(show, product, joined, now)
-  steps = cheapest(show.stacking, shelf_price, wallet)
+  steps = till.ring_up(shelf_price, wallet)
   lines = steps.map(step => Line { claimed_at: step.drop.best_claim(now), step })
   prove lines.map(line => line.step) == steps
   prove every rival: Purchase {
@@ -92,4 +87,62 @@ pub fn best_purchase(show: Show, product: Product, joined: Minute, now: Minute) 
   }
 
   Purchase { bought_at: now, shelf_price, lines }
+}
+
+// The cheapest purchase that a viewer who joined at `joined` can make at `now`.
+pub fn best_purchase(show: Show, product: Product, joined: Minute, now: Minute) -> Purchase? {
+  claim is_best(show, product, joined, now, result)
+  claim (result is none) == (now < joined or not show.is_on_sale(product, now))
+
+  // She never spends a coupon that was offered only before she joined, or only after she bought.
+  claim if result is some(best) {
+    every line in best.lines {
+      joined < line.step.drop.span.end and line.step.drop.span.start <= now
+    }
+  }
+
+  var till = Till(show.stacking)
+  check_out(edit till, show, product, joined, now)
+}
+
+pub spec fn is_best_all_night(
+  show: Show,
+  product: Product,
+  joined: Int,
+  bests: [Purchase?],
+) -> Bool {
+  bests.size == show.length
+    and every now, best in bests { is_best(show, product, joined, now, best) }
+}
+
+// Her cheapest purchase in each minute of the show.
+pub fn best_purchases(show: Show, product: Product, joined: Minute) -> List<Purchase?> {
+  claim is_best_all_night(show, product, joined, result)
+
+  var till = Till(show.stacking), bests = List<Purchase?>()
+  for now in 0..show.length {
+    invariant bests.size == now and till.stacking == show.stacking
+    invariant every at, best in bests { is_best(show, product, joined, at, best) }
+
+    bests.push(check_out(edit till, show, product, joined, now))
+  }
+
+  bests
+}
+
+// The first of the cheapest among the purchases.
+pub fn lowest(purchases: [Purchase?]) -> Purchase? {
+  claim result is none or purchases.has(result)
+  claim every entry in purchases {
+    if entry is some(other) { result is some(best) and best.paid() <= other.paid() }
+  }
+
+  var found: Purchase? = none
+  for entry in purchases {
+    purchase = entry else continue
+    if found is some(best) and best.paid() <= purchase.paid() { continue }
+    found = purchase
+  }
+
+  found
 }

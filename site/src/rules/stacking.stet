@@ -64,15 +64,19 @@ pub spec fn is_paid_from(wallet: [Drop], steps: [Step]) -> Bool {
   every step in steps { wallet.has(step.drop) }
 }
 
-// Tries every receipt that the wallet allows. Taking the best coupon first wouldn't do, since it
-// may bring the price under the minimum spend of a better one.
-pub fn cheapest(stacking: Stacking, price: Price, wallet: [Drop]) -> List<Step> {
-  claim is_receipt(stacking, price, result) and is_paid_from(wallet, result)
-  claim every rival: List<Step> {
+// Whether the wallet can pay this receipt, and can pay none that comes to less.
+pub spec fn is_cheapest(stacking: Stacking, price: Price, wallet: [Drop], steps: [Step]) -> Bool {
+  is_receipt(stacking, price, steps) and is_paid_from(wallet, steps) and every rival: List<Step> {
     if is_receipt(stacking, price, rival) and is_paid_from(wallet, rival) {
-      total(price, result) <= total(price, rival)
+      total(price, steps) <= total(price, rival)
     }
   }
+}
+
+// Tries every receipt that the wallet allows. Taking the best coupon first wouldn't do, since it
+// may bring the price under the minimum spend of a better one.
+fn cheapest(stacking: Stacking, price: Price, wallet: [Drop]) -> List<Step> {
+  claim is_cheapest(stacking, price, wallet, result)
 
   var best = List<Step>()
   for at, drop in wallet {
@@ -111,4 +115,25 @@ pub fn cheapest(stacking: Stacking, price: Price, wallet: [Drop]) -> List<Step> 
   }
 
   best
+}
+
+// Remembers its last search, since most minutes offer just what the one before did.
+pub type Till {
+  pub readonly stacking: Stacking,
+  price: Price,
+  wallet: List<Drop>,
+  steps: List<Step>,
+}
+  claim is_cheapest(@stacking, @price, @wallet, @steps)
+
+pub fn Till.new(stacking: Stacking) -> Till { Till { stacking, price: 0, wallet: [], steps: [] } }
+
+pub fn Till.ring_up(edit self, price: Price, wallet: [Drop]) -> List<Step> {
+  claim is_cheapest(@stacking, price, wallet, result) and @stacking == old @stacking
+
+  if price != @price or wallet != @wallet {
+    (@steps, @price, @wallet) = (cheapest(@stacking, price, wallet), price, wallet)
+  }
+
+  @steps
 }
