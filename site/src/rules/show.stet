@@ -111,3 +111,18 @@ pub fn Show.drops(self) -> List<Drop> {
 
   @clips.filter_map(clip => clip.as_drop())
 }
+
+pub fn Show.product(self, id: Int) -> Product? {
+  @products.first_where(product => product.id == id)
+}
+
+// The id of the product that a clip is about. Only a coupon can be about them all.
+pub fn Content.product(self) -> Int? {
+  match self {
+    :segment(segment) => segment.product
+    :flash(flash) => flash.product
+    :coupon(coupon) => coupon.product
+    :gift(gift) => gift.product
+    :boast(boast) => boast.product
+  }
+}

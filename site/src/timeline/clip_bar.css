@@ -1,0 +1,38 @@
+/* A coupon's stripes show after its drop, for as long as someone can still hold it. */
+.clip {
+  position: absolute;
+  top: calc(var(--row) * var(--row-height) + 4px);
+  height: calc(var(--row-height) - 3px);
+  min-height: 0;
+  min-width: 0;
+  padding: 0;
+  border-radius: 5px;
+  background: repeating-linear-gradient(
+    -45deg,
+    color-mix(in srgb, var(--tint) 20%, transparent) 0 4px,
+    color-mix(in srgb, var(--tint) 8%, transparent) 4px 8px
+  );
+  color: #fff;
+  text-align: start;
+}
+
+.body {
+  position: absolute;
+  inset: 0 auto 0 0;
+  border-radius: 5px;
+  background: color-mix(in srgb, var(--tint) 42%, var(--panel));
+  box-shadow: inset 0 0 0 1px var(--tint), 0 0 0 1px var(--panel);
+}
+
+.caption {
+  position: absolute;
+  inset: 0;
+  padding-inline: 7px 3px;
+  overflow: hidden;
+  font-size: 12px;
+  font-weight: 600;
+  line-height: calc(var(--row-height) - 3px);
+  text-overflow: ellipsis;
+  white-space: nowrap;
+  pointer-events: none;
+}

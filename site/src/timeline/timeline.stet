@@ -1,0 +1,49 @@
+// The ruler and the tracks.
+import icons { Icon }
+import ../state/plan
+import ./clip_bar { ClipBar }
+import ./layout { Track, percent }
+
+pub view Timeline() {
+  <div class="scroller">
+    <div class="sheet" style.--minutes="{plan.show.length}">
+      <Ruler/>
+      for track in Track.all key track { <TrackRow track={track}/> }
+    </div>
+  </div>
+}
+
+view Ruler() {
+  <div class="timeline-row">
+    <div class="row-label"></div>
+    <div class="lane ruler">
+      for minute in layout.ticks(plan.show) {
+        <span class="tick" style.left="{percent(minute, plan.show.length)}%">
+          {plan.time(minute)}
+        </span>
+      }
+    </div>
+  </div>
+}
+
+view TrackRow(track: Track) {
+  live clips = layout.place(plan.show, track)
+  live rows = (@clips.map(it => it.row).max() else 0) + 1
+
+  <div class="timeline-row track tint-{track.name}" role="group" aria-label={track.label}>
+    <div class="row-label"><TrackIcon track={track}/><span>{track.label}</span></div>
+    <div class="lane" style.--rows="{@rows}">
+      for placed in @clips key placed.clip.id { <ClipBar placed={placed}/> }
+    </div>
+  </div>
+}
+
+view TrackIcon(track: Track) {
+  match track {
+    :segment => <Icon name={icons.clapperboard}/>
+    :flash => <Icon name={icons.zap}/>
+    :coupon => <Icon name={icons.ticket}/>
+    :gift => <Icon name={icons.gift}/>
+    :boast => <Icon name={icons.megaphone}/>
+  }
+}

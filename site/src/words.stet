@@ -1,0 +1,49 @@
+// How the page describes the things in a show.
+import ./rules/coupon { Coupon, Discount }
+import ./rules/money { Currency }
+import ./rules/show { Content, Show }
+
+pub fn discount(currency: Currency, off: Discount) -> Text {
+  match off {
+    :amount(amount) => "{currency.format_short(amount)} off"
+    :percent(rate, _) => "{rate}% off"
+  }
+}
+
+// As in "15% off, up to $20, min. spend $100".
+pub fn terms(currency: Currency, coupon: Coupon) -> Text {
+  var text = discount(currency, coupon.discount)
+  if coupon.discount is :percent(_, some(cap)) { text.add(", up to {currency.format_short(cap)}") }
+  if coupon.min_spend > 0 {
+    text.add(", min. spend {currency.format_short(coupon.min_spend)}")
+  }
+
+  text
+}
+
+// The few words that fit on a clip.
+pub fn caption(show: Show, content: Content) -> Text {
+  product = content.product().map(id => show.product(id)) else none
+  words = match content {
+    :segment(_) => product?.name else ""
+    :flash(flash) => show.currency.format_short(flash.price)
+    :coupon(coupon) => "{coupon.name} · {discount(show.currency, coupon.discount)}"
+    :gift(gift) => gift.name
+    :boast(_) => "Lowest!"
+  }
+
+  if product is some(named) { "{named.emoji} {words}" } else { words }
+}
+
+// A name that makes sense away from the clip's track.
+pub fn name(show: Show, content: Content) -> Text {
+  product = content.product().map(id => show.product(id)) else none
+  product_name = product?.name else ""
+  match content {
+    :segment(_) => "{product_name} segment"
+    :flash(_) => "{product_name} flash price"
+    :coupon(coupon) => "{coupon.name} coupon"
+    :gift(gift) => "{gift.name} gift"
+    :boast(_) => "{product_name} claim"
+  }
+}
