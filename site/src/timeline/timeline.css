@@ -33,18 +33,7 @@
 .track .row-label > :global(svg) { color: var(--tint); }
 .track .lane { height: calc(var(--rows) * var(--row-height) + 5px); }
 
-.ruler { height: 28px; }
-
-.tick {
-  position: absolute;
-  bottom: 0;
-  padding: 0 0 3px 4px;
-  border-left: 1px solid var(--border);
-  color: var(--muted-foreground);
-  font-size: 11px;
-}
-
 @media (max-width: 640px) {
   .sheet { --label-width: 72px; }
-  .track .row-label > span { display: none; }
+  .sheet :global(.row-label > span) { display: none; }
 }

@@ -2,26 +2,17 @@
 import icons { Icon }
 import ../state/plan
 import ./clip_bar { ClipBar }
-import ./layout { Track, percent }
+import ./layout { Track }
+import ./ruler { Overlay, Ruler }
+import ./transport { Transport }
 
 pub view Timeline() {
+  <Transport/>
   <div class="scroller">
     <div class="sheet" style.--minutes="{plan.show.length}">
       <Ruler/>
       for track in Track.all key track { <TrackRow track={track}/> }
-    </div>
-  </div>
-}
-
-view Ruler() {
-  <div class="timeline-row">
-    <div class="row-label"></div>
-    <div class="lane ruler">
-      for minute in layout.ticks(plan.show) {
-        <span class="tick" style.left="{percent(minute, plan.show.length)}%">
-          {plan.time(minute)}
-        </span>
-      }
+      <Overlay/>
     </div>
   </div>
 }

@@ -1,0 +1,40 @@
+// Where the playhead is, and who's watching.
+import ../rules/span { Minute }
+import ./plan
+
+const time_a_minute = 400ms
+
+// The first screen is in the middle of the sample's best bargain.
+var playhead = 37
+var arrival = 0
+
+pub var is_playing = false
+
+// These stay inside the show, even when it's made shorter.
+pub live now: Minute = @playhead.clamp(0, last_minute())
+pub live joined: Minute = @arrival.clamp(0, last_minute())
+
+pub fn last_minute() -> Minute { plan.show.length - 1 }
+
+pub fn seek(minute: Int) {
+  @is_playing = false
+  @playhead = minute.clamp(0, last_minute())
+}
+
+pub fn join_at(minute: Int) { @arrival = minute }
+
+pub fn play_or_pause() {
+  if not @is_playing and @now == last_minute() { @playhead = 0 }
+  @is_playing = not @is_playing
+}
+
+task play {
+  run while @is_playing
+
+  while @now < last_minute() {
+    await sleep(time_a_minute)
+    @playhead = @now + 1
+  }
+
+  @is_playing = false
+}

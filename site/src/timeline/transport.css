@@ -1,0 +1,12 @@
+.transport, .viewer {
+  display: flex;
+  flex-wrap: wrap;
+  gap: 6px;
+  align-items: center;
+}
+
+.transport { padding: 8px 12px; }
+.transport > .primary { border-radius: 50%; }
+.clock { margin-inline: 6px auto; font-size: 22px; font-weight: 700; }
+.joined { margin-inline-end: 4px; color: var(--muted-foreground); font-size: 13px; }
+.joined b { color: var(--viewer); }
