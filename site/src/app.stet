@@ -1,3 +1,5 @@
+import widgets/tooltips
+import ./phone/phone { Preview }
 import ./state/plan
 import ./timeline/timeline { Timeline }
 
@@ -5,7 +7,9 @@ view Page() {
   <div class="studio dark">
     <header><h1>{plan.show.title}</h1></header>
     <main>
-      <section class="panel" aria-label="Timeline"><Timeline/></section>
+      <section class="panel timeline" aria-label="Timeline"><Timeline/></section>
+      <aside aria-label="Phone preview"><Preview/></aside>
     </main>
+    <tooltips.Tooltips/>
   </div>
 }

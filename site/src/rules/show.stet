@@ -126,3 +126,10 @@ pub fn Content.product(self) -> Int? {
     :boast(boast) => boast.product
   }
 }
+
+// The product that the host is presenting. Where segments overlap, the one that began last wins.
+pub fn Show.on_air(self, minute: Int) -> Product? {
+  running = @clips.filter(clip => clip.content is :segment(_) and clip.span.has(minute))
+  latest = try running.max_by(clip => clip.span.start)
+  @product(try latest.content.product())
+}

@@ -10,9 +10,17 @@ var arrival = 0
 
 pub var is_playing = false
 
+var picked: Int? = none
+
 // These stay inside the show, even when it's made shorter.
 pub live now: Minute = @playhead.clamp(0, last_minute())
 pub live joined: Minute = @arrival.clamp(0, last_minute())
+
+// The product in her checkout is the one that was picked, or else the one that the host is showing.
+pub live pinned = @picked.map(id => plan.show.product(id)) else none
+pub live product = @pinned else plan.show.on_air(@now) else plan.show.products.first()
+
+pub fn pin(id: Int?) { @picked = id }
 
 pub fn last_minute() -> Minute { plan.show.length - 1 }
 

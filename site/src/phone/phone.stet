@@ -1,0 +1,72 @@
+// What the viewer sees under the playhead, and what her order means for the shop.
+import ../rules/checkout { Purchase, best_purchase }
+import ../rules/show { Product }
+import ../state/plan
+import ../state/rehearsal
+import ./receipt { Receipt }
+import ./stream { Stream }
+
+pub view Preview() {
+  live purchase = rehearsal.product.map(product => {
+    best_purchase(plan.show, product, rehearsal.joined, rehearsal.now)
+  }) else none
+
+  <div class="phone">
+    <Stream/>
+    <div class="app light" tabindex="0" role="group" aria-label="Checkout">
+      if rehearsal.product is some(product) {
+        <Shelf chosen={product}/>
+        if @purchase is some(best) {
+          <Receipt product={product} purchase={best}/>
+        } else if rehearsal.now < rehearsal.joined {
+          <p class="closed">"She doesn't join until {plan.time(rehearsal.joined)}."</p>
+        } else {
+          <p class="closed">"{product.name} isn't on sale at {plan.time(rehearsal.now)}."</p>
+        }
+      } else {
+        <p class="closed">"Her checkout will show here once there's a product."</p>
+      }
+    </div>
+  </div>
+  if rehearsal.product is some(product) and @purchase is some(best) {
+    <Backstage product={product} purchase={best}/>
+  }
+}
+
+view Shelf(chosen: Product) {
+  <div class="shelf">
+    <button
+      class="plain follow"
+      aria-pressed={rehearsal.pinned is none}
+      on.click={rehearsal.pin(none)}
+    >
+      "Follow the host"
+    </button>
+    for product in plan.show.products {
+      <button
+        class="plain"
+        aria-label="Shop for {product.name}"
+        aria-pressed={product.id == chosen.id}
+        data-tip={product.name}
+        on.click={rehearsal.pin(product.id)}
+      >
+        {product.emoji}
+      </button>
+    }
+  </div>
+}
+
+view Backstage(product: Product, purchase: Purchase) {
+  live cost = plan.show.cost(product, purchase.bought_at)
+  live margin = purchase.paid() - @cost
+
+  <dl class="backstage">
+    <div><dt>"Costs you, with gifts"</dt><dd>{plan.money(@cost)}</dd></div>
+    <div class.losing={@margin < 0}>
+      <dt>
+        if @margin < 0 { "You lose" } else { "You keep" }
+      </dt>
+      <dd>{plan.money(@margin.abs())}</dd>
+    </div>
+  </dl>
+}

@@ -1,0 +1,37 @@
+// The checkout, with each discount in the order that it's applied.
+import ../rules/checkout { Purchase }
+import ../rules/money { Money }
+import ../rules/show { Product }
+import ../state/plan
+import ../words
+
+pub view Receipt(product: Product, purchase: Purchase) {
+  <ul class="receipt">
+    <li class="item"><span>{product.name}</span>" "<b>{plan.money(product.list_price)}</b></li>
+    if purchase.shelf_price < product.list_price {
+      <Saving
+        name="⚡ Flash price"
+        detail="Now {plan.money(purchase.shelf_price)}"
+        amount={product.list_price - purchase.shelf_price}
+      />
+    }
+    for line in purchase.lines key line.step.drop.id {
+      coupon = line.step.drop.coupon
+      <Saving
+        name="🎟️ {coupon.name}"
+        detail="{words.discount(plan.show.currency, coupon.discount)}, claimed {plan.time(line.claimed_at)}"
+        amount={line.step.before - line.step.after}
+      />
+    }
+    for i, gift in plan.show.gifts(product, purchase.bought_at) key i {
+      <li><span>"🎁 {gift.name}"</span>" "<b>"Free"</b></li>
+    }
+    <li class="total"><span>"She pays"</span>" "<b>{plan.money(purchase.paid())}</b></li>
+  </ul>
+}
+
+view Saving(name: Str, detail: Str, amount: Money) {
+  <li class="saving">
+    <span>"{name} "<small>{detail}</small></span>" "<b>"−{plan.money(amount)}"</b>
+  </li>
+}
