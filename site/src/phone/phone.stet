@@ -5,6 +5,7 @@ import ../state/plan
 import ../state/rehearsal
 import ./receipt { Receipt }
 import ./stream { Stream }
+import ./wallet { Wallet }
 
 pub view Preview() {
   live purchase = rehearsal.product.map(product => {
@@ -23,6 +24,7 @@ pub view Preview() {
         } else {
           <p class="closed">"{product.name} isn't on sale at {plan.time(rehearsal.now)}."</p>
         }
+        if rehearsal.joined <= rehearsal.now { <Wallet product={product} purchase={@purchase}/> }
       } else {
         <p class="closed">"Her checkout will show here once there's a product."</p>
       }

@@ -13,6 +13,8 @@ pub data Purchase { bought_at: Minute, shelf_price: Price, lines: List<Line> }
 
 pub fn Purchase.paid(self) -> Price { @lines.last()?.step.after else @shelf_price }
 
+pub fn Purchase.uses(self, drop: Int) -> Bool { @lines.any(line => line.step.drop.id == drop) }
+
 // The rules of the sale: whether a viewer who joined at `joined` can make this purchase. It says
 // nothing of how a purchase is found, and the claims about prices are all in its terms.
 pub spec fn is_possible(show: Show, product: Product, joined: Int, purchase: Purchase) -> Bool {

@@ -1,0 +1,60 @@
+// Every coupon that has been dropped so far, and why it is or isn't on her receipt.
+import ../rules/checkout { Purchase }
+import ../rules/coupon { Coupon, Drop }
+import ../rules/show { Product }
+import ../state/plan
+import ../state/rehearsal
+import ../words
+
+pub view Wallet(product: Product, purchase: Purchase?) {
+  live dropped = plan.show.drops()
+    .filter(drop => drop.span.start <= rehearsal.now)
+    .sorted_by(drop => {
+      (drop.standing(rehearsal.joined, rehearsal.now) is not :held, drop.span.start)
+    })
+
+  <h2>"Her coupons"</h2>
+  if @dropped.is_empty() { <p>"None has been dropped yet."</p> }
+  <ul class="wallet">
+    for drop in @dropped {
+      is_held = drop.standing(rehearsal.joined, rehearsal.now) is :held
+      <li class.held={is_held}>
+        <b>{drop.coupon.name}</b>" "
+        <span class="status-text">{status(drop)}</span>" "
+        <small>
+          {words.terms(plan.show.currency, drop.coupon)}
+          if is_held and purchase is some(best) { " · {outcome(drop, product, best)}" }
+        </small>
+      </li>
+    }
+  </ul>
+}
+
+fn status(drop: Drop) -> Text {
+  match drop.standing(rehearsal.joined, rehearsal.now) {
+    :upcoming => "Not yet"
+    :missed => "Gone before she joined"
+    :held if drop.span.has(rehearsal.now) => "On screen now"
+    :held => "{drop.expiry() - rehearsal.now} min left"
+    :expired => "Expired {plan.time(drop.expiry())}"
+  }
+}
+
+// Says what became of a coupon that she holds.
+fn outcome(drop: Drop, product: Product, purchase: Purchase) -> Text {
+  if purchase.uses(drop.id) { return "Used" }
+  coupon = drop.coupon
+  if not coupon.covers(product.id) { return "For another product" }
+  if purchase.shelf_price < product.list_price and not coupon.works_on_flash {
+    return "Not on flash prices"
+  }
+
+  if purchase.shelf_price < coupon.min_spend { return "Price too low" }
+  if rival(coupon, purchase) is some(used) { return "Doesn't combine with {used.name}" }
+  "Wouldn't lower her price"
+}
+
+fn rival(coupon: Coupon, purchase: Purchase) -> Coupon? {
+  used = purchase.lines.map(line => line.step.drop.coupon)
+  used.first_where(other => not plan.show.stacking.combines(coupon.kind, other.kind))
+}
