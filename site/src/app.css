@@ -1,4 +1,4 @@
-.studio { max-width: 1800px; margin-inline: auto; padding: 0 20px 32px; }
+.studio { max-width: 1800px; margin-inline: auto; padding: 0 20px 32px; background: none; }
 
 main {
   display: grid;

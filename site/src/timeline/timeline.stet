@@ -3,6 +3,7 @@ import icons { Icon }
 import ../state/plan
 import ./clip_bar { ClipBar }
 import ./layout { Track }
+import ./price_lane { Legend, PriceLane }
 import ./ruler { Overlay, Ruler }
 import ./transport { Transport }
 
@@ -12,9 +13,11 @@ pub view Timeline() {
     <div class="sheet" style.--minutes="{plan.show.length}">
       <Ruler/>
       for track in Track.all key track { <TrackRow track={track}/> }
+      for checked in plan.audits key checked.product.id { <PriceLane checked={checked}/> }
       <Overlay/>
     </div>
   </div>
+  <Legend/>
 }
 
 view TrackRow(track: Track) {

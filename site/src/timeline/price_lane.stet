@@ -1,0 +1,128 @@
+// A chart of one product's night: the lowest price that anyone can reach, against what it costs.
+import ../rules/audit { Audit }
+import ../rules/checkout { best_purchases }
+import ../rules/money { Money }
+import ../rules/runs { runs }
+import ../rules/span { Span }
+import ../state/plan
+import ../state/rehearsal
+import ./layout { percent }
+
+// The amounts at the top and the bottom of a chart.
+data Scale { high: Money, low: Money }
+
+fn Scale.depth(self, amount: Money) -> F64 {
+  percent((@high - amount).units, max((@high - @low).units, 1))
+}
+
+// What an order costs in each minute that the product is on sale.
+fn costs(checked: Audit) -> List<Money?> {
+  List.filled_by(checked.prices.size, now => {
+    checked.prices[now].map(_ => plan.show.cost(checked.product, now))
+  })
+}
+
+fn scale_for(checked: Audit, costs: [Money?]) -> Scale {
+  product = checked.product
+  Scale {
+    high: max(product.list_price, costs.filter_map(cost => cost).max() else 0),
+    low: min(product.cost, checked.lowest?.paid() else product.cost),
+  }
+}
+
+// The viewer's own best prices, in the minutes when she can't match an earlier viewer's.
+fn latecomers_prices(checked: Audit) -> List<Money?> {
+  if rehearsal.joined == 0 { return [] }
+  hers = best_purchases(plan.show, checked.product, rehearsal.joined)
+  List.filled_by(hers.size, now => {
+    paid = hers[now]?.paid()
+    if paid == checked.prices[now] { none } else { paid }
+  })
+}
+
+pub view PriceLane(checked: Audit) {
+  live product = checked.product
+  live is_chosen = rehearsal.product?.id == @product.id
+  live order_costs = costs(checked)
+  live scale = scale_for(checked, @order_costs)
+  live her_prices = if @is_chosen { latecomers_prices(checked) } else { [] }
+
+  fn visit(share: F64) {
+    rehearsal.pin(@product.id)
+    rehearsal.seek((share * F64(plan.show.length)).floor().to_int_clamped(0, plan.show.length))
+  }
+
+  <div
+    class="timeline-row chart"
+    class.chosen={@is_chosen}
+    role="group"
+    aria-label="Lowest prices for {@product.name}"
+  >
+    <div class="row-label">
+      <i aria-hidden="true">{@product.emoji}</i>
+      <span>
+        <b>{@product.name}</b>
+        <small>
+          if checked.lowest is some(best) {
+            "as low as {plan.money(best.paid())}"
+          } else {
+            "never on sale"
+          }
+        </small>
+      </span>
+    </div>
+    <div class="lane" on.click={visit(event.x / max(event.width, 1.0))}>
+      for loss in checked.losses key loss.span.start {
+        <Level class="alarm" span={loss.span} depth={0.0}/>
+      }
+      <div class="plot">
+        for run in runs(checked.prices) key run.span.start {
+          <Level
+            class="price"
+            span={run.span}
+            depth={@scale.depth(run.value)}
+            class.lowest={run.value == checked.lowest?.paid()}
+          >
+            <em>{plan.show.currency.format_short(run.value)}</em>
+          </Level>
+        }
+        for loss in checked.losses key loss.span.start {
+          top = @scale.depth(loss.cost)
+          <Level
+            class="loss"
+            span={loss.span}
+            depth={top}
+            style.height="{@scale.depth(loss.purchase.paid()) - top}%"
+          />
+        }
+        for run in runs(@order_costs) key run.span.start {
+          <Level class="cost" span={run.span} depth={@scale.depth(run.value)}/>
+        }
+        for run in runs(@her_prices) key run.span.start {
+          <Level class="hers" span={run.span} depth={@scale.depth(run.value)}/>
+        }
+      </div>
+    </div>
+  </div>
+}
+
+view Level(span: Span, depth: F64, children: view() = view() {}, ...div) {
+  <div
+    style.left="{percent(span.start, plan.show.length)}%"
+    style.width="{percent(span.length(), plan.show.length)}%"
+    style.top="{depth}%"
+    ...
+  >
+    children()
+  </div>
+}
+
+pub view Legend() {
+  <ul class="legend">
+    <li><i class="price"></i>"Lowest price anyone can reach"</li>
+    <li><i class="hers"></i>"This viewer's, where it's higher"</li>
+    <li><i class="cost"></i>"Cost with gifts"</li>
+    <li><i class="loss"></i>"Below cost"</li>
+    <li><i class="valid"></i>"Coupon still valid"</li>
+  </ul>
+}

@@ -1,0 +1,50 @@
+import test_tabs { BrowserTab, css, open_tab }
+
+with test_tabs
+
+const headphones = "[aria-label='Lowest prices for Headphones']"
+
+// The minutes that an element starts and ends at, and the whole dollars at its top edge. The
+// headphones' chart goes from 129.00 down to 71.40.
+fn measure(tab: BrowserTab, selector: Str) -> List<Int> {
+  plot = tab.bounding_box(css("{headphones} .plot"))
+  box = tab.bounding_box(css("{headphones} {selector}"))
+  across = [box.x, box.x + box.width].map(x => (x - plot.x) / plot.width * 90.0)
+  dollars = 129.0 - (box.y - plot.y) / plot.height * 57.6
+  [across[0], across[1], dollars].map(number => number.round().to_int_clamped(-999, 999))
+}
+
+test "each product's chart names its prices, and its lowest" {
+  tab = open_tab("/")
+  expect tab.texts(css("{headphones} .price"))
+    == ["$105.40", "$96.90", "$71.40", "$84", "$124", "$129", "$116.10", "$129"]
+  expect tab.texts(css(".chart small"))
+    == ["as low as $28.90", "as low as $71.40", "as low as $143.10", "as low as $62.10"]
+}
+
+test "prices, costs and losses are drawn at their own minutes and heights" {
+  tab = open_tab("/")
+  expect measure(tab, ".price.lowest") == [32, 40, 71]
+  expect measure(tab, ".loss:has(+ .loss)") == [32, 36, 78]
+  expect measure(tab, ".loss + .loss") == [36, 40, 84]
+  expect measure(tab, ".loss + .cost") == [20, 36, 78]
+  expect measure(tab, ".loss + .cost + .cost") == [36, 48, 84]
+}
+
+test "a late viewer's own prices are drawn where they're higher" {
+  tab = open_tab("/")
+  expect tab.count(css(".plot .hers")) == 0
+  tab.type("Viewer joins", "33")
+  expect tab.count(css(".plot .hers")) == 2
+  expect measure(tab, ".cost + .hers") == [33, 42, 99]
+  expect measure(tab, ".hers + .hers") == [42, 46, 129]
+}
+
+test "a click on a chart puts that product and minute on the phone" {
+  tab = open_tab("/")
+  lane = css("{headphones} .lane")
+  tab.point_at(lane, tab.bounding_box(lane).width * 70.5 / 90.0, 30.0)
+  tab.pointer_down()
+  tab.pointer_up()
+  expect tab.texts(css(".clock")) == ["21:10"] and tab.texts(css(".total b")) == ["$116.10"]
+}
