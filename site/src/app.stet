@@ -1,14 +1,16 @@
 import widgets/tooltips
+import ./desk/findings { Findings }
 import ./phone/phone { Preview }
-import ./state/plan
 import ./timeline/timeline { Timeline }
+import ./top_bar { TopBar }
 
 view Page() {
   <div class="studio dark">
-    <header><h1>{plan.show.title}</h1></header>
+    <TopBar/>
     <main>
       <section class="panel timeline" aria-label="Timeline"><Timeline/></section>
-      <aside aria-label="Phone preview"><Preview/></aside>
+      <aside id="preview" aria-label="Phone preview"><Preview/></aside>
+      <section class="panel desk"><Findings/></section>
     </main>
     <tooltips.Tooltips/>
   </div>

@@ -1,4 +1,5 @@
 // Where the playhead is, and who's watching.
+import ../rules/checkout { Purchase }
 import ../rules/span { Minute }
 import ./plan
 
@@ -30,6 +31,14 @@ pub fn seek(minute: Int) {
 }
 
 pub fn join_at(minute: Int) { @arrival = minute }
+
+// Sets the scene for a purchase: its product, the latest that she can join, and when she buys.
+pub fn replay(product_id: Int, purchase: Purchase) {
+  pin(product_id)
+  join_at(purchase.join_by())
+  seek(purchase.bought_at)
+  Window.scroll_into_view("preview")
+}
 
 pub fn play_or_pause() {
   if not @is_playing and @now == last_minute() { @playhead = 0 }

@@ -19,6 +19,7 @@
 .body {
   position: absolute;
   inset: 0 auto 0 0;
+  overflow: hidden;
   border-radius: 5px;
   background: color-mix(in srgb, var(--tint) 42%, var(--panel));
   box-shadow: inset 0 0 0 1px var(--tint), 0 0 0 1px var(--panel);
@@ -36,3 +37,6 @@
   white-space: nowrap;
   pointer-events: none;
 }
+
+.verdict { position: absolute; inset-block: 0; border-bottom: 3px solid var(--good); background: #1d4d3d; }
+.verdict.is-false { border-color: var(--doubt); background: repeating-linear-gradient(45deg, #7a4d0c 0 4px, #5c3a0b 4px 8px); }

@@ -19,6 +19,7 @@
 .cost { border-top: 1px dashed var(--bad); }
 .hers { border-top: 2px solid var(--viewer); }
 .valid { background: repeating-linear-gradient(-45deg, #ff5c9d70 0 3px, #ff5c9d20 3px 6px); }
+.untrue { border-bottom: 3px solid var(--doubt); background: #7a4d0c; }
 
 em {
   position: absolute;
@@ -53,4 +54,4 @@ em {
 
 .legend li { display: flex; gap: 6px; align-items: center; margin: 0; }
 .legend i { width: 18px; }
-.legend :is(.price, .loss, .valid) { height: 9px; }
+.legend :is(.price, .loss, .valid, .untrue) { height: 9px; }

@@ -124,5 +124,6 @@ pub view Legend() {
     <li><i class="cost"></i>"Cost with gifts"</li>
     <li><i class="loss"></i>"Below cost"</li>
     <li><i class="valid"></i>"Coupon still valid"</li>
+    <li><i class="untrue"></i>"False claim"</li>
   </ul>
 }

@@ -16,3 +16,11 @@ test "each clip is on its own track" {
   ]
   expect tab.count(css(".tint-gift .clip")) == 3 and tab.count(css(".tint-boast .clip")) == 4
 }
+
+test "the false minutes of a claim are marked on its clip" {
+  tab = open_tab("/")
+  expect tab.count(css(".verdict.is-false")) == 2 and tab.count(css(".verdict")) == 5
+  clip = tab.bounding_box("Dew Serum claim, 20:09–20:18")
+  marked = tab.bounding_box(css("[aria-label^='Dew Serum claim'] .is-false"))
+  expect marked.x == clip.x and (clip.width / marked.width * 10.0).round() == 30.0
+}

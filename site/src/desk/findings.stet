@@ -1,0 +1,73 @@
+// The lists of prices below cost and of the host's claims.
+import icons { Icon }
+import ../rules/checkout { Purchase }
+import ../rules/show { Product }
+import ../state/plan
+import ../state/rehearsal
+import ./report { Finding, Topic }
+
+pub view Findings() {
+  for topic in Topic.all key topic {
+    found = report.about(topic)
+    if found.is_empty() and topic is :true_claim { continue }
+    <section class="topic topic-{topic.name}">
+      <h2>{topic.heading}</h2>
+      if found.is_empty() {
+        <p class="all-clear"><Icon name={icons.circle_check}/>{topic.if_none}</p>
+      }
+      <ul>
+        for finding in found key (finding.product.id, finding.span.start) {
+          <Card finding={finding}/>
+        }
+      </ul>
+    </section>
+  }
+}
+
+view Card(finding: Finding) {
+  <li class="finding">
+    <h3>
+      "{finding.product.emoji} {finding.product.name} "<time>{plan.times(finding.span)}</time>
+    </h3>
+    <p>{finding.text}</p>
+    if finding.evidence is some(purchase) {
+      <Route purchase={purchase}/>
+      <Replay
+        product={finding.product}
+        purchase={purchase}
+        about="{finding.product.name}, {plan.times(finding.span)}"
+      />
+    }
+  </li>
+}
+
+pub view Route(purchase: Purchase) {
+  <ol class="route">
+    for i, step in report.route(purchase) key i { <li>{step}</li> }
+  </ol>
+}
+
+pub view Replay(product: Product, purchase: Purchase, about: Str) {
+  <button
+    class="small replay"
+    aria-label="Show on phone: {about}"
+    on.click={rehearsal.replay(product.id, purchase)}
+  >
+    <Icon name={icons.smartphone}/>"Show on phone"
+  </button>
+}
+
+// A count of what's wrong, which stays in sight while the timeline is being changed.
+pub view Tally() {
+  live losses = report.about(:loss).size
+  live false_claims = report.about(:false_claim).size
+
+  <div class="tally" role="status">
+    <span class="topic-loss" class.clear={@losses == 0}>
+      "{@losses.with_noun("price", "prices")} below cost"
+    </span>
+    <span class="topic-false_claim" class.clear={@false_claims == 0}>
+      {@false_claims.with_noun("false claim", "false claims")}
+    </span>
+  </div>
+}

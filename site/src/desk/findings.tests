@@ -1,0 +1,53 @@
+import test_tabs { css, open_tab }
+
+with test_tabs
+
+test "each price below cost is listed with its loss" {
+  tab = open_tab("/")
+  expect tab.texts(css(".tally span")) == ["3 prices below cost", "2 false claims"]
+  expect tab.texts(css(".topic-loss h3"))
+    == ["🎧 Headphones 20:32–20:36", "🎧 Headphones 20:36–20:40", "☕ Espresso Maker 21:08–21:15"]
+  expect tab.texts(css(".topic-loss .finding p")) == [
+    "It sells for $71.40 and costs $78.00, so you lose $6.60 an order.",
+    "It sells for $71.40 and costs $84.00 with gifts, so you lose $12.60 an order.",
+    "It sells for $143.10 and costs $146.00 with gifts, so you lose $2.90 an order.",
+  ]
+  expect tab.texts(css(".topic-loss .finding:first-child .route li")) == [
+    "Join by 20:06", "Claim Welcome at 20:06", "Claim Early bird at 20:15",
+    "Claim Audio deal at 20:27", "Buy at 20:32 for $71.40",
+  ]
+}
+
+test "each false claim is listed with the purchase that beats it" {
+  tab = open_tab("/")
+  expect tab.texts(css(".topic-false_claim h3"))
+    == ["🧴 Dew Serum 20:09–20:12", "☕ Espresso Maker 20:57–21:05"]
+  expect tab.texts(css(".topic-false_claim .finding p")) == [
+    "The best price then is $34.00, but it's $28.90 at 20:12.",
+    "The best price then is $169.00, but it's $143.10 at 21:08.",
+  ]
+  expect tab.texts(css(".topic-false_claim .finding:last-child .route li")) == [
+    "Join by 20:51",
+    "Claim Big spender at 20:51",
+    "Claim Thank you at 21:08",
+    "Buy at 21:08 for $143.10",
+  ]
+}
+
+test "a claim that holds says what a newcomer would pay" {
+  tab = open_tab("/")
+  expect tab.texts(css(".topic-true_claim .finding p")) == [
+    "Nobody pays less than $28.90 tonight. A viewer who only joins at 20:12 pays $33.15.",
+    "Nobody pays less than $71.40 tonight. A viewer who only joins at 20:32 pays $99.00.",
+    "Nobody pays less than $62.10 tonight. A viewer who only joins at 21:17 pays $69.00.",
+  ]
+}
+
+test "a finding's purchase can be shown on the phone, even while another product is on air" {
+  tab = open_tab("/")
+  tab.click("Join now")
+  tab.click("Shop for Sneakers")
+  tab.click("Show on phone: Espresso Maker, 21:08–21:15")
+  expect tab.texts(css(".joined b")) == ["20:51"] and tab.texts(css(".clock")) == ["21:08"]
+  expect tab.texts(css(".total b")) == ["$143.10"]
+}

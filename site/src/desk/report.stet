@@ -1,0 +1,70 @@
+// Puts the audits into words, each with the purchase that backs it up.
+import ../rules/audit { Audit, Loss, Verdict }
+import ../rules/checkout { Purchase, best_purchase }
+import ../rules/runs { Run }
+import ../rules/show { Product }
+import ../rules/span { Span }
+import ../state/plan { money, time }
+
+pub table Topic | heading: Str        | if_none: Str {
+  loss          | "Prices below cost" | "No viewer can pay less than an order costs you."
+  false_claim   | "False claims"      | "The host never says anything that isn't so."
+  true_claim    | "Claims that hold"  | "There are none."
+}
+
+pub data Finding { topic: Topic, product: Product, span: Span, text: Text, evidence: Purchase? }
+
+// Everything that the audits found, in the order of the show.
+pub live findings = plan.audits
+  .flat_map(checked => {
+    checked.losses.map(loss => describe_loss(checked.product, loss))
+      + checked.verdicts.map(run => describe_claim(checked, run))
+  })
+  .sorted_by(finding => finding.span.start)
+
+pub fn about(topic: Topic) -> List<Finding> { @findings.filter(finding => finding.topic == topic) }
+
+fn describe_loss(product: Product, loss: Loss) -> Finding {
+  gifts = plan.show.gifts(product, loss.span.start)
+  cost = if gifts.is_empty() { money(loss.cost) } else { "{money(loss.cost)} with gifts" }
+  paid = money(loss.purchase.paid())
+  text = "It sells for {paid} and costs {cost}, so you lose {money(loss.amount())} an order."
+  Finding { topic: :loss, product, span: loss.span, text, evidence: loss.purchase }
+}
+
+fn describe_claim(checked: Audit, run: Run<Verdict>) -> Finding {
+  (product, span) = (checked.product, run.span)
+  text = match run.value {
+    :holds => return describe_true_claim(product, span)
+    :not_on_sale => "The host calls it tonight's lowest, but it isn't on sale."
+    :beaten(price) => {
+      lowest = checked.lowest else panic("a price is beaten by a purchase")
+      "The best price then is {money(price)}, but it's {money(lowest.paid())} at {time(lowest.bought_at)}."
+    }
+  }
+
+  Finding { topic: :false_claim, product, span, text, evidence: checked.lowest }
+}
+
+// A claim can be true and still out of a newcomer's reach, which the host should know.
+fn describe_true_claim(product: Product, span: Span) -> Finding {
+  best = best_purchase(plan.show, product, 0, span.start) else panic("a true claim has a price")
+  late = best_purchase(plan.show, product, span.start, span.start) else panic("it's on sale")
+  var text = "Nobody pays less than {money(best.paid())} tonight."
+  if late.paid() > best.paid() {
+    text.add(" A viewer who only joins at {time(span.start)} pays {money(late.paid())}.")
+  }
+
+  Finding { topic: :true_claim, product, span, text, evidence: best }
+}
+
+// What a viewer does to make a purchase, in the order that she does it.
+pub fn route(purchase: Purchase) -> List<Text> {
+  var steps: List<Text> = ["Join by {time(purchase.join_by())}"]
+  for line in purchase.lines.sorted_by(line => line.claimed_at) {
+    steps.push("Claim {line.step.drop.coupon.name} at {time(line.claimed_at)}")
+  }
+
+  steps.push("Buy at {time(purchase.bought_at)} for {money(purchase.paid())}")
+  steps
+}
