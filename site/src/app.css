@@ -16,3 +16,5 @@ aside { position: sticky; top: 12px; grid-area: phone; }
   main { grid-template: "timeline" "phone" "desk" / minmax(0, 1fr); }
   aside { position: static; justify-self: center; width: min(100%, 350px); }
 }
+
+.alert { margin: 0 0 12px; }

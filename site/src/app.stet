@@ -1,12 +1,18 @@
 import widgets/tooltips
 import ./desk/findings { Findings }
 import ./phone/phone { Preview }
+import ./state/plan
 import ./timeline/timeline { Timeline }
 import ./top_bar { TopBar }
 
 view Page() {
   <div class="studio dark">
     <TopBar/>
+    if plan.is_unreadable {
+      <p class="alert warning" role="alert">
+        "The show that was saved here couldn't be read, so this is the sample."
+      </p>
+    }
     <main>
       <section class="panel timeline" aria-label="Timeline"><Timeline/></section>
       <aside id="preview" aria-label="Phone preview"><Preview/></aside>

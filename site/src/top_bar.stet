@@ -1,4 +1,4 @@
-// The show's name, and the count of what's wrong with it.
+// The show's name, the count of what's wrong with it, and the tools that act on all of it.
 import icons { Icon }
 import ./desk/findings { Tally }
 import ./state/plan
@@ -11,5 +11,25 @@ pub view TopBar() {
       <p>"Live Sale Offer Timeline: find the lowest price before a viewer does"</p>
     </hgroup>
     <Tally/>
+    <div class="tools">
+      <button
+        class="ghost icon"
+        aria-label="Undo"
+        data-tip="Undo"
+        disabled={not plan.can_undo}
+        on.click={plan.undo_change()}
+      >
+        <Icon name={icons.undo_2}/>
+      </button>
+      <button
+        class="ghost icon"
+        aria-label="Redo"
+        data-tip="Redo"
+        disabled={not plan.can_redo}
+        on.click={plan.redo_change()}
+      >
+        <Icon name={icons.redo_2}/>
+      </button>
+    </div>
   </header>
 }

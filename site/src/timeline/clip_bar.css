@@ -14,7 +14,11 @@
   );
   color: #fff;
   text-align: start;
+  cursor: grab;
 }
+
+.clip:hover, .lifted { filter: brightness(1.2); }
+.lifted { z-index: 5; cursor: grabbing; }
 
 .body {
   position: absolute;
@@ -40,3 +44,21 @@
 
 .verdict { position: absolute; inset-block: 0; border-bottom: 3px solid var(--good); background: #1d4d3d; }
 .verdict.is-false { border-color: var(--doubt); background: repeating-linear-gradient(45deg, #7a4d0c 0 4px, #5c3a0b 4px 8px); }
+
+.edge { position: absolute; inset-block: 0; width: min(7px, 30%); cursor: ew-resize; }
+.at-start { left: 0; }
+.at-end { right: 0; }
+.edge:hover { background: #fff8; }
+
+.readout {
+  position: absolute;
+  bottom: calc(100% + 3px);
+  left: 0;
+  padding: 0 6px;
+  border-radius: 4px;
+  background: #fff;
+  color: var(--stage);
+  font-size: 11px;
+  font-weight: 700;
+  white-space: nowrap;
+}

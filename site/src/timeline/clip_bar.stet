@@ -1,5 +1,9 @@
-// One clip on its track.
+// One clip on its track, which can be moved and resized by the pointer or the keys.
+import page
+import extra/sortable/dragging
+import ../rules/edits { Move }
 import ../rules/show { Clip }
+import ../rules/span { Grip }
 import ../state/plan
 import ../words
 import ./layout { Placed, percent }
@@ -8,18 +12,80 @@ pub view ClipBar(placed: Placed) {
   live clip = placed.clip
   live drawn = placed.reach - @clip.span.start
 
+  var grip = Grip.whole
+  var grabbed_at = 0.0
+  live drag = dragging.drag<Grip>(
+    on.lift: lift(value),
+    on.follow: follow(),
+    on.drop: plan.finish_move(),
+    on.cancel: plan.preview_move(none),
+  )
+
+  task call_off {
+    run while @drag.is_lifted
+
+    await Window.wait_for_key("Escape")
+    plan.preview_move(none)
+    @drag.stop()
+  }
+
+  fn grab(part: Grip, event: PointerEvent) {
+    event.stop_propagation()
+    @grabbed_at = minute_under(event.client_x)
+    @drag.begin(part, event.handle)
+  }
+
+  // The move that lifts a clip may already be a long one.
+  fn lift(part: Grip) {
+    @grip = part
+    follow()
+  }
+
+  fn follow() {
+    minutes = (minute_under(@drag.pointer.x) - @grabbed_at).round().to_int_clamped(-999, 999)
+    plan.preview_move(Move { clip: @clip.id, grip: @grip, minutes: i32(minutes) })
+  }
+
   <button
     class="clip plain"
+    class.lifted={@drag.is_lifted}
     aria-label="{words.name(plan.show, @clip.content)}, {plan.times(@clip.span)}"
     style.left="{percent(@clip.span.start, plan.show.length)}%"
     style.width="{percent(@drawn, plan.show.length)}%"
     style.--row="{placed.row}"
+    on.pointerdown={grab(:whole, event)}
+    on.touchmove={if @drag.is_lifted { event.prevent_default() }}
+    on.keydown={press(@clip.id, event)}
   >
     <span class="body" style.width="{percent(@clip.span.length(), @drawn)}%">
       <Verdicts clip={@clip}/>
+      <span class="edge at-start" on.pointerdown={grab(:start, event)}></span>
+      <span class="edge at-end" on.pointerdown={grab(:end, event)}></span>
     </span>
     <span class="caption">{words.caption(plan.show, @clip.content)}</span>
+    if @drag.is_lifted { <span class="readout">{plan.times(@clip.span)}</span> }
   </button>
+}
+
+// This is measured afresh each time, since the timeline may scroll during a drag.
+fn minute_under(client_x: F64) -> F64 {
+  ruler = page.rect("#ruler") else return 0.0
+  (client_x - ruler.x) / max(ruler.width, 1.0) * F64(plan.show.length)
+}
+
+// The arrows move a clip, or with Shift its end.
+fn press(clip: Int, event: KeyEvent) {
+  if event.ctrl or event.alt or event.meta { return }
+  grip: Grip = if event.shift { :end } else { :whole }
+  match event.key {
+    "ArrowLeft" => plan.adjust(it => edits.move_clip(edit it, Move { clip, grip, minutes: -1 }))
+    "ArrowRight" => plan.adjust(it => edits.move_clip(edit it, Move { clip, grip, minutes: 1 }))
+    "Delete" | "Backspace" => plan.adjust(it => edits.remove_clip(edit it, clip))
+    else => return
+  }
+
+  event.prevent_default()
+  event.stop_propagation()
 }
 
 // Colors each stretch of a host's claim by whether it's true.

@@ -8,7 +8,7 @@ import ./layout { percent }
 pub view Ruler() {
   <div class="timeline-row">
     <div class="row-label muted"><Icon name={icons.clock}/><span>"Playhead"</span></div>
-    <div class="lane ruler">
+    <div id="ruler" class="lane ruler">
       for minute in layout.ticks(plan.show) {
         <span class="tick" style.left="{percent(minute, plan.show.length)}%">
           {plan.time(minute)}

@@ -26,7 +26,7 @@ view TrackRow(track: Track) {
 
   <div class="timeline-row track tint-{track.name}" role="group" aria-label={track.label}>
     <div class="row-label"><TrackIcon track={track}/><span>{track.label}</span></div>
-    <div class="lane" style.--rows="{@rows}">
+    <div class="lane" tabindex="-1" style.--rows="{@rows}">
       for placed in @clips key placed.clip.id { <ClipBar placed={placed}/> }
     </div>
   </div>

@@ -1,0 +1,25 @@
+import test_tabs { css, open_tab, wait }
+
+with test_tabs
+
+test "two tabs keep each other's changes, and one can't undo over the other's" {
+  (first, second) = (open_tab("/"), open_tab("/"))
+  first.press_in("Welcome coupon, 20:02–20:07", "right")
+  wait(1s)
+  second.press_in("Face mask gift, 20:06–20:18", "left")
+  wait(1s)
+  for tab in [first, second] {
+    expect tab.is_visible("Welcome coupon, 20:03–20:08")
+      and tab.is_visible("Face mask gift, 20:05–20:17")
+  }
+
+  expect first.is_disabled("Undo") and not second.is_disabled("Undo")
+}
+
+test "a saved show that can't be read gives way to the sample, and the page says so" {
+  tab = open_tab("/")
+  expect tab.count(css(".alert")) == 0
+  tab.store(:local, "show", `{"title":"Half a show"`)
+  tab.reload()
+  expect tab.texts(css("h1")) == ["Friday Night Finds"] and tab.count(css(".alert")) == 1
+}

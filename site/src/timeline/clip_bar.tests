@@ -1,0 +1,68 @@
+import test_tabs { BrowserTab, css, open_tab }
+
+with test_tabs
+
+const early_bird = "Early bird coupon, 20:12–20:16"
+
+// Presses on a clip, `inset` pixels from its left edge, and moves the pointer by some minutes.
+fn pull(tab: BrowserTab, clip: Str, inset: F64, minutes: F64) {
+  (box, ruler) = (tab.bounding_box(clip), tab.bounding_box(css("#ruler")))
+  tab.point_at(clip, inset, 10.0)
+  tab.pointer_down()
+  x = box.x + inset - ruler.x + minutes * ruler.width / 90.0
+  tab.point_at(css("#ruler"), x, box.y - ruler.y + 10.0)
+}
+
+test "dragging a coupon earlier mends a loss as it goes, and is one step to undo" {
+  tab = open_tab("/")
+  pull(tab, early_bird, 60.0, -8.0)
+  expect tab.texts(css(".readout")) == ["20:04–20:08"]
+  expect tab.texts(css(".tally span"))[0] == "1 price below cost"
+  tab.pointer_up()
+  expect tab.is_visible("Early bird coupon, 20:04–20:08") and tab.count(css("dialog")) == 0
+  tab.click("Undo")
+  expect tab.is_visible(early_bird) and tab.is_disabled("Undo")
+  tab.click("Redo")
+  tab.reload()
+  expect tab.is_visible("Early bird coupon, 20:04–20:08")
+}
+
+test "Escape calls off a drag" {
+  tab = open_tab("/")
+  pull(tab, early_bird, 60.0, 20.0)
+  expect tab.is_visible("Early bird coupon, 20:32–20:36")
+  tab.press("escape")
+  tab.pointer_up()
+  expect tab.is_visible(early_bird) and tab.is_disabled("Undo") and tab.count(css("dialog")) == 0
+}
+
+test "a clip's edges resize it, down to one minute" {
+  tab = open_tab("/")
+  pull(tab, "Headphones flash price, 20:32–20:42", 2.0, -3.0)
+  tab.pointer_up()
+  resized = "Headphones flash price, 20:29–20:42"
+  pull(tab, resized, tab.bounding_box(resized).width - 2.0, -20.0)
+  tab.pointer_up()
+  expect tab.is_visible("Headphones flash price, 20:29–20:30")
+}
+
+test "the keys move, resize and delete a clip" {
+  tab = open_tab("/")
+  tab.focus(early_bird)
+  for _ in 0..14 { tab.press("left") }
+  tab.press("shift+right")
+  expect tab.is_focused("Early bird coupon, 20:00–20:05")
+  expect tab.texts(css(".clock")) == ["20:37"]
+  tab.press("delete")
+  expect tab.count(css(".tint-coupon .clip")) == 4
+}
+
+test "a clip that's deleted in the middle of a drag comes back where it was" {
+  tab = open_tab("/")
+  pull(tab, early_bird, 60.0, 20.0)
+  tab.press("delete")
+  tab.pointer_up()
+  expect tab.count(css(".tint-coupon .clip")) == 4
+  tab.click("Undo")
+  expect tab.is_visible(early_bird)
+}
