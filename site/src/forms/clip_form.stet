@@ -1,0 +1,122 @@
+// A clip as its form holds it, which is as text that may not make sense yet.
+import ../rules/clock
+import ../rules/coupon { Coupon, Discount, Kind }
+import ../rules/edits { Refusal }
+import ../rules/show { Boast, Clip, Content, Flash, Gift, Product, Segment, Show }
+import ../rules/span { Span, longest_show }
+import ../timeline/layout { Track, track_of }
+import ./entries
+
+pub type Unit = amount | percent
+
+// Each track uses only some of these fields.
+pub data ClipForm {
+  id: Int,
+  track: Track,
+  from: Text,
+  until: Text,
+  product: Int?,
+  stays_listed: Bool = true,
+  name: Text = "",
+  // This is a flash price, a gift's cost or a coupon's discount.
+  amount: Text = "",
+  kind: Kind = :shop,
+  unit: Unit = :amount,
+  cap: Text = "",
+  min_spend: Text = "",
+  valid_for: Text = "20",
+  works_on_flash: Bool = true,
+}
+
+pub fn blank(plan: Show, id: Int, track: Track, span: Span, product: Int?) -> ClipForm {
+  (from, until) =
+    (clock.format(plan.starts_at + span.start), clock.format(plan.starts_at + span.end))
+  ClipForm { id, track, from, until, product }
+}
+
+pub fn filled(plan: Show, clip: Clip) -> ClipForm {
+  form = blank(plan, clip.id, track_of(clip.content), clip.span, clip.content.product())
+  match clip.content {
+    :segment(segment) => ClipForm { ..form, stays_listed: segment.stays_listed }
+    :flash(flash) => ClipForm { ..form, amount: "{flash.price}" }
+    :coupon(coupon) => with_coupon(form, coupon)
+    :gift(gift) => ClipForm { ..form, name: gift.name, amount: "{gift.cost}" }
+    :boast(_) => form
+  }
+}
+
+fn with_coupon(take form: ClipForm, coupon: Coupon) -> ClipForm {
+  (form.name, form.kind, form.works_on_flash) = (coupon.name, coupon.kind, coupon.works_on_flash)
+  form.valid_for = "{coupon.valid_for}"
+  if coupon.min_spend > 0 { form.min_spend = "{coupon.min_spend}" }
+  match coupon.discount {
+    :amount(amount) => form.amount = "{amount}"
+    :percent(rate, cap) => {
+      (form.unit, form.amount) = (:percent, "{rate}")
+      if cap is some(most) { form.cap = "{most}" }
+    }
+  }
+
+  form
+}
+
+pub fn ClipForm.to_clip(self, plan: Show) -> Clip fails Refusal {
+  content = @content(plan)
+  (start, end) = (entries.minute("From", @from, plan), entries.minute("Until", @until, plan))
+  if end <= start {
+    fail Refusal { reason: "“Until” has to be later than “From”." }
+  }
+
+  Clip { id: @id, span: Span { start, end }, content }
+}
+
+fn ClipForm.content(self, plan: Show) -> Content {
+  match @track {
+    :segment => :segment(Segment { product: @chosen(plan).id, stays_listed: @stays_listed })
+    :flash => :flash(@flash(plan))
+    :coupon => :coupon(@coupon())
+    :gift => :gift(Gift {
+      product: @chosen(plan).id,
+      name: entries.name("Gift", @name),
+      cost: entries.price("Cost to you", @amount),
+    })
+    :boast => :boast(Boast { product: @chosen(plan).id })
+  }
+}
+
+fn ClipForm.chosen(self, plan: Show) -> Product {
+  if @product is some(id) and plan.product(id) is some(product) { return product }
+  fail Refusal { reason: "Choose a product." }
+}
+
+fn ClipForm.flash(self, plan: Show) -> Flash {
+  (product, price) = (@chosen(plan), entries.price("Flash price", @amount))
+  if price >= product.list_price {
+    list_price = plan.currency.format(product.list_price)
+    fail Refusal { reason: "“Flash price” has to be under the list price of {list_price}." }
+  }
+
+  Flash { product: product.id, price }
+}
+
+fn ClipForm.coupon(self) -> Coupon {
+  Coupon {
+    name: entries.name("Name", @name),
+    kind: @kind,
+    discount: @discount(),
+    min_spend: entries.optional_price("Minimum spend", @min_spend) else 0,
+    valid_for: entries.whole_number("Valid for", @valid_for, 1, longest_show),
+    product: @product,
+    works_on_flash: @works_on_flash,
+  }
+}
+
+fn ClipForm.discount(self) -> Discount {
+  match @unit {
+    :amount => :amount(entries.price("Amount off", @amount))
+    :percent => :percent(
+      entries.whole_number("Percent off", @amount, 1, 100),
+      entries.optional_price("Most off", @cap),
+    )
+  }
+}
