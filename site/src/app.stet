@@ -1,6 +1,8 @@
 import widgets/tooltips
 import ./desk/findings { Findings }
+import ./forms/clip_dialog { ClipDialog }
 import ./phone/phone { Preview }
+import ./state/editor
 import ./state/plan
 import ./timeline/timeline { Timeline }
 import ./top_bar { TopBar }
@@ -18,6 +20,16 @@ view Page() {
       <aside id="preview" aria-label="Phone preview"><Preview/></aside>
       <section class="panel desk"><Findings/></section>
     </main>
+    <OpenDialog/>
     <tooltips.Tooltips/>
   </div>
+}
+
+view OpenDialog() {
+  subject = editor.subject else return
+
+  match subject {
+    :new_clip(entered) => <ClipDialog initial={entered} is_new={true}/>
+    :clip(entered) => <ClipDialog initial={entered} is_new={false}/>
+  }
 }

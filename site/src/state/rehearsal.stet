@@ -1,5 +1,6 @@
 // Where the playhead is, and who's watching.
 import ../rules/checkout { Purchase }
+import ../rules/show { Product }
 import ../rules/span { Minute }
 import ./plan
 
@@ -19,7 +20,11 @@ pub live joined: Minute = @arrival.clamp(0, last_minute())
 
 // The product in her checkout is the one that was picked, or else the one that the host is showing.
 pub live pinned = @picked.map(id => plan.show.product(id)) else none
-pub live product = @pinned else plan.show.on_air(@now) else plan.show.products.first()
+pub live product = product_at(@now)
+
+pub fn product_at(minute: Int) -> Product? {
+  @pinned else plan.show.on_air(minute) else plan.show.products.first()
+}
 
 pub fn pin(id: Int?) { @picked = id }
 

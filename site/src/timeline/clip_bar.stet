@@ -4,6 +4,7 @@ import extra/sortable/dragging
 import ../rules/edits { Move }
 import ../rules/show { Clip }
 import ../rules/span { Grip }
+import ../state/editor
 import ../state/plan
 import ../words
 import ./layout { Placed, percent }
@@ -14,6 +15,7 @@ pub view ClipBar(placed: Placed) {
 
   var grip = Grip.whole
   var grabbed_at = 0.0
+  var was_dragged = false
   live drag = dragging.drag<Grip>(
     on.lift: lift(value),
     on.follow: follow(),
@@ -31,19 +33,25 @@ pub view ClipBar(placed: Placed) {
 
   fn grab(part: Grip, event: PointerEvent) {
     event.stop_propagation()
+    @was_dragged = false
     @grabbed_at = minute_under(event.client_x)
     @drag.begin(part, event.handle)
   }
 
   // The move that lifts a clip may already be a long one.
   fn lift(part: Grip) {
-    @grip = part
+    (@grip, @was_dragged) = (part, true)
     follow()
   }
 
   fn follow() {
     minutes = (minute_under(@drag.pointer.x) - @grabbed_at).round().to_int_clamped(-999, 999)
     plan.preview_move(Move { clip: @clip.id, grip: @grip, minutes: i32(minutes) })
+  }
+
+  // The browser ends a drag with a click. One that a key makes has no count.
+  fn open(event: PointerEvent) {
+    if not @was_dragged or event.click_count == 0 { editor.edit_clip(@clip) }
   }
 
   <button
@@ -54,6 +62,7 @@ pub view ClipBar(placed: Placed) {
     style.width="{percent(@drawn, plan.show.length)}%"
     style.--row="{placed.row}"
     on.pointerdown={grab(:whole, event)}
+    on.click={open(event)}
     on.touchmove={if @drag.is_lifted { event.prevent_default() }}
     on.keydown={press(@clip.id, event)}
   >

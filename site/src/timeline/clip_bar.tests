@@ -66,3 +66,12 @@ test "a clip that's deleted in the middle of a drag comes back where it was" {
   tab.click("Undo")
   expect tab.is_visible(early_bird)
 }
+
+test "after a drag, Enter or a click still opens the clip" {
+  tab = open_tab("/")
+  pull(tab, early_bird, 60.0, 1.0)
+  tab.pointer_up()
+  moved = "Early bird coupon, 20:13–20:17"
+  if each(true, false) { tab.press_in(moved, "enter") } else { tab.click(moved) }
+  expect tab.value("From") == "20:13"
+}

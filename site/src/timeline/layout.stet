@@ -1,12 +1,13 @@
 // Where things go on the timeline.
 import ../rules/show { Clip, Content, Show }
+import ../rules/span { Minute }
 
-pub table Track | label: Str      | noun: Str {
-  segment       | "Segments"      | "segment"
-  flash         | "Flash prices"  | "flash price"
-  coupon        | "Coupon drops"  | "coupon drop"
-  gift          | "Gifts"         | "gift"
-  boast         | "Host's claims" | "host's claim"
+pub table Track | label: Str      | noun: Str      | usual_length: Int {
+  segment       | "Segments"      | "segment"      | 15
+  flash         | "Flash prices"  | "flash price"  | 8
+  coupon        | "Coupon drops"  | "coupon drop"  | 3
+  gift          | "Gifts"         | "gift"         | 10
+  boast         | "Host's claims" | "host's claim" | 8
 }
 
 pub fn track_of(content: Content) -> Track {
@@ -34,7 +35,7 @@ pub fn place(show: Show, track: Track) -> List<Placed> {
   }
 
   // A clip keeps its place in the page as it's moved past another, and so keeps the focus.
-  placed.sorted_by(it => it.clip.id)
+  clips.filter_map(clip => placed.first_where(it => it.clip.id == clip.id))
 }
 
 // The minutes that the ruler names, which are round times on the clock.
@@ -46,3 +47,8 @@ pub fn ticks(show: Show) -> List<Int> {
 }
 
 pub fn percent(part: Int, whole: Int) -> F64 { F64(part) * 100.0 / F64(whole) }
+
+// The minute that's `x` pixels along a lane.
+pub fn minute_at(show: Show, x: F64, width: F64) -> Minute {
+  (x / max(width, 1.0) * F64(show.length)).floor().to_int_clamped(0, show.length - 1)
+}

@@ -47,9 +47,9 @@ pub view PriceLane(checked: Audit) {
   live scale = scale_for(checked, @order_costs)
   live her_prices = if @is_chosen { latecomers_prices(checked) } else { [] }
 
-  fn visit(share: F64) {
+  fn visit(minute: Int) {
     rehearsal.pin(@product.id)
-    rehearsal.seek((share * F64(plan.show.length)).floor().to_int_clamped(0, plan.show.length))
+    rehearsal.seek(minute)
   }
 
   <div
@@ -71,7 +71,7 @@ pub view PriceLane(checked: Audit) {
         </small>
       </span>
     </div>
-    <div class="lane" on.click={visit(event.x / max(event.width, 1.0))}>
+    <div class="lane" on.click={visit(layout.minute_at(plan.show, event.x, event.width))}>
       for loss in checked.losses key loss.span.start {
         <Level class="alarm" span={loss.span} depth={0.0}/>
       }

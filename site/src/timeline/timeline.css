@@ -31,6 +31,7 @@
 .sheet :global(.lane) { position: relative; }
 
 .track .row-label > :global(svg) { color: var(--tint); }
+.add { flex: none; width: 26px; height: 26px; min-height: 0; margin-inline-start: auto; }
 .track .lane { height: calc(var(--rows) * var(--row-height) + 5px); }
 
 @media (max-width: 640px) {

@@ -1,6 +1,8 @@
 // The ruler and the tracks.
 import icons { Icon }
+import ../state/editor
 import ../state/plan
+import ../state/rehearsal
 import ./clip_bar { ClipBar }
 import ./layout { Track }
 import ./price_lane { Legend, PriceLane }
@@ -24,9 +26,25 @@ view TrackRow(track: Track) {
   live clips = layout.place(plan.show, track)
   live rows = (@clips.map(it => it.row).max() else 0) + 1
 
+  fn add_where_clicked(event: PointerEvent) {
+    if not event.target_is_self { return }
+    editor.add_clip(track, layout.minute_at(plan.show, event.x, event.width))
+  }
+
   <div class="timeline-row track tint-{track.name}" role="group" aria-label={track.label}>
-    <div class="row-label"><TrackIcon track={track}/><span>{track.label}</span></div>
-    <div class="lane" tabindex="-1" style.--rows="{@rows}">
+    <div class="row-label">
+      <TrackIcon track={track}/>
+      <span>{track.label}</span>
+      <button
+        class="ghost icon small add"
+        aria-label="Add a {track.noun}"
+        data-tip="Add at the playhead"
+        on.click={editor.add_clip(track, rehearsal.now)}
+      >
+        <Icon name={icons.plus}/>
+      </button>
+    </div>
+    <div class="lane" tabindex="-1" style.--rows="{@rows}" on.dblclick={add_where_clicked(event)}>
       for placed in @clips key placed.clip.id { <ClipBar placed={placed}/> }
     </div>
   </div>

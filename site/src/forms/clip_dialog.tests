@@ -1,0 +1,81 @@
+import test_tabs { css, open_tab }
+
+with test_tabs
+
+test "a new coupon starts at the playhead, and reaches the checkout" {
+  tab = open_tab("/")
+  tab.click("Add a coupon drop")
+  expect tab.value("From") == "20:37" and tab.value("Until") == "20:40"
+  tab.type("Name", "Mystery")
+  tab.type("Discount", "A percentage")
+  tab.type("Percent off", "50")
+  tab.type("Most off", "12.34")
+  tab.click("Save")
+
+  // It takes the place of the other shop coupon. Then 15% of 76.66 is 11.499.
+  expect tab.texts(css(".receipt .saving b")) == ["−$30.00", "−$10.00", "−$12.34", "−$11.49"]
+  expect tab.texts(css(".total b")) == ["$65.17"]
+  expect tab.texts(css(".wallet li"))[0].ends_with("Doesn't combine with Mystery")
+}
+
+test "a mistake keeps the form open with what was typed, and Cancel changes nothing" {
+  tab = open_tab("/")
+  tab.click("Headphones flash price, 20:32–20:42")
+  tab.type("Until", "20:50")
+  tab.type("Flash price", "98.999")
+  tab.click("Save")
+  expect tab.is_visible("“Flash price” needs an amount such as 19.99, from 0 to a million.")
+  expect tab.value("Until") == "20:50"
+  tab.click("Cancel")
+  expect tab.is_disabled("Undo")
+  tab.click("Headphones flash price, 20:32–20:42")
+  expect tab.value("Flash price") == "99.00" and tab.count(css("dialog .alert")) == 0
+}
+
+test "keeping a coupon off flash prices shows in the wallet" {
+  tab = open_tab("/")
+  tab.click("Early bird coupon, 20:12–20:16")
+  tab.click("Works on flash prices")
+  tab.click("Save")
+  expect tab.texts(css(".total b")) == ["$84.00"]
+  expect tab.texts(css(".wallet li"))[1].ends_with("Not on flash prices")
+}
+
+test "a claim about a product that has left the shelf is false" {
+  tab = open_tab("/")
+  tab.click("Dew Serum segment, 20:00–20:20")
+  tab.click("Stays on sale until the show ends")
+  tab.click("Save")
+  tab.click("Add a host's claim")
+  tab.type("Product", "Dew Serum")
+  tab.click("Save")
+  expect tab.texts(css(".topic-false_claim h3"))[1] == "🧴 Dew Serum 20:37–20:45"
+  expect tab.is_visible("The host calls it tonight's lowest, but it isn't on sale.")
+}
+
+test "deleting a gift takes it out of the cost" {
+  tab = open_tab("/")
+  tab.click("Bean grinder gift, 21:00–21:15")
+  tab.click("Delete")
+  expect tab.texts(css(".topic-loss h3"))
+    == ["🎧 Headphones 20:32–20:36", "🎧 Headphones 20:36–20:40"]
+}
+
+test "something that's added in the last minute fits in the show" {
+  tab = open_tab("/")
+  tab.type("Playhead", "89")
+  tab.click("Add a gift")
+  tab.type("Gift", "Socks")
+  tab.type("Cost to you", "2")
+  tab.click("Save")
+  expect tab.is_visible("Socks gift, 21:29–21:30")
+  expect tab.texts(css(".backstage dd")) == ["$48.00", "$41.00"]
+}
+
+test "a double click on a track adds something at that minute" {
+  tab = open_tab("/")
+  lane = css(".tint-flash .lane")
+  tab.point_at(lane, tab.bounding_box(lane).width * 47.5 / 90.0, 12.0)
+  tab.double_click(lane)
+  expect tab.value("From") == "20:47" and tab.value("Product") == "3"
+}

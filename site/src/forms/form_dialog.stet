@@ -1,0 +1,37 @@
+// The frame that every form shares. A click outside doesn't close it, so typing is never lost to a
+// slip of the mouse.
+import widgets/dialog
+import ../state/editor
+
+// `removal` is the label of the button that deletes what's being edited, if there's to be one.
+pub view FormDialog(
+  title: Str,
+  problem: Text?,
+  removal: Str? = none,
+  children: view(),
+  on.save,
+  on.remove,
+) {
+  <dialog.AlertDialog class="form-dialog" aria-label={title} on.close={editor.close()}>
+    <form on.submit={on.save()}>
+      <h2>{title}</h2>
+      <div class="fields">children()</div>
+      if problem is some(reason) { <p class="alert danger" role="alert">{reason}</p> }
+      <footer>
+        if removal is some(label) {
+          <button type="button" class="ghost danger" on.click={on.remove()}>{label}</button>
+        }
+        <button type="button" class="cancel" on.click={editor.close()}>"Cancel"</button>
+        <button class="primary">"Save"</button>
+      </footer>
+    </form>
+  </dialog.AlertDialog>
+}
+
+pub view Field(label: Str, hint: Str = "", edit text: Text, ...input) {
+  <label>
+    {label}
+    <input aria-label={label} autocomplete="off" value={edit @text} .../>
+    if not hint.is_empty() { <small>{hint}</small> }
+  </label>
+}

@@ -1,0 +1,24 @@
+// Which dialog is open, and the ways to open one.
+import ../forms/clip_form { ClipForm }
+import ../rules/show { Clip }
+import ../rules/span { Minute, Span }
+import ../timeline/layout { Track }
+import ./plan
+import ./rehearsal
+
+pub type Subject = new_clip(ClipForm) | clip(ClipForm)
+
+pub var subject: Subject? = none
+
+pub fn close() { @subject = none }
+
+// Ids are random, so that two tabs don't give the same one to different things.
+pub fn new_id() -> Int { Random.below(1 << 48) }
+
+pub fn edit_clip(clip: Clip) { @subject = :clip(clip_form.filled(plan.show, clip)) }
+
+pub fn add_clip(track: Track, start: Minute) {
+  span = Span { start, end: min(start + track.usual_length, plan.show.length) }
+  product = if track is :coupon { none } else { rehearsal.product_at(start)?.id }
+  @subject = :new_clip(clip_form.blank(plan.show, new_id(), track, span, product))
+}
