@@ -26,6 +26,7 @@ body { background: var(--stage); }
 .tint-boast { --tint: #a9b2c9; }
 
 .panel {
+  --background: var(--panel);
   overflow: clip;
   border: 1px solid var(--line);
   border-radius: 12px;

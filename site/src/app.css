@@ -8,7 +8,7 @@ main {
 }
 
 .timeline { grid-area: timeline; }
-.desk { grid-area: desk; padding: 12px 16px 16px; }
+.desk { grid-area: desk; padding: 2px 16px 16px; }
 aside { position: sticky; top: 12px; grid-area: phone; }
 
 @media (max-width: 960px) {

@@ -1,6 +1,8 @@
+import widgets/toasts
 import widgets/tooltips
-import ./desk/findings { Findings }
+import ./desk/desk { Desk }
 import ./forms/clip_dialog { ClipDialog }
+import ./forms/product_dialog { ProductDialog }
 import ./phone/phone { Preview }
 import ./state/editor
 import ./state/plan
@@ -18,9 +20,10 @@ view Page() {
     <main>
       <section class="panel timeline" aria-label="Timeline"><Timeline/></section>
       <aside id="preview" aria-label="Phone preview"><Preview/></aside>
-      <section class="panel desk"><Findings/></section>
+      <section class="panel desk"><Desk/></section>
     </main>
     <OpenDialog/>
+    <toasts.ToastList/>
     <tooltips.Tooltips/>
   </div>
 }
@@ -29,7 +32,8 @@ view OpenDialog() {
   subject = editor.subject else return
 
   match subject {
-    :new_clip(entered) => <ClipDialog initial={entered} is_new={true}/>
-    :clip(entered) => <ClipDialog initial={entered} is_new={false}/>
+    :new_clip(entered) => <ClipDialog key={entered.id} initial={entered} is_new={true}/>
+    :clip(entered) => <ClipDialog key={entered.id} initial={entered} is_new={false}/>
+    :product(existing) => <ProductDialog key={existing?.id} existing={existing}/>
   }
 }

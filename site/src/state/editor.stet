@@ -1,12 +1,12 @@
 // Which dialog is open, and the ways to open one.
 import ../forms/clip_form { ClipForm }
-import ../rules/show { Clip }
+import ../rules/show { Clip, Product }
 import ../rules/span { Minute, Span }
 import ../timeline/layout { Track }
 import ./plan
 import ./rehearsal
 
-pub type Subject = new_clip(ClipForm) | clip(ClipForm)
+pub type Subject = new_clip(ClipForm) | clip(ClipForm) | product(Product?)
 
 pub var subject: Subject? = none
 
@@ -14,6 +14,9 @@ pub fn close() { @subject = none }
 
 // Ids are random, so that two tabs don't give the same one to different things.
 pub fn new_id() -> Int { Random.below(1 << 48) }
+
+// With none, this adds a product.
+pub fn edit_product(product: Product?) { @subject = :product(product) }
 
 pub fn edit_clip(clip: Clip) { @subject = :clip(clip_form.filled(plan.show, clip)) }
 

@@ -1,7 +1,7 @@
 // The show that's being planned, which is saved in the browser at each change.
 import storage
 import extra/undo
-import ../rules/audit { audit }
+import ../rules/audit { Audit, audit }
 import ../rules/clock
 import ../rules/edits { Move, Refusal }
 import ../rules/money { Money }
@@ -80,6 +80,8 @@ pub fn redo_change() {
   var plan = copy @saved.value
   if @history.redo(edit plan) { save(plan) }
 }
+
+pub fn audit_of(product: Int) -> Audit? { @audits.first_where(it => it.product.id == product) }
 
 // These write times and amounts as this show does.
 pub fn time(minute: Int) -> Text { clock.format(@show.starts_at + minute) }

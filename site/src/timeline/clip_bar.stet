@@ -100,7 +100,7 @@ fn press(clip: Int, event: KeyEvent) {
 // Colors each stretch of a host's claim by whether it's true.
 view Verdicts(clip: Clip) {
   :boast(boast) = clip.content else return
-  checked = plan.audits.first_where(it => it.product.id == boast.product) else return
+  checked = plan.audit_of(boast.product) else return
 
   for run in checked.verdicts key run.span.start {
     (start, end) = (max(run.span.start, clip.span.start), min(run.span.end, clip.span.end))

@@ -1,0 +1,29 @@
+// The tabs under the timeline.
+import widgets/tabs
+import ./findings { Findings }
+import ./products { Products }
+
+table Tab  | label: Str {
+  findings | "Findings"
+  products | "Products"
+}
+
+pub view Desk() {
+  var tab = Tab.findings
+
+  <tabs.Tabs
+    id="desk"
+    aria-label="Details"
+    items={Tab.all}
+    selected={@tab}
+    on.select={@tab = value}
+  >
+    view label(item) { {item.label} }
+  </tabs.Tabs>
+  <tabs.Panel id="desk">
+    match @tab {
+      :findings => <Findings/>
+      :products => <Products/>
+    }
+  </tabs.Panel>
+}

@@ -1,0 +1,76 @@
+// The products, each with tonight's lowest price and the way to get it.
+import fields
+import icons { Icon }
+import extra/data_table
+import ../rules/audit { Audit }
+import ../rules/money { Money }
+import ../state/editor
+import ../state/plan
+import ./findings { Replay, Route }
+
+// The margin is that of the cheapest order, after any gifts that come with it.
+data Row { id: Int, name: Text, list_price: Money, cost: Money, lowest: Money?, margin: Money? }
+pub Row is fields.Fields
+
+fn row_for(checked: Audit) -> Row {
+  product = checked.product
+  Row {
+    id: product.id,
+    name: product.name,
+    list_price: product.list_price,
+    cost: product.cost,
+    lowest: checked.lowest?.paid(),
+    margin: checked.lowest.map(best => best.paid() - plan.show.cost(product, best.bought_at)),
+  }
+}
+
+pub view Products() {
+  live columns = [
+    data_table.column("name", "Product"),
+    data_table.column("list_price", "List price"),
+    data_table.column("cost", "Cost"),
+    data_table.column("lowest", "Lowest"),
+    data_table.column("margin", "After cost and gifts"),
+    data_table.column("route", "How to get it", cell_class: "wrap", has_data: false),
+  ]
+  live rows = plan.audits.map(row_for)
+  live table = data_table.table(@rows, row => "{row.id}", @columns)
+
+  <data_table.Table table={@table} label="Products" empty="There are no products yet.">
+    view cell(row, field) { <Cell row={row} field={field}/> }
+  </data_table.Table>
+  <button class="add" on.click={editor.edit_product(none)}>
+    <Icon name={icons.plus}/>"Add a product"
+  </button>
+}
+
+view Cell(row: Row, field: Str) {
+  checked = plan.audit_of(row.id) else return
+  product = checked.product
+
+  match field {
+    "name" => <button
+      class="link"
+      aria-label="Edit {row.name}"
+      on.click={editor.edit_product(product)}
+    >
+      "{product.emoji} {row.name}"
+    </button>
+    "list_price" => <Amount amount={row.list_price}/>
+    "cost" => <Amount amount={row.cost}/>
+    "lowest" => <b><Amount amount={row.lowest}/></b>
+    "margin" => <Amount amount={row.margin}/>
+    else => if checked.lowest is some(best) {
+      <div class="how">
+        <Route purchase={best}/>
+        <Replay product={product} purchase={best} about="{row.name} at its lowest"/>
+      </div>
+    } else {
+      <span class="muted">"It isn't on sale until it has a segment."</span>
+    }
+  }
+}
+
+view Amount(amount: Money?) {
+  <span class="amount" class.negative={(amount else 0) < 0}>{amount.map(plan.money) else "–"}</span>
+}

@@ -1,0 +1,69 @@
+// The dialog that adds or changes a product.
+import widgets/toasts
+import ../rules/edits
+import ../rules/show { Product }
+import ../state/editor
+import ../state/plan
+import ./entries
+import ./form_dialog { Field, FormDialog }
+
+const pictures: List<Text> = [
+  "📦", "🧴", "💄", "🎧", "📱", "⌚", "🎮", "☕", "🍳", "🍫", "🍵", "👟", "👗", "🧥", "👜", "💍",
+  "🧸", "🕯️", "🪴", "📚",
+]
+
+pub view ProductDialog(existing: Product?) {
+  var name = existing?.name else ""
+  var emoji = existing?.emoji else pictures[0]
+  var list_price = existing.map(product => "{product.list_price}") else ""
+  var cost = existing.map(product => "{product.cost}") else ""
+  var problem: Text? = none
+
+  fn save() {
+    {
+      product = Product {
+        id: existing?.id else editor.new_id(),
+        name: entries.name("Name", @name),
+        emoji: @emoji,
+        list_price: entries.price("List price", @list_price),
+        cost: entries.price("Cost to you", @cost),
+      }
+
+      plan.change(it => edits.put_product(edit it, product))
+      editor.close()
+    } catch refusal {
+      @problem = refusal.reason
+    }
+  }
+
+  fn remove() {
+    product = existing else return
+    plan.adjust(it => edits.remove_product(edit it, product.id))
+    editor.close()
+    toasts.show("Deleted {product.name} and its part of the timeline. Undo brings them back.")
+  }
+
+  <FormDialog
+    title={if existing is none { "Add a product" } else { "Edit the product" }}
+    problem={@problem}
+    removal={if existing is none { none } else { "Delete" }}
+    on.save={save()}
+    on.remove={remove()}
+  >
+    <div class="full"><Field label="Name" text={edit @name}/></div>
+    <Field label="List price" inputmode="decimal" text={edit @list_price}/>
+    <Field label="Cost to you" inputmode="decimal" text={edit @cost}/>
+    <div class="full pictures" role="group" aria-label="Picture">
+      for picture in pictures {
+        <button
+          type="button"
+          class="ghost icon"
+          aria-pressed={picture == @emoji}
+          on.click={@emoji = picture}
+        >
+          {picture}
+        </button>
+      }
+    </div>
+  </FormDialog>
+}
