@@ -1,11 +1,13 @@
 // The tabs under the timeline.
 import widgets/tabs
+import ./coupon_rules { CouponRules }
 import ./findings { Findings }
 import ./products { Products }
 
 table Tab  | label: Str {
   findings | "Findings"
   products | "Products"
+  coupon_rules | "Coupon rules"
 }
 
 pub view Desk() {
@@ -24,6 +26,7 @@ pub view Desk() {
     match @tab {
       :findings => <Findings/>
       :products => <Products/>
+      :coupon_rules => <CouponRules/>
     }
   </tabs.Panel>
 }
