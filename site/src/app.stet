@@ -1,8 +1,10 @@
+import widgets/dialog
 import widgets/toasts
 import widgets/tooltips
 import ./desk/desk { Desk }
 import ./forms/clip_dialog { ClipDialog }
 import ./forms/product_dialog { ProductDialog }
+import ./forms/settings_dialog { SettingsDialog }
 import ./phone/phone { Preview }
 import ./state/editor
 import ./state/plan
@@ -23,6 +25,7 @@ view Page() {
       <section class="panel desk"><Desk/></section>
     </main>
     <OpenDialog/>
+    <dialog.ConfirmDialog/>
     <toasts.ToastList/>
     <tooltips.Tooltips/>
   </div>
@@ -35,5 +38,6 @@ view OpenDialog() {
     :new_clip(entered) => <ClipDialog key={entered.id} initial={entered} is_new={true}/>
     :clip(entered) => <ClipDialog key={entered.id} initial={entered} is_new={false}/>
     :product(existing) => <ProductDialog key={existing?.id} existing={existing}/>
+    :settings => <SettingsDialog/>
   }
 }

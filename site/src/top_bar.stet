@@ -1,6 +1,7 @@
 // The show's name, the count of what's wrong with it, and the tools that act on all of it.
 import icons { Icon }
 import ./desk/findings { Tally }
+import ./show_menu { ShowMenu }
 import ./state/plan
 
 pub view TopBar() {
@@ -30,6 +31,7 @@ pub view TopBar() {
       >
         <Icon name={icons.redo_2}/>
       </button>
+      <ShowMenu/>
     </div>
   </header>
 }

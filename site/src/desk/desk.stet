@@ -4,9 +4,9 @@ import ./coupon_rules { CouponRules }
 import ./findings { Findings }
 import ./products { Products }
 
-table Tab  | label: Str {
-  findings | "Findings"
-  products | "Products"
+table Tab      | label: Str {
+  findings     | "Findings"
+  products     | "Products"
   coupon_rules | "Coupon rules"
 }
 

@@ -68,3 +68,18 @@ pub fn route(purchase: Purchase) -> List<Text> {
   steps.push("Buy at {time(purchase.bought_at)} for {money(purchase.paid())}")
   steps
 }
+
+// The findings as plain text, to send to the host.
+pub fn as_text() -> Text {
+  var lines: List<Text> = [plan.show.title]
+  for topic in Topic.all {
+    lines.push("\n{topic.heading}")
+    if about(topic).is_empty() { lines.push(topic.if_none) }
+    for finding in about(topic) {
+      lines.push("- {finding.product.name}, {plan.times(finding.span)}. {finding.text}")
+      if finding.evidence is some(purchase) { lines.push("  {route(purchase).join(" > ")}") }
+    }
+  }
+
+  lines.join("\n")
+}

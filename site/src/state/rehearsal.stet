@@ -45,6 +45,12 @@ pub fn replay(product_id: Int, purchase: Purchase) {
   Window.scroll_into_view("preview")
 }
 
+pub fn rewind() {
+  pin(none)
+  join_at(0)
+  seek(0)
+}
+
 pub fn play_or_pause() {
   if not @is_playing and @now == last_minute() { @playhead = 0 }
   @is_playing = not @is_playing

@@ -71,7 +71,12 @@ pub view PriceLane(checked: Audit) {
         </small>
       </span>
     </div>
-    <div class="lane" on.click={visit(layout.minute_at(plan.show, event.x, event.width))}>
+    // A click is only a shortcut for the playhead and the phone's shelf, which both take keys.
+    <div
+      class="lane"
+      role="presentation"
+      on.click={visit(layout.minute_at(plan.show, event.x, event.width))}
+    >
       for loss in checked.losses key loss.span.start {
         <Level class="alarm" span={loss.span} depth={0.0}/>
       }

@@ -34,6 +34,9 @@
 .add { flex: none; width: 26px; height: 26px; min-height: 0; margin-inline-start: auto; }
 .track .lane { height: calc(var(--rows) * var(--row-height) + 5px); }
 
+.first-steps { padding: 28px 16px; border-top: 1px solid var(--line); text-align: center; }
+.first-steps p { margin: 0 0 12px; color: var(--muted-foreground); }
+
 @media (max-width: 640px) {
   .sheet { --label-width: 72px; }
   .sheet :global(.row-label > span) { display: none; }

@@ -19,7 +19,14 @@ pub view Timeline() {
       <Overlay/>
     </div>
   </div>
-  <Legend/>
+  if plan.show.products.is_empty() { <FirstSteps/> } else { <Legend/> }
+}
+
+view FirstSteps() {
+  <div class="first-steps">
+    <p>"Start with something to sell. Then give it a segment, and drop a few coupons."</p>
+    <button class="primary" on.click={editor.edit_product(none)}>"Add the first product"</button>
+  </div>
 }
 
 view TrackRow(track: Track) {
@@ -27,7 +34,7 @@ view TrackRow(track: Track) {
   live rows = (@clips.map(it => it.row).max() else 0) + 1
 
   fn add_where_clicked(event: PointerEvent) {
-    if not event.target_is_self { return }
+    if not event.target_is_self or plan.show.products.is_empty() { return }
     editor.add_clip(track, layout.minute_at(plan.show, event.x, event.width))
   }
 
@@ -39,6 +46,7 @@ view TrackRow(track: Track) {
         class="ghost icon small add"
         aria-label="Add a {track.noun}"
         data-tip="Add at the playhead"
+        disabled={plan.show.products.is_empty()}
         on.click={editor.add_clip(track, rehearsal.now)}
       >
         <Icon name={icons.plus}/>

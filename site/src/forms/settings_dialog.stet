@@ -1,0 +1,51 @@
+// The dialog for the show's name, time and currency.
+import ../rules/clock
+import ../rules/edits { Refusal }
+import ../rules/money { Currency }
+import ../rules/show { Show, shortest_show }
+import ../rules/span { longest_show }
+import ../state/editor
+import ../state/plan
+import ./entries
+import ./form_dialog { Field, FormDialog }
+
+pub view SettingsDialog() {
+  var title = plan.show.title
+  var starts_at = plan.time(0)
+  var length = "{plan.show.length}"
+  var currency = plan.show.currency
+  var problem: Text? = none
+
+  fn save() {
+    {
+      next = Show {
+        ..plan.show,
+        title: entries.name("Title", @title),
+        starts_at: clock.parse(@starts_at)
+          else fail Refusal { reason: "“Starts at” needs a time such as 20:00." },
+        length: entries.whole_number("Length", @length, shortest_show, longest_show),
+        currency: @currency,
+      }
+
+      plan.change(it => it = copy next)
+      editor.close()
+    } catch refusal {
+      @problem = refusal.reason
+    }
+  }
+
+  <FormDialog title="Show settings" problem={@problem} on.save={save()}>
+    <div class="full"><Field label="Title" text={edit @title}/></div>
+    <Field label="Starts at" hint="The whole timeline moves with it" text={edit @starts_at}/>
+    <Field label="Length" hint="In minutes" inputmode="numeric" text={edit @length}/>
+    <label>
+      "Currency"
+      <select aria-label="Currency" value={edit @currency}>
+        for choice in Currency.all key choice {
+          <option value={choice.name}>"{choice.symbol} {choice.label}"</option>
+        }
+      </select>
+      <small>"This changes only the symbol"</small>
+    </label>
+  </FormDialog>
+}

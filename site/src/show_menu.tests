@@ -1,0 +1,81 @@
+import test_tabs { BrowserTab, css, open_tab }
+
+with test_tabs
+
+fn choose(tab: BrowserTab, item: Str) {
+  tab.click("Show")
+  tab.click(item)
+}
+
+test "a show can be moved across midnight, and into another currency" {
+  tab = open_tab("/")
+  choose(tab, "Settings…")
+  tab.type("Starts at", "23:30")
+  tab.type("Currency", "€ Euro")
+  tab.click("Save")
+  expect tab.texts(css(".topic-loss .finding:first-child .route li:last-child"))
+    == ["Buy at 00:02 for €71.40"]
+}
+
+test "a show can't be cut short of its clips, and the playhead stays inside it" {
+  tab = open_tab("/")
+  choose(tab, "Settings…")
+  tab.type("Length", "60")
+  tab.click("Save")
+  expect tab.is_visible("Something on the timeline runs until 21:30, after the show ends.")
+  tab.type("Length", "120")
+  tab.click("Save")
+  tab.type("Playhead", "119")
+  tab.click("Join now")
+  tab.click("Undo")
+  expect tab.texts(css(".clock")) == ["21:29"] and tab.texts(css(".total b")) == ["$89.00"]
+}
+
+test "an empty show asks for a product first, and has nothing to report" {
+  tab = open_tab("/")
+  choose(tab, "Start an empty show")
+  tab.click("Cancel")
+  expect tab.count(css(".clip")) == 20
+  choose(tab, "Start an empty show")
+  tab.click("Replace")
+  expect tab.texts(css(".tally span")) == ["0 prices below cost", "0 false claims"]
+  expect tab.is_disabled("Add a segment")
+  tab.click("Add the first product")
+  tab.type("Name", "Mug")
+  tab.type("List price", "9.50")
+  tab.type("Cost to you", "10")
+  tab.click("Save")
+  tab.click("Add a segment")
+  tab.click("Save")
+  expect tab.texts(css(".finding h3")) == ["📦 Mug 20:00–21:00"]
+  expect tab.texts(css(".route li")) == ["Join by 20:00", "Buy at 20:00 for $9.50"]
+}
+
+test "a show that's downloaded can be opened in another browser" {
+  tab = open_tab("/")
+  tab.press_in("Welcome coupon, 20:02–20:07", "right")
+  choose(tab, "Download")
+  file = tab.downloads()[0]
+  other = open_tab("/", browser: "other")
+  other.add_file("show.json", "application/json", file.body)
+  other.type(css("input[type=file]"), "show.json")
+  other.click("Replace")
+  expect other.is_visible("Welcome coupon, 20:03–20:08")
+}
+
+test "a file that isn't a show changes nothing" {
+  tab = open_tab("/")
+  tab.add_file("notes.json", "application/json", "[1, 2]".bytes)
+  tab.type(css("input[type=file]"), "notes.json")
+  expect tab.is_visible("notes.json couldn't be opened. It isn't a show from this page.")
+  expect tab.is_disabled("Undo")
+}
+
+test "the copied findings have each purchase" {
+  tab = open_tab("/")
+  choose(tab, "Copy the findings")
+  expect (tab.copied() else "").lines()[7..9] == [
+    "- Espresso Maker, 21:08–21:15. It sells for $143.10 and costs $146.00 with gifts, so you lose $2.90 an order.",
+    "  Join by 20:51 > Claim Big spender at 20:51 > Claim Thank you at 21:08 > Buy at 21:08 for $143.10",
+  ]
+}
