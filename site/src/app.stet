@@ -1,10 +1,12 @@
 import widgets/dialog
+import widgets/shortcuts
 import widgets/toasts
 import widgets/tooltips
 import ./desk/desk { Desk }
 import ./forms/clip_dialog { ClipDialog }
 import ./forms/product_dialog { ProductDialog }
 import ./forms/settings_dialog { SettingsDialog }
+import ./help { HelpDialog }
 import ./phone/phone { Preview }
 import ./state/editor
 import ./state/plan
@@ -12,7 +14,12 @@ import ./timeline/timeline { Timeline }
 import ./top_bar { TopBar }
 
 view Page() {
-  <div class="studio dark">
+  var listener = shortcuts.Listener()
+
+  <div
+    class="studio dark"
+    on.keydown={if @listener.press(event, help.commands) is some(chosen) { help.run(chosen) }}
+  >
     <TopBar/>
     if plan.is_unreadable {
       <p class="alert warning" role="alert">
@@ -39,5 +46,6 @@ view OpenDialog() {
     :clip(entered) => <ClipDialog key={entered.id} initial={entered} is_new={false}/>
     :product(existing) => <ProductDialog key={existing?.id} existing={existing}/>
     :settings => <SettingsDialog/>
+    :help => <HelpDialog/>
   }
 }

@@ -2,6 +2,7 @@
 import icons { Icon }
 import ./desk/findings { Tally }
 import ./show_menu { ShowMenu }
+import ./state/editor
 import ./state/plan
 
 pub view TopBar() {
@@ -32,6 +33,14 @@ pub view TopBar() {
         <Icon name={icons.redo_2}/>
       </button>
       <ShowMenu/>
+      <button
+        class="ghost icon"
+        aria-label="Help"
+        data-tip="How it works"
+        on.click={editor.show_help()}
+      >
+        <Icon name={icons.circle_question_mark}/>
+      </button>
     </div>
   </header>
 }

@@ -6,7 +6,7 @@ import ../timeline/layout { Track }
 import ./plan
 import ./rehearsal
 
-pub type Subject = new_clip(ClipForm) | clip(ClipForm) | product(Product?) | settings
+pub type Subject = new_clip(ClipForm) | clip(ClipForm) | product(Product?) | settings | help
 
 pub var subject: Subject? = none
 
@@ -19,6 +19,8 @@ pub fn new_id() -> Int { Random.below(1 << 48) }
 pub fn edit_product(product: Product?) { @subject = :product(product) }
 
 pub fn edit_settings() { @subject = :settings }
+
+pub fn show_help() { @subject = :help }
 
 pub fn edit_clip(clip: Clip) { @subject = :clip(clip_form.filled(plan.show, clip)) }
 

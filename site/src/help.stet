@@ -1,0 +1,54 @@
+// The keyboard's shortcuts, and the dialog that explains the page.
+import widgets/dialog
+import widgets/shortcuts { Command }
+import ./state/editor
+import ./state/plan
+import ./state/rehearsal
+
+pub type Action = play | back | forward | join | undo | redo | help
+
+pub const commands: List<Command<Action>> = [
+  Command { id: :play, label: "Play or pause", keys: "k" },
+  Command { id: :back, label: "Back a minute", keys: "j" },
+  Command { id: :forward, label: "Forward a minute", keys: "l" },
+  Command { id: :join, label: "Have the viewer join now", keys: "v" },
+  Command { id: :undo, label: "Undo", keys: "mod+z" },
+  Command { id: :redo, label: "Redo", keys: "mod+shift+z" },
+  Command { id: :help, label: "Show this help", keys: "?" },
+]
+
+pub fn run(chosen: Action) {
+  match chosen {
+    :play => rehearsal.play_or_pause()
+    :back => rehearsal.seek(rehearsal.now - 1)
+    :forward => rehearsal.seek(rehearsal.now + 1)
+    :join => rehearsal.join_at(rehearsal.now)
+    :undo => plan.undo_change()
+    :redo => plan.redo_change()
+    :help => editor.show_help()
+  }
+}
+
+pub view HelpDialog() {
+  <dialog.Dialog class="help" aria-label="How it works" on.close={editor.close()}>
+    <h2>"How it works"</h2>
+    <p>
+      <b>"Plan. "</b>
+      "Drag anything on the timeline to move it, drag its edge to resize it, or click it to change "
+      "it. With the keys, the arrows move it, Shift and an arrow resize it, and Delete removes it."
+    </p>
+    <p>
+      <b>"Rehearse. "</b>
+      "Slide the white flag through the show, and the blue one to when the viewer joins. She buys "
+      "one item, and is as sharp as can be: she claims each coupon at the last moment, so that it "
+      "lasts longest, and spends the best combination."
+    </p>
+    <p>
+      <b>"Check. "</b>
+      "A price is below cost if it's less than the product and its gifts cost you. The host's claim "
+      "is false in any minute when nobody can get tonight's lowest price."
+    </p>
+    <shortcuts.Sheet commands={commands}/>
+    <button on.click={editor.close()}>"Close"</button>
+  </dialog.Dialog>
+}
