@@ -1,5 +1,5 @@
 // What the viewer sees under the playhead, and what her order means for the shop.
-import ../rules/checkout { Purchase, best_purchase }
+import ../rules/checkout { Purchase }
 import ../rules/show { Product }
 import ../state/plan
 import ../state/rehearsal
@@ -8,29 +8,27 @@ import ./stream { Stream }
 import ./wallet { Wallet }
 
 pub view Preview() {
-  live purchase = rehearsal.product.map(product => {
-    best_purchase(plan.show, product, rehearsal.joined, rehearsal.now)
-  }) else none
-
   <div class="phone">
     <Stream/>
     <div class="app light" tabindex="0" role="group" aria-label="Checkout">
       if rehearsal.product is some(product) {
         <Shelf chosen={product}/>
-        if @purchase is some(best) {
+        if rehearsal.purchase is some(best) {
           <Receipt product={product} purchase={best}/>
         } else if rehearsal.now < rehearsal.joined {
           <p class="closed">"She doesn't join until {plan.time(rehearsal.joined)}."</p>
         } else {
           <p class="closed">"{product.name} isn't on sale at {plan.time(rehearsal.now)}."</p>
         }
-        if rehearsal.joined <= rehearsal.now { <Wallet product={product} purchase={@purchase}/> }
+        if rehearsal.joined <= rehearsal.now {
+          <Wallet product={product} purchase={rehearsal.purchase}/>
+        }
       } else {
         <p class="closed">"Her checkout will show here once there's a product."</p>
       }
     </div>
   </div>
-  if rehearsal.product is some(product) and @purchase is some(best) {
+  if rehearsal.product is some(product) and rehearsal.purchase is some(best) {
     <Backstage product={product} purchase={best}/>
   }
 }

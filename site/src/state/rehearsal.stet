@@ -1,5 +1,5 @@
 // Where the playhead is, and who's watching.
-import ../rules/checkout { Purchase }
+import ../rules/checkout { Purchase, best_purchase }
 import ../rules/show { Product }
 import ../rules/span { Minute }
 import ./plan
@@ -21,6 +21,7 @@ pub live joined: Minute = @arrival.clamp(0, last_minute())
 // The product in her checkout is the one that was picked, or else the one that the host is showing.
 pub live pinned = @picked.map(id => plan.show.product(id)) else none
 pub live product = product_at(@now)
+pub live purchase = @product.map(it => best_purchase(plan.show, it, @joined, @now)) else none
 
 pub fn product_at(minute: Int) -> Product? {
   @pinned else plan.show.on_air(minute) else plan.show.products.first()

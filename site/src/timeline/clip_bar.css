@@ -45,6 +45,19 @@
 .verdict { position: absolute; inset-block: 0; border-bottom: 3px solid var(--good); background: #1d4d3d; }
 .verdict.is-false { border-color: var(--doubt); background: repeating-linear-gradient(45deg, #7a4d0c 0 4px, #5c3a0b 4px 8px); }
 
+.trail { position: absolute; bottom: 0; height: 2px; background: var(--viewer); pointer-events: none; }
+
+.trail::before {
+  content: "";
+  position: absolute;
+  inset: -3px auto auto -4px;
+  width: 8px;
+  height: 8px;
+  border-radius: 50%;
+  background: var(--viewer);
+  box-shadow: 0 0 0 1.5px var(--panel);
+}
+
 .edge { position: absolute; inset-block: 0; width: min(7px, 30%); cursor: ew-resize; }
 .at-start { left: 0; }
 .at-end { right: 0; }

@@ -6,12 +6,20 @@ import ../rules/show { Clip }
 import ../rules/span { Grip }
 import ../state/editor
 import ../state/plan
+import ../state/rehearsal
 import ../words
 import ./layout { Placed, percent }
 
 pub view ClipBar(placed: Placed) {
   live clip = placed.clip
   live drawn = placed.reach - @clip.span.start
+
+  // A short drop's caption goes on the stripes after it, where there's more room.
+  live caption_inset = if @drawn > 3 * @clip.span.length() {
+    percent(@clip.span.length(), @drawn)
+  } else {
+    0.0
+  }
 
   var grip = Grip.whole
   var grabbed_at = 0.0
@@ -71,7 +79,10 @@ pub view ClipBar(placed: Placed) {
       <span class="edge at-start" on.pointerdown={grab(:start, event)}></span>
       <span class="edge at-end" on.pointerdown={grab(:end, event)}></span>
     </span>
-    <span class="caption">{words.caption(plan.show, @clip.content)}</span>
+    <Trail placed={placed}/>
+    <span class="caption" style.left="{@caption_inset}%">
+      {words.caption(plan.show, @clip.content)}
+    </span>
     if @drag.is_lifted { <span class="readout">{plan.times(@clip.span)}</span> }
   </button>
 }
@@ -95,6 +106,20 @@ fn press(clip: Int, event: KeyEvent) {
 
   event.prevent_default()
   event.stop_propagation()
+}
+
+// For a coupon that's on the phone's receipt, this runs from her claim to her purchase.
+view Trail(placed: Placed) {
+  purchase = rehearsal.purchase else return
+  line = purchase.lines.first_where(it => it.step.drop.id == placed.clip.id) else return
+  start = placed.clip.span.start
+  drawn = placed.reach - start
+
+  <span
+    class="trail"
+    style.left="{percent(2 * (line.claimed_at - start) + 1, 2 * drawn)}%"
+    style.width="{percent(purchase.bought_at - line.claimed_at, drawn)}%"
+  ></span>
 }
 
 // Colors each stretch of a host's claim by whether it's true.

@@ -19,6 +19,13 @@
 .cost { border-top: 1px dashed var(--bad); }
 .hers { border-top: 2px solid var(--viewer); }
 .valid { background: repeating-linear-gradient(-45deg, #ff5c9d70 0 3px, #ff5c9d20 3px 6px); }
+.legend .carried {
+  height: 8px;
+  background:
+    radial-gradient(circle at 4px 50%, var(--viewer) 3.5px, transparent 4px),
+    linear-gradient(var(--viewer), var(--viewer)) center / 100% 2px no-repeat;
+}
+
 .untrue { border-bottom: 3px solid var(--doubt); background: #7a4d0c; }
 
 em {

@@ -124,11 +124,12 @@ view Level(span: Span, depth: F64, children: view() = view() {}, ...div) {
 
 pub view Legend() {
   <ul class="legend">
-    <li><i class="price"></i>"Lowest price anyone can reach"</li>
-    <li><i class="hers"></i>"This viewer's, where it's higher"</li>
+    <li><i class="price"></i>"Anyone's lowest price"</li>
+    <li><i class="hers"></i>"Hers, if higher"</li>
     <li><i class="cost"></i>"Cost with gifts"</li>
     <li><i class="loss"></i>"Below cost"</li>
     <li><i class="valid"></i>"Coupon still valid"</li>
+    <li><i class="carried"></i>"Claimed, and spent now"</li>
     <li><i class="untrue"></i>"False claim"</li>
   </ul>
 }

@@ -1,3 +1,4 @@
+.lane { z-index: 3; container-type: inline-size; }
 .ruler { --mark: #fff; height: 30px; }
 .arrival { --mark: var(--viewer); height: 26px; }
 
@@ -10,12 +11,11 @@
   font-size: 11px;
 }
 
-/* With a thumb of no width, each value lies in the middle of its own minute. */
+/* The thumb is one minute wide, so each value lies over its own minute. */
 input {
   position: absolute;
-  inset: 0 calc(50% / var(--minutes));
-  z-index: 1;
-  width: calc(100% - 100% / var(--minutes));
+  inset: 0;
+  width: 100%;
   height: 100%;
   min-height: 0;
   margin: 0;
@@ -26,14 +26,13 @@ input {
   touch-action: pan-y;
 }
 
-input::-webkit-slider-thumb { width: 1px; height: 26px; border: 0; appearance: none; }
-input::-moz-range-thumb { width: 1px; height: 26px; border: 0; }
+input::-webkit-slider-thumb { width: calc(100cqw / var(--minutes)); height: 26px; border: 0; appearance: none; }
+input::-moz-range-thumb { width: calc(100cqw / var(--minutes)); height: 26px; border: 0; }
 
 .flag {
   position: absolute;
   top: 50%;
   left: clamp(0px, var(--at) + 50% / var(--minutes) - 22px, 100% - 44px);
-  z-index: 3;
   width: 44px;
   border-radius: 5px;
   background: var(--mark);

@@ -24,3 +24,25 @@ test "the false minutes of a claim are marked on its clip" {
   marked = tab.bounding_box(css("[aria-label^='Dew Serum claim'] .is-false"))
   expect marked.x == clip.x and (clip.width / marked.width * 10.0).round() == 30.0
 }
+
+test "each coupon on the receipt has a trail from its claim to the playhead" {
+  tab = open_tab("/")
+  tab.type("Viewer joins", "7")
+  expect tab.count(css(".trail")) == 2
+  ruler = tab.bounding_box(css("#ruler"))
+  trail = tab.bounding_box(css("[aria-label^='Early bird'] .trail"))
+  playhead = tab.bounding_box(css("#playhead"))
+  edges = [trail.x, trail.x + trail.width, playhead.x + playhead.width / 2.0]
+  expect edges.map(x => ((x - ruler.x) / ruler.width * 90.0).to_fixed(1))
+    == ["15.5", "37.5", "37.5"]
+}
+
+test "a click on the ruler puts the playhead in that minute" {
+  tab = open_tab("/")
+  minute = each(0, 61, 89)
+  ruler = css("#ruler")
+  tab.point_at(ruler, tab.bounding_box(ruler).width * (F64(minute) + 0.7) / 90.0, 15.0)
+  tab.pointer_down()
+  tab.pointer_up()
+  expect tab.value("Playhead") == "{minute}"
+}
