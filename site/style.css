@@ -19,6 +19,11 @@
 
 body { background: var(--stage); }
 
+.studio {
+  --card: var(--raised);
+  --popover: var(--raised);
+}
+
 .tint-segment { --tint: #8b8dff; }
 .tint-flash { --tint: #f5a524; }
 .tint-coupon { --tint: #ff5c9d; }

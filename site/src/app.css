@@ -9,6 +9,7 @@ main {
 
 .timeline { grid-area: timeline; }
 .desk { grid-area: desk; padding: 2px 16px 16px; }
+.desk :global([role="tabpanel"]) { padding-top: 14px; }
 aside { position: sticky; top: 12px; grid-area: phone; }
 
 @media (max-width: 960px) {

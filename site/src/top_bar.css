@@ -15,3 +15,7 @@ hgroup { flex: 1 1 240px; min-width: 0; }
 h1 { margin: 0; overflow: hidden; font-size: 19px; line-height: 1.25; text-overflow: ellipsis; white-space: nowrap; }
 hgroup p { margin: 0; color: var(--muted-foreground); font-size: 12.5px; }
 .tools { display: flex; gap: 2px; margin-inline-start: auto; }
+
+@media (max-width: 640px) {
+  hgroup p { display: none; }
+}

@@ -47,3 +47,21 @@ pub fn name(show: Show, content: Content) -> Text {
     :boast(_) => "{product_name} claim"
   }
 }
+
+// All that a clip's caption has no room for.
+pub fn details(show: Show, content: Content) -> Text {
+  more = match content {
+    :segment(segment) => if segment.stays_listed {
+      "stays on sale after"
+    } else {
+      "on sale only now"
+    }
+    :flash(flash) => show.currency.format(flash.price)
+    :coupon(coupon) =>
+      "{coupon.kind.label}, {terms(show.currency, coupon)}, valid for {coupon.valid_for} min"
+    :gift(gift) => "costs you {show.currency.format(gift.cost)}"
+    :boast(_) => "“tonight's lowest price”"
+  }
+
+  "{name(show, content)}: {more}"
+}

@@ -66,6 +66,7 @@ pub view ClipBar(placed: Placed) {
     class="clip plain"
     class.lifted={@drag.is_lifted}
     aria-label="{words.name(plan.show, @clip.content)}, {plan.times(@clip.span)}"
+    data-tip={if @drag.is_lifted { none } else { words.details(plan.show, @clip.content) }}
     style.left="{percent(@clip.span.start, plan.show.length)}%"
     style.width="{percent(@drawn, plan.show.length)}%"
     style.--row="{placed.row}"

@@ -1,5 +1,6 @@
 // The ruler and the tracks.
 import icons { Icon }
+import page
 import ../state/editor
 import ../state/plan
 import ../state/rehearsal
@@ -10,8 +11,15 @@ import ./ruler { Overlay, Ruler }
 import ./transport { Transport }
 
 pub view Timeline() {
+  task follow_playhead {
+    restart on rehearsal.now
+
+    await next_draw()
+    reveal_playhead()
+  }
+
   <Transport/>
-  <div class="scroller">
+  <div id="scroller" class="scroller">
     <div class="sheet" style.--minutes="{plan.show.length}">
       <Ruler/>
       for track in Track.all key track { <TrackRow track={track}/> }
@@ -20,6 +28,18 @@ pub view Timeline() {
     </div>
   </div>
   if plan.show.products.is_empty() { <FirstSteps/> } else { <Legend/> }
+}
+
+// A long show scrolls sideways. This brings the playhead back without scrolling the page itself.
+fn reveal_playhead() {
+  frame = page.rect("#scroller") else return
+  sheet = page.rect("#scroller > *") else return
+  ruler = page.rect("#ruler") else return
+  playhead = page.rect("#playhead") else return
+  labels_width = ruler.x - sheet.x
+  if frame.x + labels_width <= playhead.x + 1.0 <= frame.x + frame.width { return }
+  left = playhead.x - ruler.x - (frame.width - labels_width) / 2.0
+  Window.scroll("scroller", left.to_int_clamped(0, 100_000), 0)
 }
 
 view FirstSteps() {

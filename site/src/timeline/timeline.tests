@@ -1,4 +1,4 @@
-import test_tabs { css, open_tab }
+import test_tabs { css, open_tab, wait }
 
 with test_tabs
 
@@ -45,4 +45,22 @@ test "a click on the ruler puts the playhead in that minute" {
   tab.pointer_down()
   tab.pointer_up()
   expect tab.value("Playhead") == "{minute}"
+}
+
+test "a clip's tooltip has its terms" {
+  tab = open_tab("/")
+  expect tab.attribute("Early bird coupon, 20:12–20:16", "data-tip")
+    == "Early bird coupon: Platform, 15% off, up to $20, valid for 25 min"
+}
+
+test "on a narrow screen only the timeline scrolls sideways, and it follows the playhead" {
+  tab = open_tab("/")
+  tab.resize(390, 800)
+  tab.click("Show on phone: Sneakers, 21:17–21:25")
+  wait(1s)
+  expect 80.0 < tab.bounding_box(css("#playhead")).x < 380.0
+  for name in ["Findings", "Products", "Coupon rules"] {
+    tab.click(name)
+    expect not tab.overflows_horizontally(css("html"))
+  }
 }
