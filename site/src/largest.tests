@@ -1,0 +1,56 @@
+// The page, with a show that's at every limit at once.
+import json
+import test_tabs { css, open_tab }
+import ./rules/coupon { Coupon, Discount, Kind }
+import ./rules/edits { most_clips, most_coupons, most_products }
+import ./rules/show { Boast, Clip, Content, Flash, Gift, Product, Segment, Show }
+import ./rules/span { Span, longest_show }
+
+// Every coupon combines with all those of other kinds, and none expires.
+fn largest_show() -> Show {
+  products = List.filled_by(most_products, id => {
+    Product { id, name: "Product number {id}", emoji: "📦", list_price: 200, cost: 100 }
+  })
+
+  var clips = List<Clip>()
+  for id in 0..most_coupons {
+    discount: Discount = if id % 3 == 0 { :percent(10, none) } else { :amount(10) }
+    coupon = Coupon {
+      name: "Coupon {id}",
+      kind: Kind.all[id % 4],
+      discount,
+      valid_for: longest_show,
+    }
+
+    clips.push(Clip { id, span: Span { start: id * 4, end: id * 4 + 3 }, content: :coupon(coupon) })
+  }
+
+  for id in most_coupons..most_clips {
+    (product, start) = (id % most_products, (id - most_coupons) * 2)
+    content: Content = match (id - most_coupons) / most_products {
+      0 => :segment(Segment { product })
+      3 => :gift(Gift { product, name: "Gift", cost: 5 })
+      6 => :boast(Boast { product })
+      else => :flash(Flash { product, price: 150 })
+    }
+
+    clips.push(Clip { id, span: Span { start, end: start + 8 }, content })
+  }
+
+  Show { title: "Marathon", starts_at: 0, length: longest_show, products, clips }
+}
+
+test "the largest show opens, and can be edited" with test_tabs {
+  set_time_limit(120s)
+  tab = open_tab("/")
+  tab.store(:local, "show", json.encode(largest_show()))
+  tab.reload()
+
+  // Four coupons take 10% each off 150.00, which leaves 135.00, 121.50, 109.35 and then 98.42.
+  expect tab.texts(css(".chart small")).all(text => text == "as low as $98.42")
+  for _ in 0..3 {
+    tab.press_in(css("[aria-label^='Coupon 0 coupon']"), "right")
+  }
+
+  expect tab.is_visible("Coupon 0 coupon, 00:03–00:06")
+}
