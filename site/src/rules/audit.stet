@@ -52,6 +52,11 @@ pub fn audit(show: Show, product: Product) -> Audit {
     }
   }
 
+  // Each minute's price can be reached, and can't be beaten in that minute.
+  claim result.prices.size == show.length and every now, entry in result.prices {
+    if entry is some(price) { is_best_price(show, product, now, price) }
+  }
+
   // Each loss is real, and no viewer can buy under cost without its being listed.
   claim every loss in result.losses { is_real(show, product, loss) }
   claim every joined: Minute {
