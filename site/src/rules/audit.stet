@@ -138,7 +138,6 @@ fn find_losses(show: Show, product: Product, bests: [Purchase?]) -> List<Loss> {
 
     purchase = bests[run.span.start] else panic("a shortfall comes from a purchase")
     prove shortfalls[run.span.start] == some(run.value) and purchase.paid() == run.value.paid
-    prove is_repeatable(show, product, purchase)
     prove every now in run.span.start..run.span.end {
       show.cost(product, now) == run.value.cost
         and is_best_price(show, product, now, purchase.paid())

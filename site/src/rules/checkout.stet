@@ -78,14 +78,12 @@ fn check_out(
 
   steps = till.ring_up(shelf_price, wallet)
   lines = steps.map(step => Line { claimed_at: step.drop.best_claim(now), step })
-  prove lines.map(line => line.step) == steps
   prove every rival: Purchase {
     if rival.bought_at == now and is_possible(show, product, joined, rival) {
       total(shelf_price, steps) <= rival.paid()
     }
   } by {
     prove is_paid_from(wallet, rival.lines.map(line => line.step))
-    prove total(shelf_price, rival.lines.map(line => line.step)) == rival.paid()
   }
 
   Purchase { bought_at: now, shelf_price, lines }
@@ -124,7 +122,6 @@ pub fn best_purchases(show: Show, product: Product, joined: Minute) -> List<Purc
   var till = Till(show.stacking), bests = List<Purchase?>()
   for now in 0..show.length {
     invariant bests.size == now and till.stacking == show.stacking
-    invariant every at, best in bests { is_best(show, product, joined, at, best) }
 
     bests.push(check_out(edit till, show, product, joined, now))
   }

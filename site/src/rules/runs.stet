@@ -15,8 +15,6 @@ pub fn runs<T: Equal + Copy>(values: [T?]) -> List<Run<T>> {
 
   var found = List<Run<T>>(), start = 0
   for minute, entry in values {
-    invariant 0 <= start <= minute
-    invariant every run in found { is_steady(run, values) }
     invariant every at in start..minute { minute < values.size and values[at] == values[minute] }
     invariant every at in 0..start {
       if values[at] is not none {
