@@ -1,9 +1,11 @@
 // Puts the audits into words, each with the purchase that backs it up.
-import ../rules/audit { Audit, Loss, Verdict }
+import ../rules/audit { Audit }
 import ../rules/checkout { Purchase, best_purchase }
+import ../rules/losses { Loss }
 import ../rules/runs { Run }
 import ../rules/show { Product }
 import ../rules/span { Span }
+import ../rules/verdicts { Verdict }
 import ../state/plan { money, time }
 
 pub table Topic | heading: Str        | if_none: Str {

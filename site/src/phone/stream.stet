@@ -1,6 +1,6 @@
 // The picture at the top of the phone: who's on air, what's dropping, and what the host says.
-import ../rules/audit { Verdict }
 import ../rules/show { Product }
+import ../rules/verdicts { Verdict }
 import ../state/plan
 import ../state/rehearsal
 import ../words

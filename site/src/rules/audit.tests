@@ -1,36 +1,37 @@
 import ./sample { espresso, friday_night, headphones, serum, sneakers }
+import ./span { Span }
 
-fn losses(plan: Show, product: Product) -> List<Text> {
+fn listed_losses(plan: Show, product: Product) -> List<Text> {
   audit(plan, product).losses.map(loss => "{loss.span.start}-{loss.span.end}: {loss.amount()}")
 }
 
-fn verdicts(plan: Show, product: Product) -> List<(Int, Int, Verdict)> {
+fn rulings(plan: Show, product: Product) -> List<(Int, Int, Verdict)> {
   audit(plan, product).verdicts.map(run => (Int(run.span.start), Int(run.span.end), run.value))
 }
 
 test "a gift deepens a loss, and a price that equals the cost isn't one" {
   // From minute 40 the headphones go for 84.00, which is their cost with the travel case.
-  expect losses(friday_night, headphones) == ["32-36: 6.60", "36-40: 12.60"]
+  expect listed_losses(friday_night, headphones) == ["32-36: 6.60", "36-40: 12.60"]
 }
 
 test "a gift alone can put a price under cost" {
-  expect losses(friday_night, espresso) == ["68-75: 2.90"]
-  expect losses(friday_night, serum) == []
+  expect listed_losses(friday_night, espresso) == ["68-75: 2.90"]
+  expect listed_losses(friday_night, serum) == []
 }
 
 test "a claim turns true when the last coupon drops" {
-  expect verdicts(friday_night, serum) == [(9, 12, :beaten(34)), (12, 18, :holds)]
+  expect rulings(friday_night, serum) == [(9, 12, :beaten(34)), (12, 18, :holds)]
 }
 
 test "a claim is false if the price falls later in the night" {
-  expect verdicts(friday_night, espresso) == [(57, 65, :beaten(169))]
+  expect rulings(friday_night, espresso) == [(57, 65, :beaten(169))]
   expect audit(friday_night, espresso).lowest?.paid() == 143.10
 }
 
 test "a claim is false if the price was lower earlier, or if there's nothing to buy" {
   var plan = friday_night
   plan.clips[19].span = Span { start: 69, end: 88 }
-  expect verdicts(plan, sneakers) == [
+  expect rulings(plan, sneakers) == [
     (69, 70, :not_on_sale), (70, 76, :beaten(80.10)), (76, 86, :holds), (86, 87, :beaten(80.10)),
     (87, 88, :beaten(89)),
   ]

@@ -42,6 +42,11 @@ pub fn Purchase.join_by(self) -> Minute {
   earliest
 }
 
+// Whether the purchase can be made by someone who joins at the time that it gives.
+pub spec fn is_repeatable(show: Show, product: Product, purchase: Purchase) -> Bool {
+  is_possible(show, product, purchase.join_by(), purchase)
+}
+
 fn is_usable(coupon: Coupon, product: Product, shelf_price: Price) -> Bool {
   coupon.covers(product.id) and (coupon.works_on_flash or shelf_price == product.list_price)
 }
@@ -57,6 +62,13 @@ pub spec fn is_best(show: Show, product: Product, joined: Int, now: Int, found: 
         found is some(best) and best.paid() <= rival.paid()
       }
     }
+}
+
+// Whether this is the least that anyone can pay at `now`.
+pub spec fn is_best_price(show: Show, product: Product, now: Int, price: Price) -> Bool {
+  any best: Purchase {
+    best.paid() == price and is_best(show, product, 0, now, best)
+  }
 }
 
 fn check_out(
@@ -78,6 +90,8 @@ fn check_out(
 
   steps = till.ring_up(shelf_price, wallet)
   lines = steps.map(step => Line { claimed_at: step.drop.best_claim(now), step })
+
+  // Any rival's coupons are in this wallet too, whenever she claimed them.
   prove every rival: Purchase {
     if rival.bought_at == now and is_possible(show, product, joined, rival) {
       total(shelf_price, steps) <= rival.paid()
@@ -144,4 +158,27 @@ pub fn lowest(purchases: [Purchase?]) -> Purchase? {
   }
 
   found
+}
+
+// What beats each minute's best beats every purchase of the night.
+pub proof fn lowest_is_unbeaten(
+  show: Show,
+  product: Product,
+  bests: [Purchase?],
+  found: Purchase?,
+) {
+  require is_best_all_night(show, product, 0, bests)
+  require every entry in bests {
+    if entry is some(other) { found is some(best) and best.paid() <= other.paid() }
+  }
+
+  claim every rival: Purchase {
+    if is_possible(show, product, 0, rival) { found is some(best) and best.paid() <= rival.paid() }
+  }
+
+  prove every rival: Purchase {
+    if is_possible(show, product, 0, rival) {
+      bests[rival.bought_at] is some(best) and best.paid() <= rival.paid()
+    }
+  }
 }

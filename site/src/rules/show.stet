@@ -18,7 +18,8 @@ pub data Segment { product: Int, stays_listed: Bool = true }
 pub data Flash { product: Int, price: Price }
 pub data Gift { product: Int, name: Text, cost: Price }
 
-// The host says that this is tonight's lowest price for the product.
+// The host says that this is tonight's lowest price for the product. The page calls that a claim,
+// but here that word is kept for claiming a coupon.
 pub data Boast { product: Int }
 
 pub type Content = segment(Segment) | flash(Flash) | coupon(Coupon) | gift(Gift) | boast(Boast)

@@ -96,6 +96,7 @@ fn cheapest(stacking: Stacking, price: Price, wallet: [Drop]) -> List<Step> {
     others = wallet.filter(other => stacking.allows(drop.coupon.kind, other.coupon.kind))
     rest = cheapest(stacking, first.after, others)
 
+    // The rest of any receipt that starts with this coupon is among those that were just searched.
     prove every rival: List<Step> {
       if is_receipt(stacking, price, rival)
           and is_paid_from(wallet, rival)

@@ -1,0 +1,74 @@
+// Finds the minutes in which a viewer can pay less than her order costs the shop.
+import ./checkout { Purchase, is_best, is_best_all_night, is_best_price, is_repeatable }
+import ./money { Money, Price }
+import ./runs { runs }
+import ./show { Product, Show }
+import ./span { Span }
+
+// Minutes in which the best price stays the same and is under the cost. The purchase is in the
+// first of them.
+pub data Loss { span: Span, cost: Money, purchase: Purchase }
+
+pub fn Loss.amount(self) -> Money { @cost - @purchase.paid() }
+
+// Whether a loss is all that it says, in each of its minutes.
+pub spec fn is_real(show: Show, product: Product, loss: Loss) -> Bool {
+  is_repeatable(show, product, loss.purchase)
+    and loss.purchase.bought_at == loss.span.start
+    and loss.purchase.paid() < loss.cost
+    and every now in loss.span.start..loss.span.end {
+      show.cost(product, now) == loss.cost
+        and is_best_price(show, product, now, loss.purchase.paid())
+    }
+}
+
+data Shortfall { paid: Price, cost: Money }
+
+fn shortfall(best: Purchase?, cost: Money) -> Shortfall? {
+  paid = try best?.paid()
+  if paid < cost { Shortfall { paid, cost } } else { none }
+}
+
+pub fn find_losses(show: Show, product: Product, bests: [Purchase?]) -> List<Loss> {
+  proved require is_best_all_night(show, product, 0, bests)
+  claim every loss in result { is_real(show, product, loss) }
+  claim every now, entry in bests {
+    if entry is some(best) and best.paid() < show.cost(product, now) {
+      any loss in result { loss.span.has(now) and loss.purchase.paid() == best.paid() }
+    }
+  }
+
+  var shortfalls = List<Shortfall?>()
+  for now, best in bests {
+    invariant shortfalls.size == now
+      and every at, entry in shortfalls { entry == shortfall(bests[at], show.cost(product, at)) }
+
+    shortfalls.push(shortfall(best, show.cost(product, now)))
+  }
+
+  stretches = runs(shortfalls)
+  var losses = List<Loss>()
+  for at, run in stretches {
+    invariant losses.size == at and every i, loss in losses {
+      is_real(show, product, loss)
+        and loss.span == stretches[i].span
+        and loss.purchase.paid() == stretches[i].value.paid
+    }
+
+    purchase = bests[run.span.start] else panic("a shortfall comes from a purchase")
+    prove shortfalls[run.span.start] == some(run.value) and purchase.paid() == run.value.paid
+    prove every now in run.span.start..run.span.end {
+      show.cost(product, now) == run.value.cost
+        and is_best_price(show, product, now, purchase.paid())
+    } by {
+      prove shortfalls[now] == some(run.value)
+      prove bests[now] is some(best)
+        and best.paid() == run.value.paid
+        and is_best(show, product, 0, now, best)
+    }
+
+    losses.push(Loss { span: run.span, cost: run.value.cost, purchase })
+  }
+
+  losses
+}

@@ -1,0 +1,77 @@
+// Judges each minute in which the host says that a price is tonight's lowest.
+import ./checkout { Purchase, is_best_all_night, is_best_price, is_possible, lowest }
+import ./money { Price }
+import ./runs { Run, runs }
+import ./show { Product, Show }
+import ./span { Minute }
+
+// What to make of "tonight's lowest price". The prices are the best that anyone can pay just then.
+pub type Verdict = holds | beaten(Price) | not_on_sale
+
+// The host tells the truth if someone can pay a price now that nobody beats all night.
+pub spec fn is_lowest_tonight(show: Show, product: Product, now: Int) -> Bool {
+  any purchase: Purchase {
+    purchase.bought_at == now
+      and is_possible(show, product, 0, purchase)
+      and every rival: Purchase {
+        if is_possible(show, product, 0, rival) { purchase.paid() <= rival.paid() }
+      }
+  }
+}
+
+pub spec fn is_fair(show: Show, product: Product, now: Int, verdict: Verdict) -> Bool {
+  match verdict {
+    :holds => is_lowest_tonight(show, product, now)
+    :beaten(price) =>
+      not is_lowest_tonight(show, product, now) and is_best_price(show, product, now, price)
+    :not_on_sale => not show.is_on_sale(product, now)
+  }
+}
+
+pub spec fn are_fair(show: Show, product: Product, verdicts: [Run<Verdict>]) -> Bool {
+  (every now in 0..show.length {
+    if show.has_boast(product, now) {
+      any run in verdicts { run.span.has(now) }
+    }
+  })
+    and every run in verdicts {
+      every now in run.span.start..run.span.end {
+        show.has_boast(product, now) and is_fair(show, product, now, run.value)
+      }
+    }
+}
+
+fn judge(show: Show, product: Product, bests: [Purchase?], now: Minute) -> Verdict {
+  proved require is_best_all_night(show, product, 0, bests) and now < bests.size
+  claim is_fair(show, product, now, result)
+
+  // Whatever is on sale can be bought with no coupons.
+  prove if show.is_on_sale(product, now) {
+    shelf_price = show.shelf_price(product, now)
+    is_possible(show, product, 0, Purchase { bought_at: now, shelf_price, lines: [] })
+  }
+
+  best_now = bests[now] else return :not_on_sale
+  best_tonight = lowest(bests) else panic("there's a purchase now")
+  proof checkout.lowest_is_unbeaten(show, product, bests, best_tonight)
+  if best_now.paid() == best_tonight.paid() { :holds } else { :beaten(best_now.paid()) }
+}
+
+pub fn judge_boasts(show: Show, product: Product, bests: [Purchase?]) -> List<Run<Verdict>> {
+  proved require is_best_all_night(show, product, 0, bests)
+  claim are_fair(show, product, result)
+
+  var verdicts = List<Verdict?>()
+  for now in 0..show.length {
+    invariant verdicts.size == now and every at, entry in verdicts {
+      (entry is not none) == show.has_boast(product, at)
+        and if entry is some(verdict) { is_fair(show, product, at, verdict) }
+    }
+
+    verdicts.push(
+      if show.has_boast(product, now) { judge(show, product, bests, now) } else { none }
+    )
+  }
+
+  runs(verdicts)
+}
