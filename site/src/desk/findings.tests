@@ -23,8 +23,8 @@ test "each false claim is listed with the purchase that beats it" {
   expect tab.texts(css(".topic-false_claim h3"))
     == ["🧴 Dew Serum 20:09–20:12", "☕ Espresso Maker 20:57–21:05"]
   expect tab.texts(css(".topic-false_claim .finding p")) == [
-    "The best price then is $34.00, but it's $28.90 at 20:12.",
-    "The best price then is $169.00, but it's $143.10 at 21:08.",
+    "The host calls $34.00 tonight's lowest, but a viewer can pay $28.90 at 20:12.",
+    "The host calls $169.00 tonight's lowest, but a viewer can pay $143.10 at 21:08.",
   ]
   expect tab.texts(css(".topic-false_claim .finding:last-child .route li")) == [
     "Join by 20:51",

@@ -41,7 +41,8 @@ fn describe_claim(checked: Audit, run: Run<Verdict>) -> Finding {
     :not_on_sale => "The host calls it tonight's lowest, but it isn't on sale."
     :beaten(price) => {
       lowest = checked.lowest else panic("a price is beaten by a purchase")
-      "The best price then is {money(price)}, but it's {money(lowest.paid())} at {time(lowest.bought_at)}."
+      cheaper = "{money(lowest.paid())} at {time(lowest.bought_at)}"
+      "The host calls {money(price)} tonight's lowest, but a viewer can pay {cheaper}."
     }
   }
 
