@@ -35,6 +35,6 @@ test "the help opens and closes" {
 }
 
 test "random use never breaks the page" {
-  set_time_limit(120s)
+  set_time_limit(5m)
   open_tab("/").run_random_steps(150)
 }

@@ -1,4 +1,4 @@
-import test_tabs { BrowserTab, css, open_tab }
+import test_tabs { BrowserTab, css, open_tab, wait }
 
 with test_tabs
 
@@ -74,4 +74,18 @@ test "after a drag, Enter or a click still opens the clip" {
   moved = "Early bird coupon, 20:13–20:17"
   if each(true, false) { tab.press_in(moved, "enter") } else { tab.click(moved) }
   expect tab.value("From") == "20:13"
+}
+
+test "a finger moves a clip after resting on it" {
+  tab = open_tab("/")
+  (box, ruler) = (tab.bounding_box(early_bird), tab.bounding_box(css("#ruler")))
+  tab.finger_down(early_bird, 60.0, 10.0)
+  wait(1s)
+  tab.finger_move(
+    css("#ruler"),
+    box.x + 60.0 - ruler.x + ruler.width / 18.0,
+    box.y - ruler.y + 10.0,
+  )
+  tab.finger_up()
+  expect tab.is_visible("Early bird coupon, 20:17–20:21") and tab.count(css("dialog")) == 0
 }
