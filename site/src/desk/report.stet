@@ -10,7 +10,7 @@ import ../state/plan { money, time }
 
 pub table Topic | heading: Str        | if_none: Str {
   loss          | "Prices below cost" | "No viewer can pay less than an order costs you."
-  false_claim   | "False claims"      | "The host never says anything that isn't so."
+  false_claim   | "False claims"      | "No claim of tonight's lowest price is false."
   true_claim    | "Claims that hold"  | "There are none."
 }
 

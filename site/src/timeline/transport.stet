@@ -27,7 +27,9 @@ pub view Transport() {
       <Icon name={icons.chevron_right}/>
     </button>
     <span class="clock">{plan.time(rehearsal.now)}</span>
-    <span class="hint">"Drag a coupon and watch the prices move. Click it to edit."</span>
+    if not plan.show.drops().is_empty() {
+      <span class="hint">"Drag a coupon and watch the prices move. Click it to edit."</span>
+    }
     <div class="viewer">
       <span class="joined">"Viewer joined at " <b>{plan.time(rehearsal.joined)}</b></span>
       <button class="small" disabled={rehearsal.joined == 0} on.click={rehearsal.join_at(0)}>
