@@ -29,6 +29,14 @@ test "prices, costs and losses are drawn at their own minutes and heights" {
   expect measure(tab, ".loss + .loss") == [36, 40, 84]
   expect measure(tab, ".loss + .cost") == [20, 36, 78]
   expect measure(tab, ".loss + .cost + .cost") == [36, 48, 84]
+  expect measure(tab, ".alarm + .alarm")[..2] == [36, 40]
+
+  // The red reaches from the cost down to the price.
+  (loss, price) = (
+    tab.bounding_box(css("{headphones} .loss + .loss")),
+    tab.bounding_box(css("{headphones} .lowest")),
+  )
+  expect (loss.y + loss.height - price.y).abs() < 0.1
 }
 
 test "a late viewer's own prices are drawn where they're higher" {

@@ -1,6 +1,20 @@
-import test_tabs { css, open_tab, wait }
+import test_tabs { BrowserTab, css, open_tab, wait }
 
 with test_tabs
+
+// The minutes at which an element starts and ends.
+fn minutes(tab: BrowserTab, selector: Str) -> Text {
+  (box, ruler) = (tab.bounding_box(css(selector)), tab.bounding_box(css("#ruler")))
+  [box.x, box.x + box.width].map(x => ((x - ruler.x) / ruler.width * 90.0).to_fixed(1)).join(" to ")
+}
+
+test "a coupon is solid while it drops and striped until it expires, and what she missed is shaded" {
+  tab = open_tab("/")
+  tab.type("Viewer joins", "7")
+  expect minutes(tab, "[aria-label^='Early bird'] .body") == "12.0 to 16.0"
+  expect minutes(tab, "[aria-label^='Early bird']") == "12.0 to 40.0"
+  expect minutes(tab, ".unseen") == "0.0 to 7.0"
+}
 
 test "each clip is on its own track" {
   tab = open_tab("/")
@@ -29,12 +43,8 @@ test "each coupon on the receipt has a trail from its claim to the playhead" {
   tab = open_tab("/")
   tab.type("Viewer joins", "7")
   expect tab.count(css(".trail")) == 2
-  ruler = tab.bounding_box(css("#ruler"))
-  trail = tab.bounding_box(css("[aria-label^='Early bird'] .trail"))
-  playhead = tab.bounding_box(css("#playhead"))
-  edges = [trail.x, trail.x + trail.width, playhead.x + playhead.width / 2.0]
-  expect edges.map(x => ((x - ruler.x) / ruler.width * 90.0).to_fixed(1))
-    == ["15.5", "37.5", "37.5"]
+  expect minutes(tab, "[aria-label^='Early bird'] .trail") == "15.5 to 37.5"
+  expect minutes(tab, "#playhead") == "37.0 to 38.0"
 }
 
 test "a click on the ruler puts the playhead in that minute" {
