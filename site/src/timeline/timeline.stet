@@ -30,15 +30,17 @@ pub view Timeline() {
   if plan.show.products.is_empty() { <FirstSteps/> } else { <Legend/> }
 }
 
-// A long show scrolls sideways. This brings the playhead back without scrolling the page itself.
+// A long show scrolls sideways. This goes just far enough to show the playhead, so that the ruler
+// doesn't leap under a pointer that's dragging it.
 fn reveal_playhead() {
   frame = page.rect("#scroller") else return
   sheet = page.rect("#scroller > *") else return
   ruler = page.rect("#ruler") else return
   playhead = page.rect("#playhead") else return
-  labels_width = ruler.x - sheet.x
-  if frame.x + labels_width <= playhead.x + 1.0 <= frame.x + frame.width { return }
-  left = playhead.x - ruler.x - (frame.width - labels_width) / 2.0
+  (labels_width, margin) = (ruler.x - sheet.x, 30.0)
+  in_sight = min(max(playhead.x, frame.x + labels_width + margin), frame.x + frame.width - margin)
+  if in_sight == playhead.x { return }
+  left = frame.x - sheet.x + playhead.x - in_sight
   Window.scroll("scroller", left.to_int_clamped(0, 100_000), 0)
 }
 
