@@ -1,6 +1,10 @@
 import test_tabs { css, open_tab }
+import ../helpers { money_off, mug, mug_show, open_show }
+import ../rules/show { Boast, Content }
 
 with test_tabs
+
+const mug_claim: Content = :boast(Boast { product: mug.id })
 
 test "each price below cost is listed with its loss" {
   tab = open_tab("/")
@@ -37,10 +41,41 @@ test "each false claim is listed with the purchase that beats it" {
 test "a claim that holds says what a newcomer would pay" {
   tab = open_tab("/")
   expect tab.texts(css(".topic-true_claim .finding p")) == [
-    "Nobody pays less than $28.90 tonight. A viewer who only joins at 20:12 pays $33.15.",
+    "Nobody pays less than $28.90 tonight. A viewer who only joins at 20:16 pays $39.00.",
     "Nobody pays less than $71.40 tonight. A viewer who only joins at 20:32 pays $99.00.",
     "Nobody pays less than $62.10 tonight. A viewer who only joins at 21:17 pays $69.00.",
   ]
+}
+
+test "a claim that outlasts its coupon's drop warns of it, on the page and in the copy" {
+  tab = open_show(mug_show([(0, 3, money_off(:shop, 5)), (2, 15, mug_claim)]))
+  text = "Nobody pays less than $15.00 tonight. A viewer who only joins at 20:03 pays $20.00."
+  expect tab.texts(css(".finding h3")) == ["☕ Mug 20:02–20:15"]
+  expect tab.texts(css(".topic-true_claim .finding p")) == [text]
+  tab.click("Show")
+  tab.click("Copy the findings")
+  expect (tab.copied() else "").lines()[8..] == [
+    "Claims that hold",
+    "- Mug, 20:02–20:15. {text}",
+    "  Join by 20:02 > Claim Shop at 20:02 > Buy at 20:02 for $15.00",
+  ]
+}
+
+test "a newcomer counts in a claim's last minute, and not after it" {
+  (drop_end, warning) = each((14, " A viewer who only joins at 20:14 pays $20.00."), (15, ""))
+  tab = open_show(mug_show([(0, drop_end, money_off(:shop, 5)), (2, 15, mug_claim)]))
+  expect tab.texts(css(".finding p")) == ["Nobody pays less than $15.00 tonight.{warning}"]
+}
+
+test "the warning has the most that a newcomer pays, and the first minute of that" {
+  tab = open_show(mug_show([
+    (0, 3, money_off(:shop, 5)),
+    (0, 6, money_off(:brand, 2)),
+    (10, 15, money_off(:shop, 5)),
+    (2, 15, mug_claim),
+  ]))
+  expect tab.texts(css(".finding p"))
+    == ["Nobody pays less than $13.00 tonight. A viewer who only joins at 20:06 pays $20.00."]
 }
 
 test "a finding's purchase can be shown on the phone, even while another product is on air" {

@@ -1,0 +1,32 @@
+// A small show for page tests to add to, and a way to open any show.
+import json
+import test_tabs { BrowserTab, open_blank_tab }
+import ./rules/coupon { Coupon, Kind }
+import ./rules/money { Price }
+import ./rules/show { Clip, Content, Product, Segment, Show }
+import ./rules/span { Minute, Span }
+
+pub const mug = Product { id: 1, name: "Mug", emoji: "☕", list_price: 20, cost: 12 }
+
+// The Mug's segment takes the first 20 minutes. Each of `more` is a start, an end and a content.
+pub fn mug_show(more: [(Minute, Minute, Content)]) -> Show {
+  var clips: List<Clip> = [
+    Clip { id: 0, span: Span { start: 0, end: 20 }, content: :segment(Segment { product: mug.id }) }
+  ]
+  for (start, end, content) in more {
+    clips.push(Clip { id: clips.size, span: Span { start, end }, content })
+  }
+
+  Show { title: "Mug show", starts_at: 20 * 60, length: 20, products: [mug], clips }
+}
+
+pub fn money_off(kind: Kind, amount: Price) -> Content {
+  :coupon(Coupon { name: kind.label, kind, discount: :amount(amount), valid_for: 30 })
+}
+
+pub fn open_show(plan: Show) -> BrowserTab {
+  tab = open_blank_tab()
+  tab.store(:local, "show", json.encode(plan))
+  tab.visit("/")
+  tab
+}
