@@ -13,7 +13,7 @@ import ./stacking { Stacking }
 const length = 12
 const lamp = Product { id: 1, name: "Lamp", emoji: "", list_price: 99.99, cost: 55 }
 
-fn random_show(seed: u64) -> Show {
+pub fn random_show(seed: u64) -> Show {
   var rng = random.new(seed), order = copy Kind.all, clashes = List<(Kind, Kind)>()
   rng.shuffle(edit order)
   for _ in 0..rng.below(4) { clashes.push((order[rng.below(4)], order[rng.below(4)])) }
@@ -81,7 +81,7 @@ fn model_total(plan: Show, shelf: Int, chosen: [Coupon]) -> Int? {
   cents
 }
 
-fn model_price(plan: Show, joined: Int, now: Int) -> Int? {
+pub fn model_price(plan: Show, joined: Int, now: Int) -> Int? {
   var is_listed = false, shelf = 9999, wallet = List<Coupon>()
   for clip in plan.clips {
     match clip.content {
