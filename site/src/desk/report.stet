@@ -1,6 +1,6 @@
 // Puts the audits into words, each with the purchase that backs it up.
 import ../rules/audit { Audit }
-import ../rules/checkout { Purchase, best_purchase }
+import ../rules/checkout { Purchase, best_purchase, worst_for_newcomer }
 import ../rules/losses { Loss }
 import ../rules/runs { Run }
 import ../rules/show { Product }
@@ -52,10 +52,10 @@ fn describe_claim(checked: Audit, run: Run<Verdict>) -> Finding {
 // A claim can be true and still out of a newcomer's reach, which the host should know.
 fn describe_true_claim(product: Product, span: Span) -> Finding {
   best = best_purchase(plan.show, product, 0, span.start) else panic("a true claim has a price")
-  late = best_purchase(plan.show, product, span.start, span.start) else panic("it's on sale")
+  late = worst_for_newcomer(plan.show, product, span) else panic("it's on sale")
   var text = "Nobody pays less than {money(best.paid())} tonight."
   if late.paid() > best.paid() {
-    text.add(" A viewer who only joins at {time(span.start)} pays {money(late.paid())}.")
+    text.add(" A viewer who only joins at {time(late.bought_at)} pays {money(late.paid())}.")
   }
 
   Finding { topic: :true_claim, product, span, text, evidence: best }

@@ -2,7 +2,7 @@
 import ./coupon { Coupon, can_hold }
 import ./money { Price }
 import ./show { Clip, Product, Show }
-import ./span { Minute }
+import ./span { Minute, Span }
 import ./stacking { Step, Till, is_paid_from, is_receipt, total }
 
 // A coupon on a receipt, and when the viewer claimed it.
@@ -141,6 +141,37 @@ pub fn best_purchases(show: Show, product: Product, joined: Minute) -> List<Purc
   }
 
   bests
+}
+
+// A newcomer joins and buys in the same minute, as cheaply as she can. This is the purchase of the
+// first one in the span who pays the most.
+pub fn worst_for_newcomer(show: Show, product: Product, span: Span) -> Purchase? {
+  claim if result is some(worst) {
+    span.has(worst.bought_at) and is_best(show, product, worst.bought_at, worst.bought_at, worst)
+  }
+
+  // No newcomer has to pay more, and each earlier one can pay less.
+  claim every now in span.start..span.end {
+    if show.is_on_sale(product, now) {
+      result is some(worst) and any hers: Purchase {
+        hers.bought_at == now
+          and is_possible(show, product, now, hers)
+          and hers.paid() <= worst.paid()
+          and (if now < worst.bought_at { hers.paid() < worst.paid() })
+      }
+    }
+  }
+
+  var till = Till(show.stacking), found: Purchase? = none
+  for now in span.start..span.end {
+    invariant till.stacking == show.stacking
+
+    hers = check_out(edit till, show, product, now, now) else continue
+    if found is some(worst) and hers.paid() <= worst.paid() { continue }
+    found = hers
+  }
+
+  found
 }
 
 // The first of the cheapest among the purchases.
