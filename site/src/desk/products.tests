@@ -1,4 +1,6 @@
 import test_tabs { BrowserTab, css, open_tab }
+import ../helpers { mug, mug_show, open_show }
+import ../rules/show { Flash, Gift }
 
 with test_tabs
 
@@ -11,10 +13,10 @@ fn open_products() -> BrowserTab {
 test "each product is listed with its lowest price, and the way to get it" {
   tab = open_products()
   expect tab.texts(css("tbody .amount")) == [
-    "$49.00", "$24.00", "$28.90", "$1.40",
-    "$129.00", "$78.00", "$71.40", "−$6.60",
-    "$199.00", "$128.00", "$143.10", "−$2.90",
-    "$89.00", "$46.00", "$62.10", "$16.10",
+    "$49.00", "$24.00", "$28.90", "$1.40 at 20:12",
+    "$129.00", "$78.00", "$71.40", "−$12.60 at 20:36",
+    "$199.00", "$128.00", "$143.10", "−$2.90 at 21:08",
+    "$89.00", "$46.00", "$62.10", "$16.10 at 21:16",
   ]
   expect tab.texts(css("tbody .route li:last-child")) == [
     "Buy at 20:12 for $28.90",
@@ -24,6 +26,29 @@ test "each product is listed with its lowest price, and the way to get it" {
   ]
   tab.click("Show on phone: Sneakers at its lowest")
   expect tab.texts(css(".total b")) == ["$62.10"]
+}
+
+test "the worst order is the one with a dear gift, though another has a lower price" {
+  tab = open_show(mug_show([
+    (2, 5, :flash(Flash { product: mug.id, price: 15 })),
+    (10, 12, :gift(Gift { product: mug.id, name: "Tea", cost: 9 })),
+  ]))
+  tab.click("Products")
+  expect tab.texts(css("tbody .amount"))[2..] == ["$15.00", "−$1.00 at 20:10"]
+  expect tab.texts(css(".negative")) == ["−$1.00 at 20:10"]
+  expect tab.texts(css("tbody .route li:last-child")) == ["Buy at 20:02 for $15.00"]
+  tab.press_in("Tea gift, 20:10–20:12", "delete")
+  expect tab.texts(css("tbody .amount"))[2..] == ["$15.00", "$3.00 at 20:02"]
+  expect tab.count(css(".negative")) == 0
+  tab.press_in("Mug segment, 20:00–20:20", "delete")
+  expect tab.texts(css("tbody .amount"))[2..] == ["–", "–"]
+}
+
+test "the worst orders sort by their amounts" {
+  tab = open_products()
+  tab.click("Worst after cost and gifts")
+  expect tab.texts(css("tbody .link"))
+    == ["🎧 Headphones", "☕ Espresso Maker", "🧴 Dew Serum", "👟 Sneakers"]
 }
 
 test "a new product is on sale once it has a segment" {
