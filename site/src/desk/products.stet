@@ -20,7 +20,7 @@ fn row_for(checked: Audit) -> Row {
     list_price: product.list_price,
     cost: product.cost,
     lowest: checked.lowest?.paid(),
-    margin: checked.lowest.map(best => best.paid() - plan.show.cost(product, best.bought_at)),
+    margin: checked.worst?.amount,
   }
 }
 

@@ -3,6 +3,7 @@
 // are searched. The claims are about every viewer.
 import ./checkout { Purchase, best_purchases, is_best_price, is_possible, is_repeatable, lowest }
 import ./losses { Loss, find_losses, is_real }
+import ./margins { Margin }
 import ./money { Price }
 import ./runs { Run }
 import ./show { Product, Show }
@@ -14,6 +15,7 @@ pub data Audit {
   // The best price that anyone can reach in each minute.
   prices: List<Price?>,
   lowest: Purchase?,
+  worst: Margin?,
   losses: List<Loss>,
   verdicts: List<Run<Verdict>>,
 }
@@ -47,6 +49,26 @@ pub fn audit(show: Show, product: Product) -> Audit {
     }
   }
 
+  // Some order leaves the shop just the worst margin. None leaves less, or as little any earlier.
+  claim if result.worst is some(worst) {
+    is_repeatable(show, product, worst.purchase)
+      and worst.amount == worst.purchase.paid() - show.cost(product, worst.purchase.bought_at)
+  }
+
+  claim every joined: Minute {
+    every rival: Purchase {
+      if is_possible(show, product, joined, rival) {
+        kept = rival.paid() - show.cost(product, rival.bought_at)
+        result.worst is some(worst)
+          and worst.amount <= kept
+          and (if rival.bought_at < worst.purchase.bought_at { worst.amount < kept })
+      }
+    }
+  }
+
+  // A product that loses money never looks profitable, and one that doesn't never looks like a loss.
+  claim (result.worst is some(worst) and worst.amount < 0) == (result.losses.size > 0)
+
   // Each minute of a claim of the host's gets a verdict, and the verdict is right.
   claim are_fair(show, product, result.verdicts)
 
@@ -65,6 +87,9 @@ pub fn audit(show: Show, product: Product) -> Audit {
     product,
     prices: bests.map(best => best?.paid()),
     lowest: best_tonight,
+    worst: best_tonight.map(purchase => {
+      Margin { amount: purchase.paid() - show.cost(product, purchase.bought_at), purchase }
+    }),
     losses: find_losses(show, product, bests),
     verdicts: judge_boasts(show, product, bests),
   }

@@ -155,3 +155,13 @@ test "the audit agrees with the model in every minute" (seed: u64) {
     expect rulings == [price is not none and price == lowest].filter(_ => is_claimed)
   }
 }
+
+test "the worst margin agrees with the model" (seed: u64) {
+  plan = random_show(seed)
+  margins = List.filled_by(length, now => {
+    model_price(plan, 0, now).map(cents => (cents - model_cost(plan, now), now))
+  })
+
+  expect audit(plan, lamp).worst.map(it => (it.amount.units, Int(it.purchase.bought_at)))
+    == margins.filter_map(margin => margin).min()
+}
