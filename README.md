@@ -29,6 +29,7 @@ The brief left most of these open, so they're this page's choices.
 - An order takes at most one coupon of each of four kinds, and the producer says which kinds combine. A coupon can be for one product, or be kept off flash prices.
 - Coupons are applied in the producer's order of kinds. Each works on what's left, and its minimum spend is checked against that. A percentage is rounded down to the cent, and no price goes under zero.
 - A price is below cost if it's less than the product and its gifts cost. The shop bears every discount, whatever the coupon's kind.
+- A product's "Worst after cost and gifts" is the least that the shop keeps on any order of it tonight, with the first minute at which that happens. That needn't be its cheapest order.
 - The host's claim is false in a minute when nobody can get the night's lowest price for that product. If only early viewers can get it, the claim holds.
 - A newcomer joins and buys in the same minute, as cheaply as she can. If one pays more than the night's lowest in any minute of a claim that holds, its finding gives the most that one pays, and the first minute at which one pays that.
 - A show has 10 to 360 minutes, and up to 20 products, 24 coupon drops and 200 clips. At all those limits at once, an edit took about a quarter of a second.
@@ -42,13 +43,14 @@ The brief left most of these open, so they're this page's choices.
 - **The purchase that's found for the phone is possible, and is her cheapest.** No other choice of coupons, or of when to claim them, costs less in that minute.
 - **Every low price comes with its purchase.** Each product's lowest price, and each price below cost, has claims and a purchase time that work for a viewer who joins when it says. No viewer beats that lowest price.
 - **No loss is missed.** If any viewer can pay less than cost in some minute, that minute is listed, with a price at least as low.
+- **No order leaves the shop less than a product's worst margin.** Some order in its minute leaves just that, and none does earlier. It's negative exactly when the product has a price below cost.
 - **Each minute of a host's claim gets the right verdict.**
 - **The newcomer who's found for a stretch of minutes is the first who pays the most.** Her price is her cheapest, and no newcomer in those minutes has to pay more. That each claim's finding asks about its own minutes, and warns when it should, is only tested.
 
 ## What's only tested
 
 - The proofs and the code share a few short definitions: which minutes a clip covers, when a product is on sale, what an order costs with its gifts, when the host is making a claim, and that the price paid is the receipt's last line. Those are tested by examples, and against a slow model on random shows, which shares no code with them.
-- Everything that's drawn or put into words: the timeline, the charts, the phone and the findings. Page tests read these back and compare them with answers worked out by hand. The claims that hold are also compared with the slow model.
+- Everything that's drawn or put into words: the timeline, the charts, the phone, the findings and the Products tab. Page tests read these back and compare them with answers worked out by hand. The claims that hold are also compared with the slow model.
 - Dragging, the forms, undo, saving, two tabs, and opening a file.
 
 ## The code

@@ -11,7 +11,11 @@ pub const mug = Product { id: 1, name: "Mug", emoji: "☕", list_price: 20, cost
 // The Mug's segment takes the first 20 minutes. Each of `more` is a start, an end and a content.
 pub fn mug_show(more: [(Minute, Minute, Content)]) -> Show {
   var clips: List<Clip> = [
-    Clip { id: 0, span: Span { start: 0, end: 20 }, content: :segment(Segment { product: mug.id }) }
+    Clip {
+      id: 0,
+      span: Span { start: 0, end: 20 },
+      content: :segment(Segment { product: mug.id }),
+    },
   ]
   for (start, end, content) in more {
     clips.push(Clip { id: clips.size, span: Span { start, end }, content })

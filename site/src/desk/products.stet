@@ -4,11 +4,12 @@ import icons { Icon }
 import extra/data_table
 import ../rules/audit { Audit }
 import ../rules/money { Money }
+import ../rules/span { Minute }
 import ../state/editor
 import ../state/plan
 import ./findings { Replay, Route }
 
-// The margin is that of the cheapest order, after any gifts that come with it.
+// The margin is that of the night's worst order.
 data Row { id: Int, name: Text, list_price: Money, cost: Money, lowest: Money?, margin: Money? }
 pub Row is fields.Fields
 
@@ -30,13 +31,18 @@ pub view Products() {
     data_table.column("list_price", "List price"),
     data_table.column("cost", "Cost"),
     data_table.column("lowest", "Lowest"),
-    data_table.column("margin", "After cost and gifts"),
+    data_table.column("margin", "Worst after cost and gifts"),
     data_table.column("route", "How to get it", cell_class: "wrap", has_data: false),
   ]
   live rows = plan.audits.map(row_for)
   live table = data_table.table(@rows, row => "{row.id}", @columns)
 
-  <data_table.Table table={@table} label="Products" empty="There are no products yet.">
+  <data_table.Table
+    table={@table}
+    label="Products"
+    class="products"
+    empty="There are no products yet."
+  >
     view cell(row, field) { <Cell row={row} field={field}/> }
   </data_table.Table>
   <button class="add" on.click={editor.edit_product(none)}>
@@ -59,7 +65,7 @@ view Cell(row: Row, field: Str) {
     "list_price" => <Amount amount={row.list_price}/>
     "cost" => <Amount amount={row.cost}/>
     "lowest" => <b><Amount amount={row.lowest}/></b>
-    "margin" => <Amount amount={row.margin}/>
+    "margin" => <Amount amount={row.margin} minute={checked.worst?.purchase.bought_at}/>
     else => if checked.lowest is some(best) {
       <div class="how">
         <Route purchase={best}/>
@@ -71,6 +77,9 @@ view Cell(row: Row, field: Str) {
   }
 }
 
-view Amount(amount: Money?) {
-  <span class="amount" class.negative={(amount else 0) < 0}>{amount.map(plan.money) else "–"}</span>
+view Amount(amount: Money?, minute: Minute? = none) {
+  <span class="amount" class.negative={(amount else 0) < 0}>
+    {amount.map(plan.money) else "–"}
+    if minute is some(when) { " at {plan.time(when)}" }
+  </span>
 }

@@ -3,7 +3,7 @@
 // are searched. The claims are about every viewer.
 import ./checkout { Purchase, best_purchases, is_best_price, is_possible, is_repeatable, lowest }
 import ./losses { Loss, find_losses, is_real }
-import ./margins { Margin }
+import ./margins { Margin, worst_margin }
 import ./money { Price }
 import ./runs { Run }
 import ./show { Product, Show }
@@ -66,7 +66,8 @@ pub fn audit(show: Show, product: Product) -> Audit {
     }
   }
 
-  // A product that loses money never looks profitable, and one that doesn't never looks like a loss.
+  // A product that loses money never looks profitable, and one that doesn't never looks like a
+  // loss.
   claim (result.worst is some(worst) and worst.amount < 0) == (result.losses.size > 0)
 
   // Each minute of a claim of the host's gets a verdict, and the verdict is right.
@@ -87,9 +88,7 @@ pub fn audit(show: Show, product: Product) -> Audit {
     product,
     prices: bests.map(best => best?.paid()),
     lowest: best_tonight,
-    worst: best_tonight.map(purchase => {
-      Margin { amount: purchase.paid() - show.cost(product, purchase.bought_at), purchase }
-    }),
+    worst: worst_margin(show, product, bests),
     losses: find_losses(show, product, bests),
     verdicts: judge_boasts(show, product, bests),
   }
