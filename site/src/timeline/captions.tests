@@ -1,6 +1,9 @@
-import test_tabs { BrowserTab, css, wait }
+import random
+import test_tabs { BoundingBox, BrowserTab, css, wait }
 import ../helpers { mug, mug_show, open_show }
-import ../rules/show { Content, Flash, Gift, Show }
+import ../rules/coupon { Coupon }
+import ../rules/show { Boast, Content, Flash, Gift, Segment, Show }
+import ../rules/span { Minute }
 
 with test_tabs
 
@@ -51,4 +54,60 @@ test "a caption with no room is cut short, until room is made" {
   expect is_any_cut(tab)
   tab.press_in("Mug flash price, 20:00–20:20", "delete")
   expect not is_any_cut(tab)
+}
+
+// Short clips on every track, of which some touch, some overlap and some end with the show.
+fn crowded_show(seed: u64) -> Show {
+  var rng = random.new(seed), clips = List<(Minute, Minute, Content)>()
+  length = 20 + rng.below(200)
+  for at in 0..50 {
+    start = rng.below(length)
+    name = "Tea ".repeat(rng.below(6)) + "pot"
+    coupon = Coupon { name, kind: :shop, discount: :amount(1), valid_for: 1 + rng.below(20) }
+    content: Content = match at % 5 {
+      0 => :segment(Segment { product: mug.id })
+      1 => flash
+      2 => :coupon(coupon)
+      3 => :gift(Gift { product: mug.id, name, cost: 1 })
+      else => :boast(Boast { product: mug.id })
+    }
+
+    clips.push((start, min(length, start + 1 + rng.below(8)), content))
+  }
+
+  Show { ..mug_show(clips), length }
+}
+
+fn right_of(box: BoundingBox) -> F64 { box.x + box.width }
+
+test "a caption covers nothing else, and is whole unless its row has no room" (seed: u64) {
+  set_time_limit(120s)
+  tab = open_show(crowded_show(seed))
+  tab.resize([390, 1024, 1440, 1920][Int(seed % 4)], 900)
+  wait(1s)
+  ruler = tab.bounding_box(css("#ruler"))
+  (bars, captions) = (tab.bounding_boxes(css(".clip")), tab.bounding_boxes(css(".caption")))
+  whole_words = tab.bounding_boxes(css(".caption .words"))
+
+  // The browser rounds each edge to a sixty-fourth of a pixel.
+  rounding = 0.1
+  for at, bar in bars {
+    // The stretch around this clip that no other clip or caption in its row has taken.
+    var from = ruler.x, to = right_of(ruler)
+    for other_at, other in bars {
+      if other_at == at or other.y != bar.y { continue }
+      if other.x < bar.x {
+        from = max(from, max(right_of(other), right_of(captions[other_at])))
+      } else {
+        to = min(to, min(other.x, captions[other_at].x))
+      }
+    }
+
+    (caption, needed) = (captions[at], whole_words[at].width)
+    expect from - rounding <= caption.x and right_of(caption) <= to + rounding
+    expect caption.x <= right_of(bar) and bar.x <= right_of(caption)
+
+    // The page may keep a pixel or two to spare.
+    if needed + 2.0 <= to - from { expect needed <= caption.width }
+  }
 }

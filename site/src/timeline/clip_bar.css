@@ -32,7 +32,6 @@
 .caption {
   position: absolute;
   inset: 0;
-  padding-inline: 7px 3px;
   overflow: hidden;
   font-size: 12px;
   font-weight: 600;
@@ -41,6 +40,8 @@
   white-space: nowrap;
   pointer-events: none;
 }
+
+.words { padding-inline: 7px 3px; }
 
 .verdict { position: absolute; inset-block: 0; border-bottom: 3px solid var(--good); background: #1d4d3d; }
 .verdict.is-false { border-color: var(--doubt); background: repeating-linear-gradient(45deg, #7a4d0c 0 4px, #5c3a0b 4px 8px); }

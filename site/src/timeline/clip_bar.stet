@@ -82,7 +82,7 @@ pub view ClipBar(placed: Placed) {
     </span>
     <Trail placed={placed}/>
     <span class="caption" style.left="{@caption_inset}%">
-      {words.caption(plan.show, @clip.content)}
+      <span class="words">{words.caption(plan.show, @clip.content)}</span>
     </span>
     if @drag.is_lifted { <span class="readout">{plan.times(@clip.span)}</span> }
   </button>
