@@ -11,7 +11,7 @@ It's written in Stet, whose pages are experimental. It has been tried only in Ch
 
 ## Using it
 
-- **Plan.** Drag a clip to move it, drag its edge to resize it, and click it to edit it. A track's **+** adds one at the playhead. The tabs under the timeline have the products, and the order and pairing of coupons.
+- **Plan.** Drag a clip to move it, drag its edge to resize it, and click it to edit it. A track's **+** adds one at the playhead. A caption that's too long for its clip runs on into the empty row after it, or else starts before it. It never covers another clip or caption, or passes an end of the show, so it's cut short if there's no room. Of two that need the same gap, the earlier gets it. The tabs under the timeline have the products, and the order and pairing of coupons.
 - **Rehearse.** Slide the white flag through the show, and the blue one to when the viewer joins. The phone shows her cheapest checkout, and why each of her coupons is or isn't in it.
 - **Check.** Each finding says when to join, what to claim and when to buy. **Show on phone** plays it back.
 - The **Show** menu has the settings, an empty show, a download, and the findings as text. **?** lists the keys.
@@ -51,6 +51,7 @@ The brief left most of these open, so they're this page's choices.
 
 - The proofs and the code share a few short definitions: which minutes a clip covers, when a product is on sale, what an order costs with its gifts, when the host is making a claim, and that the price paid is the receipt's last line. Those are tested by examples, and against a slow model on random shows, which shares no code with them.
 - Everything that's drawn or put into words: the timeline, the charts, the phone, the findings and the Products tab. Page tests read these back and compare them with answers worked out by hand. The claims that hold are also compared with the slow model.
+- Where captions go. Their boxes are read back from the browser on random shows, at four window widths.
 - Dragging, the forms, undo, saving, two tabs, and opening a file.
 
 ## The code

@@ -56,6 +56,15 @@ test "a caption with no room is cut short, until room is made" {
   expect not is_any_cut(tab)
 }
 
+test "a caption that's reworded is given the room that it now needs" {
+  tab = open_long(mug_show([(177, 180, tea)]))
+  tab.click("Tea gift, 22:57–23:00")
+  tab.type("Gift", "A tin of breakfast tea")
+  tab.click("Save")
+  expect tab.texts(css(".tint-gift .caption")) == ["☕ A tin of breakfast tea"]
+  expect not is_any_cut(tab)
+}
+
 // Short clips on every track, of which some touch, some overlap and some end with the show.
 fn crowded_show(seed: u64) -> Show {
   var rng = random.new(seed), clips = List<(Minute, Minute, Content)>()
@@ -80,10 +89,11 @@ fn crowded_show(seed: u64) -> Show {
 
 fn right_of(box: BoundingBox) -> F64 { box.x + box.width }
 
-test "a caption covers nothing else, and is whole unless its row has no room" (seed: u64) {
+test "a caption covers nothing else, and is whole unless its row has no room" {
   set_time_limit(120s)
-  tab = open_show(crowded_show(seed))
-  tab.resize([390, 1024, 1440, 1920][Int(seed % 4)], 900)
+  seed = each(0..24)
+  tab = open_show(crowded_show(u64(seed)))
+  tab.resize([390, 1024, 1440, 1920][seed % 4], 900)
   wait(1s)
   ruler = tab.bounding_box(css("#ruler"))
   (bars, captions) = (tab.bounding_boxes(css(".clip")), tab.bounding_boxes(css(".caption")))

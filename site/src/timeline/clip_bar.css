@@ -29,14 +29,17 @@
   box-shadow: inset 0 0 0 1px var(--tint), 0 0 0 1px var(--panel);
 }
 
+/* A caption may cross its bar's edge, so it has a dark halo. */
 .caption {
   position: absolute;
-  inset: 0;
+  inset-block: 0;
+  width: max-content;
   overflow: hidden;
   font-size: 12px;
   font-weight: 600;
   line-height: calc(var(--row-height) - 3px);
   text-overflow: ellipsis;
+  text-shadow: 0 0 2px var(--panel), 0 0 3px var(--panel);
   white-space: nowrap;
   pointer-events: none;
 }

@@ -8,18 +8,12 @@ import ../state/editor
 import ../state/plan
 import ../state/rehearsal
 import ../words
+import ./captions { Room, per_minute }
 import ./layout { Placed, percent }
 
-pub view ClipBar(placed: Placed) {
+pub view ClipBar(placed: Placed, room: Room) {
   live clip = placed.clip
   live drawn = placed.reach - @clip.span.start
-
-  // A short drop's caption goes on the stripes after it, where there's more room.
-  live caption_inset = if @drawn > 3 * @clip.span.length() {
-    percent(@clip.span.length(), @drawn)
-  } else {
-    0.0
-  }
 
   var grip = Grip.whole
   var grabbed_at = 0.0
@@ -81,8 +75,12 @@ pub view ClipBar(placed: Placed) {
       <span class="edge at-end" on.pointerdown={grab(:end, event)}></span>
     </span>
     <Trail placed={placed}/>
-    <span class="caption" style.left="{@caption_inset}%">
-      <span class="words">{words.caption(plan.show, @clip.content)}</span>
+    <span
+      class="caption"
+      style.left="{percent(room.left - @clip.span.start * per_minute, @drawn * per_minute)}%"
+      style.max-width="{percent(room.right - room.left, @drawn * per_minute)}%"
+    >
+      <span id="caption-{@clip.id}" class="words">{words.caption(plan.show, @clip.content)}</span>
     </span>
     if @drag.is_lifted { <span class="readout">{plan.times(@clip.span)}</span> }
   </button>

@@ -4,6 +4,8 @@ import page
 import ../state/editor
 import ../state/plan
 import ../state/rehearsal
+import ../words
+import ./captions
 import ./clip_bar { ClipBar }
 import ./layout { Track }
 import ./price_lane { Legend, PriceLane }
@@ -11,6 +13,12 @@ import ./ruler { Overlay, Ruler }
 import ./transport { Transport }
 
 pub view Timeline() {
+  var lane_width = 0.0
+
+  task watch_lanes {
+    await page.watch_rect("#ruler", box => @lane_width = box?.width else 0.0)
+  }
+
   task follow_playhead {
     restart on rehearsal.now
 
@@ -22,7 +30,7 @@ pub view Timeline() {
   <div id="scroller" class="scroller">
     <div class="sheet" style.--minutes="{plan.show.length}">
       <Ruler/>
-      for track in Track.all key track { <TrackRow track={track}/> }
+      for track in Track.all key track { <TrackRow track={track} lane_width={@lane_width}/> }
       for checked in plan.audits key checked.product.id { <PriceLane checked={checked}/> }
       <Overlay/>
     </div>
@@ -51,9 +59,27 @@ view FirstSteps() {
   </div>
 }
 
-view TrackRow(track: Track) {
+view TrackRow(track: Track, lane_width: F64) {
   live clips = layout.place(plan.show, track)
   live rows = (@clips.map(it => it.row).max() else 0) + 1
+
+  var caption_widths = Map<Int, F64>()
+  live texts = @clips.map(it => (it.clip.id, words.caption(plan.show, it.clip.content)))
+  live rooms = captions.arrange(@clips, @caption_widths, plan.show.length)
+
+  // Each gets a pixel to spare, so that the browser's rounding never cuts it.
+  task measure_captions {
+    run while lane_width > 0.0
+    restart on @texts, lane_width
+
+    await next_draw()
+    var widths = Map<Int, F64>()
+    for (id, _) in @texts {
+      if page.rect("#caption-{id}") is some(box) { widths[id] = (box.width + 1.0) / lane_width }
+    }
+
+    @caption_widths = widths
+  }
 
   fn add_where_clicked(event: PointerEvent) {
     if not event.target_is_self or plan.show.products.is_empty() { return }
@@ -75,7 +101,9 @@ view TrackRow(track: Track) {
       </button>
     </div>
     <div class="lane" tabindex="-1" style.--rows="{@rows}" on.dblclick={add_where_clicked(event)}>
-      for placed in @clips key placed.clip.id { <ClipBar placed={placed}/> }
+      for placed in @clips key placed.clip.id {
+        <ClipBar placed={placed} room={@rooms[placed.clip.id]}/>
+      }
     </div>
   </div>
 }
