@@ -47,16 +47,18 @@ The brief left most of these open, so they're this page's choices.
 - **Each minute of a host's claim gets the right verdict.**
 - **The newcomer who's found for a stretch of minutes is the first who pays the most.** Her price is her cheapest, and no newcomer in those minutes has to pay more. That each claim's finding asks about its own minutes, and warns when it should, is only tested.
 
+On the timeline, given where a row's clips are and how wide their captions are, **no caption is given room that's another clip's or caption's, or outside the show,** and each is given its whole width if there's that much free around its clip.
+
 ## What's only tested
 
 - The proofs and the code share a few short definitions: which minutes a clip covers, when a product is on sale, what an order costs with its gifts, when the host is making a claim, and that the price paid is the receipt's last line. Those are tested by examples, and against a slow model on random shows, which shares no code with them.
 - Everything that's drawn or put into words: the timeline, the charts, the phone, the findings and the Products tab. Page tests read these back and compare them with answers worked out by hand. The claims that hold are also compared with the slow model.
-- Where captions go. Their boxes are read back from the browser on random shows, at four window widths.
+- Measuring and drawing the captions. Their boxes are read back from the browser on random shows, at four window widths.
 - Dragging, the forms, undo, saving, two tabs, and opening a file.
 
 ## The code
 
-It's all in site/src. rules/ has the types, the search and the proofs, with no page in them. state/ has the vars, and timeline/, phone/, desk/ and forms/ have the views.
+It's all in site/src. rules/ has the types, the search and the proofs about prices, with no page in them. state/ has the vars, and timeline/, phone/, desk/ and forms/ have the views.
 
 The page uses Stet's look, icons, data table, sortable list and its drag helper, undo, file button, dialogs, tabs, menus, toasts, tooltips and shortcuts. It leaves these parts:
 

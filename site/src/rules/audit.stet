@@ -66,8 +66,7 @@ pub fn audit(show: Show, product: Product) -> Audit {
     }
   }
 
-  // A product that loses money never looks profitable, and one that doesn't never looks like a
-  // loss.
+  // The margin and the list of losses never disagree about whether the product loses money.
   claim (result.worst is some(worst) and worst.amount < 0) == (result.losses.size > 0)
 
   // Each minute of a claim of the host's gets a verdict, and the verdict is right.
