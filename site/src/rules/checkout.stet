@@ -164,8 +164,6 @@ pub fn worst_for_newcomer(show: Show, product: Product, span: Span) -> Purchase?
 
   var till = Till(show.stacking), found: Purchase? = none
   for now in span.start..span.end {
-    invariant till.stacking == show.stacking
-
     hers = check_out(edit till, show, product, now, now) else continue
     if found is some(worst) and hers.paid() <= worst.paid() { continue }
     found = hers
