@@ -11,7 +11,8 @@ It's written in Stet, whose pages are experimental. It has been tried only in Ch
 
 ## Using it
 
-- **Plan.** Drag a clip to move it, drag its edge to resize it, and click it to edit it. A track's **+** adds one at the playhead. A caption that's too long for its clip runs on into the empty row after it, or else starts before it. It never covers another clip or caption, or passes an end of the show, so it's cut short if there's no room. Of two that need the same gap, the earlier gets it. The tabs under the timeline have the products, and the order and pairing of coupons.
+- **Plan.** Drag a clip to move it, drag its edge to resize it, and click it to edit it. A track's **+** adds one at the playhead. The tabs under the timeline have the products, and the order and pairing of coupons.
+- **Read.** A caption that's too long for its clip runs on into the empty row after it, or else starts before it. It never covers another clip or caption, or passes an end of the show, so it's cut short if there's no room. Of two that need the same gap, the earlier gets it.
 - **Rehearse.** Slide the white flag through the show, and the blue one to when the viewer joins. The phone shows her cheapest checkout, and why each of her coupons is or isn't in it.
 - **Check.** Each finding says when to join, what to claim and when to buy. **Show on phone** plays it back.
 - The **Show** menu has the settings, an empty show, a download, and the findings as text. **?** lists the keys.
@@ -32,7 +33,7 @@ The brief left most of these open, so they're this page's choices.
 - A product's "Worst after cost and gifts" is the least that the shop keeps on any order of it tonight, with the first minute at which that happens. That needn't be its cheapest order.
 - The host's claim is false in a minute when nobody can get the night's lowest price for that product. If only early viewers can get it, the claim holds.
 - A newcomer joins and buys in the same minute, as cheaply as she can. If one pays more than the night's lowest in any minute of a claim that holds, its finding gives the most that one pays, and the first minute at which one pays that.
-- A show has 10 to 360 minutes, and up to 20 products, 24 coupon drops and 200 clips. At all those limits at once, an edit took about a quarter of a second.
+- A show has 10 to 360 minutes, and up to 20 products, 24 coupon drops and 200 clips. At all those limits at once, an edit took about a quarter of a second. It took about 0.6 s when all the drops overlapped and the host claimed every product all night.
 
 ## What's proved
 
