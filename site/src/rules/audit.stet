@@ -12,7 +12,7 @@ import ./verdicts { Verdict, are_fair, judge_boasts }
 
 pub data Audit {
   product: Product,
-  // The best price that anyone can reach in each minute.
+  // The best price that anyone can reach in each minute, or none while it isn't on sale.
   prices: List<Price?>,
   lowest: Purchase?,
   worst: Margin?,
@@ -35,6 +35,9 @@ pub fn audit(show: Show, product: Product) -> Audit {
   claim result.prices.size == show.length and every now, entry in result.prices {
     if entry is some(price) { is_best_price(show, product, now, price) }
   }
+
+  // The chart has a gap just where there's nothing to buy.
+  claim every now, entry in result.prices { (entry is none) == not show.is_on_sale(product, now) }
 
   // Each loss is real, and no viewer can buy under cost without its being listed.
   claim every loss in result.losses { is_real(show, product, loss) }

@@ -132,6 +132,9 @@ pub spec fn is_best_all_night(
 // Her cheapest purchase in each minute of the show.
 pub fn best_purchases(show: Show, product: Product, joined: Minute) -> List<Purchase?> {
   claim is_best_all_night(show, product, joined, result)
+  claim every now, best in result {
+    (best is none) == (now < joined or not show.is_on_sale(product, now))
+  }
 
   var till = Till(show.stacking), bests = List<Purchase?>()
   for now in 0..show.length {
