@@ -2,10 +2,10 @@
 // false. A viewer who's there from the start can do whatever a later one can, so only her purchases
 // are searched. The claims are about every viewer.
 import ./checkout { Purchase, best_purchases, is_best_price, is_possible, is_repeatable, lowest }
-import ./losses { Loss, find_losses, is_real }
+import ./losses { Loss, are_listed_once, find_losses, is_real }
 import ./margins { Margin, worst_margin }
 import ./money { Price }
-import ./runs { Run }
+import ./runs { Run, are_distinct }
 import ./show { Product, Show }
 import ./span { Minute }
 import ./verdicts { Verdict, are_fair, judge_boasts }
@@ -74,6 +74,9 @@ pub fn audit(show: Show, product: Product) -> Audit {
 
   // Each minute of a claim of the host's gets a verdict, and the verdict is right.
   claim are_fair(show, product, result.verdicts)
+
+  // The page counts losses and false claims, so none is listed twice or in pieces.
+  claim are_listed_once(result.losses) and are_distinct(result.verdicts)
 
   bests = best_purchases(show, product, 0)
   best_tonight = lowest(bests)

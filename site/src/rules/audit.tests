@@ -1,4 +1,5 @@
 import ./sample { espresso, friday_night, headphones, serum, sneakers }
+import ./show { Clip, Gift }
 import ./span { Span }
 
 fn listed_losses(plan: Show, product: Product) -> List<Text> {
@@ -35,6 +36,24 @@ test "a claim is false if the price was lower earlier, or if there's nothing to 
     (69, 70, :not_on_sale), (70, 76, :beaten(80.10)), (76, 86, :holds), (86, 87, :beaten(80.10)),
     (87, 88, :beaten(89)),
   ]
+}
+
+test "claims that overlap or touch get one verdict, and a gap between them makes two" {
+  var plan = friday_night
+  for (id, start, end) in [(21, 60, 66), (22, 46, 50), (23, 50, 52)] {
+    plan.clips.push(Clip { ..plan.clips[18], id, span: Span { start, end } })
+  }
+
+  expect rulings(plan, espresso)
+    == [(46, 48, :beaten(199)), (48, 52, :beaten(159)), (57, 66, :beaten(169))]
+}
+
+test "a loss is one stretch while its price and cost stay the same, though its gift changes" {
+  var plan = friday_night
+  plan.clips[15].span = Span { start: 60, end: 71 }
+  beans = Gift { product: espresso.id, name: "Beans", cost: 18 }
+  plan.clips.push(Clip { id: 21, span: Span { start: 71, end: 78 }, content: :gift(beans) })
+  expect listed_losses(plan, espresso) == ["68-78: 2.90"]
 }
 
 test "a product that's never on sale has no lowest price" {

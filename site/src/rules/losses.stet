@@ -22,6 +22,18 @@ pub spec fn is_real(show: Show, product: Product, loss: Loss) -> Bool {
     }
 }
 
+// Whether the losses are in order, no minute is in two of them, and one gives way to the next only
+// where the price or the cost changes.
+pub spec fn are_listed_once(losses: [Loss]) -> Bool {
+  every later in 0..losses.size {
+    every earlier in 0..later {
+      (a, b) = (losses[earlier], losses[later])
+      is_changed = a.purchase.paid() != b.purchase.paid() or a.cost != b.cost
+      a.span.end < b.span.start or (a.span.end == b.span.start and is_changed)
+    }
+  }
+}
+
 data Shortfall { paid: Price, cost: Money }
 
 fn shortfall(best: Purchase?, cost: Money) -> Shortfall? {
@@ -32,6 +44,7 @@ fn shortfall(best: Purchase?, cost: Money) -> Shortfall? {
 pub fn find_losses(show: Show, product: Product, bests: [Purchase?]) -> List<Loss> {
   proved require is_best_all_night(show, product, 0, bests)
   claim every loss in result { is_real(show, product, loss) }
+  claim are_listed_once(result)
   claim every now, entry in bests {
     if entry is some(best) and best.paid() < show.cost(product, now) {
       any loss in result { loss.span.has(now) and loss.purchase.paid() == best.paid() }
@@ -53,6 +66,7 @@ pub fn find_losses(show: Show, product: Product, bests: [Purchase?]) -> List<Los
       is_real(show, product, loss)
         and loss.span == stretches[i].span
         and loss.purchase.paid() == stretches[i].value.paid
+        and loss.cost == stretches[i].value.cost
     }
 
     purchase = bests[run.span.start] else panic("a shortfall comes from a purchase")

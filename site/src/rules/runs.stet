@@ -7,6 +7,7 @@ pub data Run<T> { span: Span, value: T }
 pub fn runs<T: Equal + Copy>(values: [T?]) -> List<Run<T>> {
   require values.size <= longest_show
   claim every run in result { is_steady(run, values) }
+  claim are_distinct(result)
   claim every minute, value in values {
     if value is not none {
       any run in result { run.span.has(minute) }
@@ -22,6 +23,11 @@ pub fn runs<T: Equal + Copy>(values: [T?]) -> List<Run<T>> {
       }
     }
 
+    invariant are_distinct(found) and every run in found {
+      run.span.end < start
+        or (run.span.end == start and (start == values.size or values[start] != some(run.value)))
+    }
+
     end = minute + 1
     if end < values.size and values[end] == entry { continue }
     if entry is some(value) { found.push(Run { span: Span { start, end }, value }) }
@@ -34,6 +40,16 @@ pub fn runs<T: Equal + Copy>(values: [T?]) -> List<Run<T>> {
 pub spec fn is_steady<T: Equal + Copy>(run: Run<T>, values: [T?]) -> Bool {
   run.span.end <= values.size
     and every minute in run.span.start..run.span.end { values[minute] == some(run.value) }
+}
+
+// Whether the runs are in order, no minute is in two of them, and no two could be joined into one.
+pub spec fn are_distinct<T: Equal + Copy>(found: [Run<T>]) -> Bool {
+  every later in 0..found.size {
+    every earlier in 0..later {
+      (a, b) = (found[earlier], found[later])
+      a.span.end < b.span.start or (a.span.end == b.span.start and a.value != b.value)
+    }
+  }
 }
 
 test "equal neighbors make one run, and a gap ends it" {

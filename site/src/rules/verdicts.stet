@@ -1,7 +1,7 @@
 // Judges each minute in which the host says that a price is tonight's lowest.
 import ./checkout { Purchase, is_best_all_night, is_best_price, is_possible, lowest }
 import ./money { Price }
-import ./runs { Run, runs }
+import ./runs { Run, are_distinct, runs }
 import ./show { Product, Show }
 import ./span { Minute }
 
@@ -59,7 +59,7 @@ fn judge(show: Show, product: Product, bests: [Purchase?], now: Minute) -> Verdi
 
 pub fn judge_boasts(show: Show, product: Product, bests: [Purchase?]) -> List<Run<Verdict>> {
   proved require is_best_all_night(show, product, 0, bests)
-  claim are_fair(show, product, result)
+  claim are_fair(show, product, result) and are_distinct(result)
 
   var verdicts = List<Verdict?>()
   for now in 0..show.length {
