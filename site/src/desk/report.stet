@@ -1,10 +1,11 @@
 // Puts the audits into words, each with the purchase that backs it up.
 import ../rules/audit { Audit }
-import ../rules/checkout { Purchase, best_purchase, worst_for_newcomer }
+import ../rules/checkout { Purchase }
 import ../rules/losses { Loss }
 import ../rules/runs { Run }
 import ../rules/show { Product }
 import ../rules/span { Span }
+import ../rules/true_claims { TrueClaim }
 import ../rules/verdicts { Verdict }
 import ../state/plan { money, time }
 
@@ -20,7 +21,8 @@ pub data Finding { topic: Topic, product: Product, span: Span, text: Text, evide
 pub live findings = plan.audits
   .flat_map(checked => {
     checked.losses.map(loss => describe_loss(checked.product, loss))
-      + checked.verdicts.map(run => describe_claim(checked, run))
+      + checked.verdicts.filter_map(run => describe_false_claim(checked, run))
+      + checked.true_claims.map(found => describe_true_claim(checked.product, found))
   })
   .sorted_by(finding => finding.span.start)
 
@@ -34,10 +36,10 @@ fn describe_loss(product: Product, loss: Loss) -> Finding {
   Finding { topic: :loss, product, span: loss.span, text, evidence: loss.purchase }
 }
 
-fn describe_claim(checked: Audit, run: Run<Verdict>) -> Finding {
+fn describe_false_claim(checked: Audit, run: Run<Verdict>) -> Finding? {
   (product, span) = (checked.product, run.span)
   text = match run.value {
-    :holds => return describe_true_claim(product, span)
+    :holds => return none
     :not_on_sale => "The host calls it tonight's lowest, but it isn't on sale."
     :beaten(price) => {
       lowest = checked.lowest else panic("a price is beaten by a purchase")
@@ -49,16 +51,13 @@ fn describe_claim(checked: Audit, run: Run<Verdict>) -> Finding {
   Finding { topic: :false_claim, product, span, text, evidence: checked.lowest }
 }
 
-// A claim can be true and still out of a newcomer's reach, which the host should know.
-fn describe_true_claim(product: Product, span: Span) -> Finding {
-  best = best_purchase(plan.show, product, 0, span.start) else panic("a true claim has a price")
-  late = worst_for_newcomer(plan.show, product, span) else panic("it's on sale")
-  var text = "Nobody pays less than {money(best.paid())} tonight."
-  if late.paid() > best.paid() {
+fn describe_true_claim(product: Product, found: TrueClaim) -> Finding {
+  var text = "Nobody pays less than {money(found.best.paid())} tonight."
+  if found.warning is some(late) {
     text.add(" A viewer who only joins at {time(late.bought_at)} pays {money(late.paid())}.")
   }
 
-  Finding { topic: :true_claim, product, span, text, evidence: best }
+  Finding { topic: :true_claim, product, span: found.span, text, evidence: found.best }
 }
 
 // What a viewer does to make a purchase, in the order that she does it.

@@ -8,6 +8,7 @@ import ./money { Price }
 import ./runs { Run, are_distinct }
 import ./show { Product, Show }
 import ./span { Minute }
+import ./true_claims { TrueClaim, are_explained, find_true_claims }
 import ./verdicts { Verdict, are_fair, judge_boasts }
 
 pub data Audit {
@@ -18,6 +19,7 @@ pub data Audit {
   worst: Margin?,
   losses: List<Loss>,
   verdicts: List<Run<Verdict>>,
+  true_claims: List<TrueClaim>,
 }
 
 pub fn audit(show: Show, product: Product) -> Audit {
@@ -75,6 +77,9 @@ pub fn audit(show: Show, product: Product) -> Audit {
   // Each minute of a claim of the host's gets a verdict, and the verdict is right.
   claim are_fair(show, product, result.verdicts)
 
+  // Each claim that holds has its purchase, and a warning just if a newcomer pays more during it.
+  claim are_explained(show, product, result.verdicts, result.true_claims)
+
   // The page counts losses and false claims, so none is listed twice or in pieces.
   claim are_listed_once(result.losses) and are_distinct(result.verdicts)
 
@@ -89,12 +94,14 @@ pub fn audit(show: Show, product: Product) -> Audit {
     }
   }
 
+  verdicts = judge_boasts(show, product, bests)
   Audit {
     product,
     prices: bests.map(best => best?.paid()),
     lowest: best_tonight,
     worst: worst_margin(show, product, bests),
     losses: find_losses(show, product, bests),
-    verdicts: judge_boasts(show, product, bests),
+    verdicts,
+    true_claims: find_true_claims(show, product, bests, verdicts),
   }
 }

@@ -48,6 +48,16 @@ test "claims that overlap or touch get one verdict, and a gap between them makes
     == [(46, 48, :beaten(199)), (48, 52, :beaten(159)), (57, 66, :beaten(169))]
 }
 
+test "each stretch in which a claim holds is warned about for its own minutes" {
+  var plan = friday_night
+  plan.clips[16].span = Span { start: 12, end: 16 }
+  plan.clips.push(Clip { ..plan.clips[16], id: 21, span: Span { start: 17, end: 18 } })
+
+  // A newcomer has missed the Welcome coupon in both, and the Early bird in the second.
+  warnings = audit(plan, serum).true_claims.filter_map(found => found.warning)
+  expect warnings.map(late => "{late.bought_at}: {late.paid()}") == ["12: 33.15", "17: 39.00"]
+}
+
 test "a loss is one stretch while its price and cost stay the same, though its gift changes" {
   var plan = friday_night
   plan.clips[15].span = Span { start: 60, end: 71 }
