@@ -83,6 +83,10 @@ pub fn audit(show: Show, product: Product) -> Audit {
   // The page counts losses and false claims, so none is listed twice or in pieces.
   claim are_listed_once(result.losses) and are_distinct(result.verdicts)
 
+  // The claims above are about calls that return. Only a sum of money that's too large for 64 bits,
+  // or a search that runs out of stack, can make it panic.
+  claim never panics except ["deep recursion", Show.cost, prelude.Slice.sum]
+
   bests = best_purchases(show, product, 0)
   best_tonight = lowest(bests)
   proof checkout.lowest_is_unbeaten(show, product, bests, best_tonight)

@@ -11,7 +11,11 @@ pub data Line { claimed_at: Minute, step: Step }
 // An order for one item, with all that it takes to repeat it.
 pub data Purchase { bought_at: Minute, shelf_price: Price, lines: List<Line> }
 
-pub fn Purchase.paid(self) -> Price { @lines.last()?.step.after else @shelf_price }
+pub fn Purchase.paid(self) -> Price {
+  claim result == if @lines.size == 0 { @shelf_price } else { @lines[@lines.size - 1].step.after }
+
+  @lines.last()?.step.after else @shelf_price
+}
 
 pub fn Purchase.uses(self, drop: Int) -> Bool { @lines.any(line => line.step.drop.id == drop) }
 
@@ -112,6 +116,15 @@ pub fn best_purchase(show: Show, product: Product, joined: Minute, now: Minute) 
   claim if result is some(best) {
     every line in best.lines {
       joined < line.step.drop.span.end and line.step.drop.span.start <= now
+    }
+  }
+
+  // She never pays over the list price, and no kind of coupon is on her receipt twice.
+  claim if result is some(best) {
+    best.paid() <= best.shelf_price <= product.list_price and every later in 0..best.lines.size {
+      every earlier in 0..later {
+        best.lines[earlier].step.drop.coupon.kind != best.lines[later].step.drop.coupon.kind
+      }
     }
   }
 

@@ -9,7 +9,11 @@ import ./span { Span }
 // first of them.
 pub data Loss { span: Span, cost: Money, purchase: Purchase }
 
-pub fn Loss.amount(self) -> Money { @cost - @purchase.paid() }
+pub fn Loss.amount(self) -> Money {
+  claim @purchase.paid().units + result.units == @cost.units
+
+  @cost - @purchase.paid()
+}
 
 // Whether a loss is all that it says, in each of its minutes.
 pub spec fn is_real(show: Show, product: Product, loss: Loss) -> Bool {
@@ -69,8 +73,9 @@ pub fn find_losses(show: Show, product: Product, bests: [Purchase?]) -> List<Los
         and loss.cost == stretches[i].value.cost
     }
 
+    prove shortfalls[run.span.start] == some(run.value)
     purchase = bests[run.span.start] else panic("a shortfall comes from a purchase")
-    prove shortfalls[run.span.start] == some(run.value) and purchase.paid() == run.value.paid
+    prove purchase.paid() == run.value.paid
     prove every now in run.span.start..run.span.end {
       show.cost(product, now) == run.value.cost
         and is_best_price(show, product, now, purchase.paid())

@@ -47,6 +47,16 @@ Clip is Json
 Show is Json
 
 pub fn Show.is_on_sale(self, product: Product, minute: Int) -> Bool {
+  claim result
+    == (minute < @length and any clip in @clips {
+      clip.span.start <= minute and match clip.content {
+        :segment(Segment { product: id, stays_listed: true }) => id == product.id
+        :segment(Segment { product: id, stays_listed: false }) =>
+          id == product.id and minute < clip.span.end
+        else => false
+      }
+    })
+
   minute < @length and @clips.any(clip => {
     clip.content is :segment(segment)
       and segment.product == product.id
@@ -88,12 +98,28 @@ pub fn Show.gifts(self, product: Product, minute: Int) -> List<Gift> {
   })
 }
 
+// What one clip adds to the cost of an order that's placed in this minute.
+spec fn gift_cents(clip: Clip, product: Product, minute: Int) -> Int {
+  :gift(gift) = clip.content else return 0
+  is_included = gift.product == product.id and clip.span.start <= minute < clip.span.end
+  if is_included { gift.cost.units } else { 0 }
+}
+
 // What an order costs the shop, with its gifts.
 pub fn Show.cost(self, product: Product, minute: Int) -> Money {
+  claim result.units == product.cost.units + @clips.sum(clip => gift_cents(clip, product, minute))
+  claim result >= product.cost
+
   product.cost + @gifts(product, minute).sum(gift => Money(gift.cost))
 }
 
 pub fn Show.has_boast(self, product: Product, minute: Int) -> Bool {
+  claim result == any clip in @clips {
+    clip.content is :boast(boast)
+      and boast.product == product.id
+      and clip.span.start <= minute < clip.span.end
+  }
+
   @clips.any(
     clip => clip.content == :boast(Boast { product: product.id }) and clip.span.has(minute)
   )

@@ -9,7 +9,11 @@ pub type Minute = Int where 0 <= it <= longest_show
 pub data Span { start: Minute, end: Minute } where start < end
 Span is Json
 
-pub fn Span.has(self, minute: Int) -> Bool { @start <= minute < @end }
+pub fn Span.has(self, minute: Int) -> Bool {
+  claim result == (0 <= minute - @start < @length())
+
+  @start <= minute < @end
+}
 
 pub fn Span.length(self) -> Int { @end - @start }
 
