@@ -12,7 +12,30 @@ pub const most_clips = 200
 // A sentence for the producer about why a change can't be made.
 pub data Refusal { reason: Text }
 
+// Whether the page can work with this show.
+spec fn is_valid(plan: Show) -> Bool {
+  plan.products.size <= 20
+    and plan.clips.size <= 200
+    and plan.clips.count(clip => clip.content is :coupon(_)) <= 24
+    and are_different(plan.products.map(product => product.id))
+    and are_different(plan.clips.map(clip => clip.id))
+    and every clip in plan.clips {
+      clip.span.end <= plan.length
+        and if clip.content.product() is some(id) {
+          any product in plan.products { product.id == id }
+        }
+    }
+}
+
+spec fn are_different(ids: [Int]) -> Bool {
+  every later in 0..ids.size {
+    every earlier in 0..later { ids[earlier] != ids[later] }
+  }
+}
+
 pub fn check(plan: Show) fails Refusal {
+  claim succeeds == is_valid(plan)
+
   if plan.products.size > most_products {
     fail Refusal { reason: "A show can have up to {most_products} products." }
   }
@@ -43,6 +66,8 @@ fn has_repeats(ids: [Int]) -> Bool { Set.of(ids).size < ids.size }
 
 // Reads a show that was saved or downloaded.
 pub fn read_show(text: Str) -> Show fails Refusal {
+  claim if succeeds { is_valid(result) }
+
   plan = json.try_decode<Show>(text) else fail Refusal { reason: "It isn't a show from this page." }
   check(plan)
   plan
@@ -56,11 +81,24 @@ pub fn put_clip(edit plan: Show, clip: Clip) {
   }
 }
 
-pub fn remove_clip(edit plan: Show, id: Int) { plan.clips.retain(clip => clip.id != id) }
+pub fn remove_clip(edit plan: Show, id: Int) {
+  claim if is_valid(old plan) { is_valid(plan) }
+
+  plan.clips.retain(clip => clip.id != id)
+}
 
 pub data Move { clip: Int, grip: Grip, minutes: i32 }
 
 pub fn move_clip(edit plan: Show, move: Move) {
+  claim if is_valid(old plan) { is_valid(plan) }
+
+  // Nothing changes but that clip's minutes.
+  claim plan == Show { ..old plan, clips: plan.clips } and plan.clips.size == old plan.clips.size
+  claim every at, was in old plan.clips {
+    plan.clips[at]
+      == if was.id == move.clip { Clip { ..was, span: plan.clips[at].span } } else { was }
+  }
+
   length = plan.length
   if edit plan.clips.first_where(clip => clip.id == move.clip) is some(clip) {
     clip.span = clip.span.dragged(move.grip, move.minutes, length)
@@ -76,6 +114,8 @@ pub fn put_product(edit plan: Show, product: Product) {
 
 // Its clips go with it, and so does any coupon that was for it alone.
 pub fn remove_product(edit plan: Show, id: Int) {
+  claim if is_valid(old plan) { is_valid(plan) }
+
   plan.products.retain(product => product.id != id)
   plan.clips.retain(clip => clip.content.product() != id)
 }

@@ -32,6 +32,22 @@ test "the twenty-fifth coupon is one too many" {
   expect refusal(plan) == "A show can have up to 24 coupon drops."
 }
 
+test "the twenty-first product is one too many" {
+  var plan = friday_night
+  for id in 100..116 { put_product(edit plan, Product { ..headphones, id }) }
+  expect refusal(plan) == ""
+  put_product(edit plan, Product { ..headphones, id: 116 })
+  expect refusal(plan) == "A show can have up to 20 products."
+}
+
+test "the two hundred and first clip is one too many" {
+  var plan = friday_night
+  for id in 100..280 { put_clip(edit plan, Clip { ..friday_night.clips[0], id }) }
+  expect refusal(plan) == ""
+  put_clip(edit plan, Clip { ..friday_night.clips[0], id: 280 })
+  expect refusal(plan) == "A timeline can have up to 200 items."
+}
+
 test "a product takes its own clips with it, and no others" {
   var plan = friday_night
   remove_product(edit plan, headphones.id)

@@ -33,6 +33,12 @@ pub fn Span.dragged(self, grip: Grip, minutes: i32, show_length: Minute) -> Span
     :end => result.start == @start
   }
 
+  // It goes all the way, unless it stops at an end of the show or at one minute's length.
+  spec moved = if grip is :end { result.end - @end } else { result.start - @start }
+  spec is_at_first = if grip is :end { result.length() == 1 } else { result.start == 0 }
+  spec is_at_last = if grip is :start { result.length() == 1 } else { result.end == show_length }
+  claim moved == minutes or (moved > minutes and is_at_first) or (moved < minutes and is_at_last)
+
   match grip {
     :whole => {
       shift = Int(minutes).clamp(-@start, show_length - @end)

@@ -22,6 +22,14 @@ pub fn Stacking.combines(self, a: Kind, b: Kind) -> Bool {
 }
 
 pub fn Stacking.set_combines(edit self, a: Kind, b: Kind, combines: Bool) {
+  claim @order == old @order and every first: Kind {
+    every second: Kind {
+      is_this_pair = first != second and ((first, second) == (a, b) or (first, second) == (b, a))
+      @combines(first, second)
+        == if is_this_pair { combines } else { (old self).combines(first, second) }
+    }
+  }
+
   @clashes.retain(pair => pair != (a, b) and pair != (b, a))
   if not combines { @clashes.push((a, b)) }
 }
