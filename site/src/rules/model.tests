@@ -1,167 +1,274 @@
-// Compares the search and the audit with a slow model on small random shows. The model is written
-// from the brief and shares no code with them. It tries every set of coupons and every minute of
+// Compares the search and the audit with a slow model on random shows. The model is written from
+// the brief and shares no code with them. It tries every set of coupons and every minute of
 // claiming, and counts in plain cents.
-import random
 import ./audit { audit }
 import ./checkout { best_purchase }
-import ./coupon { Coupon, Discount, Kind }
-import ./money { Money, Price }
-import ./show { Boast, Clip, Content, Flash, Gift, Product, Segment, Show }
-import ./span { Span }
-import ./stacking { Stacking }
+import ./coupon { Coupon }
+import ./random_shows { random_show }
+import ./show { Clip, Product, Show }
 
-const length = 12
-const lamp = Product { id: 1, name: "Lamp", emoji: "", list_price: 99.99, cost: 55 }
+pub fn is_during(clip: Clip, now: Int) -> Bool { now >= clip.span.start and now < clip.span.end }
 
-pub fn random_show(seed: u64) -> Show {
-  var rng = random.new(seed), order = copy Kind.all, clashes = List<(Kind, Kind)>()
-  rng.shuffle(edit order)
-  for _ in 0..rng.below(4) { clashes.push((order[rng.below(4)], order[rng.below(4)])) }
+// A coupon in a viewer's wallet, and the last minute at which she could have claimed it.
+pub data Held { coupon: Coupon, claimed: Int }
 
-  var clips = List<Clip>()
-  for id in 0..14 {
-    start = rng.below(if id < 2 { 4 } else { length })
-    span = Span { start, end: min(length, start + 1 + rng.below(6)) }
-    product = if rng.below(5) == 0 { 2 } else { 1 }
-    amount = Money.units(rng.below(3000))
-    cap: Price? = if rng.below(2) == 0 { none } else { amount }
-    content: Content = match id {
-      0 | 1 => :segment(Segment { product, stays_listed: rng.below(3) > 0 })
-      2 | 3 => :flash(Flash { product, price: amount + 75 })
-      4 | 5 => :gift(Gift { product, name: "", cost: amount })
-      6 | 7 => :boast(Boast { product })
-      else => :coupon(Coupon {
-        name: "",
-        kind: order[rng.below(4)],
-        discount: if rng.below(2) == 0 {
-          :amount(amount)
-        } else {
-          :percent(1 + rng.below(40), cap)
-        },
-        min_spend: Money.units(rng.below(10_000)),
-        valid_for: 1 + rng.below(8),
-        product: if rng.below(2) == 0 { none } else { product },
-        works_on_flash: rng.below(3) > 0,
-      })
-    }
-
-    clips.push(Clip { id, span, content })
-  }
-
-  Show {
-    title: "",
-    starts_at: 0,
-    length,
-    stacking: Stacking { order, clashes },
-    products: [lamp],
-    clips,
-  }
-}
-
-fn is_during(clip: Clip, now: Int) -> Bool { now >= clip.span.start and now < clip.span.end }
-
-// Returns none if the till refuses these coupons.
-fn model_total(plan: Show, shelf: Int, chosen: [Coupon]) -> Int? {
-  for (a, b) in plan.stacking.clashes {
-    if a != b and chosen.any(it => it.kind == a) and chosen.any(it => it.kind == b) { return none }
-  }
-
-  var cents = shelf
-  for kind in plan.stacking.order {
-    if chosen.count(it => it.kind == kind) > 1 { return none }
-    coupon = chosen.first_where(it => it.kind == kind) else continue
-    if cents < coupon.min_spend.units or coupon.product == 2 { return none }
-    if shelf < 9999 and not coupon.works_on_flash { return none }
-    cents -= match coupon.discount {
-      :amount(amount) => min(cents, amount.units)
-      :percent(rate, cap) => min(cents * rate / 100, cap?.units else cents)
+pub fn wallet(plan: Show, joined: Int, now: Int) -> List<Held> {
+  var held = List<Held>()
+  for clip in plan.clips {
+    :coupon(coupon) = clip.content else continue
+    for claimed in reverse joined..now + 1 {
+      if is_during(clip, claimed) and now - claimed < coupon.valid_for {
+        held.push(Held { coupon, claimed })
+        break
+      }
     }
   }
 
-  cents
+  held
 }
 
-pub fn model_price(plan: Show, joined: Int, now: Int) -> Int? {
-  var is_listed = false, shelf = 9999, wallet = List<Coupon>()
+// The price before coupons, or none if the product isn't on sale.
+fn shelf_price(plan: Show, product: Product, now: Int) -> Int? {
+  var is_listed = false, cents = product.list_price.units
   for clip in plan.clips {
     match clip.content {
-      :segment(Segment { product: 1, stays_listed }) => if is_during(clip, now)
-          or (stays_listed and now >= clip.span.end) {
+      :segment(segment) if segment.product == product.id => if is_during(clip, now)
+          or (segment.stays_listed and now >= clip.span.end) {
         is_listed = true
       }
-      :flash(Flash { product: 1, price }) => if is_during(clip, now) {
-        shelf = min(shelf, price.units)
-      }
-      :coupon(coupon) => for claimed in joined..=now {
-        if is_during(clip, claimed) and now - claimed < coupon.valid_for {
-          wallet.push(coupon)
-          break
-        }
-      }
+      :flash(flash) if flash.product == product.id and is_during(clip, now) =>
+        cents = min(cents, flash.price.units)
       else => {}
     }
   }
 
-  if not is_listed or now < joined { return none }
-  var totals = List<Int>()
-  for bits in 0..(1 << wallet.size) {
-    var chosen = List<Coupon>()
-    for at, coupon in wallet {
-      if (bits >> at) & 1 == 1 { chosen.push(coupon) }
-    }
-
-    if model_total(plan, shelf, chosen) is some(cents) { totals.push(cents) }
-  }
-
-  totals.min()
+  if is_listed { cents } else { none }
 }
 
-fn model_cost(plan: Show, now: Int) -> Int {
-  var cents = 5500
+// Each of `savings` is a coupon and the cents that it took off, in the order of the receipt.
+pub data Order { now: Int, shelf: Int, savings: List<(Held, Int)>, paid: Int }
+
+// Returns none if the till refuses these coupons.
+fn ring_up(plan: Show, product: Product, now: Int, shelf: Int, chosen: [Held]) -> Order? {
+  kinds = chosen.map(held => held.coupon.kind)
+  for (a, b) in plan.stacking.clashes {
+    if a != b and kinds.has(a) and kinds.has(b) { return none }
+  }
+
+  var order = Order { now, shelf, savings: [], paid: shelf }
+  for kind in plan.stacking.order {
+    if kinds.count(it => it == kind) > 1 { return none }
+    held = chosen.first_where(it => it.coupon.kind == kind) else continue
+    (coupon, cents) = (held.coupon, order.paid)
+    if cents < coupon.min_spend.units or (coupon.product else product.id) != product.id {
+      return none
+    }
+
+    if shelf < product.list_price.units and not coupon.works_on_flash { return none }
+    saved = match coupon.discount {
+      :amount(amount) => min(cents, amount.units)
+      :percent(rate, cap) => min(cents * rate / 100, cap?.units else cents)
+    }
+
+    order.savings.push((held, saved))
+    order.paid -= saved
+  }
+
+  order
+}
+
+// All the orders that tie for the least to pay, and then for the fewest coupons.
+pub fn best_orders(plan: Show, product: Product, joined: Int, now: Int) -> List<Order> {
+  if now < joined { return [] }
+  shelf = shelf_price(plan, product, now) else return []
+  coupons = wallet(plan, joined, now)
+  var orders = List<Order>()
+  for bits in 0..(1 << coupons.size) {
+    var chosen = List<Held>()
+    for at, held in coupons {
+      if (bits >> at) & 1 == 1 { chosen.push(held) }
+    }
+
+    if ring_up(plan, product, now, shelf, chosen) is some(order) { orders.push(order) }
+  }
+
+  best = orders.map(order => (order.paid, order.savings.size)).min()
+  orders.filter(order => some((order.paid, order.savings.size)) == best)
+}
+
+pub fn price(plan: Show, product: Product, joined: Int, now: Int) -> Int? {
+  best_orders(plan, product, joined, now).first()?.paid
+}
+
+// The name and cost of each gift that comes with an order.
+pub fn gifts(plan: Show, product: Product, now: Int) -> List<(Text, Int)> {
+  var found = List<(Text, Int)>()
   for clip in plan.clips {
-    if clip.content is :gift(Gift { product: 1, cost, .. }) and is_during(clip, now) {
-      cents += cost.units
+    if clip.content is :gift(gift) and gift.product == product.id and is_during(clip, now) {
+      found.push((gift.name, gift.cost.units))
     }
   }
 
-  cents
+  found
+}
+
+pub fn cost(plan: Show, product: Product, now: Int) -> Int {
+  product.cost.units + gifts(plan, product, now).sum(gift => gift.1)
+}
+
+pub fn is_claimed(plan: Show, product: Product, now: Int) -> Bool {
+  plan.clips.any(clip => {
+    clip.content is :boast(boast) and boast.product == product.id and is_during(clip, now)
+  })
+}
+
+pub data Stretch<T> { start: Int, end: Int, value: T }
+
+// Joins neighboring minutes that have the same value.
+pub fn stretches<T: Equal + Copy>(values: [T?]) -> List<Stretch<T>> {
+  var found = List<Stretch<T>>()
+  for now, entry in values {
+    value = entry else continue
+    if now > 0 and values[now - 1] == entry {
+      found[found.size - 1].end += 1
+    } else {
+      found.push(Stretch { start: now, end: now + 1, value })
+    }
+  }
+
+  found
+}
+
+// All that there is to know of one product's night.
+pub data Night {
+  product: Product,
+  prices: List<Int?>,
+  // Each of these two is an amount, and the first minute of it.
+  lowest: (Int, Int)?,
+  worst: (Int, Int)?,
+  // The value is the price and the cost.
+  losses: List<Stretch<(Int, Int)>>,
+  // The value is the price, and is none if the product isn't on sale.
+  false_claims: List<Stretch<Int?>>,
+  true_claims: List<Stretch<Int>>,
+}
+
+pub fn night(plan: Show, product: Product) -> Night {
+  prices = List.filled_by(plan.length, now => price(plan, product, 0, now))
+  minutes = List.filled_by(plan.length, now => now)
+  lowest = minutes.filter_map(now => prices[now].map(cents => (cents, now))).min()
+  margins = minutes.filter_map(now => {
+    prices[now].map(cents => (cents - cost(plan, product, now), now))
+  })
+
+  var losses = List<(Int, Int)?>(), false_claims = List<Int??>(), true_claims = List<Int?>()
+  for now, entry in prices {
+    costs = cost(plan, product, now)
+    losses.push(if entry is some(cents) and cents < costs { (cents, costs) } else { none })
+    is_said = is_claimed(plan, product, now)
+    is_true = entry is not none and entry == lowest?.0
+    false_claims.push(if is_said and not is_true { some(entry) } else { none })
+    true_claims.push(if is_said and is_true { entry } else { none })
+  }
+
+  Night {
+    product,
+    prices,
+    lowest,
+    worst: margins.min(),
+    losses: stretches(losses),
+    false_claims: stretches(false_claims),
+    true_claims: stretches(true_claims),
+  }
+}
+
+// The most that a newcomer pays while a claim holds, and when, unless none pays over its price.
+pub fn warning(plan: Show, product: Product, held: Stretch<Int>) -> (Int, Int)? {
+  var most = held.value, found: (Int, Int)? = none
+  for now in held.start..held.end {
+    hers = price(plan, product, now, now) else panic("it's on sale")
+    if hers > most { (most, found) = (hers, (hers, now)) }
+  }
+
+  found
 }
 
 test "every viewer's best price agrees with the model" (seed: u64) {
   plan = random_show(seed)
-  for joined in 0..length by 3 {
-    for now in 0..length {
-      expect best_purchase(plan, lamp, joined, now)?.paid().units == model_price(plan, joined, now)
+  for product in plan.products {
+    for joined in 0..plan.length by plan.length / 4 {
+      for now in 0..plan.length {
+        expect best_purchase(plan, product, joined, now)?.paid().units
+          == price(plan, product, joined, now)
+      }
     }
   }
 }
 
 test "the audit agrees with the model in every minute" (seed: u64) {
   plan = random_show(seed)
-  checked = audit(plan, lamp)
-  prices = List.filled_by(length, now => model_price(plan, 0, now))
-  lowest = prices.filter_map(price => price).min()
-  expect checked.prices.map(price => price?.units) == prices
-  expect checked.lowest?.paid().units == lowest
+  for product in plan.products {
+    (checked, expected) = (audit(plan, product), night(plan, product))
+    expect checked.prices.map(entry => entry?.units) == expected.prices
+    expect checked.lowest.map(it => (it.paid().units, Int(it.bought_at))) == expected.lowest
+    expect checked.losses.map(it => (Int(it.span.start), Int(it.span.end), it.amount().units))
+      == expected.losses.map(it => (it.start, it.end, it.value.1 - it.value.0))
 
-  for now, price in prices {
-    shortfall = price.map(cents => model_cost(plan, now) - cents) else 0
-    listed = checked.losses.filter(loss => loss.span.has(now)).map(loss => loss.amount().units)
-    expect listed == [shortfall].filter(cents => cents > 0)
+    var false_claims = List<Stretch<Int?>>(), true_claims = List<(Int, Int)>()
+    for run in checked.verdicts {
+      (start, end) = (Int(run.span.start), Int(run.span.end))
+      match run.value {
+        :holds => true_claims.push((start, end))
+        :beaten(best) => false_claims.push(Stretch { start, end, value: some(best.units) })
+        :not_on_sale => false_claims.push(Stretch { start, end, value: none })
+      }
+    }
 
-    is_claimed =
-      plan.clips.any(clip => clip.content is :boast(Boast { product: 1 }) and is_during(clip, now))
-    rulings = checked.verdicts.filter(run => run.span.has(now)).map(run => run.value is :holds)
-    expect rulings == [price is not none and price == lowest].filter(_ => is_claimed)
+    expect false_claims == expected.false_claims
+    expect true_claims == expected.true_claims.map(it => (it.start, it.end))
+    expect checked.true_claims.map(
+      it => it.warning.map(late => (late.paid().units, Int(late.bought_at)))
+    ) == expected.true_claims.map(it => warning(plan, product, it))
   }
 }
 
 test "the worst margin agrees with the model" (seed: u64) {
   plan = random_show(seed)
-  margins = List.filled_by(length, now => {
-    model_price(plan, 0, now).map(cents => (cents - model_cost(plan, now), now))
-  })
+  for product in plan.products {
+    expect audit(plan, product).worst.map(it => (it.amount.units, Int(it.purchase.bought_at)))
+      == night(plan, product).worst
+  }
+}
 
-  expect audit(plan, lamp).worst.map(it => (it.amount.units, Int(it.purchase.bought_at)))
-    == margins.filter_map(margin => margin).min()
+// The comparisons would all pass on shows in which nothing happens.
+test "the random shows have every sort of finding" {
+  set_time_limit(120s)
+  var seen = Map<Text, Int>()
+  for seed in 0..100 {
+    plan = random_show(u64(seed))
+    for product in plan.products {
+      found = night(plan, product)
+      warnings = found.true_claims.map(held => warning(plan, product, held))
+      margins = List.filled_by(
+        plan.length,
+        now => found.prices[now].map(it => it - cost(plan, product, now)),
+      )
+      best = best_orders(plan, product, 0, found.lowest?.1 else 0)
+      for (sort, is_there) in [
+        ("never on sale", found.lowest is none),
+        ("a price equals its cost", margins.has(0)),
+        ("worst isn't cheapest", found.worst?.1 != found.lowest?.1),
+        ("losses touch", found.losses.any(a => found.losses.any(b => a.end == b.start))),
+        ("claim is beaten", found.false_claims.any(it => it.value is not none)),
+        ("claim while not on sale", found.false_claims.any(it => it.value is none)),
+        ("claim with a warning", warnings.any(it => it is not none)),
+        ("claim with no warning", warnings.any(it => it is none)),
+        ("three coupons stack", best.any(order => order.savings.size >= 3)),
+      ] {
+        seen.get_or_insert(sort, 0) += if is_there { 1 } else { 0 }
+      }
+    }
+  }
+
+  for sort, count in seen { expect (sort, min(count, 10)) == (sort, 10) }
 }
