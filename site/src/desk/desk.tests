@@ -1,14 +1,86 @@
-// Reads the desk's figures back on random shows, and compares them with the slow model's.
-import test_tabs { css }
+// Reads the desk back on random shows, and compares it with the slow model.
+import test_tabs { BrowserTab, css }
 import ../helpers { open_show }
-import ../rules/clock
-import ../rules/model
-import ../rules/money { Money }
+import ../rules/model { Night, Stretch, page_seeds }
 import ../rules/random_shows { random_show }
-import ../rules/show { Boast, Clip, Content }
+import ../rules/show { Boast, Clip, Content, Product, Show }
 import ../rules/span { Span }
+import ../wording { money, time }
 
 with test_tabs
+
+// A finding. Its steps have to lead to a best order in the minute `bought_at`, if it has one.
+data Card { product: Product, start: Int, end: Int, text: Text, bought_at: Int? }
+
+fn losses(plan: Show, night: Night) -> List<Card> {
+  night.losses.map(loss => {
+    (paid, cost) = loss.value
+    gifts = if model.gifts(plan, night.product, loss.start).is_empty() { "" } else { " with gifts" }
+    text = "It sells for {money(plan, paid)} and costs {money(plan, cost)}{gifts}, "
+      + "so you lose {money(plan, cost - paid)} an order."
+    Card { product: night.product, start: loss.start, end: loss.end, text, bought_at: loss.start }
+  })
+}
+
+fn false_claims(plan: Show, night: Night) -> List<Card> {
+  night.false_claims.map(said => {
+    text: Text = if said.value is some(price) and night.lowest is some((lowest, at)) {
+      "The host calls {money(plan, price)} tonight's lowest, "
+        + "but a viewer can pay {money(plan, lowest)} at {time(plan, at)}."
+    } else {
+      "The host calls it tonight's lowest, but it isn't on sale."
+    }
+
+    Card {
+      product: night.product,
+      start: said.start,
+      end: said.end,
+      text,
+      bought_at: night.lowest?.1,
+    }
+  })
+}
+
+fn true_claims(plan: Show, night: Night) -> List<Card> {
+  night.true_claims.map(held => {
+    var text = "Nobody pays less than {money(plan, held.value)} tonight."
+    if model.warning(plan, night.product, held) is some((price, at)) {
+      text.add(" A viewer who only joins at {time(plan, at)} pays {money(plan, price)}.")
+    }
+
+    Card { product: night.product, start: held.start, end: held.end, text, bought_at: held.start }
+  })
+}
+
+fn in_show_order(plan: Show, describe: fn(Show, Night) -> List<Card>) -> List<Card> {
+  plan.products
+    .flat_map(product => describe(plan, model.night(plan, product)))
+    .sorted_by(card => card.start)
+}
+
+fn times(plan: Show, card: Card) -> Text { "{time(plan, card.start)}–{time(plan, card.end)}" }
+
+// Where orders tie, the page may give any of them. With no minute there's no order, and no steps.
+fn expect_route(plan: Show, product: Product, bought_at: Int?, shown: List<Text>) {
+  now = bought_at else {
+    expect shown == []
+    return
+  }
+
+  routes = model.best_orders(plan, product, 0, now).map(order => wording.route(plan, order))
+  expect shown == (routes.first_where(route => route == shown) else routes[0])
+}
+
+// Presses the "Show on phone" that's in `place`.
+fn expect_replay(tab: BrowserTab, place: Str, plan: Show, product: Product, now: Int) {
+  steps = tab.texts(css("{place} .route li"))
+  tab.click(css("{place} .replay"))
+  expect tab.texts(css(".receipt .item span")) == [product.name]
+  expect tab.texts(css(".joined b")).map(joined => "Join by {joined}") == steps[..1]
+  expect tab.texts(css(".clock")) == [time(plan, now)]
+  paid = model.price(plan, product, 0, now) else panic("it's on sale")
+  expect tab.texts(css(".total b")) == [money(plan, paid)]
+}
 
 test "each claim that holds gives the most that a newcomer pays during it" (seed: u64) {
   set_time_limit(120s)
@@ -21,20 +93,70 @@ test "each claim that holds gives the most that a newcomer pays during it" (seed
     plan.clips.push(Clip { id: 100 + product.id, span: all_night, content })
   }
 
-  var expected = List<(Int, Text)>()
-  for product in plan.products {
-    for held in model.night(plan, product).true_claims {
-      var text = "Nobody pays less than {plan.currency.format(Money.units(held.value))} tonight."
-      if model.warning(plan, product, held) is some((cents, now)) {
-        text.add(
-          " A viewer who only joins at {clock.format(plan.starts_at + now)} pays {plan.currency.format(Money.units(cents))}."
-        )
-      }
+  expect open_show(plan).texts(css(".topic-true_claim .finding p"))
+    == in_show_order(plan, true_claims).map(card => card.text)
+}
 
-      expected.push((held.start, text))
+test "the findings, their steps, their counts and their copy agree with the model" {
+  set_time_limit(120s)
+  plan = random_show(u64(each(0..page_seeds)))
+  tab = open_show(plan)
+  topics = [
+    ("loss", in_show_order(plan, losses)),
+    ("false_claim", in_show_order(plan, false_claims)),
+    ("true_claim", in_show_order(plan, true_claims)),
+  ]
+  expect tab.texts(css(".tally span")) == [
+    "{topics[0].1.size.with_noun("price", "prices")} below cost",
+    topics[1].1.size.with_noun("false claim", "false claims"),
+  ]
+  expect tab.texts(css(".tally .clear"))
+    == tab.texts(css(".tally span")).filter(it => it.starts_with("0 "))
+
+  var copy_lines = List<Text>()
+  for (topic, cards) in topics {
+    expect tab.texts(css(".topic-{topic} h3"))
+      == cards.map(card => "{card.product.emoji} {card.product.name} {times(plan, card)}")
+    expect tab.texts(css(".topic-{topic} .finding p")) == cards.map(card => card.text)
+    is_all_clear = cards.is_empty() and topic != "true_claim"
+    expect tab.count(css(".topic-{topic} .all-clear")) == if is_all_clear { 1 } else { 0 }
+    for at, card in cards {
+      place = ".topic-{topic} .finding:nth-child({at + 1})"
+      steps = tab.texts(css("{place} .route li"))
+      expect_route(plan, card.product, card.bought_at, steps)
+      copy_lines.push("- {card.product.name}, {times(plan, card)}. {card.text}")
+      if not steps.is_empty() { copy_lines.push("  {steps.join(" > ")}") }
+      if at == cards.size - 1 and card.bought_at is some(now) {
+        expect_replay(tab, place, plan, card.product, now)
+      }
     }
   }
 
-  expect open_show(plan).texts(css(".topic-true_claim .finding p"))
-    == expected.sorted_by(it => it.0).map(it => it.1)
+  tab.click("Show")
+  tab.click("Copy the findings")
+  copied = (tab.copied() else "").lines().map(line => copy line)
+  expect copied.filter(line => line.starts_with("- ") or line.starts_with("  ")) == copy_lines
+}
+
+test "the Products tab agrees with the model" {
+  set_time_limit(120s)
+  plan = random_show(u64(each(0..page_seeds)))
+  tab = open_show(plan)
+  tab.click("Products")
+  expect tab.texts(css("tbody .link")) == plan.products.map(it => "{it.emoji} {it.name}")
+  for at, product in plan.products {
+    (night, row) = (model.night(plan, product), "tbody tr:nth-child({at + 1})")
+    worst = night.worst.map(((kept, now)) => "{money(plan, kept)} at {time(plan, now)}") else "–"
+    expect tab.texts(css("{row} .amount")) == [
+      money(plan, product.list_price.units),
+      money(plan, product.cost.units),
+      night.lowest.map(it => money(plan, it.0)) else "–",
+      worst,
+    ]
+    expect tab.texts(css("{row} .negative")) == [worst].filter(_ => not night.losses.is_empty())
+    expect_route(plan, product, night.lowest?.1, tab.texts(css("{row} .route li")))
+    if at == plan.products.size - 1 and night.lowest is some((_, now)) {
+      expect_replay(tab, row, plan, product, now)
+    }
+  }
 }

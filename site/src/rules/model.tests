@@ -240,11 +240,14 @@ test "the worst margin agrees with the model" (seed: u64) {
   }
 }
 
+// A page takes a second or two to open, so most of its comparisons use just the first few seeds.
+pub const page_seeds = 60
+
 // The comparisons would all pass on shows in which nothing happens.
 test "the random shows have every sort of finding" {
   set_time_limit(120s)
   var seen = Map<Text, Int>()
-  for seed in 0..100 {
+  for seed in 0..page_seeds {
     plan = random_show(u64(seed))
     for product in plan.products {
       found = night(plan, product)
@@ -270,5 +273,5 @@ test "the random shows have every sort of finding" {
     }
   }
 
-  for sort, count in seen { expect (sort, min(count, 10)) == (sort, 10) }
+  for sort, count in seen { expect (sort, min(count, 5)) == (sort, 5) }
 }
