@@ -7,12 +7,16 @@ pub fn money(plan: Show, cents: Int) -> Text {
   "{plan.currency.symbol}{cents / 100}.{cents / 10 % 10}{cents % 10}"
 }
 
+pub fn short_money(plan: Show, cents: Int) -> Text {
+  if cents % 100 == 0 { "{plan.currency.symbol}{cents / 100}" } else { money(plan, cents) }
+}
+
 pub fn time(plan: Show, minute: Int) -> Text {
   of_day = plan.starts_at + minute
   "{(of_day / 60 % 24).zero_pad(2)}:{(of_day % 60).zero_pad(2)}"
 }
 
-pub fn join_by(order: Order) -> Int { order.savings.map(it => it.0.claimed).min() else order.now }
+fn join_by(order: Order) -> Int { order.savings.map(it => it.0.claimed).min() else order.now }
 
 pub fn route(plan: Show, order: Order) -> List<Text> {
   var steps: List<Text> = ["Join by {time(plan, join_by(order))}"]

@@ -1,0 +1,168 @@
+// Reads the phone back on random shows, and compares it with the slow model.
+import random
+import test_tabs { BrowserTab, css }
+import ../helpers { open_show }
+import ../rules/coupon { Coupon }
+import ../rules/model { Night, Order, is_during, page_seeds }
+import ../rules/random_shows { random_show }
+import ../rules/show { Product, Show }
+import ../wording { money, short_money, time }
+
+with test_tabs
+
+fn discount(plan: Show, coupon: Coupon) -> Text {
+  match coupon.discount {
+    :amount(amount) => "{short_money(plan, amount.units)} off"
+    :percent(rate, _) => "{rate}% off"
+  }
+}
+
+fn terms(plan: Show, coupon: Coupon) -> Text {
+  var parts: List<Text> = [discount(plan, coupon)]
+  if coupon.discount is :percent(_, some(cap)) {
+    parts.push("up to {short_money(plan, cap.units)}")
+  }
+
+  if coupon.min_spend != 0 {
+    parts.push("min. spend {short_money(plan, coupon.min_spend.units)}")
+  }
+
+  parts.join(", ")
+}
+
+fn receipt(plan: Show, product: Product, order: Order) -> List<Text> {
+  list_price = product.list_price.units
+  var lines: List<Text> = ["{product.name} {money(plan, list_price)}"]
+  if order.shelf != list_price {
+    lines.push(
+      "⚡ Flash price Now {money(plan, order.shelf)} {money(plan, order.shelf - list_price)}"
+    )
+  }
+
+  for (held, saved) in order.savings {
+    detail = "{discount(plan, held.coupon)}, claimed {time(plan, held.claimed)}"
+    lines.push("🎟️ {held.coupon.name} {detail} {money(plan, -saved)}")
+  }
+
+  for (name, _) in model.gifts(plan, product, order.now) { lines.push("🎁 {name} Free") }
+  lines + ["She pays {money(plan, order.paid)}"]
+}
+
+fn outcome(plan: Show, product: Product, order: Order, coupon: Coupon) -> Text {
+  used = order.savings.map(it => it.0.coupon)
+  if used.has(coupon) { return "Used" }
+  if coupon.product is some(id) and id != product.id { return "For another product" }
+  if order.shelf != product.list_price.units and not coupon.works_on_flash {
+    return "Not on flash prices"
+  }
+
+  if order.shelf < coupon.min_spend.units { return "Price too low" }
+  for other in used {
+    (a, b) = (coupon.kind, other.kind)
+    if a == b or plan.stacking.clashes.has((a, b)) or plan.stacking.clashes.has((b, a)) {
+      return "Doesn't combine with {other.name}"
+    }
+  }
+
+  "Wouldn't lower her price"
+}
+
+// The lines for the coupons that she holds, and for the others that have been dropped.
+fn coupons(
+  plan: Show,
+  product: Product,
+  joined: Int,
+  now: Int,
+  order: Order?,
+) -> (List<Text>, List<Text>) {
+  wallet = model.wallet(plan, joined, now)
+  var held_lines = List<Text>(), lost_lines = List<Text>()
+  for clip in plan.clips.sorted_by(clip => clip.span.start) {
+    if clip.span.start > now { break }
+    :coupon(coupon) = clip.content else continue
+    if wallet.first_where(held => held.coupon == coupon) is some(held) {
+      minutes_left = held.claimed + coupon.valid_for - now
+      status: Text = if held.claimed == now { "On screen now" } else { "{minutes_left} min left" }
+      use = order.map(it => " · {outcome(plan, product, it, coupon)}") else ""
+      held_lines.push("{coupon.name} {status} {terms(plan, coupon)}{use}")
+    } else {
+      seen =
+        List.filled_by(now + 1, at => at).last_where(at => at >= joined and is_during(clip, at))
+      status =
+        seen.map(at => "Expired {time(plan, at + coupon.valid_for)}") else "Gone before she joined"
+      lost_lines.push("{coupon.name} {status} {terms(plan, coupon)}")
+    }
+  }
+
+  (held_lines, lost_lines)
+}
+
+fn expect_checkout(tab: BrowserTab, plan: Show, product: Product, joined: Int, now: Int) {
+  shown = tab.texts(css(".receipt li"))
+  if now < joined {
+    expect tab.texts(css(".closed")) == ["She doesn't join until {time(plan, joined)}."]
+    expect shown == [] and tab.count(css(".wallet li, .backstage")) == 0
+    return
+  }
+
+  // Where orders tie, the phone may have any of them.
+  orders = model.best_orders(plan, product, joined, now)
+  hers = orders.first_where(it => receipt(plan, product, it) == shown) else orders.first()
+  if hers is some(order) {
+    expect shown == receipt(plan, product, order)
+    cost = model.cost(plan, product, now)
+    expect tab.texts(css(".backstage dt, .backstage dd")) == [
+      "Costs you, with gifts",
+      money(plan, cost),
+      if order.paid < cost { "You lose" } else { "You keep" },
+      money(plan, (order.paid - cost).abs()),
+    ]
+  } else {
+    expect tab.texts(css(".closed")) == ["{product.name} isn't on sale at {time(plan, now)}."]
+    expect shown == [] and tab.count(css(".backstage")) == 0
+  }
+
+  (held, lost) = coupons(plan, product, joined, now, hers)
+  expect tab.texts(css(".wallet li")) == held + lost and tab.texts(css(".wallet .held")) == held
+}
+
+fn bubbles(plan: Show, nights: [Night], now: Int) -> List<Text> {
+  var lines = List<Text>()
+  for clip in plan.clips {
+    if clip.content is :coupon(coupon) and is_during(clip, now) {
+      lines.push("🎟️ {coupon.name}: {discount(plan, coupon)}")
+    }
+  }
+
+  for night in nights {
+    if not model.is_claimed(plan, night.product, now) { continue }
+    is_true = night.true_claims.any(held => held.start <= now < held.end)
+    lines.push("“{night.product.name}: lowest tonight!” {if is_true { "True" } else { "False" }}")
+  }
+
+  lines
+}
+
+test "the receipt, her coupons and the stream agree with the model, whenever she joins" {
+  set_time_limit(120s)
+  seed = each(0..page_seeds)
+  plan = random_show(u64(seed))
+  nights = plan.products.map(product => model.night(plan, product))
+  tab = open_show(plan)
+  var rng = random.stream(seed, 2)
+  for scene in 0..6 {
+    (product, now) = (plan.products[scene % plan.products.size], rng.below(plan.length))
+    joined = match scene {
+      0 => 0
+      1 => now
+      2 => rng.below(plan.length)
+      else => rng.below(now + 1)
+    }
+
+    tab.click("Shop for {product.name}")
+    tab.type("Viewer joins", "{joined}")
+    tab.type("Playhead", "{now}")
+    expect_checkout(tab, plan, product, joined, now)
+    expect tab.texts(css(".bubbles p")) == bubbles(plan, nights, now)
+  }
+}
