@@ -33,6 +33,11 @@ pub fn audit(show: Show, product: Product) -> Audit {
     }
   }
 
+  // It's given with the first minute in which anyone can get it.
+  claim if result.lowest is some(best) {
+    every now in 0..best.bought_at { result.prices[now] != best.paid() }
+  }
+
   // Each minute's price can be reached, and can't be beaten in that minute.
   claim result.prices.size == show.length and every now, entry in result.prices {
     if entry is some(price) { is_best_price(show, product, now, price) }

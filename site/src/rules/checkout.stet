@@ -191,6 +191,12 @@ pub fn worst_for_newcomer(show: Show, product: Product, span: Span) -> Purchase?
 // The first of the cheapest among the purchases.
 pub fn lowest(purchases: [Purchase?]) -> Purchase? {
   claim result is none or purchases.has(result)
+  claim if result is some(best) {
+    any at in 0..purchases.size {
+      purchases[at] == best and every earlier in 0..at { purchases[earlier]?.paid() != best.paid() }
+    }
+  }
+
   claim every entry in purchases {
     if entry is some(other) { result is some(best) and best.paid() <= other.paid() }
   }

@@ -83,6 +83,10 @@ pub fn put_clip(edit plan: Show, clip: Clip) {
 
 pub fn remove_clip(edit plan: Show, id: Int) {
   claim if is_valid(old plan) { is_valid(plan) }
+  claim plan == Show { ..old plan, clips: plan.clips }
+  claim every clip: Clip {
+    plan.clips.has(clip) == ((old plan.clips).has(clip) and clip.id != id)
+  }
 
   plan.clips.retain(clip => clip.id != id)
 }
@@ -97,6 +101,14 @@ pub fn move_clip(edit plan: Show, move: Move) {
   claim every at, was in old plan.clips {
     plan.clips[at]
       == if was.id == move.clip { Clip { ..was, span: plan.clips[at].span } } else { was }
+  }
+
+  claim if is_valid(old plan) {
+    every at, was in old plan.clips {
+      if was.id == move.clip {
+        plan.clips[at].span == was.span.dragged(move.grip, move.minutes, plan.length)
+      }
+    }
   }
 
   length = plan.length
@@ -115,6 +127,14 @@ pub fn put_product(edit plan: Show, product: Product) {
 // Its clips go with it, and so does any coupon that was for it alone.
 pub fn remove_product(edit plan: Show, id: Int) {
   claim if is_valid(old plan) { is_valid(plan) }
+  claim plan == Show { ..old plan, products: plan.products, clips: plan.clips }
+  claim every product: Product {
+    plan.products.has(product) == ((old plan.products).has(product) and product.id != id)
+  }
+
+  claim every clip: Clip {
+    plan.clips.has(clip) == ((old plan.clips).has(clip) and clip.content.product() != id)
+  }
 
   plan.products.retain(product => product.id != id)
   plan.clips.retain(clip => clip.content.product() != id)

@@ -43,7 +43,11 @@ fn slot_for(placed: Placed, width: Int) -> Slot {
 }
 
 // Where the next clip starts, or else the show ends.
-fn limit(slots: [Slot], at: Int, lane_end: Int) -> Int { slots.get(at + 1)?.start else lane_end }
+fn limit(slots: [Slot], at: Size, lane_end: Int) -> Int {
+  claim result == if at + 1 < slots.size { slots[at + 1].start } else { lane_end }
+
+  slots.get(at + 1)?.start else lane_end
+}
 
 // Whether the caption at `at` is clear of the clips on either side and of the next caption.
 spec fn is_clear(slots: [Slot], rooms: [Room], at: Int, lane_end: Int) -> Bool {
