@@ -16,6 +16,30 @@ test "two tabs keep each other's changes, and one can't undo over the other's" {
   expect first.is_disabled("Undo") and not second.is_disabled("Undo")
 }
 
+test "a form that's open while another tab edits keeps that edit when it's saved" {
+  (first, second) = (open_tab("/"), open_tab("/"))
+  first.click("Show")
+  first.click("Settings…")
+  first.type("Title", "Saturday")
+  second.press_in("Welcome coupon, 20:02–20:07", "right")
+  wait(1s)
+  first.click("Save")
+  wait(1s)
+  for tab in [first, second] {
+    expect tab.texts(css("h1")) == ["Saturday"] and tab.is_visible("Welcome coupon, 20:03–20:08")
+  }
+}
+
+test "a coupon can't be saved for a product that another tab has just deleted" {
+  (first, second) = (open_tab("/"), open_tab("/"))
+  first.click("Audio deal coupon, 20:24–20:28")
+  for step in ["Products", "Edit Headphones", "Delete"] { second.click(step) }
+  wait(1s)
+  first.click("Save")
+  expect first.is_visible("Something on the timeline is for a product that isn't in the show.")
+  expect first.count(css(".clip")) == 15
+}
+
 test "a saved show that can't be read gives way to the sample, and the page says so" {
   tab = open_tab("/")
   expect tab.count(css(".alert")) == 0
