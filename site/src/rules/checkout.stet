@@ -180,6 +180,23 @@ pub fn worst_for_newcomer(show: Show, product: Product, span: Span) -> Purchase?
 
   var till = Till(show.stacking), found: Purchase? = none
   for now in span.start..span.end {
+    invariant till.stacking == show.stacking
+      and if found is some(worst) {
+        span.start <= worst.bought_at < now
+          and is_best(show, product, worst.bought_at, worst.bought_at, worst)
+      }
+
+    invariant every at in span.start..now {
+      if show.is_on_sale(product, at) {
+        found is some(worst) and any earlier: Purchase {
+          earlier.bought_at == at
+            and is_possible(show, product, at, earlier)
+            and earlier.paid() <= worst.paid()
+            and (if at < worst.bought_at { earlier.paid() < worst.paid() })
+        }
+      }
+    }
+
     hers = check_out(edit till, show, product, now, now) else continue
     if found is some(worst) and hers.paid() <= worst.paid() { continue }
     found = hers
