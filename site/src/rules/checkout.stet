@@ -186,6 +186,7 @@ pub fn worst_for_newcomer(show: Show, product: Product, span: Span) -> Purchase?
           and is_best(show, product, worst.bought_at, worst.bought_at, worst)
       }
 
+    // No newcomer so far has to pay more than the one who was found.
     invariant every at in span.start..now {
       if show.is_on_sale(product, at) {
         found is some(worst) and any earlier: Purchase {

@@ -73,17 +73,11 @@ pub fn find_losses(show: Show, product: Product, bests: [Purchase?]) -> List<Los
         and loss.cost == stretches[i].value.cost
     }
 
-    prove shortfalls[run.span.start] == some(run.value)
     purchase = bests[run.span.start] else panic("a shortfall comes from a purchase")
     prove purchase.paid() == run.value.paid
     prove every now in run.span.start..run.span.end {
       show.cost(product, now) == run.value.cost
         and is_best_price(show, product, now, purchase.paid())
-    } by {
-      prove shortfalls[now] == some(run.value)
-      prove bests[now] is some(best)
-        and best.paid() == run.value.paid
-        and is_best(show, product, 0, now, best)
     }
 
     losses.push(Loss { span: run.span, cost: run.value.cost, purchase })
