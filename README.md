@@ -25,11 +25,12 @@ The brief left most of these open, so they're this page's choices.
 
 - Time is in whole minutes. A clip from 20:10 until 20:15 doesn't include 20:15.
 - An order is for one item. Baskets, shipping, tax and limited stock aren't modeled.
-- A product is on sale during its segment, and to the end of the show unless that's switched off. A flash price replaces the list price, and the lowest one wins.
+- A product is on sale during its segment, and to the end of the show unless that's switched off. A flash price replaces the list price if it's lower, and the lowest one wins.
 - A viewer can claim a coupon in any minute of its drop from when she joins, and she stays to the end. It's valid from that claim, so one that's claimed at 20:06 and valid for 40 minutes is gone at 20:46.
 - An order takes at most one coupon of each of four kinds, and the producer says which kinds combine. A coupon can be for one product, or be kept off flash prices.
 - Coupons are applied in the producer's order of kinds. Each works on what's left, and its minimum spend is checked against that. A percentage is rounded down to the cent, and no price goes under zero.
 - A price is below cost if it's less than the product and its gifts cost. The shop bears every discount, whatever the coupon's kind.
+- A finding is an unbroken stretch of one product's minutes, and the top of the page counts them. A loss is a new finding when its price or cost changes, and a false claim when its price does. Claims that touch or overlap count as one.
 - A product's "Worst after cost and gifts" is the least that the shop keeps on any order of it tonight, with the first minute at which that happens. That needn't be its cheapest order.
 - The host's claim is false in a minute when nobody can get the night's lowest price for that product. If only early viewers can get it, the claim holds.
 - A newcomer joins and buys in the same minute, as cheaply as she can. If one pays more than the night's lowest in any minute of a claim that holds, its finding gives the most that one pays, and the first minute at which one pays that.
@@ -39,23 +40,41 @@ The brief left most of these open, so they're this page's choices.
 
 `is_possible`, in site/src/rules/checkout.stet, defines a purchase that keeps those rules. For every show, whenever the calculation returns:
 
-- **Prices are exact, and in the stated order.** Each discount takes off the right number of cents from what the one before it left. No receipt has two coupons that can't be combined, or one whose minimum spend isn't met.
+- **Prices are exact, and in the stated order.** Each discount takes off the right number of cents from what the one before it left. No receipt has two coupons of one kind, two that can't be combined, or one whose minimum spend isn't met. Nobody pays over the list price.
 - **A viewer never holds a coupon that was offered only before she joined,** and never spends one that has expired or hasn't dropped.
 - **The purchase that's found for the phone is possible, and is her cheapest.** No other choice of coupons, or of when to claim them, costs less in that minute.
-- **Every low price comes with its purchase.** Each product's lowest price, and each price below cost, has claims and a purchase time that work for a viewer who joins when it says. No viewer beats that lowest price.
+- **Every low price comes with its purchase.** Each product's lowest price, and each price below cost, has claims and a purchase time that work for a viewer who joins when it says. No viewer beats that lowest price, or gets it any earlier.
+- **A product's chart is given a price in just the minutes when it's on sale,** and that's the least that anyone can pay then.
 - **No loss is missed.** If any viewer can pay less than cost in some minute, that minute is listed, with a price at least as low.
 - **No order leaves the shop less than a product's worst margin.** Some order in its minute leaves just that, and none does earlier. It's negative exactly when the product has a price below cost.
 - **Each minute of a host's claim gets the right verdict.**
-- **The newcomer who's found for a stretch of minutes is the first who pays the most.** Her price is her cheapest, and no newcomer in those minutes has to pay more. That each claim's finding asks about its own minutes, and warns when it should, is only tested.
+- **A product's losses and verdicts are each listed once, and whole.** No minute is in two losses or has two verdicts, and two that touch differ in price, cost or verdict.
+- **Each stretch in which a claim holds has its purchase, and is warned about exactly when a newcomer has to pay more in one of its minutes.** The warning is for the first who pays the most, and her price is her cheapest.
+
+Which minutes a clip covers, when a product is on sale, what an order costs with its gifts, when the host is making a claim, and that the price paid is the receipt's last line are each proved against a second statement of the rule. The audit of a product can panic only if the stack runs out or a sum of money passes 64 bits, and the proofs that speak of a cost assume that its sum doesn't.
+
+**A show is accepted exactly if it's within the limits,** no two products or clips share an id, and each clip ends in time and names no missing product. Moving or deleting a clip, or deleting a product, does just that, and can't make an accepted show one that's refused. A dragged clip goes as far as it's asked to, unless it reaches an end of the show or one minute's length. Switching a pair of kinds changes no other pair.
 
 On the timeline, given where a row's clips are and how wide their captions are, **no caption is given room that's another clip's or caption's, or outside the show,** and each is given its whole width if there's that much free around its clip.
 
+## What's checked as it runs
+
+- Every edit, opened file and saved show goes through the check of what's accepted. That the page calls it is only tested.
+- The clips in one row of the timeline don't overlap, which the proof about captions relies on.
+
 ## What's only tested
 
-- The proofs and the code share a few short definitions: which minutes a clip covers, when a product is on sale, what an order costs with its gifts, when the host is making a claim, and that the price paid is the receipt's last line. Those are tested by examples, and against a slow model on random shows, which shares no code with them.
-- Everything that's drawn or put into words: the timeline, the charts, the phone, the findings and the Products tab. Page tests read these back and compare them with answers worked out by hand. The claims that hold are also compared with the slow model.
+The proofs stop at each product's audit and at the phone's purchase. No claim covers what's drawn or put into words.
+
+- **Against a slow model,** which shares no code with the rules, on random shows of up to four products, ten coupons and 360 minutes. The search and the audit are compared with it directly. These are read back from the page and compared on 60 of the shows, and also with answers worked out by hand on fixed ones:
+  - each finding's sentence and steps, their order, the counts at the top, the copied text, and **Show on phone**
+  - the Products tab
+  - the phone's receipt, what the shop keeps, her coupons and why each is or isn't used, and the stream's bubbles
+  - the charts, and the false minutes on a claim's clip
+- Of orders that cost the same, the one with the fewest coupons is given, and each coupon is claimed as late as it can be.
+- Which product a clip is about. The proofs about accepting a show and deleting a product share that with the code.
 - Measuring and drawing the captions. Their boxes are read back from the browser on random shows, at four window widths.
-- Dragging, the forms, undo, saving, two tabs, and opening a file.
+- The rest of the timeline, which product is on air, the pointer and the keys, the forms, undo, saving, two tabs, and opening a file.
 
 ## The code
 
