@@ -30,6 +30,28 @@ test "a form that's open while another tab edits keeps that edit when it's saved
   }
 }
 
+test "a coupon's form doesn't take back a move that another tab made while it was open" {
+  (first, second) = (open_tab("/"), open_tab("/"))
+  first.click("Welcome coupon, 20:02–20:07")
+  first.type("Name", "Hello")
+  second.press_in("Welcome coupon, 20:02–20:07", "right")
+  wait(1s)
+  first.click("Save")
+  wait(1s)
+  for tab in [first, second] { expect tab.is_visible("Hello coupon, 20:03–20:08") }
+}
+
+test "a clip whose form is open moves with the rest when another tab moves the show" {
+  (first, second) = (open_tab("/"), open_tab("/"))
+  first.click("Welcome coupon, 20:02–20:07")
+  for step in ["Show", "Settings…"] { second.click(step) }
+  second.type("Starts at", "19:30")
+  second.click("Save")
+  wait(1s)
+  first.click("Save")
+  expect first.is_visible("Welcome coupon, 19:32–19:37")
+}
+
 test "a coupon can't be saved for a product that another tab has just deleted" {
   (first, second) = (open_tab("/"), open_tab("/"))
   first.click("Audio deal coupon, 20:24–20:28")
