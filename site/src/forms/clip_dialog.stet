@@ -18,6 +18,16 @@ table meaning(track: Track) -> Str {
 pub view ClipDialog(initial: ClipForm, is_new: Bool) {
   var entered = copy initial
   var problem: Text? = none
+  var last_seen = copy initial
+
+  task follow_other_tabs {
+    restart on plan.show
+
+    clip = plan.show.clips.first_where(it => it.id == initial.id) else return
+    now = clip_form.filled(plan.show, clip)
+    @entered.follow(@last_seen, now)
+    @last_seen = now
+  }
 
   fn save() {
     {

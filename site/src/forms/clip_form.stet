@@ -5,6 +5,7 @@ import ../rules/edits { Refusal }
 import ../rules/show { Boast, Clip, Content, Flash, Gift, Product, Segment, Show }
 import ../rules/span { Span, longest_show }
 import ../timeline/layout { Track, track_of }
+import ./catch_up { catch_up }
 import ./entries
 
 pub type Unit = amount | percent
@@ -58,6 +59,23 @@ fn with_coupon(take form: ClipForm, coupon: Coupon) -> ClipForm {
   }
 
   form
+}
+
+// `was` and `now` are the saved clip, before and after another tab's edit.
+pub fn ClipForm.follow(edit self, was: ClipForm, now: ClipForm) {
+  catch_up(edit @track, was.track, now.track)
+  catch_up(edit @from, was.from, now.from)
+  catch_up(edit @until, was.until, now.until)
+  catch_up(edit @product, was.product, now.product)
+  catch_up(edit @stays_listed, was.stays_listed, now.stays_listed)
+  catch_up(edit @name, was.name, now.name)
+  catch_up(edit @amount, was.amount, now.amount)
+  catch_up(edit @kind, was.kind, now.kind)
+  catch_up(edit @unit, was.unit, now.unit)
+  catch_up(edit @cap, was.cap, now.cap)
+  catch_up(edit @min_spend, was.min_spend, now.min_spend)
+  catch_up(edit @valid_for, was.valid_for, now.valid_for)
+  catch_up(edit @works_on_flash, was.works_on_flash, now.works_on_flash)
 }
 
 pub fn ClipForm.to_clip(self, plan: Show) -> Clip fails Refusal {

@@ -4,6 +4,7 @@ import ../rules/edits
 import ../rules/show { Product }
 import ../state/editor
 import ../state/plan
+import ./catch_up { catch_up }
 import ./entries
 import ./form_dialog { Field, FormDialog }
 
@@ -18,6 +19,19 @@ pub view ProductDialog(existing: Product?) {
   var list_price = existing.map(product => "{product.list_price}") else ""
   var cost = existing.map(product => "{product.cost}") else ""
   var problem: Text? = none
+  var last_seen = copy existing
+
+  task follow_other_tabs {
+    restart on plan.show
+
+    was = @last_seen else return
+    now = plan.show.product(was.id) else return
+    catch_up(edit @name, was.name, now.name)
+    catch_up(edit @emoji, was.emoji, now.emoji)
+    catch_up(edit @list_price, "{was.list_price}", "{now.list_price}")
+    catch_up(edit @cost, "{was.cost}", "{now.cost}")
+    @last_seen = now
+  }
 
   fn save() {
     {

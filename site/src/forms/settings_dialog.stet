@@ -6,6 +6,7 @@ import ../rules/show { Show, shortest_show }
 import ../rules/span { longest_show }
 import ../state/editor
 import ../state/plan
+import ./catch_up { catch_up }
 import ./entries
 import ./form_dialog { Field, FormDialog }
 
@@ -15,6 +16,18 @@ pub view SettingsDialog() {
   var length = "{plan.show.length}"
   var currency = plan.show.currency
   var problem: Text? = none
+  var last_seen = plan.show
+
+  task follow_other_tabs {
+    restart on plan.show
+
+    (was, now) = (@last_seen, plan.show)
+    catch_up(edit @title, was.title, now.title)
+    catch_up(edit @starts_at, clock.format(was.starts_at), clock.format(now.starts_at))
+    catch_up(edit @length, "{was.length}", "{now.length}")
+    catch_up(edit @currency, was.currency, now.currency)
+    @last_seen = now
+  }
 
   fn save() {
     {
