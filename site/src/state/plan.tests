@@ -57,6 +57,7 @@ test "a coupon can't be saved for a product that another tab has just deleted" {
   first.click("Audio deal coupon, 20:24–20:28")
   for step in ["Products", "Edit Headphones", "Delete"] { second.click(step) }
   wait(1s)
+  expect first.value("Product") != ""
   first.click("Save")
   expect first.is_visible("Something on the timeline is for a product that isn't in the show.")
   expect first.count(css(".clip")) == 15
