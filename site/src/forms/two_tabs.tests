@@ -78,3 +78,17 @@ test "two tabs that each change a field save the show that one would by changing
 
   expect second.stored(:local, "show") == alone.stored(:local, "show")
 }
+
+test "a clip's form says when its product has been deleted, and can be saved with another" {
+  chosen = each(forms.filter(it => it.entries[0].label == "Product"))
+  (first, second) = (open_form("shared", chosen), open_tab("/", browser: "shared"))
+  first.type("Product", "Headphones")
+  for target in ["Products", "Edit Headphones", "Delete"] { second.click(target) }
+  wait(1s)
+  expect first.texts(css("[aria-label='Product'] option:checked")) == ["A deleted product"]
+  first.click("Save")
+  expect first.count(css("dialog .alert")) == 1
+  first.type("Product", "Espresso Maker")
+  first.click("Save")
+  expect first.count(css("dialog")) == 0
+}
