@@ -78,6 +78,9 @@ view ProductChoice(edit product: Int?, allows_all: Bool) {
     <select aria-label="Product" value={edit @product}>
       if allows_all { <option value="">"Any product"</option> }
       for choice in plan.show.products { <option value={choice.id}>{choice.name}</option> }
+      if @product is some(id) and plan.show.product(id) is none {
+        <option value={id}>"A deleted product"</option>
+      }
     </select>
   </label>
 }
