@@ -78,6 +78,15 @@ test "one cent of cost makes the difference between breaking even and a loss" {
   }
 }
 
+test "a cost with a point between its thousands is refused, and not read as a small one" {
+  tab = open_products()
+  tab.click("Edit Espresso Maker")
+  tab.type("Cost to you", "1.250")
+  tab.click("Save")
+  expect tab.texts(css("dialog .alert"))
+    == ["“Cost to you” needs an amount such as 19.99, from 0 to a million."]
+}
+
 test "deleting the product that's on the phone can be undone" {
   tab = open_products()
   tab.click("Shop for Headphones")
