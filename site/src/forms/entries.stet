@@ -17,9 +17,15 @@ pub fn name(label: Str, text: Str) -> Text {
   trimmed
 }
 
-// A third decimal is refused and not rounded, so a price is always the one that was typed.
+// A third decimal is refused even if it's zero, since 1.250 may mean over a thousand.
+fn plain_price(text: Str) -> Price? {
+  decimals = text.cut('.').1 else ""
+  if decimals.size > 2 or not text.bytes.all(c => c is '0'..='9' | '.') { return none }
+  Price.of(try Money.read(text))
+}
+
 pub fn price(label: Str, text: Str) -> Price {
-  if Money.read(text.trim()) is some(amount) and Price.of(amount) is some(valid) { return valid }
+  if plain_price(text.trim()) is some(valid) { return valid }
   fail Refusal { reason: "“{label}” needs an amount such as 19.99, from 0 to a million." }
 }
 
