@@ -64,7 +64,8 @@ fn outcome(plan: Show, product: Product, order: Order, coupon: Coupon) -> Text {
     }
   }
 
-  "Wouldn't lower her price"
+  if model.would_take(plan, product, order, coupon) { return "Wouldn't lower her price" }
+  "Price too low after earlier discounts"
 }
 
 // The lines for the coupons that she holds, and for the others that have been dropped.

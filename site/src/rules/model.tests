@@ -77,6 +77,17 @@ fn ring_up(plan: Show, product: Product, now: Int, shelf: Int, chosen: [Held]) -
   order
 }
 
+// Whether the till would take one more coupon in its turn, after those of the order that go first.
+pub fn would_take(plan: Show, product: Product, order: Order, coupon: Coupon) -> Bool {
+  var chosen: List<Held> = [Held { coupon, claimed: order.now }]
+  for kind in plan.stacking.order {
+    if kind == coupon.kind { break }
+    chosen.append(order.savings.map(it => it.0).filter(held => held.coupon.kind == kind))
+  }
+
+  ring_up(plan, product, order.now, order.shelf, chosen) is not none
+}
+
 // All the orders that tie for the least to pay, and then for the fewest coupons.
 pub fn best_orders(plan: Show, product: Product, joined: Int, now: Int) -> List<Order> {
   if now < joined { return [] }
