@@ -1,4 +1,5 @@
 import test_tabs { BrowserTab, css, open_tab }
+import ./helpers { mug_show, open_show }
 
 with test_tabs
 
@@ -49,6 +50,20 @@ test "an empty show asks for a product first, and has nothing to report" {
   tab.click("Save")
   expect tab.texts(css(".finding h3")) == ["📦 Mug 20:00–21:00"]
   expect tab.texts(css(".route li")) == ["Join by 20:00", "Buy at 20:00 for $9.50"]
+}
+
+test "Undo brings back a show that was replaced, after 200 presses of an arrow key" {
+  set_time_limit(5m)
+  tab = open_show(mug_show([]))
+  choose(tab, "Load the sample")
+  tab.click("Replace")
+  tab.focus("Welcome coupon, 20:02–20:07")
+  for press in 0..200 {
+    tab.press(if press % 2 == 0 { "right" } else { "left" })
+  }
+
+  for _ in 0..201 { tab.press("ctrl+z") }
+  expect tab.texts(css("h1")) == ["Mug show"]
 }
 
 test "a show that's downloaded can be opened in another browser" {
