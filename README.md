@@ -16,6 +16,7 @@ It's written in Stet, whose pages are experimental. It has been tried only in Ch
 - **Rehearse.** Slide the white flag through the show, and the blue one to when the viewer joins. The phone shows her cheapest checkout, and why each of her coupons is or isn't in it.
 - **Check.** Each finding says when to join, what to claim and when to buy. **Show on phone** plays it back.
 - The **Show** menu has the settings, an empty show, a download, and the findings as text. **?** lists the keys.
+- **Undo** goes back through every edit since the page was loaded, or since another tab's last edit.
 - **Two tabs** share the show. An open form takes the other tab's changes in each field that hasn't been changed here. Saving a form for something that the other tab deleted brings it back.
 
 The sample has three prices below cost and two false claims. To mend three of the five, drag the Early bird coupon eight minutes earlier.

@@ -27,7 +27,8 @@ action replace_with(next: Show) {
 
   is_sure = await dialog.confirm(
     "Replace “{plan.show.title}” with “{next.title}”?",
-    detail: "This browser keeps one show. Undo brings the old one back until you leave the page.",
+    detail: "This browser keeps one show. Undo brings the old one back until you leave the page, "
+      + "or make a change in another tab.",
     accept: "Replace",
   )
   if not is_sure { return }

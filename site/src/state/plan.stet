@@ -16,7 +16,8 @@ live saved = storage.slot(
   on.outside_change: take_outside_change(),
 )
 
-var history = undo.History<Show>.new(200)
+// No step is forgotten, since one may hold the only copy of a show that was replaced.
+var history = undo.History<Show>.new(1 << 56)
 
 // A drag is drawn and audited as it goes, but is only saved when it's dropped.
 var drag: Move? = none
