@@ -10,6 +10,7 @@ import ../state/rehearsal
 import ../words
 import ./captions { Room, per_minute }
 import ./layout { Placed, percent }
+import ./scrolling
 
 pub view ClipBar(placed: Placed, room: Room) {
   live clip = placed.clip
@@ -103,6 +104,9 @@ fn press(clip: Int, event: KeyEvent) {
     else => return
   }
 
+  scrolling.bring_into_sight(
+    if grip is :end { ".clip:focus .at-end" } else { ".clip:focus .at-start" }
+  )
   event.prevent_default()
   event.stop_propagation()
 }

@@ -4,6 +4,7 @@ import icons { Icon }
 import ../state/plan
 import ../state/rehearsal
 import ./layout { percent }
+import ./scrolling
 
 pub view Ruler() {
   <div class="timeline-row">
@@ -21,9 +22,14 @@ pub view Ruler() {
     <div class="row-label muted"><Icon name={icons.user}/><span>"Viewer joins"</span></div>
     <div class="lane arrival">
       <span class="watching" style.left="{percent(rehearsal.joined, plan.show.length)}%"></span>
-      <Mark label="Viewer joins" minute={rehearsal.joined} on.move={rehearsal.join_at(value)}/>
+      <Mark label="Viewer joins" minute={rehearsal.joined} on.move={move_arrival(value)}/>
     </div>
   </div>
+}
+
+fn move_arrival(minute: Int) {
+  rehearsal.join_at(minute)
+  scrolling.bring_into_sight(".arrival .flag")
 }
 
 view Mark(label: Str, minute: Int, on.move: Int) {

@@ -10,6 +10,7 @@ import ./clip_bar { ClipBar }
 import ./layout { Track }
 import ./price_lane { Legend, PriceLane }
 import ./ruler { Overlay, Ruler }
+import ./scrolling
 import ./transport { Transport }
 
 pub view Timeline() {
@@ -22,12 +23,18 @@ pub view Timeline() {
   task follow_playhead {
     restart on rehearsal.now
 
-    await next_draw()
-    reveal_playhead()
+    scrolling.bring_into_sight("#playhead")
+  }
+
+  // The browser takes a clip under the labels to be in sight, and doesn't know of a slider's flag.
+  fn follow_focus(event: KeyEvent) {
+    if event.key == "Tab" {
+      scrolling.bring_into_sight(".clip:focus .at-start, :focus + .flag")
+    }
   }
 
   <Transport/>
-  <div id="scroller" class="scroller">
+  <div id="scroller" class="scroller" on.keyup={follow_focus(event)}>
     <div class="sheet" style.--minutes="{plan.show.length}">
       <Ruler/>
       for track in Track.all key track { <TrackRow track={track} lane_width={@lane_width}/> }
@@ -36,20 +43,6 @@ pub view Timeline() {
     </div>
   </div>
   if plan.show.products.is_empty() { <FirstSteps/> } else { <Legend/> }
-}
-
-// A long show scrolls sideways. This goes just far enough to show the playhead, so that the ruler
-// doesn't leap under a pointer that's dragging it.
-fn reveal_playhead() {
-  frame = page.rect("#scroller") else return
-  sheet = page.rect("#scroller > *") else return
-  ruler = page.rect("#ruler") else return
-  playhead = page.rect("#playhead") else return
-  (labels_width, margin) = (ruler.x - sheet.x, 30.0)
-  in_sight = min(max(playhead.x, frame.x + labels_width + margin), frame.x + frame.width - margin)
-  if in_sight == playhead.x { return }
-  left = frame.x - sheet.x + playhead.x - in_sight
-  Window.scroll("scroller", left.to_int_clamped(0, 100_000), 0)
 }
 
 view FirstSteps() {
