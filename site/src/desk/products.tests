@@ -44,6 +44,14 @@ test "the worst order is the one with a dear gift, though another has a lower pr
   expect tab.texts(css("tbody .amount"))[2..] == ["–", "–"]
 }
 
+test "the way to get each lowest price is in sight in a window 1,024 pixels wide" {
+  tab = open_products()
+  tab.resize(1024, 800)
+  route = tab.bounding_box(css("tbody tr:first-child .how"))
+  frame = tab.bounding_box(css(".products"))
+  expect route.x + route.width <= frame.x + frame.width
+}
+
 test "the worst orders sort by their amounts" {
   tab = open_products()
   tab.click("Worst after cost and gifts")
