@@ -1,5 +1,6 @@
 import test_tabs { BrowserTab, css, open_tab }
 import ../helpers { mug, mug_show, open_show }
+import ../rules/random_shows { random_show }
 import ../rules/show { Flash, Gift }
 
 with test_tabs
@@ -50,6 +51,24 @@ test "the way to get each lowest price is in sight in a window 1,024 pixels wide
   route = tab.bounding_box(css("tbody tr:first-child .how"))
   frame = tab.bounding_box(css(".products"))
   expect route.x + route.width <= frame.x + frame.width
+}
+
+test "nothing in the Products tab is cut off, whatever the window, the names and the prices" {
+  set_time_limit(120s)
+  seed = each(0..6)
+  var drawn = random_show(u64(seed))
+  drawn.products[0].name =
+    ["Lamp", "Warm merino wool winter jumper in medium", "W".repeat(40)][seed % 3]
+  if seed >= 3 {
+    (drawn.products[0].list_price, drawn.products[0].cost) = (999_999, 1_000_000)
+  }
+
+  tab = open_show(drawn)
+  tab.click("Products")
+  for width in 360..1800 by 61 {
+    tab.resize(width, 800)
+    expect (width, tab.overflows_horizontally(css(".products"))) == (width, false)
+  }
 }
 
 test "the worst orders sort by their amounts" {
