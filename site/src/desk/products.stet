@@ -27,7 +27,7 @@ fn row_for(checked: Audit) -> Row {
 
 pub view Products() {
   live columns = [
-    data_table.column("name", "Product"),
+    data_table.column("name", "Product", cell_class: "wrap"),
     data_table.column("list_price", "List price"),
     data_table.column("cost", "Cost"),
     data_table.column("lowest", "Lowest"),
@@ -40,7 +40,7 @@ pub view Products() {
   <data_table.Table
     table={@table}
     label="Products"
-    class="products"
+    class="products in-pane"
     empty="There are no products yet."
   >
     view cell(row, field) { <Cell row={row} field={field}/> }
