@@ -21,7 +21,18 @@
   filter: drop-shadow(0 10px 12px #0007);
 }
 
-.bubbles { position: absolute; inset: auto 10px 24px; display: grid; gap: 4px; justify-items: start; }
+.bubbles {
+  position: absolute;
+  inset: auto 10px 24px;
+  display: grid;
+  gap: 4px;
+  justify-items: start;
+  max-height: 138px;
+  overflow-y: auto;
+  overflow-wrap: anywhere;
+  scrollbar-width: thin;
+}
+
 .bubbles p { margin: 0; padding: 4px 10px; border-radius: 13px; font-size: 12px; }
 .drop { background: #fff; color: #b3124a; font-weight: 700; }
 .says { background: #000a; }
