@@ -92,6 +92,9 @@ pub fn Drop.standing(self, joined: Minute, now: Minute) -> Standing {
   // She never holds a coupon that was offered only before she joined.
   claim (result is :missed) == (@span.end <= joined)
 
+  // It's still to come just if she can first claim it in a later minute.
+  claim (result is :upcoming) == (now < max(@span.start, joined) < @span.end)
+
   if @span.end <= joined { return :missed }
   if now < max(@span.start, joined) { return :upcoming }
   if now < @expiry() { :held } else { :expired }

@@ -75,6 +75,14 @@ pub fn read_show(text: Str) -> Show fails Refusal {
 
 // Replaces the clip that has this one's id, or else adds it.
 pub fn put_clip(edit plan: Show, clip: Clip) {
+  claim plan == Show { ..old plan, clips: plan.clips }
+  claim if is_valid(old plan) {
+    every other: Clip {
+      plan.clips.has(other)
+        == (other == clip or ((old plan.clips).has(other) and other.id != clip.id))
+    }
+  }
+
   match plan.clips.find_where(other => other.id == clip.id) {
     some(at) => plan.clips[at] = clip
     none => plan.clips.push(clip)
@@ -118,6 +126,14 @@ pub fn move_clip(edit plan: Show, move: Move) {
 }
 
 pub fn put_product(edit plan: Show, product: Product) {
+  claim plan == Show { ..old plan, products: plan.products }
+  claim if is_valid(old plan) {
+    every other: Product {
+      plan.products.has(other)
+        == (other == product or ((old plan.products).has(other) and other.id != product.id))
+    }
+  }
+
   match plan.products.find_where(other => other.id == product.id) {
     some(at) => plan.products[at] = product
     none => plan.products.push(product)
