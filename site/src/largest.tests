@@ -1,6 +1,7 @@
 // The page, with a show that's at every limit at once.
 import json
 import test_tabs { css, open_tab }
+import ./helpers { mug, mug_show, open_show }
 import ./rules/coupon { Coupon, Discount, Kind }
 import ./rules/edits { most_clips, most_coupons, most_products }
 import ./rules/show { Boast, Clip, Content, Flash, Gift, Product, Segment, Show }
@@ -53,4 +54,12 @@ test "the largest show opens, and can be edited" with test_tabs {
   }
 
   expect tab.is_visible("Coupon 0 coupon, 00:03–00:06")
+}
+
+// The proofs assume that this sum fits.
+test "the dearest order that a show can have is costed to the cent" with test_tabs {
+  gift: Content = :gift(Gift { product: mug.id, name: "Yacht", cost: 1_000_000 })
+  var dearest = mug_show(List.filled(most_clips - 1, (0, 20, gift)))
+  dearest.products[0].cost = 1_000_000
+  expect open_show(dearest).texts(css(".backstage dd")) == ["$200,000,000.00", "$199,999,980.00"]
 }

@@ -1,3 +1,4 @@
+import ./random_shows { random_show }
 import ./sample { friday_night, headphones }
 
 fn refusal(plan: Show) -> Text {
@@ -7,6 +8,12 @@ fn refusal(plan: Show) -> Text {
 
 test "a show reads back as it was written" {
   expect read_show(json.encode(friday_night)) == friday_night
+}
+
+// The claim about reading would let it refuse every show.
+test "any random show reads back as it was written" (seed: u64) {
+  plan = random_show(seed)
+  expect read_show(json.encode(plan)) == plan
 }
 
 test "a damaged show is refused" {
