@@ -9,9 +9,21 @@ It's written in Stet, whose pages are experimental. It has been tried only in Ch
     stet prove          # proves the claims
     stet release        # writes the site to site/dist
 
+## Open questions for the owner
+
+The brief doesn't settle these. The first two can hide a real loss or mislead the host.
+
+1. **Can a viewer buy several things in one order?** Here she can't. So "$20 off, min. spend $40" never applies to a $20 mug that costs $12, and no loss is listed, though two mugs would sell for $10 each. The alternative is to search baskets.
+2. **Should lowering a list price to or under a flash price be refused?** It's allowed. The flash stays on the timeline and does nothing, and only its own form objects. The page could refuse the new price, or mark the clip.
+3. **Should Escape ask before it closes a form that's been typed in?** It acts as Cancel, and the typing is lost.
+4. **Must the last minute's edits outlast a crash of the browser?** They may not. Storage's `:unsent` area would keep them, but saved shows would have to move there, out of an older build's sight.
+5. **Should a saved show that can't be read be offered as a download?** The page says so, and opens the sample. After the next edit, the old text is only in the browser's storage, under `show.unread`.
+6. **Should the part of a caption that's outside its clip take clicks?** It counts as empty track.
+
 ## Using it
 
 - **Plan.** Drag a clip to move it, drag its edge to resize it, and click it to edit it. A track's **+** adds one at the playhead. The tabs under the timeline have the products, and the order and pairing of coupons.
+- **Amounts** are typed as digits with up to two decimals, as in 1250 or 19.99. Both 1,250 and 1.250 are refused.
 - **Read.** A caption that's too long for its clip runs on into the empty row after it, or else starts before it. It never covers another clip or caption, or passes an end of the show, so it's cut short if there's no room. Of two that need the same gap, the earlier gets it.
 - **Rehearse.** Slide the white flag through the show, and the blue one to when the viewer joins. The phone shows her cheapest checkout, and why each of her coupons is or isn't in it.
 - **Check.** Each finding says when to join, what to claim and when to buy. **Show on phone** plays it back.
@@ -53,9 +65,9 @@ The brief left most of these open, so they're this page's choices.
 - **A product's losses and verdicts are each listed once, and whole.** No minute is in two losses or has two verdicts, and two that touch differ in price, cost or verdict.
 - **Each stretch in which a claim holds has its purchase, and is warned about exactly when a newcomer has to pay more in one of its minutes.** The warning is for the first who pays the most, and her price is her cheapest.
 
-Which minutes a clip covers, when a product is on sale, what an order costs with its gifts, when the host is making a claim, and that the price paid is the receipt's last line are each proved against a second statement of the rule. The audit of a product can panic only if the stack runs out or a sum of money passes 64 bits, and the proofs that speak of a cost assume that its sum doesn't.
+Which minutes a clip covers, when a product is on sale, what an order costs with its gifts, when the host is making a claim, and that the price paid is the receipt's last line are each proved against a second statement of the rule. The audit of a product can panic only if the stack runs out or a sum of money passes 64 bits, and the proofs that speak of a cost assume that its sum doesn't. The dearest order that the limits allow costs 200 million, which is tested.
 
-**A show is accepted exactly if it's within the limits,** no two products or clips share an id, and each clip ends in time and names no missing product. Moving or deleting a clip, or deleting a product, does just that, and can't make an accepted show one that's refused. A dragged clip goes as far as it's asked to, unless it reaches an end of the show or one minute's length. Switching a pair of kinds changes no other pair.
+**A show is accepted exactly if it's within the limits,** no two products or clips share an id, and each clip ends in time and names no missing product. Moving or deleting a clip, or deleting a product, does just that, and can't make an accepted show one that's refused. Saving a clip or a product replaces the one with its id, or else adds it, and keeps all the others. A dragged clip goes as far as it's asked to, unless it reaches an end of the show or one minute's length. Switching a pair of kinds changes no other pair.
 
 On the timeline, given where a row's clips are and how wide their captions are, **no caption is given room that's another clip's or caption's, or outside the show,** and each is given its whole width if there's that much free around its clip.
 
@@ -76,6 +88,8 @@ The proofs stop at each product's audit and at the phone's purchase. No claim co
 - Of orders that cost the same, the one with the fewest coupons is given, and each coupon is claimed as late as it can be.
 - Which product a clip is about. The proofs about accepting a show and deleting a product share that with the code.
 - Measuring and drawing the captions. Their boxes are read back from the browser on random shows, at four window widths.
+- That a show reads back as it was saved, and that an amount is read as it was typed.
+- That what the keys are on stays in sight on the timeline, and that the Products tab and the stream's bubbles aren't cut off.
 - The rest of the timeline, which product is on air, the pointer and the keys, the forms, undo, saving, two tabs, and opening a file.
 
 ## The code
