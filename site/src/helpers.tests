@@ -34,3 +34,9 @@ pub fn open_show(plan: Show) -> BrowserTab {
   tab.visit("/")
   tab
 }
+
+pub fn copy_findings(tab: BrowserTab) -> List<Text> {
+  tab.click("Show")
+  tab.click("Copy the findings")
+  (tab.copied() else "").lines().map(line => copy line)
+}

@@ -1,6 +1,6 @@
 // Reads the desk back on random shows, and compares it with the slow model.
 import test_tabs { BrowserTab, css }
-import ../helpers { open_show }
+import ../helpers { copy_findings, open_show }
 import ../rules/model { Night, Stretch, page_seeds }
 import ../rules/random_shows { random_show }
 import ../rules/show { Boast, Clip, Content, Product, Show }
@@ -132,9 +132,7 @@ test "the findings, their steps, their counts and their copy agree with the mode
     }
   }
 
-  tab.click("Show")
-  tab.click("Copy the findings")
-  copied = (tab.copied() else "").lines().map(line => copy line)
+  copied = copy_findings(tab)
   expect copied.filter(line => line.starts_with("- ") or line.starts_with("  ")) == copy_lines
 }
 

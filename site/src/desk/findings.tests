@@ -1,6 +1,7 @@
 import test_tabs { css, open_tab }
-import ../helpers { money_off, mug, mug_show, open_show }
+import ../helpers { copy_findings, money_off, mug, mug_show, open_show }
 import ../rules/show { Boast, Content }
+import ../wording { one_item_note }
 
 with test_tabs
 
@@ -52,9 +53,7 @@ test "a claim that outlasts its coupon's drop warns of it, on the page and in th
   text = "Nobody pays less than $15.00 tonight. A viewer who only joins at 20:03 pays $20.00."
   expect tab.texts(css(".finding h3")) == ["☕ Mug 20:02–20:15"]
   expect tab.texts(css(".topic-true_claim .finding p")) == [text]
-  tab.click("Show")
-  tab.click("Copy the findings")
-  expect (tab.copied() else "").lines()[8..] == [
+  expect copy_findings(tab)[8..] == [
     "Claims that hold",
     "- Mug, 20:02–20:15. {text}",
     "  Join by 20:02 > Claim Shop at 20:02 > Buy at 20:02 for $15.00",
@@ -85,4 +84,41 @@ test "a finding's purchase can be shown on the phone, even while another product
   tab.click("Show on phone: Espresso Maker, 21:08–21:15")
   expect tab.texts(css(".joined b")) == ["20:51"] and tab.texts(css(".clock")) == ["21:08"]
   expect tab.texts(css(".total b")) == ["$143.10"]
+}
+
+test "a minimum spend that two mugs would reach brings a note that orders are for one item" {
+  tab = open_show(mug_show([]))
+  expect tab.texts(css("#desk-panel p"))[0] == "No viewer can pay less than an order costs you."
+  expect copy_findings(tab)[..3] == ["Mug show", "", "Prices below cost"]
+
+  tab.click("Add a coupon drop")
+  for (field, text) in [
+    ("Name", "Pair"),
+    ("From", "20:00"),
+    ("Until", "20:03"),
+    ("Amount off", "20"),
+    ("Minimum spend", "40"),
+    ("Valid for", "30"),
+  ] {
+    tab.type(field, text)
+  }
+
+  tab.click("Save")
+  expect tab.texts(css("#desk-panel > :first-child")) == [one_item_note]
+  expect tab.texts(css(".tally span"))[0] == "0 prices below cost"
+
+  tab.click("Pair coupon, 20:00–20:03")
+  tab.type("Minimum spend", "")
+  tab.click("Save")
+  expect not tab.is_visible(one_item_note)
+  expect tab.texts(css(".finding h3")) == ["☕ Mug 20:00–20:20"]
+  expect tab.texts(css(".topic-loss .finding p"))
+    == ["It sells for $0.00 and costs $12.00, so you lose $12.00 an order."]
+}
+
+test "the sample's copied findings have the note under their title" {
+  copied = copy_findings(open_tab("/"))
+  expect copied[..2] == ["Friday Night Finds", one_item_note]
+  expect copied[2..].filter(line => not line.starts_with("- ") and not line.starts_with("  "))
+    == ["", "Prices below cost", "", "False claims", "", "Claims that hold"]
 }
