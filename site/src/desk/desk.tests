@@ -2,10 +2,11 @@
 import test_tabs { BrowserTab, css }
 import ../helpers { copy_findings, open_show }
 import ../rules/model { Night, Stretch, page_seeds }
+import ../rules/money as amounts { Price }
 import ../rules/random_shows { random_show }
 import ../rules/show { Boast, Clip, Content, Product, Show }
 import ../rules/span { Span }
-import ../wording { money, time }
+import ../wording { money, one_item_note, time }
 
 with test_tabs
 
@@ -134,6 +135,51 @@ test "the findings, their steps, their counts and their copy agree with the mode
 
   copied = copy_findings(tab)
   expect copied.filter(line => line.starts_with("- ") or line.starts_with("  ")) == copy_lines
+}
+
+// Whether three at once ever cost less each than one does, by more than the cent that each of four
+// coupons can round away. The model sells them as one item at three times the price.
+fn is_cheaper_in_bulk(plan: Show) -> Bool {
+  var bulk = copy plan
+  for edit product in bulk.products { product.list_price *= 3 }
+  for edit clip in bulk.clips {
+    if edit clip.content is :flash(flash) { flash.price *= 3 }
+  }
+
+  for at, product in plan.products {
+    for now in 0..plan.length {
+      one = model.price(plan, product, 0, now) else continue
+      three = model.price(bulk, bulk.products[at], 0, now) else panic("it's on sale")
+      if three < 3 * (one - 4) { return true }
+    }
+  }
+
+  false
+}
+
+test "the findings begin with the note just if some coupon has a minimum spend" {
+  set_time_limit(120s)
+  seed = each(0..8)
+  min_spend: Price = each(0, 0.01, 150)
+
+  // Nearly every random show has several, so here it's on one coupon at most.
+  var plan = random_show(u64(seed))
+  chosen = plan.drops()[seed % plan.drops().size].id
+  for edit clip in plan.clips {
+    if edit clip.content is :coupon(coupon) {
+      coupon.min_spend = if clip.id == chosen { min_spend } else { 0 }
+    }
+  }
+
+  tab = open_show(plan)
+  copied = copy_findings(tab)
+
+  // The host is never left to trust prices that a bigger order would beat.
+  if is_cheaper_in_bulk(plan) { expect copied.has(one_item_note) }
+
+  note = [one_item_note].filter(_ => min_spend > 0)
+  expect tab.texts(css("#desk-panel > :not(.topic, .topic ~ *)")) == note
+  expect copied[..note.size + 3] == [plan.title] + note + ["", "Prices below cost"]
 }
 
 test "the Products tab agrees with the model" {
