@@ -11,14 +11,13 @@ It's written in Stet, whose pages are experimental. It has been tried only in Ch
 
 ## Open questions for the owner
 
-The brief doesn't settle these. The first two can hide a real loss or mislead the host.
+The brief doesn't settle these. The first can mislead the host.
 
-1. **Can a viewer buy several things in one order?** Here she can't. So "$20 off, min. spend $40" never applies to a $20 mug that costs $12, and no loss is listed, though two mugs would sell for $10 each. The alternative is to search baskets.
-2. **Should lowering a list price to or under a flash price be refused?** It's allowed. The flash stays on the timeline and does nothing, and only its own form objects. The page could refuse the new price, or mark the clip.
-3. **Should Escape ask before it closes a form that's been typed in?** It acts as Cancel, and the typing is lost.
-4. **Must the last minute's edits outlast a crash of the browser?** They may not. Storage's `:unsent` area would keep them, but saved shows would have to move there, out of an older build's sight.
-5. **Should a saved show that can't be read be offered as a download?** The page says so, and opens the sample. After the next edit, the old text is only in the browser's storage, under `show.unread`.
-6. **Should the part of a caption that's outside its clip take clicks?** It counts as empty track.
+1. **Should lowering a list price to or under a flash price be refused?** It's allowed. The flash stays on the timeline and does nothing, and only its own form objects. The page could refuse the new price, or mark the clip.
+2. **Should Escape ask before it closes a form that's been typed in?** It acts as Cancel, and the typing is lost.
+3. **Must the last minute's edits outlast a crash of the browser?** They may not. Storage's `:unsent` area would keep them, but saved shows would have to move there, out of an older build's sight.
+4. **Should a saved show that can't be read be offered as a download?** The page says so, and opens the sample. After the next edit, the old text is only in the browser's storage, under `show.unread`.
+5. **Should the part of a caption that's outside its clip take clicks?** It counts as empty track.
 
 ## Using it
 
@@ -38,7 +37,7 @@ The sample has three prices below cost and two false claims. To mend three of th
 The brief left most of these open, so they're this page's choices.
 
 - Time is in whole minutes. A clip from 20:10 until 20:15 doesn't include 20:15.
-- An order is for one item. Baskets, shipping, tax and limited stock aren't modeled.
+- An order is for one item. Baskets, shipping, tax and limited stock aren't modeled. A bigger order could reach a minimum spend and cost less for each item. So whenever a coupon has a minimum spend above zero, the Findings tab begins with a note that says so, and the copied findings have it under their title.
 - A product is on sale during its segment, and to the end of the show unless that's switched off. A flash price replaces the list price if it's lower, and the lowest one wins.
 - A viewer can claim a coupon in any minute of its drop from when she joins, and she stays to the end. It's valid from that claim, so one that's claimed at 20:06 and valid for 40 minutes is gone at 20:46.
 - An order takes at most one coupon of each of four kinds, and the producer says which kinds combine. A coupon can be for one product, or be kept off flash prices.
@@ -85,6 +84,7 @@ The proofs stop at each product's audit and at the phone's purchase. No claim co
   - the Products tab
   - the phone's receipt, what the shop keeps, her coupons and why each is or isn't used, and the stream's bubbles
   - the charts, and the false minutes on a claim's clip
+- When the note about one item is shown and copied, on random shows. On those without it, three at once cost no less each than one, apart from rounding.
 - Of orders that cost the same, the one with the fewest coupons is given, and each coupon is claimed as late as it can be.
 - Which product a clip is about. The proofs about accepting a show and deleting a product share that with the code.
 - Measuring and drawing the captions. Their boxes are read back from the browser on random shows, at four window widths.

@@ -89,7 +89,7 @@ test "a file that isn't a show changes nothing" {
 test "the copied findings have each purchase" {
   tab = open_tab("/")
   choose(tab, "Copy the findings")
-  expect (tab.copied() else "").lines()[7..9] == [
+  expect (tab.copied() else "").lines()[8..10] == [
     "- Espresso Maker, 21:08–21:15. It sells for $143.10 and costs $146.00 with gifts, so you lose $2.90 an order.",
     "  Join by 20:51 > Claim Big spender at 20:51 > Claim Thank you at 21:08 > Buy at 21:08 for $143.10",
   ]

@@ -2,6 +2,7 @@
 .topic-false_claim { --tone: var(--doubt); }
 .topic-true_claim, .clear { --tone: var(--good); }
 
+.note { display: flex; gap: 8px; align-items: center; margin: 0 0 16px; color: var(--muted-foreground); }
 .topic + .topic { margin-top: 18px; }
 h2 { margin: 0 0 8px; color: var(--tone); font-size: 12px; letter-spacing: 0.06em; text-transform: uppercase; }
 ul { display: grid; gap: 8px; margin: 0; padding: 0; list-style: none; }

@@ -7,6 +7,9 @@ import ../state/rehearsal
 import ./report { Finding, Topic }
 
 pub view Findings() {
+  if report.needs_one_item_note {
+    <p class="note"><Icon name={icons.info}/>{report.one_item_note}</p>
+  }
   for topic in Topic.all key topic {
     found = report.about(topic)
     if found.is_empty() and topic is :true_claim { continue }

@@ -17,6 +17,11 @@ pub table Topic | heading: Str        | if_none: Str {
 
 pub data Finding { topic: Topic, product: Product, span: Span, text: Text, evidence: Purchase? }
 
+pub const one_item_note = "Each order here is for one item. A viewer who buys more could reach a "
+  + "minimum spend and pay less for each, and that isn't checked."
+
+pub live needs_one_item_note = plan.show.drops().any(drop => drop.coupon.min_spend > 0)
+
 // Everything that the audits found, in the order of the show.
 pub live findings = plan.audits
   .flat_map(checked => {
@@ -74,6 +79,7 @@ pub fn route(purchase: Purchase) -> List<Text> {
 // The findings as plain text, to send to the host.
 pub fn as_text() -> Text {
   var lines: List<Text> = [plan.show.title]
+  if @needs_one_item_note { lines.push(one_item_note) }
   for topic in Topic.all {
     lines.push("\n{topic.heading}")
     if about(topic).is_empty() { lines.push(topic.if_none) }
