@@ -1,0 +1,118 @@
+// Flash prices that do nothing, on the timeline and in the findings.
+import test_tabs { BrowserTab, css, open_tab, wait }
+import ./helpers { copy_findings, mug, mug_show, open_show }
+import ./rules/show { Flash }
+
+with test_tabs
+
+const heading = "Flash prices that do nothing"
+
+const over_90 =
+  "The flash price of $99.00 isn't under the list price of $90.00, so it does nothing."
+
+const marked_clip = "Headphones flash price, 20:32–20:42, no effect"
+
+fn set_list_price(tab: BrowserTab, product: Str, price: Str) {
+  tab.click("Products")
+  tab.click("Edit {product}")
+  tab.type("List price", price)
+  tab.click("Save")
+  tab.click("Findings")
+}
+
+fn open_lowered() -> BrowserTab {
+  tab = open_tab("/")
+  set_list_price(tab, "Headphones", "90")
+  tab
+}
+
+fn captions(tab: BrowserTab) -> List<Text> { tab.texts(css(".tint-flash .caption")) }
+
+// This has the whole of each card, so it would show any steps or button.
+fn listed(tab: BrowserTab) -> List<Text> { tab.texts(css(".topic-idle_flash .finding")) }
+
+fn expect_marked(tab: BrowserTab) {
+  expect captions(tab) == ["🧴 $39", "🎧 $99 · no effect", "☕ $169", "👟 $69"]
+  expect tab.is_visible(marked_clip)
+  expect listed(tab) == ["🎧 Headphones 20:32–20:42 {over_90}"]
+}
+
+fn expect_unmarked(tab: BrowserTab, price: Str) {
+  expect captions(tab) == ["🧴 $39", "🎧 {price}", "☕ $169", "👟 $69"]
+  expect not tab.is_visible(heading) and not copy_findings(tab).has(heading)
+}
+
+test "lowering a list price under a flash price marks it and lists it, until Undo" {
+  tab = open_lowered()
+  expect_marked(tab)
+  expect tab.texts(css(".topic h2"))
+    == ["Prices below cost", "False claims", heading, "Claims that hold"]
+  copied = copy_findings(tab)
+  at = copied.find(heading) else panic("the copy has no such heading")
+  expect copied[at - 1..at + 4]
+    == ["", heading, "- Headphones, 20:32–20:42. {over_90}", "", "Claims that hold"]
+
+  expect tab.texts(css(".tally span")) == ["5 prices below cost", "2 false claims"]
+  tab.type("Playhead", "33")
+  expect tab.texts(css(".total b")) == ["$63.75"]
+  tab.click("Undo")
+  expect_unmarked(tab, "$99")
+}
+
+test "a flash price that equals the list price is marked, and one a cent under it isn't" {
+  tab = open_tab("/")
+  set_list_price(tab, "Headphones", "99")
+  expect captions(tab)[1] == "🎧 $99 · no effect"
+  expect tab.texts(css(".topic-idle_flash .finding p"))
+    == ["The flash price of $99.00 isn't under the list price of $99.00, so it does nothing."]
+  set_list_price(tab, "Headphones", "99.01")
+  expect_unmarked(tab, "$99")
+}
+
+test "a lower flash doesn't mark those that it covers, and two that start together are both listed" {
+  tab = open_show(mug_show([
+    (2, 10, :flash(Flash { product: mug.id, price: 15 })),
+    (5, 8, :flash(Flash { product: mug.id, price: 18 })),
+    (5, 15, :flash(Flash { product: mug.id, price: 19 })),
+  ]))
+  expect captions(tab) == ["☕ $15", "☕ $18", "☕ $19"] and listed(tab) == []
+  set_list_price(tab, "Mug", "18")
+  expect captions(tab) == ["☕ $15", "☕ $18 · no effect", "☕ $19 · no effect"]
+  expect listed(tab) == [
+    "☕ Mug 20:05–20:08 The flash price of $18.00 isn't under the list price of $18.00, so it does nothing.",
+    "☕ Mug 20:05–20:15 The flash price of $19.00 isn't under the list price of $18.00, so it does nothing.",
+  ]
+  for (minute, paid) in [("6", "$15.00"), ("12", "$18.00")] {
+    tab.type("Playhead", minute)
+    expect tab.texts(css(".total b")) == [paid]
+  }
+}
+
+test "a marked clip can be moved and resized, and its form takes only a price that works" {
+  tab = open_lowered()
+  tab.press_in(marked_clip, "right")
+  expect listed(tab) == ["🎧 Headphones 20:33–20:43 {over_90}"]
+  tab.press("shift+right")
+  tab.click("Headphones flash price, 20:33–20:44, no effect")
+  tab.click("Save")
+  expect tab.is_visible("“Flash price” has to be under the list price of $90.00.")
+  tab.type("Flash price", "85")
+  tab.click("Save")
+  expect_unmarked(tab, "$85")
+}
+
+test "the mark and its finding reach another tab, a reload and a downloaded show" {
+  second = open_tab("/")
+  first = open_lowered()
+  wait(1s)
+  expect_marked(second)
+  first.reload()
+  expect_marked(first)
+
+  for step in ["Show", "Download"] { first.click(step) }
+  other = open_tab("/", browser: "other")
+  other.add_file("show.json", "application/json", first.downloads()[0].body)
+  other.type(css("input[type=file]"), "show.json")
+  other.click("Replace")
+  expect_marked(other)
+}
