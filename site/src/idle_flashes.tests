@@ -1,7 +1,13 @@
 // Flash prices that do nothing, on the timeline and in the findings.
+import json
+import random
 import test_tabs { BrowserTab, css, open_tab, wait }
 import ./helpers { copy_findings, mug, mug_show, open_show }
-import ./rules/show { Flash }
+import ./rules/model
+import ./rules/money { Money }
+import ./rules/random_shows { random_show }
+import ./rules/show { Flash, Show }
+import ./wording { short_money }
 
 with test_tabs
 
@@ -115,4 +121,55 @@ test "the mark and its finding reach another tab, a reload and a downloaded show
   other.type(css("input[type=file]"), "show.json")
   other.click("Replace")
   expect_marked(other)
+}
+
+// A random show in which each list price has been moved to within a cent of a flash price.
+fn repriced_show(seed: u64) -> Show {
+  var plan = random_show(seed), rng = random.stream(seed, 2)
+  for clip in plan.clips {
+    :flash(flash) = clip.content else continue
+    for edit product in plan.products {
+      if product.id != flash.product { continue }
+      product.list_price = Money.units(flash.price.units + rng.below(3) - 1)
+    }
+  }
+
+  plan
+}
+
+test "just the flashes that lower no price say so, and deleting them changes no viewer's price" {
+  set_time_limit(120s)
+  plan = repriced_show(u64(each(0..24)))
+  idle = model.idle_flashes(plan)
+  tab = open_show(plan)
+  expect listed(tab).size == idle.size and tab.count(css(".clip.no-effect")) == idle.size
+  expect (tab.is_visible(heading), copy_findings(tab).has(heading))
+    == (idle.size > 0, idle.size > 0)
+
+  for at, clip in plan.clips.filter(it => it.content is :flash(_)) {
+    :flash(flash) = clip.content else panic("it's a flash")
+    product = plan.products.first_where(it => it.id == flash.product) else panic("it's in the show")
+    (bar, is_idle) = (".tint-flash .clip:nth-child({at + 1})", idle.any(it => it.clip == clip))
+    mark = if is_idle { " · no effect" } else { "" }
+    expect tab.texts(css("{bar} .caption"))
+      == ["{product.emoji} {short_money(plan, flash.price.units)}{mark}"]
+    expect (tab.count(css("{bar}.no-effect")) == 1) == is_idle
+    for name in ["aria-label", "data-tip"] {
+      expect (tab.attribute(css(bar), name) else "").ends_with(", no effect") == is_idle
+    }
+  }
+
+  for _ in idle {
+    tab.press_in(css(".no-effect:not(.no-effect ~ *)"), "delete")
+  }
+
+  after = json.decode<Show>(tab.stored(:local, "show") else "")
+  expect after.clips.size == plan.clips.size - idle.size and listed(tab) == []
+  for product in plan.products {
+    for joined in [0, plan.length / 2] {
+      for now in joined..plan.length {
+        expect model.price(after, product, joined, now) == model.price(plan, product, joined, now)
+      }
+    }
+  }
 }

@@ -42,6 +42,15 @@ fn false_claims(plan: Show, night: Night) -> List<Card> {
   })
 }
 
+fn idle_flashes(plan: Show) -> List<Card> {
+  model.idle_flashes(plan).map(idle => {
+    (product, span) = (idle.product, idle.clip.span)
+    text = "The flash price of {money(plan, idle.cents)} isn't under the list price of "
+      + "{money(plan, product.list_price.units)}, so it does nothing."
+    Card { product, start: span.start, end: span.end, text, bought_at: none }
+  })
+}
+
 fn true_claims(plan: Show, night: Night) -> List<Card> {
   night.true_claims.map(held => {
     var text = "Nobody pays less than {money(plan, held.value)} tonight."
@@ -105,6 +114,7 @@ test "the findings, their steps, their counts and their copy agree with the mode
   topics = [
     ("loss", in_show_order(plan, losses)),
     ("false_claim", in_show_order(plan, false_claims)),
+    ("idle_flash", idle_flashes(plan).sorted_by(card => card.start)),
     ("true_claim", in_show_order(plan, true_claims)),
   ]
   expect tab.texts(css(".tally span")) == [
@@ -119,7 +129,7 @@ test "the findings, their steps, their counts and their copy agree with the mode
     expect tab.texts(css(".topic-{topic} h3"))
       == cards.map(card => "{card.product.emoji} {card.product.name} {times(plan, card)}")
     expect tab.texts(css(".topic-{topic} .finding p")) == cards.map(card => card.text)
-    is_all_clear = cards.is_empty() and topic != "true_claim"
+    is_all_clear = cards.is_empty() and topic is "loss" | "false_claim"
     expect tab.count(css(".topic-{topic} .all-clear")) == if is_all_clear { 1 } else { 0 }
     for at, card in cards {
       place = ".topic-{topic} .finding:nth-child({at + 1})"

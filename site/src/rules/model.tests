@@ -133,6 +133,23 @@ pub fn is_claimed(plan: Show, product: Product, now: Int) -> Bool {
   })
 }
 
+// A flash clip that does nothing, with its product and its price.
+pub data Idle { clip: Clip, product: Product, cents: Int }
+
+pub fn idle_flashes(plan: Show) -> List<Idle> {
+  var found = List<Idle>()
+  for clip in plan.clips {
+    :flash(flash) = clip.content else continue
+    for product in plan.products {
+      if product.id == flash.product and not (flash.price.units < product.list_price.units) {
+        found.push(Idle { clip, product, cents: flash.price.units })
+      }
+    }
+  }
+
+  found
+}
+
 pub data Stretch<T> { start: Int, end: Int, value: T }
 
 // Joins neighboring minutes that have the same value.
@@ -277,6 +294,7 @@ test "the random shows have every sort of finding" {
         ("claim while not on sale", found.false_claims.any(it => it.value is none)),
         ("claim with a warning", warnings.any(it => it is not none)),
         ("claim with no warning", warnings.any(it => it is none)),
+        ("a flash does nothing", idle_flashes(plan).any(it => it.product == product)),
         ("three coupons stack", best.any(order => order.savings.size >= 3)),
       ] {
         seen.get_or_insert(sort, 0) += if is_there { 1 } else { 0 }
