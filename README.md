@@ -11,13 +11,12 @@ It's written in Stet, whose pages are experimental. It has been tried only in Ch
 
 ## Open questions for the owner
 
-The brief doesn't settle these. The first can mislead the host.
+The brief doesn't settle these.
 
-1. **Should lowering a list price to or under a flash price be refused?** It's allowed. The flash stays on the timeline and does nothing, and only its own form objects. The page could refuse the new price, or mark the clip.
-2. **Should Escape ask before it closes a form that's been typed in?** It acts as Cancel, and the typing is lost.
-3. **Must the last minute's edits outlast a crash of the browser?** They may not. Storage's `:unsent` area would keep them, but saved shows would have to move there, out of an older build's sight.
-4. **Should a saved show that can't be read be offered as a download?** The page says so, and opens the sample. After the next edit, the old text is only in the browser's storage, under `show.unread`.
-5. **Should the part of a caption that's outside its clip take clicks?** It counts as empty track.
+1. **Should Escape ask before it closes a form that's been typed in?** It acts as Cancel, and the typing is lost.
+2. **Must the last minute's edits outlast a crash of the browser?** They may not. Storage's `:unsent` area would keep them, but saved shows would have to move there, out of an older build's sight.
+3. **Should a saved show that can't be read be offered as a download?** The page says so, and opens the sample. After the next edit, the old text is only in the browser's storage, under `show.unread`.
+4. **Should the part of a caption that's outside its clip take clicks?** It counts as empty track.
 
 ## Using it
 
@@ -25,7 +24,7 @@ The brief doesn't settle these. The first can mislead the host.
 - **Amounts** are typed as digits with up to two decimals, as in 1250 or 19.99. Both 1,250 and 1.250 are refused.
 - **Read.** A caption that's too long for its clip runs on into the empty row after it, or else starts before it. It never covers another clip or caption, or passes an end of the show, so it's cut short if there's no room. Of two that need the same gap, the earlier gets it.
 - **Rehearse.** Slide the white flag through the show, and the blue one to when the viewer joins. The phone shows her cheapest checkout, and why each of her coupons is or isn't in it.
-- **Check.** Each finding says when to join, what to claim and when to buy. **Show on phone** plays it back.
+- **Check.** Each finding about a price that's paid says when to join, what to claim and when to buy. **Show on phone** plays it back.
 - The **Show** menu has the settings, an empty show, a download, and the findings as text. **?** lists the keys.
 - **Undo** goes back through every edit since the page was loaded, or since another tab's last edit.
 - **Two tabs** share the show. An open form takes the other tab's changes in each field that hasn't been changed here. Saving a form for something that the other tab deleted brings it back.
@@ -39,11 +38,12 @@ The brief left most of these open, so they're this page's choices.
 - Time is in whole minutes. A clip from 20:10 until 20:15 doesn't include 20:15.
 - An order is for one item. Baskets, shipping, tax and limited stock aren't modeled. A bigger order could reach a minimum spend and cost less for each item. So whenever a coupon has a minimum spend above zero, the Findings tab begins with a note that says so, and the copied findings have it under their title.
 - A product is on sale during its segment, and to the end of the show unless that's switched off. A flash price replaces the list price if it's lower, and the lowest one wins.
+- A flash's form takes only a price under the list price, but a list price can be lowered to or under a flash price. That clip is then drawn hollow, says "no effect", and is listed under "Flash prices that do nothing", in order of the starts. One that's only covered by a lower flash isn't marked.
 - A viewer can claim a coupon in any minute of its drop from when she joins, and she stays to the end. It's valid from that claim, so one that's claimed at 20:06 and valid for 40 minutes is gone at 20:46.
 - An order takes at most one coupon of each of four kinds, and the producer says which kinds combine. A coupon can be for one product, or be kept off flash prices.
 - Coupons are applied in the producer's order of kinds. Each works on what's left, and its minimum spend is checked against that. A percentage is rounded down to the cent, and no price goes under zero.
 - A price is below cost if it's less than the product and its gifts cost. The shop bears every discount, whatever the coupon's kind.
-- A finding is an unbroken stretch of one product's minutes, and the top of the page counts them. A loss is a new finding when its price or cost changes, and a false claim when its price does. Claims that touch or overlap count as one.
+- A finding about a loss or a claim is an unbroken stretch of one product's minutes. The top of the page counts just the losses and the false claims. A loss is a new finding when its price or cost changes, and a false claim when its price does. Claims that touch or overlap count as one.
 - A product's "Worst after cost and gifts" is the least that the shop keeps on any order of it tonight, with the first minute at which that happens. That needn't be its cheapest order.
 - The host's claim is false in a minute when nobody can get the night's lowest price for that product. If only early viewers can get it, the claim holds.
 - A newcomer joins and buys in the same minute, as cheaply as she can. If one pays more than the night's lowest in any minute of a claim that holds, its finding gives the most that one pays, and the first minute at which one pays that.
@@ -85,6 +85,7 @@ The proofs stop at each product's audit and at the phone's purchase. No claim co
   - the phone's receipt, what the shop keeps, her coupons and why each is or isn't used, and the stream's bubbles
   - the charts, and the false minutes on a claim's clip
 - When the note about one item is shown and copied, on random shows. On those without it, three at once cost no less each than one, apart from rounding.
+- That each flash that does nothing is marked on its clip and listed, and no other is.
 - Of orders that cost the same, the one with the fewest coupons is given, and each coupon is claimed as late as it can be.
 - Which product a clip is about. The proofs about accepting a show and deleting a product share that with the code.
 - Measuring and drawing the captions. Their boxes are read back from the browser on random shows, at four window widths.

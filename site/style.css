@@ -12,6 +12,7 @@
   --bad: #ff6b70;
   --doubt: #ffb547;
   --good: #4fdca0;
+  --idle: #b4bacb;
   --viewer: #5cc8ff;
   background: var(--stage);
   font-variant-numeric: tabular-nums;

@@ -21,12 +21,17 @@ pub fn terms(currency: Currency, coupon: Coupon) -> Text {
   text
 }
 
+// What's added to the words for a flash price that does nothing. Any other clip gets none.
+pub fn mark(show: Show, content: Content, separator: Str) -> Text {
+  if show.is_idle_flash(content) { "{separator}no effect" } else { "" }
+}
+
 // The few words that fit on a clip.
 pub fn caption(show: Show, content: Content) -> Text {
   product = content.product().map(id => show.product(id)) else none
   words = match content {
     :segment(_) => product?.name else ""
-    :flash(flash) => show.currency.format_short(flash.price)
+    :flash(flash) => show.currency.format_short(flash.price) + mark(show, content, " · ")
     :coupon(coupon) => "{coupon.name} · {discount(show.currency, coupon.discount)}"
     :gift(gift) => gift.name
     :boast(_) => "Lowest!"
@@ -56,7 +61,7 @@ pub fn details(show: Show, content: Content) -> Text {
     } else {
       "on sale only now"
     }
-    :flash(flash) => show.currency.format(flash.price)
+    :flash(flash) => show.currency.format(flash.price) + mark(show, content, ", ")
     :coupon(coupon) =>
       "{coupon.kind.label}, {terms(show.currency, coupon)}, valid for {coupon.valid_for} min"
     :gift(gift) => "costs you {show.currency.format(gift.cost)}"

@@ -1,5 +1,6 @@
 .topic-loss { --tone: var(--bad); }
 .topic-false_claim { --tone: var(--doubt); }
+.topic-idle_flash { --tone: var(--idle); }
 .topic-true_claim, .clear { --tone: var(--good); }
 
 .note { display: flex; gap: 8px; align-items: center; margin: 0 0 16px; color: var(--muted-foreground); }

@@ -1,4 +1,4 @@
-// The lists of prices below cost and of the host's claims.
+// The lists of prices below cost, of the host's claims, and of flash prices that do nothing.
 import icons { Icon }
 import ../rules/checkout { Purchase }
 import ../rules/show { Product }
@@ -12,14 +12,14 @@ pub view Findings() {
   }
   for topic in Topic.all key topic {
     found = report.about(topic)
-    if found.is_empty() and topic is :true_claim { continue }
+    if found.is_empty() and topic is :idle_flash | :true_claim { continue }
     <section class="topic topic-{topic.name}">
       <h2>{topic.heading}</h2>
-      if found.is_empty() {
-        <p class="all-clear"><Icon name={icons.circle_check}/>{topic.if_none}</p>
+      if found.is_empty() and topic.if_none is some(all_clear) {
+        <p class="all-clear"><Icon name={icons.circle_check}/>{all_clear}</p>
       }
       <ul>
-        for finding in found key (finding.product.id, finding.span.start) {
+        for finding in found key (finding.product.id, finding.span.start, finding.clip) {
           <Card finding={finding}/>
         }
       </ul>

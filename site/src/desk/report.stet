@@ -1,35 +1,47 @@
-// Puts the audits into words, each with the purchase that backs it up.
+// Puts the findings into words, each with any purchase that backs it up.
 import ../rules/audit { Audit }
 import ../rules/checkout { Purchase }
 import ../rules/losses { Loss }
 import ../rules/runs { Run }
-import ../rules/show { Product }
+import ../rules/show { Clip, Product }
 import ../rules/span { Span }
 import ../rules/true_claims { TrueClaim }
 import ../rules/verdicts { Verdict }
 import ../state/plan { money, time }
 
-pub table Topic | heading: Str        | if_none: Str {
-  loss          | "Prices below cost" | "No viewer can pay less than an order costs you."
-  false_claim   | "False claims"      | "No claim of tonight's lowest price is false."
-  true_claim    | "Claims that hold"  | "There are none."
+// A topic with no `if_none` is left out of the copy when it's empty.
+pub table Topic | heading: Str                   | if_none: Str? {
+  loss          | "Prices below cost"            | "No viewer can pay less than an order costs you."
+  false_claim   | "False claims"                 | "No claim of tonight's lowest price is false."
+  idle_flash    | "Flash prices that do nothing" | none
+  true_claim    | "Claims that hold"             | "There are none."
 }
 
-pub data Finding { topic: Topic, product: Product, span: Span, text: Text, evidence: Purchase? }
+pub data Finding {
+  topic: Topic,
+  product: Product,
+  span: Span,
+  text: Text,
+  evidence: Purchase?,
+  // An idle flash has its clip's id, since two of one product's can start in the same minute.
+  clip: Int? = none,
+}
 
 pub const one_item_note = "Each order here is for one item. A viewer who buys more could reach a "
   + "minimum spend and pay less for each, and that isn't checked."
 
 pub live needs_one_item_note = plan.show.drops().any(drop => drop.coupon.min_spend > 0)
 
-// Everything that the audits found, in the order of the show.
-pub live findings = plan.audits
-  .flat_map(checked => {
-    checked.losses.map(loss => describe_loss(checked.product, loss))
-      + checked.verdicts.filter_map(run => describe_false_claim(checked, run))
-      + checked.true_claims.map(found => describe_true_claim(checked.product, found))
-  })
-  .sorted_by(finding => finding.span.start)
+live audited = plan.audits.flat_map(checked => {
+  checked.losses.map(loss => describe_loss(checked.product, loss))
+    + checked.verdicts.filter_map(run => describe_false_claim(checked, run))
+    + checked.true_claims.map(found => describe_true_claim(checked.product, found))
+})
+
+live idle_flashes = plan.show.clips.filter_map(clip => describe_idle_flash(clip))
+
+// Everything that was found, in the order of the show.
+pub live findings = (@audited + @idle_flashes).sorted_by(finding => finding.span.start)
 
 pub fn about(topic: Topic) -> List<Finding> { @findings.filter(finding => finding.topic == topic) }
 
@@ -65,6 +77,15 @@ fn describe_true_claim(product: Product, found: TrueClaim) -> Finding {
   Finding { topic: :true_claim, product, span: found.span, text, evidence: found.best }
 }
 
+fn describe_idle_flash(clip: Clip) -> Finding? {
+  :flash(flash) = clip.content else return none
+  if not plan.show.is_idle_flash(clip.content) { return none }
+  product = plan.show.product(flash.product) else panic("an idle flash has a product")
+  text = "The flash price of {money(flash.price)} isn't under the list price of "
+    + "{money(product.list_price)}, so it does nothing."
+  Finding { topic: :idle_flash, product, span: clip.span, text, evidence: none, clip: clip.id }
+}
+
 // What a viewer does to make a purchase, in the order that she does it.
 pub fn route(purchase: Purchase) -> List<Text> {
   var steps: List<Text> = ["Join by {time(purchase.join_by())}"]
@@ -81,8 +102,9 @@ pub fn as_text() -> Text {
   var lines: List<Text> = [plan.show.title]
   if @needs_one_item_note { lines.push(one_item_note) }
   for topic in Topic.all {
+    if about(topic).is_empty() and topic.if_none is none { continue }
     lines.push("\n{topic.heading}")
-    if about(topic).is_empty() { lines.push(topic.if_none) }
+    if about(topic).is_empty() and topic.if_none is some(all_clear) { lines.push(all_clear) }
     for finding in about(topic) {
       lines.push("- {finding.product.name}, {plan.times(finding.span)}. {finding.text}")
       if finding.evidence is some(purchase) { lines.push("  {route(purchase).join(" > ")}") }

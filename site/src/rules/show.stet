@@ -90,6 +90,13 @@ pub fn Show.shelf_price(self, product: Product, minute: Int) -> Price {
   lowest
 }
 
+// Whether this is a flash price that does nothing, as it isn't under its product's list price. One
+// that a lower flash covers doesn't count.
+pub fn Show.is_idle_flash(self, content: Content) -> Bool {
+  :flash(flash) = content else return false
+  @product(flash.product) is some(product) and flash.price >= product.list_price
+}
+
 // Every one of these comes with an order that's placed in this minute.
 pub fn Show.gifts(self, product: Product, minute: Int) -> List<Gift> {
   @clips.filter_map(clip => {

@@ -65,6 +65,15 @@ test "a caption that's reworded is given the room that it now needs" {
   expect not is_any_cut(tab)
 }
 
+test "a flash's caption is given room for its mark when the list price falls under it" {
+  tab = open_long(mug_show([(177, 180, flash)]))
+  for step in ["Products", "Edit Mug"] { tab.click(step) }
+  tab.type("List price", "15")
+  tab.click("Save")
+  expect tab.texts(css(".tint-flash .caption")) == ["☕ $15.50 · no effect"]
+  expect not is_any_cut(tab)
+}
+
 // Short clips on every track, of which some touch, some overlap and some end with the show.
 fn crowded_show(seed: u64) -> Show {
   var rng = random.new(seed), clips = List<(Minute, Minute, Content)>()

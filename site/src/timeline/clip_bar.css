@@ -29,6 +29,10 @@
   box-shadow: inset 0 0 0 1px var(--tint), 0 0 0 1px var(--panel);
 }
 
+/* A flash price that does nothing is hollow and dashed, so it doesn't differ by color alone. */
+.no-effect { --tint: var(--idle); color: var(--idle); }
+.no-effect .body { outline: 1px dashed var(--tint); outline-offset: -1px; background: var(--panel); box-shadow: none; }
+
 /* A caption may cross its bar's edge, so it has a dark halo. */
 .caption {
   position: absolute;

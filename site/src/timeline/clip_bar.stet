@@ -15,6 +15,7 @@ import ./scrolling
 pub view ClipBar(placed: Placed, room: Room) {
   live clip = placed.clip
   live drawn = placed.reach - @clip.span.start
+  live mark = words.mark(plan.show, @clip.content, ", ")
 
   var grip = Grip.whole
   var grabbed_at = 0.0
@@ -60,7 +61,8 @@ pub view ClipBar(placed: Placed, room: Room) {
   <button
     class="clip plain"
     class.lifted={@drag.is_lifted}
-    aria-label="{words.name(plan.show, @clip.content)}, {plan.times(@clip.span)}"
+    class.no-effect={plan.show.is_idle_flash(@clip.content)}
+    aria-label="{words.name(plan.show, @clip.content)}, {plan.times(@clip.span)}{@mark}"
     data-tip={if @drag.is_lifted { none } else { words.details(plan.show, @clip.content) }}
     style.left="{percent(@clip.span.start, plan.show.length)}%"
     style.width="{percent(@drawn, plan.show.length)}%"

@@ -1,4 +1,6 @@
 import test_tabs { BrowserTab, css, open_tab, wait }
+import ../helpers { open_show }
+import ../rules/sample
 
 with test_tabs
 
@@ -44,6 +46,17 @@ test "a clip's edges resize it, down to one minute" {
   pull(tab, resized, tab.bounding_box(resized).width - 2.0, -20.0)
   tab.pointer_up()
   expect tab.is_visible("Headphones flash price, 20:29–20:30")
+}
+
+test "a flash that does nothing is dragged and resized like any other" {
+  var plan = sample.friday_night
+  plan.products[1].list_price = 90
+  tab = open_show(plan)
+  pull(tab, "Headphones flash price, 20:32–20:42, no effect", 30.0, 1.0)
+  tab.pointer_up()
+  pull(tab, "Headphones flash price, 20:33–20:43, no effect", 0.5, -3.0)
+  tab.pointer_up()
+  expect tab.texts(css(".topic-idle_flash h3")) == ["🎧 Headphones 20:30–20:43"]
 }
 
 test "the keys move, resize and delete a clip" {
