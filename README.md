@@ -63,6 +63,7 @@ The brief left most of these open, so they're this page's choices.
 - **Each minute of a host's claim gets the right verdict.**
 - **A product's losses and verdicts are each listed once, and whole.** No minute is in two losses or has two verdicts, and two that touch differ in price, cost or verdict.
 - **Each stretch in which a claim holds has its purchase, and is warned about exactly when a newcomer has to pay more in one of its minutes.** The warning is for the first who pays the most, and her price is her cheapest.
+- **A flash is judged to do nothing exactly when its price isn't under its product's list price.** Deleting such a clip leaves every viewer just the purchases that she had, at the same prices. While any other flash runs, its product's price is under the list price. Both are for any show that's accepted.
 
 Which minutes a clip covers, when a product is on sale, what an order costs with its gifts, when the host is making a claim, and that the price paid is the receipt's last line are each proved against a second statement of the rule. The audit of a product can panic only if the stack runs out or a sum of money passes 64 bits, and the proofs that speak of a cost assume that its sum doesn't. The dearest order that the limits allow costs 200 million, which is tested.
 
@@ -77,7 +78,7 @@ On the timeline, given where a row's clips are and how wide their captions are, 
 
 ## What's only tested
 
-The proofs stop at each product's audit and at the phone's purchase. No claim covers what's drawn or put into words.
+The proofs stop at each product's audit, at the judgment of each flash and at the phone's purchase. No claim covers what's drawn or put into words.
 
 - **Against a slow model,** which shares no code with the rules, on random shows of up to four products, ten coupons and 360 minutes. The search and the audit are compared with it directly. These are read back from the page and compared on 60 of the shows, and also with answers worked out by hand on fixed ones:
   - each finding's sentence and steps, their order, the counts at the top, the copied text, and **Show on phone**
@@ -85,7 +86,7 @@ The proofs stop at each product's audit and at the phone's purchase. No claim co
   - the phone's receipt, what the shop keeps, her coupons and why each is or isn't used, and the stream's bubbles
   - the charts, and the false minutes on a claim's clip
 - When the note about one item is shown and copied, on random shows. On those without it, three at once cost no less each than one, apart from rounding.
-- That each flash that does nothing is marked on its clip and listed, and no other is.
+- That the page marks and lists each flash that's judged to do nothing, and no other. The hollow bar's look was checked only by eye.
 - Of orders that cost the same, the one with the fewest coupons is given, and each coupon is claimed as late as it can be.
 - Which product a clip is about. The proofs about accepting a show and deleting a product share that with the code.
 - Measuring and drawing the captions. Their boxes are read back from the browser on random shows, at four window widths.

@@ -13,7 +13,7 @@ pub const most_clips = 200
 pub data Refusal { reason: Text }
 
 // Whether the page can work with this show.
-spec fn is_valid(plan: Show) -> Bool {
+pub spec fn is_valid(plan: Show) -> Bool {
   plan.products.size <= 20
     and plan.clips.size <= 200
     and plan.clips.count(clip => clip.content is :coupon(_)) <= 24
