@@ -56,6 +56,18 @@ test "the largest show opens, and can be edited" with test_tabs {
   expect tab.is_visible("Coupon 0 coupon, 00:03–00:06")
 }
 
+test "the largest show lists every flash when none of them does anything" with test_tabs {
+  set_time_limit(120s)
+  var plan = largest_show()
+  for edit product in plan.products { product.list_price = 150 }
+  tab = open_show(plan)
+  tab.press_in("Product number 4 flash price, 00:40–00:48, no effect", "delete")
+
+  // Of the 200 clips, 24 are coupons and 60 are segments, gifts and claims. One has just gone.
+  expect tab.count(css(".clip.no-effect")) == 115
+  expect tab.count(css(".topic-idle_flash .finding")) == 115
+}
+
 // The proofs assume that this sum fits.
 test "the dearest order that a show can have is costed to the cent" with test_tabs {
   gift: Content = :gift(Gift { product: mug.id, name: "Yacht", cost: 1_000_000 })
