@@ -9,24 +9,17 @@ It's written in Stet, whose pages are experimental. It has been tried only in Ch
     stet prove          # proves the claims
     stet release        # writes the site to site/dist
 
-## Open questions for the owner
-
-The brief doesn't settle these.
-
-1. **Should Escape ask before it closes a form that's been typed in?** It acts as Cancel, and the typing is lost.
-2. **Must the last minute's edits outlast a crash of the browser?** They may not. Storage's `:unsent` area would keep them, but saved shows would have to move there, out of an older build's sight.
-3. **Should a saved show that can't be read be offered as a download?** The page says so, and opens the sample. After the next edit, the old text is only in the browser's storage, under `show.unread`.
-4. **Should the part of a caption that's outside its clip take clicks?** It counts as empty track.
-
 ## Using it
 
 - **Plan.** Drag a clip to move it, drag its edge to resize it, and click it to edit it. A track's **+** adds one at the playhead. The tabs under the timeline have the products, and the order and pairing of coupons.
+- **Escape** acts as Cancel in a form, so what was typed is lost.
 - **Amounts** are typed as digits with up to two decimals, as in 1250 or 19.99. Both 1,250 and 1.250 are refused.
-- **Read.** A caption that's too long for its clip runs on into the empty row after it, or else starts before it. It never covers another clip or caption, or passes an end of the show, so it's cut short if there's no room. Of two that need the same gap, the earlier gets it.
+- **Read.** A caption that's too long for its clip runs on into the empty row after it, or else starts before it. It never covers another clip or caption, or passes an end of the show, so it's cut short if there's no room. Of two that need the same gap, the earlier gets it, and one that can't be whole still uses the free room after its clip. Only a clip's bar takes clicks, so the part of a caption outside it counts as empty track.
 - **Rehearse.** Slide the white flag through the show, and the blue one to when the viewer joins. The phone shows her cheapest checkout, and why each of her coupons is or isn't in it.
-- **Check.** Each finding about a price that's paid says when to join, what to claim and when to buy. **Show on phone** plays it back.
+- **Check.** A loss or a claim comes with when to join, what to claim and when to buy. **Show on phone** plays it back.
 - The **Show** menu has the settings, an empty show, a download, and the findings as text. **?** lists the keys.
 - **Undo** goes back through every edit since the page was loaded, or since another tab's last edit.
+- **Saving** happens at each edit, but a crash of the browser may lose the last minute's edits. If the saved show can't be read, the page says so and opens the sample, and offers no download of it. After the next edit, its text is only in the browser's storage, under `show.unread`.
 - **Two tabs** share the show. An open form takes the other tab's changes in each field that hasn't been changed here. Saving a form for something that the other tab deleted brings it back.
 
 The sample has three prices below cost and two false claims. To mend three of the five, drag the Early bird coupon eight minutes earlier.
