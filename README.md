@@ -16,7 +16,8 @@ It's written in Stet, whose pages are experimental. It has been tried only in Ch
 - **Amounts** are typed as digits with up to two decimals, as in 1250 or 19.99. Both 1,250 and 1.250 are refused.
 - **Read.** A caption that's too long for its clip runs on into the empty row after it, or else starts before it. It never covers another clip or caption, or passes an end of the show, so it's cut short if there's no room. Of two that need the same gap, the earlier gets it, and one that can't be whole still uses the free room after its clip. Only a clip's bar takes clicks, so the part of a caption outside it counts as empty track.
 - **Rehearse.** Slide the white flag through the show, and the blue one to when the viewer joins. The phone shows her cheapest checkout, and why each of her coupons is or isn't in it.
-- **Check.** A loss or a claim comes with when to join, what to claim and when to buy. **Show on phone** plays it back.
+- **How many** is on the phone when its product's limit is over 1. A chosen number stays as the playhead moves or the product changes, and counts as the limit where it's over it. It isn't saved, and goes back to "Cheapest" when the show is replaced.
+- **Check.** A loss or a claim comes with when to join, what to claim and when to buy. **Show on phone** plays it back, and chooses its number under **How many** if the product has that.
 - The **Show** menu has the settings, an empty show, a download, and the findings as text. **?** lists the keys.
 - **Undo** goes back through every edit since the page was loaded, or since another tab's last edit.
 - **Saving** happens at each edit, but a crash of the browser may lose the last minute's edits. If the saved show can't be read, the page says so and opens the sample, and offers no download of it. After the next edit, its text is only in the browser's storage, under `show.unread`.
@@ -29,17 +30,23 @@ The sample has three prices below cost and two false claims. To mend three of th
 The brief left most of these open, so they're this page's choices.
 
 - Time is in whole minutes. A clip from 20:10 until 20:15 doesn't include 20:15.
-- An order is for one item. Baskets, shipping, tax and limited stock aren't modeled. A bigger order could reach a minimum spend and cost less for each item. So whenever a coupon has a minimum spend above zero, the Findings tab begins with a note that says so, and the copied findings have it under their title.
+- An order is for one product, from one item up to its "Limit per order", all at that minute's list or flash price. A limit is a whole number from 1 to 10, and is 1 for a new product and in a show that was saved without one.
+- Baskets, shipping, tax and limited stock aren't modeled. An order that's over the limit, or mixes products, could reach a minimum spend and cost less for each item. So whenever a coupon has a minimum spend above zero, the Findings tab begins with a note that says so, and the copied findings have it under their title.
 - A product is on sale during its segment, and to the end of the show unless that's switched off. A flash price replaces the list price if it's lower, and the lowest one wins.
 - A flash's form takes only a price under the list price, but a list price can be lowered to or under a flash price. That clip is then drawn hollow, says "no effect", and is listed under "Flash prices that do nothing", in order of the starts. One that's only covered by a lower flash isn't marked.
 - A viewer can claim a coupon in any minute of its drop from when she joins, and she stays to the end. It's valid from that claim, so one that's claimed at 20:06 and valid for 40 minutes is gone at 20:46.
 - An order takes at most one coupon of each of four kinds, and the producer says which kinds combine. A coupon can be for one product, or be kept off flash prices.
-- Coupons are applied in the producer's order of kinds. Each works on what's left, and its minimum spend is checked against that. A percentage is rounded down to the cent, and no price goes under zero.
-- A price is below cost if it's less than the product and its gifts cost. The shop bears every discount, whatever the coupon's kind.
-- A finding about a loss or a claim is an unbroken stretch of one product's minutes. The top of the page counts just the losses and the false claims. A loss is a new finding when its price or cost changes, and a false claim when its price does. Claims that touch or overlap count as one.
-- A product's "Worst after cost and gifts" is the least that the shop keeps on any order of it tonight, with the first minute at which that happens. That needn't be its cheapest order.
+- Coupons are applied to the order's total, once each, in the producer's order of kinds. Each works on what's left, and its minimum spend is checked against that. A percentage is rounded down to the cent, and no price goes under zero.
+- For a given number of items, a viewer pays the lowest total. The price each is that total divided by the number, rounded up to the cent. Her cheapest order has the lowest price each, and of those the fewest items.
+- The night's lowest, the host's claims and the newcomer's warning go by the price each. The night's lowest is given with the cheapest order of the first minute that has it, even if a later minute has it for fewer items.
+- An order costs the shop each item's cost, plus each gift once, and it's below cost if its total is less than that. The shop bears every discount, whatever the coupon's kind.
+- A minute's loss is the order that loses the most, and of those the one with the fewest items. That needn't be the cheapest.
+- A finding about a loss or a claim is an unbroken stretch of one product's minutes. The top of the page counts just the losses and the false claims. A loss is a new finding when its number, total or cost changes, and a false claim when its price each does. Claims that touch or overlap count as one.
+- A product's "Worst after cost and gifts" is the least that the shop keeps on any order of it tonight, of any size, with the first minute at which that happens. That needn't be its cheapest order.
 - The host's claim is false in a minute when nobody can get the night's lowest price for that product. If only early viewers can get it, the claim holds.
+- In a claim's finding, "each" follows the night's lowest when the order in its steps is for several, and the newcomer's price when hers is. The price that the host calls the lowest never has it.
 - A newcomer joins and buys in the same minute, as cheaply as she can. If one pays more than the night's lowest in any minute of a claim that holds, its finding gives the most that one pays, and the first minute at which one pays that.
+- A chart has each minute's lowest price each, and that order's cost for each item, which is rounded up in the same way. It shades the minutes that have a loss, with red from the cost down to the price. Where the cheapest order loses under a cent for each item, or only another order loses, the red is a thin strip at the cost.
 - A show has 10 to 360 minutes, and up to 20 products, 24 coupon drops and 200 clips. At all those limits at once, an edit took about a quarter of a second. It took about 0.6 s when all the drops overlapped and the host claimed every product all night.
 
 ## What's proved
