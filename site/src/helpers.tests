@@ -35,6 +35,14 @@ pub fn open_show(plan: Show) -> BrowserTab {
   tab
 }
 
+// This leaves the Products tab open.
+pub fn set_limit(tab: BrowserTab, product: Str, limit: Str) {
+  tab.click("Products")
+  tab.click("Edit {product}")
+  tab.type("Limit per order", limit)
+  tab.click("Save")
+}
+
 pub fn copy_findings(tab: BrowserTab) -> List<Text> {
   tab.click("Show")
   tab.click("Copy the findings")

@@ -5,5 +5,13 @@
 .how, .link { overflow-wrap: anywhere; }
 .negative { color: var(--bad); }
 
-/* The margin's long heading wraps, and leaves its room to "How to get it". */
-.products :global(th:nth-of-type(5) *) { line-height: 1.15; text-align: end; white-space: normal; }
+/* The long headings of the limit and the margin wrap, and leave their room to "How to get it". */
+.products :global(th:is(:nth-of-type(4), :nth-of-type(6)) *) { line-height: 1.15; text-align: end; white-space: normal; }
+.products :global(th button) { height: auto; padding-block: 4px; }
+
+/* Where the table is short of room, the words after an amount may go under it. */
+@media (max-width: 1399px) {
+  .amount { white-space: normal; }
+  .amount > span { white-space: nowrap; }
+  .products :global(:is(th, td)) { padding-inline-start: 0; }
+}

@@ -10,7 +10,16 @@ import ../state/plan
 import ./findings { Replay, Route }
 
 // The margin is that of the night's worst order.
-data Row { id: Int, name: Text, list_price: Money, cost: Money, lowest: Money?, margin: Money? }
+data Row {
+  id: Int,
+  name: Text,
+  list_price: Money,
+  cost: Money,
+  limit: Int,
+  lowest: Money?,
+  margin: Money?,
+}
+
 pub Row is fields.Fields
 
 fn row_for(checked: Audit) -> Row {
@@ -20,6 +29,7 @@ fn row_for(checked: Audit) -> Row {
     name: product.name,
     list_price: product.list_price,
     cost: product.cost,
+    limit: product.limit,
     lowest: checked.lowest?.paid(),
     margin: checked.worst?.amount,
   }
@@ -30,6 +40,7 @@ pub view Products() {
     data_table.column("name", "Product", cell_class: "wrap"),
     data_table.column("list_price", "List price"),
     data_table.column("cost", "Cost"),
+    data_table.column("limit", "Limit per order"),
     data_table.column("lowest", "Lowest"),
     data_table.column("margin", "Worst after cost and gifts"),
     data_table.column("route", "How to get it", cell_class: "wrap", has_data: false),
@@ -64,6 +75,7 @@ view Cell(row: Row, field: Str) {
     </button>
     "list_price" => <Amount amount={row.list_price}/>
     "cost" => <Amount amount={row.cost}/>
+    "limit" => <span class="limit">"{row.limit}"</span>
     "lowest" => <b><Amount amount={row.lowest}/></b>
     "margin" => <Amount amount={row.margin} minute={checked.worst?.purchase.bought_at}/>
     else => if checked.lowest is some(best) {
@@ -79,7 +91,7 @@ view Cell(row: Row, field: Str) {
 
 view Amount(amount: Money?, minute: Minute? = none) {
   <span class="amount" class.negative={(amount else 0) < 0}>
-    {amount.map(plan.money) else "–"}
-    if minute is some(when) { " at {plan.time(when)}" }
+    <span>{amount.map(plan.money) else "–"}</span>
+    if minute is some(when) { " " <span>"at {plan.time(when)}"</span> }
   </span>
 }

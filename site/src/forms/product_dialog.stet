@@ -1,7 +1,7 @@
 // The dialog that adds or changes a product.
 import widgets/toasts
 import ../rules/edits
-import ../rules/show { Product }
+import ../rules/show { Product, largest_order }
 import ../state/editor
 import ../state/plan
 import ./catch_up { catch_up }
@@ -18,6 +18,7 @@ pub view ProductDialog(existing: Product?) {
   var emoji = existing?.emoji else pictures[0]
   var list_price = existing.map(product => "{product.list_price}") else ""
   var cost = existing.map(product => "{product.cost}") else ""
+  var limit = "{existing?.limit else 1}"
   var problem: Text? = none
   var last_seen = copy existing
 
@@ -30,6 +31,7 @@ pub view ProductDialog(existing: Product?) {
     catch_up(edit @emoji, was.emoji, now.emoji)
     catch_up(edit @list_price, "{was.list_price}", "{now.list_price}")
     catch_up(edit @cost, "{was.cost}", "{now.cost}")
+    catch_up(edit @limit, "{was.limit}", "{now.limit}")
     @last_seen = now
   }
 
@@ -41,6 +43,7 @@ pub view ProductDialog(existing: Product?) {
         emoji: @emoji,
         list_price: entries.price("List price", @list_price),
         cost: entries.price("Cost to you", @cost),
+        limit: entries.whole_number("Limit per order", @limit, 1, largest_order),
       }
 
       plan.change(it => edits.put_product(edit it, product))
@@ -67,6 +70,12 @@ pub view ProductDialog(existing: Product?) {
     <div class="full"><Field label="Name" text={edit @name}/></div>
     <Field label="List price" inputmode="decimal" text={edit @list_price}/>
     <Field label="Cost to you" inputmode="decimal" text={edit @cost}/>
+    <Field
+      label="Limit per order"
+      hint="From 1 to {largest_order} items"
+      inputmode="numeric"
+      text={edit @limit}
+    />
     <div class="full pictures" role="group" aria-label="Picture">
       for picture in pictures {
         <button

@@ -27,7 +27,10 @@ const forms: List<Form> = [
   ),
   form(
     ["Products", "Edit Headphones"],
-    [("Name", "Earbuds"), ("List price", "140"), ("Cost to you", "90"), ("🎮", "")],
+    [
+      ("Name", "Earbuds"), ("List price", "140"), ("Cost to you", "90"), ("Limit per order", "4"),
+      ("🎮", ""),
+    ],
   ),
   clip_form("Headphones segment, 20:20–20:45", [("Stays on sale until the show ends", "")]),
   clip_form("Headphones flash price, 20:32–20:42", [("Flash price", "95")]),

@@ -7,11 +7,21 @@ import ./stacking { Stacking }
 
 pub const shortest_show = 10
 pub const minutes_a_day = 24 * 60
+pub const largest_order = 10
 
 pub type Length = Int where shortest_show <= it <= longest_show
 pub type TimeOfDay = Int where 0 <= it < minutes_a_day
+pub type Quantity = Int where 1 <= it <= largest_order
 
-pub data Product { key id: Int, name: Text, emoji: Text, list_price: Price, cost: Price }
+pub data Product {
+  key id: Int,
+  name: Text,
+  emoji: Text,
+  list_price: Price,
+  cost: Price,
+  // The most items that one order can have.
+  limit: Quantity = 1,
+}
 
 // A product is on sale while the host presents it, and to the end of the show if it stays listed.
 pub data Segment { product: Int, stays_listed: Bool = true }
