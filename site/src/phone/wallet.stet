@@ -1,7 +1,7 @@
 // Every coupon that has been dropped so far, and why it is or isn't on her receipt.
 import ../rules/checkout { Purchase }
 import ../rules/coupon { Coupon, Drop }
-import ../rules/money { Price }
+import ../rules/money { Total }
 import ../rules/show { Product }
 import ../state/plan
 import ../state/rehearsal
@@ -50,7 +50,7 @@ fn outcome(drop: Drop, product: Product, purchase: Purchase) -> Text {
     return "Not on flash prices"
   }
 
-  if purchase.shelf_price < coupon.min_spend { return "Price too low" }
+  if purchase.subtotal() < coupon.min_spend { return "Price too low" }
   if rival(coupon, purchase) is some(used) { return "Doesn't combine with {used.name}" }
   if price_at_turn(coupon, purchase) < coupon.min_spend {
     return "Price too low after earlier discounts"
@@ -60,13 +60,13 @@ fn outcome(drop: Drop, product: Product, purchase: Purchase) -> Text {
 }
 
 // What's left to pay where this coupon would come on the receipt.
-fn price_at_turn(coupon: Coupon, purchase: Purchase) -> Price {
+fn price_at_turn(coupon: Coupon, purchase: Purchase) -> Total {
   stacking = plan.show.stacking
   previous = purchase.lines.last_where(line => {
     stacking.rank(line.step.drop.coupon.kind) < stacking.rank(coupon.kind)
   })
 
-  previous?.step.after else purchase.shelf_price
+  previous?.step.after else purchase.subtotal()
 }
 
 fn rival(coupon: Coupon, purchase: Purchase) -> Coupon? {

@@ -4,7 +4,7 @@
 import ./checkout { Purchase, best_purchases, is_best_price, is_possible, is_repeatable, lowest }
 import ./losses { Loss, are_listed_once, find_losses, is_real }
 import ./margins { Margin, worst_margin }
-import ./money { Price }
+import ./money { Money }
 import ./runs { Run, are_distinct }
 import ./show { Product, Show }
 import ./span { Minute }
@@ -14,7 +14,7 @@ import ./verdicts { Verdict, are_fair, judge_boasts }
 pub data Audit {
   product: Product,
   // The best price that anyone can reach in each minute, or none while it isn't on sale.
-  prices: List<Price?>,
+  prices: List<Money?>,
   lowest: Purchase?,
   worst: Margin?,
   losses: List<Loss>,

@@ -1,20 +1,33 @@
 // What a viewer can buy, and the least that she can pay for it.
 import ./coupon { Coupon, can_hold }
-import ./money { Price }
-import ./show { Clip, Product, Show }
+import ./money { Money, Price, Total, per_item }
+import ./show { Clip, Product, Quantity, Show }
 import ./span { Minute, Span }
 import ./stacking { Step, Till, is_paid_from, is_receipt, total }
 
 // A coupon on a receipt, and when the viewer claimed it.
 pub data Line { claimed_at: Minute, step: Step }
 
-// An order for one item, with all that it takes to repeat it.
-pub data Purchase { bought_at: Minute, shelf_price: Price, lines: List<Line> }
+// An order for one product, with all that it takes to repeat it. The shelf price is one item's.
+pub data Purchase { bought_at: Minute, quantity: Quantity, shelf_price: Price, lines: List<Line> }
 
-pub fn Purchase.paid(self) -> Price {
-  claim result == if @lines.size == 0 { @shelf_price } else { @lines[@lines.size - 1].step.after }
+// What the items come to before any coupon.
+pub fn Purchase.subtotal(self) -> Total {
+  claim result.units == @shelf_price.units * @quantity
 
-  @lines.last()?.step.after else @shelf_price
+  @shelf_price * @quantity
+}
+
+pub fn Purchase.paid(self) -> Total {
+  claim result == if @lines.size == 0 { @subtotal() } else { @lines[@lines.size - 1].step.after }
+
+  @lines.last()?.step.after else @subtotal()
+}
+
+pub fn Purchase.price_each(self) -> Money {
+  claim (result.units - 1) * @quantity < @paid().units <= result.units * @quantity
+
+  per_item(@paid(), @quantity)
 }
 
 pub fn Purchase.uses(self, drop: Int) -> Bool { @lines.any(line => line.step.drop.id == drop) }
@@ -25,8 +38,9 @@ pub spec fn is_possible(show: Show, product: Product, joined: Int, purchase: Pur
   now = purchase.bought_at
   joined <= now
     and show.is_on_sale(product, now)
+    and purchase.quantity <= product.limit
     and purchase.shelf_price == show.shelf_price(product, now)
-    and is_receipt(show.stacking, purchase.shelf_price, purchase.lines.map(line => line.step))
+    and is_receipt(show.stacking, purchase.subtotal(), purchase.lines.map(line => line.step))
     and every line in purchase.lines {
       drop = line.step.drop
       show.clips.has(Clip { id: drop.id, span: drop.span, content: :coupon(drop.coupon) })
@@ -55,6 +69,13 @@ fn is_usable(coupon: Coupon, product: Product, shelf_price: Price) -> Bool {
   coupon.covers(product.id) and (coupon.works_on_flash or shelf_price == product.list_price)
 }
 
+// The lower price each comes first, then the fewer items, and then the lower total.
+spec fn is_as_cheap(best: Purchase, rival: Purchase) -> Bool {
+  best.price_each() <= rival.price_each()
+    and (if best.price_each() == rival.price_each() { best.quantity <= rival.quantity })
+    and (if best.quantity == rival.quantity { best.paid() <= rival.paid() })
+}
+
 // Whether `found` is a purchase that the viewer can make at `now`, and none that she can make then
 // is cheaper. It's none only if she can make none at all.
 pub spec fn is_best(show: Show, product: Product, joined: Int, now: Int, found: Purchase?) -> Bool {
@@ -63,49 +84,78 @@ pub spec fn is_best(show: Show, product: Product, joined: Int, now: Int, found: 
   })
     and every rival: Purchase {
       if rival.bought_at == now and is_possible(show, product, joined, rival) {
-        found is some(best) and best.paid() <= rival.paid()
+        found is some(best) and is_as_cheap(best, rival)
       }
     }
 }
 
 // Whether this is the least that anyone can pay at `now`.
-pub spec fn is_best_price(show: Show, product: Product, now: Int, price: Price) -> Bool {
+pub spec fn is_best_price(show: Show, product: Product, now: Int, price: Money) -> Bool {
   any best: Purchase {
     best.paid() == price and is_best(show, product, 0, now, best)
   }
 }
 
+// Whether these are orders that the viewer can make at `now`, for one item, for two and so on, and
+// whatever else she can buy then costs at least as much as the one for its number.
+pub spec fn are_best_orders(
+  show: Show,
+  product: Product,
+  joined: Int,
+  now: Int,
+  orders: [Purchase],
+) -> Bool {
+  (every at, order in orders {
+    order.quantity == at + 1
+      and order.bought_at == now
+      and is_possible(show, product, joined, order)
+  })
+    and every rival: Purchase {
+      if rival.bought_at == now and is_possible(show, product, joined, rival) {
+        rival.quantity <= orders.size and orders[rival.quantity - 1].paid() <= rival.paid()
+      }
+    }
+}
+
+// Her order for each number of items up to the limit.
 fn check_out(
   edit till: Till,
   show: Show,
   product: Product,
   joined: Minute,
   now: Minute,
-) -> Purchase? {
+) -> List<Purchase> {
   proved require till.stacking == show.stacking
-  claim is_best(show, product, joined, now, result) and till.stacking == show.stacking
-  claim (result is none) == (now < joined or not show.is_on_sale(product, now))
+  claim are_best_orders(show, product, joined, now, result) and till.stacking == show.stacking
+  claim result.size
+    == if now < joined or not show.is_on_sale(product, now) { 0 } else { product.limit }
 
-  if now < joined or not show.is_on_sale(product, now) { return none }
+  if now < joined or not show.is_on_sale(product, now) { return [] }
   shelf_price = show.shelf_price(product, now)
   wallet = show.drops().filter(drop => {
     drop.standing(joined, now) is :held and is_usable(drop.coupon, product, shelf_price)
   })
 
-  steps = till.ring_up(shelf_price, wallet)
-  lines = steps.map(step => Line { claimed_at: step.drop.best_claim(now), step })
+  subtotals = List.filled_by(product.limit, at => Total(shelf_price * (at + 1)))
+  receipts = till.ring_up(subtotals, wallet)
 
   // Any rival's coupons are in this wallet too, whenever she claimed them.
   prove every rival: Purchase {
     if rival.bought_at == now and is_possible(show, product, joined, rival) {
-      total(shelf_price, steps) <= rival.paid()
+      total(rival.subtotal(), receipts[rival.quantity - 1]) <= rival.paid()
     }
   } by {
     prove is_paid_from(wallet, rival.lines.map(line => line.step))
   }
 
-  Purchase { bought_at: now, shelf_price, lines }
+  List.filled_by(product.limit, at => {
+    lines = receipts[at].map(step => Line { claimed_at: step.drop.best_claim(now), step })
+    Purchase { bought_at: now, quantity: at + 1, shelf_price, lines }
+  })
 }
+
+// The orders are by number of items, so the first with the lowest price each has the fewest.
+fn cheapest(orders: [Purchase]) -> Purchase? { orders.min_by(order => order.price_each()) }
 
 // The cheapest purchase that a viewer who joined at `joined` can make at `now`.
 pub fn best_purchase(show: Show, product: Product, joined: Minute, now: Minute) -> Purchase? {
@@ -121,15 +171,42 @@ pub fn best_purchase(show: Show, product: Product, joined: Minute, now: Minute) 
 
   // She never pays over the list price, and no kind of coupon is on her receipt twice.
   claim if result is some(best) {
-    best.paid() <= best.shelf_price <= product.list_price and every later in 0..best.lines.size {
-      every earlier in 0..later {
-        best.lines[earlier].step.drop.coupon.kind != best.lines[later].step.drop.coupon.kind
+    best.price_each() <= best.shelf_price <= product.list_price
+      and every later in 0..best.lines.size {
+        every earlier in 0..later {
+          best.lines[earlier].step.drop.coupon.kind != best.lines[later].step.drop.coupon.kind
+        }
       }
-    }
   }
 
   var till = Till(show.stacking)
-  check_out(edit till, show, product, joined, now)
+  cheapest(check_out(edit till, show, product, joined, now))
+}
+
+// Her purchase if she wants this many items. She gets the limit if that's fewer.
+pub fn best_purchase_of(
+  wanted: Quantity,
+  show: Show,
+  product: Product,
+  joined: Minute,
+  now: Minute,
+) -> Purchase? {
+  claim (result is none) == (now < joined or not show.is_on_sale(product, now))
+  claim if result is some(best) {
+    best.quantity == min(wanted, product.limit)
+      and best.bought_at == now
+      and is_possible(show, product, joined, best)
+      and every rival: Purchase {
+        if rival.bought_at == now
+            and rival.quantity == best.quantity
+            and is_possible(show, product, joined, rival) {
+          best.paid() <= rival.paid()
+        }
+      }
+  }
+
+  var till = Till(show.stacking)
+  check_out(edit till, show, product, joined, now).get(min(wanted, product.limit) - 1)
 }
 
 pub spec fn is_best_all_night(
@@ -153,7 +230,7 @@ pub fn best_purchases(show: Show, product: Product, joined: Minute) -> List<Purc
   for now in 0..show.length {
     invariant bests.size == now and till.stacking == show.stacking
 
-    bests.push(check_out(edit till, show, product, joined, now))
+    bests.push(check_out(edit till, show, product, joined, now).first())
   }
 
   bests
@@ -198,7 +275,7 @@ pub fn worst_for_newcomer(show: Show, product: Product, span: Span) -> Purchase?
       }
     }
 
-    hers = check_out(edit till, show, product, now, now) else continue
+    hers = check_out(edit till, show, product, now, now).first() else continue
     if found is some(worst) and hers.paid() <= worst.paid() { continue }
     found = hers
   }

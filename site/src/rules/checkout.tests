@@ -1,7 +1,7 @@
 import ./runs { runs }
-import ./sample { espresso, friday_night, headphones, serum }
+import ./sample { espresso, friday_night, headphones, serum, sneakers }
 
-fn paid(product: Product, joined: Minute, now: Minute) -> Price? {
+fn paid(product: Product, joined: Minute, now: Minute) -> Total? {
   best_purchase(friday_night, product, joined, now)?.paid()
 }
 
@@ -58,4 +58,18 @@ test "a latecomer's prices start when she joins" {
 test "the night's best is the first minute of the lowest price" {
   best = lowest(best_purchases(friday_night, serum, 0))
   expect best?.paid() == 28.90 and best?.bought_at == 12
+}
+
+test "three reach a minimum spend that two don't, and four cost more each again" {
+  product = Product { ..sneakers, limit: 4 }
+  orders =
+    [1, 2, 3, 4, 5].filter_map(wanted => best_purchase_of(wanted, friday_night, product, 0, 77))
+  expect orders.map(it => "{it.quantity} for {it.paid()}, {it.price_each()} each") == [
+    "1 for 62.10, 62.10 each", "2 for 124.20, 62.10 each", "3 for 150.30, 50.10 each",
+    "4 for 212.40, 53.10 each", "4 for 212.40, 53.10 each",
+  ]
+  expect best_purchase(friday_night, product, 0, 77) == orders[2]
+
+  // Of two orders with the same price each, she takes the smaller.
+  expect best_purchase(friday_night, Product { ..sneakers, limit: 2 }, 0, 77) == orders[0]
 }

@@ -1,6 +1,6 @@
 // What a coupon takes off a price, and when a viewer can hold it.
 import json { Json }
-import ./money { Money, Price }
+import ./money { Money, Price, Total }
 import ./span { Minute, Span, longest_show }
 
 // An order takes at most one coupon of each kind.
@@ -36,7 +36,7 @@ Discount is Json
 Coupon is Json
 
 // What's left of a price after the discount. A percentage is rounded down to a whole cent.
-pub fn Discount.apply(self, price: Price) -> Price {
+pub fn Discount.apply(self, price: Total) -> Total {
   spec saved = price.units - result.units
   claim match self {
     :amount(amount) => saved == min(amount.units, price.units)

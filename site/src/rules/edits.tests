@@ -1,4 +1,4 @@
-import ./random_shows { random_show }
+import ./random_shows { bulk_show, random_show }
 import ./sample { friday_night, headphones }
 
 fn refusal(plan: Show) -> Text {
@@ -12,8 +12,7 @@ test "a show reads back as it was written" {
 
 // The claim about reading would let it refuse every show.
 test "any random show reads back as it was written" (seed: u64) {
-  plan = random_show(seed)
-  expect read_show(json.encode(plan)) == plan
+  for plan in [random_show(seed), bulk_show(seed)] { expect read_show(json.encode(plan)) == plan }
 }
 
 test "a damaged show is refused" {

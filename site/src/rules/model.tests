@@ -1,10 +1,11 @@
 // Compares the search and the audit with a slow model on random shows. The model is written from
-// the brief and shares no code with them. It tries every set of coupons and every minute of
-// claiming, and counts in plain cents.
+// the brief and shares no code with them. It tries every number of items, every set of coupons and
+// every minute of claiming, and counts in plain cents.
+import random
 import ./audit { audit }
-import ./checkout { best_purchase }
+import ./checkout { best_purchase, best_purchase_of }
 import ./coupon { Coupon }
-import ./random_shows { random_show }
+import ./random_shows { bulk_show, random_show }
 import ./show { Clip, Product, Show }
 
 pub fn is_during(clip: Clip, now: Int) -> Bool { now >= clip.span.start and now < clip.span.end }
@@ -46,16 +47,28 @@ fn shelf_price(plan: Show, product: Product, now: Int) -> Int? {
 }
 
 // Each of `savings` is a coupon and the cents that it took off, in the order of the receipt.
-pub data Order { now: Int, shelf: Int, savings: List<(Held, Int)>, paid: Int }
+pub data Order { now: Int, items: Int, shelf: Int, savings: List<(Held, Int)>, paid: Int }
+
+// A share that isn't a whole number of cents goes up to the next.
+pub fn share(cents: Int, items: Int) -> Int { cents / items + min(cents % items, 1) }
+
+pub fn Order.price_each(self) -> Int { share(@paid, @items) }
 
 // Returns none if the till refuses these coupons.
-fn ring_up(plan: Show, product: Product, now: Int, shelf: Int, chosen: [Held]) -> Order? {
+fn ring_up(
+  plan: Show,
+  product: Product,
+  now: Int,
+  items: Int,
+  shelf: Int,
+  chosen: [Held],
+) -> Order? {
   kinds = chosen.map(held => held.coupon.kind)
   for (a, b) in plan.stacking.clashes {
     if a != b and kinds.has(a) and kinds.has(b) { return none }
   }
 
-  var order = Order { now, shelf, savings: [], paid: shelf }
+  var order = Order { now, items, shelf, savings: [], paid: items * shelf }
   for kind in plan.stacking.order {
     if kinds.count(it => it == kind) > 1 { return none }
     held = chosen.first_where(it => it.coupon.kind == kind) else continue
@@ -85,11 +98,12 @@ pub fn would_take(plan: Show, product: Product, order: Order, coupon: Coupon) ->
     chosen.append(order.savings.map(it => it.0).filter(held => held.coupon.kind == kind))
   }
 
-  ring_up(plan, product, order.now, order.shelf, chosen) is not none
+  ring_up(plan, product, order.now, order.items, order.shelf, chosen) is not none
 }
 
-// All the orders that tie for the least to pay, and then for the fewest coupons.
-pub fn best_orders(plan: Show, product: Product, joined: Int, now: Int) -> List<Order> {
+// All the orders for this many items that tie for the least to pay, and then for the fewest
+// coupons.
+pub fn orders_of(items: Int, plan: Show, product: Product, joined: Int, now: Int) -> List<Order> {
   if now < joined { return [] }
   shelf = shelf_price(plan, product, now) else return []
   coupons = wallet(plan, joined, now)
@@ -100,15 +114,32 @@ pub fn best_orders(plan: Show, product: Product, joined: Int, now: Int) -> List<
       if (bits >> at) & 1 == 1 { chosen.push(held) }
     }
 
-    if ring_up(plan, product, now, shelf, chosen) is some(order) { orders.push(order) }
+    if ring_up(plan, product, now, items, shelf, chosen) is some(order) { orders.push(order) }
   }
 
   best = orders.map(order => (order.paid, order.savings.size)).min()
   orders.filter(order => some((order.paid, order.savings.size)) == best)
 }
 
+// One order for each number of items that she can buy.
+fn choices(plan: Show, product: Product, joined: Int, now: Int) -> List<Order> {
+  var found = List<Order>()
+  for items in 1..=product.limit {
+    if orders_of(items, plan, product, joined, now).first() is some(order) { found.push(order) }
+  }
+
+  found
+}
+
+// All the orders that tie for the lowest price each, and then for the fewest items.
+pub fn best_orders(plan: Show, product: Product, joined: Int, now: Int) -> List<Order> {
+  ranks = choices(plan, product, joined, now).map(order => (order.price_each(), order.items))
+  (_, items) = ranks.min() else return []
+  orders_of(items, plan, product, joined, now)
+}
+
 pub fn price(plan: Show, product: Product, joined: Int, now: Int) -> Int? {
-  best_orders(plan, product, joined, now).first()?.paid
+  best_orders(plan, product, joined, now).first()?.price_each()
 }
 
 // The name and cost of each gift that comes with an order.
@@ -229,6 +260,27 @@ test "every viewer's best price agrees with the model" (seed: u64) {
         expect best_purchase(plan, product, joined, now)?.paid().units
           == price(plan, product, joined, now)
       }
+    }
+  }
+}
+
+test "her cheapest order, and her order for any number, agree with the model" (seed: u64) {
+  set_time_limit(120s)
+  plan = bulk_show(seed)
+  var rng = random.stream(seed, 4)
+  for product in plan.products {
+    for now in 0..plan.length by 1 + plan.length / 30 {
+      (joined, wanted) = (rng.below(now + 2) * rng.below(2), 1 + rng.below(10))
+      expect best_purchase(plan, product, joined, now)
+          .map(it => (Int(it.quantity), it.paid().units))
+        == best_orders(plan, product, joined, now).first().map(it => (it.items, it.paid))
+
+      items = min(wanted, product.limit)
+      hers = best_purchase_of(wanted, plan, product, joined, now)
+      expect hers.map(it => (Int(it.quantity), it.paid().units, it.price_each().units))
+        == orders_of(items, plan, product, joined, now)
+          .first()
+          .map(it => (items, it.paid, it.price_each()))
     }
   }
 }

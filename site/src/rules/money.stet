@@ -4,6 +4,19 @@ import json { Json }
 pub type Money = Decimal(2)
 pub type Price = Money where 0 <= it <= 1_000_000
 
+// What a whole order comes to, which can be ten items at the highest price.
+pub type Total = Money where 0 <= it <= 10_000_000
+
+// An order's amount for each of its items, rounded up to the cent.
+pub fn per_item(amount: Money, items: Int) -> Money {
+  require items >= 1
+  claim (result.units - 1) * items < amount.units <= result.units * items
+
+  Money.units(amount.units.ceil_div(items))
+}
+
+expect per_item(40, 3) == 13.34 and per_item(36, 3) == 12 and per_item(0.01, 10) == 0.01
+
 // Each of these has a hundred of its smallest coin to the unit.
 pub table Currency | symbol: Str | label: Str {
   dollar           | "$"         | "Dollar"

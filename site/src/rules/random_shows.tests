@@ -92,6 +92,24 @@ pub fn random_show(seed: u64) -> Show {
   }
 }
 
+// The same show with limits per order, in which most coupons are sized for several items.
+pub fn bulk_show(seed: u64) -> Show {
+  var plan = random_show(seed), rng = random.stream(seed, 3)
+  for edit product in plan.products { product.limit = [1, 2, 2, 3, 3, 4, 5, 7, 10][rng.below(9)] }
+  for edit clip in plan.clips {
+    if edit clip.content is :coupon(coupon) {
+      scale = 1 + rng.below(4)
+      coupon.min_spend *= scale + rng.below(3)
+      coupon.discount = match coupon.discount {
+        :amount(amount) => :amount(amount * scale)
+        :percent(rate, cap) => :percent(rate, cap.map(most => Price(most * scale)))
+      }
+    }
+  }
+
+  plan
+}
+
 // No product's id is its place in the list.
 const goods: List<(Int, Text, Text)> = [
   (7, "Lamp", "💡"), (0, "Kettle", "🍵"), (1, "Scarf", "🧣"), (2, "Radio", "📻"),
@@ -99,4 +117,5 @@ const goods: List<(Int, Text, Text)> = [
 
 test "the page would accept any random show" (seed: u64) {
   expect edits.check(random_show(seed)) succeeds
+  expect edits.check(bulk_show(seed)) succeeds
 }

@@ -1,7 +1,7 @@
 // Which coupons go together, and the cheapest way to spend the ones that a viewer holds.
 import json { Json }
 import ./coupon { Drop, Kind }
-import ./money { Price }
+import ./money { Total }
 
 pub type Order = List<Kind>
   where it.size == Kind.all.size and Kind.all.all(kind => it.has(kind)),
@@ -48,14 +48,14 @@ pub fn Stacking.rank(self, kind: Kind) -> Size {
 }
 
 // One line of a receipt: a coupon, and the price before and after it.
-pub data Step { drop: Drop, before: Price, after: Price }
+pub data Step { drop: Drop, before: Total, after: Total }
 
-pub fn total(price: Price, steps: [Step]) -> Price { steps.last()?.after else price }
+pub fn total(price: Total, steps: [Step]) -> Total { steps.last()?.after else price }
 
-// Whether the till would print these steps for an item at this price. Each coupon works on what
+// Whether the till would print these steps for an order at this price. Each coupon works on what
 // the one before it left, its minimum spend is met, and every two of them are allowed together,
 // in this order.
-pub spec fn is_receipt(stacking: Stacking, price: Price, steps: [Step]) -> Bool {
+pub spec fn is_receipt(stacking: Stacking, price: Total, steps: [Step]) -> Bool {
   (every i, step in steps {
     step.before == (if i == 0 { price } else { steps[i - 1].after })
       and step.before >= step.drop.coupon.min_spend
@@ -73,7 +73,7 @@ pub spec fn is_paid_from(wallet: [Drop], steps: [Step]) -> Bool {
 }
 
 // Whether the wallet can pay this receipt, and can pay none that comes to less.
-pub spec fn is_cheapest(stacking: Stacking, price: Price, wallet: [Drop], steps: [Step]) -> Bool {
+pub spec fn is_cheapest(stacking: Stacking, price: Total, wallet: [Drop], steps: [Step]) -> Bool {
   is_receipt(stacking, price, steps) and is_paid_from(wallet, steps) and every rival: List<Step> {
     if is_receipt(stacking, price, rival) and is_paid_from(wallet, rival) {
       total(price, steps) <= total(price, rival)
@@ -83,7 +83,7 @@ pub spec fn is_cheapest(stacking: Stacking, price: Price, wallet: [Drop], steps:
 
 // Tries every receipt that the wallet allows. Taking the best coupon first wouldn't do, since it
 // may bring the price under the minimum spend of a better one.
-fn cheapest(stacking: Stacking, price: Price, wallet: [Drop]) -> List<Step> {
+fn cheapest(stacking: Stacking, price: Total, wallet: [Drop]) -> List<Step> {
   claim is_cheapest(stacking, price, wallet, result)
 
   var best = List<Step>()
@@ -126,23 +126,37 @@ fn cheapest(stacking: Stacking, price: Price, wallet: [Drop]) -> List<Step> {
   best
 }
 
+pub spec fn are_cheapest(
+  stacking: Stacking,
+  prices: [Total],
+  wallet: [Drop],
+  receipts: [List<Step>],
+) -> Bool {
+  receipts.size == prices.size
+    and every at, steps in receipts { is_cheapest(stacking, prices[at], wallet, steps) }
+}
+
 // Remembers its last search, since most minutes offer just what the one before did.
 pub type Till {
   pub readonly stacking: Stacking,
-  price: Price,
+  prices: List<Total>,
   wallet: List<Drop>,
-  steps: List<Step>,
+  receipts: List<List<Step>>,
 }
-  claim is_cheapest(@stacking, @price, @wallet, @steps)
+  claim are_cheapest(@stacking, @prices, @wallet, @receipts)
 
-pub fn Till.new(stacking: Stacking) -> Till { Till { stacking, price: 0, wallet: [], steps: [] } }
+pub fn Till.new(stacking: Stacking) -> Till {
+  Till { stacking, prices: [], wallet: [], receipts: [] }
+}
 
-pub fn Till.ring_up(edit self, price: Price, wallet: [Drop]) -> List<Step> {
-  claim is_cheapest(@stacking, price, wallet, result) and @stacking == old @stacking
+// Gives a receipt for each of the prices, as if each were her only order.
+pub fn Till.ring_up(edit self, prices: [Total], wallet: [Drop]) -> List<List<Step>> {
+  claim are_cheapest(@stacking, prices, wallet, result) and @stacking == old @stacking
 
-  if price != @price or wallet != @wallet {
-    (@steps, @price, @wallet) = (cheapest(@stacking, price, wallet), price, wallet)
+  if prices != @prices or wallet != @wallet {
+    receipts = prices.map(price => cheapest(@stacking, price, wallet))
+    (@receipts, @prices, @wallet) = (receipts, prices, wallet)
   }
 
-  @steps
+  @receipts
 }

@@ -1,4 +1,5 @@
 import ./coupon { Coupon, Discount }
+import ./money { Price }
 import ./span { Span }
 
 fn held(name: Str, kind: Kind, discount: Discount, min_spend: Price = 0) -> Drop {
@@ -6,7 +7,7 @@ fn held(name: Str, kind: Kind, discount: Discount, min_spend: Price = 0) -> Drop
   Drop { id: 0, span: Span { start: 0, end: 1 }, coupon }
 }
 
-fn receipt(stacking: Stacking, price: Price, wallet: [Drop]) -> List<Text> {
+fn receipt(stacking: Stacking, price: Total, wallet: [Drop]) -> List<Text> {
   cheapest(stacking, price, wallet).map(step => "{step.drop.coupon.name} {step.after}")
 }
 

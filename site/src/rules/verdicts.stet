@@ -48,7 +48,7 @@ fn judge(show: Show, product: Product, bests: [Purchase?], now: Minute) -> Verdi
   // Whatever is on sale can be bought with no coupons.
   prove if show.is_on_sale(product, now) {
     shelf_price = show.shelf_price(product, now)
-    is_possible(show, product, 0, Purchase { bought_at: now, shelf_price, lines: [] })
+    is_possible(show, product, 0, Purchase { bought_at: now, quantity: 1, shelf_price, lines: [] })
   }
 
   best_now = bests[now] else return :not_on_sale
