@@ -1,15 +1,15 @@
 // A small show for page tests to add to, and a way to open any show.
 import json
 import test_tabs { BrowserTab, open_blank_tab }
-import ./rules/coupon { Coupon, Kind }
+import ./rules/coupon { Coupon, Discount, Kind }
 import ./rules/money { Price }
-import ./rules/show { Clip, Content, Product, Segment, Show }
+import ./rules/show { Clip, Content, Product, Quantity, Segment, Show }
 import ./rules/span { Minute, Span }
 
 pub const mug = Product { id: 1, name: "Mug", emoji: "☕", list_price: 20, cost: 12 }
 
 // The Mug's segment takes the first 20 minutes. Each of `more` is a start, an end and a content.
-pub fn mug_show(more: [(Minute, Minute, Content)]) -> Show {
+pub fn mug_show(more: [(Minute, Minute, Content)], limit: Quantity = 1) -> Show {
   var clips: List<Clip> = [
     Clip {
       id: 0,
@@ -21,11 +21,15 @@ pub fn mug_show(more: [(Minute, Minute, Content)]) -> Show {
     clips.push(Clip { id: clips.size, span: Span { start, end }, content })
   }
 
-  Show { title: "Mug show", starts_at: 20 * 60, length: 20, products: [mug], clips }
+  Show { title: "Mug show", starts_at: 20 * 60, length: 20, products: [Product { ..mug, limit }], clips }
 }
 
 pub fn money_off(kind: Kind, amount: Price) -> Content {
   :coupon(Coupon { name: kind.label, kind, discount: :amount(amount), valid_for: 30 })
+}
+
+pub fn shop_coupon(name: Str, discount: Discount, min_spend: Price = 0) -> Content {
+  :coupon(Coupon { name, kind: :shop, discount, min_spend, valid_for: 30 })
 }
 
 pub fn open_show(plan: Show) -> BrowserTab {

@@ -1,4 +1,5 @@
 // How the page describes the things in a show.
+import ./rules/checkout { Purchase }
 import ./rules/coupon { Coupon, Discount }
 import ./rules/money { Currency }
 import ./rules/show { Content, Show }
@@ -20,6 +21,9 @@ pub fn terms(currency: Currency, coupon: Coupon) -> Text {
 
   text
 }
+
+// What follows a price for one of an order's items.
+pub fn each(purchase: Purchase) -> Str { if purchase.quantity > 1 { " each" } else { "" } }
 
 // What's added to the words for a flash price that does nothing. Any other clip gets none.
 pub fn mark(show: Show, content: Content, separator: Str) -> Text {

@@ -37,6 +37,9 @@
 .shelf .follow { width: auto; padding-inline: 10px; font-size: 12px; font-weight: 600; }
 .shelf [aria-pressed="true"] { background: #ffe6ee; box-shadow: inset 0 0 0 1.5px #d61f5c; }
 
+.how-many { display: flex; flex-direction: row; align-items: center; justify-content: space-between; margin: 0 0 10px; font-size: 13px; }
+.how-many select { width: auto; }
+
 .closed { margin: 0; padding: 32px 8px; color: #62657a; text-align: center; }
 
 .backstage { display: grid; grid-template-columns: 1fr 1fr; gap: 8px; margin: 10px 0 0; }

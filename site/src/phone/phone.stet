@@ -1,6 +1,6 @@
 // What the viewer sees under the playhead, and what her order means for the shop.
 import ../rules/checkout { Purchase }
-import ../rules/show { Product }
+import ../rules/show { Product, Quantity }
 import ../state/plan
 import ../state/rehearsal
 import ./receipt { Receipt }
@@ -13,6 +13,7 @@ pub view Preview() {
     <div class="app light" tabindex="0" role="group" aria-label="Checkout">
       if rehearsal.product is some(product) {
         <Shelf chosen={product}/>
+        if product.limit > 1 { <HowMany limit={product.limit}/> }
         if rehearsal.purchase is some(best) {
           <Receipt product={product} purchase={best}/>
         } else if rehearsal.now < rehearsal.joined {
@@ -56,8 +57,20 @@ view Shelf(chosen: Product) {
   </div>
 }
 
+view HowMany(limit: Quantity) {
+  live chosen: Quantity? = rehearsal.wanted.map(quantity => min(quantity, limit))
+
+  <label class="how-many">
+    "How many"
+    <select aria-label="How many" value={@chosen} on.change={rehearsal.want(value)}>
+      <option value="">"Cheapest"</option>
+      for quantity in 1..=limit { <option value={quantity}>"{quantity}"</option> }
+    </select>
+  </label>
+}
+
 view Backstage(product: Product, purchase: Purchase) {
-  live cost = plan.show.cost(product, purchase.bought_at)
+  live cost = plan.show.cost(product, purchase.quantity, purchase.bought_at)
   live margin = purchase.paid() - @cost
 
   <dl class="backstage">

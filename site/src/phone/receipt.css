@@ -18,3 +18,4 @@ small { display: block; padding-left: 20px; color: #62657a; font-size: 11px; lin
 }
 
 .total b { font-size: 20px; font-weight: 800; }
+.each { justify-content: end; padding-inline: 16px; color: #62657a; }

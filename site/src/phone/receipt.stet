@@ -6,13 +6,22 @@ import ../state/plan
 import ../words
 
 pub view Receipt(product: Product, purchase: Purchase) {
+  live is_several = purchase.quantity > 1
+  live full_price = product.list_price * purchase.quantity
+
   <ul class="receipt">
-    <li class="item"><span>{product.name}</span>" "<b>{plan.money(product.list_price)}</b></li>
+    <li class="item">
+      <span>
+        {product.name}
+        if @is_several { " × {purchase.quantity}" }
+      </span>
+      " "<b>{plan.money(@full_price)}</b>
+    </li>
     if purchase.shelf_price < product.list_price {
       <Saving
         name="⚡ Flash price"
-        detail="Now {plan.money(purchase.shelf_price)}"
-        amount={product.list_price - purchase.shelf_price}
+        detail="Now {plan.money(purchase.shelf_price)}{words.each(purchase)}"
+        amount={@full_price - purchase.subtotal()}
       />
     }
     for line in purchase.lines key line.step.drop.id {
@@ -27,6 +36,7 @@ pub view Receipt(product: Product, purchase: Purchase) {
       <li><span>"🎁 {gift.name}"</span>" "<b>"Free"</b></li>
     }
     <li class="total"><span>"She pays"</span>" "<b>{plan.money(purchase.paid())}</b></li>
+    if @is_several { <li class="each">"{plan.money(purchase.price_each())} each"</li> }
   </ul>
 }
 

@@ -51,7 +51,7 @@ pub fn audit(show: Show, product: Product) -> Audit {
   claim every joined: Minute {
     every rival: Purchase {
       if is_possible(show, product, joined, rival)
-          and rival.paid() < show.cost(product, rival.bought_at) {
+          and rival.paid() < show.cost(product, 1, rival.bought_at) {
         any loss in result.losses {
           loss.span.has(rival.bought_at) and loss.purchase.paid() <= rival.paid()
         }
@@ -62,13 +62,13 @@ pub fn audit(show: Show, product: Product) -> Audit {
   // Some order leaves the shop just the worst margin. None leaves less, or as little any earlier.
   claim if result.worst is some(worst) {
     is_repeatable(show, product, worst.purchase)
-      and worst.amount == worst.purchase.paid() - show.cost(product, worst.purchase.bought_at)
+      and worst.amount == worst.purchase.paid() - show.cost(product, 1, worst.purchase.bought_at)
   }
 
   claim every joined: Minute {
     every rival: Purchase {
       if is_possible(show, product, joined, rival) {
-        kept = rival.paid() - show.cost(product, rival.bought_at)
+        kept = rival.paid() - show.cost(product, 1, rival.bought_at)
         result.worst is some(worst)
           and worst.amount <= kept
           and (if rival.bought_at < worst.purchase.bought_at { worst.amount < kept })

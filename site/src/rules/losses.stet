@@ -21,7 +21,7 @@ pub spec fn is_real(show: Show, product: Product, loss: Loss) -> Bool {
     and loss.purchase.bought_at == loss.span.start
     and loss.purchase.paid() < loss.cost
     and every now in loss.span.start..loss.span.end {
-      show.cost(product, now) == loss.cost
+      show.cost(product, 1, now) == loss.cost
         and is_best_price(show, product, now, loss.purchase.paid())
     }
 }
@@ -50,7 +50,7 @@ pub fn find_losses(show: Show, product: Product, bests: [Purchase?]) -> List<Los
   claim every loss in result { is_real(show, product, loss) }
   claim are_listed_once(result)
   claim every now, entry in bests {
-    if entry is some(best) and best.paid() < show.cost(product, now) {
+    if entry is some(best) and best.paid() < show.cost(product, 1, now) {
       any loss in result { loss.span.has(now) and loss.purchase.paid() == best.paid() }
     }
   }
@@ -58,9 +58,9 @@ pub fn find_losses(show: Show, product: Product, bests: [Purchase?]) -> List<Los
   var shortfalls = List<Shortfall?>()
   for now, best in bests {
     invariant shortfalls.size == now
-      and every at, entry in shortfalls { entry == shortfall(bests[at], show.cost(product, at)) }
+      and every at, entry in shortfalls { entry == shortfall(bests[at], show.cost(product, 1, at)) }
 
-    shortfalls.push(shortfall(best, show.cost(product, now)))
+    shortfalls.push(shortfall(best, show.cost(product, 1, now)))
   }
 
   stretches = runs(shortfalls)
@@ -76,7 +76,7 @@ pub fn find_losses(show: Show, product: Product, bests: [Purchase?]) -> List<Los
     purchase = bests[run.span.start] else panic("a shortfall comes from a purchase")
     prove purchase.paid() == run.value.paid
     prove every now in run.span.start..run.span.end {
-      show.cost(product, now) == run.value.cost
+      show.cost(product, 1, now) == run.value.cost
         and is_best_price(show, product, now, purchase.paid())
     }
 

@@ -10,12 +10,12 @@ pub fn worst_margin(show: Show, product: Product, bests: [Purchase?]) -> Margin?
   proved require is_best_all_night(show, product, 0, bests)
   claim if result is some(worst) {
     bests.has(worst.purchase)
-      and worst.amount == worst.purchase.paid() - show.cost(product, worst.purchase.bought_at)
+      and worst.amount == worst.purchase.paid() - show.cost(product, 1, worst.purchase.bought_at)
   }
 
   claim every now, entry in bests {
     if entry is some(best) {
-      kept = best.paid() - show.cost(product, now)
+      kept = best.paid() - show.cost(product, 1, now)
       result is some(worst)
         and worst.amount <= kept
         and (if now < worst.purchase.bought_at { worst.amount < kept })
@@ -25,7 +25,7 @@ pub fn worst_margin(show: Show, product: Product, bests: [Purchase?]) -> Margin?
   var found: Margin? = none
   for now, entry in bests {
     purchase = entry else continue
-    amount = purchase.paid() - show.cost(product, now)
+    amount = purchase.paid() - show.cost(product, 1, now)
     if found is some(worst) and worst.amount <= amount { continue }
     found = Margin { amount, purchase }
   }

@@ -122,12 +122,13 @@ spec fn gift_cents(clip: Clip, product: Product, minute: Int) -> Int {
   if is_included { gift.cost.units } else { 0 }
 }
 
-// What an order costs the shop, with its gifts.
-pub fn Show.cost(self, product: Product, minute: Int) -> Money {
-  claim result.units == product.cost.units + @clips.sum(clip => gift_cents(clip, product, minute))
+// What an order costs the shop: each item's cost, and each gift's once.
+pub fn Show.cost(self, product: Product, quantity: Quantity, minute: Int) -> Money {
+  claim result.units
+    == product.cost.units * quantity + @clips.sum(clip => gift_cents(clip, product, minute))
   claim result >= product.cost
 
-  product.cost + @gifts(product, minute).sum(gift => Money(gift.cost))
+  product.cost * quantity + @gifts(product, minute).sum(gift => Money(gift.cost))
 }
 
 pub fn Show.has_boast(self, product: Product, minute: Int) -> Bool {

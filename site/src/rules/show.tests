@@ -21,6 +21,7 @@ test "an order's cost includes every gift that comes with it" {
   var plan = friday_night
   beans = Gift { product: espresso.id, name: "Beans", cost: 2.25 }
   plan.clips.push(Clip { id: 21, span: Span { start: 74, end: 80 }, content: :gift(beans) })
-  expect [59, 60, 74, 75].map(at => plan.cost(espresso, at)) == [128, 146, 148.25, 130.25]
-  expect plan.cost(serum, 74) == 24
+  expect [59, 60, 74, 75].map(at => plan.cost(espresso, 1, at)) == [128, 146, 148.25, 130.25]
+  expect plan.cost(espresso, 3, 74) == 404.25
+  expect plan.cost(serum, 1, 74) == 24
 }

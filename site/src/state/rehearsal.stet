@@ -1,6 +1,6 @@
 // Where the playhead is, and who's watching.
-import ../rules/checkout { Purchase, best_purchase }
-import ../rules/show { Product }
+import ../rules/checkout { Purchase, best_purchase, best_purchase_of }
+import ../rules/show { Product, Quantity }
 import ../rules/span { Minute }
 import ./plan
 
@@ -14,6 +14,9 @@ pub var is_playing = false
 
 var picked: Int? = none
 
+// How many items she buys, or none for her cheapest order. It may be over the product's limit.
+pub var wanted: Quantity? = none
+
 // These stay inside the show, even when it's made shorter.
 pub live now: Minute = @playhead.clamp(0, last_minute())
 pub live joined: Minute = @arrival.clamp(0, last_minute())
@@ -21,13 +24,22 @@ pub live joined: Minute = @arrival.clamp(0, last_minute())
 // The product in her checkout is the one that was picked, or else the one that the host is showing.
 pub live pinned = @picked.map(id => plan.show.product(id)) else none
 pub live product = product_at(@now)
-pub live purchase = @product.map(it => best_purchase(plan.show, it, @joined, @now)) else none
+pub live purchase = @product.map(it => purchase_of(it)) else none
+
+fn purchase_of(chosen: Product) -> Purchase? {
+  match @wanted {
+    some(quantity) => best_purchase_of(quantity, plan.show, chosen, @joined, @now)
+    none => best_purchase(plan.show, chosen, @joined, @now)
+  }
+}
 
 pub fn product_at(minute: Int) -> Product? {
   @pinned else plan.show.on_air(minute) else plan.show.products.first()
 }
 
 pub fn pin(id: Int?) { @picked = id }
+
+pub fn want(quantity: Quantity?) { @wanted = quantity }
 
 pub fn last_minute() -> Minute { plan.show.length - 1 }
 
@@ -48,6 +60,7 @@ pub fn replay(product_id: Int, purchase: Purchase) {
 
 pub fn rewind() {
   pin(none)
+  want(none)
   join_at(0)
   seek(0)
 }

@@ -18,7 +18,7 @@ fn Scale.depth(self, amount: Money) -> F64 {
 // What an order costs in each minute that the product is on sale.
 fn costs(checked: Audit) -> List<Money?> {
   List.filled_by(checked.prices.size, now => {
-    checked.prices[now].map(_ => plan.show.cost(checked.product, now))
+    checked.prices[now].map(_ => plan.show.cost(checked.product, 1, now))
   })
 }
 
