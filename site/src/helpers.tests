@@ -21,7 +21,13 @@ pub fn mug_show(more: [(Minute, Minute, Content)], limit: Quantity = 1) -> Show 
     clips.push(Clip { id: clips.size, span: Span { start, end }, content })
   }
 
-  Show { title: "Mug show", starts_at: 20 * 60, length: 20, products: [Product { ..mug, limit }], clips }
+  Show {
+    title: "Mug show",
+    starts_at: 20 * 60,
+    length: 20,
+    products: [Product { ..mug, limit }],
+    clips,
+  }
 }
 
 pub fn money_off(kind: Kind, amount: Price) -> Content {

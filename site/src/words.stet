@@ -23,7 +23,9 @@ pub fn terms(currency: Currency, coupon: Coupon) -> Text {
 }
 
 // What follows a price for one of an order's items.
-pub fn each(purchase: Purchase) -> Str { if purchase.quantity > 1 { " each" } else { "" } }
+pub fn each(purchase: Purchase) -> Str {
+  if purchase.quantity > 1 { " each" } else { "" }
+}
 
 // What's added to the words for a flash price that does nothing. Any other clip gets none.
 pub fn mark(show: Show, content: Content, separator: Str) -> Text {

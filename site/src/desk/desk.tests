@@ -15,7 +15,7 @@ data Card { product: Product, start: Int, end: Int, text: Text, bought_at: Int? 
 
 fn losses(plan: Show, night: Night) -> List<Card> {
   night.losses.map(loss => {
-    (paid, cost) = loss.value
+    (paid, cost) = (loss.value.paid, loss.value.cost)
     gifts = if model.gifts(plan, night.product, loss.start).is_empty() { "" } else { " with gifts" }
     text = "It sells for {money(plan, paid)} and costs {money(plan, cost)}{gifts}, "
       + "so you lose {money(plan, cost - paid)} an order."

@@ -54,7 +54,7 @@ pub view Replay(product: Product, purchase: Purchase, about: Str) {
   <button
     class="small replay"
     aria-label="Show on phone: {about}"
-    on.click={rehearsal.replay(product.id, purchase)}
+    on.click={rehearsal.replay(product, purchase)}
   >
     <Icon name={icons.smartphone}/>"Show on phone"
   </button>

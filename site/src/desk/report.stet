@@ -48,8 +48,14 @@ pub fn about(topic: Topic) -> List<Finding> { @findings.filter(finding => findin
 fn describe_loss(product: Product, loss: Loss) -> Finding {
   gifts = plan.show.gifts(product, loss.span.start)
   cost = if gifts.is_empty() { money(loss.cost) } else { "{money(loss.cost)} with gifts" }
-  paid = money(loss.purchase.paid())
-  text = "It sells for {paid} and costs {cost}, so you lose {money(loss.amount())} an order."
+  (quantity, paid) = (loss.purchase.quantity, money(loss.purchase.paid()))
+  sale = if quantity == 1 {
+    "It sells for {paid} and costs"
+  } else {
+    "{quantity} sell for {paid} and cost"
+  }
+
+  text = "{sale} {cost}, so you lose {money(loss.amount())} an order."
   Finding { topic: :loss, product, span: loss.span, text, evidence: loss.purchase }
 }
 
@@ -93,7 +99,8 @@ pub fn route(purchase: Purchase) -> List<Text> {
     steps.push("Claim {line.step.drop.coupon.name} at {time(line.claimed_at)}")
   }
 
-  steps.push("Buy at {time(purchase.bought_at)} for {money(purchase.paid())}")
+  buy: Text = if purchase.quantity == 1 { "Buy" } else { "Buy {purchase.quantity}" }
+  steps.push("{buy} at {time(purchase.bought_at)} for {money(purchase.paid())}")
   steps
 }
 

@@ -111,7 +111,7 @@ fn expect_checkout(tab: BrowserTab, plan: Show, product: Product, joined: Int, n
   hers = orders.first_where(it => receipt(plan, product, it) == shown) else orders.first()
   if hers is some(order) {
     expect shown == receipt(plan, product, order)
-    cost = model.cost(plan, product, now)
+    cost = model.cost(plan, product, order.items, now)
     expect tab.texts(css(".backstage dt, .backstage dd")) == [
       "Costs you, with gifts",
       money(plan, cost),

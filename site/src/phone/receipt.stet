@@ -36,7 +36,9 @@ pub view Receipt(product: Product, purchase: Purchase) {
       <li><span>"🎁 {gift.name}"</span>" "<b>"Free"</b></li>
     }
     <li class="total"><span>"She pays"</span>" "<b>{plan.money(purchase.paid())}</b></li>
-    if @is_several { <li class="each">"{plan.money(purchase.price_each())} each"</li> }
+    if @is_several {
+      <li class="each">"{plan.money(purchase.price_each())} each"</li>
+    }
   </ul>
 }
 

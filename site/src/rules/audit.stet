@@ -1,9 +1,9 @@
 // Checks a product's whole night for prices below cost, and for claims of the host's that are
 // false. A viewer who's there from the start can do whatever a later one can, so only her purchases
 // are searched. The claims are about every viewer.
-import ./checkout { Purchase, best_purchases, is_best_price, is_possible, is_repeatable, lowest }
+import ./checkout { Purchase, is_best_price, is_possible, is_repeatable, lowest, orders_all_night }
 import ./losses { Loss, are_listed_once, find_losses, is_real }
-import ./margins { Margin, worst_margin }
+import ./margins { Margin, kept, worst_margin, worst_orders }
 import ./money { Money }
 import ./runs { Run, are_distinct }
 import ./show { Product, Show }
@@ -50,10 +50,10 @@ pub fn audit(show: Show, product: Product) -> Audit {
   claim every loss in result.losses { is_real(show, product, loss) }
   claim every joined: Minute {
     every rival: Purchase {
-      if is_possible(show, product, joined, rival)
-          and rival.paid() < show.cost(product, 1, rival.bought_at) {
+      if is_possible(show, product, joined, rival) and kept(show, product, rival) < 0 {
         any loss in result.losses {
-          loss.span.has(rival.bought_at) and loss.purchase.paid() <= rival.paid()
+          loss.span.has(rival.bought_at)
+            and loss.purchase.paid().units - loss.cost.units <= kept(show, product, rival)
         }
       }
     }
@@ -62,16 +62,16 @@ pub fn audit(show: Show, product: Product) -> Audit {
   // Some order leaves the shop just the worst margin. None leaves less, or as little any earlier.
   claim if result.worst is some(worst) {
     is_repeatable(show, product, worst.purchase)
-      and worst.amount == worst.purchase.paid() - show.cost(product, 1, worst.purchase.bought_at)
+      and worst.amount.units == kept(show, product, worst.purchase)
   }
 
   claim every joined: Minute {
     every rival: Purchase {
       if is_possible(show, product, joined, rival) {
-        kept = rival.paid() - show.cost(product, 1, rival.bought_at)
+        hers = kept(show, product, rival)
         result.worst is some(worst)
-          and worst.amount <= kept
-          and (if rival.bought_at < worst.purchase.bought_at { worst.amount < kept })
+          and worst.amount.units <= hers
+          and (if rival.bought_at < worst.purchase.bought_at { worst.amount.units < hers })
       }
     }
   }
@@ -92,7 +92,9 @@ pub fn audit(show: Show, product: Product) -> Audit {
   // or a search that runs out of stack, can make it panic.
   claim never panics except ["deep recursion", Show.cost, prelude.Slice.sum]
 
-  bests = best_purchases(show, product, 0)
+  night = orders_all_night(show, product, 0)
+  bests = night.map(orders => orders.first())
+  margins = worst_orders(show, product, night)
   best_tonight = lowest(bests)
   proof checkout.lowest_is_unbeaten(show, product, bests, best_tonight)
 
@@ -108,8 +110,8 @@ pub fn audit(show: Show, product: Product) -> Audit {
     product,
     prices: bests.map(best => best?.paid()),
     lowest: best_tonight,
-    worst: worst_margin(show, product, bests),
-    losses: find_losses(show, product, bests),
+    worst: worst_margin(margins),
+    losses: find_losses(show, product, margins),
     verdicts,
     true_claims: find_true_claims(show, product, bests, verdicts),
   }

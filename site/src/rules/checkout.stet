@@ -219,6 +219,33 @@ pub spec fn is_best_all_night(
     and every now, best in bests { is_best(show, product, joined, now, best) }
 }
 
+pub spec fn are_best_orders_all_night(
+  show: Show,
+  product: Product,
+  joined: Int,
+  night: [List<Purchase>],
+) -> Bool {
+  night.size == show.length
+    and every now, orders in night { are_best_orders(show, product, joined, now, orders) }
+}
+
+// Her order for each number of items, in each minute of the show.
+pub fn orders_all_night(show: Show, product: Product, joined: Minute) -> List<List<Purchase>> {
+  claim are_best_orders_all_night(show, product, joined, result)
+  claim every now, orders in result {
+    (orders.size == 0) == (now < joined or not show.is_on_sale(product, now))
+  }
+
+  var till = Till(show.stacking), night = List<List<Purchase>>()
+  for now in 0..show.length {
+    invariant night.size == now and till.stacking == show.stacking
+
+    night.push(check_out(edit till, show, product, joined, now))
+  }
+
+  night
+}
+
 // Her cheapest purchase in each minute of the show.
 pub fn best_purchases(show: Show, product: Product, joined: Minute) -> List<Purchase?> {
   claim is_best_all_night(show, product, joined, result)
@@ -226,14 +253,7 @@ pub fn best_purchases(show: Show, product: Product, joined: Minute) -> List<Purc
     (best is none) == (now < joined or not show.is_on_sale(product, now))
   }
 
-  var till = Till(show.stacking), bests = List<Purchase?>()
-  for now in 0..show.length {
-    invariant bests.size == now and till.stacking == show.stacking
-
-    bests.push(check_out(edit till, show, product, joined, now).first())
-  }
-
-  bests
+  orders_all_night(show, product, joined).map(orders => orders.first())
 }
 
 // A newcomer joins and buys in the same minute, as cheaply as she can. This is the purchase of the

@@ -154,8 +154,8 @@ pub fn gifts(plan: Show, product: Product, now: Int) -> List<(Text, Int)> {
   found
 }
 
-pub fn cost(plan: Show, product: Product, now: Int) -> Int {
-  product.cost.units + gifts(plan, product, now).sum(gift => gift.1)
+pub fn cost(plan: Show, product: Product, items: Int, now: Int) -> Int {
+  items * product.cost.units + gifts(plan, product, now).sum(gift => gift.1)
 }
 
 pub fn is_claimed(plan: Show, product: Product, now: Int) -> Bool {
@@ -198,6 +198,18 @@ pub fn stretches<T: Equal + Copy>(values: [T?]) -> List<Stretch<T>> {
   found
 }
 
+pub data Sale { items: Int, paid: Int, cost: Int }
+
+pub fn Sale.kept(self) -> Int { @paid - @cost }
+
+// The order that leaves the least in a minute, and of those the one with the fewest items.
+fn worst_sale(plan: Show, product: Product, now: Int) -> Sale? {
+  choices(plan, product, 0, now)
+    .map(it => Sale { items: it.items, paid: it.paid, cost: cost(plan, product, it.items, now) })
+    .sorted_by(sale => (sale.kept(), sale.items))
+    .first()
+}
+
 // All that there is to know of one product's night.
 pub data Night {
   product: Product,
@@ -205,8 +217,7 @@ pub data Night {
   // Each of these two is an amount, and the first minute of it.
   lowest: (Int, Int)?,
   worst: (Int, Int)?,
-  // The value is the price and the cost.
-  losses: List<Stretch<(Int, Int)>>,
+  losses: List<Stretch<Sale>>,
   // The value is the price, and is none if the product isn't on sale.
   false_claims: List<Stretch<Int?>>,
   true_claims: List<Stretch<Int>>,
@@ -216,14 +227,12 @@ pub fn night(plan: Show, product: Product) -> Night {
   prices = List.filled_by(plan.length, now => price(plan, product, 0, now))
   minutes = List.filled_by(plan.length, now => now)
   lowest = minutes.filter_map(now => prices[now].map(cents => (cents, now))).min()
-  margins = minutes.filter_map(now => {
-    prices[now].map(cents => (cents - cost(plan, product, now), now))
-  })
+  sales = minutes.map(now => worst_sale(plan, product, now))
+  margins = minutes.filter_map(now => sales[now].map(sale => (sale.kept(), now)))
 
-  var losses = List<(Int, Int)?>(), false_claims = List<Int??>(), true_claims = List<Int?>()
+  var losses = List<Sale?>(), false_claims = List<Int??>(), true_claims = List<Int?>()
   for now, entry in prices {
-    costs = cost(plan, product, now)
-    losses.push(if entry is some(cents) and cents < costs { (cents, costs) } else { none })
+    losses.push(if sales[now] is some(sale) and sale.paid < sale.cost { sale } else { none })
     is_said = is_claimed(plan, product, now)
     is_true = entry is not none and entry == lowest?.0
     false_claims.push(if is_said and not is_true { some(entry) } else { none })
@@ -292,7 +301,7 @@ test "the audit agrees with the model in every minute" (seed: u64) {
     expect checked.prices.map(entry => entry?.units) == expected.prices
     expect checked.lowest.map(it => (it.paid().units, Int(it.bought_at))) == expected.lowest
     expect checked.losses.map(it => (Int(it.span.start), Int(it.span.end), it.amount().units))
-      == expected.losses.map(it => (it.start, it.end, it.value.1 - it.value.0))
+      == expected.losses.map(it => (it.start, it.end, -it.value.kept()))
 
     var false_claims = List<Stretch<Int?>>(), true_claims = List<(Int, Int)>()
     for run in checked.verdicts {
@@ -312,11 +321,22 @@ test "the audit agrees with the model in every minute" (seed: u64) {
   }
 }
 
-test "the worst margin agrees with the model" (seed: u64) {
-  plan = random_show(seed)
-  for product in plan.products {
-    expect audit(plan, product).worst.map(it => (it.amount.units, Int(it.purchase.bought_at)))
-      == night(plan, product).worst
+test "the worst margin, and each loss's order, agree with the model" (seed: u64) {
+  set_time_limit(120s)
+  for plan in [random_show(seed), bulk_show(seed)] {
+    for product in plan.products {
+      (checked, expected) = (audit(plan, product), night(plan, product))
+      expect checked.worst.map(it => (it.amount.units, Int(it.purchase.bought_at)))
+        == expected.worst
+      expect checked.losses.map(loss => {
+        (items, paid) = (loss.purchase.quantity, loss.purchase.paid().units)
+        Stretch {
+          start: loss.span.start,
+          end: loss.span.end,
+          value: Sale { items, paid, cost: loss.cost.units },
+        }
+      }) == expected.losses
+    }
   }
 }
 
@@ -332,10 +352,7 @@ test "the random shows have every sort of finding" {
     for product in plan.products {
       found = night(plan, product)
       warnings = found.true_claims.map(held => warning(plan, product, held))
-      margins = List.filled_by(
-        plan.length,
-        now => found.prices[now].map(it => it - cost(plan, product, now)),
-      )
+      margins = List.filled_by(plan.length, now => worst_sale(plan, product, now)?.kept())
       best = best_orders(plan, product, 0, found.lowest?.1 else 0)
       for (sort, is_there) in [
         ("never on sale", found.lowest is none),

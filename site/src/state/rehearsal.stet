@@ -50,9 +50,12 @@ pub fn seek(minute: Int) {
 
 pub fn join_at(minute: Int) { @arrival = minute }
 
-// Sets the scene for a purchase: its product, the latest that she can join, and when she buys.
-pub fn replay(product_id: Int, purchase: Purchase) {
-  pin(product_id)
+// Sets the scene for a purchase: its product and number, the latest that she can join, and when she
+// buys. With a limit of 1 there's no number to choose, so none is chosen out of the producer's
+// sight.
+pub fn replay(bought: Product, purchase: Purchase) {
+  pin(bought.id)
+  if bought.limit > 1 { want(purchase.quantity) }
   join_at(purchase.join_by())
   seek(purchase.bought_at)
   Window.scroll_into_view("preview")

@@ -41,8 +41,10 @@ fn expect_levels(tab: BrowserTab, plan: Show, chart: Chart, class: Str, levels: 
 
 fn expect_chart(tab: BrowserTab, plan: Show, night: Night, joined: Int) {
   product = night.product
-  costs =
-    List.filled_by(plan.length, now => night.prices[now].map(_ => model.cost(plan, product, now)))
+  costs = List.filled_by(
+    plan.length,
+    now => night.prices[now].map(_ => model.cost(plan, product, 1, now)),
+  )
   amounts =
     (costs + night.prices).filter_map(it => it) + [product.list_price.units, product.cost.units]
   chart = Chart {
@@ -59,7 +61,7 @@ fn expect_chart(tab: BrowserTab, plan: Show, night: Night, joined: Int) {
   expect_levels(tab, plan, chart, ".lowest", prices.filter(it => it.value == night.lowest?.0))
   expect_levels(tab, plan, chart, ".cost", stretches(costs))
 
-  losses = night.losses.map(it => Stretch { start: it.start, end: it.end, value: it.value.1 })
+  losses = night.losses.map(it => Stretch { start: it.start, end: it.end, value: it.value.cost })
   expect_levels(tab, plan, chart, ".loss", losses)
   expect minutes(tab, plan, "{chart.selector} .alarm") == losses.map(it => (it.start, it.end))
 

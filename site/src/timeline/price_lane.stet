@@ -22,6 +22,14 @@ fn costs(checked: Audit) -> List<Money?> {
   })
 }
 
+// The cost and the price in each minute that has a loss.
+fn shaded(checked: Audit, costs: [Money?]) -> List<(Money, Money)?> {
+  List.filled_by(costs.size, now => {
+    if not checked.losses.any(loss => loss.span.has(now)) { return none }
+    (try costs[now], try checked.prices[now])
+  })
+}
+
 fn scale_for(checked: Audit, costs: [Money?]) -> Scale {
   product = checked.product
   Scale {
@@ -91,13 +99,15 @@ pub view PriceLane(checked: Audit) {
             <em>{plan.show.currency.format_short(run.value)}</em>
           </Level>
         }
-        for loss in checked.losses key loss.span.start {
-          top = @scale.depth(loss.cost)
+        // The order that loses may not be the one that's drawn, and then the red is just a strip.
+        for run in runs(shaded(checked, @order_costs)) key run.span.start {
+          (cost, price) = run.value
+          top = @scale.depth(cost)
           <Level
             class="loss"
-            span={loss.span}
+            span={run.span}
             depth={top}
-            style.height="{@scale.depth(loss.purchase.paid()) - top}%"
+            style.height="{@scale.depth(min(price, cost)) - top}%"
           />
         }
         for run in runs(@order_costs) key run.span.start {
