@@ -4,7 +4,6 @@ import icons { Icon }
 import extra/data_table
 import ../rules/audit { Audit }
 import ../rules/money { Money }
-import ../rules/span { Minute }
 import ../state/editor
 import ../state/plan
 import ./findings { Replay, Route }
@@ -30,7 +29,7 @@ fn row_for(checked: Audit) -> Row {
     list_price: product.list_price,
     cost: product.cost,
     limit: product.limit,
-    lowest: checked.lowest?.paid(),
+    lowest: checked.lowest?.price_each(),
     margin: checked.worst?.amount,
   }
 }
@@ -64,6 +63,7 @@ pub view Products() {
 view Cell(row: Row, field: Str) {
   checked = plan.audit_of(row.id) else return
   product = checked.product
+  is_for_several = checked.lowest is some(best) and best.quantity > 1
 
   match field {
     "name" => <button
@@ -76,8 +76,13 @@ view Cell(row: Row, field: Str) {
     "list_price" => <Amount amount={row.list_price}/>
     "cost" => <Amount amount={row.cost}/>
     "limit" => <span class="limit">"{row.limit}"</span>
-    "lowest" => <b><Amount amount={row.lowest}/></b>
-    "margin" => <Amount amount={row.margin} minute={checked.worst?.purchase.bought_at}/>
+    "lowest" => <b>
+      <Amount amount={row.lowest} note={if is_for_several { "each" } else { none }}/>
+    </b>
+    "margin" => <Amount
+      amount={row.margin}
+      note={checked.worst.map(it => "at {plan.time(it.purchase.bought_at)}")}
+    />
     else => if checked.lowest is some(best) {
       <div class="how">
         <Route purchase={best}/>
@@ -89,9 +94,9 @@ view Cell(row: Row, field: Str) {
   }
 }
 
-view Amount(amount: Money?, minute: Minute? = none) {
+view Amount(amount: Money?, note: Text? = none) {
   <span class="amount" class.negative={(amount else 0) < 0}>
     <span>{amount.map(plan.money) else "–"}</span>
-    if minute is some(when) { " " <span>"at {plan.time(when)}"</span> }
+    if note is some(words) { " " <span>{words}</span> }
   </span>
 }

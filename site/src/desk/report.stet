@@ -8,6 +8,7 @@ import ../rules/span { Span }
 import ../rules/true_claims { TrueClaim }
 import ../rules/verdicts { Verdict }
 import ../state/plan { money, time }
+import ../words
 
 // A topic with no `if_none` is left out of the copy when it's empty.
 pub table Topic | heading: Str                   | if_none: Str? {
@@ -59,6 +60,8 @@ fn describe_loss(product: Product, loss: Loss) -> Finding {
   Finding { topic: :loss, product, span: loss.span, text, evidence: loss.purchase }
 }
 
+fn price_each(purchase: Purchase) -> Text { money(purchase.price_each()) + words.each(purchase) }
+
 fn describe_false_claim(checked: Audit, run: Run<Verdict>) -> Finding? {
   (product, span) = (checked.product, run.span)
   text = match run.value {
@@ -66,7 +69,7 @@ fn describe_false_claim(checked: Audit, run: Run<Verdict>) -> Finding? {
     :not_on_sale => "The host calls it tonight's lowest, but it isn't on sale."
     :beaten(price) => {
       lowest = checked.lowest else panic("a price is beaten by a purchase")
-      cheaper = "{money(lowest.paid())} at {time(lowest.bought_at)}"
+      cheaper = "{price_each(lowest)} at {time(lowest.bought_at)}"
       "The host calls {money(price)} tonight's lowest, but a viewer can pay {cheaper}."
     }
   }
@@ -75,9 +78,9 @@ fn describe_false_claim(checked: Audit, run: Run<Verdict>) -> Finding? {
 }
 
 fn describe_true_claim(product: Product, found: TrueClaim) -> Finding {
-  var text = "Nobody pays less than {money(found.best.paid())} tonight."
+  var text = "Nobody pays less than {price_each(found.best)} tonight."
   if found.warning is some(late) {
-    text.add(" A viewer who only joins at {time(late.bought_at)} pays {money(late.paid())}.")
+    text.add(" A viewer who only joins at {time(late.bought_at)} pays {price_each(late)}.")
   }
 
   Finding { topic: :true_claim, product, span: found.span, text, evidence: found.best }

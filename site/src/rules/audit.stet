@@ -4,7 +4,7 @@
 import ./checkout { Purchase, is_best_price, is_possible, is_repeatable, lowest, orders_all_night }
 import ./losses { Loss, are_listed_once, find_losses, is_real }
 import ./margins { Margin, kept, worst_margin, worst_orders }
-import ./money { Money }
+import ./money { Money, per_item }
 import ./runs { Run, are_distinct }
 import ./show { Product, Show }
 import ./span { Minute }
@@ -13,13 +13,20 @@ import ./verdicts { Verdict, are_fair, judge_boasts }
 
 pub data Audit {
   product: Product,
-  // The best price that anyone can reach in each minute, or none while it isn't on sale.
+  // The best price each that anyone can reach in each minute, or none while it isn't on sale.
   prices: List<Money?>,
+  // What that order costs the shop for each item.
+  costs: List<Money?>,
   lowest: Purchase?,
   worst: Margin?,
   losses: List<Loss>,
   verdicts: List<Run<Verdict>>,
   true_claims: List<TrueClaim>,
+}
+
+// This is rounded as the price each is, so it's never over that price unless the order loses money.
+fn cost_each(show: Show, product: Product, purchase: Purchase) -> Money {
+  per_item(show.cost(product, purchase.quantity, purchase.bought_at), purchase.quantity)
 }
 
 pub fn audit(show: Show, product: Product) -> Audit {
@@ -28,14 +35,14 @@ pub fn audit(show: Show, product: Product) -> Audit {
   claim every joined: Minute {
     every rival: Purchase {
       if is_possible(show, product, joined, rival) {
-        result.lowest is some(best) and best.paid() <= rival.paid()
+        result.lowest is some(best) and best.price_each() <= rival.price_each()
       }
     }
   }
 
   // It's given with the first minute in which anyone can get it.
   claim if result.lowest is some(best) {
-    every now in 0..best.bought_at { result.prices[now] != best.paid() }
+    every now in 0..best.bought_at { result.prices[now] != best.price_each() }
   }
 
   // Each minute's price can be reached, and can't be beaten in that minute.
@@ -93,7 +100,7 @@ pub fn audit(show: Show, product: Product) -> Audit {
   claim never panics except ["deep recursion", Show.cost, prelude.Slice.sum]
 
   night = orders_all_night(show, product, 0)
-  bests = night.map(orders => orders.first())
+  bests = night.map(checkout.cheapest)
   margins = worst_orders(show, product, night)
   best_tonight = lowest(bests)
   proof checkout.lowest_is_unbeaten(show, product, bests, best_tonight)
@@ -108,7 +115,8 @@ pub fn audit(show: Show, product: Product) -> Audit {
   verdicts = judge_boasts(show, product, bests)
   Audit {
     product,
-    prices: bests.map(best => best?.paid()),
+    prices: bests.map(best => best?.price_each()),
+    costs: bests.map(best => best.map(it => cost_each(show, product, it))),
     lowest: best_tonight,
     worst: worst_margin(margins),
     losses: find_losses(show, product, margins),

@@ -89,10 +89,10 @@ pub spec fn is_best(show: Show, product: Product, joined: Int, now: Int, found: 
     }
 }
 
-// Whether this is the least that anyone can pay at `now`.
+// Whether this is the lowest price each that anyone can get at `now`.
 pub spec fn is_best_price(show: Show, product: Product, now: Int, price: Money) -> Bool {
   any best: Purchase {
-    best.paid() == price and is_best(show, product, 0, now, best)
+    best.price_each() == price and is_best(show, product, 0, now, best)
   }
 }
 
@@ -155,7 +155,7 @@ fn check_out(
 }
 
 // The orders are by number of items, so the first with the lowest price each has the fewest.
-fn cheapest(orders: [Purchase]) -> Purchase? { orders.min_by(order => order.price_each()) }
+pub fn cheapest(orders: [Purchase]) -> Purchase? { orders.min_by(order => order.price_each()) }
 
 // The cheapest purchase that a viewer who joined at `joined` can make at `now`.
 pub fn best_purchase(show: Show, product: Product, joined: Minute, now: Minute) -> Purchase? {
@@ -253,11 +253,11 @@ pub fn best_purchases(show: Show, product: Product, joined: Minute) -> List<Purc
     (best is none) == (now < joined or not show.is_on_sale(product, now))
   }
 
-  orders_all_night(show, product, joined).map(orders => orders.first())
+  orders_all_night(show, product, joined).map(cheapest)
 }
 
 // A newcomer joins and buys in the same minute, as cheaply as she can. This is the purchase of the
-// first one in the span who pays the most.
+// first one in the span who pays the most for each item.
 pub fn worst_for_newcomer(show: Show, product: Product, span: Span) -> Purchase? {
   claim if result is some(worst) {
     span.has(worst.bought_at) and is_best(show, product, worst.bought_at, worst.bought_at, worst)
@@ -269,8 +269,8 @@ pub fn worst_for_newcomer(show: Show, product: Product, span: Span) -> Purchase?
       result is some(worst) and any hers: Purchase {
         hers.bought_at == now
           and is_possible(show, product, now, hers)
-          and hers.paid() <= worst.paid()
-          and (if now < worst.bought_at { hers.paid() < worst.paid() })
+          and hers.price_each() <= worst.price_each()
+          and (if now < worst.bought_at { hers.price_each() < worst.price_each() })
       }
     }
   }
@@ -289,37 +289,40 @@ pub fn worst_for_newcomer(show: Show, product: Product, span: Span) -> Purchase?
         found is some(worst) and any earlier: Purchase {
           earlier.bought_at == at
             and is_possible(show, product, at, earlier)
-            and earlier.paid() <= worst.paid()
-            and (if at < worst.bought_at { earlier.paid() < worst.paid() })
+            and earlier.price_each() <= worst.price_each()
+            and (if at < worst.bought_at { earlier.price_each() < worst.price_each() })
         }
       }
     }
 
-    hers = check_out(edit till, show, product, now, now).first() else continue
-    if found is some(worst) and hers.paid() <= worst.paid() { continue }
+    hers = cheapest(check_out(edit till, show, product, now, now)) else continue
+    if found is some(worst) and hers.price_each() <= worst.price_each() { continue }
     found = hers
   }
 
   found
 }
 
-// The first of the cheapest among the purchases.
+// The first of the purchases that have the lowest price each.
 pub fn lowest(purchases: [Purchase?]) -> Purchase? {
   claim result is none or purchases.has(result)
   claim if result is some(best) {
     any at in 0..purchases.size {
-      purchases[at] == best and every earlier in 0..at { purchases[earlier]?.paid() != best.paid() }
+      purchases[at] == best
+        and every earlier in 0..at { purchases[earlier]?.price_each() != best.price_each() }
     }
   }
 
   claim every entry in purchases {
-    if entry is some(other) { result is some(best) and best.paid() <= other.paid() }
+    if entry is some(other) {
+      result is some(best) and best.price_each() <= other.price_each()
+    }
   }
 
   var found: Purchase? = none
   for entry in purchases {
     purchase = entry else continue
-    if found is some(best) and best.paid() <= purchase.paid() { continue }
+    if found is some(best) and best.price_each() <= purchase.price_each() { continue }
     found = purchase
   }
 
@@ -335,16 +338,20 @@ pub proof fn lowest_is_unbeaten(
 ) {
   require is_best_all_night(show, product, 0, bests)
   require every entry in bests {
-    if entry is some(other) { found is some(best) and best.paid() <= other.paid() }
+    if entry is some(other) {
+      found is some(best) and best.price_each() <= other.price_each()
+    }
   }
 
   claim every rival: Purchase {
-    if is_possible(show, product, 0, rival) { found is some(best) and best.paid() <= rival.paid() }
+    if is_possible(show, product, 0, rival) {
+      found is some(best) and best.price_each() <= rival.price_each()
+    }
   }
 
   prove every rival: Purchase {
     if is_possible(show, product, 0, rival) {
-      bests[rival.bought_at] is some(best) and best.paid() <= rival.paid()
+      bests[rival.bought_at] is some(best) and best.price_each() <= rival.price_each()
     }
   }
 }

@@ -213,7 +213,9 @@ fn worst_sale(plan: Show, product: Product, now: Int) -> Sale? {
 // All that there is to know of one product's night.
 pub data Night {
   product: Product,
+  // The cheapest order's price and cost in each minute, both for each item.
   prices: List<Int?>,
+  costs: List<Int?>,
   // Each of these two is an amount, and the first minute of it.
   lowest: (Int, Int)?,
   worst: (Int, Int)?,
@@ -224,7 +226,8 @@ pub data Night {
 }
 
 pub fn night(plan: Show, product: Product) -> Night {
-  prices = List.filled_by(plan.length, now => price(plan, product, 0, now))
+  bests = List.filled_by(plan.length, now => best_orders(plan, product, 0, now).first())
+  prices = bests.map(best => best?.price_each())
   minutes = List.filled_by(plan.length, now => now)
   lowest = minutes.filter_map(now => prices[now].map(cents => (cents, now))).min()
   sales = minutes.map(now => worst_sale(plan, product, now))
@@ -242,6 +245,9 @@ pub fn night(plan: Show, product: Product) -> Night {
   Night {
     product,
     prices,
+    costs: bests.map(
+      best => best.map(it => share(cost(plan, product, it.items, it.now), it.items))
+    ),
     lowest,
     worst: margins.min(),
     losses: stretches(losses),
@@ -294,12 +300,12 @@ test "her cheapest order, and her order for any number, agree with the model" (s
   }
 }
 
-test "the audit agrees with the model in every minute" (seed: u64) {
-  plan = random_show(seed)
+fn expect_audits(plan: Show) {
   for product in plan.products {
     (checked, expected) = (audit(plan, product), night(plan, product))
     expect checked.prices.map(entry => entry?.units) == expected.prices
-    expect checked.lowest.map(it => (it.paid().units, Int(it.bought_at))) == expected.lowest
+    expect checked.costs.map(entry => entry?.units) == expected.costs
+    expect checked.lowest.map(it => (it.price_each().units, Int(it.bought_at))) == expected.lowest
     expect checked.losses.map(it => (Int(it.span.start), Int(it.span.end), it.amount().units))
       == expected.losses.map(it => (it.start, it.end, -it.value.kept()))
 
@@ -316,9 +322,15 @@ test "the audit agrees with the model in every minute" (seed: u64) {
     expect false_claims == expected.false_claims
     expect true_claims == expected.true_claims.map(it => (it.start, it.end))
     expect checked.true_claims.map(
-      it => it.warning.map(late => (late.paid().units, Int(late.bought_at)))
+      it => it.warning.map(late => (late.price_each().units, Int(late.bought_at)))
     ) == expected.true_claims.map(it => warning(plan, product, it))
   }
+}
+
+test "the audit agrees with the model in every minute" (seed: u64) {
+  set_time_limit(120s)
+  expect_audits(random_show(seed))
+  expect_audits(bulk_show(seed))
 }
 
 test "the worst margin, and each loss's order, agree with the model" (seed: u64) {

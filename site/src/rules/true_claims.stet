@@ -12,10 +12,12 @@ import ./verdicts { Verdict, are_fair, is_lowest_tonight }
 // If a newcomer has to pay more in any of them, `warning` is what the first who pays the most buys.
 pub data TrueClaim { span: Span, best: Purchase, warning: Purchase? }
 
-// Whether a viewer who joins at `now` can buy at once for this many cents or fewer.
+// Whether a viewer who joins at `now` can buy at once for this many cents each, or fewer.
 spec fn can_newcomer_pay(show: Show, product: Product, now: Int, cents: Int) -> Bool {
   any hers: Purchase {
-    hers.bought_at == now and is_possible(show, product, now, hers) and hers.paid().units <= cents
+    hers.bought_at == now
+      and is_possible(show, product, now, hers)
+      and hers.price_each().units <= cents
   }
 }
 
@@ -24,7 +26,9 @@ spec fn is_backed_up(show: Show, product: Product, found: TrueClaim) -> Bool {
     and is_repeatable(show, product, found.best)
     and every joined: Minute {
       every rival: Purchase {
-        if is_possible(show, product, joined, rival) { found.best.paid() <= rival.paid() }
+        if is_possible(show, product, joined, rival) {
+          found.best.price_each() <= rival.price_each()
+        }
       }
     }
 }
@@ -33,15 +37,15 @@ spec fn is_warned_rightly(show: Show, product: Product, found: TrueClaim) -> Boo
   span = found.span
   match found.warning {
     none => every now in span.start..span.end {
-      can_newcomer_pay(show, product, now, found.best.paid().units)
+      can_newcomer_pay(show, product, now, found.best.price_each().units)
     }
     some(late) => span.has(late.bought_at)
-      and late.paid() > found.best.paid()
+      and late.price_each() > found.best.price_each()
       and is_best(show, product, late.bought_at, late.bought_at, late)
       and every now in span.start..span.end {
-        can_newcomer_pay(show, product, now, late.paid().units)
+        can_newcomer_pay(show, product, now, late.price_each().units)
           and (if now < late.bought_at {
-            can_newcomer_pay(show, product, now, late.paid().units - 1)
+            can_newcomer_pay(show, product, now, late.price_each().units - 1)
           })
       }
   }
@@ -69,7 +73,7 @@ fn explain(show: Show, product: Product, bests: [Purchase?], span: Span) -> True
 
   best = bests[span.start] else panic("a true claim has a price")
   late = worst_for_newcomer(show, product, span) else panic("it's on sale")
-  TrueClaim { span, best, warning: if late.paid() > best.paid() { late } else { none } }
+  TrueClaim { span, best, warning: if late.price_each() > best.price_each() { late } else { none } }
 }
 
 pub fn find_true_claims(

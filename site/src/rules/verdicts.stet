@@ -1,12 +1,12 @@
 // Judges each minute in which the host says that a price is tonight's lowest.
 import ./checkout { Purchase, is_best_all_night, is_best_price, is_possible, lowest }
-import ./money { Price }
+import ./money { Money }
 import ./runs { Run, are_distinct, runs }
 import ./show { Product, Show }
 import ./span { Minute }
 
-// What to make of "tonight's lowest price". The prices are the best that anyone can pay just then.
-pub type Verdict = holds | beaten(Price) | not_on_sale
+// What to make of "tonight's lowest price". A price is the best for each item just then.
+pub type Verdict = holds | beaten(Money) | not_on_sale
 
 // The host tells the truth if someone can pay a price now that nobody beats all night.
 pub spec fn is_lowest_tonight(show: Show, product: Product, now: Int) -> Bool {
@@ -14,7 +14,7 @@ pub spec fn is_lowest_tonight(show: Show, product: Product, now: Int) -> Bool {
     purchase.bought_at == now
       and is_possible(show, product, 0, purchase)
       and every rival: Purchase {
-        if is_possible(show, product, 0, rival) { purchase.paid() <= rival.paid() }
+        if is_possible(show, product, 0, rival) { purchase.price_each() <= rival.price_each() }
       }
   }
 }
@@ -54,7 +54,11 @@ fn judge(show: Show, product: Product, bests: [Purchase?], now: Minute) -> Verdi
   best_now = bests[now] else return :not_on_sale
   best_tonight = lowest(bests) else panic("there's a purchase now")
   proof checkout.lowest_is_unbeaten(show, product, bests, best_tonight)
-  if best_now.paid() == best_tonight.paid() { :holds } else { :beaten(best_now.paid()) }
+  if best_now.price_each() == best_tonight.price_each() {
+    :holds
+  } else {
+    :beaten(best_now.price_each())
+  }
 }
 
 pub fn judge_boasts(show: Show, product: Product, bests: [Purchase?]) -> List<Run<Verdict>> {

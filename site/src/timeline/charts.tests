@@ -41,10 +41,7 @@ fn expect_levels(tab: BrowserTab, plan: Show, chart: Chart, class: Str, levels: 
 
 fn expect_chart(tab: BrowserTab, plan: Show, night: Night, joined: Int) {
   product = night.product
-  costs = List.filled_by(
-    plan.length,
-    now => night.prices[now].map(_ => model.cost(plan, product, 1, now)),
-  )
+  costs = night.costs
   amounts =
     (costs + night.prices).filter_map(it => it) + [product.list_price.units, product.cost.units]
   chart = Chart {

@@ -1,4 +1,5 @@
-// A chart of one product's night: the lowest price that anyone can reach, against what it costs.
+// A chart of one product's night: the lowest price each that anyone can reach, against what that
+// order costs for each item.
 import ../rules/audit { Audit }
 import ../rules/checkout { best_purchases }
 import ../rules/money { Money }
@@ -6,6 +7,7 @@ import ../rules/runs { runs }
 import ../rules/span { Span }
 import ../state/plan
 import ../state/rehearsal
+import ../words
 import ./layout { percent }
 
 // The amounts at the top and the bottom of a chart.
@@ -15,26 +17,19 @@ fn Scale.depth(self, amount: Money) -> F64 {
   percent((@high - amount).units, max((@high - @low).units, 1))
 }
 
-// What an order costs in each minute that the product is on sale.
-fn costs(checked: Audit) -> List<Money?> {
-  List.filled_by(checked.prices.size, now => {
-    checked.prices[now].map(_ => plan.show.cost(checked.product, 1, now))
-  })
-}
-
 // The cost and the price in each minute that has a loss.
-fn shaded(checked: Audit, costs: [Money?]) -> List<(Money, Money)?> {
-  List.filled_by(costs.size, now => {
+fn shaded(checked: Audit) -> List<(Money, Money)?> {
+  List.filled_by(checked.costs.size, now => {
     if not checked.losses.any(loss => loss.span.has(now)) { return none }
-    (try costs[now], try checked.prices[now])
+    (try checked.costs[now], try checked.prices[now])
   })
 }
 
-fn scale_for(checked: Audit, costs: [Money?]) -> Scale {
+fn scale_for(checked: Audit) -> Scale {
   product = checked.product
   Scale {
-    high: max(product.list_price, costs.filter_map(cost => cost).max() else 0),
-    low: min(product.cost, checked.lowest?.paid() else product.cost),
+    high: max(product.list_price, checked.costs.filter_map(cost => cost).max() else 0),
+    low: min(product.cost, checked.lowest?.price_each() else product.cost),
   }
 }
 
@@ -43,7 +38,7 @@ fn latecomers_prices(checked: Audit) -> List<Money?> {
   if rehearsal.joined == 0 { return [] }
   hers = best_purchases(plan.show, checked.product, rehearsal.joined)
   List.filled_by(hers.size, now => {
-    paid = hers[now]?.paid()
+    paid = hers[now]?.price_each()
     if paid == checked.prices[now] { none } else { paid }
   })
 }
@@ -51,8 +46,7 @@ fn latecomers_prices(checked: Audit) -> List<Money?> {
 pub view PriceLane(checked: Audit) {
   live product = checked.product
   live is_chosen = rehearsal.product?.id == @product.id
-  live order_costs = costs(checked)
-  live scale = scale_for(checked, @order_costs)
+  live scale = scale_for(checked)
   live her_prices = if @is_chosen { latecomers_prices(checked) } else { [] }
 
   fn visit(minute: Int) {
@@ -72,7 +66,7 @@ pub view PriceLane(checked: Audit) {
         <b>{@product.name}</b>
         <small>
           if checked.lowest is some(best) {
-            "as low as {plan.money(best.paid())}"
+            "as low as {plan.money(best.price_each())}{words.each(best)}"
           } else {
             "never on sale"
           }
@@ -94,13 +88,13 @@ pub view PriceLane(checked: Audit) {
             class="price"
             span={run.span}
             depth={@scale.depth(run.value)}
-            class.lowest={run.value == checked.lowest?.paid()}
+            class.lowest={run.value == checked.lowest?.price_each()}
           >
             <em>{plan.show.currency.format_short(run.value)}</em>
           </Level>
         }
         // The order that loses may not be the one that's drawn, and then the red is just a strip.
-        for run in runs(shaded(checked, @order_costs)) key run.span.start {
+        for run in runs(shaded(checked)) key run.span.start {
           (cost, price) = run.value
           top = @scale.depth(cost)
           <Level
@@ -110,7 +104,7 @@ pub view PriceLane(checked: Audit) {
             style.height="{@scale.depth(min(price, cost)) - top}%"
           />
         }
-        for run in runs(@order_costs) key run.span.start {
+        for run in runs(checked.costs) key run.span.start {
           <Level class="cost" span={run.span} depth={@scale.depth(run.value)}/>
         }
         for run in runs(@her_prices) key run.span.start {

@@ -1,4 +1,6 @@
 import test_tabs { BrowserTab, css, open_tab }
+import ../helpers { mug, mug_show, open_show, shop_coupon }
+import ../rules/show { Gift }
 
 with test_tabs
 
@@ -55,4 +57,36 @@ test "a click on a chart puts that product and minute on the phone" {
   tab.pointer_down()
   tab.pointer_up()
   expect tab.texts(css(".clock")) == ["21:10"] and tab.texts(css(".total b")) == ["$116.10"]
+}
+
+test "a minute is shaded when one mug loses money, though the cheapest order doesn't" {
+  tab = open_show(
+    mug_show(
+      [
+        (10, 20, :gift(Gift { product: mug.id, name: "Tea", cost: 9 })),
+        (0, 3, shop_coupon("Four", :amount(4), min_spend: 40)),
+      ],
+      limit: 2,
+    )
+  )
+  expect tab.texts(css(".plot .price")) == ["$18"]
+
+  // The chart goes from 20.00 down to 12.00, and two mugs and their gift cost 16.50 each.
+  plot = tab.bounding_box(css(".plot"))
+  for selector in [".plot .cost + .cost", ".plot .loss"] {
+    box = tab.bounding_box(css(selector))
+    expect (box.x - plot.x - plot.width / 2.0).abs() < 0.1
+      and (box.width - plot.width / 2.0).abs() < 0.1
+    expect (box.y - plot.y - plot.height * 3.5 / 8.0).abs() < 0.1 and box.height <= 3.0
+  }
+
+  expect tab.count(css(".alarm")) == 1
+}
+
+test "a chart is shaded for a cent that's lost on three mugs, and not when they break even" {
+  (cents, shaded) = each((2401, 1), (2400, 0))
+  coupon = shop_coupon("Bulk", :amount(Money.units(cents)), min_spend: 60)
+  tab = open_show(mug_show([(0, 3, coupon)], limit: 3))
+  expect tab.texts(css(".plot .price")) == ["$12"]
+  expect tab.count(css(".alarm")) == shaded and tab.count(css(".plot .loss")) == shaded
 }
