@@ -29,7 +29,7 @@ test "a shortcut's key does nothing while a form is open" {
 test "the help opens and closes" {
   tab = open_tab("/")
   if each(true, false) { tab.click("Help") } else { tab.press("?") }
-  expect tab.is_visible("Have the viewer join now")
+  expect tab.is_visible("Have the viewer join now") and tab.has_text(css("dialog"), "How many")
   tab.click("Close")
   expect tab.count(css("dialog")) == 0
 }

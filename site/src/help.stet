@@ -39,14 +39,21 @@ pub view HelpDialog() {
     </p>
     <p>
       <b>"Rehearse. "</b>
-      "Slide the white flag through the show, and the blue one to when the viewer joins. She buys "
-      "one item, and is as sharp as can be: she claims each coupon at the last moment, so that it "
-      "lasts longest, and spends the best combination."
+      "Slide the white flag through the show, and the blue one to when the viewer joins. She is "
+      "as sharp as can be: she claims each coupon at the last moment, so that it lasts longest, and "
+      "spends the best combination."
+    </p>
+    <p>
+      <b>"Orders. "</b>
+      "An order is for one product, up to the limit per order that you set in the Products tab. "
+      "Coupons work on its total. She buys the number with the lowest price each, unless you choose "
+      "another under “How many” on the phone."
     </p>
     <p>
       <b>"Check. "</b>
-      "A price is below cost if it's less than the product and its gifts cost you. The host's claim "
-      "is false in any minute when nobody can get tonight's lowest price."
+      "An order is below cost if its total is less than its items and gifts cost you. The one "
+      "that's listed loses you most, and needn't be the cheapest. The host's claim is false in any "
+      "minute when nobody can get tonight's lowest price each."
     </p>
     <shortcuts.Sheet commands={commands}/>
     <button on.click={editor.close()}>"Close"</button>

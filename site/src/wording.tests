@@ -2,8 +2,9 @@
 import ./rules/model { Order }
 import ./rules/show { Show }
 
-pub const one_item_note = "Each order here is for one item. A viewer who buys more could reach a "
-  + "minimum spend and pay less for each, and that isn't checked."
+pub const orders_note = "Each order here is for one product, up to its limit per order. A viewer "
+  + "who buys more, or mixes products, could reach a minimum spend and pay less for each, and that "
+  + "isn't checked."
 
 pub fn money(plan: Show, cents: Int) -> Text {
   if cents < 0 { return "−{money(plan, -cents)}" }

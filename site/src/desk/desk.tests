@@ -6,7 +6,7 @@ import ../rules/money as amounts { Price }
 import ../rules/random_shows { random_show }
 import ../rules/show { Boast, Clip, Content, Product, Show }
 import ../rules/span { Span }
-import ../wording { money, one_item_note, time }
+import ../wording { money, orders_note, time }
 
 with test_tabs
 
@@ -185,9 +185,9 @@ test "the findings begin with the note just if some coupon has a minimum spend" 
   copied = copy_findings(tab)
 
   // The host is never left to trust prices that a bigger order would beat.
-  if is_cheaper_in_bulk(plan) { expect copied.has(one_item_note) }
+  if is_cheaper_in_bulk(plan) { expect copied.has(orders_note) }
 
-  note = [one_item_note].filter(_ => min_spend > 0)
+  note = [orders_note].filter(_ => min_spend > 0)
   expect tab.texts(css("#desk-panel > :not(.topic, .topic ~ *)")) == note
   expect copied[..note.size + 3] == [plan.title] + note + ["", "Prices below cost"]
 }

@@ -7,8 +7,8 @@ import ../state/rehearsal
 import ./report { Finding, Topic }
 
 pub view Findings() {
-  if report.needs_one_item_note {
-    <p class="note"><Icon name={icons.info}/>{report.one_item_note}</p>
+  if report.needs_orders_note {
+    <p class="note"><Icon name={icons.info}/>{report.orders_note}</p>
   }
   for topic in Topic.all key topic {
     found = report.about(topic)

@@ -1,7 +1,7 @@
 import test_tabs { css, open_tab }
 import ../helpers { copy_findings, money_off, mug, mug_show, open_show }
 import ../rules/show { Boast, Content }
-import ../wording { one_item_note }
+import ../wording { orders_note }
 
 with test_tabs
 
@@ -86,7 +86,7 @@ test "a finding's purchase can be shown on the phone, even while another product
   expect tab.texts(css(".total b")) == ["$143.10"]
 }
 
-test "a minimum spend that two mugs would reach brings a note that orders are for one item" {
+test "a minimum spend that two mugs would reach brings a note on the orders that aren't checked" {
   tab = open_show(mug_show([]))
   expect tab.texts(css("#desk-panel p"))[0] == "No viewer can pay less than an order costs you."
   expect copy_findings(tab)[..3] == ["Mug show", "", "Prices below cost"]
@@ -104,13 +104,13 @@ test "a minimum spend that two mugs would reach brings a note that orders are fo
   }
 
   tab.click("Save")
-  expect tab.texts(css("#desk-panel > :first-child")) == [one_item_note]
+  expect tab.texts(css("#desk-panel > :first-child")) == [orders_note]
   expect tab.texts(css(".tally span"))[0] == "0 prices below cost"
 
   tab.click("Pair coupon, 20:00–20:03")
   tab.type("Minimum spend", "")
   tab.click("Save")
-  expect not tab.is_visible(one_item_note)
+  expect not tab.is_visible(orders_note)
   expect tab.texts(css(".finding h3")) == ["☕ Mug 20:00–20:20"]
   expect tab.texts(css(".topic-loss .finding p"))
     == ["It sells for $0.00 and costs $12.00, so you lose $12.00 an order."]
@@ -118,7 +118,7 @@ test "a minimum spend that two mugs would reach brings a note that orders are fo
 
 test "the sample's copied findings have the note under their title" {
   copied = copy_findings(open_tab("/"))
-  expect copied[..2] == ["Friday Night Finds", one_item_note]
+  expect copied[..2] == ["Friday Night Finds", orders_note]
   expect copied[2..].filter(line => not line.starts_with("- ") and not line.starts_with("  "))
     == ["", "Prices below cost", "", "False claims", "", "Claims that hold"]
 }

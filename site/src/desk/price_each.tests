@@ -2,6 +2,7 @@
 import test_tabs { BrowserTab, css, open_tab, wait }
 import ../helpers { copy_findings, mug, mug_show, open_show, set_limit, shop_coupon }
 import ../rules/show { Boast, Content, Flash }
+import ../wording
 
 with test_tabs
 
@@ -102,6 +103,7 @@ test "three pairs of the sample's Sneakers reach Big spender, in both tabs and u
   }
 
   copied = copy_findings(tab)
+  expect copied[1] == wording.orders_note
   expect copied[copied.size - 2..] == ["- Sneakers, 21:17–21:25. {text}", "  {steps}"]
   tab.click("Undo")
   expect tab.texts(css(".chart small"))[3] == "as low as $62.10"

@@ -28,10 +28,11 @@ pub data Finding {
   clip: Int? = none,
 }
 
-pub const one_item_note = "Each order here is for one item. A viewer who buys more could reach a "
-  + "minimum spend and pay less for each, and that isn't checked."
+pub const orders_note = "Each order here is for one product, up to its limit per order. A viewer "
+  + "who buys more, or mixes products, could reach a minimum spend and pay less for each, and that "
+  + "isn't checked."
 
-pub live needs_one_item_note = plan.show.drops().any(drop => drop.coupon.min_spend > 0)
+pub live needs_orders_note = plan.show.drops().any(drop => drop.coupon.min_spend > 0)
 
 live audited = plan.audits.flat_map(checked => {
   checked.losses.map(loss => describe_loss(checked.product, loss))
@@ -110,7 +111,7 @@ pub fn route(purchase: Purchase) -> List<Text> {
 // The findings as plain text, to send to the host.
 pub fn as_text() -> Text {
   var lines: List<Text> = [plan.show.title]
-  if @needs_one_item_note { lines.push(one_item_note) }
+  if @needs_orders_note { lines.push(orders_note) }
   for topic in Topic.all {
     if about(topic).is_empty() and topic.if_none is none { continue }
     lines.push("\n{topic.heading}")
