@@ -1,33 +1,41 @@
 // Reads the desk back on random shows, and compares it with the slow model.
 import test_tabs { BrowserTab, css }
 import ../helpers { copy_findings, open_show }
-import ../rules/model { Night, Stretch, page_seeds }
+import ../rules/model { Night, Order, Stretch, page_show, page_shows }
 import ../rules/money as amounts { Price }
-import ../rules/random_shows { random_show }
+import ../rules/random_shows { bulk_show, random_show }
 import ../rules/show { Boast, Clip, Content, Product, Show }
 import ../rules/span { Span }
-import ../wording { money, orders_note, time }
+import ../wording { money, orders_note, price_each, time }
 
 with test_tabs
 
-// A finding. Its steps have to lead to a best order in the minute `bought_at`, if it has one.
-data Card { product: Product, start: Int, end: Int, text: Text, bought_at: Int? }
+// A finding. Its steps have to lead to one of `orders`, which all tie, if it has any.
+data Card { product: Product, start: Int, end: Int, text: Text, orders: List<Order> }
+
+fn lowest_orders(plan: Show, night: Night) -> List<Order> {
+  (_, now) = night.lowest else return []
+  model.best_orders(plan, night.product, 0, now)
+}
 
 fn losses(plan: Show, night: Night) -> List<Card> {
   night.losses.map(loss => {
-    (paid, cost) = (loss.value.paid, loss.value.cost)
+    (items, paid, cost) = (loss.value.items, loss.value.paid, loss.value.cost)
     gifts = if model.gifts(plan, night.product, loss.start).is_empty() { "" } else { " with gifts" }
-    text = "It sells for {money(plan, paid)} and costs {money(plan, cost)}{gifts}, "
+    (sell, costs) = if items == 1 { ("It sells", "costs") } else { ("{items} sell", "cost") }
+    text = "{sell} for {money(plan, paid)} and {costs} {money(plan, cost)}{gifts}, "
       + "so you lose {money(plan, cost - paid)} an order."
-    Card { product: night.product, start: loss.start, end: loss.end, text, bought_at: loss.start }
+    orders = model.orders_of(items, plan, night.product, 0, loss.start)
+    Card { product: night.product, start: loss.start, end: loss.end, text, orders }
   })
 }
 
 fn false_claims(plan: Show, night: Night) -> List<Card> {
   night.false_claims.map(said => {
     text: Text = if said.value is some(price) and night.lowest is some((lowest, at)) {
+      items = model.best_items(plan, night.product, 0, at)
       "The host calls {money(plan, price)} tonight's lowest, "
-        + "but a viewer can pay {money(plan, lowest)} at {time(plan, at)}."
+        + "but a viewer can pay {price_each(plan, lowest, items)} at {time(plan, at)}."
     } else {
       "The host calls it tonight's lowest, but it isn't on sale."
     }
@@ -37,7 +45,7 @@ fn false_claims(plan: Show, night: Night) -> List<Card> {
       start: said.start,
       end: said.end,
       text,
-      bought_at: night.lowest?.1,
+      orders: lowest_orders(plan, night),
     }
   })
 }
@@ -47,18 +55,20 @@ fn idle_flashes(plan: Show) -> List<Card> {
     (product, span) = (idle.product, idle.clip.span)
     text = "The flash price of {money(plan, idle.cents)} isn't under the list price of "
       + "{money(plan, product.list_price.units)}, so it does nothing."
-    Card { product, start: span.start, end: span.end, text, bought_at: none }
+    Card { product, start: span.start, end: span.end, text, orders: [] }
   })
 }
 
 fn true_claims(plan: Show, night: Night) -> List<Card> {
   night.true_claims.map(held => {
-    var text = "Nobody pays less than {money(plan, held.value)} tonight."
+    orders = model.best_orders(plan, night.product, 0, held.start)
+    var text = "Nobody pays less than {price_each(plan, held.value, orders[0].items)} tonight."
     if model.warning(plan, night.product, held) is some((price, at)) {
-      text.add(" A viewer who only joins at {time(plan, at)} pays {money(plan, price)}.")
+      hers = price_each(plan, price, model.best_items(plan, night.product, at, at))
+      text.add(" A viewer who only joins at {time(plan, at)} pays {hers}.")
     }
 
-    Card { product: night.product, start: held.start, end: held.end, text, bought_at: held.start }
+    Card { product: night.product, start: held.start, end: held.end, text, orders }
   })
 }
 
@@ -70,33 +80,33 @@ fn in_show_order(plan: Show, describe: fn(Show, Night) -> List<Card>) -> List<Ca
 
 fn times(plan: Show, card: Card) -> Text { "{time(plan, card.start)}–{time(plan, card.end)}" }
 
-// Where orders tie, the page may give any of them. With no minute there's no order, and no steps.
-fn expect_route(plan: Show, product: Product, bought_at: Int?, shown: List<Text>) {
-  now = bought_at else {
-    expect shown == []
-    return
-  }
-
-  routes = model.best_orders(plan, product, 0, now).map(order => wording.route(plan, order))
-  expect shown == (routes.first_where(route => route == shown) else routes[0])
+// Where orders tie, the page may give any of them. With no order there are no steps.
+fn expect_route(plan: Show, orders: [Order], shown: List<Text>) {
+  routes = orders.map(order => wording.route(plan, order))
+  expect shown == (routes.first_where(route => route == shown) else routes.first() else [])
 }
 
-// Presses the "Show on phone" that's in `place`.
-fn expect_replay(tab: BrowserTab, place: Str, plan: Show, product: Product, now: Int) {
+// Presses the "Show on phone" that's in `place`. The phone has to show the very order of the steps.
+fn expect_replay(tab: BrowserTab, place: Str, plan: Show, product: Product, orders: [Order]) {
   steps = tab.texts(css("{place} .route li"))
+  order =
+    orders.first_where(it => wording.route(plan, it) == steps) else panic("they're an order's")
   tab.click(css("{place} .replay"))
-  expect tab.texts(css(".receipt .item span")) == [product.name]
+  expect tab.texts(css(".receipt li")) == wording.receipt(plan, product, order)
+  expect tab.texts(css(".how-many option:checked"))
+    == ["{order.items}"].filter(_ => product.limit > 1)
   expect tab.texts(css(".joined b")).map(joined => "Join by {joined}") == steps[..1]
-  expect tab.texts(css(".clock")) == [time(plan, now)]
-  paid = model.price(plan, product, 0, now) else panic("it's on sale")
-  expect tab.texts(css(".total b")) == [money(plan, paid)]
+  expect tab.texts(css(".clock")) == [time(plan, order.now)]
 }
 
-test "each claim that holds gives the most that a newcomer pays during it" (seed: u64) {
+test "each claim that holds gives the most that a newcomer pays during it" (
+  seed: u64,
+  has_limits: Bool,
+) {
   set_time_limit(120s)
 
   // The host claims all night, so the claim holds in each stretch that has the lowest price.
-  var plan = random_show(seed)
+  var plan = if has_limits { bulk_show(seed) } else { random_show(seed) }
   all_night = Span { start: 0, end: plan.length }
   for product in plan.products {
     content: Content = :boast(Boast { product: product.id })
@@ -109,7 +119,7 @@ test "each claim that holds gives the most that a newcomer pays during it" (seed
 
 test "the findings, their steps, their counts and their copy agree with the model" {
   set_time_limit(120s)
-  plan = random_show(u64(each(0..page_seeds)))
+  plan = page_show(each(0..page_shows))
   tab = open_show(plan)
   topics = [
     ("loss", in_show_order(plan, losses)),
@@ -134,11 +144,11 @@ test "the findings, their steps, their counts and their copy agree with the mode
     for at, card in cards {
       place = ".topic-{topic} .finding:nth-child({at + 1})"
       steps = tab.texts(css("{place} .route li"))
-      expect_route(plan, card.product, card.bought_at, steps)
+      expect_route(plan, card.orders, steps)
       copy_lines.push("- {card.product.name}, {times(plan, card)}. {card.text}")
       if not steps.is_empty() { copy_lines.push("  {steps.join(" > ")}") }
-      if at == cards.size - 1 and card.bought_at is some(now) {
-        expect_replay(tab, place, plan, card.product, now)
+      if at == cards.size - 1 and not card.orders.is_empty() {
+        expect_replay(tab, place, plan, card.product, card.orders)
       }
     }
   }
@@ -194,7 +204,7 @@ test "the findings begin with the note just if some coupon has a minimum spend" 
 
 test "the Products tab agrees with the model" {
   set_time_limit(120s)
-  plan = random_show(u64(each(0..page_seeds)))
+  plan = page_show(each(0..page_shows))
   tab = open_show(plan)
   tab.click("Products")
   expect tab.texts(css("tbody .link")) == plan.products.map(it => "{it.emoji} {it.name}")
@@ -204,13 +214,15 @@ test "the Products tab agrees with the model" {
     expect tab.texts(css("{row} .amount")) == [
       money(plan, product.list_price.units),
       money(plan, product.cost.units),
-      night.lowest.map(it => money(plan, it.0)) else "–",
+      wording.lowest(plan, night) else "–",
       worst,
     ]
     expect tab.texts(css("{row} .negative")) == [worst].filter(_ => not night.losses.is_empty())
-    expect_route(plan, product, night.lowest?.1, tab.texts(css("{row} .route li")))
-    if at == plan.products.size - 1 and night.lowest is some((_, now)) {
-      expect_replay(tab, row, plan, product, now)
+    expect tab.texts(css("{row} .limit")) == ["{product.limit}"]
+    orders = lowest_orders(plan, night)
+    expect_route(plan, orders, tab.texts(css("{row} .route li")))
+    if at == plan.products.size - 1 and not orders.is_empty() {
+      expect_replay(tab, row, plan, product, orders)
     }
   }
 }

@@ -1,6 +1,6 @@
 import test_tabs { BrowserTab, css, open_tab }
 import ../helpers { mug, mug_show, open_show }
-import ../rules/random_shows { random_show }
+import ../rules/random_shows { bulk_show, random_show }
 import ../rules/show { Flash, Gift }
 
 with test_tabs
@@ -55,12 +55,18 @@ test "the way to get each lowest price is in sight in a window 1,024 pixels wide
 
 test "nothing in the Products tab is cut off, whatever the window, the names and the prices" {
   set_time_limit(120s)
-  seed = each(0..6)
-  var drawn = random_show(u64(seed))
+  seed = each(0..9)
+  var drawn = if seed < 6 { random_show(u64(seed)) } else { bulk_show(u64(seed)) }
   drawn.products[0].name =
     ["Lamp", "Warm merino wool winter jumper in medium", "W".repeat(40)][seed % 3]
   if seed >= 3 {
     (drawn.products[0].list_price, drawn.products[0].cost) = (999_999, 1_000_000)
+  }
+
+  // Without its flashes, the first product has a long lowest price as well as a long margin.
+  if seed >= 6 {
+    (drawn.products[0].list_price, drawn.products[0].limit) = (500_000, 10)
+    drawn.clips.retain(clip => clip.content is not :flash(_))
   }
 
   tab = open_show(drawn)

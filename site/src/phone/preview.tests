@@ -3,19 +3,11 @@ import random
 import test_tabs { BrowserTab, css }
 import ../helpers { open_show }
 import ../rules/coupon { Coupon }
-import ../rules/model { Night, Order, is_during, page_seeds }
-import ../rules/random_shows { random_show }
+import ../rules/model { Night, Order, is_during, page_show, page_shows }
 import ../rules/show { Product, Show }
-import ../wording { money, short_money, time }
+import ../wording { discount, money, receipt, short_money, time }
 
 with test_tabs
-
-fn discount(plan: Show, coupon: Coupon) -> Text {
-  match coupon.discount {
-    :amount(amount) => "{short_money(plan, amount.units)} off"
-    :percent(rate, _) => "{rate}% off"
-  }
-}
 
 fn terms(plan: Show, coupon: Coupon) -> Text {
   var parts: List<Text> = [discount(plan, coupon)]
@@ -30,24 +22,6 @@ fn terms(plan: Show, coupon: Coupon) -> Text {
   parts.join(", ")
 }
 
-fn receipt(plan: Show, product: Product, order: Order) -> List<Text> {
-  list_price = product.list_price.units
-  var lines: List<Text> = ["{product.name} {money(plan, list_price)}"]
-  if order.shelf != list_price {
-    lines.push(
-      "⚡ Flash price Now {money(plan, order.shelf)} {money(plan, order.shelf - list_price)}"
-    )
-  }
-
-  for (held, saved) in order.savings {
-    detail = "{discount(plan, held.coupon)}, claimed {time(plan, held.claimed)}"
-    lines.push("🎟️ {held.coupon.name} {detail} {money(plan, -saved)}")
-  }
-
-  for (name, _) in model.gifts(plan, product, order.now) { lines.push("🎁 {name} Free") }
-  lines + ["She pays {money(plan, order.paid)}"]
-}
-
 fn outcome(plan: Show, product: Product, order: Order, coupon: Coupon) -> Text {
   used = order.savings.map(it => it.0.coupon)
   if used.has(coupon) { return "Used" }
@@ -56,7 +30,7 @@ fn outcome(plan: Show, product: Product, order: Order, coupon: Coupon) -> Text {
     return "Not on flash prices"
   }
 
-  if order.shelf < coupon.min_spend.units { return "Price too low" }
+  if order.items * order.shelf < coupon.min_spend.units { return "Price too low" }
   for other in used {
     (a, b) = (coupon.kind, other.kind)
     if a == b or plan.stacking.clashes.has((a, b)) or plan.stacking.clashes.has((b, a)) {
@@ -98,7 +72,14 @@ fn coupons(
   (held_lines, lost_lines)
 }
 
-fn expect_checkout(tab: BrowserTab, plan: Show, product: Product, joined: Int, now: Int) {
+fn expect_checkout(
+  tab: BrowserTab,
+  plan: Show,
+  product: Product,
+  joined: Int,
+  now: Int,
+  wanted: Int?,
+) {
   shown = tab.texts(css(".receipt li"))
   if now < joined {
     expect tab.texts(css(".closed")) == ["She doesn't join until {time(plan, joined)}."]
@@ -107,7 +88,11 @@ fn expect_checkout(tab: BrowserTab, plan: Show, product: Product, joined: Int, n
   }
 
   // Where orders tie, the phone may have any of them.
-  orders = model.best_orders(plan, product, joined, now)
+  orders = match wanted {
+    some(items) => model.orders_of(min(items, product.limit), plan, product, joined, now)
+    none => model.best_orders(plan, product, joined, now)
+  }
+
   hers = orders.first_where(it => receipt(plan, product, it) == shown) else orders.first()
   if hers is some(order) {
     expect shown == receipt(plan, product, order)
@@ -146,11 +131,11 @@ fn bubbles(plan: Show, nights: [Night], now: Int) -> List<Text> {
 
 test "the receipt, her coupons and the stream agree with the model, whenever she joins" {
   set_time_limit(120s)
-  seed = each(0..page_seeds)
-  plan = random_show(u64(seed))
+  seed = each(0..page_shows)
+  plan = page_show(seed)
   nights = plan.products.map(product => model.night(plan, product))
   tab = open_show(plan)
-  var rng = random.stream(seed, 2)
+  var rng = random.stream(seed, 2), wanted: Int? = none
   for scene in 0..6 {
     (product, now) = (plan.products[scene % plan.products.size], rng.below(plan.length))
     joined = match scene {
@@ -163,7 +148,17 @@ test "the receipt, her coupons and the stream agree with the model, whenever she
     tab.click("Shop for {product.name}")
     tab.type("Viewer joins", "{joined}")
     tab.type("Playhead", "{now}")
-    expect_checkout(tab, plan, product, joined, now)
+
+    // The number that's chosen here stays for the next scene, which may have another product.
+    if product.limit > 1 and scene is 2 | 4 {
+      items = 1 + rng.below(product.limit)
+
+      // Picking the option that's already shown is no change, so a larger number then stays.
+      if tab.value("How many") != "{items}" { wanted = items }
+      tab.type("How many", "{items}")
+    }
+
+    expect_checkout(tab, plan, product, joined, now, wanted)
     expect tab.texts(css(".bubbles p")) == bubbles(plan, nights, now)
   }
 }

@@ -142,6 +142,11 @@ pub fn price(plan: Show, product: Product, joined: Int, now: Int) -> Int? {
   best_orders(plan, product, joined, now).first()?.price_each()
 }
 
+// The number of items in her cheapest order.
+pub fn best_items(plan: Show, product: Product, joined: Int, now: Int) -> Int {
+  best_orders(plan, product, joined, now).first()?.items else panic("it's on sale")
+}
+
 // The name and cost of each gift that comes with an order.
 pub fn gifts(plan: Show, product: Product, now: Int) -> List<(Text, Int)> {
   var found = List<(Text, Int)>()
@@ -353,13 +358,20 @@ test "the worst margin, and each loss's order, agree with the model" (seed: u64)
 }
 
 // A page takes a second or two to open, so most of its comparisons use just the first few seeds.
-pub const page_seeds = 60
+const plain_seeds = 60
+const bulk_seeds = 50
+pub const page_shows = plain_seeds + bulk_seeds
+
+// The first of these have every limit at 1.
+pub fn page_show(at: Int) -> Show {
+  if at < plain_seeds { random_show(u64(at)) } else { bulk_show(u64(at)) }
+}
 
 // The comparisons would all pass on shows in which nothing happens.
 test "the random shows have every sort of finding" {
   set_time_limit(120s)
   var seen = Map<Text, Int>()
-  for seed in 0..page_seeds {
+  for seed in 0..plain_seeds {
     plan = random_show(u64(seed))
     for product in plan.products {
       found = night(plan, product)
@@ -377,6 +389,32 @@ test "the random shows have every sort of finding" {
         ("claim with no warning", warnings.any(it => it is none)),
         ("a flash does nothing", idle_flashes(plan).any(it => it.product == product)),
         ("three coupons stack", best.any(order => order.savings.size >= 3)),
+      ] {
+        seen.get_or_insert(sort, 0) += if is_there { 1 } else { 0 }
+      }
+    }
+  }
+
+  for sort, count in seen { expect (sort, min(count, 5)) == (sort, 5) }
+}
+
+test "the shows with limits have every way in which an order's size can matter" {
+  set_time_limit(120s)
+  var seen = Map<Text, Int>()
+  for at in plain_seeds..page_shows {
+    plan = page_show(at)
+    for product in plan.products {
+      found = night(plan, product)
+      lowest = found.lowest.map(it => best_items(plan, product, 0, it.1)) else 1
+      losing = found.losses.map(it => (it.value.items, best_items(plan, product, 0, it.start)))
+      warnings = found.true_claims.filter_map(held => warning(plan, product, held))
+      for (sort, is_there) in [
+        ("lowest is under the limit", 1 < lowest < product.limit),
+        ("lowest is at the limit", 1 < lowest == product.limit),
+        ("a loss has more than the cheapest", losing.any(it => it.0 > it.1)),
+        ("a loss has fewer than the cheapest", losing.any(it => it.0 < it.1)),
+        ("several beat a claim", lowest > 1 and found.false_claims.any(it => it.value is not none)),
+        ("a newcomer buys several", warnings.any(it => best_items(plan, product, it.1, it.1) > 1)),
       ] {
         seen.get_or_insert(sort, 0) += if is_there { 1 } else { 0 }
       }

@@ -2,10 +2,9 @@
 // the slow model.
 import test_tabs { BoundingBox, BrowserTab, css }
 import ../helpers { open_show }
-import ../rules/model { Night, Stretch, page_seeds, stretches }
-import ../rules/random_shows { random_show }
+import ../rules/model { Night, Stretch, page_show, page_shows, stretches }
 import ../rules/show { Show }
-import ../wording { money, short_money }
+import ../wording { short_money }
 
 with test_tabs
 
@@ -52,15 +51,25 @@ fn expect_chart(tab: BrowserTab, plan: Show, night: Night, joined: Int) {
 
   prices = stretches(night.prices)
   expect tab.texts(css("{chart.selector} small"))
-    == [night.lowest.map(it => "as low as {money(plan, it.0)}") else "never on sale"]
+    == [wording.lowest(plan, night).map(it => "as low as {it}") else "never on sale"]
   expect tab.texts(css("{chart.selector} .price")) == prices.map(it => short_money(plan, it.value))
   expect_levels(tab, plan, chart, ".price", prices)
   expect_levels(tab, plan, chart, ".lowest", prices.filter(it => it.value == night.lowest?.0))
   expect_levels(tab, plan, chart, ".cost", stretches(costs))
 
-  losses = night.losses.map(it => Stretch { start: it.start, end: it.end, value: it.value.cost })
-  expect_levels(tab, plan, chart, ".loss", losses)
-  expect minutes(tab, plan, "{chart.selector} .alarm") == losses.map(it => (it.start, it.end))
+  // The red hangs from the cost, in a piece for each cost and price that a loss's minutes have.
+  reds = stretches(List.filled_by(plan.length, now => {
+    if not night.losses.any(it => it.start <= now < it.end) { return none }
+    some((try costs[now], try night.prices[now]))
+  }))
+
+  expect_levels(tab, plan, chart, ".loss", reds.map(it => Stretch {
+    start: it.start,
+    end: it.end,
+    value: it.value.0,
+  }))
+
+  expect minutes(tab, plan, "{chart.selector} .alarm") == night.losses.map(it => (it.start, it.end))
 
   tab.click("Shop for {product.name}")
   hers = List.filled_by(plan.length, now => {
@@ -73,7 +82,7 @@ fn expect_chart(tab: BrowserTab, plan: Show, night: Night, joined: Int) {
 
 test "each chart, and the false minutes of each claim, are drawn as the model says" {
   set_time_limit(120s)
-  plan = random_show(u64(each(0..page_seeds)))
+  plan = page_show(each(0..page_shows))
   nights = plan.products.map(product => model.night(plan, product))
   joined = plan.length / 2
   tab = open_show(plan)
