@@ -41,8 +41,15 @@ pub spec fn are_fair(show: Show, product: Product, verdicts: [Run<Verdict>]) -> 
     }
 }
 
-fn judge(show: Show, product: Product, bests: [Purchase?], now: Minute) -> Verdict {
+fn judge(
+  show: Show,
+  product: Product,
+  bests: [Purchase?],
+  least: Purchase?,
+  now: Minute,
+) -> Verdict {
   proved require is_best_all_night(show, product, 0, bests) and now < bests.size
+  proved require least == lowest(bests)
   claim is_fair(show, product, now, result)
 
   // Whatever is on sale can be bought with no coupons.
@@ -52,7 +59,7 @@ fn judge(show: Show, product: Product, bests: [Purchase?], now: Minute) -> Verdi
   }
 
   best_now = bests[now] else return :not_on_sale
-  best_tonight = lowest(bests) else panic("there's a purchase now")
+  best_tonight = least else panic("there's a purchase now")
   proof checkout.lowest_is_unbeaten(show, product, bests, best_tonight)
   if best_now.price_each() == best_tonight.price_each() {
     :holds
@@ -65,6 +72,7 @@ pub fn judge_boasts(show: Show, product: Product, bests: [Purchase?]) -> List<Ru
   proved require is_best_all_night(show, product, 0, bests)
   claim are_fair(show, product, result) and are_distinct(result)
 
+  least = lowest(bests)
   var verdicts = List<Verdict?>()
   for now in 0..show.length {
     invariant verdicts.size == now and every at, entry in verdicts {
@@ -73,7 +81,7 @@ pub fn judge_boasts(show: Show, product: Product, bests: [Purchase?]) -> List<Ru
     }
 
     verdicts.push(
-      if show.has_boast(product, now) { judge(show, product, bests, now) } else { none }
+      if show.has_boast(product, now) { judge(show, product, bests, least, now) } else { none }
     )
   }
 
