@@ -1,7 +1,10 @@
 // Checks a product's whole night for prices below cost, and for claims of the host's that are
 // false. A viewer who's there from the start can do whatever a later one can, so only her purchases
 // are searched. The claims are about every viewer.
-import ./checkout { Purchase, is_best_price, is_possible, is_repeatable, lowest, orders_all_night }
+import ./checkout {
+  Purchase, cheapest_orders, is_best, is_best_price, is_possible, is_repeatable, lowest,
+  orders_all_night,
+}
 import ./losses { Loss, are_listed_once, find_losses, is_real }
 import ./margins { Margin, kept, worst_margin, worst_orders }
 import ./money { Money, per_item }
@@ -29,6 +32,14 @@ fn cost_each(show: Show, product: Product, purchase: Purchase) -> Money {
   per_item(show.cost(product, purchase.quantity, purchase.bought_at), purchase.quantity)
 }
 
+spec fn is_cost_of_best(show: Show, product: Product, now: Int, cost: Money) -> Bool {
+  any best: Purchase {
+    cents = show.cost(product, best.quantity, now).units
+    is_best(show, product, 0, now, best)
+      and (cost.units - 1) * best.quantity < cents <= cost.units * best.quantity
+  }
+}
+
 pub fn audit(show: Show, product: Product) -> Audit {
   // Tonight's lowest price can be reached, and no viewer ever beats it.
   claim if result.lowest is some(best) { is_repeatable(show, product, best) }
@@ -40,9 +51,10 @@ pub fn audit(show: Show, product: Product) -> Audit {
     }
   }
 
-  // It's given with the first minute in which anyone can get it.
+  // It's given with the first minute in which anyone can get it, and the fewest items then.
   claim if result.lowest is some(best) {
-    every now in 0..best.bought_at { result.prices[now] != best.price_each() }
+    is_best(show, product, 0, best.bought_at, best)
+      and every now in 0..best.bought_at { result.prices[now] != best.price_each() }
   }
 
   // Each minute's price can be reached, and can't be beaten in that minute.
@@ -52,6 +64,18 @@ pub fn audit(show: Show, product: Product) -> Audit {
 
   // The chart has a gap just where there's nothing to buy.
   claim every now, entry in result.prices { (entry is none) == not show.is_on_sale(product, now) }
+
+  // The cost beside each price is that same order's, and is over it only where a loss is listed.
+  claim result.costs.size == show.length and every now, entry in result.costs {
+    (entry is none) == (result.prices[now] is none)
+      and if entry is some(cost) { is_cost_of_best(show, product, now, cost) }
+  }
+
+  claim every now, entry in result.costs {
+    if entry is some(cost) and result.prices[now] is some(price) and price < cost {
+      any loss in result.losses { loss.span.has(now) }
+    }
+  }
 
   // Each loss is real, and no viewer can buy under cost without its being listed.
   claim every loss in result.losses { is_real(show, product, loss) }
@@ -92,6 +116,14 @@ pub fn audit(show: Show, product: Product) -> Audit {
   // Each claim that holds has its purchase, and a warning just if a newcomer pays more during it.
   claim are_explained(show, product, result.verdicts, result.true_claims)
 
+  // No order that's given is over the product's limit.
+  claim (result.lowest?.quantity else 1) <= product.limit
+    and (result.worst?.purchase.quantity else 1) <= product.limit
+    and (every loss in result.losses { loss.purchase.quantity <= product.limit })
+    and every found in result.true_claims {
+      found.best.quantity <= product.limit and (found.warning?.quantity else 1) <= product.limit
+    }
+
   // The page counts losses and false claims, so none is listed twice or in pieces.
   claim are_listed_once(result.losses) and are_distinct(result.verdicts)
 
@@ -100,7 +132,7 @@ pub fn audit(show: Show, product: Product) -> Audit {
   claim never panics except ["deep recursion", Show.cost, prelude.Slice.sum]
 
   night = orders_all_night(show, product, 0)
-  bests = night.map(checkout.cheapest)
+  bests = cheapest_orders(show, product, 0, night)
   margins = worst_orders(show, product, night)
   best_tonight = lowest(bests)
   proof checkout.lowest_is_unbeaten(show, product, bests, best_tonight)

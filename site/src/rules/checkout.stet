@@ -155,7 +155,7 @@ fn check_out(
 }
 
 // The orders are by number of items, so the first with the lowest price each has the fewest.
-pub fn cheapest(orders: [Purchase]) -> Purchase? { orders.min_by(order => order.price_each()) }
+fn cheapest(orders: [Purchase]) -> Purchase? { orders.min_by(order => order.price_each()) }
 
 // The cheapest purchase that a viewer who joined at `joined` can make at `now`.
 pub fn best_purchase(show: Show, product: Product, joined: Minute, now: Minute) -> Purchase? {
@@ -168,6 +168,8 @@ pub fn best_purchase(show: Show, product: Product, joined: Minute, now: Minute) 
       joined < line.step.drop.span.end and line.step.drop.span.start <= now
     }
   }
+
+  claim if result is some(best) { 1 <= best.quantity <= product.limit }
 
   // She never pays over the list price, and no kind of coupon is on her receipt twice.
   claim if result is some(best) {
@@ -246,6 +248,19 @@ pub fn orders_all_night(show: Show, product: Product, joined: Minute) -> List<Li
   night
 }
 
+pub fn cheapest_orders(
+  show: Show,
+  product: Product,
+  joined: Minute,
+  night: [List<Purchase>],
+) -> List<Purchase?> {
+  proved require are_best_orders_all_night(show, product, joined, night)
+  claim is_best_all_night(show, product, joined, result)
+  claim every now, best in result { (best is none) == (night[now].size == 0) }
+
+  night.map(cheapest)
+}
+
 // Her cheapest purchase in each minute of the show.
 pub fn best_purchases(show: Show, product: Product, joined: Minute) -> List<Purchase?> {
   claim is_best_all_night(show, product, joined, result)
@@ -253,7 +268,7 @@ pub fn best_purchases(show: Show, product: Product, joined: Minute) -> List<Purc
     (best is none) == (now < joined or not show.is_on_sale(product, now))
   }
 
-  orders_all_night(show, product, joined).map(cheapest)
+  cheapest_orders(show, product, joined, orders_all_night(show, product, joined))
 }
 
 // A newcomer joins and buys in the same minute, as cheaply as she can. This is the purchase of the

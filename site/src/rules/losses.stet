@@ -63,6 +63,7 @@ pub fn find_losses(show: Show, product: Product, margins: [Margin?]) -> List<Los
   proved require is_worst_all_night(show, product, margins)
   claim every loss in result { is_real(show, product, loss) }
   claim are_listed_once(result)
+  claim every loss in result { margins[loss.span.start] is some(worst) and worst.amount < 0 }
   claim every now, entry in margins {
     if entry is some(worst) and worst.amount < 0 {
       any loss in result {

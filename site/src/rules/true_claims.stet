@@ -24,6 +24,7 @@ spec fn can_newcomer_pay(show: Show, product: Product, now: Int, cents: Int) -> 
 spec fn is_backed_up(show: Show, product: Product, found: TrueClaim) -> Bool {
   found.best.bought_at == found.span.start
     and is_repeatable(show, product, found.best)
+    and is_best(show, product, 0, found.span.start, found.best)
     and every joined: Minute {
       every rival: Purchase {
         if is_possible(show, product, joined, rival) {
@@ -40,6 +41,7 @@ spec fn is_warned_rightly(show: Show, product: Product, found: TrueClaim) -> Boo
       can_newcomer_pay(show, product, now, found.best.price_each().units)
     }
     some(late) => span.has(late.bought_at)
+      and late.quantity <= product.limit
       and late.price_each() > found.best.price_each()
       and is_best(show, product, late.bought_at, late.bought_at, late)
       and every now in span.start..span.end {
