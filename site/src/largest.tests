@@ -4,7 +4,7 @@ import test_tabs { css, open_tab }
 import ./helpers { mug, mug_show, open_show }
 import ./rules/coupon { Coupon, Discount, Kind }
 import ./rules/edits { most_clips, most_coupons, most_products }
-import ./rules/show { Boast, Clip, Content, Flash, Gift, Product, Segment, Show }
+import ./rules/show { Boast, Clip, Content, Flash, Gift, Product, Segment, Show, largest_order }
 import ./rules/span { Span, longest_show }
 
 // Every coupon combines with all those of other kinds, and none expires.
@@ -56,6 +56,20 @@ test "the largest show opens, and can be edited" with test_tabs {
   expect tab.is_visible("Coupon 0 coupon, 00:03–00:06")
 }
 
+test "the largest show can be edited with every limit at 10" with test_tabs {
+  set_time_limit(120s)
+  var plan = largest_show()
+  for edit product in plan.products { product.limit = largest_order }
+  tab = open_show(plan)
+  tab.press_in("Coupon 0 coupon, 00:00–00:03", "right")
+  expect tab.is_visible("Coupon 0 coupon, 00:01–00:04")
+
+  // Ten go from 1,500.00 to 984.15, which rounds up to what one costs her.
+  expect tab.texts(css(".chart small")) == List.filled(most_products, "as low as $98.42")
+  expect tab.texts(css(".topic-loss .finding p")).last()
+    == "10 sell for $984.15 and cost $1,000.00, so you lose $15.85 an order."
+}
+
 test "the largest show lists every flash when none of them does anything" with test_tabs {
   set_time_limit(120s)
   var plan = largest_show()
@@ -73,5 +87,9 @@ test "the dearest order that a show can have is costed to the cent" with test_ta
   gift: Content = :gift(Gift { product: mug.id, name: "Yacht", cost: 1_000_000 })
   var dearest = mug_show(List.filled(most_clips - 1, (0, 20, gift)))
   dearest.products[0].cost = 1_000_000
-  expect open_show(dearest).texts(css(".backstage dd")) == ["$200,000,000.00", "$199,999,980.00"]
+  dearest.products[0].limit = largest_order
+  tab = open_show(dearest)
+  expect tab.texts(css(".backstage dd")) == ["$200,000,000.00", "$199,999,980.00"]
+  tab.type("How many", "10")
+  expect tab.texts(css(".backstage dd")) == ["$209,000,000.00", "$208,999,800.00"]
 }
