@@ -9,8 +9,9 @@
 .products :global(th:is(:nth-of-type(4), :nth-of-type(6)) *) { line-height: 1.15; text-align: end; white-space: normal; }
 .products :global(th button) { height: auto; padding-block: 4px; }
 
-/* Where the table is short of room, the words after an amount may go under it. */
-@media (max-width: 1399px) {
+/* Where the table is short of room, the words after an amount may go under it. Any narrower,
+   and its rows are cards, whose labels need their padding. */
+@container (48rem < width < 61rem) {
   .amount { white-space: normal; }
   .amount > span { white-space: nowrap; }
   .products :global(:is(th, td)) { padding-inline-start: 0; }

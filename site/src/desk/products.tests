@@ -53,6 +53,14 @@ test "the way to get each lowest price is in sight in a window 1,024 pixels wide
   expect route.x + route.width <= frame.x + frame.width
 }
 
+test "a product's card leaves room for the label before each figure" {
+  tab = open_products()
+  tab.resize(1024, 800)
+  name = tab.bounding_box(css("tbody tr:first-child .link"))
+  figures = tab.bounding_boxes(css("tbody tr:first-child :is(.amount, .limit)"))
+  expect figures.size == 5 and figures.all(it => it.y > name.y and it.x > name.x + 80.0)
+}
+
 test "nothing in the Products tab is cut off, whatever the window, the names and the prices" {
   set_time_limit(120s)
   seed = each(0..9)

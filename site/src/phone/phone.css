@@ -38,7 +38,8 @@
 .shelf [aria-pressed="true"] { background: #ffe6ee; box-shadow: inset 0 0 0 1.5px #d61f5c; }
 
 .how-many { display: flex; flex-direction: row; align-items: center; justify-content: space-between; margin: 0 0 10px; font-size: 13px; }
-.how-many select { width: auto; }
+.how-many select { width: auto; background-color: #f1f1f5; }
+.how-many option { background: #fff; color: #1b1c24; }
 
 .closed { margin: 0; padding: 32px 8px; color: #62657a; text-align: center; }
 
