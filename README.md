@@ -47,25 +47,26 @@ The brief left most of these open, so they're this page's choices.
 - In a claim's finding, "each" follows the night's lowest when the order in its steps is for several, and the newcomer's price when hers is. The price that the host calls the lowest never has it.
 - A newcomer joins and buys in the same minute, as cheaply as she can. If one pays more than the night's lowest in any minute of a claim that holds, its finding gives the most that one pays, and the first minute at which one pays that.
 - A chart has each minute's lowest price each, and that order's cost for each item, which is rounded up in the same way. It shades the minutes that have a loss, with red from the cost down to the price. Where the cheapest order loses under a cent for each item, or only another order loses, the red is a thin strip at the cost.
-- A show has 10 to 360 minutes, and up to 20 products, 24 coupon drops and 200 clips. At all those limits at once, an edit took about a quarter of a second. It took about 0.6 s when all the drops overlapped and the host claimed every product all night.
+- A show has 10 to 360 minutes, and up to 20 products, 24 coupon drops and 200 clips. In that largest show, an edit took about 0.35 s with every limit per order at 1, and **about 2.1 s with every limit at 10.** When all the drops overlapped and the host claimed every product all night, it took about 0.4 s and 2.6 s.
 
 ## What's proved
 
 `is_possible`, in site/src/rules/checkout.stet, defines a purchase that keeps those rules. For every show, whenever the calculation returns:
 
-- **Prices are exact, and in the stated order.** Each discount takes off the right number of cents from what the one before it left. No receipt has two coupons of one kind, two that can't be combined, or one whose minimum spend isn't met. Nobody pays over the list price.
+- **Prices are exact, and in the stated order.** The first discount works on the total of all the items, and each takes off the right number of cents from what the one before it left. The price each is rounded up to the cent. No receipt has two coupons of one kind, two that can't be combined, or one whose minimum spend isn't met. Nobody pays over the list price.
 - **A viewer never holds a coupon that was offered only before she joined,** and never spends one that has expired or hasn't dropped.
-- **The purchase that's found for the phone is possible, and is her cheapest.** No other choice of coupons, or of when to claim them, costs less in that minute.
-- **Every low price comes with its purchase.** Each product's lowest price, and each price below cost, has claims and a purchase time that work for a viewer who joins when it says. No viewer beats that lowest price, or gets it any earlier.
-- **A product's chart is given a price in just the minutes when it's on sale,** and that's the least that anyone can pay then.
-- **No loss is missed.** If any viewer can pay less than cost in some minute, that minute is listed, with a price at least as low.
-- **No order leaves the shop less than a product's worst margin.** Some order in its minute leaves just that, and none does earlier. It's negative exactly when the product has a price below cost.
+- **No order that's found is over its product's limit,** whether it's for the phone, a lowest price, a margin, a loss or a claim.
+- **The purchase that's found for the phone is possible, and is her cheapest.** No other number of items, choice of coupons or time of claiming has a lower price each in that minute, or the same with fewer items. With a number chosen, it's for that number or the limit, whichever is less. Either way, no order for the same number has a lower total.
+- **Every low price comes with its purchase.** Each product's lowest price, and each price below cost, has claims and a purchase time that work for a viewer who joins when it says. No order within the limit has a lower price each, or gets it any earlier.
+- **A product's chart is given a price in just the minutes when it's on sale,** and that's the lowest price each that anyone can get then. The cost that it's given is that order's, for each item.
+- **No loss is missed.** If any order within the limit loses money, its minute is listed. The order that's listed loses the most in each of its minutes, and none with fewer items loses as much.
+- **No order within the limit leaves the shop less than a product's worst margin.** Some order in its minute leaves just that, and none does earlier. It's negative exactly when the product has a price below cost.
 - **Each minute of a host's claim gets the right verdict.**
-- **A product's losses and verdicts are each listed once, and whole.** No minute is in two losses or has two verdicts, and two that touch differ in price, cost or verdict.
-- **Each stretch in which a claim holds has its purchase, and is warned about exactly when a newcomer has to pay more in one of its minutes.** The warning is for the first who pays the most, and her price is her cheapest.
+- **A product's losses and verdicts are each listed once, and whole.** No minute is in two losses or has two verdicts, and two that touch differ in number, total, cost or verdict.
+- **Each stretch in which a claim holds has its purchase, and is warned about exactly when a newcomer has to pay more for each item in one of its minutes.** The warning is for the first who pays the most, and her price is her cheapest.
 - **A flash is judged to do nothing exactly when its price isn't under its product's list price.** Deleting such a clip leaves every viewer just the purchases that she had, at the same prices. While any other flash runs, its product's price is under the list price. Both are for any show that's accepted.
 
-Which minutes a clip covers, when a product is on sale, what an order costs with its gifts, when the host is making a claim, and that the price paid is the receipt's last line are each proved against a second statement of the rule. The audit of a product can panic only if the stack runs out or a sum of money passes 64 bits, and the proofs that speak of a cost assume that its sum doesn't. The dearest order that the limits allow costs 200 million, which is tested.
+Which minutes a clip covers, when a product is on sale, what an order costs with its gifts, when the host is making a claim, the price each, and that the price paid is the receipt's last line are each proved against a second statement of the rule. The audit of a product can panic only if the stack runs out or a sum of money passes 64 bits, and the proofs that speak of a cost assume that its sum doesn't. The dearest order that the limits allow costs 209 million, which is tested.
 
 **A show is accepted exactly if it's within the limits,** no two products or clips share an id, and each clip ends in time and names no missing product. Moving or deleting a clip, or deleting a product, does just that, and can't make an accepted show one that's refused. Saving a clip or a product replaces the one with its id, or else adds it, and keeps all the others. A dragged clip goes as far as it's asked to, unless it reaches an end of the show or one minute's length. Switching a pair of kinds changes no other pair.
 
@@ -80,16 +81,17 @@ On the timeline, given where a row's clips are and how wide their captions are, 
 
 The proofs stop at each product's audit, at the judgment of each flash and at the phone's purchase. No claim covers what's drawn or put into words.
 
-- **Against a slow model,** which shares no code with the rules, on random shows of up to four products, ten coupons and 360 minutes. The search and the audit are compared with it directly. These are read back from the page and compared on 60 of the shows, and also with answers worked out by hand on fixed ones:
+- **Against a slow model,** which shares no code with the rules, on random shows of up to four products, ten coupons and 360 minutes. The search and the audit are compared with it directly. These are read back from the page and compared on 110 of the shows, 50 of which have limits of up to 10, and also with answers worked out by hand on fixed ones:
   - each finding's sentence and steps, their order, the counts at the top, the copied text, and **Show on phone**
   - the Products tab
-  - the phone's receipt, what the shop keeps, her coupons and why each is or isn't used, and the stream's bubbles
-  - the charts, and the false minutes on a claim's clip
-- When the note about one item is shown and copied, on random shows. On those without it, three at once cost no less each than one, apart from rounding.
+  - the phone's receipt, for the cheapest order and for a chosen number, what the shop keeps, her coupons and why each is or isn't used, and the stream's bubbles
+  - the charts and their shading, and the false minutes on a claim's clip
+- When the note about larger orders is shown and copied, on random shows. On those without it, three at once cost no less each than one, apart from rounding.
 - That the page marks and lists each flash that's judged to do nothing, and no other. The hollow bar's look was checked only by eye.
 - Of orders that cost the same, the one with the fewest coupons is given, and each coupon is claimed as late as it can be.
 - Which product a clip is about. The proofs about accepting a show and deleting a product share that with the code.
 - Measuring and drawing the captions. Their boxes are read back from the browser on random shows, at four window widths.
+- That a limit outside 1 to 10 is refused in the form and in a file, and that an older show opens with every limit at 1.
 - That a show reads back as it was saved, and that an amount is read as it was typed.
 - That what the keys are on stays in sight on the timeline, and that the Products tab and the stream's bubbles aren't cut off.
 - The rest of the timeline, which product is on air, the pointer and the keys, the forms, undo, saving, two tabs, and opening a file.
