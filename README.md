@@ -59,7 +59,7 @@ The brief left most of these open, so they're this page's choices.
 - **The purchase that's found for the phone is possible, and is her cheapest.** No other number of items, choice of coupons or time of claiming has a lower price each in that minute, or the same with fewer items. With a number chosen, it's for that number or the limit, whichever is less. Either way, no order for the same number has a lower total.
 - **Every low price comes with its purchase.** Each product's lowest price, and each price below cost, has claims and a purchase time that work for a viewer who joins when it says. No order within the limit has a lower price each, or gets it any earlier.
 - **A product's chart is given a price in just the minutes when it's on sale,** and that's the lowest price each that anyone can get then. The cost that it's given is that order's, for each item.
-- **No loss is missed.** If any order within the limit loses money, its minute is listed. The order that's listed loses the most in each of its minutes, and none with fewer items loses as much.
+- **No loss is missed.** If any order within the limit loses money, its minute is listed. In each of a loss's minutes, its number, total and cost are those of the order that loses the most, and none with fewer items loses as much.
 - **No order within the limit leaves the shop less than a product's worst margin.** Some order in its minute leaves just that, and none does earlier. It's negative exactly when the product has a price below cost.
 - **Each minute of a host's claim gets the right verdict.**
 - **A product's losses and verdicts are each listed once, and whole.** No minute is in two losses or has two verdicts, and two that touch differ in number, total, cost or verdict.
