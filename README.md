@@ -17,7 +17,7 @@ It's written in Stet, whose pages are experimental. It has been tried only in Ch
 - **Read.** A caption that's too long for its clip runs on into the empty row after it, or else starts before it. It never covers another clip or caption, or passes an end of the show, so it's cut short if there's no room. Of two that need the same gap, the earlier gets it, and one that can't be whole still uses the free room after its clip. Only a clip's bar takes clicks, so the part of a caption outside it counts as empty track.
 - **Rehearse.** Slide the white flag through the show, and the blue one to when the viewer joins. The phone shows her cheapest checkout, and why each of her coupons is or isn't in it.
 - **How many** is on the phone when its product's limit is over 1. A chosen number stays as the playhead moves or the product changes, and counts as the limit where it's over it. It isn't saved, and goes back to "Cheapest" when the show is replaced.
-- **Check.** A loss or a claim comes with when to join, what to claim and when to buy. **Show on phone** plays it back, and chooses its number under **How many** if the product has that.
+- **Check.** A loss or a claim comes with when to join, what to claim and when to buy. **Show on phone** plays it back, and chooses its number under **How many** if the product has that. If a loss's order has other coupons than her cheapest, the phone shows the loss's, with a note under it, until the playhead, the viewer, the product, the number or the show changes.
 - The **Show** menu has the settings, an empty show, a download, and the findings as text. **?** lists the keys.
 - **Undo** goes back through every edit since the page was loaded, or since another tab's last edit.
 - **Saving** happens at each edit, but a crash of the browser may lose the last minute's edits. If the saved show can't be read, the page says so and opens the sample, and offers no download of it. After the next edit, its text is only in the browser's storage, under `show.unread`.
@@ -39,14 +39,15 @@ The brief left most of these open, so they're this page's choices.
 - Coupons are applied to the order's total, once each, in the producer's order of kinds. Each works on what's left, and its minimum spend is checked against that. A percentage is rounded down to the cent, and no price goes under zero.
 - For a given number of items, a viewer pays the lowest total. The price each is that total divided by the number, rounded up to the cent. Her cheapest order has the lowest price each, and of those the fewest items.
 - The night's lowest, the host's claims and the newcomer's warning go by the price each. The night's lowest is given with the cheapest order of the first minute that has it, even if a later minute has it for fewer items.
-- An order costs the shop each item's cost, plus each gift once, and it's below cost if its total is less than that. The shop bears every discount, whatever the coupon's kind.
-- A minute's loss is the order that loses the most, and of those the one with the fewest items. That needn't be the cheapest.
-- A finding about a loss or a claim is an unbroken stretch of one product's minutes. The top of the page counts just the losses and the false claims. A loss is a new finding when its number, total or cost changes, and a false claim when its price each does. Claims that touch or overlap count as one.
+- A coupon of any kind can be ticked as "Paid back to me". The shop then gets back just what that coupon's line took off the receipt, and bears every other discount. The box is off for a new coupon, in the sample and in a show that was saved without it. It changes no price, and the viewer's receipt and coupons don't mention it.
+- An order costs the shop each item's cost, plus each gift once. The shop keeps the order's total, plus what's paid back, less that cost, and the order is below cost if that's under zero.
+- A minute's loss is the order that loses the most, of those the one with the fewest items, and of those the one with the lowest total. That needn't be the cheapest. **Every order that the till would take counts,** so a viewer who misses or skips a ticked coupon, and spends one of the shop's own, can make a loss where her cheapest order doesn't.
+- A finding about a loss or a claim is an unbroken stretch of one product's minutes. The top of the page counts just the losses and the false claims. A loss is a new finding when its number, total, amount paid back or cost changes, and a false claim when its price each does. Claims that touch or overlap count as one.
 - A product's "Worst after cost and gifts" is the least that the shop keeps on any order of it tonight, of any size, with the first minute at which that happens. That needn't be its cheapest order.
 - The host's claim is false in a minute when nobody can get the night's lowest price for that product. If only early viewers can get it, the claim holds.
 - In a claim's finding, "each" follows the night's lowest when the order in its steps is for several, and the newcomer's price when hers is. The price that the host calls the lowest never has it.
 - A newcomer joins and buys in the same minute, as cheaply as she can. If one pays more than the night's lowest in any minute of a claim that holds, its finding gives the most that one pays, and the first minute at which one pays that.
-- A chart has each minute's lowest price each, and that order's cost for each item, which is rounded up in the same way. It shades the minutes that have a loss, with red from the cost down to the price. Where the cheapest order loses under a cent for each item, or only another order loses, the red is a thin strip at the cost.
+- A chart has each minute's lowest price each, and that order's cost for each item, which is rounded up in the same way. It shades the minutes that have a loss, with red from the cost down to the price. Where the price isn't under the cost, as when the cheapest order loses under a cent for each item or only another order loses, the red is a thin strip at the cost. The lines leave out what's paid back, so a price can be under the cost with no shading.
 - A show has 10 to 360 minutes, and up to 20 products, 24 coupon drops and 200 clips. In that largest show, an edit took about 0.35 s with every limit per order at 1, and **about 2.1 s with every limit at 10.** When all the drops overlapped and the host claimed every product all night, it took about 0.4 s and 2.6 s.
 
 ## What's proved
