@@ -1,6 +1,6 @@
 // A small show for page tests to add to, and a way to open any show.
 import json
-import test_tabs { BrowserTab, open_blank_tab }
+import test_tabs { BrowserTab, css, open_blank_tab }
 import ./rules/coupon { Coupon, Discount, Kind }
 import ./rules/money { Price }
 import ./rules/show { Clip, Content, Product, Quantity, Segment, Show }
@@ -51,6 +51,16 @@ pub fn set_limit(tab: BrowserTab, product: Str, limit: Str) {
   tab.click("Edit {product}")
   tab.type("Limit per order", limit)
   tab.click("Save")
+}
+
+// Ticks a coupon's box, or clears it. `clip` is the label of its clip.
+pub fn switch_paid_back(tab: BrowserTab, clip: Str) {
+  for target in [clip, "Paid back to me", "Save"] { tab.click(target) }
+}
+
+pub fn open_file(tab: BrowserTab, bytes: [u8]) {
+  tab.add_file("show.json", "application/json", bytes)
+  tab.type(css("input[type=file]"), "show.json")
 }
 
 pub fn copy_findings(tab: BrowserTab) -> List<Text> {

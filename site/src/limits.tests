@@ -1,6 +1,6 @@
 // A product's limit per order, in its form, in the Products tab and in what's saved.
 import test_tabs { BrowserTab, css, open_blank_tab, open_tab, wait }
-import ./helpers { set_limit }
+import ./helpers { open_file, set_limit }
 
 with test_tabs
 
@@ -16,11 +16,6 @@ const old_show = `{"title":"Mug show","starts_at":1200,"length":20,"currency":"d
 fn limits(tab: BrowserTab) -> List<Text> {
   tab.click("Products")
   tab.texts(css("tbody .limit"))
-}
-
-fn open_file(tab: BrowserTab, bytes: [u8]) {
-  tab.add_file("show.json", "application/json", bytes)
-  tab.type(css("input[type=file]"), "show.json")
 }
 
 fn with_limit(limit: Str) -> Text {

@@ -39,6 +39,7 @@ pub fn caption(show: Show, content: Content) -> Text {
     :segment(_) => product?.name else ""
     :flash(flash) => show.currency.format_short(flash.price) + mark(show, content, " · ")
     :coupon(coupon) => "{coupon.name} · {discount(show.currency, coupon.discount)}"
+      + if coupon.is_paid_back { " · paid back" } else { "" }
     :gift(gift) => gift.name
     :boast(_) => "Lowest!"
   }

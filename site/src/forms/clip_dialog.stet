@@ -124,4 +124,7 @@ view CouponFields(edit entered: ClipForm) {
   <label class="full">
     <input type="checkbox" checked={edit @entered.works_on_flash}/>"Works on flash prices"
   </label>
+  <label class="full">
+    <input type="checkbox" checked={edit @entered.is_paid_back}/>"Paid back to me"
+  </label>
 }

@@ -27,6 +27,7 @@ pub data ClipForm {
   min_spend: Text = "",
   valid_for: Text = "20",
   works_on_flash: Bool = true,
+  is_paid_back: Bool = false,
 }
 
 pub fn blank(plan: Show, id: Int, track: Track, span: Span, product: Int?) -> ClipForm {
@@ -48,7 +49,7 @@ pub fn filled(plan: Show, clip: Clip) -> ClipForm {
 
 fn with_coupon(take form: ClipForm, coupon: Coupon) -> ClipForm {
   (form.name, form.kind, form.works_on_flash) = (coupon.name, coupon.kind, coupon.works_on_flash)
-  form.valid_for = "{coupon.valid_for}"
+  (form.valid_for, form.is_paid_back) = ("{coupon.valid_for}", coupon.is_paid_back)
   if coupon.min_spend > 0 { form.min_spend = "{coupon.min_spend}" }
   match coupon.discount {
     :amount(amount) => form.amount = "{amount}"
@@ -76,6 +77,7 @@ pub fn ClipForm.follow(edit self, was: ClipForm, now: ClipForm) {
   catch_up(edit @min_spend, was.min_spend, now.min_spend)
   catch_up(edit @valid_for, was.valid_for, now.valid_for)
   catch_up(edit @works_on_flash, was.works_on_flash, now.works_on_flash)
+  catch_up(edit @is_paid_back, was.is_paid_back, now.is_paid_back)
 }
 
 pub fn ClipForm.to_clip(self, plan: Show) -> Clip fails Refusal {
@@ -126,6 +128,7 @@ fn ClipForm.coupon(self) -> Coupon {
     valid_for: entries.whole_number("Valid for", @valid_for, 1, longest_show),
     product: @product,
     works_on_flash: @works_on_flash,
+    is_paid_back: @is_paid_back,
   }
 }
 

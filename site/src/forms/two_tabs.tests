@@ -45,6 +45,7 @@ const forms: List<Form> = [
     ("Most off", "7"),
     ("Minimum spend", "50"),
     ("Works on flash prices", ""),
+    ("Paid back to me", ""),
   ]),
 ]
 

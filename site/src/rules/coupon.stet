@@ -26,6 +26,8 @@ pub data Coupon {
   // The id of the one product that it's for, or none if it's for them all.
   product: Int? = none,
   works_on_flash: Bool = true,
+  // Whether the shop gets back what it takes off an order.
+  is_paid_back: Bool = false,
 }
 
 // A coupon, and the minutes in which it's on screen to be claimed.

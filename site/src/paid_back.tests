@@ -1,0 +1,77 @@
+// The box "Paid back to me", in its form, on the timeline and in what's saved.
+import test_tabs { BrowserTab, css, open_blank_tab, open_tab, wait }
+import ./helpers { open_file, switch_paid_back }
+import ./rules/coupon { Kind }
+
+with test_tabs
+
+const early_bird = "Early bird coupon, 20:12–20:16"
+
+// The page wrote this before coupons had the box.
+const old_show = `{"title":"Mug show","starts_at":1200,"length":20,"currency":"dollar",`
+  + `"stacking":{"order":["brand","shop","platform","fan"],"clashes":[]},"products":[`
+  + `{"id":1,"name":"Mug","emoji":"☕","list_price":20.00,"cost":12.00,"limit":1}],"clips":[`
+  + `{"id":0,"span":{"start":0,"end":20},"content":{"segment":{"product":1,"stays_listed":true}}},`
+  + `{"id":1,"span":{"start":0,"end":3},"content":{"coupon":{"name":"Ten","kind":"platform",`
+  + `"discount":{"amount":10.00},"min_spend":0.00,"valid_for":30,"works_on_flash":true}}}]}`
+
+fn marked_captions(tab: BrowserTab) -> List<Text> {
+  tab.texts(css(".caption")).filter(caption => caption.contains("paid back"))
+}
+
+fn is_ticked(tab: BrowserTab, clip: Str) -> Bool {
+  tab.click(clip)
+  is_checked = tab.is_checked("Paid back to me")
+  tab.click("Cancel")
+  is_checked
+}
+
+test "the box is off in the sample and for a new coupon, and any kind can have it" {
+  tab = open_tab("/")
+  expect marked_captions(tab) == [] and not is_ticked(tab, early_bird)
+  tab.click("Add a coupon drop")
+  for (field, text) in [("Name", "Ten"), ("Kind", each(Kind.all).label), ("Amount off", "10")] {
+    tab.type(field, text)
+  }
+
+  expect not tab.is_checked("Paid back to me")
+  for target in ["Paid back to me", "Save"] { tab.click(target) }
+  expect marked_captions(tab) == ["Ten · $10 off · paid back"]
+  switch_paid_back(tab, "Ten coupon, 20:37–20:40")
+  expect marked_captions(tab) == []
+}
+
+test "a tick is shared with a second tab, downloaded, undone and kept after a reload" {
+  (tab, second) = (open_tab("/"), open_tab("/"))
+  switch_paid_back(tab, early_bird)
+  wait(1s)
+  expect marked_captions(tab) == ["Early bird · 15% off · paid back"]
+  expect is_ticked(second, early_bird)
+
+  for step in ["Show", "Download"] { tab.click(step) }
+  other = open_tab("/", browser: "other")
+  open_file(other, tab.downloads()[0].body)
+  other.click("Replace")
+  expect is_ticked(other, early_bird)
+
+  tab.click("Undo")
+  expect not is_ticked(tab, early_bird)
+  tab.click("Redo")
+  tab.reload()
+  expect is_ticked(tab, early_bird)
+}
+
+test "a show from before the box has none ticked, and the findings that it had" {
+  tab = open_blank_tab()
+  is_saved = each(true, false)
+  if is_saved { tab.store(:local, "show", old_show) }
+  tab.visit("/")
+  if not is_saved {
+    open_file(tab, old_show)
+    tab.click("Replace")
+  }
+
+  expect not is_ticked(tab, "Ten coupon, 20:00–20:03")
+  expect tab.texts(css(".finding :is(time, p)"))
+    == ["20:00–20:20", "It sells for $10.00 and costs $12.00, so you lose $2.00 an order."]
+}
