@@ -38,6 +38,10 @@ pub fn shop_coupon(name: Str, discount: Discount, min_spend: Price = 0) -> Conte
   :coupon(Coupon { name, kind: :shop, discount, min_spend, valid_for: 30 })
 }
 
+pub fn named_coupon(name: Str, kind: Kind, discount: Discount, is_paid_back: Bool) -> Content {
+  :coupon(Coupon { name, kind, discount, valid_for: 30, is_paid_back })
+}
+
 pub fn open_show(plan: Show) -> BrowserTab {
   tab = open_blank_tab()
   tab.store(:local, "show", json.encode(plan))

@@ -45,6 +45,7 @@
 
 .backstage { display: grid; grid-template-columns: 1fr 1fr; gap: 8px; margin: 10px 0 0; }
 .backstage > div { padding: 6px 12px; border-radius: 10px; background: var(--panel); }
+.backstage > .paid-back { display: flex; grid-column: 1 / -1; align-items: baseline; justify-content: space-between; }
 .backstage dt { color: var(--muted-foreground); font-size: 12px; }
 .backstage dd { margin: 0; font-size: 17px; font-weight: 700; }
 .backstage > :last-child dd { color: var(--good); }

@@ -71,9 +71,15 @@ view HowMany(limit: Quantity) {
 
 view Backstage(product: Product, purchase: Purchase) {
   live cost = plan.show.cost(product, purchase.quantity, purchase.bought_at)
-  live margin = purchase.paid() - @cost
+  live margin = purchase.takings() - @cost
 
   <dl class="backstage">
+    if purchase.paid_back() > 0 {
+      <div class="paid-back">
+        <dt>"Paid back to you"</dt>
+        <dd>{plan.money(purchase.paid_back())}</dd>
+      </div>
+    }
     <div><dt>"Costs you, with gifts"</dt><dd>{plan.money(@cost)}</dd></div>
     <div class.losing={@margin < 0}>
       <dt>

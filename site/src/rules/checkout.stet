@@ -30,6 +30,12 @@ pub fn Purchase.price_each(self) -> Money {
   per_item(@paid(), @quantity)
 }
 
+// What the shop gets back for the order's ticked coupons.
+pub fn Purchase.paid_back(self) -> Money { @lines.sum(line => line.step.paid_back()) }
+
+// All that the shop gets for the order.
+pub fn Purchase.takings(self) -> Money { @paid_back() + @paid() }
+
 pub fn Purchase.uses(self, drop: Int) -> Bool { @lines.any(line => line.step.drop.id == drop) }
 
 // The rules of the sale: whether a viewer who joined at `joined` can make this purchase. It says

@@ -1,7 +1,7 @@
 // Which coupons go together, and the cheapest way to spend the ones that a viewer holds.
 import json { Json }
 import ./coupon { Drop, Kind }
-import ./money { Total }
+import ./money { Money, Total }
 
 pub type Order = List<Kind>
   where it.size == Kind.all.size and Kind.all.all(kind => it.has(kind)),
@@ -49,6 +49,10 @@ pub fn Stacking.rank(self, kind: Kind) -> Size {
 
 // One line of a receipt: a coupon, and the price before and after it.
 pub data Step { drop: Drop, before: Total, after: Total }
+
+pub fn Step.paid_back(self) -> Money {
+  if @drop.coupon.is_paid_back { @before - @after } else { 0 }
+}
 
 pub fn total(price: Total, steps: [Step]) -> Total { steps.last()?.after else price }
 

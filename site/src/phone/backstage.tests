@@ -1,0 +1,41 @@
+// What's paid back and what the shop keeps, under the phone.
+import test_tabs { BrowserTab, css, open_tab }
+import ../helpers { mug_show, named_coupon, open_show, switch_paid_back }
+import ../rules/coupon { Discount }
+
+with test_tabs
+
+// What she pays, and then each line under the phone but the cost.
+fn sums(tab: BrowserTab) -> List<Text> {
+  (names, amounts) = (tab.texts(css(".backstage dt")), tab.texts(css(".backstage dd")))
+  lines = List.filled_by(names.size, at => "{names[at]} {amounts[at]}")
+  tab.texts(css(".receipt .total")) + lines.filter(line => not line.starts_with("Costs you"))
+}
+
+test "a tick changes what the shop keeps, and nothing on her screen" {
+  tab = open_show(mug_show([(0, 3, named_coupon("Ten", :platform, :amount(10), false))]))
+  tab.type("Playhead", "5")
+  hers = tab.texts(css(".phone"))
+  expect sums(tab) == ["She pays $10.00", "You lose $2.00"]
+  switch_paid_back(tab, "Ten coupon, 20:00–20:03")
+  expect sums(tab) == ["She pays $10.00", "Paid back to you $10.00", "You keep $8.00"]
+  expect tab.texts(css(".phone")) == hers
+}
+
+test "what's paid back is what the coupon took off, and not its face value" {
+  (discount, paid, back) = each(
+    (Discount.amount(25), "$0.00", "$20.00"),
+    (Discount.percent(50, some(4)), "$16.00", "$4.00"),
+  )
+  tab = open_show(mug_show([(0, 3, named_coupon("Deal", :brand, discount, true))]))
+  tab.type("Playhead", "5")
+  expect sums(tab) == ["She pays {paid}", "Paid back to you {back}", "You keep $8.00"]
+}
+
+test "nothing is paid back for a coupon that she missed" {
+  tab = open_tab("/")
+  switch_paid_back(tab, "Early bird coupon, 20:12–20:16")
+  expect sums(tab) == ["She pays $71.40", "Paid back to you $12.60", "You keep $0.00"]
+  tab.type("Viewer joins", "16")
+  expect sums(tab) == ["She pays $89.00", "You keep $5.00"]
+}
