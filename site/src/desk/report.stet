@@ -50,7 +50,9 @@ pub fn about(topic: Topic) -> List<Finding> { @findings.filter(finding => findin
 fn describe_loss(product: Product, loss: Loss) -> Finding {
   gifts = plan.show.gifts(product, loss.span.start)
   cost = if gifts.is_empty() { money(loss.cost) } else { "{money(loss.cost)} with gifts" }
-  (quantity, paid) = (loss.purchase.quantity, money(loss.purchase.paid()))
+  (quantity, paid_back) = (loss.purchase.quantity, loss.purchase.paid_back())
+  var paid = money(loss.purchase.paid())
+  if paid_back > 0 { paid.add(" plus {money(paid_back)} paid back") }
   sale = if quantity == 1 {
     "It sells for {paid} and costs"
   } else {

@@ -27,7 +27,7 @@ pub data Audit {
   true_claims: List<TrueClaim>,
 }
 
-// This is rounded as the price each is, so it's never over that price unless the order loses money.
+// This is rounded as the price each is, so it's over that price only if she pays under the cost.
 fn cost_each(show: Show, product: Product, purchase: Purchase) -> Money {
   per_item(show.cost(product, purchase.quantity, purchase.bought_at), purchase.quantity)
 }
@@ -37,6 +37,12 @@ spec fn is_cost_of_best(show: Show, product: Product, now: Int, cost: Money) -> 
     cents = show.cost(product, best.quantity, now).units
     is_best(show, product, 0, now, best)
       and (cost.units - 1) * best.quantity < cents <= cost.units * best.quantity
+  }
+}
+
+spec fn is_made_up(show: Show, product: Product, now: Int) -> Bool {
+  any best: Purchase {
+    is_best(show, product, 0, now, best) and best.paid_back() > 0 and kept(show, product, best) >= 0
   }
 }
 
@@ -65,7 +71,8 @@ pub fn audit(show: Show, product: Product) -> Audit {
   // The chart has a gap just where there's nothing to buy.
   claim every now, entry in result.prices { (entry is none) == not show.is_on_sale(product, now) }
 
-  // The cost beside each price is that same order's, and is over it only where a loss is listed.
+  // The cost beside each price is that same order's, and is over it only where a loss is listed,
+  // or where what's paid back on the order makes up the difference.
   claim result.costs.size == show.length and every now, entry in result.costs {
     (entry is none) == (result.prices[now] is none)
       and if entry is some(cost) { is_cost_of_best(show, product, now, cost) }
@@ -73,18 +80,18 @@ pub fn audit(show: Show, product: Product) -> Audit {
 
   claim every now, entry in result.costs {
     if entry is some(cost) and result.prices[now] is some(price) and price < cost {
-      any loss in result.losses { loss.span.has(now) }
+      (any loss in result.losses { loss.span.has(now) }) or is_made_up(show, product, now)
     }
   }
 
-  // Each loss is real, and no viewer can buy under cost without its being listed.
+  // Each loss is real, and no order can lose money without its being listed.
   claim every loss in result.losses { is_real(show, product, loss) }
   claim every joined: Minute {
     every rival: Purchase {
       if is_possible(show, product, joined, rival) and kept(show, product, rival) < 0 {
         any loss in result.losses {
           loss.span.has(rival.bought_at)
-            and loss.purchase.paid().units - loss.cost.units <= kept(show, product, rival)
+            and loss.purchase.takings().units - loss.cost.units <= kept(show, product, rival)
         }
       }
     }

@@ -3,7 +3,7 @@ import ./coupon { Coupon, can_hold }
 import ./money { Money, Price, Total, per_item }
 import ./show { Clip, Product, Quantity, Show }
 import ./span { Minute, Span }
-import ./stacking { Step, Till, is_paid_from, is_receipt, total }
+import ./stacking { Step, Till, is_as_low, is_paid_from, is_receipt }
 
 // A coupon on a receipt, and when the viewer claimed it.
 pub data Line { claimed_at: Minute, step: Step }
@@ -102,8 +102,22 @@ pub spec fn is_best_price(show: Show, product: Product, now: Int, price: Money) 
   }
 }
 
-// Whether these are orders that the viewer can make at `now`, for one item, for two and so on, and
-// whatever else she can buy then costs at least as much as the one for its number.
+// Whether these are orders that the viewer can make at `now`, for one item, for two and so on.
+spec fn is_one_of_each(
+  show: Show,
+  product: Product,
+  joined: Int,
+  now: Int,
+  orders: [Purchase],
+) -> Bool {
+  every at, order in orders {
+    order.quantity == at + 1
+      and order.bought_at == now
+      and is_possible(show, product, joined, order)
+  }
+}
+
+// Whether whatever else she can buy then costs at least as much as the order for its number.
 pub spec fn are_best_orders(
   show: Show,
   product: Product,
@@ -111,20 +125,36 @@ pub spec fn are_best_orders(
   now: Int,
   orders: [Purchase],
 ) -> Bool {
-  (every at, order in orders {
-    order.quantity == at + 1
-      and order.bought_at == now
-      and is_possible(show, product, joined, order)
-  })
-    and every rival: Purchase {
-      if rival.bought_at == now and is_possible(show, product, joined, rival) {
-        rival.quantity <= orders.size and orders[rival.quantity - 1].paid() <= rival.paid()
-      }
+  is_one_of_each(show, product, joined, now, orders) and every rival: Purchase {
+    if rival.bought_at == now and is_possible(show, product, joined, rival) {
+      rival.quantity <= orders.size and orders[rival.quantity - 1].paid() <= rival.paid()
     }
+  }
 }
 
-// Her order for each number of items up to the limit.
-fn check_out(
+// The same for the shop: whatever else she can buy leaves it more than the order for its number, or
+// as much at no lower a total.
+pub spec fn are_worst_orders(
+  show: Show,
+  product: Product,
+  joined: Int,
+  now: Int,
+  orders: [Purchase],
+) -> Bool {
+  is_one_of_each(show, product, joined, now, orders) and every rival: Purchase {
+    if rival.bought_at == now and is_possible(show, product, joined, rival) {
+      rival.quantity <= orders.size and takes_as_little(orders[rival.quantity - 1], rival)
+    }
+  }
+}
+
+pub spec fn takes_as_little(worst: Purchase, rival: Purchase) -> Bool {
+  worst.takings() <= rival.takings()
+    and if worst.takings() == rival.takings() { worst.paid() <= rival.paid() }
+}
+
+// Her order for each number of items up to the limit, as low as it can be by the till's aim.
+pub fn check_out(
   edit till: Till,
   show: Show,
   product: Product,
@@ -132,7 +162,12 @@ fn check_out(
   now: Minute,
 ) -> List<Purchase> {
   proved require till.stacking == show.stacking
-  claim are_best_orders(show, product, joined, now, result) and till.stacking == show.stacking
+  claim till.aim == old till.aim and till.stacking == show.stacking
+  claim match till.aim {
+    :payment => are_best_orders(show, product, joined, now, result)
+    :takings => are_worst_orders(show, product, joined, now, result)
+  }
+
   claim result.size
     == if now < joined or not show.is_on_sale(product, now) { 0 } else { product.limit }
 
@@ -148,7 +183,8 @@ fn check_out(
   // Any rival's coupons are in this wallet too, whenever she claimed them.
   prove every rival: Purchase {
     if rival.bought_at == now and is_possible(show, product, joined, rival) {
-      total(rival.subtotal(), receipts[rival.quantity - 1]) <= rival.paid()
+      steps = rival.lines.map(line => line.step)
+      is_as_low(till.aim, rival.subtotal(), receipts[rival.quantity - 1], steps)
     }
   } by {
     prove is_paid_from(wallet, rival.lines.map(line => line.step))
@@ -187,7 +223,7 @@ pub fn best_purchase(show: Show, product: Product, joined: Minute, now: Minute) 
       }
   }
 
-  var till = Till(show.stacking)
+  var till = Till(:payment, show.stacking)
   cheapest(check_out(edit till, show, product, joined, now))
 }
 
@@ -213,7 +249,7 @@ pub fn best_purchase_of(
       }
   }
 
-  var till = Till(show.stacking)
+  var till = Till(:payment, show.stacking)
   check_out(edit till, show, product, joined, now).get(min(wanted, product.limit) - 1)
 }
 
@@ -244,9 +280,9 @@ pub fn orders_all_night(show: Show, product: Product, joined: Minute) -> List<Li
     (orders.size == 0) == (now < joined or not show.is_on_sale(product, now))
   }
 
-  var till = Till(show.stacking), night = List<List<Purchase>>()
+  var till = Till(:payment, show.stacking), night = List<List<Purchase>>()
   for now in 0..show.length {
-    invariant night.size == now and till.stacking == show.stacking
+    invariant night.size == now and till.aim is :payment and till.stacking == show.stacking
 
     night.push(check_out(edit till, show, product, joined, now))
   }
@@ -296,9 +332,10 @@ pub fn worst_for_newcomer(show: Show, product: Product, span: Span) -> Purchase?
     }
   }
 
-  var till = Till(show.stacking), found: Purchase? = none
+  var till = Till(:payment, show.stacking), found: Purchase? = none
   for now in span.start..span.end {
-    invariant till.stacking == show.stacking
+    invariant till.aim is :payment
+      and till.stacking == show.stacking
       and if found is some(worst) {
         span.start <= worst.bought_at < now
           and is_best(show, product, worst.bought_at, worst.bought_at, worst)

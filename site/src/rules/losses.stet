@@ -1,4 +1,4 @@
-// Finds the minutes in which a viewer can pay less than her order costs the shop.
+// Finds the minutes in which an order can cost the shop more than is paid and paid back for it.
 import ./checkout { Purchase, is_repeatable }
 import ./margins { Margin, is_worst, is_worst_all_night }
 import ./money { Money, Total }
@@ -6,21 +6,22 @@ import ./runs { runs }
 import ./show { Product, Quantity, Show }
 import ./span { Span }
 
-// Minutes in which the worst order loses money, and its number, total and cost stay the same. The
-// purchase is in the first of them.
+// Minutes in which the worst order loses money, and its number, total, amount paid back and cost
+// stay the same. The purchase is in the first of them.
 pub data Loss { span: Span, cost: Money, purchase: Purchase }
 
 pub fn Loss.amount(self) -> Money {
-  claim @purchase.paid().units + result.units == @cost.units
+  claim @purchase.paid().units + @purchase.paid_back().units + result.units == @cost.units
 
-  @cost - @purchase.paid()
+  @cost - @purchase.takings()
 }
 
-// Whether the worst order at `now` is for this many items and this total.
-spec fn is_worst_order(show: Show, product: Product, now: Int, quantity: Int, paid: Total) -> Bool {
+// Whether the worst order at `now` has this purchase's number, total and amount paid back.
+spec fn is_worst_order(show: Show, product: Product, now: Int, purchase: Purchase) -> Bool {
   any worst: Margin {
-    worst.purchase.quantity == quantity
-      and worst.purchase.paid() == paid
+    worst.purchase.quantity == purchase.quantity
+      and worst.purchase.paid() == purchase.paid()
+      and worst.purchase.paid_back() == purchase.paid_back()
       and is_worst(show, product, now, worst)
   }
 }
@@ -29,34 +30,40 @@ spec fn is_worst_order(show: Show, product: Product, now: Int, quantity: Int, pa
 pub spec fn is_real(show: Show, product: Product, loss: Loss) -> Bool {
   is_repeatable(show, product, loss.purchase)
     and loss.purchase.bought_at == loss.span.start
-    and loss.purchase.paid() < loss.cost
+    and loss.purchase.takings() < loss.cost
     and every now in loss.span.start..loss.span.end {
       show.cost(product, loss.purchase.quantity, now) == loss.cost
-        and is_worst_order(show, product, now, loss.purchase.quantity, loss.purchase.paid())
+        and is_worst_order(show, product, now, loss.purchase)
     }
 }
 
 // Whether the losses are in order, no minute is in two of them, and one gives way to the next only
-// where the number, the total or the cost changes.
+// where the number, the total, the amount paid back or the cost changes.
 pub spec fn are_listed_once(losses: [Loss]) -> Bool {
   every later in 0..losses.size {
     every earlier in 0..later {
       (a, b) = (losses[earlier], losses[later])
       is_changed = a.purchase.quantity != b.purchase.quantity
         or a.purchase.paid() != b.purchase.paid()
+        or a.purchase.paid_back() != b.purchase.paid_back()
         or a.cost != b.cost
       a.span.end < b.span.start or (a.span.end == b.span.start and is_changed)
     }
   }
 }
 
-data Shortfall { quantity: Quantity, paid: Total, cost: Money }
+data Shortfall { quantity: Quantity, paid: Total, paid_back: Money, cost: Money }
 
 fn shortfall(entry: Margin?) -> Shortfall? {
   worst = try entry
   if worst.amount >= 0 { return none }
-  paid = worst.purchase.paid()
-  Shortfall { quantity: worst.purchase.quantity, paid, cost: paid - worst.amount }
+  order = worst.purchase
+  Shortfall {
+    quantity: order.quantity,
+    paid: order.paid(),
+    paid_back: order.paid_back(),
+    cost: order.takings() - worst.amount,
+  }
 }
 
 pub fn find_losses(show: Show, product: Product, margins: [Margin?]) -> List<Loss> {
@@ -67,7 +74,7 @@ pub fn find_losses(show: Show, product: Product, margins: [Margin?]) -> List<Los
   claim every now, entry in margins {
     if entry is some(worst) and worst.amount < 0 {
       any loss in result {
-        loss.span.has(now) and loss.purchase.paid().units - loss.cost.units == worst.amount.units
+        loss.span.has(now) and loss.purchase.takings().units - loss.cost.units == worst.amount.units
       }
     }
   }
@@ -80,6 +87,7 @@ pub fn find_losses(show: Show, product: Product, margins: [Margin?]) -> List<Los
         and loss.span == stretches[i].span
         and loss.purchase.quantity == stretches[i].value.quantity
         and loss.purchase.paid() == stretches[i].value.paid
+        and loss.purchase.paid_back() == stretches[i].value.paid_back
         and loss.cost == stretches[i].value.cost
     }
 
@@ -87,7 +95,7 @@ pub fn find_losses(show: Show, product: Product, margins: [Margin?]) -> List<Los
     prove purchase.quantity == run.value.quantity and purchase.paid() == run.value.paid
     prove every now in run.span.start..run.span.end {
       show.cost(product, purchase.quantity, now) == run.value.cost
-        and is_worst_order(show, product, now, purchase.quantity, purchase.paid())
+        and is_worst_order(show, product, now, purchase)
     }
 
     losses.push(Loss { span: run.span, cost: run.value.cost, purchase })

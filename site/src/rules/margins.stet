@@ -1,17 +1,21 @@
-// What the shop keeps on a whole order, after the cost of its items and its gifts.
-import ./checkout { Purchase, are_best_orders, are_best_orders_all_night, is_possible }
+// What the shop keeps on a whole order, with what's paid back, and after the cost of its items and
+// its gifts.
+import ./checkout { Purchase, are_best_orders, are_best_orders_all_night, check_out, is_possible }
 import ./money { Money }
 import ./show { Product, Show }
+import ./span { Minute }
+import ./stacking { Till }
 
 pub data Margin { amount: Money, purchase: Purchase }
 
 // The cents that the shop is left with.
 pub spec fn kept(show: Show, product: Product, purchase: Purchase) -> Int {
-  purchase.paid().units - show.cost(product, purchase.quantity, purchase.bought_at).units
+  cost = show.cost(product, purchase.quantity, purchase.bought_at)
+  purchase.paid().units + purchase.paid_back().units - cost.units
 }
 
 // Whether `found` is an order that can be made at `now`, and none then leaves less, or as little
-// with fewer items. It's none only if there's no order at all.
+// with fewer items, or with as many for a lower total. It's none only if there's no order at all.
 pub spec fn is_worst(show: Show, product: Product, now: Int, found: Margin?) -> Bool {
   (if found is some(worst) {
     worst.purchase.bought_at == now
@@ -22,9 +26,11 @@ pub spec fn is_worst(show: Show, product: Product, now: Int, found: Margin?) -> 
       if rival.bought_at == now and is_possible(show, product, 0, rival) {
         found is some(worst)
           and worst.amount.units <= kept(show, product, rival)
-          and (if rival.quantity < worst.purchase.quantity {
-            worst.amount.units < kept(show, product, rival)
-          })
+          and (if rival.quantity < worst.purchase.quantity
+              or (rival.quantity == worst.purchase.quantity
+                and rival.paid() < worst.purchase.paid()) {
+                  worst.amount.units < kept(show, product, rival)
+                })
       }
     }
 }
@@ -34,13 +40,29 @@ pub spec fn is_worst_all_night(show: Show, product: Product, margins: [Margin?])
     and every now, worst in margins { is_worst(show, product, now, worst) }
 }
 
-fn worst_order(show: Show, product: Product, now: Int, orders: [Purchase]) -> Margin? {
-  proved require are_best_orders(show, product, 0, now, orders)
+fn worst_order(
+  edit till: Till,
+  show: Show,
+  product: Product,
+  now: Minute,
+  bests: [Purchase],
+) -> Margin? {
+  proved require till.aim is :takings and till.stacking == show.stacking
+  proved require are_best_orders(show, product, 0, now, bests)
   claim is_worst(show, product, now, result)
+  claim till.aim is :takings and till.stacking == show.stacking
+
+  // Her cheapest orders are the shop's worst too, unless something on them is paid back. Then she
+  // may leave it less by paying more, with a coupon that isn't.
+  orders: [Purchase] = if bests.all(order => order.paid_back() == 0) {
+    bests
+  } else {
+    check_out(edit till, show, product, 0, now)
+  }
 
   // Each of these orders has the same gifts, so those can't change which is worst.
-  purchase = try orders.min_by(order => order.paid() - product.cost * order.quantity)
-  Margin { amount: purchase.paid() - show.cost(product, purchase.quantity, now), purchase }
+  purchase = try orders.min_by(order => order.takings() - product.cost * order.quantity)
+  Margin { amount: purchase.takings() - show.cost(product, purchase.quantity, now), purchase }
 }
 
 // The order that leaves the least in each minute of the show.
@@ -48,7 +70,14 @@ pub fn worst_orders(show: Show, product: Product, night: [List<Purchase>]) -> Li
   proved require are_best_orders_all_night(show, product, 0, night)
   claim is_worst_all_night(show, product, result)
 
-  List.filled_by(night.size, now => worst_order(show, product, now, night[now]))
+  var till = Till(:takings, show.stacking), margins = List<Margin?>()
+  for now, bests in night {
+    invariant margins.size == now and till.aim is :takings and till.stacking == show.stacking
+
+    margins.push(worst_order(edit till, show, product, now, bests))
+  }
+
+  margins
 }
 
 // The first of the orders that leave the least. It needn't be the cheapest, or the largest.

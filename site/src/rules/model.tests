@@ -3,9 +3,10 @@
 // every minute of claiming, and counts in plain cents.
 import random
 import ./audit { audit }
-import ./checkout { best_purchase, best_purchase_of }
+import ./checkout { Purchase, best_purchase, best_purchase_of }
 import ./coupon { Coupon }
-import ./random_shows { bulk_show, random_show }
+import ./money { Money }
+import ./random_shows { bulk_show, random_show, with_ticks }
 import ./show { Clip, Product, Show }
 
 pub fn is_during(clip: Clip, now: Int) -> Bool { now >= clip.span.start and now < clip.span.end }
@@ -54,6 +55,10 @@ pub fn share(cents: Int, items: Int) -> Int { cents / items + min(cents % items,
 
 pub fn Order.price_each(self) -> Int { share(@paid, @items) }
 
+pub fn Order.paid_back(self) -> Int {
+  @savings.filter(it => it.0.coupon.is_paid_back).sum(it => it.1)
+}
+
 // Returns none if the till refuses these coupons.
 fn ring_up(
   plan: Show,
@@ -101,9 +106,8 @@ pub fn would_take(plan: Show, product: Product, order: Order, coupon: Coupon) ->
   ring_up(plan, product, order.now, order.items, order.shelf, chosen) is not none
 }
 
-// All the orders for this many items that tie for the least to pay, and then for the fewest
-// coupons.
-pub fn orders_of(items: Int, plan: Show, product: Product, joined: Int, now: Int) -> List<Order> {
+// Every order for this many items that the till would take.
+fn all_orders(items: Int, plan: Show, product: Product, joined: Int, now: Int) -> List<Order> {
   if now < joined { return [] }
   shelf = shelf_price(plan, product, now) else return []
   coupons = wallet(plan, joined, now)
@@ -117,6 +121,13 @@ pub fn orders_of(items: Int, plan: Show, product: Product, joined: Int, now: Int
     if ring_up(plan, product, now, items, shelf, chosen) is some(order) { orders.push(order) }
   }
 
+  orders
+}
+
+// All the orders for this many items that tie for the least to pay, and then for the fewest
+// coupons.
+pub fn orders_of(items: Int, plan: Show, product: Product, joined: Int, now: Int) -> List<Order> {
+  orders = all_orders(items, plan, product, joined, now)
   best = orders.map(order => (order.paid, order.savings.size)).min()
   orders.filter(order => some((order.paid, order.savings.size)) == best)
 }
@@ -203,16 +214,22 @@ pub fn stretches<T: Equal + Copy>(values: [T?]) -> List<Stretch<T>> {
   found
 }
 
-pub data Sale { items: Int, paid: Int, cost: Int }
+pub data Sale { items: Int, paid: Int, paid_back: Int, cost: Int }
 
-pub fn Sale.kept(self) -> Int { @paid - @cost }
+pub fn Sale.kept(self) -> Int { @paid + @paid_back - @cost }
 
-// The order that leaves the least in a minute, and of those the one with the fewest items.
+// Of all the orders in a minute, the one that leaves the least, then has the fewest items, and then
+// has the lowest total.
 fn worst_sale(plan: Show, product: Product, now: Int) -> Sale? {
-  choices(plan, product, 0, now)
-    .map(it => Sale { items: it.items, paid: it.paid, cost: cost(plan, product, it.items, now) })
-    .sorted_by(sale => (sale.kept(), sale.items))
-    .first()
+  var sales = List<Sale>()
+  for items in 1..=product.limit {
+    cents = cost(plan, product, items, now)
+    for order in all_orders(items, plan, product, 0, now) {
+      sales.push(Sale { items, paid: order.paid, paid_back: order.paid_back(), cost: cents })
+    }
+  }
+
+  sales.min_by(sale => (sale.kept(), sale.items, sale.paid))
 }
 
 // All that there is to know of one product's night.
@@ -240,7 +257,7 @@ pub fn night(plan: Show, product: Product) -> Night {
 
   var losses = List<Sale?>(), false_claims = List<Int??>(), true_claims = List<Int?>()
   for now, entry in prices {
-    losses.push(if sales[now] is some(sale) and sale.paid < sale.cost { sale } else { none })
+    losses.push(if sales[now] is some(sale) and sale.kept() < 0 { sale } else { none })
     is_said = is_claimed(plan, product, now)
     is_true = entry is not none and entry == lowest?.0
     false_claims.push(if is_said and not is_true { some(entry) } else { none })
@@ -336,11 +353,12 @@ test "the audit agrees with the model in every minute" (seed: u64) {
   set_time_limit(120s)
   expect_audits(random_show(seed))
   expect_audits(bulk_show(seed))
+  expect_audits(with_ticks(bulk_show(seed), seed))
 }
 
 test "the worst margin, and each loss's order, agree with the model" (seed: u64) {
   set_time_limit(120s)
-  for plan in [random_show(seed), bulk_show(seed)] {
+  for plan in [random_show(seed), bulk_show(seed)].flat_map(it => [it, with_ticks(it, seed)]) {
     for product in plan.products {
       (checked, expected) = (audit(plan, product), night(plan, product))
       expect checked.worst.map(it => (it.amount.units, Int(it.purchase.bought_at)))
@@ -350,7 +368,12 @@ test "the worst margin, and each loss's order, agree with the model" (seed: u64)
         Stretch {
           start: loss.span.start,
           end: loss.span.end,
-          value: Sale { items, paid, cost: loss.cost.units },
+          value: Sale {
+            items,
+            paid,
+            paid_back: loss.purchase.paid_back().units,
+            cost: loss.cost.units,
+          },
         }
       }) == expected.losses
     }
@@ -422,4 +445,27 @@ test "the shows with limits have every way in which an order's size can matter" 
   }
 
   for sort, count in seen { expect (sort, min(count, 5)) == (sort, 5) }
+}
+
+// Which coupons an order spends, and when each is claimed.
+fn steps_of(order: Purchase?) -> (Int, Int, Money, List<(Int, Int)>)? {
+  it = try order
+  (
+    it.bought_at,
+    it.quantity,
+    it.paid(),
+    it.lines.map(line => (line.step.drop.id, Int(line.claimed_at))),
+  )
+}
+
+test "ticks change no price, no verdict, and none of the steps that back them up" (seed: u64) {
+  plain = bulk_show(seed)
+  ticked = with_ticks(plain, seed)
+  for product in plain.products {
+    (was, now) = (audit(plain, product), audit(ticked, product))
+    expect (now.prices, now.costs, now.verdicts) == (was.prices, was.costs, was.verdicts)
+    expect steps_of(now.lowest) == steps_of(was.lowest)
+    expect now.true_claims.map(it => (steps_of(it.best), steps_of(it.warning)))
+      == was.true_claims.map(it => (steps_of(it.best), steps_of(it.warning)))
+  }
 }

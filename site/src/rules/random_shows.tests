@@ -110,6 +110,16 @@ pub fn bulk_show(seed: u64) -> Show {
   plan
 }
 
+// The same show with about half of its coupons ticked as paid back.
+pub fn with_ticks(take plan: Show, seed: u64) -> Show {
+  var rng = random.stream(seed, 5)
+  for edit clip in plan.clips {
+    if edit clip.content is :coupon(coupon) { coupon.is_paid_back = rng.below(2) == 0 }
+  }
+
+  plan
+}
+
 // No product's id is its place in the list.
 const goods: List<(Int, Text, Text)> = [
   (7, "Lamp", "💡"), (0, "Kettle", "🍵"), (1, "Scarf", "🧣"), (2, "Radio", "📻"),

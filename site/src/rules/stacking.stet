@@ -1,4 +1,5 @@
-// Which coupons go together, and the cheapest way to spend the ones that a viewer holds.
+// Which coupons go together, and the way to spend a viewer's that's cheapest for her, or dearest
+// for the shop.
 import json { Json }
 import ./coupon { Drop, Kind }
 import ./money { Money, Total }
@@ -76,37 +77,62 @@ pub spec fn is_paid_from(wallet: [Drop], steps: [Step]) -> Bool {
   every step in steps { wallet.has(step.drop) }
 }
 
+// What a search brings as low as it can: what the viewer pays, or that and what's paid back.
+pub type Aim = payment | takings
+
+pub fn Aim.amount(self, price: Total, steps: [Step]) -> Money {
+  match self {
+    :payment => total(price, steps)
+    :takings => steps.sum(step => step.paid_back()) + total(price, steps)
+  }
+}
+
+// The lower amount comes first, and then the lower total.
+pub spec fn is_as_low(aim: Aim, price: Total, steps: [Step], rival: [Step]) -> Bool {
+  aim.amount(price, steps) <= aim.amount(price, rival)
+    and if aim.amount(price, steps) == aim.amount(price, rival) {
+      total(price, steps) <= total(price, rival)
+    }
+}
+
 // Whether the wallet can pay this receipt, and can pay none that comes to less.
-pub spec fn is_cheapest(stacking: Stacking, price: Total, wallet: [Drop], steps: [Step]) -> Bool {
+pub spec fn is_cheapest(
+  aim: Aim,
+  stacking: Stacking,
+  price: Total,
+  wallet: [Drop],
+  steps: [Step],
+) -> Bool {
   is_receipt(stacking, price, steps) and is_paid_from(wallet, steps) and every rival: List<Step> {
     if is_receipt(stacking, price, rival) and is_paid_from(wallet, rival) {
-      total(price, steps) <= total(price, rival)
+      is_as_low(aim, price, steps, rival)
     }
   }
 }
 
 // Tries every receipt that the wallet allows. Taking the best coupon first wouldn't do, since it
 // may bring the price under the minimum spend of a better one.
-fn cheapest(stacking: Stacking, price: Total, wallet: [Drop]) -> List<Step> {
-  claim is_cheapest(stacking, price, wallet, result)
+fn cheapest(aim: Aim, stacking: Stacking, price: Total, wallet: [Drop]) -> List<Step> {
+  claim is_cheapest(aim, stacking, price, wallet, result)
 
-  var best = List<Step>()
+  var best = List<Step>(), least: Money = price
   for at, drop in wallet {
     invariant is_receipt(stacking, price, best) and is_paid_from(wallet, best)
-    invariant total(price, best) <= price
+    invariant least == aim.amount(price, best) and total(price, best) <= least <= price
     invariant every rival: List<Step> {
       if is_receipt(stacking, price, rival)
           and is_paid_from(wallet, rival)
           and rival.size > 0
           and wallet[..at].has(rival[0].drop) {
-        total(price, best) <= total(price, rival)
+        is_as_low(aim, price, best, rival)
       }
     }
 
     if price < drop.coupon.min_spend { continue }
     first = Step { drop, before: price, after: drop.coupon.discount.apply(price) }
     others = wallet.filter(other => stacking.allows(drop.coupon.kind, other.coupon.kind))
-    rest = cheapest(stacking, first.after, others)
+    rest = cheapest(aim, stacking, first.after, others)
+    amount = aim.amount(first.after, rest) + if aim is :takings { first.paid_back() } else { 0 }
 
     // The rest of any receipt that starts with this coupon is among those that were just searched.
     prove every rival: List<Step> {
@@ -114,7 +140,7 @@ fn cheapest(stacking: Stacking, price: Total, wallet: [Drop]) -> List<Step> {
           and is_paid_from(wallet, rival)
           and rival.size > 0
           and rival[0].drop == drop {
-        total(first.after, rest) <= total(price, rival)
+        is_as_low(aim, price, [first] + rest, rival)
       }
     } by {
       prove is_receipt(stacking, first.after, rival[1..])
@@ -122,8 +148,8 @@ fn cheapest(stacking: Stacking, price: Total, wallet: [Drop]) -> List<Step> {
     }
 
     // Of two receipts with the same total, the shorter is easier to explain.
-    if (total(first.after, rest), rest.size + 1) < (total(price, best), best.size) {
-      best = [first] + rest
+    if (amount, total(first.after, rest), rest.size + 1) < (least, total(price, best), best.size) {
+      (best, least) = ([first] + rest, amount)
     }
   }
 
@@ -131,34 +157,37 @@ fn cheapest(stacking: Stacking, price: Total, wallet: [Drop]) -> List<Step> {
 }
 
 pub spec fn are_cheapest(
+  aim: Aim,
   stacking: Stacking,
   prices: [Total],
   wallet: [Drop],
   receipts: [List<Step>],
 ) -> Bool {
   receipts.size == prices.size
-    and every at, steps in receipts { is_cheapest(stacking, prices[at], wallet, steps) }
+    and every at, steps in receipts { is_cheapest(aim, stacking, prices[at], wallet, steps) }
 }
 
 // Remembers its last search, since most minutes offer just what the one before did.
 pub type Till {
+  pub readonly aim: Aim,
   pub readonly stacking: Stacking,
   prices: List<Total>,
   wallet: List<Drop>,
   receipts: List<List<Step>>,
 }
-  claim are_cheapest(@stacking, @prices, @wallet, @receipts)
+  claim are_cheapest(@aim, @stacking, @prices, @wallet, @receipts)
 
-pub fn Till.new(stacking: Stacking) -> Till {
-  Till { stacking, prices: [], wallet: [], receipts: [] }
+pub fn Till.new(aim: Aim, stacking: Stacking) -> Till {
+  Till { aim, stacking, prices: [], wallet: [], receipts: [] }
 }
 
 // Gives a receipt for each of the prices, as if each were her only order.
 pub fn Till.ring_up(edit self, prices: [Total], wallet: [Drop]) -> List<List<Step>> {
-  claim are_cheapest(@stacking, prices, wallet, result) and @stacking == old @stacking
+  claim are_cheapest(@aim, @stacking, prices, wallet, result)
+  claim @aim == old @aim and @stacking == old @stacking
 
   if prices != @prices or wallet != @wallet {
-    receipts = prices.map(price => cheapest(@stacking, price, wallet))
+    receipts = prices.map(price => cheapest(@aim, @stacking, price, wallet))
     (@receipts, @prices, @wallet) = (receipts, prices, wallet)
   }
 

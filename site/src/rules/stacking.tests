@@ -8,7 +8,7 @@ fn held(name: Str, kind: Kind, discount: Discount, min_spend: Price = 0) -> Drop
 }
 
 fn receipt(stacking: Stacking, price: Total, wallet: [Drop]) -> List<Text> {
-  cheapest(stacking, price, wallet).map(step => "{step.drop.coupon.name} {step.after}")
+  cheapest(:payment, stacking, price, wallet).map(step => "{step.drop.coupon.name} {step.after}")
 }
 
 const ten_off = held("ten off", :shop, :amount(10))

@@ -1,0 +1,121 @@
+// Losses and worst margins, with coupons that are paid back.
+import test_tabs { BrowserTab, css, open_tab }
+import ../helpers { copy_findings, mug, mug_show, named_coupon, open_show, switch_paid_back }
+import ../rules/coupon { Coupon }
+import ../rules/show { Flash, Gift }
+
+with test_tabs
+
+const nine = named_coupon("Nine", :shop, :amount(9), false)
+const extra = named_coupon("Extra", :platform, :percent(15, none), true)
+
+fn losses(tab: BrowserTab) -> List<Text> {
+  tab.click("Findings")
+  tab.texts(css(".topic-loss .finding :is(time, p)"))
+}
+
+fn lowest_and_worst(tab: BrowserTab, row: Int = 1) -> List<Text> {
+  tab.click("Products")
+  tab.texts(css("tbody tr:nth-child({row}) .amount"))[2..]
+}
+
+test "a tick ends a loss and its shading, and leaves the lowest price" {
+  tab = open_show(mug_show([(0, 3, named_coupon("Ten", :platform, :amount(10), false))]))
+  expect losses(tab)
+    == ["20:00–20:20", "It sells for $10.00 and costs $12.00, so you lose $2.00 an order."]
+  expect tab.count(css(".chart :is(.alarm, .loss)")) == 2
+  lines = tab.bounding_boxes(css(".chart :is(.price, .cost)"))
+
+  switch_paid_back(tab, "Ten coupon, 20:00–20:03")
+  expect tab.is_visible("Ten · $10 off · paid back")
+  expect losses(tab) == [] and tab.count(css(".chart :is(.alarm, .loss)")) == 0
+  expect tab.bounding_boxes(css(".chart :is(.price, .cost)")) == lines
+  expect lowest_and_worst(tab) == ["$10.00", "$8.00 at 20:00"]
+}
+
+test "of orders that lose as much, the loss is the one with the lowest total" {
+  tab = open_show(mug_show([(0, 3, nine), (0, 3, extra)]))
+  expect losses(tab) == [
+    "20:00–20:20",
+    "It sells for $9.35 plus $1.65 paid back and costs $12.00, so you lose $1.00 an order.",
+  ]
+  expect tab.texts(css(".route li"))
+    == ["Join by 20:00", "Claim Nine at 20:00", "Claim Extra at 20:00", "Buy at 20:00 for $9.35"]
+}
+
+test "what two ticked coupons took off is added up" {
+  fans = named_coupon("Fans", :fan, :percent(10, none), true)
+  expect losses(open_show(mug_show([(0, 3, nine), (0, 3, extra), (0, 3, fans)]))) == [
+    "20:00–20:20",
+    "It sells for $8.42 plus $2.58 paid back and costs $12.00, so you lose $1.00 an order.",
+  ]
+}
+
+test "a loss on several with a gift says what's paid back, on the phone and in the copy" {
+  plan = mug_show(
+    [
+      (5, 10, :flash(Flash { product: mug.id, price: 11 })),
+      (5, 10, :gift(Gift { product: mug.id, name: "Tea", cost: 1 })),
+      (0, 3, named_coupon("Two", :shop, :amount(2), true)),
+    ],
+    limit: 3,
+  )
+  tab = open_show(plan)
+  text = "3 sell for $31.00 plus $2.00 paid back and cost $37.00 with gifts, "
+    + "so you lose $4.00 an order."
+  expect losses(tab) == ["20:05–20:10", text]
+  tab.click("Show on phone: Mug, 20:05–20:10")
+  expect tab.texts(css(".item span, .total b")) == ["Mug × 3", "$31.00"]
+  expect tab.texts(css(".backstage :is(dt, dd)"))
+    == ["Paid back to you", "$2.00", "Costs you, with gifts", "$37.00", "You lose", "$4.00"]
+  expect copy_findings(tab).has("- Mug, 20:05–20:10. {text}")
+}
+
+test "a loss is a new finding when only what's paid back changes" {
+  first = Coupon { name: "First", kind: :shop, discount: :amount(2), valid_for: 10 }
+  plan = mug_show([
+    (0, 20, :flash(Flash { product: mug.id, price: 11 })),
+    (0, 1, :coupon(first)),
+    (10, 13, named_coupon("Second", :shop, :amount(2), true)),
+  ])
+  expect losses(open_show(plan)) == [
+    "20:00–20:10",
+    "It sells for $9.00 and costs $12.00, so you lose $3.00 an order.",
+    "20:10–20:20",
+    "It sells for $9.00 plus $2.00 paid back and costs $12.00, so you lose $1.00 an order.",
+  ]
+}
+
+test "with Early bird ticked, the sample's one loss is the Espresso Maker's" {
+  tab = open_tab("/")
+  espresso = losses(tab)[4..]
+  switch_paid_back(tab, "Early bird coupon, 20:12–20:16")
+  expect tab.texts(css(".tally span")) == ["1 price below cost", "2 false claims"]
+  expect losses(tab) == espresso
+  expect tab.texts(css(".topic-loss h3")) == ["☕ Espresso Maker 21:08–21:15"]
+  expect lowest_and_worst(tab, row: 1) == ["$28.90", "$6.50 at 20:08"]
+  expect lowest_and_worst(tab, row: 2) == ["$71.40", "$0.00 at 20:36"]
+  tab.click("Undo")
+  expect tab.texts(css(".tally span")) == ["3 prices below cost", "2 false claims"]
+}
+
+test "a better coupon that's paid back doesn't hide the loss from one that isn't" {
+  better = named_coupon("Better", :shop, :amount(each(9, 10)), true)
+  tab = open_show(mug_show([(0, 3, better), (5, 8, nine)]))
+  expect losses(tab)
+    == ["20:05–20:20", "It sells for $11.00 and costs $12.00, so you lose $1.00 an order."]
+  expect tab.texts(css(".route li"))
+    == ["Join by 20:05", "Claim Nine at 20:05", "Buy at 20:05 for $11.00"]
+  expect lowest_and_worst(tab)[1] == "−$1.00 at 20:05"
+}
+
+test "skipping a ticked coupon can leave more for the shop's own percentage to take" {
+  ten = named_coupon("Ten", :brand, :amount(10), true)
+  half = named_coupon("Half", :shop, :percent(50, none), false)
+  tab = open_show(mug_show([(0, 3, ten), (0, 3, half)]))
+
+  // With both, she pays 5.00 and 10.00 is paid back.
+  expect losses(tab)
+    == ["20:00–20:20", "It sells for $10.00 and costs $12.00, so you lose $2.00 an order."]
+  expect lowest_and_worst(tab) == ["$5.00", "−$2.00 at 20:00"]
+}
