@@ -50,3 +50,6 @@
 .backstage dd { margin: 0; font-size: 17px; font-weight: 700; }
 .backstage > :last-child dd { color: var(--good); }
 .backstage > .losing:last-child dd { color: var(--bad); }
+
+.replay-note { display: flex; gap: 8px; align-items: center; justify-content: space-between; margin: 8px 0 0; color: var(--muted-foreground); font-size: 12px; }
+.replay-note button { flex: none; }

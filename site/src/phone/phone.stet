@@ -32,6 +32,12 @@ pub view Preview() {
   if rehearsal.product is some(product) and rehearsal.purchase is some(best) {
     <Backstage product={product} purchase={best}/>
   }
+  if not rehearsal.is_cheapest {
+    <p class="replay-note">
+      "These are the coupons that lose you most."
+      <button class="small" on.click={rehearsal.end_replay()}>"Show her cheapest"</button>
+    </p>
+  }
 }
 
 view Shelf(chosen: Product) {

@@ -56,7 +56,7 @@ fn outcome(drop: Drop, product: Product, purchase: Purchase) -> Text {
     return "Price too low after earlier discounts"
   }
 
-  "Wouldn't lower her price"
+  if rehearsal.is_cheapest { "Wouldn't lower her price" } else { "Not used" }
 }
 
 // What's left to pay where this coupon would come on the receipt.

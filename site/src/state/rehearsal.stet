@@ -1,6 +1,6 @@
 // Where the playhead is, and who's watching.
 import ../rules/checkout { Purchase, best_purchase, best_purchase_of }
-import ../rules/show { Product, Quantity }
+import ../rules/show { Product, Quantity, Show }
 import ../rules/span { Minute }
 import ./plan
 
@@ -17,6 +17,9 @@ var picked: Int? = none
 // How many items she buys, or none for her cheapest order. It may be over the product's limit.
 pub var wanted: Quantity? = none
 
+// The purchase that's being played back, and the show that it was found in.
+var replayed: (Purchase, Show)? = none
+
 // These stay inside the show, even when it's made shorter.
 pub live now: Minute = @playhead.clamp(0, last_minute())
 pub live joined: Minute = @arrival.clamp(0, last_minute())
@@ -24,7 +27,16 @@ pub live joined: Minute = @arrival.clamp(0, last_minute())
 // The product in her checkout is the one that was picked, or else the one that the host is showing.
 pub live pinned = @picked.map(id => plan.show.product(id)) else none
 pub live product = product_at(@now)
-pub live purchase = @product.map(it => purchase_of(it)) else none
+live cheapest = @product.map(it => purchase_of(it)) else none
+
+// Where coupons are paid back, a loss's order may spend other coupons than her cheapest does.
+pub live purchase = if @replayed is some((order, show)) and show == plan.show {
+  order
+} else {
+  @cheapest
+}
+
+pub live is_cheapest = @purchase == @cheapest
 
 fn purchase_of(chosen: Product) -> Purchase? {
   match @wanted {
@@ -37,27 +49,40 @@ pub fn product_at(minute: Int) -> Product? {
   @pinned else plan.show.on_air(minute) else plan.show.products.first()
 }
 
-pub fn pin(id: Int?) { @picked = id }
+pub fn end_replay() { @replayed = none }
 
-pub fn want(quantity: Quantity?) { @wanted = quantity }
+pub fn pin(id: Int?) {
+  end_replay()
+  @picked = id
+}
+
+pub fn want(quantity: Quantity?) {
+  end_replay()
+  @wanted = quantity
+}
 
 pub fn last_minute() -> Minute { plan.show.length - 1 }
 
 pub fn seek(minute: Int) {
+  end_replay()
   @is_playing = false
   @playhead = minute.clamp(0, last_minute())
 }
 
-pub fn join_at(minute: Int) { @arrival = minute }
+pub fn join_at(minute: Int) {
+  end_replay()
+  @arrival = minute
+}
 
 // Sets the scene for a purchase: its product and number, the latest that she can join, and when she
 // buys. With a limit of 1 there's no number to choose, so none is chosen out of the producer's
 // sight.
-pub fn replay(bought: Product, purchase: Purchase) {
+pub fn replay(bought: Product, order: Purchase) {
   pin(bought.id)
-  if bought.limit > 1 { want(purchase.quantity) }
-  join_at(purchase.join_by())
-  seek(purchase.bought_at)
+  if bought.limit > 1 { want(order.quantity) }
+  join_at(order.join_by())
+  seek(order.bought_at)
+  @replayed = (order, plan.show)
   Window.scroll_into_view("preview")
 }
 
@@ -69,6 +94,7 @@ pub fn rewind() {
 }
 
 pub fn play_or_pause() {
+  end_replay()
   if not @is_playing and @now == last_minute() { @playhead = 0 }
   @is_playing = not @is_playing
 }
