@@ -35,7 +35,7 @@ pub fn lowest(plan: Show, night: Night) -> Text? {
   price_each(plan, cents, model.best_items(plan, night.product, 0, now))
 }
 
-fn join_by(order: Order) -> Int { order.savings.map(it => it.0.claimed).min() else order.now }
+pub fn join_by(order: Order) -> Int { order.savings.map(it => it.0.claimed).min() else order.now }
 
 pub fn route(plan: Show, order: Order) -> List<Text> {
   var steps: List<Text> = ["Join by {time(plan, join_by(order))}"]
@@ -75,5 +75,15 @@ pub fn receipt(plan: Show, product: Product, order: Order) -> List<Text> {
   for (name, _) in model.gifts(plan, product, order.now) { lines.push("🎁 {name} Free") }
   lines.push("She pays {money(plan, order.paid)}")
   if items > 1 { lines.push(price_each(plan, order.price_each(), items)) }
+  lines
+}
+
+// The names and amounts under the phone.
+pub fn backstage(plan: Show, product: Product, order: Order) -> List<Text> {
+  (cost, back) = (model.cost(plan, product, order.items, order.now), order.paid_back())
+  kept = order.paid + back - cost
+  var lines: List<Text> = if back > 0 { ["Paid back to you", money(plan, back)] } else { [] }
+  lines.append(["Costs you, with gifts", money(plan, cost)])
+  lines.append([if kept < 0 { "You lose" } else { "You keep" }, money(plan, kept.abs())])
   lines
 }

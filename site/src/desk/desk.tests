@@ -23,9 +23,11 @@ fn losses(plan: Show, night: Night) -> List<Card> {
     (items, paid, cost) = (loss.value.items, loss.value.paid, loss.value.cost)
     gifts = if model.gifts(plan, night.product, loss.start).is_empty() { "" } else { " with gifts" }
     (sell, costs) = if items == 1 { ("It sells", "costs") } else { ("{items} sell", "cost") }
-    text = "{sell} for {money(plan, paid)} and {costs} {money(plan, cost)}{gifts}, "
-      + "so you lose {money(plan, cost - paid)} an order."
-    orders = model.orders_of(items, plan, night.product, 0, loss.start)
+    back = loss.value.paid_back
+    plus: Text = if back == 0 { "" } else { " plus {money(plan, back)} paid back" }
+    text = "{sell} for {money(plan, paid)}{plus} and {costs} {money(plan, cost)}{gifts}, "
+      + "so you lose {money(plan, cost - paid - back)} an order."
+    orders = model.losing_orders(plan, night.product, loss)
     Card { product: night.product, start: loss.start, end: loss.end, text, orders }
   })
 }
@@ -93,6 +95,10 @@ fn expect_replay(tab: BrowserTab, place: Str, plan: Show, product: Product, orde
     orders.first_where(it => wording.route(plan, it) == steps) else panic("they're an order's")
   tab.click(css("{place} .replay"))
   expect tab.texts(css(".receipt li")) == wording.receipt(plan, product, order)
+  expect tab.texts(css(".backstage dt, .backstage dd")) == wording.backstage(plan, product, order)
+  hers = model.orders_of(order.items, plan, product, wording.join_by(order), order.now)
+  if hers == [order] { expect tab.count(css(".replay-note")) == 0 }
+  if not hers.has(order) { expect tab.count(css(".replay-note")) == 1 }
   expect tab.texts(css(".how-many option:checked"))
     == ["{order.items}"].filter(_ => product.limit > 1)
   expect tab.texts(css(".joined b")).map(joined => "Join by {joined}") == steps[..1]
@@ -134,6 +140,7 @@ test "the findings, their steps, their counts and their copy agree with the mode
   expect tab.texts(css(".tally .clear"))
     == tab.texts(css(".tally span")).filter(it => it.starts_with("0 "))
 
+  has_ticks = plan.drops().any(drop => drop.coupon.is_paid_back)
   var copy_lines = List<Text>()
   for (topic, cards) in topics {
     expect tab.texts(css(".topic-{topic} h3"))
@@ -147,7 +154,8 @@ test "the findings, their steps, their counts and their copy agree with the mode
       expect_route(plan, card.orders, steps)
       copy_lines.push("- {card.product.name}, {times(plan, card)}. {card.text}")
       if not steps.is_empty() { copy_lines.push("  {steps.join(" > ")}") }
-      if at == cards.size - 1 and not card.orders.is_empty() {
+      is_played = at == cards.size - 1 or (topic == "loss" and has_ticks)
+      if is_played and not card.orders.is_empty() {
         expect_replay(tab, place, plan, card.product, card.orders)
       }
     }

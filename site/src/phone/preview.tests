@@ -5,7 +5,7 @@ import ../helpers { open_show }
 import ../rules/coupon { Coupon }
 import ../rules/model { Night, Order, is_during, page_show, page_shows }
 import ../rules/show { Product, Show }
-import ../wording { discount, money, receipt, short_money, time }
+import ../wording { backstage, discount, receipt, short_money, time }
 
 with test_tabs
 
@@ -96,13 +96,7 @@ fn expect_checkout(
   hers = orders.first_where(it => receipt(plan, product, it) == shown) else orders.first()
   if hers is some(order) {
     expect shown == receipt(plan, product, order)
-    cost = model.cost(plan, product, order.items, now)
-    expect tab.texts(css(".backstage dt, .backstage dd")) == [
-      "Costs you, with gifts",
-      money(plan, cost),
-      if order.paid < cost { "You lose" } else { "You keep" },
-      money(plan, (order.paid - cost).abs()),
-    ]
+    expect tab.texts(css(".backstage dt, .backstage dd")) == backstage(plan, product, order)
   } else {
     expect tab.texts(css(".closed")) == ["{product.name} isn't on sale at {time(plan, now)}."]
     expect shown == [] and tab.count(css(".backstage")) == 0

@@ -232,6 +232,15 @@ fn worst_sale(plan: Show, product: Product, now: Int) -> Sale? {
   sales.min_by(sale => (sale.kept(), sale.items, sale.paid))
 }
 
+// All the orders that make a loss in its first minute, with the fewest coupons.
+pub fn losing_orders(plan: Show, product: Product, loss: Stretch<Sale>) -> List<Order> {
+  sale = loss.value
+  orders = all_orders(sale.items, plan, product, 0, loss.start)
+    .filter(order => order.paid == sale.paid and order.paid_back() == sale.paid_back)
+  fewest = orders.map(order => order.savings.size).min()
+  orders.filter(order => order.savings.size == fewest)
+}
+
 // All that there is to know of one product's night.
 pub data Night {
   product: Product,
@@ -383,10 +392,12 @@ test "the worst margin, and each loss's order, agree with the model" (seed: u64)
 // A page takes a second or two to open, so most of its comparisons use just the first few seeds.
 const plain_seeds = 60
 const bulk_seeds = 50
-pub const page_shows = plain_seeds + bulk_seeds
+const unticked_shows = plain_seeds + bulk_seeds
+pub const page_shows = unticked_shows + 30
 
-// The first of these have every limit at 1.
+// The first of these have every limit at 1, and only the last have coupons that are paid back.
 pub fn page_show(at: Int) -> Show {
+  if at >= unticked_shows { return with_ticks(bulk_show(u64(at)), u64(at)) }
   if at < plain_seeds { random_show(u64(at)) } else { bulk_show(u64(at)) }
 }
 
@@ -424,7 +435,7 @@ test "the random shows have every sort of finding" {
 test "the shows with limits have every way in which an order's size can matter" {
   set_time_limit(120s)
   var seen = Map<Text, Int>()
-  for at in plain_seeds..page_shows {
+  for at in plain_seeds..unticked_shows {
     plan = page_show(at)
     for product in plan.products {
       found = night(plan, product)
@@ -438,6 +449,31 @@ test "the shows with limits have every way in which an order's size can matter" 
         ("a loss has fewer than the cheapest", losing.any(it => it.0 < it.1)),
         ("several beat a claim", lowest > 1 and found.false_claims.any(it => it.value is not none)),
         ("a newcomer buys several", warnings.any(it => best_items(plan, product, it.1, it.1) > 1)),
+      ] {
+        seen.get_or_insert(sort, 0) += if is_there { 1 } else { 0 }
+      }
+    }
+  }
+
+  for sort, count in seen { expect (sort, min(count, 5)) == (sort, 5) }
+}
+
+test "the shows with ticks have every way in which paying back can matter" {
+  set_time_limit(120s)
+  var seen = Map<Text, Int>()
+  for at in unticked_shows..page_shows {
+    plan = page_show(at)
+    for product in plan.products {
+      found = night(plan, product)
+      is_dearer = found.losses.any(loss => {
+        orders_of(loss.value.items, plan, product, 0, loss.start)[0].paid < loss.value.paid
+      })
+
+      unticked = night(bulk_show(u64(at)), product)
+      for (sort, is_there) in [
+        ("a loss has something paid back", found.losses.any(it => it.value.paid_back > 0)),
+        ("a loss is dearer than her order for that number", is_dearer),
+        ("no loss is left", found.losses.is_empty() and not unticked.losses.is_empty()),
       ] {
         seen.get_or_insert(sort, 0) += if is_there { 1 } else { 0 }
       }
