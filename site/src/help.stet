@@ -50,10 +50,16 @@ pub view HelpDialog() {
       "another under “How many” on the phone."
     </p>
     <p>
+      <b>"Paid back. "</b>
+      "Tick “Paid back to me” on a coupon if you get back what it takes off an order. That changes "
+      "what you keep, and never what she pays."
+    </p>
+    <p>
       <b>"Check. "</b>
-      "An order is below cost if its total is less than its items and gifts cost you. The one "
-      "that's listed loses you most, and needn't be the cheapest. The host's claim is false in any "
-      "minute when nobody can get tonight's lowest price each."
+      "An order is below cost if its total, plus what's paid back, is less than its items and gifts "
+      "cost you. The one that's listed loses you most, and needn't be the cheapest: she may miss a "
+      "coupon that's paid back, and spend one of yours. The host's claim is false in any minute "
+      "when nobody can get tonight's lowest price each."
     </p>
     <shortcuts.Sheet commands={commands}/>
     <button on.click={editor.close()}>"Close"</button>

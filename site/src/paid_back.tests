@@ -75,3 +75,9 @@ test "a show from before the box has none ticked, and the findings that it had" 
   expect tab.texts(css(".finding :is(time, p)"))
     == ["20:00–20:20", "It sells for $10.00 and costs $12.00, so you lose $2.00 an order."]
 }
+
+test "the help explains the box" {
+  tab = open_tab("/")
+  tab.click("Help")
+  expect tab.texts(css(".help p")).any(text => text.contains("Tick “Paid back to me” on a coupon"))
+}

@@ -15,7 +15,7 @@ pub view Findings() {
     if found.is_empty() and topic is :idle_flash | :true_claim { continue }
     <section class="topic topic-{topic.name}">
       <h2>{topic.heading}</h2>
-      if found.is_empty() and topic.if_none is some(all_clear) {
+      if found.is_empty() and report.all_clear(topic) is some(all_clear) {
         <p class="all-clear"><Icon name={icons.circle_check}/>{all_clear}</p>
       }
       <ul>

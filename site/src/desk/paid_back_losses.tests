@@ -119,3 +119,12 @@ test "skipping a ticked coupon can leave more for the shop's own percentage to t
     == ["20:00–20:20", "It sells for $10.00 and costs $12.00, so you lose $2.00 an order."]
   expect lowest_and_worst(tab) == ["$5.00", "−$2.00 at 20:00"]
 }
+
+test "the all-clear says that it counts what's paid back, if a coupon is ticked" {
+  tab = open_show(mug_show([(0, 3, extra)]))
+  text = "No viewer can pay less than an order costs you."
+  ticked = "{text} What's paid back to you counts as paid."
+  expect tab.texts(css(".topic-loss .all-clear")) == [ticked] and copy_findings(tab).has(ticked)
+  switch_paid_back(tab, "Extra coupon, 20:00–20:03")
+  expect tab.texts(css(".topic-loss .all-clear")) == [text] and copy_findings(tab).has(text)
+}

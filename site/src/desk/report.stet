@@ -47,6 +47,16 @@ pub live findings = (@audited + @idle_flashes).sorted_by(finding => finding.span
 
 pub fn about(topic: Topic) -> List<Finding> { @findings.filter(finding => finding.topic == topic) }
 
+// What's said of a topic that has no findings.
+pub fn all_clear(topic: Topic) -> Text? {
+  text = try topic.if_none
+  if topic is :loss and plan.show.drops().any(drop => drop.coupon.is_paid_back) {
+    return "{text} What's paid back to you counts as paid."
+  }
+
+  text
+}
+
 fn describe_loss(product: Product, loss: Loss) -> Finding {
   gifts = plan.show.gifts(product, loss.span.start)
   cost = if gifts.is_empty() { money(loss.cost) } else { "{money(loss.cost)} with gifts" }
@@ -117,7 +127,7 @@ pub fn as_text() -> Text {
   for topic in Topic.all {
     if about(topic).is_empty() and topic.if_none is none { continue }
     lines.push("\n{topic.heading}")
-    if about(topic).is_empty() and topic.if_none is some(all_clear) { lines.push(all_clear) }
+    if about(topic).is_empty() and all_clear(topic) is some(text) { lines.push(text) }
     for finding in about(topic) {
       lines.push("- {finding.product.name}, {plan.times(finding.span)}. {finding.text}")
       if finding.evidence is some(purchase) { lines.push("  {route(purchase).join(" > ")}") }
