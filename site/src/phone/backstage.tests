@@ -39,3 +39,11 @@ test "nothing is paid back for a coupon that she missed" {
   tab.type("Viewer joins", "16")
   expect sums(tab) == ["She pays $89.00", "You keep $5.00"]
 }
+
+test "the line for what's paid back doesn't push what the shop keeps out of the window" {
+  tab = open_tab("/")
+  tab.resize(1440, 900)
+  was = tab.bounding_box(css(".backstage > :last-child"))
+  switch_paid_back(tab, "Early bird coupon, 20:12–20:16")
+  expect tab.bounding_box(css(".backstage > :last-child")) == was and was.y + was.height <= 900.0
+}

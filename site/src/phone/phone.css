@@ -1,13 +1,17 @@
 .phone {
   display: flex;
   flex-direction: column;
-  height: clamp(560px, 100dvh - 150px, 760px);
+  height: calc(clamp(560px, 100dvh - 150px, 760px) - var(--paid-back, 0px) - var(--note, 0px));
   overflow: hidden;
   border: 8px solid #050507;
   border-radius: 40px;
   background: #050507;
   box-shadow: 0 0 0 1.5px #3a3e4f, 0 24px 60px -20px #f43f7540;
 }
+
+/* The phone gives way to the rows that come and go under it, so what the shop keeps stays in sight. */
+.phone:has(~ .backstage .paid-back) { --paid-back: 44px; }
+.phone:has(~ .replay-note) { --note: 44px; }
 
 .app {
   position: relative;
@@ -45,11 +49,11 @@
 
 .backstage { display: grid; grid-template-columns: 1fr 1fr; gap: 8px; margin: 10px 0 0; }
 .backstage > div { padding: 6px 12px; border-radius: 10px; background: var(--panel); }
-.backstage > .paid-back { display: flex; grid-column: 1 / -1; align-items: baseline; justify-content: space-between; }
+.backstage > .paid-back { display: flex; grid-column: 1 / -1; align-items: center; justify-content: space-between; height: 36px; }
 .backstage dt { color: var(--muted-foreground); font-size: 12px; }
 .backstage dd { margin: 0; font-size: 17px; font-weight: 700; }
 .backstage > :last-child dd { color: var(--good); }
 .backstage > .losing:last-child dd { color: var(--bad); }
 
-.replay-note { display: flex; gap: 8px; align-items: center; justify-content: space-between; margin: 8px 0 0; color: var(--muted-foreground); font-size: 12px; }
+.replay-note { display: flex; gap: 8px; align-items: center; justify-content: space-between; height: 36px; margin: 8px 0 0; color: var(--muted-foreground); font-size: 12px; }
 .replay-note button { flex: none; }
