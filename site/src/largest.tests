@@ -70,6 +70,27 @@ test "the largest show can be edited with every limit at 10" with test_tabs {
     == "10 sell for $984.15 and cost $1,000.00, so you lose $15.85 an order."
 }
 
+test "the largest show can be edited with every limit at 10 and its percentages paid back"
+    with test_tabs {
+  set_time_limit(120s)
+  var plan = largest_show()
+  for edit product in plan.products { (product.limit, product.cost) = (largest_order, 147) }
+  for edit clip in plan.clips {
+    if edit clip.content is :coupon(coupon) {
+      coupon.is_paid_back = coupon.discount is :percent(_, _)
+    }
+  }
+
+  tab = open_show(plan)
+  tab.press_in("Coupon 0 coupon, 00:00–00:03", "right")
+  expect tab.is_visible("Coupon 0 coupon, 00:01–00:04")
+
+  // Her cheapest order has four percentages, and the shop's worst has four times 10.00 off.
+  expect tab.texts(css(".chart small")) == List.filled(most_products, "as low as $98.42")
+  expect tab.texts(css(".topic-loss .finding p")).last()
+    == "It sells for $110.00 and costs $147.00, so you lose $37.00 an order."
+}
+
 test "the largest show lists every flash when none of them does anything" with test_tabs {
   set_time_limit(120s)
   var plan = largest_show()
