@@ -1,4 +1,4 @@
-.help { width: 540px; }
+.help { width: 780px; }
 h2 { margin: 0 0 12px; font-size: 18px; }
 p { margin: 0 0 12px; color: inherit; }
 button { margin-top: 14px; }
