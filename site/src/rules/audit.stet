@@ -6,7 +6,7 @@ import ./checkout {
   orders_all_night,
 }
 import ./losses { Loss, are_listed_once, find_losses, is_real }
-import ./margins { Margin, kept, worst_margin, worst_orders }
+import ./margins { Margin, is_unbeaten, kept, worst_is_unbeaten, worst_margin, worst_orders }
 import ./money { Money, per_item }
 import ./runs { Run, are_distinct }
 import ./show { Product, Show }
@@ -42,7 +42,9 @@ spec fn is_cost_of_best(show: Show, product: Product, now: Int, cost: Money) -> 
 
 spec fn is_made_up(show: Show, product: Product, now: Int) -> Bool {
   any best: Purchase {
-    is_best(show, product, 0, now, best) and best.paid_back() > 0 and kept(show, product, best) >= 0
+    is_best(show, product, 0, now, best)
+      and best.cents_back() > 0
+      and kept(show, product, best) >= 0
   }
 }
 
@@ -91,7 +93,7 @@ pub fn audit(show: Show, product: Product) -> Audit {
       if is_possible(show, product, joined, rival) and kept(show, product, rival) < 0 {
         any loss in result.losses {
           loss.span.has(rival.bought_at)
-            and loss.purchase.takings().units - loss.cost.units <= kept(show, product, rival)
+            and loss.purchase.cents_taken() - loss.cost.units <= kept(show, product, rival)
         }
       }
     }
@@ -103,16 +105,7 @@ pub fn audit(show: Show, product: Product) -> Audit {
       and worst.amount.units == kept(show, product, worst.purchase)
   }
 
-  claim every joined: Minute {
-    every rival: Purchase {
-      if is_possible(show, product, joined, rival) {
-        hers = kept(show, product, rival)
-        result.worst is some(worst)
-          and worst.amount.units <= hers
-          and (if rival.bought_at < worst.purchase.bought_at { worst.amount.units < hers })
-      }
-    }
-  }
+  claim every joined: Minute { is_unbeaten(show, product, joined, result.worst) }
 
   // The margin and the list of losses never disagree about whether the product loses money.
   claim (result.worst is some(worst) and worst.amount < 0) == (result.losses.size > 0)
@@ -151,14 +144,39 @@ pub fn audit(show: Show, product: Product) -> Audit {
     }
   }
 
+  worst_tonight = worst_margin(margins)
+  proof worst_is_unbeaten(show, product, margins, worst_tonight)
+
   verdicts = judge_boasts(show, product, bests)
+  losses = find_losses(show, product, margins)
+  prove if losses.size > 0 {
+    margins[losses[0].span.start] is some(first)
+      and first.amount < 0
+      and worst_tonight is some(worst)
+      and worst.amount < 0
+  }
+
+  prove every now, entry in bests {
+    if entry is some(best) and best.paid() < show.cost(product, best.quantity, now) {
+      (any loss in losses { loss.span.has(now) }) or is_made_up(show, product, now)
+    }
+  } by {
+    if entry is some(best) {
+      prove is_best(show, product, 0, now, best)
+      prove if kept(show, product, best) < 0 { margins[now] is some(worst) and worst.amount < 0 }
+      prove if kept(show, product, best) >= 0 and best.cents_back() > 0 {
+        is_made_up(show, product, now)
+      }
+    }
+  }
+
   Audit {
     product,
     prices: bests.map(best => best?.price_each()),
     costs: bests.map(best => best.map(it => cost_each(show, product, it))),
     lowest: best_tonight,
-    worst: worst_margin(margins),
-    losses: find_losses(show, product, margins),
+    worst: worst_tonight,
+    losses,
     verdicts,
     true_claims: find_true_claims(show, product, bests, verdicts),
   }

@@ -3,7 +3,7 @@ import ./coupon { Coupon, can_hold }
 import ./money { Money, Price, Total, per_item }
 import ./show { Clip, Product, Quantity, Show }
 import ./span { Minute, Span }
-import ./stacking { Step, Till, is_as_low, is_paid_from, is_receipt }
+import ./stacking { Step, Till, cents_back, is_as_low, is_paid_from, is_receipt }
 
 // A coupon on a receipt, and when the viewer claimed it.
 pub data Line { claimed_at: Minute, step: Step }
@@ -31,10 +31,22 @@ pub fn Purchase.price_each(self) -> Money {
 }
 
 // What the shop gets back for the order's ticked coupons.
-pub fn Purchase.paid_back(self) -> Money { @lines.sum(line => line.step.paid_back()) }
+pub fn Purchase.paid_back(self) -> Money {
+  claim result.units == @cents_back()
+
+  @lines.sum(line => line.step.paid_back())
+}
+
+pub spec fn Purchase.cents_back(self) -> Int { @lines.sum(line => cents_back(line.step)) }
 
 // All that the shop gets for the order.
-pub fn Purchase.takings(self) -> Money { @paid_back() + @paid() }
+pub fn Purchase.takings(self) -> Money {
+  claim result.units == @cents_taken()
+
+  @paid_back() + @paid()
+}
+
+pub spec fn Purchase.cents_taken(self) -> Int { @paid().units + @cents_back() }
 
 pub fn Purchase.uses(self, drop: Int) -> Bool { @lines.any(line => line.step.drop.id == drop) }
 
@@ -54,6 +66,18 @@ pub spec fn is_possible(show: Show, product: Product, joined: Int, purchase: Pur
         and (drop.coupon.product is none or drop.coupon.product == product.id)
         and (drop.coupon.works_on_flash or purchase.shelf_price == product.list_price)
     }
+}
+
+// What's paid back is never negative, and never lifts the shop's takings over the shelf price.
+pub proof fn takings_are_bounded(show: Show, product: Product, joined: Int, purchase: Purchase) {
+  require is_possible(show, product, joined, purchase)
+  claim 0 <= purchase.cents_back() <= purchase.subtotal().units - purchase.paid().units
+
+  stacking.paid_back_is_bounded(
+    show.stacking,
+    purchase.subtotal(),
+    purchase.lines.map(line => line.step),
+  )
 }
 
 // The last minute at which a viewer can join and still make this purchase.
@@ -149,8 +173,8 @@ pub spec fn are_worst_orders(
 }
 
 pub spec fn takes_as_little(worst: Purchase, rival: Purchase) -> Bool {
-  worst.takings() <= rival.takings()
-    and if worst.takings() == rival.takings() { worst.paid() <= rival.paid() }
+  (ours, theirs) = (worst.cents_taken(), rival.cents_taken())
+  ours < theirs or (ours == theirs and worst.paid() <= rival.paid())
 }
 
 // Her order for each number of items up to the limit, as low as it can be by the till's aim.
@@ -190,10 +214,28 @@ pub fn check_out(
     prove is_paid_from(wallet, rival.lines.map(line => line.step))
   }
 
-  List.filled_by(product.limit, at => {
+  orders = List.filled_by(product.limit, at => {
     lines = receipts[at].map(step => Line { claimed_at: step.drop.best_claim(now), step })
     Purchase { bought_at: now, quantity: at + 1, shelf_price, lines }
   })
+
+  prove every at, order in orders { order.lines.map(line => line.step) == receipts[at] }
+  prove is_one_of_each(show, product, joined, now, orders)
+  prove every at, order in orders {
+    order.cents_back() == receipts[at].sum(step => cents_back(step))
+  }
+
+  prove every rival: Purchase {
+    rival.cents_back() == rival.lines.map(line => line.step).sum(step => cents_back(step))
+  }
+
+  prove every at, order in orders {
+    order.paid() == stacking.total(order.subtotal(), receipts[at])
+  }
+
+  prove if till.aim is :payment { are_best_orders(show, product, joined, now, orders) }
+  prove if till.aim is :takings { are_worst_orders(show, product, joined, now, orders) }
+  orders
 }
 
 // The orders are by number of items, so the first with the lowest price each has the fewest.

@@ -11,7 +11,7 @@ import ./span { Span }
 pub data Loss { span: Span, cost: Money, purchase: Purchase }
 
 pub fn Loss.amount(self) -> Money {
-  claim @purchase.paid().units + @purchase.paid_back().units + result.units == @cost.units
+  claim @purchase.cents_taken() + result.units == @cost.units
 
   @cost - @purchase.takings()
 }
@@ -21,7 +21,7 @@ spec fn is_worst_order(show: Show, product: Product, now: Int, purchase: Purchas
   any worst: Margin {
     worst.purchase.quantity == purchase.quantity
       and worst.purchase.paid() == purchase.paid()
-      and worst.purchase.paid_back() == purchase.paid_back()
+      and worst.purchase.cents_back() == purchase.cents_back()
       and is_worst(show, product, now, worst)
   }
 }
@@ -30,7 +30,7 @@ spec fn is_worst_order(show: Show, product: Product, now: Int, purchase: Purchas
 pub spec fn is_real(show: Show, product: Product, loss: Loss) -> Bool {
   is_repeatable(show, product, loss.purchase)
     and loss.purchase.bought_at == loss.span.start
-    and loss.purchase.takings() < loss.cost
+    and loss.purchase.cents_taken() < loss.cost.units
     and every now in loss.span.start..loss.span.end {
       show.cost(product, loss.purchase.quantity, now) == loss.cost
         and is_worst_order(show, product, now, loss.purchase)
@@ -45,7 +45,7 @@ pub spec fn are_listed_once(losses: [Loss]) -> Bool {
       (a, b) = (losses[earlier], losses[later])
       is_changed = a.purchase.quantity != b.purchase.quantity
         or a.purchase.paid() != b.purchase.paid()
-        or a.purchase.paid_back() != b.purchase.paid_back()
+        or a.purchase.cents_back() != b.purchase.cents_back()
         or a.cost != b.cost
       a.span.end < b.span.start or (a.span.end == b.span.start and is_changed)
     }
@@ -74,7 +74,7 @@ pub fn find_losses(show: Show, product: Product, margins: [Margin?]) -> List<Los
   claim every now, entry in margins {
     if entry is some(worst) and worst.amount < 0 {
       any loss in result {
-        loss.span.has(now) and loss.purchase.takings().units - loss.cost.units == worst.amount.units
+        loss.span.has(now) and loss.purchase.cents_taken() - loss.cost.units == worst.amount.units
       }
     }
   }
@@ -87,7 +87,7 @@ pub fn find_losses(show: Show, product: Product, margins: [Margin?]) -> List<Los
         and loss.span == stretches[i].span
         and loss.purchase.quantity == stretches[i].value.quantity
         and loss.purchase.paid() == stretches[i].value.paid
-        and loss.purchase.paid_back() == stretches[i].value.paid_back
+        and loss.purchase.cents_back() == stretches[i].value.paid_back.units
         and loss.cost == stretches[i].value.cost
     }
 

@@ -10,8 +10,7 @@ pub data Margin { amount: Money, purchase: Purchase }
 
 // The cents that the shop is left with.
 pub spec fn kept(show: Show, product: Product, purchase: Purchase) -> Int {
-  cost = show.cost(product, purchase.quantity, purchase.bought_at)
-  purchase.paid().units + purchase.paid_back().units - cost.units
+  purchase.cents_taken() - show.cost(product, purchase.quantity, purchase.bought_at).units
 }
 
 // Whether `found` is an order that can be made at `now`, and none then leaves less, or as little
@@ -52,6 +51,12 @@ fn worst_order(
   claim is_worst(show, product, now, result)
   claim till.aim is :takings and till.stacking == show.stacking
 
+  prove every order: Purchase {
+    if is_possible(show, product, 0, order) { 0 <= order.cents_back() <= order.subtotal().units }
+  } by {
+    checkout.takings_are_bounded(show, product, 0, order)
+  }
+
   // Her cheapest orders are the shop's worst too, unless something on them is paid back. Then she
   // may leave it less by paying more, with a coupon that isn't.
   orders: [Purchase] = if bests.all(order => order.paid_back() == 0) {
@@ -59,6 +64,8 @@ fn worst_order(
   } else {
     check_out(edit till, show, product, 0, now)
   }
+
+  prove checkout.are_worst_orders(show, product, 0, now, orders)
 
   // Each of these orders has the same gifts, so those can't change which is worst.
   purchase = try orders.min_by(order => order.takings() - product.cost * order.quantity)
@@ -101,4 +108,32 @@ pub fn worst_margin(margins: [Margin?]) -> Margin? {
   }
 
   found
+}
+
+// Whether no order of the night leaves less than `found`, or as little any earlier.
+pub spec fn is_unbeaten(show: Show, product: Product, joined: Int, found: Margin?) -> Bool {
+  opaque
+
+  every rival: Purchase {
+    if is_possible(show, product, joined, rival) {
+      hers = kept(show, product, rival)
+      found is some(worst)
+        and worst.amount.units <= hers
+        and (if rival.bought_at < worst.purchase.bought_at { worst.amount.units < hers })
+    }
+  }
+}
+
+// What's under each minute's worst is under every order of the night, whenever she joins.
+pub proof fn worst_is_unbeaten(show: Show, product: Product, margins: [Margin?], found: Margin?) {
+  require is_worst_all_night(show, product, margins) and found == worst_margin(margins)
+  claim every joined: Minute { is_unbeaten(show, product, joined, found) }
+
+  prove every rival: Purchase {
+    if is_possible(show, product, 0, rival) {
+      margins[rival.bought_at] is some(worst) and worst.amount.units <= kept(show, product, rival)
+    }
+  }
+
+  prove is_unbeaten(show, product, 0, found)
 }

@@ -51,7 +51,15 @@ pub fn Stacking.rank(self, kind: Kind) -> Size {
 // One line of a receipt: a coupon, and the price before and after it.
 pub data Step { drop: Drop, before: Total, after: Total }
 
+// The shop gets back all that a ticked coupon took off, and nothing for any other.
+pub spec fn cents_back(step: Step) -> Int {
+  if not step.drop.coupon.is_paid_back { return 0 }
+  step.before.units - step.after.units
+}
+
 pub fn Step.paid_back(self) -> Money {
+  claim result.units == cents_back(self)
+
   if @drop.coupon.is_paid_back { @before - @after } else { 0 }
 }
 
@@ -73,6 +81,14 @@ pub spec fn is_receipt(stacking: Stacking, price: Total, steps: [Step]) -> Bool 
     }
 }
 
+// A coupon never costs the shop extra by being paid back, and never earns it more than the price.
+pub proof fn paid_back_is_bounded(stacking: Stacking, price: Total, steps: [Step]) {
+  require is_receipt(stacking, price, steps)
+  claim 0 <= steps.sum(step => cents_back(step)) <= price.units - total(price, steps).units
+
+  if steps.size > 0 { paid_back_is_bounded(stacking, steps[0].after, steps[1..]) }
+}
+
 pub spec fn is_paid_from(wallet: [Drop], steps: [Step]) -> Bool {
   every step in steps { wallet.has(step.drop) }
 }
@@ -80,7 +96,13 @@ pub spec fn is_paid_from(wallet: [Drop], steps: [Step]) -> Bool {
 // What a search brings as low as it can: what the viewer pays, or that and what's paid back.
 pub type Aim = payment | takings
 
-pub fn Aim.amount(self, price: Total, steps: [Step]) -> Money {
+pub spec fn aimed_cents(aim: Aim, price: Total, steps: [Step]) -> Int {
+  total(price, steps).units + if aim is :takings { steps.sum(step => cents_back(step)) } else { 0 }
+}
+
+fn Aim.amount(self, price: Total, steps: [Step]) -> Money {
+  claim result.units == aimed_cents(self, price, steps)
+
   match self {
     :payment => total(price, steps)
     :takings => steps.sum(step => step.paid_back()) + total(price, steps)
@@ -89,10 +111,8 @@ pub fn Aim.amount(self, price: Total, steps: [Step]) -> Money {
 
 // The lower amount comes first, and then the lower total.
 pub spec fn is_as_low(aim: Aim, price: Total, steps: [Step], rival: [Step]) -> Bool {
-  aim.amount(price, steps) <= aim.amount(price, rival)
-    and if aim.amount(price, steps) == aim.amount(price, rival) {
-      total(price, steps) <= total(price, rival)
-    }
+  (ours, theirs) = (aimed_cents(aim, price, steps), aimed_cents(aim, price, rival))
+  ours < theirs or (ours == theirs and total(price, steps) <= total(price, rival))
 }
 
 // Whether the wallet can pay this receipt, and can pay none that comes to less.
@@ -118,7 +138,7 @@ fn cheapest(aim: Aim, stacking: Stacking, price: Total, wallet: [Drop]) -> List<
   var best = List<Step>(), least: Money = price
   for at, drop in wallet {
     invariant is_receipt(stacking, price, best) and is_paid_from(wallet, best)
-    invariant least == aim.amount(price, best) and total(price, best) <= least <= price
+    invariant least.units == aimed_cents(aim, price, best) and total(price, best) <= least <= price
     invariant every rival: List<Step> {
       if is_receipt(stacking, price, rival)
           and is_paid_from(wallet, rival)
@@ -132,6 +152,7 @@ fn cheapest(aim: Aim, stacking: Stacking, price: Total, wallet: [Drop]) -> List<
     first = Step { drop, before: price, after: drop.coupon.discount.apply(price) }
     others = wallet.filter(other => stacking.allows(drop.coupon.kind, other.coupon.kind))
     rest = cheapest(aim, stacking, first.after, others)
+    proof paid_back_is_bounded(stacking, first.after, rest)
     amount = aim.amount(first.after, rest) + if aim is :takings { first.paid_back() } else { 0 }
 
     // The rest of any receipt that starts with this coupon is among those that were just searched.
@@ -140,11 +161,15 @@ fn cheapest(aim: Aim, stacking: Stacking, price: Total, wallet: [Drop]) -> List<
           and is_paid_from(wallet, rival)
           and rival.size > 0
           and rival[0].drop == drop {
-        is_as_low(aim, price, [first] + rest, rival)
+        theirs = aimed_cents(aim, price, rival)
+        amount.units < theirs
+          or (amount.units == theirs and total(first.after, rest) <= total(price, rival))
       }
     } by {
       prove is_receipt(stacking, first.after, rival[1..])
       prove is_paid_from(others, rival[1..])
+      prove rival.sum(step => cents_back(step))
+        == cents_back(first) + rival[1..].sum(step => cents_back(step))
     }
 
     // Of two receipts with the same total, the shorter is easier to explain.
