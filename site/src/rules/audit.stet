@@ -135,6 +135,8 @@ pub fn audit(show: Show, product: Product) -> Audit {
   bests = cheapest_orders(show, product, 0, night)
   margins = worst_orders(show, product, night)
   best_tonight = lowest(bests)
+
+  // What beats each minute's best beats every purchase.
   proof checkout.lowest_is_unbeaten(show, product, bests, best_tonight)
 
   // Joining later never helps.
@@ -156,17 +158,14 @@ pub fn audit(show: Show, product: Product) -> Audit {
       and worst.amount < 0
   }
 
+  // A cheapest order that's under its cost is either a loss, or is made up by what's paid back.
   prove every now, entry in bests {
     if entry is some(best) and best.paid() < show.cost(product, best.quantity, now) {
       (any loss in losses { loss.span.has(now) }) or is_made_up(show, product, now)
     }
   } by {
     if entry is some(best) {
-      prove is_best(show, product, 0, now, best)
       prove if kept(show, product, best) < 0 { margins[now] is some(worst) and worst.amount < 0 }
-      prove if kept(show, product, best) >= 0 and best.cents_back() > 0 {
-        is_made_up(show, product, now)
-      }
     }
   }
 

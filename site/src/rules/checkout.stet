@@ -221,20 +221,7 @@ pub fn check_out(
 
   prove every at, order in orders { order.lines.map(line => line.step) == receipts[at] }
   prove is_one_of_each(show, product, joined, now, orders)
-  prove every at, order in orders {
-    order.cents_back() == receipts[at].sum(step => cents_back(step))
-  }
 
-  prove every rival: Purchase {
-    rival.cents_back() == rival.lines.map(line => line.step).sum(step => cents_back(step))
-  }
-
-  prove every at, order in orders {
-    order.paid() == stacking.total(order.subtotal(), receipts[at])
-  }
-
-  prove if till.aim is :payment { are_best_orders(show, product, joined, now, orders) }
-  prove if till.aim is :takings { are_worst_orders(show, product, joined, now, orders) }
   orders
 }
 

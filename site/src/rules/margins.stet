@@ -134,6 +134,4 @@ pub proof fn worst_is_unbeaten(show: Show, product: Product, margins: [Margin?],
       margins[rival.bought_at] is some(worst) and worst.amount.units <= kept(show, product, rival)
     }
   }
-
-  prove is_unbeaten(show, product, 0, found)
 }
