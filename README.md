@@ -18,6 +18,7 @@ It's written in Stet, whose pages are experimental. It has been tried only in Ch
 - **Rehearse.** Slide the white flag through the show, and the blue one to when the viewer joins. The phone shows her cheapest checkout, and why each of her coupons is or isn't in it.
 - **How many** is on the phone when its product's limit is over 1. A chosen number stays as the playhead moves or the product changes, and counts as the limit where it's over it. It isn't saved, and goes back to "Cheapest" when the show is replaced.
 - **Check.** A loss or a claim comes with when to join, what to claim and when to buy. **Show on phone** plays it back, and chooses its number under **How many** if the product has that. If a loss's order has other coupons than her cheapest, the phone shows the loss's, with a note under it, until the playhead, the viewer, the product, the number or the show changes.
+- **Paid back to me** is a box in a coupon's form. A ticked coupon's caption ends in "paid back". What an order gets back is in its loss's sentence and under the phone, when it's over zero. If there's a tick and no loss, the Findings tab says that what's paid back was counted.
 - The **Show** menu has the settings, an empty show, a download, and the findings as text. **?** lists the keys.
 - **Undo** goes back through every edit since the page was loaded, or since another tab's last edit.
 - **Saving** happens at each edit, but a crash of the browser may lose the last minute's edits. If the saved show can't be read, the page says so and opens the sample, and offers no download of it. After the next edit, its text is only in the browser's storage, under `show.unread`.
@@ -48,7 +49,7 @@ The brief left most of these open, so they're this page's choices.
 - In a claim's finding, "each" follows the night's lowest when the order in its steps is for several, and the newcomer's price when hers is. The price that the host calls the lowest never has it.
 - A newcomer joins and buys in the same minute, as cheaply as she can. If one pays more than the night's lowest in any minute of a claim that holds, its finding gives the most that one pays, and the first minute at which one pays that.
 - A chart has each minute's lowest price each, and that order's cost for each item, which is rounded up in the same way. It shades the minutes that have a loss, with red from the cost down to the price. Where the price isn't under the cost, as when the cheapest order loses under a cent for each item or only another order loses, the red is a thin strip at the cost. The lines leave out what's paid back, so a price can be under the cost with no shading.
-- A show has 10 to 360 minutes, and up to 20 products, 24 coupon drops and 200 clips. In that largest show, an edit took about 0.35 s with every limit per order at 1, and **about 2.1 s with every limit at 10.** When all the drops overlapped and the host claimed every product all night, it took about 0.4 s and 2.6 s.
+- A show has 10 to 360 minutes, and up to 20 products, 24 coupon drops and 200 clips. In that largest show, an edit took about 0.35 s with every limit per order at 1, and **about 2.1 s with every limit at 10.** When all the drops overlapped and the host claimed every product all night, it took about 0.4 s and 2.6 s. Ticked coupons need a second search, which made an edit about 1.5 times as slow with limits of 1, and **about twice as slow with limits of 10.**
 
 ## What's proved
 
@@ -60,10 +61,12 @@ The brief left most of these open, so they're this page's choices.
 - **The purchase that's found for the phone is possible, and is her cheapest.** No other number of items, choice of coupons or time of claiming has a lower price each in that minute, or the same with fewer items. With a number chosen, it's for that number or the limit, whichever is less. Either way, no order for the same number has a lower total.
 - **Every low price comes with its purchase.** Each product's lowest price, and each price below cost, has claims and a purchase time that work for a viewer who joins when it says. No order within the limit has a lower price each, or gets it any earlier.
 - **A product's chart is given a price in just the minutes when it's on sale,** and that's the lowest price each that anyone can get then. The cost that it's given is that order's, for each item.
-- **No loss is missed.** If any order within the limit loses money, its minute is listed. In each of a loss's minutes, its number, total and cost are those of the order that loses the most, and none with fewer items loses as much.
+- **What's paid back on an order is, to the cent, what its ticked coupons took off it.** The shop is out of pocket for just the other coupons, and never takes in more than the items' price before coupons. With no box ticked, nothing is paid back, and the shop keeps the total less the cost.
+- **Ticking a box changes no price.** Each viewer's cheapest order has the same number and total in every minute, the night's lowest is the same price, and so is the right verdict on each minute of a host's claim. That's for any show that's accepted. That the steps and the newcomer's warning stay the same too is only tested.
+- **No loss is missed.** If any order within the limit loses money after what's paid back, its minute is listed, whichever coupons it spends. In each of a loss's minutes, its number, total, amount paid back and cost are those of the order that loses the most. None with fewer items loses as much, and nor does one for as many with a lower total.
 - **No order within the limit leaves the shop less than a product's worst margin.** Some order in its minute leaves just that, and none does earlier. It's negative exactly when the product has a price below cost.
 - **Each minute of a host's claim gets the right verdict.**
-- **A product's losses and verdicts are each listed once, and whole.** No minute is in two losses or has two verdicts, and two that touch differ in number, total, cost or verdict.
+- **A product's losses and verdicts are each listed once, and whole.** No minute is in two losses or has two verdicts, and two that touch differ in number, total, amount paid back, cost or verdict.
 - **Each stretch in which a claim holds has its purchase, and is warned about exactly when a newcomer has to pay more for each item in one of its minutes.** The warning is for the first who pays the most, and her price is her cheapest.
 - **A flash is judged to do nothing exactly when its price isn't under its product's list price.** Deleting such a clip leaves every viewer just the purchases that she had, at the same prices. While any other flash runs, its product's price is under the list price. Both are for any show that's accepted.
 
@@ -82,10 +85,10 @@ On the timeline, given where a row's clips are and how wide their captions are, 
 
 The proofs stop at each product's audit, at the judgment of each flash and at the phone's purchase. No claim covers what's drawn or put into words.
 
-- **Against a slow model,** which shares no code with the rules, on random shows of up to four products, ten coupons and 360 minutes. The search and the audit are compared with it directly. These are read back from the page and compared on 110 of the shows, 50 of which have limits of up to 10, and also with answers worked out by hand on fixed ones:
+- **Against a slow model,** which shares no code with the rules, on random shows of up to four products, ten coupons and 360 minutes. The search and the audit are compared with it directly. These are read back from the page and compared on 140 of the shows, 80 of which have limits of up to 10 and 30 of those ticked coupons, and also with answers worked out by hand on fixed ones:
   - each finding's sentence and steps, their order, the counts at the top, the copied text, and **Show on phone**
   - the Products tab
-  - the phone's receipt, for the cheapest order and for a chosen number, what the shop keeps, her coupons and why each is or isn't used, and the stream's bubbles
+  - the phone's receipt, for the cheapest order and for a chosen number, what's paid back, what the shop keeps, her coupons and why each is or isn't used, and the stream's bubbles
   - the charts and their shading, and the false minutes on a claim's clip
 - When the note about larger orders is shown and copied, on random shows. On those without it, three at once cost no less each than one, apart from rounding.
 - That the page marks and lists each flash that's judged to do nothing, and no other. The hollow bar's look was checked only by eye.
@@ -93,6 +96,8 @@ The proofs stop at each product's audit, at the judgment of each flash and at th
 - Which product a clip is about. The proofs about accepting a show and deleting a product share that with the code.
 - Measuring and drawing the captions. Their boxes are read back from the browser on random shows, at four window widths.
 - That a limit outside 1 to 10 is refused in the form and in a file, and that an older show opens with every limit at 1.
+- That the box is saved, undone and shared, that it marks the caption, and that an older show opens with none ticked.
+- That the phone plays back a loss's order where it isn't her cheapest, and when it goes back to that.
 - That a show reads back as it was saved, and that an amount is read as it was typed.
 - That what the keys are on stays in sight on the timeline, and that the Products tab and the stream's bubbles aren't cut off.
 - The rest of the timeline, which product is on air, the pointer and the keys, the forms, undo, saving, two tabs, and opening a file.
