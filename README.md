@@ -53,28 +53,49 @@ The brief left most of these open, so they're this page's choices.
 
 ## What's proved
 
-`is_possible`, in site/src/rules/checkout.stet, defines a purchase that keeps those rules. For every show, whenever the calculation returns:
+The proofs are about what the page works out, and not about how it's shown, worded or stored. An order here is one that the rules above allow: for one product, and within its limit. So **nothing is proved of baskets or larger orders.** `is_possible`, in site/src/rules/checkout.stet, states those rules for the prover.
 
-- **Prices are exact, and in the stated order.** The first discount works on the total of all the items, and each takes off the right number of cents from what the one before it left. The price each is rounded up to the cent. No receipt has two coupons of one kind, two that can't be combined, or one whose minimum spend isn't met. Nobody pays over the list price.
+### Prices
+
+- **Prices are exact, and discounts come in the stated order.** The first works on the total of all the items, and each takes the right number of cents off what the one before it left. The price each is rounded up to the cent, and is never over the list price.
+- **A receipt keeps the coupons' rules.** It never has two coupons of one kind, two that can't be combined, or one whose minimum spend isn't met.
 - **A viewer never holds a coupon that was offered only before she joined,** and never spends one that has expired or hasn't dropped.
-- **No order that's found is over its product's limit,** whether it's for the phone, a lowest price, a margin, a loss or a claim.
-- **The purchase that's found for the phone is possible, and is her cheapest.** No other number of items, choice of coupons or time of claiming has a lower price each in that minute, or the same with fewer items. With a number chosen, it's for that number or the limit, whichever is less. Either way, no order for the same number has a lower total.
-- **Every low price comes with its purchase.** Each product's lowest price, and each price below cost, has claims and a purchase time that work for a viewer who joins when it says. No order within the limit has a lower price each, or gets it any earlier.
-- **A product's chart is given a price in just the minutes when it's on sale,** and that's the lowest price each that anyone can get then. The cost that it's given is that order's, for each item.
-- **What's paid back on an order is, to the cent, what its ticked coupons took off it.** The shop is out of pocket for just the other coupons, and never takes in more than the items' price before coupons. With no box ticked, nothing is paid back, and the shop keeps the total less the cost.
-- **Ticking a box changes no price.** Each viewer's cheapest order has the same number and total in every minute, the night's lowest is the same price, and so is the right verdict on each minute of a host's claim. That's for any show that's accepted. That the steps and the newcomer's warning stay the same too is only tested.
-- **No loss is missed.** If any order within the limit loses money after what's paid back, its minute is listed, whichever coupons it spends. In each of a loss's minutes, its number, total, amount paid back and cost are those of the order that loses the most. None with fewer items loses as much, and nor does one for as many with a lower total.
-- **No order within the limit leaves the shop less than a product's worst margin.** Some order in its minute leaves just that, and none does earlier. It's negative exactly when the product has a price below cost.
-- **Each minute of a host's claim gets the right verdict.**
-- **A product's losses and verdicts are each listed once, and whole.** No minute is in two losses or has two verdicts, and two that touch differ in number, total, amount paid back, cost or verdict.
-- **Each stretch in which a claim holds has its purchase, and is warned about exactly when a newcomer has to pay more for each item in one of its minutes.** The warning is for the first who pays the most, and her price is her cheapest.
-- **A flash is judged to do nothing exactly when its price isn't under its product's list price.** Deleting such a clip leaves every viewer just the purchases that she had, at the same prices. While any other flash runs, its product's price is under the list price. Both are for any show that's accepted.
+- **No order that's found is over its product's limit.**
+- **Her cheapest order is one that she can make, and none in that minute has a lower price each,** or the same with fewer items. It has the lowest total for its number, and so does an order whose number is chosen under "How many". The phone shows this order, except while it plays back a loss that spends other coupons.
+- **Every low price comes with steps that work.** For a product's lowest price, and for each loss, a viewer who joins, claims and buys when it says pays just that.
+- **Nobody beats a product's lowest price each,** or gets it any earlier.
+- **A chart has a price in just the minutes when its product is on sale.** It's the lowest price each that anyone can get then, and the cost beside it is that order's, for each item.
 
-Which minutes a clip covers, when a product is on sale, what an order costs with its gifts, when the host is making a claim, the price each, and that the price paid is the receipt's last line are each proved against a second statement of the rule. The audit of a product can panic only if the stack runs out or a sum of money passes 64 bits, and the proofs that speak of a cost assume that its sum doesn't. The dearest order that the limits allow costs 209 million, which is tested.
+### Losses, and what's paid back
 
-**A show is accepted exactly if it's within the limits,** no two products or clips share an id, and each clip ends in time and names no missing product. Moving or deleting a clip, or deleting a product, does just that, and can't make an accepted show one that's refused. Saving a clip or a product replaces the one with its id, or else adds it, and keeps all the others. A dragged clip goes as far as it's asked to, unless it reaches an end of the show or one minute's length. Switching a pair of kinds changes no other pair.
+- **No loss is missed.** If any order loses money after what's paid back, its minute is listed, whichever coupons it spends.
+- **A loss gives the order that loses the most** in each of its minutes. A tie goes to the fewest items, and then to the lowest total.
+- **No order leaves the shop less than a product's worst margin.** Some order in its minute leaves just that, and none does earlier. It's negative exactly when the product has a loss.
+- **What's paid back on an order is, to the cent, what its ticked coupons took off it.** The shop bears just the other coupons, and never takes in more than the price before coupons. With no box ticked, nothing is paid back.
+- **Ticking a box changes no price.** Each viewer's cheapest order keeps its number and total, and the night's lowest and the verdicts on the host's claims stay the same. That a claim's steps and its warning about a newcomer stay the same too is only tested.
 
-On the timeline, given where a row's clips are and how wide their captions are, **no caption is given room that's another clip's or caption's, or outside the show,** and each is given its whole width if there's that much free around its clip.
+### The host's claims, and flash prices
+
+- **Each minute of a host's claim gets the right verdict.** It holds exactly when somebody can get the night's lowest price each in that minute.
+- **A claim that holds comes with steps that work.** It has a warning exactly when a newcomer has to pay more for each item in one of its minutes. The warning gives the most that one has to pay, and the first minute in which one does.
+- **No loss or verdict of a product's is listed twice, or in pieces.** Two that touch differ in number, total, amount paid back, cost or verdict.
+- **A flash is judged to do nothing exactly when its price isn't under its product's list price.** Deleting such a clip changes nobody's purchases or prices. While any other flash runs, its product's price is under the list price.
+
+### Edits and captions
+
+The proofs about an edit are about the show as one tab has it. They don't cover keeping another tab's edits, and REVIEWS.md has a case in which one is lost.
+
+- **A show is accepted exactly if it's within the limits,** no two products or two clips share an id, and no clip runs past the end or names a missing product. Moving or deleting something never makes an accepted show one that's refused.
+- **Moving or deleting a clip changes nothing else.** A moved clip goes as far as it's asked to, unless it reaches an end of the show or is down to one minute.
+- **Deleting a product also deletes its clips,** including any coupon that's for it alone, and nothing else.
+- **Saving a clip or a product replaces the old one, or else adds it,** and keeps all the others. Switching a pair of kinds changes no other pair.
+- **No caption is given room that's another clip's or caption's, or outside the show.** Each gets its whole width if that much is free around its clip. Measuring the captions is only tested.
+
+### What the proofs assume
+
+They hold for every accepted show, as long as the calculation finishes. Checking a product can fail only if the stack runs out or a sum of money passes 64 bits. The dearest order that the limits allow costs 209 million, far under that, and is tested.
+
+The proofs share some definitions with the code, such as when a product is on sale and what an order costs with its gifts. Those are proved against a second statement of the rule, apart from which product a clip is about, which is only tested.
 
 ## What's checked as it runs
 
@@ -82,8 +103,6 @@ On the timeline, given where a row's clips are and how wide their captions are, 
 - The clips in one row of the timeline don't overlap, which the proof about captions relies on.
 
 ## What's only tested
-
-The proofs stop at each product's audit, at the judgment of each flash and at the phone's purchase. No claim covers what's drawn or put into words.
 
 - **Against a slow model,** which shares no code with the rules, on random shows of up to four products, ten coupons and 360 minutes. The search and the audit are compared with it directly. These are read back from the page and compared on 140 of the shows, 80 of which have limits of up to 10 and 30 of those ticked coupons, and also with answers worked out by hand on fixed ones:
   - each finding's sentence and steps, their order, the counts at the top, the copied text, and **Show on phone**
