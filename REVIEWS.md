@@ -36,3 +36,47 @@ README.md names or allows each of these. I tried them, and they could hurt.
 6. **A caption that's cut short hides "paid back",** and the tooltip doesn't have it. In a two-hour show, with a drop every ten minutes that's valid for five, ticked and unticked coupons all read "Platform…". A wrong tick hides losses, and there it shows only in the form.
 7. **Key presses pile up in a large show,** since each takes a whole edit's time. With two windows open on the slowest show, 20 quick presses of an arrow took about 45 s to finish.
 8. **A flash that runs only while its product isn't on sale does nothing, and isn't marked.**
+
+## 2027-01-09, second review, at 232d5de
+
+Two small bugs, both in how a right answer is drawn. I saw no wrong price or verdict, and no panic. The code is as it was at the first review, so its bug is still open.
+
+### What I tried
+
+It was all on the built page, in Chromium. I read the search, and didn't compare it with a model again.
+
+- About 3,000 random steps by mouse and keys: drags, every form, deletes, settings, Undo and Redo. After each, I compared the saved show with one worked out separately. They agreed, apart from one drag that ended a minute short because the window's scrollbar came and went. 405 times, the timeline, charts and findings matched those of a fresh load.
+- Touch, at two widths: a tap, a swipe, a held drag, a canceled one and two fingers.
+- A flicked drag, a lost mouse-up, and a drag during playback. Clicks on the charts, a held Delete, shortcuts after the focus is lost, and saving twice in a slow show.
+- 19 files edited by hand, with extreme ids, odd numbers, repeated keys, deep nesting and markup. Downloads with odd titles, opened again. Blocked storage, which the page reports.
+- A form left open while another tab deletes its product, moves the start or replaces the show.
+- Long names, Arabic and Hebrew names, short windows and high contrast.
+- A largest show with 1,181 losses and false claims. An edit took 2.5 s, and playback kept time.
+
+### Bug 1: a chart prints one price over another
+
+**Input.** In the sample, set Welcome's "Valid for" to 27. The Headphones are then $71.40 at 20:32, and $75.65 from 20:33.
+
+**Right answer.** Each price that the chart prints can be read, above all the night's lowest, which is what the page is for.
+
+**What it did.** It printed "$75.65" on top of "$71.40", so that neither could be read. The two overlapped in windows 1,000, 1,280, 1,400 and 1,920 pixels wide. The row's label and the findings were right.
+
+### Bug 2: an Arabic or Hebrew name scrambles the numbers after it
+
+**Input.** In the sample, rename the Early bird coupon to `خصم مبكر`, and the Headphones to `سماعات`.
+
+**Right answer.** The coupon's caption has its name and then "15% off", and the first loss is headed 20:32–20:36, as with any other name. The forms accept these names.
+
+**What it did.** From left to right, the caption read "15 · NAME% off", and the loss was headed "20:36–20:32 NAME". With Hebrew names, Welcome's caption read "$5 · NAME off", and the Espresso Maker's loss "21:15–21:08".
+
+### For the owner to decide
+
+These go on from the first list. README.md allows the first three.
+
+9. **A product that another tab deleted comes back without its clips, and they're gone for good.** Open the Headphones' form, delete them in a second tab, and save the form. They're "never on sale", their five clips and two losses are gone, and Undo brings those back in neither tab. The second tab still says "Undo brings them back."
+10. **One key press in another tab makes a replaced show unrecoverable.** Load the sample over your own show, and move a clip in a second tab. No copy of yours is left. The question before replacing warns of this, but offers no download.
+11. **Moving the start in another tab can stretch a clip.** Type 20:30 as Early bird's "Until", start the show at 19:30 in a second tab, and save the form. The drop runs 19:42–20:30, which is 48 minutes where 18 were meant.
+12. **A form's refusal can be out of sight.** In a window 600 pixels high, type 12.5 as Early bird's "Percent off" and press Enter. Nothing seems to happen, as the message is below the part of the form that shows.
+13. **After "Show on phone", a new clip starts with that finding's product.** Play back the Headphones' loss, and double-click the Gifts track during the Sneakers' segment. The form offers the Headphones. If that's missed, the gift's cost goes to the wrong product.
+14. **A misspelled field in a file is ignored without a word.** With Big spender's `min_spend` written as `minspend`, the sample opens with no minimum on it, and 10 losses in place of 3.
+15. **In high-contrast mode, the timeline loses its marks.** The playhead's line and the losses' shading vanish, a coupon's drop looks like the time that it stays valid, and false claims look like true ones. The findings can still be read.
