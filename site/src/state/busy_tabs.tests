@@ -1,6 +1,7 @@
 // Windows that edit the show before they've heard what the others saved.
 import json
-import test_tabs { BrowserTab, css, open_blank_tab, wait }
+import random
+import test_tabs { BrowserTab, css, open_blank_tab, open_tab, wait }
 import ../rules/coupon { Coupon, Kind }
 import ../rules/money { Money }
 import ../rules/sample { friday_night }
@@ -136,7 +137,7 @@ test "of two moves of one coupon at once, the window whose move is gone says so 
 }
 
 test "an edit that follows another tab's isn't taken for a loss" {
-  (first, second) = (test_tabs.open_tab("/"), test_tabs.open_tab("/"))
+  (first, second) = (open_tab("/"), open_tab("/"))
   nudge(first, "Welcome", "right")
   wait(1s)
   nudge(second, "Welcome", "left")
@@ -144,4 +145,123 @@ test "an edit that follows another tab's isn't taken for a loss" {
   for tab in [first, second] {
     expect tab.is_visible("Welcome coupon, 20:02–20:07") and not has_message(tab)
   }
+}
+
+// Each step clicks its target, or types in it if it has a text. A show that has the edit has
+// `mark` in its JSON, or lacks it if the edit is a deletion.
+data Edit { steps: List<(Text, Text)>, mark: Text, is_deletion: Bool = false }
+
+fn in_form(openers: [Str], entries: [(Str, Str)], mark: Str) -> Edit {
+  var steps = List<(Text, Text)>()
+  for target in openers { steps.push((target, "")) }
+  for (label, text) in entries { steps.push((label, text)) }
+  Edit { steps: steps + [("Save", "")], mark }
+}
+
+fn of_clip(name: Str, entries: [(Str, Str)], mark: Str) -> Edit {
+  in_form([css(".clip[aria-label^='{name}']")], entries, mark)
+}
+
+fn of_product(name: Str, entry: (Str, Str), mark: Str) -> Edit {
+  in_form(["Products", "Edit {name}"], [entry], mark)
+}
+
+fn of_settings(entry: (Str, Str), mark: Str) -> Edit {
+  in_form(["Show", "Settings…"], [entry], mark)
+}
+
+fn by_clicks(targets: [Str], mark: Str, is_deletion: Bool = false) -> Edit {
+  Edit { steps: targets.map(target => (copy target, "")), mark, is_deletion }
+}
+
+fn Edit.make(self, tab: BrowserTab) {
+  for (target, text) in @steps {
+    if text.is_empty() { tab.click(target) } else { tab.type(target, text) }
+  }
+}
+
+fn Edit.is_in(self, saved: Str) -> Bool { saved.contains(@mark) != @is_deletion }
+
+// No two of these change the same field.
+fn unrelated_edits() -> List<Edit> {
+  [
+    of_settings(("Title", "Saturday"), "Saturday"),
+    of_settings(("Length", "100"), `"length":100`),
+    of_product("Headphones", ("Cost to you", "77.77"), "77.77"),
+    of_product("Headphones", ("Limit per order", "3"), `"limit":3`),
+    of_clip("Welcome", [("From", "20:01")], `"start":1,`),
+    of_clip("Welcome", [("Name", "Hello")], "Hello"),
+    of_clip("Welcome", [("Amount off", "8.88")], "8.88"),
+    of_clip("Sneakers flash", [("Flash price", "66.66")], "66.66"),
+    in_form(["Add a gift"], [("Gift", "Socks"), ("Cost to you", "2")], "Socks"),
+    by_clicks(["Face mask gift, 20:06–20:18", "Delete"], "Face mask", is_deletion: true),
+    by_clicks(["Coupon rules", "Brand + Shop"], `["brand","shop"]`),
+    by_clicks(["Coupon rules", "Brand + Fan club"], `["brand","fan"]`, is_deletion: true),
+  ]
+}
+
+test "edits to different things are all kept, however late each window hears of the others" {
+  set_time_limit(120s)
+  seed = each(0..8)
+  var rng = random.new(u64(seed)), edits = unrelated_edits()
+  rng.shuffle(edit edits)
+  edits.truncate(8)
+  var windows = open_windows(2 + seed % 2, friday_night)
+  for made in edits {
+    expect not made.is_in(json.encode(friday_night))
+    windows.act(rng.below(windows.tabs.size), tab => made.make(tab))
+    at = rng.below(windows.tabs.size)
+    unheard = windows.saves.size - 1 - windows.heard[at]
+    if unheard > 0 { windows.hear(at, windows.heard[at] + 1 + rng.below(unheard)) }
+  }
+
+  windows.settle()
+  for made in edits { expect made.is_in(windows.saves[windows.saves.size - 1]) }
+  for tab in windows.tabs { expect not has_message(tab) }
+}
+
+// One show can't have both edits of a pair.
+fn rival_edits() -> List<(Edit, Edit)> {
+  removal = by_clicks(["Products", "Edit Headphones", "Delete"], "Headphones", is_deletion: true)
+  [
+    (of_settings(("Title", "Saturday"), "Saturday"), of_settings(("Title", "Sunday"), "Sunday")),
+    (
+      of_clip("Early bird", [("Percent off", "12")], "[12,20.00]"),
+      of_clip("Early bird", [("Most off", "7")], "[15,7.00]"),
+    ),
+    (removal, of_clip("Travel case", [("Gift", "Pouch")], "Pouch")),
+    (removal, in_form(["Add a gift"], [("Gift", "Socks"), ("Cost to you", "2")], "Socks")),
+    (
+      by_clicks(["Show", "Start an empty show", "Replace"], "Untitled show"),
+      of_product("Sneakers", ("Cost to you", "44.44"), "44.44"),
+    ),
+  ]
+}
+
+test "of two edits that can't both stand, one is kept and the other's window says that it's lost" {
+  set_time_limit(120s)
+  (one, other) = rival_edits()[each(0..rival_edits().size)]
+  edits = if each(true, false) { [one, other] } else { [other, one] }
+  var windows = open_windows(2, friday_night)
+  for at, made in edits { windows.act(at, tab => made.make(tab)) }
+  windows.settle()
+  saved = windows.saves[windows.saves.size - 1]
+  expect edits.count(made => made.is_in(saved)) == 1
+  for at, made in edits {
+    expect has_message(windows.tabs[at]) == not made.is_in(saved)
+  }
+}
+
+// A tab that was frozen has missed the news, but can read what's saved.
+test "an edit keeps what another tab saved while this one wasn't listening" {
+  set_time_limit(120s)
+  edits = unrelated_edits()
+  at = each(0..edits.size)
+  (theirs, mine) = (edits[at], edits[(at + 1) % edits.size])
+  [other, tab] = open_windows(2, friday_night).tabs else panic("there are two")
+  theirs.make(other)
+  tab.store(:local, "show", other.stored(:local, "show"), is_heard: false)
+  mine.make(tab)
+  saved = tab.stored(:local, "show") else ""
+  expect theirs.is_in(saved) and mine.is_in(saved) and not has_message(tab)
 }
