@@ -23,6 +23,8 @@ It's written in Stet, whose pages are experimental. It has been tried only in Ch
 - **Undo** goes back through every edit since the page was loaded, or since another tab's last edit.
 - **Saving** happens at each edit, but a crash of the browser may lose the last minute's edits. If the saved show can't be read, the page says so and opens the sample, and offers no download of it. After the next edit, its text is only in the browser's storage, under `show.unread`.
 - **Two tabs** share the show. An open form takes the other tab's changes in each field that hasn't been changed here. Saving a form for something that the other tab deleted brings it back.
+- **Edits at the same time** in two tabs are both kept if they're to different things, or to different fields of one. They can't both be kept if they move the same clip, give one field two values, change what the other deletes, or together make a show that would be refused. One of them is then dropped whole, and its tab says "Another tab saved at the same time, and a change made here was lost." until that's closed, even after a reload.
+- **The limit:** it's the tab that made an edit that puts it back or reports it, once it hears of the save that overwrote it. So **an edit can still be lost with no message if its tab is closed or reloaded while another tab is still catching up.** In a large show, let both come to rest first. A tab that's still running an older version of this page does neither, and its saves can bring up the message when nothing was lost.
 
 The sample has three prices below cost and two false claims. To mend three of the five, drag the Early bird coupon eight minutes earlier.
 
@@ -83,13 +85,16 @@ The proofs are about what the page works out, and not about how it's shown, word
 
 ### Edits and captions
 
-The proofs about an edit are about the show as one tab has it. They don't cover keeping another tab's edits, and REVIEWS.md has a case in which one is lost.
-
 - **A show is accepted exactly if it's within the limits,** no two products or two clips share an id, and no clip runs past the end or names a missing product. Moving or deleting something never makes an accepted show one that's refused.
 - **Moving or deleting a clip changes nothing else.** A moved clip goes as far as it's asked to, unless it reaches an end of the show or is down to one minute.
 - **Deleting a product also deletes its clips,** including any coupon that's for it alone, and nothing else.
 - **Saving a clip or a product replaces the old one, or else adds it,** and keeps all the others. Switching a pair of kinds changes no other pair.
 - **No caption is given room that's another clip's or caption's, or outside the show.** Each gets its whole width if that much is free around its clip. Measuring the captions is only tested.
+
+### Two tabs
+
+- **Joining two tabs' edits undoes neither.** When they can be joined, any product or clip that one tab left alone is as the other has it, and so are the title, the start, the length and the currency. The joined show is an accepted one. The rest is only tested: that unrelated edits can be joined at all, the coupon rules, and the fields of something that both tabs changed.
+- **A save that's marked as having all of a tab's edits is left alone,** and no loss is reported. That the marks are true, and so that every edit ends up kept or reported, is only tested.
 
 ### What the proofs assume
 
@@ -119,6 +124,7 @@ The proofs share some definitions with the code, such as when a product is on sa
 - That the phone plays back a loss's order where it isn't her cheapest, and when it goes back to that.
 - That a show reads back as it was saved, and that an amount is read as it was typed.
 - That what the keys are on stays in sight on the timeline, and that the Products tab and the stream's bubbles aren't cut off.
+- That edits at the same time are kept or reported, in two or three windows that hear of each other's saves late and in random order, and in up to four without the page.
 - The rest of the timeline, which product is on air, the pointer and the keys, the forms, undo, saving, two tabs, and opening a file.
 
 ## The code

@@ -49,6 +49,11 @@ pub fn open_show(plan: Show) -> BrowserTab {
   tab
 }
 
+// The show that's in the browser's storage, without the record of which tabs edited it.
+pub fn saved_show(tab: BrowserTab) -> Show? {
+  json.try_decode<Show>(try tab.stored(:local, "show"))
+}
+
 // This leaves the Products tab open.
 pub fn set_limit(tab: BrowserTab, product: Str, limit: Str) {
   tab.click("Products")

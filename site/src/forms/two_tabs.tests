@@ -1,5 +1,6 @@
 // Has the same form open in two tabs, and changes a different field in each.
 import test_tabs { BrowserTab, css, open_tab, wait }
+import ../helpers { saved_show }
 
 with test_tabs
 
@@ -80,7 +81,7 @@ test "two tabs that each change a field save the show that one would by changing
     expect tab.count(css("dialog")) == 0
   }
 
-  expect second.stored(:local, "show") == alone.stored(:local, "show")
+  expect saved_show(second) == saved_show(alone) and saved_show(alone) is not none
 }
 
 test "a clip's form says when its product has been deleted, and can be saved with another" {

@@ -2,6 +2,7 @@
 import json
 import random
 import test_tabs { BrowserTab, css, open_blank_tab, open_tab, wait }
+import ../helpers { saved_show }
 import ../rules/coupon { Coupon, Kind }
 import ../rules/money { Money }
 import ../rules/sample { friday_night }
@@ -136,6 +137,21 @@ test "of two moves of one coupon at once, the window whose move is gone says so 
   expect not has_message(loser)
 }
 
+test "two losses get one message, which can be closed while a form is open" {
+  var windows = open_windows(2, friday_night)
+  for coupon in ["Welcome", "Early bird"] {
+    for at in [0, 1] { windows.act(at, tab => nudge(tab, coupon, "right")) }
+    if coupon == "Early bird" { windows.tabs[0].click("Add a gift") }
+    windows.settle()
+  }
+
+  tab = windows.tabs[0]
+  expect tab.count(css("[data-kind]", showing: message)) == 1
+  tab.click("OK")
+  wait(1s)
+  expect not has_message(tab) and tab.count(css("dialog")) == 1
+}
+
 test "an edit that follows another tab's isn't taken for a loss" {
   (first, second) = (open_tab("/"), open_tab("/"))
   nudge(first, "Welcome", "right")
@@ -190,7 +206,7 @@ fn unrelated_edits() -> List<Edit> {
     of_product("Headphones", ("Cost to you", "77.77"), "77.77"),
     of_product("Headphones", ("Limit per order", "3"), `"limit":3`),
     of_clip("Welcome", [("From", "20:01")], `"start":1,`),
-    of_clip("Welcome", [("Name", "Hello")], "Hello"),
+    of_clip("Welcome", [("Name", "Welcome back")], "Welcome back"),
     of_clip("Welcome", [("Amount off", "8.88")], "8.88"),
     of_clip("Sneakers flash", [("Flash price", "66.66")], "66.66"),
     in_form(["Add a gift"], [("Gift", "Socks"), ("Cost to you", "2")], "Socks"),
@@ -259,9 +275,39 @@ test "an edit keeps what another tab saved while this one wasn't listening" {
   at = each(0..edits.size)
   (theirs, mine) = (edits[at], edits[(at + 1) % edits.size])
   [other, tab] = open_windows(2, friday_night).tabs else panic("there are two")
+  nudge(tab, "Thank you", "right")
+  other.store(:local, "show", tab.stored(:local, "show"))
   theirs.make(other)
   tab.store(:local, "show", other.stored(:local, "show"), is_heard: false)
   mine.make(tab)
   saved = tab.stored(:local, "show") else ""
   expect theirs.is_in(saved) and mine.is_in(saved) and not has_message(tab)
+
+  // Undo takes back the new edit, and goes no further.
+  tab.click("Undo")
+  expect saved_show(tab) == saved_show(other) and tab.is_disabled("Undo")
+}
+
+test "a tab doesn't put its edits back in storage that was emptied" {
+  tab = open_tab("/")
+  nudge(tab, "Welcome", "right")
+  tab.store(:local, "show", none)
+  wait(1s)
+  expect tab.stored(:local, "show") is none
+  nudge(tab, "Early bird", "right")
+  expect tab.is_visible("Welcome coupon, 20:02–20:07") and not has_message(tab)
+  expect tab.is_visible("Early bird coupon, 20:13–20:17")
+}
+
+test "edits that couldn't be saved stay on the page, and can be undone" {
+  tab = open_tab("/")
+  full_from = each(0, 1)
+  for press in 0..4 {
+    tab.set_storage_full(press >= full_from)
+    nudge(tab, "Welcome", "right")
+  }
+
+  expect tab.is_visible("Welcome coupon, 20:06–20:11")
+  for _ in 0..4 { tab.press("ctrl+z") }
+  expect tab.is_visible("Welcome coupon, 20:02–20:07") and not has_message(tab)
 }

@@ -1,9 +1,13 @@
 // The show that's being planned, which is saved in the browser at each change.
+import format { Flat }
+import json
 import storage
 import extra/undo
+import widgets/toasts
 import ../rules/audit { Audit, audit }
 import ../rules/clock
 import ../rules/edits { Move, Refusal }
+import ../rules/journal { Journal, Saved }
 import ../rules/money { Money }
 import ../rules/sample
 import ../rules/show { Show }
@@ -11,10 +15,15 @@ import ../rules/span { Span }
 
 live saved = storage.slot(
   "show",
-  sample.friday_night,
+  Saved { show: Flat(sample.friday_night) },
   from_text: read_saved,
   on.outside_change: take_outside_change(),
 )
+
+var my_edits = Journal(Random.below(1 << 48))
+
+// Whether an edit of this tab's was lost, and the message about it is yet to be closed.
+live has_lost_edit = storage.slot("lost edit", false, area: :session, shows_notice: false)
 
 // No step is forgotten, since one may hold the only copy of a show that was replaced.
 var history = undo.History<Show>.new(1 << 56)
@@ -22,26 +31,52 @@ var history = undo.History<Show>.new(1 << 56)
 // A drag is drawn and audited as it goes, but is only saved when it's dropped.
 var drag: Move? = none
 
-pub live show = with_move(@saved.value, @drag)
+live current = @saved.value.show.value
+pub live show = with_move(@current, @drag)
 pub live audits = @show.products.map(product => audit(@show, product))
 pub live can_undo = @history.can_undo()
 pub live can_redo = @history.can_redo()
 pub live is_unreadable = @saved.is_unreadable
 
-fn read_saved(text: Str) -> Show? {
-  some(edits.read_show(text)) catch _ { none }
+fn read_saved(text: Str) -> Saved? {
+  found = try json.try_decode<Saved>(text)
+  edits.check(found.show.value) catch _ { return none }
+  found
 }
 
 // Undo would erase another tab's work, so the history ends when that saves.
 fn take_outside_change() {
   @drag = none
   @history.clear()
+
+  // Storage that was emptied isn't a save that lacks this tab's edits.
+  if @saved.found is none { @my_edits.clear() } else { save_my_edits() }
 }
 
-// A drag ends here too, since its clip may be gone.
-fn save(plan: Show) {
+// Saves the change from what this tab shows to `plan`, on top of the newest show that it can read,
+// and returns that one. A drag ends here too, since its clip may be gone.
+fn save(plan: Show) -> ignorable Show {
   @drag = none
-  @saved.set(plan)
+  shown = copy @current
+  @saved.read_again()
+  newest = copy @current
+  @my_edits.record(shown, plan)
+  save_my_edits()
+  newest
+}
+
+fn save_my_edits() {
+  var next = copy @saved.value
+  if not @my_edits.replay(edit next) { @has_lost_edit.set(true) }
+  if next != @saved.value { @saved.set(next) }
+}
+
+task report_lost_edit {
+  run while @has_lost_edit.value
+
+  message = "Another tab saved at the same time, and a change made here was lost."
+  _ = await toasts.show_with_button(message, "OK", kind: :error, duration: 0s)
+  @has_lost_edit.set(false)
 }
 
 fn with_move(plan: Show, move: Move?) -> Show {
@@ -52,12 +87,12 @@ fn with_move(plan: Show, move: Move?) -> Show {
 
 // Every edit goes through here, as one step that can be undone.
 pub fn change(make_change: fn(edit Show)) fails Refusal {
-  var next = copy @saved.value
+  var next = copy @current
   make_change(edit next)
   edits.check(next)
-  if next == @saved.value { return }
-  @history.record(@saved.value)
-  save(next)
+  if next == @current { return }
+  before = save(next)
+  @history.record(before)
 }
 
 // This is for an edit that adds nothing, and so can't be refused.
@@ -73,12 +108,12 @@ pub fn finish_move() {
 }
 
 pub fn undo_change() {
-  var plan = copy @saved.value
+  var plan = copy @current
   if @history.undo(edit plan) { save(plan) }
 }
 
 pub fn redo_change() {
-  var plan = copy @saved.value
+  var plan = copy @current
   if @history.redo(edit plan) { save(plan) }
 }
 

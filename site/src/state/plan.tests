@@ -1,5 +1,6 @@
 import random
 import test_tabs { BrowserTab, css, open_tab, wait }
+import ../helpers { saved_show }
 
 with test_tabs
 
@@ -26,15 +27,15 @@ test "Undo goes back through every show of a long session" {
   set_time_limit(5m)
   tab = open_tab("/")
   tab.click("Coupon rules")
-  var rng = random.new(1), shows = List<Text?>()
+  var rng = random.new(1), shows = List<Show>()
   while shows.size < 250 {
     edit_at_random(tab, edit rng)
-    stored = tab.stored(:local, "show")
-    if shows.last() != some(stored) { shows.push(stored) }
+    stored = saved_show(tab) else panic("each edit is saved")
+    if shows.last() != stored { shows.push(stored) }
   }
 
   for earlier in reverse shows {
-    expect tab.stored(:local, "show") == earlier
+    expect saved_show(tab) == earlier
     tab.press("ctrl+z")
   }
 
