@@ -1,4 +1,4 @@
-import test_tabs { css, open_tab }
+import test_tabs { BrowserTab, css, open_tab }
 
 with test_tabs
 
@@ -78,4 +78,34 @@ test "a double click on a track adds something at that minute" {
   tab.point_at(lane, tab.bounding_box(lane).width * 47.5 / 90.0, 12.0)
   tab.double_click(lane)
   expect tab.value("From") == "20:47" and tab.value("Product") == "3"
+}
+
+fn double_click_at(tab: BrowserTab, track: Str, minute: Int) {
+  lane = css(".tint-{track} .lane")
+  box = tab.bounding_box(lane)
+
+  // No clip reaches the very top of its lane.
+  tab.point_at(lane, box.width * (F64(minute) + 0.5) / 90.0, 1.5)
+  tab.double_click(lane)
+}
+
+// Closes the form, and returns the product that it offered.
+fn take_offer(tab: BrowserTab) -> List<Text> {
+  offered = tab.texts(css("[aria-label='Product'] option:checked"))
+  tab.click("Cancel")
+  offered
+}
+
+test "after a loss is played back, a new clip is for the host's product and the phone keeps its own" {
+  tab = open_tab("/")
+  tab.click("Show on phone: Headphones, 20:32–20:36")
+  for (track, minute, product) in [("gift", 80, "Sneakers"), ("flash", 47, "Espresso Maker")] {
+    double_click_at(tab, track, minute)
+    expect take_offer(tab) == [product]
+    expect tab.texts(css(".receipt .item, .clock")) == ["20:32", "Headphones $129.00"]
+  }
+
+  tab.click("Add a coupon drop")
+  expect take_offer(tab) == ["Any product"]
+  expect tab.texts(css(".receipt .item, .clock")) == ["20:32", "Headphones $129.00"]
 }
