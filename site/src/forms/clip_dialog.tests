@@ -109,3 +109,35 @@ test "after a loss is played back, a new clip is for the host's product and the 
   expect take_offer(tab) == ["Any product"]
   expect tab.texts(css(".receipt .item, .clock")) == ["20:32", "Headphones $129.00"]
 }
+
+test "a new clip starts with the host's product, however the phone got its own" {
+  set_time_limit(120s)
+  tab = open_tab("/")
+
+  // Nobody is on air from 20:45 until 21:10, when following the host gives the first product.
+  tab.press_in("Espresso Maker segment, 20:45–21:10", "delete")
+  tab.click(
+    each(
+      "Follow the host",
+      "Shop for Espresso Maker",
+      "Show on phone: Headphones, 20:32–20:36",
+      css("[aria-label='Lowest prices for Sneakers'] .lane"),
+    )
+  )
+
+  for (minute, product) in [
+    (19, "Dew Serum"), (20, "Headphones"), (50, "Dew Serum"), (70, "Sneakers"),
+  ] {
+    tab.type("Playhead", "{minute}")
+    on_phone = tab.texts(css(".phone"))
+    for track in Track.all {
+      expected = if track is :coupon { "Any product" } else { product }
+      tab.click("Add a {track.noun}")
+      expect take_offer(tab) == [expected]
+      double_click_at(tab, track.name, minute)
+      expect take_offer(tab) == [expected]
+    }
+
+    expect tab.texts(css(".phone")) == on_phone
+  }
+}
