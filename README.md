@@ -11,7 +11,7 @@ It's written in Stet, whose pages are experimental. It has been tried only in Ch
 
 ## Using it
 
-- **Plan.** Drag a clip to move it, drag its edge to resize it, and click it to edit it. A track's **+** adds one at the playhead. The tabs under the timeline have the products, and the order and pairing of coupons.
+- **Plan.** Drag a clip to move it, drag its edge to resize it, and click it to edit it. A track's **+** adds one at the playhead, and a double click adds one where it lands. It starts with the product that "Follow the host" gives in that minute, whichever the phone shows, and a coupon starts with "Any product". The tabs under the timeline have the products, and the order and pairing of coupons.
 - **Escape** acts as Cancel in a form, so what was typed is lost.
 - **Amounts** are typed as digits with up to two decimals, as in 1250 or 19.99. Both 1,250 and 1.250 are refused.
 - **Read.** A caption that's too long for its clip runs on into the empty row after it, or else starts before it. It never covers another clip or caption, or passes an end of the show, so it's cut short if there's no room. Of two that need the same gap, the earlier gets it, and one that can't be whole still uses the free room after its clip. Only a clip's bar takes clicks, so the part of a caption outside it counts as empty track.
@@ -125,7 +125,7 @@ The proofs share some definitions with the code, such as when a product is on sa
 - That a show reads back as it was saved, and that an amount is read as it was typed.
 - That what the keys are on stays in sight on the timeline, and that the Products tab and the stream's bubbles aren't cut off.
 - That edits at the same time are kept or reported, in two or three windows that hear of each other's saves late and in random order, and in up to four without the page.
-- The rest of the timeline, which product is on air, the pointer and the keys, the forms, undo, saving, two tabs, and opening a file.
+- The rest of the timeline, which product is on air and which a new clip starts with, the pointer and the keys, the forms, undo, saving, two tabs, and opening a file.
 
 ## The code
 

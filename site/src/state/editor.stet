@@ -26,6 +26,6 @@ pub fn edit_clip(clip: Clip) { @subject = :clip(clip_form.filled(plan.show, clip
 
 pub fn add_clip(track: Track, start: Minute) {
   span = Span { start, end: min(start + track.usual_length, plan.show.length) }
-  product = if track is :coupon { none } else { rehearsal.product_at(start)?.id }
+  product = if track is :coupon { none } else { rehearsal.hosts_product(start)?.id }
   @subject = :new_clip(clip_form.blank(plan.show, new_id(), track, span, product))
 }

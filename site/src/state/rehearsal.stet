@@ -26,7 +26,7 @@ pub live joined: Minute = @arrival.clamp(0, last_minute())
 
 // The product in her checkout is the one that was picked, or else the one that the host is showing.
 pub live pinned = @picked.map(id => plan.show.product(id)) else none
-pub live product = product_at(@now)
+pub live product = @pinned else hosts_product(@now)
 live cheapest = @product.map(it => purchase_of(it)) else none
 
 // Where coupons are paid back, a loss's order may spend other coupons than her cheapest does.
@@ -45,8 +45,9 @@ fn purchase_of(chosen: Product) -> Purchase? {
   }
 }
 
-pub fn product_at(minute: Int) -> Product? {
-  @pinned else plan.show.on_air(minute) else plan.show.products.first()
+// What "Follow the host" gives in this minute.
+pub fn hosts_product(minute: Int) -> Product? {
+  plan.show.on_air(minute) else plan.show.products.first()
 }
 
 pub fn end_replay() { @replayed = none }
