@@ -97,3 +97,36 @@ test "a clip's form says when its product has been deleted, and can be saved wit
   first.click("Save")
   expect first.count(css("dialog")) == 0
 }
+
+// Types `mine` in a coupon's form, saves `theirs` in another tab's, and then saves the first.
+fn save_both(clip: Str, mine: [(Str, Str)], theirs: [(Str, Str)]) -> List<BrowserTab> {
+  tabs: List<BrowserTab> = [mine, theirs].map(entries => {
+    tab = open_form("shared", form([clip], []))
+    for (label, text) in entries { tab.type(label, text) }
+    tab
+  })
+
+  for tab in reverse tabs {
+    tab.click("Save")
+    wait(1s)
+  }
+
+  tabs
+}
+
+test "an amount that's typed here isn't made a percentage by another tab" {
+  (mine, caption) =
+    each((("Amount off", "8"), "Welcome · $8 off"), (("Name", "Hello"), "Hello · 20% off"))
+  theirs = [("Discount", "A percentage"), ("Percent off", "20")]
+  for tab in save_both("Welcome coupon, 20:02–20:07", [mine], theirs) {
+    expect tab.texts(css(".tint-coupon .caption"))[0] == caption
+  }
+}
+
+test "a percentage that's typed here keeps its cap, and the other fields follow the other tab" {
+  theirs = [("Discount", "A fixed amount"), ("Amount off", "6"), ("Valid for", "9")]
+  for tab in save_both("Early bird coupon, 20:12–20:16", [("Percent off", "12")], theirs) {
+    expect tab.attribute("Early bird coupon, 20:12–20:16", "data-tip")
+      == "Early bird coupon: Platform, 12% off, up to $20, valid for 9 min"
+  }
+}
