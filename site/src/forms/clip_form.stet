@@ -64,6 +64,11 @@ fn with_coupon(take form: ClipForm, coupon: Coupon) -> ClipForm {
 
 // `was` and `now` are the saved clip, before and after another tab's edit.
 pub fn ClipForm.follow(edit self, was: ClipForm, now: ClipForm) {
+  // The discount is all this form's if any of it was changed here, and else all the other tab's.
+  spec is_changed = old @unit != was.unit or old @amount != was.amount or old @cap != was.cap
+  spec source = if is_changed { old self } else { now }
+  claim @unit == source.unit and @amount == source.amount and @cap == source.cap
+
   catch_up(edit @track, was.track, now.track)
   catch_up(edit @from, was.from, now.from)
   catch_up(edit @until, was.until, now.until)
