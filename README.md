@@ -22,7 +22,7 @@ It's written in Stet, whose pages are experimental. It has been tried only in Ch
 - The **Show** menu has the settings, an empty show, a download, and the findings as text. **?** lists the keys.
 - **Undo** goes back through every edit since the page was loaded, or since another tab's last edit.
 - **Saving** happens at each edit, but a crash of the browser may lose the last minute's edits. If the saved show can't be read, the page says so and opens the sample, and offers no download of it. After the next edit, its text is only in the browser's storage, under `show.unread`.
-- **Two tabs** share the show. An open form takes the other tab's changes in each field that hasn't been changed here. Saving a form for something that the other tab deleted brings it back.
+- **Two tabs** share the show. An open form takes the other tab's changes in each field that hasn't been changed here. "Discount", its number and "Most off" count as one field. Saving a form for something that the other tab deleted brings it back.
 - **Edits at the same time** in two tabs are both kept if they're to different things, or to different fields of one. They can't both be kept if they move the same clip, give one field two values, change what the other deletes, or together make a show that would be refused. One of them is then dropped whole, and its tab says "Another tab saved at the same time, and a change made here was lost." until that's closed, even after a reload.
 - **The limit:** it's the tab that made an edit that puts it back or reports it, once it hears of the save that overwrote it. So **an edit can still be lost with no message if its tab is closed or reloaded while another tab is still catching up.** In a large show, let both come to rest first. A tab that's still running an older version of this page does neither, and its saves can bring up the message when nothing was lost.
 
@@ -94,6 +94,7 @@ The proofs are about what the page works out, and not about how it's shown, word
 ### Two tabs
 
 - **Joining two tabs' edits undoes neither.** When they can be joined, any product or clip that one tab left alone is as the other has it, and so are the title, the start, the length and the currency. The joined show is an accepted one. The rest is only tested: that unrelated edits can be joined at all, the coupon rules, and the fields of something that both tabs changed.
+- **A discount is never a mix.** A form keeps all three of its parts if any was changed there, and else takes all three from the other tab. When two tabs' edits of a coupon are joined, it gets the whole discount of one of them.
 - **A save that's marked as having all of a tab's edits is left alone,** and no loss is reported. That the marks are true, and so that every edit ends up kept or reported, is only tested.
 
 ### What the proofs assume

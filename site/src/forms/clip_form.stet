@@ -75,14 +75,15 @@ pub fn ClipForm.follow(edit self, was: ClipForm, now: ClipForm) {
   catch_up(edit @product, was.product, now.product)
   catch_up(edit @stays_listed, was.stays_listed, now.stays_listed)
   catch_up(edit @name, was.name, now.name)
-  catch_up(edit @amount, was.amount, now.amount)
   catch_up(edit @kind, was.kind, now.kind)
-  catch_up(edit @unit, was.unit, now.unit)
-  catch_up(edit @cap, was.cap, now.cap)
   catch_up(edit @min_spend, was.min_spend, now.min_spend)
   catch_up(edit @valid_for, was.valid_for, now.valid_for)
   catch_up(edit @works_on_flash, was.works_on_flash, now.works_on_flash)
   catch_up(edit @is_paid_back, was.is_paid_back, now.is_paid_back)
+
+  var discount = (@unit, copy @amount, copy @cap)
+  catch_up(edit discount, (was.unit, was.amount, was.cap), (now.unit, now.amount, now.cap))
+  (@unit, @amount, @cap) = discount
 }
 
 pub fn ClipForm.to_clip(self, plan: Show) -> Clip fails Refusal {
