@@ -1,7 +1,9 @@
+import random
 import test_tabs { BoundingBox, BrowserTab, css, open_tab, wait }
 import ../helpers { mug, mug_show, open_show }
 import ../rules/money { Money }
 import ../rules/show { Content, Flash, Show }
+import ../rules/span { Minute }
 
 with test_tabs
 
@@ -53,4 +55,57 @@ test "of two equal prices that would overlap, only the earlier is printed" {
   resize(tab, 1400)
   printed = read_chart(tab, "Mug").filter(it => it.is_printed and it.text == "$15.55")
   expect printed.map(it => minute_of(tab, it)) == ["10"]
+}
+
+// Short flashes at a few prices that are drawn near each other, some of them far wider than most.
+fn jagged_show(seed: u64) -> Show {
+  var rng = random.new(seed), flashes = List<(Minute, Minute, Content)>()
+  (length, scale) = ([20, 90, 360][rng.below(3)], [1, 1, 40_001][rng.below(3)])
+  for _ in 0..length / 3 {
+    start = rng.below(length)
+    cents = [1300, 1311, 1375, 1500, 1555, 1901][rng.below(6)] * scale
+    flashes.push((start, min(length, start + [1, 1, 2, 7][rng.below(4)]), flash(cents)))
+  }
+
+  var plan = Show { ..mug_show(flashes), length }
+  (plan.products[0].list_price, plan.products[0].cost) = (mug.list_price * scale, mug.cost * scale)
+  plan
+}
+
+fn Seen.amount(self) -> Money {
+  Money.read(@text.replace("$", "").replace(",", "")) else panic("it's a price")
+}
+
+fn expect_readable(tab: BrowserTab) {
+  prices = read_chart(tab, "Mug")
+  lowest = prices.min_by(it => it.amount()) else panic("it's on sale")
+  expect lowest.is_printed
+  with_room = prices.filter(it => it.stretch.width >= 40.0 or it.text == lowest.text)
+  printed = with_room.filter(it => it.is_printed)
+  for seen in with_room {
+    in_the_way = printed.filter(it => it != seen and it.box.overlaps(seen.box))
+    if seen.is_printed {
+      expect in_the_way.map(it => it.text) == []
+    } else {
+      expect in_the_way.any(it => {
+        it.amount() < seen.amount() or (it.text == seen.text and it.stretch.x < seen.stretch.x)
+      })
+    }
+  }
+}
+
+test "no price overlaps another, and one that has room gives way only to a cheaper or earlier one" {
+  set_time_limit(120s)
+  tab = open_show(jagged_show(u64(each(0..12))))
+  expect_readable(tab)
+  for width in [390, 1000, 1920] {
+    resize(tab, width)
+    expect_readable(tab)
+  }
+
+  // An edit can move the prices up and down, and leave them all as they are.
+  for step in ["Products", "Edit Mug"] { tab.click(step) }
+  tab.type("Cost to you", "0")
+  tab.click("Save")
+  expect_readable(tab)
 }
