@@ -51,6 +51,7 @@ The brief left most of these open, so they're this page's choices.
 - In a claim's finding, "each" follows the night's lowest when the order in its steps is for several, and the newcomer's price when hers is. The price that the host calls the lowest never has it.
 - A newcomer joins and buys in the same minute, as cheaply as she can. If one pays more than the night's lowest in any minute of a claim that holds, its finding gives the most that one pays, and the first minute at which one pays that.
 - A chart has each minute's lowest price each, and that order's cost for each item, which is rounded up in the same way. It shades the minutes that have a loss, with red from the cost down to the price. Where the price isn't under the cost, as when the cheapest order loses under a cent for each item or only another order loses, the red is a thin strip at the cost. The lines leave out what's paid back, so a price can be under the cost with no shading.
+- A chart prints a price at the start of its stretch, if that's 40 pixels wide or it's the night's lowest. Where two would overlap, the dearer is left out, or the later of two equal ones. So the night's lowest is always printed where it first occurs.
 - A show has 10 to 360 minutes, and up to 20 products, 24 coupon drops and 200 clips. In that largest show, an edit took about 0.35 s with every limit per order at 1, and **about 2.1 s with every limit at 10.** When all the drops overlapped and the host claimed every product all night, it took about 0.4 s and 2.6 s. Ticked coupons need a second search, which made an edit about 1.5 times as slow with limits of 1, and **about twice as slow with limits of 10.**
 
 ## What's proved
@@ -83,13 +84,14 @@ The proofs are about what the page works out, and not about how it's shown, word
 - **No loss or verdict of a product's is listed twice, or in pieces.** Two that touch differ in number, total, amount paid back, cost or verdict.
 - **A flash is judged to do nothing exactly when its price isn't under its product's list price.** Deleting such a clip changes nobody's purchases or prices. While any other flash runs, its product's price is under the list price.
 
-### Edits and captions
+### Edits, captions and printed prices
 
 - **A show is accepted exactly if it's within the limits,** no two products or two clips share an id, and no clip runs past the end or names a missing product. Moving or deleting something never makes an accepted show one that's refused.
 - **Moving or deleting a clip changes nothing else.** A moved clip goes as far as it's asked to, unless it reaches an end of the show or is down to one minute.
 - **Deleting a product also deletes its clips,** including any coupon that's for it alone, and nothing else.
 - **Saving a clip or a product replaces the old one, or else adds it,** and keeps all the others. Switching a pair of kinds changes no other pair.
 - **No caption is given room that's another clip's or caption's, or outside the show.** Each gets its whole width if that much is free around its clip. Measuring the captions is only tested.
+- **Of the prices that have room on a chart, no two that are printed overlap.** One is left out only for a printed one in its way that's cheaper, or equal and earlier, so the first of the lowest never is. Which have room, and measuring them, are only tested.
 
 ### Two tabs
 
@@ -119,7 +121,7 @@ The proofs share some definitions with the code, such as when a product is on sa
 - That the page marks and lists each flash that's judged to do nothing, and no other. The hollow bar's look was checked only by eye.
 - Of orders that cost the same, the one with the fewest coupons is given, and each coupon is claimed as late as it can be.
 - Which product a clip is about. The proofs about accepting a show and deleting a product share that with the code.
-- Measuring and drawing the captions. Their boxes are read back from the browser on random shows, at four window widths.
+- Measuring and drawing the captions and the charts' prices. Their boxes are read back from the browser on random shows, at four window widths.
 - That a limit outside 1 to 10 is refused in the form and in a file, and that an older show opens with every limit at 1.
 - That the box is saved, undone and shared, that it marks the caption, and that an older show opens with none ticked.
 - That the phone plays back a loss's order where it isn't her cheapest, and when it goes back to that.

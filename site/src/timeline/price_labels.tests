@@ -92,6 +92,8 @@ fn expect_readable(tab: BrowserTab) {
       })
     }
   }
+
+  expect prices.count(it => it.is_printed) == printed.size
 }
 
 test "no price overlaps another, and one that has room gives way only to a cheaper or earlier one" {

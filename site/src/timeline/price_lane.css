@@ -13,7 +13,7 @@
 .plot > div { position: absolute; }
 
 .price { border-top: 2px solid #c9cdf0; background: linear-gradient(#8b8dff38, #8b8dff0d); }
-.plot > .price { bottom: -6px; container-type: inline-size; }
+.plot > .price { bottom: -6px; }
 .price.lowest { border-color: #fff; }
 .loss { min-height: 3px; background: var(--bad); }
 .cost { border-top: 1px dashed var(--bad); }
@@ -41,11 +41,7 @@ em {
 }
 
 .lowest em { color: #fff; font-weight: 700; }
-
-/* A price with no room for its label goes without, unless it's the night's lowest. */
-@container (width < 40px) {
-  .price:not(.lowest) em { opacity: 0; }
-}
+.left-out { opacity: 0; }
 
 .legend {
   display: flex;

@@ -1,14 +1,19 @@
 // A chart of one product's night: the lowest price each that anyone can reach, against what that
 // order costs for each item.
+import page
 import ../rules/audit { Audit }
 import ../rules/checkout { best_purchases }
 import ../rules/money { Money }
-import ../rules/runs { runs }
+import ../rules/runs { Run, runs }
 import ../rules/span { Span }
 import ../state/plan
 import ../state/rehearsal
 import ../words
 import ./layout { percent }
+import ./price_labels { Label }
+
+// A price whose stretch has fewer pixels than this goes without, unless it's the night's lowest.
+const least_room = 40.0
 
 // The amounts at the top and the bottom of a chart.
 data Scale { high: Money, low: Money }
@@ -43,7 +48,7 @@ fn latecomers_prices(checked: Audit) -> List<Money?> {
   })
 }
 
-pub view PriceLane(checked: Audit) {
+pub view PriceLane(checked: Audit, lane_width: F64) {
   live product = checked.product
   live is_chosen = rehearsal.product?.id == @product.id
   live scale = scale_for(checked)
@@ -83,16 +88,7 @@ pub view PriceLane(checked: Audit) {
         <Level class="alarm" span={loss.span} depth={0.0}/>
       }
       <div class="plot">
-        for run in runs(checked.prices) key run.span.start {
-          <Level
-            class="price"
-            span={run.span}
-            depth={@scale.depth(run.value)}
-            class.lowest={run.value == checked.lowest?.price_each()}
-          >
-            <em>{plan.show.currency.format_short(run.value)}</em>
-          </Level>
-        }
+        <Prices checked={checked} scale={@scale} lane_width={lane_width}/>
         // The order that loses may not be the one that's drawn, and then the red is just a strip.
         for run in runs(shaded(checked)) key run.span.start {
           (cost, price) = run.value
@@ -113,6 +109,59 @@ pub view PriceLane(checked: Audit) {
       </div>
     </div>
   </div>
+}
+
+// Every price is laid out, so that it can be measured, and those that are left out can't be seen.
+view Prices(checked: Audit, scale: Scale, lane_width: F64) {
+  live stretches = runs(checked.prices)
+  live lowest = checked.lowest?.price_each()
+  live product = checked.product.id
+  var printed = Set<Int>()
+
+  task choose_printed {
+    restart on @stretches, scale, lane_width, plan.show.length, plan.show.currency
+
+    await next_draw()
+    minute_width = lane_width / F64(plan.show.length)
+    var labels = List<Label>()
+    for run in @stretches {
+      if F64(run.span.length()) * minute_width < least_room and run.value != @lowest { continue }
+      if page.rect("#price-{@product}-{run.span.start}") is some(box) {
+        labels.push(label_for(run, box))
+      }
+    }
+
+    @printed = Set.of(price_labels.to_print(labels).map(label => label.minute))
+  }
+
+  for run in @stretches key run.span.start {
+    <Level
+      class="price"
+      span={run.span}
+      depth={scale.depth(run.value)}
+      class.lowest={run.value == @lowest}
+    >
+      <em id="price-{@product}-{run.span.start}" class.left-out={not @printed.has(run.span.start)}>
+        {plan.show.currency.format_short(run.value)}
+      </em>
+    </Level>
+  }
+}
+
+fn label_for(run: Run<Money>, box: page.Rect) -> Label {
+  Label {
+    price: run.value,
+    minute: run.span.start,
+    left: in_steps(box.x),
+    right: in_steps(box.x + box.width),
+    top: in_steps(box.y),
+    bottom: in_steps(box.y + box.height),
+  }
+}
+
+// The browser puts each edge on a sixty-fourth of a pixel.
+fn in_steps(edge: F64) -> Int {
+  (edge * 64.0).round().to_int() else panic("an edge is a number")
 }
 
 view Level(span: Span, depth: F64, children: view() = view() {}, ...div) {

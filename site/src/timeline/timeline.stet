@@ -38,7 +38,9 @@ pub view Timeline() {
     <div class="sheet" style.--minutes="{plan.show.length}">
       <Ruler/>
       for track in Track.all key track { <TrackRow track={track} lane_width={@lane_width}/> }
-      for checked in plan.audits key checked.product.id { <PriceLane checked={checked}/> }
+      for checked in plan.audits key checked.product.id {
+        <PriceLane checked={checked} lane_width={@lane_width}/>
+      }
       <Overlay/>
     </div>
   </div>
