@@ -1,6 +1,6 @@
 import json
 import test_tabs { BoundingBox, BrowserTab, css, open_tab }
-import ./helpers { copy_findings, saved_show }
+import ./helpers { copy_findings, open_show, saved_show }
 import ./rules/sample
 import ./rules/show { Show }
 
@@ -53,4 +53,63 @@ test "names are saved, downloaded and copied just as they were typed" {
     .replace("Espresso Maker", "קפה")
   expect tab.downloads()[0].text() == expected
   expect saved_show(tab) == json.decode<Show>(expected)
+}
+
+const hebrew = "שם"
+
+// The sample, with one name for the show and for everything in it.
+fn all_named(name: Str) -> Show {
+  var plan = Show { ..sample.friday_night, title: name }
+  for edit product in plan.products { (product.name, product.limit) = (name, 2) }
+  for edit clip in plan.clips {
+    match edit clip.content {
+      :coupon(coupon) => coupon.name = name
+      :gift(gift) => gift.name = name
+      else => {}
+    }
+  }
+
+  plan
+}
+
+fn times_in(texts: [Text], part: Str) -> Int {
+  texts.sum(text => text.split_text(part).list().size - 1)
+}
+
+// A name can reach its neighbors unless it's in a <bdi>, between Unicode's marks for the same, or
+// alone in a list's option.
+fn expect_apart(tab: BrowserTab) {
+  marked = "\u{2068}{hebrew}\u{2069}"
+  shown = tab.texts(css("body"))
+  options = tab.texts(css("dialog select"))
+  expect times_in(shown, hebrew)
+    == tab.texts(css("bdi", text: hebrew)).size
+      + times_in(shown, marked)
+      + times_in(options, hebrew)
+  expect tab.count(css("[data-tip*='{hebrew}']")) == tab.count(css("[data-tip*='{marked}']"))
+}
+
+test "wherever a name is shown, it's kept apart from what's around it" {
+  set_time_limit(120s)
+  tab = open_show(all_named(hebrew))
+  expect times_in(tab.texts(css("body")), hebrew) > 40
+
+  // These have drops, claims, gifts, coupons that don't combine, and nothing on sale or on air.
+  tab.click(css(".shelf :nth-child(4)"))
+  for minute in [3, 37, 50, 62, 69] {
+    tab.type("Playhead", "{minute}")
+    expect_apart(tab)
+  }
+
+  first_product = css("tbody tr:first-child .link")
+  for target in [
+    "Coupon rules", "Add a gift", "Cancel", "Show", "Load the sample", "Cancel", "Products",
+    first_product, "Delete",
+  ] {
+    tab.click(target)
+    expect_apart(tab)
+  }
+
+  tab.type("Playhead", "0")
+  expect_apart(tab)
 }
