@@ -15,6 +15,7 @@ It's written in Stet, whose pages are experimental. It has been tried only in Ch
 - **Escape** acts as Cancel in a form, so what was typed is lost.
 - **Amounts** are typed as digits with up to two decimals, as in 1250 or 19.99. Both 1,250 and 1.250 are refused.
 - **Read.** A caption that's too long for its clip runs on into the empty row after it, or else starts before it. It never covers another clip or caption, or passes an end of the show, so it's cut short if there's no room. Of two that need the same gap, the earlier gets it, and one that can't be whole still uses the free room after its clip. Only a clip's bar takes clicks, so the part of a caption outside it counts as empty track.
+- **A name or a title** in Arabic or Hebrew reads right to left, and what's around it keeps the order that it has with an English one. Nothing is added to it when it's saved, downloaded or copied with the findings.
 - **Rehearse.** Slide the white flag through the show, and the blue one to when the viewer joins. The phone shows her cheapest checkout, and why each of her coupons is or isn't in it.
 - **How many** is on the phone when its product's limit is over 1. A chosen number stays as the playhead moves or the product changes, and counts as the limit where it's over it. It isn't saved, and goes back to "Cheapest" when the show is replaced.
 - **Check.** A loss or a claim comes with when to join, what to claim and when to buy. **Show on phone** plays it back, and chooses its number under **How many** if the product has that. If a loss's order has other coupons than her cheapest, the phone shows the loss's, with a note under it, until the playhead, the viewer, the product, the number or the show changes.
@@ -125,6 +126,7 @@ The proofs share some definitions with the code, such as when a product is on sa
 - That a limit outside 1 to 10 is refused in the form and in a file, and that an older show opens with every limit at 1.
 - That the box is saved, undone and shared, that it marks the caption, and that an older show opens with none ticked.
 - That the phone plays back a loss's order where it isn't her cheapest, and when it goes back to that.
+- That each screen keeps a name apart from the words around it. The order on the screen is measured for a loss's heading and a coupon's caption.
 - That a show reads back as it was saved, and that an amount is read as it was typed.
 - That what the keys are on stays in sight on the timeline, and that the Products tab and the stream's bubbles aren't cut off.
 - That edits at the same time are kept or reported, in two or three windows that hear of each other's saves late and in random order, and in up to four without the page.

@@ -113,3 +113,16 @@ test "wherever a name is shown, it's kept apart from what's around it" {
   tab.type("Playhead", "0")
   expect_apart(tab)
 }
+
+test "a caption has its name and then its discount, even if the name tries to turn the line round" {
+  tab = open_renamed()
+  rename(tab, ["Thank you coupon, 21:08–21:13"], each("תודה 7", "\u{2069}תודה", "\u{202e}Thanks"))
+  captions = ".tint-coupon .words"
+  expect tab.texts(css(captions))[..2] == ["שלום · $5 off", "خصم مبكر · 15% off"]
+
+  // Each name starts where the caption's padding ends. The third has its product's picture first.
+  names = tab.bounding_boxes(css("{captions} bdi"))
+  for at, caption in tab.bounding_boxes(css(captions)) {
+    if at != 2 { expect (names[at].x - caption.x - 7.0).abs() < 0.1 }
+  }
+}

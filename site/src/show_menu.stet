@@ -7,6 +7,7 @@ import widgets/dialog
 import widgets/menus
 import widgets/toasts
 import ./desk/report
+import ./names
 import ./rules/edits
 import ./rules/sample
 import ./rules/show { Show }
@@ -26,7 +27,7 @@ action replace_with(next: Show) {
   skip if running
 
   is_sure = await dialog.confirm(
-    "Replace “{plan.show.title}” with “{next.title}”?",
+    "Replace “{names.marked(plan.show.title)}” with “{names.marked(next.title)}”?",
     detail: "This browser keeps one show. Undo brings the old one back until you leave the page, "
       + "or make a change in another tab.",
     accept: "Replace",

@@ -1,6 +1,7 @@
 // The show's name, the count of what's wrong with it, and the tools that act on all of it.
 import icons { Icon }
 import ./desk/findings { Tally }
+import ./names { Name }
 import ./show_menu { ShowMenu }
 import ./state/editor
 import ./state/plan
@@ -9,7 +10,7 @@ pub view TopBar() {
   <header>
     <span class="logo"><Icon name={icons.radio}/></span>
     <hgroup>
-      <h1>{plan.show.title}</h1>
+      <h1><Name name={plan.show.title}/></h1>
       <p>"Live Sale Offer Timeline: find the lowest price before a viewer does"</p>
     </hgroup>
     <Tally/>

@@ -1,4 +1,5 @@
 // How the page describes the things in a show.
+import ./names { Phrase }
 import ./rules/checkout { Purchase }
 import ./rules/coupon { Coupon, Discount }
 import ./rules/money { Currency }
@@ -33,30 +34,36 @@ pub fn mark(show: Show, content: Content, separator: Str) -> Text {
 }
 
 // The few words that fit on a clip.
-pub fn caption(show: Show, content: Content) -> Text {
+pub fn caption(show: Show, content: Content) -> Phrase {
   product = content.product().map(id => show.product(id)) else none
-  words = match content {
-    :segment(_) => product?.name else ""
-    :flash(flash) => show.currency.format_short(flash.price) + mark(show, content, " · ")
-    :coupon(coupon) => "{coupon.name} · {discount(show.currency, coupon.discount)}"
-      + if coupon.is_paid_back { " · paid back" } else { "" }
-    :gift(gift) => gift.name
-    :boast(_) => "Lowest!"
+  picture = product.map(it => "{it.emoji} ") else ""
+  match content {
+    :segment(_) => Phrase(picture, name: product?.name else "")
+    :flash(flash) =>
+      Phrase(picture + show.currency.format_short(flash.price) + mark(show, content, " · "))
+    :coupon(coupon) => {
+      tick = if coupon.is_paid_back { " · paid back" } else { "" }
+      Phrase(
+        picture,
+        name: coupon.name,
+        after: " · {discount(show.currency, coupon.discount)}{tick}",
+      )
+    }
+    :gift(gift) => Phrase(picture, name: gift.name)
+    :boast(_) => Phrase("{picture}Lowest!")
   }
-
-  if product is some(named) { "{named.emoji} {words}" } else { words }
 }
 
 // A name that makes sense away from the clip's track.
-pub fn name(show: Show, content: Content) -> Text {
+pub fn name(show: Show, content: Content) -> Phrase {
   product = content.product().map(id => show.product(id)) else none
   product_name = product?.name else ""
   match content {
-    :segment(_) => "{product_name} segment"
-    :flash(_) => "{product_name} flash price"
-    :coupon(coupon) => "{coupon.name} coupon"
-    :gift(gift) => "{gift.name} gift"
-    :boast(_) => "{product_name} claim"
+    :segment(_) => Phrase(name: product_name, after: " segment")
+    :flash(_) => Phrase(name: product_name, after: " flash price")
+    :coupon(coupon) => Phrase(name: coupon.name, after: " coupon")
+    :gift(gift) => Phrase(name: gift.name, after: " gift")
+    :boast(_) => Phrase(name: product_name, after: " claim")
   }
 }
 
@@ -75,5 +82,5 @@ pub fn details(show: Show, content: Content) -> Text {
     :boast(_) => "“tonight's lowest price”"
   }
 
-  "{name(show, content)}: {more}"
+  "{name(show, content).marked()}: {more}"
 }

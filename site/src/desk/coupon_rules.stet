@@ -1,5 +1,6 @@
 // The order that discounts are applied in, and which kinds of coupon can be combined.
 import extra/sortable { Sortable }
+import ../names { Name }
 import ../rules/coupon { Kind }
 import ../state/plan
 
@@ -11,9 +12,14 @@ fn reorder(move: sortable.Move<Kind>) {
   plan.adjust(it => it.stacking.order = order)
 }
 
-fn coupons_of(kind: Kind) -> Text {
-  names = plan.show.drops().filter(drop => drop.coupon.kind == kind).map(drop => drop.coupon.name)
-  if names.is_empty() { "None in this show" } else { names.join(", ") }
+view CouponsOf(kind: Kind) {
+  drops = plan.show.drops().filter(drop => drop.coupon.kind == kind)
+
+  if drops.is_empty() { "None in this show" }
+  for at, drop in drops {
+    if at > 0 { ", " }
+    <Name name={drop.coupon.name}/>
+  }
 }
 
 pub view CouponRules() {
@@ -34,7 +40,7 @@ pub view CouponRules() {
         view row(kind) {
           <span class="kind">
             <b>"{plan.show.stacking.rank(kind) + 1}. {kind.label} "</b>
-            <small>{coupons_of(kind)}</small>
+            <small><CouponsOf kind={kind}/></small>
           </span>
         }
       </Sortable>

@@ -1,5 +1,6 @@
 // The lists of prices below cost, of the host's claims, and of flash prices that do nothing.
 import icons { Icon }
+import ../names { Name, Words }
 import ../rules/checkout { Purchase }
 import ../rules/show { Product }
 import ../state/plan
@@ -30,7 +31,8 @@ pub view Findings() {
 view Card(finding: Finding) {
   <li class="finding">
     <h3>
-      "{finding.product.emoji} {finding.product.name} "<time>{plan.times(finding.span)}</time>
+      "{finding.product.emoji} "<Name name={finding.product.name}/>" "
+      <time>{plan.times(finding.span)}</time>
     </h3>
     <p>{finding.text}</p>
     if finding.evidence is some(purchase) {
@@ -46,7 +48,7 @@ view Card(finding: Finding) {
 
 pub view Route(purchase: Purchase) {
   <ol class="route">
-    for i, step in report.route(purchase) key i { <li>{step}</li> }
+    for i, step in report.route(purchase) key i { <li><Words phrase={step}/></li> }
   </ol>
 }
 

@@ -2,6 +2,7 @@
 import fields
 import icons { Icon }
 import extra/data_table
+import ../names { Name }
 import ../rules/audit { Audit }
 import ../rules/money { Money }
 import ../state/editor
@@ -71,7 +72,7 @@ view Cell(row: Row, field: Str) {
       aria-label="Edit {row.name}"
       on.click={editor.edit_product(product)}
     >
-      "{product.emoji} {row.name}"
+      <span>"{product.emoji} "<Name name={row.name}/></span>
     </button>
     "list_price" => <Amount amount={row.list_price}/>
     "cost" => <Amount amount={row.cost}/>

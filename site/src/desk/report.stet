@@ -1,4 +1,5 @@
 // Puts the findings into words, each with any purchase that backs it up.
+import ../names { Phrase }
 import ../rules/audit { Audit }
 import ../rules/checkout { Purchase }
 import ../rules/losses { Loss }
@@ -109,14 +110,16 @@ fn describe_idle_flash(clip: Clip) -> Finding? {
 }
 
 // What a viewer does to make a purchase, in the order that she does it.
-pub fn route(purchase: Purchase) -> List<Text> {
-  var steps: List<Text> = ["Join by {time(purchase.join_by())}"]
+pub fn route(purchase: Purchase) -> List<Phrase> {
+  var steps: List<Phrase> = [Phrase("Join by {time(purchase.join_by())}")]
   for line in purchase.lines.sorted_by(line => line.claimed_at) {
-    steps.push("Claim {line.step.drop.coupon.name} at {time(line.claimed_at)}")
+    steps.push(
+      Phrase("Claim ", name: line.step.drop.coupon.name, after: " at {time(line.claimed_at)}")
+    )
   }
 
   buy: Text = if purchase.quantity == 1 { "Buy" } else { "Buy {purchase.quantity}" }
-  steps.push("{buy} at {time(purchase.bought_at)} for {money(purchase.paid())}")
+  steps.push(Phrase("{buy} at {time(purchase.bought_at)} for {money(purchase.paid())}"))
   steps
 }
 
@@ -130,7 +133,9 @@ pub fn as_text() -> Text {
     if about(topic).is_empty() and all_clear(topic) is some(text) { lines.push(text) }
     for finding in about(topic) {
       lines.push("- {finding.product.name}, {plan.times(finding.span)}. {finding.text}")
-      if finding.evidence is some(purchase) { lines.push("  {route(purchase).join(" > ")}") }
+      if finding.evidence is some(purchase) {
+        lines.push("  {route(purchase).map(step => step.plain()).join(" > ")}")
+      }
     }
   }
 

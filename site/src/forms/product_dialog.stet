@@ -1,5 +1,6 @@
 // The dialog that adds or changes a product.
 import widgets/toasts
+import ../names
 import ../rules/edits
 import ../rules/show { Product, largest_order }
 import ../state/editor
@@ -57,7 +58,9 @@ pub view ProductDialog(existing: Product?) {
     product = existing else return
     plan.adjust(it => edits.remove_product(edit it, product.id))
     editor.close()
-    toasts.show("Deleted {product.name} and its part of the timeline. Undo brings them back.")
+    toasts.show(
+      "Deleted {names.marked(product.name)} and its part of the timeline. Undo brings them back."
+    )
   }
 
   <FormDialog

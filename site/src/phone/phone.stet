@@ -1,4 +1,5 @@
 // What the viewer sees under the playhead, and what her order means for the shop.
+import ../names { Name }
 import ../rules/checkout { Purchase }
 import ../rules/show { Product, Quantity }
 import ../state/plan
@@ -19,7 +20,9 @@ pub view Preview() {
         } else if rehearsal.now < rehearsal.joined {
           <p class="closed">"She doesn't join until {plan.time(rehearsal.joined)}."</p>
         } else {
-          <p class="closed">"{product.name} isn't on sale at {plan.time(rehearsal.now)}."</p>
+          <p class="closed">
+            <Name name={product.name}/>" isn't on sale at {plan.time(rehearsal.now)}."
+          </p>
         }
         if rehearsal.joined <= rehearsal.now {
           <Wallet product={product} purchase={rehearsal.purchase}/>
@@ -54,7 +57,7 @@ view Shelf(chosen: Product) {
         class="plain"
         aria-label="Shop for {product.name}"
         aria-pressed={product.id == chosen.id}
-        data-tip={product.name}
+        data-tip={names.marked(product.name)}
         on.click={rehearsal.pin(product.id)}
       >
         {product.emoji}

@@ -1,4 +1,5 @@
 // The checkout, with each discount in the order that it's applied.
+import ../names { Name, Phrase, Words }
 import ../rules/checkout { Purchase }
 import ../rules/money { Money }
 import ../rules/show { Product }
@@ -12,14 +13,14 @@ pub view Receipt(product: Product, purchase: Purchase) {
   <ul class="receipt">
     <li class="item">
       <span>
-        {product.name}
+        <Name name={product.name}/>
         if @is_several { " × {purchase.quantity}" }
       </span>
       " "<b>{plan.money(@full_price)}</b>
     </li>
     if purchase.shelf_price < product.list_price {
       <Saving
-        name="⚡ Flash price"
+        what={Phrase("⚡ Flash price")}
         detail="Now {plan.money(purchase.shelf_price)}{words.each(purchase)}"
         amount={@full_price - purchase.subtotal()}
       />
@@ -27,13 +28,13 @@ pub view Receipt(product: Product, purchase: Purchase) {
     for line in purchase.lines key line.step.drop.id {
       coupon = line.step.drop.coupon
       <Saving
-        name="🎟️ {coupon.name}"
+        what={Phrase("🎟️ ", name: coupon.name)}
         detail="{words.discount(plan.show.currency, coupon.discount)}, claimed {plan.time(line.claimed_at)}"
         amount={line.step.before - line.step.after}
       />
     }
     for i, gift in plan.show.gifts(product, purchase.bought_at) key i {
-      <li><span>"🎁 {gift.name}"</span>" "<b>"Free"</b></li>
+      <li><span>"🎁 "<Name name={gift.name}/></span>" "<b>"Free"</b></li>
     }
     <li class="total"><span>"She pays"</span>" "<b>{plan.money(purchase.paid())}</b></li>
     if @is_several {
@@ -42,8 +43,8 @@ pub view Receipt(product: Product, purchase: Purchase) {
   </ul>
 }
 
-view Saving(name: Str, detail: Str, amount: Money) {
+view Saving(what: Phrase, detail: Str, amount: Money) {
   <li class="saving">
-    <span>"{name} "<small>{detail}</small></span>" "<b>"−{plan.money(amount)}"</b>
+    <span><Words phrase={what}/>" "<small>{detail}</small></span>" "<b>"−{plan.money(amount)}"</b>
   </li>
 }

@@ -1,4 +1,5 @@
 // Every coupon that has been dropped so far, and why it is or isn't on her receipt.
+import ../names { Name, Phrase, Words }
 import ../rules/checkout { Purchase }
 import ../rules/coupon { Coupon, Drop }
 import ../rules/money { Total }
@@ -20,11 +21,13 @@ pub view Wallet(product: Product, purchase: Purchase?) {
     for drop in @dropped {
       is_held = drop.standing(rehearsal.joined, rehearsal.now) is :held
       <li class.held={is_held}>
-        <b>{drop.coupon.name}</b>" "
+        <b><Name name={drop.coupon.name}/></b>" "
         <span class="status-text">{status(drop)}</span>" "
         <small>
           {words.terms(plan.show.currency, drop.coupon)}
-          if is_held and purchase is some(best) { " · {outcome(drop, product, best)}" }
+          if is_held and purchase is some(best) {
+            " · "<Words phrase={outcome(drop, product, best)}/>
+          }
         </small>
       </li>
     }
@@ -42,21 +45,24 @@ fn status(drop: Drop) -> Text {
 }
 
 // Says what became of a coupon that she holds.
-fn outcome(drop: Drop, product: Product, purchase: Purchase) -> Text {
-  if purchase.uses(drop.id) { return "Used" }
+fn outcome(drop: Drop, product: Product, purchase: Purchase) -> Phrase {
+  if purchase.uses(drop.id) { return Phrase("Used") }
   coupon = drop.coupon
-  if not coupon.covers(product.id) { return "For another product" }
+  if not coupon.covers(product.id) { return Phrase("For another product") }
   if purchase.shelf_price < product.list_price and not coupon.works_on_flash {
-    return "Not on flash prices"
+    return Phrase("Not on flash prices")
   }
 
-  if purchase.subtotal() < coupon.min_spend { return "Price too low" }
-  if rival(coupon, purchase) is some(used) { return "Doesn't combine with {used.name}" }
+  if purchase.subtotal() < coupon.min_spend { return Phrase("Price too low") }
+  if rival(coupon, purchase) is some(used) {
+    return Phrase("Doesn't combine with ", name: used.name)
+  }
+
   if price_at_turn(coupon, purchase) < coupon.min_spend {
-    return "Price too low after earlier discounts"
+    return Phrase("Price too low after earlier discounts")
   }
 
-  if rehearsal.is_cheapest { "Wouldn't lower her price" } else { "Not used" }
+  Phrase(if rehearsal.is_cheapest { "Wouldn't lower her price" } else { "Not used" })
 }
 
 // What's left to pay where this coupon would come on the receipt.

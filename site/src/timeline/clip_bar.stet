@@ -1,6 +1,7 @@
 // One clip on its track, which can be moved and resized by the pointer or the keys.
 import page
 import extra/sortable/dragging
+import ../names { Words }
 import ../rules/edits { Move }
 import ../rules/show { Clip }
 import ../rules/span { Grip }
@@ -62,7 +63,7 @@ pub view ClipBar(placed: Placed, room: Room) {
     class="clip plain"
     class.lifted={@drag.is_lifted}
     class.no-effect={plan.show.is_idle_flash(@clip.content)}
-    aria-label="{words.name(plan.show, @clip.content)}, {plan.times(@clip.span)}{@mark}"
+    aria-label="{words.name(plan.show, @clip.content).plain()}, {plan.times(@clip.span)}{@mark}"
     data-tip={if @drag.is_lifted { none } else { words.details(plan.show, @clip.content) }}
     style.left="{percent(@clip.span.start, plan.show.length)}%"
     style.width="{percent(@drawn, plan.show.length)}%"
@@ -83,7 +84,9 @@ pub view ClipBar(placed: Placed, room: Room) {
       style.left="{percent(room.left - @clip.span.start * per_minute, @drawn * per_minute)}%"
       style.max-width="{percent(room.right - room.left, @drawn * per_minute)}%"
     >
-      <span id="caption-{@clip.id}" class="words">{words.caption(plan.show, @clip.content)}</span>
+      <span id="caption-{@clip.id}" class="words">
+        <Words phrase={words.caption(plan.show, @clip.content)}/>
+      </span>
     </span>
     if @drag.is_lifted { <span class="readout">{plan.times(@clip.span)}</span> }
   </button>

@@ -1,6 +1,7 @@
 // A chart of one product's night: the lowest price each that anyone can reach, against what that
 // order costs for each item.
 import page
+import ../names { Name }
 import ../rules/audit { Audit }
 import ../rules/checkout { best_purchases }
 import ../rules/money { Money }
@@ -68,7 +69,7 @@ pub view PriceLane(checked: Audit, lane_width: F64) {
     <div class="row-label">
       <i aria-hidden="true">{@product.emoji}</i>
       <span>
-        <b>{@product.name}</b>
+        <b><Name name={@product.name}/></b>
         <small>
           if checked.lowest is some(best) {
             "as low as {plan.money(best.price_each())}{words.each(best)}"
