@@ -35,7 +35,9 @@ pub view HelpDialog() {
     <p>
       <b>"Plan. "</b>
       "Drag anything on the timeline to move it, drag its edge to resize it, or click it to change "
-      "it. With the keys, the arrows move it, Shift and an arrow resize it, and Delete removes it."
+      "it. With the keys, the arrows move it, Shift and an arrow resize it, and Delete removes it. "
+      "A new one starts with the product that “Follow the host” gives at its start, or a coupon with "
+      "any product."
     </p>
     <p>
       <b>"Rehearse. "</b>
@@ -59,9 +61,16 @@ pub view HelpDialog() {
       "An order is below cost if its total, plus what's paid back, is less than its items and gifts "
       "cost you. The one that's listed loses you most, and needn't be the cheapest: she may miss a "
       "coupon that's paid back, and spend one of yours. The host's claim is false in any minute "
-      "when nobody can get tonight's lowest price each."
+      "when nobody can get tonight's lowest price each. Where two prices on a chart would overlap, "
+      "only the cheaper or the earlier is printed."
     </p>
-    <shortcuts.Sheet commands={commands}/>
+    <p>
+      <b>"Two tabs. "</b>
+      "They share the show. Edits made at the same time are both kept, or else the tab that lost one "
+      "says so, as long as you leave it open until both have caught up. An open form takes the other "
+      "tab's changes to fields that you haven't changed, and a whole discount counts as one field."
+    </p>
+    <div class="keys"><shortcuts.Sheet commands={commands}/></div>
     <button on.click={editor.close()}>"Close"</button>
   </dialog.Dialog>
 }
