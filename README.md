@@ -97,7 +97,7 @@ The proofs are about what the page works out, and not about how it's shown, word
 ### Two tabs
 
 - **Joining two tabs' edits undoes neither.** When they can be joined, any product or clip that one tab left alone is as the other has it, and so are the title, the start, the length and the currency. The joined show is an accepted one. The rest is only tested: that unrelated edits can be joined at all, the coupon rules, and the fields of something that both tabs changed.
-- **A discount is never a mix.** A form keeps all three of its parts if any was changed there, and else takes all three from the other tab. When two tabs' edits of a coupon are joined, it gets the whole discount of one of them.
+- **A discount is never a mix.** A form keeps all three of its parts if any was changed there, and else takes all three from the other tab. Joining two versions of a coupon gives the whole discount of one of them. That the page goes through these two steps is only tested.
 - **A save that's marked as having all of a tab's edits is left alone,** and no loss is reported. That the marks are true, and so that every edit ends up kept or reported, is only tested.
 
 ### What the proofs assume
@@ -129,7 +129,7 @@ The proofs share some definitions with the code, such as when a product is on sa
 - That each screen keeps a name apart from the words around it. The order on the screen is measured for a loss's heading and a coupon's caption.
 - That a show reads back as it was saved, and that an amount is read as it was typed.
 - That what the keys are on stays in sight on the timeline, and that the Products tab and the stream's bubbles aren't cut off.
-- That edits at the same time are kept or reported, in two or three windows that hear of each other's saves late and in random order, and in up to four without the page.
+- That edits at the same time are kept or reported, in two or three windows that hear of each other's saves late and in random order, and in up to four without the page. Those tests carry the saves between the windows themselves. Windows that are really busy were tried only by hand.
 - The rest of the timeline, which product is on air and which a new clip starts with, the pointer and the keys, the forms, undo, saving, two tabs, and opening a file.
 
 ## The code

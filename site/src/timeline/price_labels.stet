@@ -5,6 +5,13 @@ import ../rules/money { Money }
 pub data Label { price: Money, minute: Int, left: Int, right: Int, top: Int, bottom: Int }
 
 fn Label.overlaps(self, other: Label) -> Bool {
+  // Two boxes that aren't empty overlap only if they share a point.
+  spec x = max(@left, other.left)
+  spec y = max(@top, other.top)
+  claim if result and covers(self, @left, @top) and covers(other, other.left, other.top) {
+    covers(self, x, y) and covers(other, x, y)
+  }
+
   @left < other.right and other.left < @right and @top < other.bottom and other.top < @bottom
 }
 
