@@ -117,6 +117,7 @@ test "a move is kept though a busy window goes on saving its own" {
 }
 
 test "of two moves of one coupon at once, the window whose move is gone says so until that's closed" {
+  set_time_limit(120s)
   var windows = open_windows(2, friday_night)
   windows.act(0, tab => nudge(tab, "Welcome", "left"))
   windows.act(1, tab => nudge(tab, "Welcome", "right"))
