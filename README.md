@@ -2,7 +2,7 @@
 
 A rehearsal timeline for a shopping stream. Lay out the show's segments, flash prices, coupon drops, gifts and the host's claims of "tonight's lowest price". The page finds the least that a viewer could pay by collecting coupons early and spending them later, and lists every price below cost and every false claim.
 
-It's written in Stet, whose pages are experimental. It has been tried only in Chromium. There's no server, and the show is saved in the browser.
+It's written in Stet, whose pages are experimental. There's no server, and the show is saved in the browser.
 
     stet run --watch    # serves it at http://127.0.0.1:8080, and needs Node 22.15 or later
     stet test           # runs the tests, most of the page's in Chromium
@@ -12,7 +12,6 @@ It's written in Stet, whose pages are experimental. It has been tried only in Ch
 ## Using it
 
 - **Plan.** Drag a clip to move it, drag its edge to resize it, and click it to edit it. A track's **+** adds one at the playhead, and a double click adds one where it lands. It starts with the product that "Follow the host" gives in that minute, whichever the phone shows, and a coupon starts with "Any product". The tabs under the timeline have the products, and the order and pairing of coupons.
-- **Escape** acts as Cancel in a form, so what was typed is lost.
 - **Amounts** are typed as digits with up to two decimals, as in 1250 or 19.99. Both 1,250 and 1.250 are refused.
 - **Read.** A caption that's too long for its clip runs on into the empty row after it, or else starts before it. It never covers another clip or caption, or passes an end of the show, so it's cut short if there's no room. Of two that need the same gap, the earlier gets it, and one that can't be whole still uses the free room after its clip. Only a clip's bar takes clicks, so the part of a caption outside it counts as empty track.
 - **A name or a title** in Arabic or Hebrew reads right to left, and what's around it keeps the order that it has with an English one. Nothing is added to it when it's saved, downloaded or copied with the findings.
@@ -22,10 +21,9 @@ It's written in Stet, whose pages are experimental. It has been tried only in Ch
 - **Paid back to me** is a box in a coupon's form. A ticked coupon's caption ends in "paid back". What an order gets back is in its loss's sentence and under the phone, when it's over zero. If there's a tick and no loss, the Findings tab says that what's paid back was counted.
 - The **Show** menu has the settings, an empty show, a download, and the findings as text. **?** lists the keys.
 - **Undo** goes back through every edit since the page was loaded, or since another tab's last edit.
-- **Saving** happens at each edit, but a crash of the browser may lose the last minute's edits. If the saved show can't be read, the page says so and opens the sample, and offers no download of it. After the next edit, its text is only in the browser's storage, under `show.unread`.
+- **Saving** happens at each edit. If the saved show can't be read, the page says so and opens the sample.
 - **Two tabs** share the show. An open form takes the other tab's changes in each field that hasn't been changed here. "Discount", its number and "Most off" count as one field. Saving a form for something that the other tab deleted brings it back.
 - **Edits at the same time** in two tabs are both kept if they're to different things, or to different fields of one. They can't both be kept if they move the same clip, give one field two values, change what the other deletes, or together make a show that would be refused. One of them is then dropped whole, and its tab says "Another tab saved at the same time, and a change made here was lost." until that's closed, even after a reload.
-- **The limit:** it's the tab that made an edit that puts it back or reports it, once it hears of the save that overwrote it. So **an edit can still be lost with no message if its tab is closed or reloaded while another tab is still catching up.** In a large show, let both come to rest first. A tab that's still running an older version of this page does neither, and its saves can bring up the message when nothing was lost.
 
 The sample has three prices below cost and two false claims. To mend three of the five, drag the Early bird coupon eight minutes earlier.
 
@@ -35,7 +33,7 @@ The brief left most of these open, so they're this page's choices.
 
 - Time is in whole minutes. A clip from 20:10 until 20:15 doesn't include 20:15.
 - An order is for one product, from one item up to its "Limit per order", all at that minute's list or flash price. A limit is a whole number from 1 to 10, and is 1 for a new product and in a show that was saved without one.
-- Baskets, shipping, tax and limited stock aren't modeled. An order that's over the limit, or mixes products, could reach a minimum spend and cost less for each item. So whenever a coupon has a minimum spend above zero, the Findings tab begins with a note that says so, and the copied findings have it under their title.
+- An order that's over the limit, or mixes products, could reach a minimum spend and cost less for each item. So whenever a coupon has a minimum spend above zero, the Findings tab begins with a note that says so, and the copied findings have it under their title.
 - A product is on sale during its segment, and to the end of the show unless that's switched off. A flash price replaces the list price if it's lower, and the lowest one wins.
 - A flash's form takes only a price under the list price, but a list price can be lowered to or under a flash price. That clip is then drawn hollow, says "no effect", and is listed under "Flash prices that do nothing", in order of the starts. One that's only covered by a lower flash isn't marked.
 - A viewer can claim a coupon in any minute of its drop from when she joins, and she stays to the end. It's valid from that claim, so one that's claimed at 20:06 and valid for 40 minutes is gone at 20:46.
@@ -53,7 +51,21 @@ The brief left most of these open, so they're this page's choices.
 - A newcomer joins and buys in the same minute, as cheaply as she can. If one pays more than the night's lowest in any minute of a claim that holds, its finding gives the most that one pays, and the first minute at which one pays that.
 - A chart has each minute's lowest price each, and that order's cost for each item, which is rounded up in the same way. It shades the minutes that have a loss, with red from the cost down to the price. Where the price isn't under the cost, as when the cheapest order loses under a cent for each item or only another order loses, the red is a thin strip at the cost. The lines leave out what's paid back, so a price can be under the cost with no shading.
 - A chart prints a price at the start of its stretch, if that's 40 pixels wide or it's the night's lowest. Where two would overlap, the dearer is left out, or the later of two equal ones. So the night's lowest is always printed where it first occurs.
+
+## Limits
+
+- Baskets, shipping, tax and limited stock aren't modeled.
 - A show has 10 to 360 minutes, and up to 20 products, 24 coupon drops and 200 clips. In that largest show, an edit took about 0.35 s with every limit per order at 1, and **about 2.1 s with every limit at 10.** When all the drops overlapped and the host claimed every product all night, it took about 0.4 s and 2.6 s. Ticked coupons need a second search, which made an edit about 1.5 times as slow with limits of 1, and **about twice as slow with limits of 10.**
+- It's the tab that made an edit that puts it back or reports it, once it hears of the save that overwrote it. So **an edit can still be lost with no message if its tab is closed or reloaded while another tab is still catching up.** In a large show, let both come to rest first. A tab that's still running an older version of this page does neither, and its saves can bring up the message when nothing was lost.
+- A crash of the browser may lose the last minute's edits.
+- The page offers no download of a saved show that can't be read. After the next edit, its text is only in the browser's storage, under `show.unread`.
+- A misspelled field in a file can be ignored without a word.
+- A flash that runs only while its product isn't on sale isn't marked.
+- Escape acts as Cancel in a form, so what was typed is lost.
+- A form's refusal can be out of sight in a short window.
+- High contrast hides the timeline's marks.
+- A night's lowest in the show's last minute may have to be scrolled to on its chart.
+- The page has been tried only in Chromium.
 
 ## What's proved
 
