@@ -1,12 +1,13 @@
-// A small show for page tests to add to, and a way to open any show.
+// What the page tests share: a small show to add to, and the ways to open, edit and read one.
 import json
-import test_tabs { BrowserTab, css, open_blank_tab }
-import ./rules/coupon { Coupon, Discount, Kind }
+import test_tabs { BrowserTab, css, open_blank_tab, open_tab }
+import ./rules/coupon { Coupon, Discount, Kind, Lifetime }
 import ./rules/money { Price }
-import ./rules/show { Clip, Content, Product, Quantity, Segment, Show }
+import ./rules/show { Boast, Clip, Content, Product, Quantity, Segment, Show }
 import ./rules/span { Minute, Span }
 
 pub const mug = Product { id: 1, name: "Mug", emoji: "☕", list_price: 20, cost: 12 }
+pub const mug_claim: Content = :boast(Boast { product: mug.id })
 
 // The Mug's segment takes the first 20 minutes. Each of `more` is a start, an end and a content.
 pub fn mug_show(more: [(Minute, Minute, Content)], limit: Quantity = 1) -> Show {
@@ -30,22 +31,36 @@ pub fn mug_show(more: [(Minute, Minute, Content)], limit: Quantity = 1) -> Show 
   }
 }
 
-pub fn money_off(kind: Kind, amount: Price) -> Content {
-  :coupon(Coupon { name: kind.label, kind, discount: :amount(amount), valid_for: 30 })
+// It's valid until after the Mug's show ends, unless it's told otherwise.
+pub fn coupon_drop(
+  name: Str,
+  discount: Discount,
+  kind: Kind = :shop,
+  min_spend: Price = 0,
+  valid_for: Lifetime = 30,
+  is_paid_back: Bool = false,
+) -> Content {
+  :coupon(Coupon { name, kind, discount, min_spend, valid_for, is_paid_back })
 }
 
-pub fn shop_coupon(name: Str, discount: Discount, min_spend: Price = 0) -> Content {
-  :coupon(Coupon { name, kind: :shop, discount, min_spend, valid_for: 30 })
-}
-
-pub fn named_coupon(name: Str, kind: Kind, discount: Discount, is_paid_back: Bool) -> Content {
-  :coupon(Coupon { name, kind, discount, valid_for: 30, is_paid_back })
-}
-
-pub fn open_show(plan: Show) -> BrowserTab {
-  tab = open_blank_tab()
-  tab.store(:local, "show", json.encode(plan))
+// Opens the page in a browser whose storage has this text for the show.
+pub fn open_saved(text: Str, browser: Str = "tab") -> BrowserTab {
+  tab = open_blank_tab(browser: browser)
+  tab.store(:local, "show", text)
   tab.visit("/")
+  tab
+}
+
+pub fn open_show(plan: Show, browser: Str = "tab") -> BrowserTab {
+  open_saved(json.encode(plan), browser: browser)
+}
+
+// Opens a show that an older page wrote, from the browser's storage or else from a file.
+pub fn open_old_show(text: Str, is_saved: Bool) -> BrowserTab {
+  if is_saved { return open_saved(text) }
+  tab = open_tab("/")
+  open_file(tab, text)
+  tab.click("Replace")
   tab
 }
 
@@ -67,13 +82,32 @@ pub fn switch_paid_back(tab: BrowserTab, clip: Str) {
   for target in [clip, "Paid back to me", "Save"] { tab.click(target) }
 }
 
-pub fn open_file(tab: BrowserTab, bytes: [u8]) {
-  tab.add_file("show.json", "application/json", bytes)
-  tab.type(css("input[type=file]"), "show.json")
+pub fn choose_from_menu(tab: BrowserTab, item: Str) {
+  tab.click("Show")
+  tab.click(item)
+}
+
+pub fn open_file(tab: BrowserTab, bytes: [u8], name: Str = "show.json") {
+  tab.add_file(name, "application/json", bytes)
+  tab.type(css("input[type=file]"), name)
+}
+
+// Downloads this tab's show, and opens the file in a browser that has never seen it.
+pub fn open_in_other_browser(tab: BrowserTab) -> BrowserTab {
+  choose_from_menu(tab, "Download")
+  other = open_tab("/", browser: "other")
+  open_file(other, tab.downloads()[0].body)
+  other.click("Replace")
+  other
+}
+
+// The times and the sentence of each finding on one topic, such as "loss".
+pub fn findings(tab: BrowserTab, topic: Str) -> List<Text> {
+  tab.click("Findings")
+  tab.texts(css(".topic-{topic} .finding :is(time, p)"))
 }
 
 pub fn copy_findings(tab: BrowserTab) -> List<Text> {
-  tab.click("Show")
-  tab.click("Copy the findings")
+  choose_from_menu(tab, "Copy the findings")
   (tab.copied() else "").lines().map(line => copy line)
 }

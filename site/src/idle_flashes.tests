@@ -1,8 +1,7 @@
 // Flash prices that do nothing, on the timeline and in the findings.
-import json
 import random
 import test_tabs { BrowserTab, css, open_tab, wait }
-import ./helpers { copy_findings, mug, mug_show, open_show }
+import ./helpers { copy_findings, mug, mug_show, open_in_other_browser, open_show, saved_show }
 import ./rules/model
 import ./rules/money { Money }
 import ./rules/random_shows { random_show }
@@ -114,13 +113,7 @@ test "the mark and its finding reach another tab, a reload and a downloaded show
   expect_marked(second)
   first.reload()
   expect_marked(first)
-
-  for step in ["Show", "Download"] { first.click(step) }
-  other = open_tab("/", browser: "other")
-  other.add_file("show.json", "application/json", first.downloads()[0].body)
-  other.type(css("input[type=file]"), "show.json")
-  other.click("Replace")
-  expect_marked(other)
+  expect_marked(open_in_other_browser(first))
 }
 
 // A random show in which each list price has been moved to within a cent of a flash price.
@@ -163,7 +156,7 @@ test "just the flashes that lower no price say so, and deleting them changes no 
     tab.press_in(css(".no-effect:not(.no-effect ~ *)"), "delete")
   }
 
-  after = json.decode<Show>(tab.stored(:local, "show") else "")
+  after = saved_show(tab) else panic("a show is saved")
   expect after.clips.size == plan.clips.size - idle.size and listed(tab) == []
   for product in plan.products {
     for joined in [0, plan.length / 2] {

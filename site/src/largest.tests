@@ -1,6 +1,5 @@
 // The page, with a show that's at every limit at once.
-import json
-import test_tabs { css, open_tab }
+import test_tabs { css }
 import ./helpers { mug, mug_show, open_show }
 import ./rules/coupon { Coupon, Discount, Kind }
 import ./rules/edits { most_clips, most_coupons, most_products }
@@ -43,9 +42,7 @@ fn largest_show() -> Show {
 
 test "the largest show opens, and can be edited" with test_tabs {
   set_time_limit(120s)
-  tab = open_tab("/")
-  tab.store(:local, "show", json.encode(largest_show()))
-  tab.reload()
+  tab = open_show(largest_show())
 
   // Four coupons take 10% each off 150.00, which leaves 135.00, 121.50, 109.35 and then 98.42.
   expect tab.texts(css(".chart small")).all(text => text == "as low as $98.42")

@@ -1,6 +1,6 @@
 // A product's limit per order, in its form, in the Products tab and in what's saved.
-import test_tabs { BrowserTab, css, open_blank_tab, open_tab, wait }
-import ./helpers { open_file, set_limit }
+import test_tabs { BrowserTab, css, open_tab, wait }
+import ./helpers { open_file, open_in_other_browser, open_old_show, set_limit }
 
 with test_tabs
 
@@ -39,12 +39,7 @@ test "a limit is shared with a second tab, downloaded, undone and kept after a r
   set_limit(tab, "Sneakers", "3")
   wait(1s)
   expect limits(tab) == ["1", "1", "1", "3"] and limits(second) == ["1", "1", "1", "3"]
-
-  for step in ["Show", "Download"] { tab.click(step) }
-  other = open_tab("/", browser: "other")
-  open_file(other, tab.downloads()[0].body)
-  other.click("Replace")
-  expect limits(other) == ["1", "1", "1", "3"]
+  expect limits(open_in_other_browser(tab)) == ["1", "1", "1", "3"]
 
   tab.click("Undo")
   expect limits(tab) == ["1", "1", "1", "1"]
@@ -76,15 +71,7 @@ test "a file with any other limit is refused, and changes nothing" {
 }
 
 test "a show from before there were limits has a limit of 1, and the findings that it had" {
-  tab = open_blank_tab()
-  is_saved = each(true, false)
-  if is_saved { tab.store(:local, "show", old_show) }
-  tab.visit("/")
-  if not is_saved {
-    open_file(tab, old_show)
-    tab.click("Replace")
-  }
-
+  tab = open_old_show(old_show, each(true, false))
   expect tab.texts(css(".finding h3")) == ["☕ Mug 20:05–20:10"]
   expect tab.texts(css(".finding p"))
     == ["It sells for $9.00 and costs $12.00, so you lose $3.00 an order."]

@@ -1,6 +1,6 @@
 import json
 import test_tabs { BoundingBox, BrowserTab, css, open_tab }
-import ./helpers { copy_findings, open_show, saved_show }
+import ./helpers { choose_from_menu, copy_findings, open_show, saved_show }
 import ./rules/sample
 import ./rules/show { Show }
 
@@ -45,7 +45,7 @@ test "names are saved, downloaded and copied just as they were typed" {
       + " > Buy at 20:32 for $71.40"
   )
 
-  for target in ["Show", "Download"] { tab.click(target) }
+  choose_from_menu(tab, "Download")
   expected = json.encode(sample.friday_night)
     .replace("Early bird", "خصم مبكر")
     .replace("Welcome", "שלום")

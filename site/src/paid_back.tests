@@ -1,6 +1,6 @@
 // The box "Paid back to me", in its form, on the timeline and in what's saved.
-import test_tabs { BrowserTab, css, open_blank_tab, open_tab, wait }
-import ./helpers { open_file, switch_paid_back }
+import test_tabs { BrowserTab, css, open_tab, wait }
+import ./helpers { open_in_other_browser, open_old_show, switch_paid_back }
 import ./rules/coupon { Kind }
 
 with test_tabs
@@ -47,12 +47,7 @@ test "a tick is shared with a second tab, downloaded, undone and kept after a re
   wait(1s)
   expect marked_captions(tab) == ["Early bird · 15% off · paid back"]
   expect is_ticked(second, early_bird)
-
-  for step in ["Show", "Download"] { tab.click(step) }
-  other = open_tab("/", browser: "other")
-  open_file(other, tab.downloads()[0].body)
-  other.click("Replace")
-  expect is_ticked(other, early_bird)
+  expect is_ticked(open_in_other_browser(tab), early_bird)
 
   tab.click("Undo")
   expect not is_ticked(tab, early_bird)
@@ -62,15 +57,7 @@ test "a tick is shared with a second tab, downloaded, undone and kept after a re
 }
 
 test "a show from before the box has none ticked, and the findings that it had" {
-  tab = open_blank_tab()
-  is_saved = each(true, false)
-  if is_saved { tab.store(:local, "show", old_show) }
-  tab.visit("/")
-  if not is_saved {
-    open_file(tab, old_show)
-    tab.click("Replace")
-  }
-
+  tab = open_old_show(old_show, each(true, false))
   expect not is_ticked(tab, "Ten coupon, 20:00–20:03")
   expect tab.texts(css(".finding :is(time, p)"))
     == ["20:00–20:20", "It sells for $10.00 and costs $12.00, so you lose $2.00 an order."]

@@ -1,16 +1,13 @@
 import test_tabs { BrowserTab, css, open_tab }
-import ./helpers { mug_show, open_show }
+import ./helpers {
+  choose_from_menu, copy_findings, mug_show, open_file, open_in_other_browser, open_show,
+}
 
 with test_tabs
 
-fn choose(tab: BrowserTab, item: Str) {
-  tab.click("Show")
-  tab.click(item)
-}
-
 test "a show can be moved across midnight, and into another currency" {
   tab = open_tab("/")
-  choose(tab, "Settings…")
+  choose_from_menu(tab, "Settings…")
   tab.type("Starts at", "23:30")
   tab.type("Currency", "€ Euro")
   tab.click("Save")
@@ -20,7 +17,7 @@ test "a show can be moved across midnight, and into another currency" {
 
 test "a show can't be cut short of its clips, and the playhead stays inside it" {
   tab = open_tab("/")
-  choose(tab, "Settings…")
+  choose_from_menu(tab, "Settings…")
   tab.type("Length", "60")
   tab.click("Save")
   expect tab.is_visible("Something on the timeline runs until 21:30, after the show ends.")
@@ -34,10 +31,10 @@ test "a show can't be cut short of its clips, and the playhead stays inside it" 
 
 test "an empty show asks for a product first, and has nothing to report" {
   tab = open_tab("/")
-  choose(tab, "Start an empty show")
+  choose_from_menu(tab, "Start an empty show")
   tab.click("Cancel")
   expect tab.count(css(".clip")) == 20
-  choose(tab, "Start an empty show")
+  choose_from_menu(tab, "Start an empty show")
   tab.click("Replace")
   expect tab.texts(css(".tally span")) == ["0 prices below cost", "0 false claims"]
   expect tab.is_disabled("Add a segment")
@@ -55,7 +52,7 @@ test "an empty show asks for a product first, and has nothing to report" {
 test "Undo brings back a show that was replaced, after 200 presses of an arrow key" {
   set_time_limit(5m)
   tab = open_show(mug_show([]))
-  choose(tab, "Load the sample")
+  choose_from_menu(tab, "Load the sample")
   tab.click("Replace")
   tab.focus("Welcome coupon, 20:02–20:07")
   for press in 0..200 {
@@ -69,27 +66,18 @@ test "Undo brings back a show that was replaced, after 200 presses of an arrow k
 test "a show that's downloaded can be opened in another browser" {
   tab = open_tab("/")
   tab.press_in("Welcome coupon, 20:02–20:07", "right")
-  choose(tab, "Download")
-  file = tab.downloads()[0]
-  other = open_tab("/", browser: "other")
-  other.add_file("show.json", "application/json", file.body)
-  other.type(css("input[type=file]"), "show.json")
-  other.click("Replace")
-  expect other.is_visible("Welcome coupon, 20:03–20:08")
+  expect open_in_other_browser(tab).is_visible("Welcome coupon, 20:03–20:08")
 }
 
 test "a file that isn't a show changes nothing" {
   tab = open_tab("/")
-  tab.add_file("notes.json", "application/json", "[1, 2]".bytes)
-  tab.type(css("input[type=file]"), "notes.json")
+  open_file(tab, "[1, 2]", name: "notes.json")
   expect tab.is_visible("notes.json couldn't be opened. It isn't a show from this page.")
   expect tab.is_disabled("Undo")
 }
 
 test "the copied findings have each purchase" {
-  tab = open_tab("/")
-  choose(tab, "Copy the findings")
-  expect (tab.copied() else "").lines()[8..10] == [
+  expect copy_findings(open_tab("/"))[8..10] == [
     "- Espresso Maker, 21:08–21:15. It sells for $143.10 and costs $146.00 with gifts, so you lose $2.90 an order.",
     "  Join by 20:51 > Claim Big spender at 20:51 > Claim Thank you at 21:08 > Buy at 21:08 for $143.10",
   ]

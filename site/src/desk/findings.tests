@@ -1,11 +1,8 @@
 import test_tabs { css, open_tab }
-import ../helpers { copy_findings, money_off, mug, mug_show, open_show }
-import ../rules/show { Boast, Content }
+import ../helpers { copy_findings, coupon_drop, mug_claim, mug_show, open_show }
 import ../wording { orders_note }
 
 with test_tabs
-
-const mug_claim: Content = :boast(Boast { product: mug.id })
 
 test "each price below cost is listed with its loss" {
   tab = open_tab("/")
@@ -49,7 +46,7 @@ test "a claim that holds says what a newcomer would pay" {
 }
 
 test "a claim that outlasts its coupon's drop warns of it, on the page and in the copy" {
-  tab = open_show(mug_show([(0, 3, money_off(:shop, 5)), (2, 15, mug_claim)]))
+  tab = open_show(mug_show([(0, 3, coupon_drop("Shop", :amount(5))), (2, 15, mug_claim)]))
   text = "Nobody pays less than $15.00 tonight. A viewer who only joins at 20:03 pays $20.00."
   expect tab.texts(css(".finding h3")) == ["☕ Mug 20:02–20:15"]
   expect tab.texts(css(".topic-true_claim .finding p")) == [text]
@@ -62,15 +59,15 @@ test "a claim that outlasts its coupon's drop warns of it, on the page and in th
 
 test "a newcomer counts in a claim's last minute, and not after it" {
   (drop_end, warning) = each((14, " A viewer who only joins at 20:14 pays $20.00."), (15, ""))
-  tab = open_show(mug_show([(0, drop_end, money_off(:shop, 5)), (2, 15, mug_claim)]))
+  tab = open_show(mug_show([(0, drop_end, coupon_drop("Shop", :amount(5))), (2, 15, mug_claim)]))
   expect tab.texts(css(".finding p")) == ["Nobody pays less than $15.00 tonight.{warning}"]
 }
 
 test "the warning has the most that a newcomer pays, and the first minute of that" {
   tab = open_show(mug_show([
-    (0, 3, money_off(:shop, 5)),
-    (0, 6, money_off(:brand, 2)),
-    (10, 15, money_off(:shop, 5)),
+    (0, 3, coupon_drop("Shop", :amount(5))),
+    (0, 6, coupon_drop("Brand", :amount(2), kind: :brand)),
+    (10, 15, coupon_drop("Shop", :amount(5))),
     (2, 15, mug_claim),
   ]))
   expect tab.texts(css(".finding p"))

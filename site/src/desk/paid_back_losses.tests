@@ -1,18 +1,15 @@
 // Losses and worst margins, with coupons that are paid back.
 import test_tabs { BrowserTab, css, open_tab }
-import ../helpers { copy_findings, mug, mug_show, named_coupon, open_show, switch_paid_back }
+import ../helpers {
+  copy_findings, coupon_drop, findings, mug, mug_show, open_show, switch_paid_back,
+}
 import ../rules/coupon { Coupon }
 import ../rules/show { Flash, Gift }
 
 with test_tabs
 
-const nine = named_coupon("Nine", :shop, :amount(9), false)
-const extra = named_coupon("Extra", :platform, :percent(15, none), true)
-
-fn losses(tab: BrowserTab) -> List<Text> {
-  tab.click("Findings")
-  tab.texts(css(".topic-loss .finding :is(time, p)"))
-}
+const nine = coupon_drop("Nine", :amount(9))
+const extra = coupon_drop("Extra", :percent(15, none), kind: :platform, is_paid_back: true)
 
 fn lowest_and_worst(tab: BrowserTab, row: Int = 1) -> List<Text> {
   tab.click("Products")
@@ -20,22 +17,22 @@ fn lowest_and_worst(tab: BrowserTab, row: Int = 1) -> List<Text> {
 }
 
 test "a tick ends a loss and its shading, and leaves the lowest price" {
-  tab = open_show(mug_show([(0, 3, named_coupon("Ten", :platform, :amount(10), false))]))
-  expect losses(tab)
+  tab = open_show(mug_show([(0, 3, coupon_drop("Ten", :amount(10), kind: :platform))]))
+  expect findings(tab, "loss")
     == ["20:00–20:20", "It sells for $10.00 and costs $12.00, so you lose $2.00 an order."]
   expect tab.count(css(".chart :is(.alarm, .loss)")) == 2
   lines = tab.bounding_boxes(css(".chart :is(.price, .cost)"))
 
   switch_paid_back(tab, "Ten coupon, 20:00–20:03")
   expect tab.is_visible("Ten · $10 off · paid back")
-  expect losses(tab) == [] and tab.count(css(".chart :is(.alarm, .loss)")) == 0
+  expect findings(tab, "loss") == [] and tab.count(css(".chart :is(.alarm, .loss)")) == 0
   expect tab.bounding_boxes(css(".chart :is(.price, .cost)")) == lines
   expect lowest_and_worst(tab) == ["$10.00", "$8.00 at 20:00"]
 }
 
 test "of orders that lose as much, the loss is the one with the lowest total" {
   tab = open_show(mug_show([(0, 3, nine), (0, 3, extra)]))
-  expect losses(tab) == [
+  expect findings(tab, "loss") == [
     "20:00–20:20",
     "It sells for $9.35 plus $1.65 paid back and costs $12.00, so you lose $1.00 an order.",
   ]
@@ -44,8 +41,9 @@ test "of orders that lose as much, the loss is the one with the lowest total" {
 }
 
 test "what two ticked coupons took off is added up" {
-  fans = named_coupon("Fans", :fan, :percent(10, none), true)
-  expect losses(open_show(mug_show([(0, 3, nine), (0, 3, extra), (0, 3, fans)]))) == [
+  fans = coupon_drop("Fans", :percent(10, none), kind: :fan, is_paid_back: true)
+  tab = open_show(mug_show([(0, 3, nine), (0, 3, extra), (0, 3, fans)]))
+  expect findings(tab, "loss") == [
     "20:00–20:20",
     "It sells for $8.42 plus $2.58 paid back and costs $12.00, so you lose $1.00 an order.",
   ]
@@ -56,14 +54,14 @@ test "a loss on several with a gift says what's paid back, on the phone and in t
     [
       (5, 10, :flash(Flash { product: mug.id, price: 11 })),
       (5, 10, :gift(Gift { product: mug.id, name: "Tea", cost: 1 })),
-      (0, 3, named_coupon("Two", :shop, :amount(2), true)),
+      (0, 3, coupon_drop("Two", :amount(2), is_paid_back: true)),
     ],
     limit: 3,
   )
   tab = open_show(plan)
   text = "3 sell for $31.00 plus $2.00 paid back and cost $37.00 with gifts, "
     + "so you lose $4.00 an order."
-  expect losses(tab) == ["20:05–20:10", text]
+  expect findings(tab, "loss") == ["20:05–20:10", text]
   tab.click("Show on phone: Mug, 20:05–20:10")
   expect tab.texts(css(".item span, .total b")) == ["Mug × 3", "$31.00"]
   expect tab.texts(css(".backstage :is(dt, dd)"))
@@ -72,13 +70,12 @@ test "a loss on several with a gift says what's paid back, on the phone and in t
 }
 
 test "a loss is a new finding when only what's paid back changes" {
-  first = Coupon { name: "First", kind: :shop, discount: :amount(2), valid_for: 10 }
   plan = mug_show([
     (0, 20, :flash(Flash { product: mug.id, price: 11 })),
-    (0, 1, :coupon(first)),
-    (10, 13, named_coupon("Second", :shop, :amount(2), true)),
+    (0, 1, coupon_drop("First", :amount(2), valid_for: 10)),
+    (10, 13, coupon_drop("Second", :amount(2), is_paid_back: true)),
   ])
-  expect losses(open_show(plan)) == [
+  expect findings(open_show(plan), "loss") == [
     "20:00–20:10",
     "It sells for $9.00 and costs $12.00, so you lose $3.00 an order.",
     "20:10–20:20",
@@ -88,10 +85,10 @@ test "a loss is a new finding when only what's paid back changes" {
 
 test "with Early bird ticked, the sample's one loss is the Espresso Maker's" {
   tab = open_tab("/")
-  espresso = losses(tab)[4..]
+  espresso = findings(tab, "loss")[4..]
   switch_paid_back(tab, "Early bird coupon, 20:12–20:16")
   expect tab.texts(css(".tally span")) == ["1 price below cost", "2 false claims"]
-  expect losses(tab) == espresso
+  expect findings(tab, "loss") == espresso
   expect tab.texts(css(".topic-loss h3")) == ["☕ Espresso Maker 21:08–21:15"]
   expect lowest_and_worst(tab, row: 1) == ["$28.90", "$6.50 at 20:08"]
   expect lowest_and_worst(tab, row: 2) == ["$71.40", "$0.00 at 20:36"]
@@ -100,9 +97,9 @@ test "with Early bird ticked, the sample's one loss is the Espresso Maker's" {
 }
 
 test "a better coupon that's paid back doesn't hide the loss from one that isn't" {
-  better = named_coupon("Better", :shop, :amount(each(9, 10)), true)
+  better = coupon_drop("Better", :amount(each(9, 10)), is_paid_back: true)
   tab = open_show(mug_show([(0, 3, better), (5, 8, nine)]))
-  expect losses(tab)
+  expect findings(tab, "loss")
     == ["20:05–20:20", "It sells for $11.00 and costs $12.00, so you lose $1.00 an order."]
   expect tab.texts(css(".route li"))
     == ["Join by 20:05", "Claim Nine at 20:05", "Buy at 20:05 for $11.00"]
@@ -110,12 +107,12 @@ test "a better coupon that's paid back doesn't hide the loss from one that isn't
 }
 
 test "skipping a ticked coupon can leave more for the shop's own percentage to take" {
-  ten = named_coupon("Ten", :brand, :amount(10), true)
-  half = named_coupon("Half", :shop, :percent(50, none), false)
+  ten = coupon_drop("Ten", :amount(10), kind: :brand, is_paid_back: true)
+  half = coupon_drop("Half", :percent(50, none))
   tab = open_show(mug_show([(0, 3, ten), (0, 3, half)]))
 
   // With both, she pays 5.00 and 10.00 is paid back.
-  expect losses(tab)
+  expect findings(tab, "loss")
     == ["20:00–20:20", "It sells for $10.00 and costs $12.00, so you lose $2.00 an order."]
   expect lowest_and_worst(tab) == ["$5.00", "−$2.00 at 20:00"]
 }

@@ -1,12 +1,12 @@
 // The night's lowest and the host's claims, with orders of several.
 import test_tabs { BrowserTab, css, open_tab, wait }
-import ../helpers { copy_findings, mug, mug_show, open_show, set_limit, shop_coupon }
+import ../helpers {
+  copy_findings, coupon_drop, findings, mug, mug_claim, mug_show, open_show, set_limit,
+}
 import ../rules/show { Boast, Content, Flash }
 import ../wording
 
 with test_tabs
-
-const mug_claim: Content = :boast(Boast { product: mug.id })
 
 fn expect_lowest(tab: BrowserTab, text: Str) {
   tab.click("Products")
@@ -14,24 +14,19 @@ fn expect_lowest(tab: BrowserTab, text: Str) {
   expect tab.texts(css(".chart small")) == ["as low as {text}"]
 }
 
-fn claims(tab: BrowserTab, topic: Str) -> List<Text> {
-  tab.click("Findings")
-  tab.texts(css(".topic-{topic} .finding :is(time, p)"))
-}
-
 test "a product's lowest is the price each, and says so if it's for several" {
   (limit, coupon, lowest) = each(
-    (1, shop_coupon("Twenty", :amount(20), min_spend: 40), "$20.00"),
-    (2, shop_coupon("Twenty", :amount(20), min_spend: 40), "$10.00 each"),
-    (5, shop_coupon("Twenty", :amount(20), min_spend: 40), "$10.00 each"),
-    (2, shop_coupon("Eight", :amount(8), min_spend: 40), "$16.00 each"),
-    (3, shop_coupon("Bulk", :amount(24.01), min_spend: 60), "$12.00 each"),
+    (1, coupon_drop("Twenty", :amount(20), min_spend: 40), "$20.00"),
+    (2, coupon_drop("Twenty", :amount(20), min_spend: 40), "$10.00 each"),
+    (5, coupon_drop("Twenty", :amount(20), min_spend: 40), "$10.00 each"),
+    (2, coupon_drop("Eight", :amount(8), min_spend: 40), "$16.00 each"),
+    (3, coupon_drop("Bulk", :amount(24.01), min_spend: 60), "$12.00 each"),
   )
   expect_lowest(open_show(mug_show([(0, 3, coupon)], limit: limit)), lowest)
 }
 
 test "ten that save a fraction of a cent each don't beat one" {
-  var plan = mug_show([(0, 3, shop_coupon("Fifteen", :percent(15, none)))], limit: 10)
+  var plan = mug_show([(0, 3, coupon_drop("Fifteen", :percent(15, none)))], limit: 10)
   plan.products[0].list_price = 19.99
   expect_lowest(open_show(plan), "$17.00")
 }
@@ -41,25 +36,25 @@ test "an order of three makes one claim false and another true, until the limit 
     mug_show(
       [
         (2, 6, :flash(Flash { product: mug.id, price: 15 })),
-        (10, 12, shop_coupon("Twenty", :amount(20), min_spend: 60)),
+        (10, 12, coupon_drop("Twenty", :amount(20), min_spend: 60)),
         (2, 6, mug_claim),
         (10, 15, mug_claim),
       ],
       limit: 3,
     )
   )
-  expect claims(tab, "false_claim") == [
+  expect findings(tab, "false_claim") == [
     "20:02–20:06",
     "The host calls $15.00 tonight's lowest, but a viewer can pay $13.34 each at 20:10.",
   ]
-  expect claims(tab, "true_claim") == [
+  expect findings(tab, "true_claim") == [
     "20:10–20:15",
     "Nobody pays less than $13.34 each tonight. A viewer who only joins at 20:12 pays $20.00.",
   ]
 
   set_limit(tab, "Mug", "2")
-  expect claims(tab, "true_claim") == ["20:02–20:06", "Nobody pays less than $15.00 tonight."]
-  expect claims(tab, "false_claim") == [
+  expect findings(tab, "true_claim") == ["20:02–20:06", "Nobody pays less than $15.00 tonight."]
+  expect findings(tab, "false_claim") == [
     "20:10–20:15",
     "The host calls $20.00 tonight's lowest, but a viewer can pay $15.00 at 20:02.",
   ]
@@ -70,15 +65,15 @@ test "a claim holds whatever number gets the lowest, and its words follow its ow
     mug_show(
       [
         (2, 4, :flash(Flash { product: mug.id, price: 15 })),
-        (10, 12, shop_coupon("Ten", :amount(10), min_spend: 40)),
-        (12, 20, shop_coupon("Four", :amount(4), min_spend: 40)),
+        (10, 12, coupon_drop("Ten", :amount(10), min_spend: 40)),
+        (12, 20, coupon_drop("Four", :amount(4), min_spend: 40)),
         (2, 4, mug_claim),
         (10, 15, mug_claim),
       ],
       limit: 2,
     )
   )
-  expect claims(tab, "true_claim") == [
+  expect findings(tab, "true_claim") == [
     "20:02–20:04",
     "Nobody pays less than $15.00 tonight.",
     "20:10–20:15",
@@ -98,7 +93,7 @@ test "three pairs of the sample's Sneakers reach Big spender, in both tabs and u
     + "Buy 3 at 21:17 for $150.30"
   wait(1s)
   for either in [tab, second] {
-    expect claims(either, "true_claim")[4..] == ["21:17–21:25", text]
+    expect findings(either, "true_claim")[4..] == ["21:17–21:25", text]
     expect either.texts(css(".topic-true_claim .finding:last-child .route li")).join(" > ") == steps
   }
 

@@ -1,6 +1,6 @@
 // What's paid back and what the shop keeps, under the phone.
 import test_tabs { BrowserTab, css, open_tab }
-import ../helpers { mug_show, named_coupon, open_show, switch_paid_back }
+import ../helpers { coupon_drop, mug_show, open_show, switch_paid_back }
 import ../rules/coupon { Discount }
 
 with test_tabs
@@ -13,7 +13,7 @@ fn sums(tab: BrowserTab) -> List<Text> {
 }
 
 test "a tick changes what the shop keeps, and nothing on her screen" {
-  tab = open_show(mug_show([(0, 3, named_coupon("Ten", :platform, :amount(10), false))]))
+  tab = open_show(mug_show([(0, 3, coupon_drop("Ten", :amount(10), kind: :platform))]))
   tab.type("Playhead", "5")
   hers = tab.texts(css(".phone"))
   expect sums(tab) == ["She pays $10.00", "You lose $2.00"]
@@ -27,7 +27,9 @@ test "what's paid back is what the coupon took off, and not its face value" {
     (Discount.amount(25), "$0.00", "$20.00"),
     (Discount.percent(50, some(4)), "$16.00", "$4.00"),
   )
-  tab = open_show(mug_show([(0, 3, named_coupon("Deal", :brand, discount, true))]))
+  tab = open_show(mug_show([
+    (0, 3, coupon_drop("Deal", discount, kind: :brand, is_paid_back: true)),
+  ]))
   tab.type("Playhead", "5")
   expect sums(tab) == ["She pays {paid}", "Paid back to you {back}", "You keep $8.00"]
 }

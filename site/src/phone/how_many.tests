@@ -1,11 +1,11 @@
 // The phone, with orders of several.
 import test_tabs { BrowserTab, css, open_tab }
-import ../helpers { money_off, mug, mug_show, open_show, set_limit, shop_coupon }
+import ../helpers { coupon_drop, mug, mug_show, open_show, set_limit }
 import ../rules/show { Flash, Gift }
 
 with test_tabs
 
-const twenty = shop_coupon("Twenty", :amount(20), min_spend: 40)
+const twenty = coupon_drop("Twenty", :amount(20), min_spend: 40)
 
 fn receipt(tab: BrowserTab) -> List<Text> { tab.texts(css(".receipt li")) }
 
@@ -82,8 +82,8 @@ test "the savings, her coupons' reasons and the cost are for the whole order, wi
       [
         (0, 20, :flash(Flash { product: mug.id, price: 15 })),
         (0, 20, :gift(Gift { product: mug.id, name: "Tea", cost: 4 })),
-        (0, 20, money_off(:brand, 6)),
-        (0, 20, shop_coupon("Bonus", :amount(1), min_spend: 45)),
+        (0, 20, coupon_drop("Brand", :amount(6), kind: :brand)),
+        (0, 20, coupon_drop("Bonus", :amount(1), min_spend: 45)),
       ],
       limit: 3,
     )
@@ -103,7 +103,7 @@ test "the savings, her coupons' reasons and the cost are for the whole order, wi
 }
 
 test "a percentage is rounded on the total, and a tie in the price each goes to one item" {
-  var plan = mug_show([(0, 3, shop_coupon("Fifteen", :percent(15, none)))], limit: 10)
+  var plan = mug_show([(0, 3, coupon_drop("Fifteen", :percent(15, none)))], limit: 10)
   plan.products[0].list_price = 19.99
   tab = open_show(plan)
   expect receipt(tab)[0] == "Mug $19.99" and receipt(tab)[2..] == ["She pays $17.00"]

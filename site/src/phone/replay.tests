@@ -1,13 +1,13 @@
 // "Show on phone", for a loss whose order isn't her cheapest.
 import test_tabs { BrowserTab, css }
-import ../helpers { mug_show, named_coupon, open_show, switch_paid_back }
+import ../helpers { coupon_drop, mug_show, open_show, switch_paid_back }
 
 with test_tabs
 
 // With both coupons she pays 5.00, and 10.00 is paid back. With Half alone she pays 10.00.
 fn replay_loss() -> BrowserTab {
-  ten = named_coupon("Ten", :brand, :amount(10), true)
-  half = named_coupon("Half", :shop, :percent(50, none), false)
+  ten = coupon_drop("Ten", :amount(10), kind: :brand, is_paid_back: true)
+  half = coupon_drop("Half", :percent(50, none))
   var plan = mug_show([(0, 3, ten), (0, 3, half)], limit: 2)
   plan.products[0].cost = 10.50
   tab = open_show(plan)

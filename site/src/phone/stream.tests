@@ -1,5 +1,5 @@
 import test_tabs { BrowserTab, css, wait }
-import ../helpers { money_off, mug, mug_show, open_show }
+import ../helpers { coupon_drop, mug, mug_show, open_show }
 import ../rules/show { Boast, Clip, Product }
 
 with test_tabs
@@ -15,12 +15,12 @@ fn is_in_picture(tab: BrowserTab, selector: Str) -> Bool {
 }
 
 test "the first of seven coupons that drop at once can be seen on the stream" {
-  tab = open_show(mug_show(List.filled(7, (0, 20, money_off(:shop, 1)))))
+  tab = open_show(mug_show(List.filled(7, (0, 20, coupon_drop("Shop", :amount(1))))))
   expect is_in_picture(tab, ".bubbles p:first-child")
 }
 
 test "the first bubble shows and the keys reach the last, for any number of drops and claims" {
-  var crowded = mug_show(List.filled(each(1, 4, 24), (0, 20, money_off(:shop, 1))))
+  var crowded = mug_show(List.filled(each(1, 4, 24), (0, 20, coupon_drop("Shop", :amount(1)))))
   for id in 100..100 + each(0, 2, 19) {
     crowded.products.push(Product { ..mug, id, name: "W".repeat(40) })
     crowded.clips.push(Clip { ..crowded.clips[0], id, content: :boast(Boast { product: id }) })

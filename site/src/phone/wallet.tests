@@ -1,5 +1,5 @@
 import test_tabs { css, open_tab }
-import ../helpers { money_off, mug_show, open_show }
+import ../helpers { coupon_drop, mug_show, open_show }
 import ../rules/money { Money }
 
 with test_tabs
@@ -28,10 +28,10 @@ test "the wallet says why a coupon that she holds isn't used" {
 
 test "the wallet says when an earlier discount takes the price under a minimum spend" {
   (cents, outcome) = each((200, "Used"), (201, "Price too low after earlier discounts"))
-  bonus = Coupon { name: "Bonus", kind: :shop, discount: :amount(1), min_spend: 18, valid_for: 9 }
+  bonus = coupon_drop("Bonus", :amount(1), min_spend: 18, valid_for: 9)
   tab = open_show(mug_show([
-    (0, 20, money_off(:brand, Money.units(cents))),
-    (0, 20, :coupon(bonus)),
+    (0, 20, coupon_drop("Brand", :amount(Money.units(cents)), kind: :brand)),
+    (0, 20, bonus),
   ]))
   expect tab.texts(css(".wallet li"))[1] == "Bonus On screen now $1 off, min. spend $18 · {outcome}"
 }

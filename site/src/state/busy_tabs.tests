@@ -1,8 +1,8 @@
 // Windows that edit the show before they've heard what the others saved.
 import json
 import random
-import test_tabs { BrowserTab, css, open_blank_tab, open_tab, wait }
-import ../helpers { saved_show }
+import test_tabs { BrowserTab, css, open_tab, wait }
+import ../helpers { open_show, saved_show }
 import ../rules/coupon { Coupon, Kind }
 import ../rules/money { Money }
 import ../rules/sample { friday_night }
@@ -19,13 +19,7 @@ const message = "Another tab saved at the same time, and a change made here was 
 data Windows { tabs: List<BrowserTab>, saves: List<Text>, heard: List<Int> }
 
 fn open_windows(count: Int, plan: Show) -> Windows {
-  tabs = List.filled_by(count, at => {
-    tab = open_blank_tab(browser: "window {at}")
-    tab.store(:local, "show", json.encode(plan))
-    tab.visit("/")
-    tab
-  })
-
+  tabs = List.filled_by(count, at => open_show(plan, browser: "window {at}"))
   Windows { tabs, saves: [json.encode(plan)], heard: List.filled(count, 0) }
 }
 

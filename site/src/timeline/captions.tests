@@ -1,7 +1,6 @@
 import random
 import test_tabs { BoundingBox, BrowserTab, css, wait }
-import ../helpers { mug, mug_show, open_show }
-import ../rules/coupon { Coupon }
+import ../helpers { coupon_drop, mug, mug_claim, mug_show, open_show }
 import ../rules/show { Boast, Content, Flash, Gift, Segment, Show }
 import ../rules/span { Minute }
 
@@ -81,13 +80,13 @@ fn crowded_show(seed: u64) -> Show {
   for at in 0..50 {
     start = rng.below(length)
     name = "Tea ".repeat(rng.below(6)) + "pot"
-    coupon = Coupon { name, kind: :shop, discount: :amount(1), valid_for: 1 + rng.below(20) }
+    coupon = coupon_drop(name, :amount(1), valid_for: 1 + rng.below(20))
     content: Content = match at % 5 {
       0 => :segment(Segment { product: mug.id })
       1 => flash
-      2 => :coupon(coupon)
+      2 => coupon
       3 => :gift(Gift { product: mug.id, name, cost: 1 })
-      else => :boast(Boast { product: mug.id })
+      else => mug_claim
     }
 
     clips.push((start, min(length, start + 1 + rng.below(8)), content))

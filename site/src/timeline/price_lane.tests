@@ -1,5 +1,5 @@
 import test_tabs { BrowserTab, css, open_tab }
-import ../helpers { mug, mug_show, open_show, shop_coupon }
+import ../helpers { coupon_drop, mug, mug_show, open_show }
 import ../rules/show { Gift }
 
 with test_tabs
@@ -64,7 +64,7 @@ test "a minute is shaded when one mug loses money, though the cheapest order doe
     mug_show(
       [
         (10, 20, :gift(Gift { product: mug.id, name: "Tea", cost: 9 })),
-        (0, 3, shop_coupon("Four", :amount(4), min_spend: 40)),
+        (0, 3, coupon_drop("Four", :amount(4), min_spend: 40)),
       ],
       limit: 2,
     )
@@ -85,7 +85,7 @@ test "a minute is shaded when one mug loses money, though the cheapest order doe
 
 test "a chart is shaded for a cent that's lost on three mugs, and not when they break even" {
   (cents, shaded) = each((2401, 1), (2400, 0))
-  coupon = shop_coupon("Bulk", :amount(Money.units(cents)), min_spend: 60)
+  coupon = coupon_drop("Bulk", :amount(Money.units(cents)), min_spend: 60)
   tab = open_show(mug_show([(0, 3, coupon)], limit: 3))
   expect tab.texts(css(".plot .price")) == ["$12"]
   expect tab.count(css(".alarm")) == shaded and tab.count(css(".plot .loss")) == shaded
