@@ -5,6 +5,7 @@ import ./rules/coupon { Coupon, Discount, Kind, Lifetime }
 import ./rules/money { Price }
 import ./rules/show { Boast, Clip, Content, Product, Quantity, Segment, Show }
 import ./rules/span { Minute, Span }
+import ./timeline/layout { Track }
 
 pub const mug = Product { id: 1, name: "Mug", emoji: "☕", list_price: 20, cost: 12 }
 pub const mug_claim: Content = :boast(Boast { product: mug.id })
@@ -69,17 +70,42 @@ pub fn saved_show(tab: BrowserTab) -> Show? {
   json.try_decode<Show>(try tab.stored(:local, "show"))
 }
 
-// This leaves the Products tab open.
-pub fn set_limit(tab: BrowserTab, product: Str, limit: Str) {
-  tab.click("Products")
-  tab.click("Edit {product}")
-  tab.type("Limit per order", limit)
-  tab.click("Save")
+// One thing that a person does. A box, a switch or a picture is clicked, and a select is entered.
+pub type Input = click(target: Text) | enter(field: Text, text: Text)
+
+pub fn perform(tab: BrowserTab, inputs: [Input]) {
+  for input in inputs {
+    match input {
+      :click(target) => tab.click(target)
+      :enter(field, text) => tab.type(field, text)
+    }
+  }
 }
 
-// Ticks a coupon's box, or clears it. `clip` is the label of its clip.
-pub fn switch_paid_back(tab: BrowserTab, clip: Str) {
-  for target in [clip, "Paid back to me", "Save"] { tab.click(target) }
+// The clip whose label starts with these words.
+pub fn clip_named(words: Str) -> Text { css(".clip[aria-label^='{words}']") }
+
+pub type Form = clip(Text) | new_clip(Track) | product(Text) | new_product | settings
+
+// A product's form leaves the Products tab open.
+pub fn opening(form: Form) -> List<Input> {
+  match form {
+    :clip(words) => [:click(clip_named(words))]
+    :new_clip(track) => [:click("Add a {track.noun}")]
+    :product(name) => [:click("Products"), :click("Edit {name}")]
+    :new_product => [:click("Products"), :click("Add a product")]
+    :settings => [:click("Show"), :click("Settings…")]
+  }
+}
+
+pub fn saving(form: Form, entries: [Input]) -> List<Input> {
+  opening(form) + entries + [:click("Save")]
+}
+
+pub fn deleting(form: Form) -> List<Input> { opening(form) + [:click("Delete")] }
+
+pub fn save_form(tab: BrowserTab, form: Form, entries: [Input]) {
+  perform(tab, saving(form, entries))
 }
 
 pub fn choose_from_menu(tab: BrowserTab, item: Str) {

@@ -1,7 +1,9 @@
 // Flash prices that do nothing, on the timeline and in the findings.
 import random
 import test_tabs { BrowserTab, css, open_tab, wait }
-import ./helpers { copy_findings, mug, mug_show, open_in_other_browser, open_show, saved_show }
+import ./helpers {
+  copy_findings, deleting, mug, mug_show, open_in_other_browser, open_show, save_form, saved_show,
+}
 import ./rules/model
 import ./rules/money { Money }
 import ./rules/random_shows { random_show }
@@ -17,17 +19,10 @@ const over_90 =
 
 const marked_clip = "Headphones flash price, 20:32–20:42, no effect"
 
-fn set_list_price(tab: BrowserTab, product: Str, price: Str) {
-  tab.click("Products")
-  tab.click("Edit {product}")
-  tab.type("List price", price)
-  tab.click("Save")
-  tab.click("Findings")
-}
-
 fn open_lowered() -> BrowserTab {
   tab = open_tab("/")
-  set_list_price(tab, "Headphones", "90")
+  save_form(tab, :product("Headphones"), [:enter("List price", "90")])
+  tab.click("Findings")
   tab
 }
 
@@ -66,11 +61,13 @@ test "lowering a list price under a flash price marks it and lists it, until Und
 
 test "a flash price that equals the list price is marked, and one a cent under it isn't" {
   tab = open_tab("/")
-  set_list_price(tab, "Headphones", "99")
+  save_form(tab, :product("Headphones"), [:enter("List price", "99")])
+  tab.click("Findings")
   expect captions(tab)[1] == "🎧 $99 · no effect"
   expect tab.texts(css(".topic-idle_flash .finding p"))
     == ["The flash price of $99.00 isn't under the list price of $99.00, so it does nothing."]
-  set_list_price(tab, "Headphones", "99.01")
+  save_form(tab, :product("Headphones"), [:enter("List price", "99.01")])
+  tab.click("Findings")
   expect_unmarked(tab, "$99")
 }
 
@@ -81,7 +78,8 @@ test "a lower flash doesn't mark those that it covers, and two that start togeth
     (5, 15, :flash(Flash { product: mug.id, price: 19 })),
   ]))
   expect captions(tab) == ["☕ $15", "☕ $18", "☕ $19"] and listed(tab) == []
-  set_list_price(tab, "Mug", "18")
+  save_form(tab, :product("Mug"), [:enter("List price", "18")])
+  tab.click("Findings")
   expect captions(tab) == ["☕ $15", "☕ $18 · no effect", "☕ $19 · no effect"]
   expect listed(tab) == [
     "☕ Mug 20:05–20:08 The flash price of $18.00 isn't under the list price of $18.00, so it does nothing.",

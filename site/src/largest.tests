@@ -1,6 +1,6 @@
 // The page, with a show that's at every limit at once.
 import test_tabs { css }
-import ./helpers { mug, mug_show, open_show }
+import ./helpers { clip_named, mug, mug_show, open_show }
 import ./rules/coupon { Coupon, Discount, Kind }
 import ./rules/edits { most_clips, most_coupons, most_products }
 import ./rules/show { Boast, Clip, Content, Flash, Gift, Product, Segment, Show, largest_order }
@@ -46,9 +46,7 @@ test "the largest show opens, and can be edited" with test_tabs {
 
   // Four coupons take 10% each off 150.00, which leaves 135.00, 121.50, 109.35 and then 98.42.
   expect tab.texts(css(".chart small")).all(text => text == "as low as $98.42")
-  for _ in 0..3 {
-    tab.press_in(css("[aria-label^='Coupon 0 coupon']"), "right")
-  }
+  for _ in 0..3 { tab.press_in(clip_named("Coupon 0 coupon"), "right") }
 
   expect tab.is_visible("Coupon 0 coupon, 00:03–00:06")
 }

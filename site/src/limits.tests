@@ -1,6 +1,6 @@
 // A product's limit per order, in its form, in the Products tab and in what's saved.
 import test_tabs { BrowserTab, css, open_tab, wait }
-import ./helpers { open_file, open_in_other_browser, open_old_show, set_limit }
+import ./helpers { open_file, open_in_other_browser, open_old_show, opening, perform, save_form }
 
 with test_tabs
 
@@ -24,19 +24,16 @@ fn with_limit(limit: Str) -> Text {
 
 test "the limit is 1 in the sample and for a new product" {
   tab = open_tab("/")
-  for step in ["Products", "Add a product"] { tab.click(step) }
+  perform(tab, opening(:new_product))
   expect tab.value("Limit per order") == "1"
-  for (field, text) in [("Name", "Teapot"), ("List price", "40"), ("Cost to you", "12")] {
-    tab.type(field, text)
-  }
-
+  perform(tab, [:enter("Name", "Teapot"), :enter("List price", "40"), :enter("Cost to you", "12")])
   tab.click("Save")
   expect limits(tab) == ["1", "1", "1", "1", "1"]
 }
 
 test "a limit is shared with a second tab, downloaded, undone and kept after a reload" {
   (tab, second) = (open_tab("/"), open_tab("/"))
-  set_limit(tab, "Sneakers", "3")
+  save_form(tab, :product("Sneakers"), [:enter("Limit per order", "3")])
   wait(1s)
   expect limits(tab) == ["1", "1", "1", "3"] and limits(second) == ["1", "1", "1", "3"]
   expect limits(open_in_other_browser(tab)) == ["1", "1", "1", "3"]
@@ -52,7 +49,9 @@ test "a limit is shared with a second tab, downloaded, undone and kept after a r
 
 test "the form refuses any other limit, and says what it takes" {
   tab = open_tab("/")
-  set_limit(tab, "Sneakers", each("0", "11", "2.5", "", "-1", "two"))
+  save_form(tab, :product("Sneakers"), [
+    :enter("Limit per order", each("0", "11", "2.5", "", "-1", "two")),
+  ])
   expect tab.texts(css("dialog .alert")) == ["“Limit per order” needs a whole number from 1 to 10."]
   expect tab.stored(:local, "show") is none
   tab.type("Limit per order", "10")

@@ -1,6 +1,6 @@
 import json
 import test_tabs { BoundingBox, BrowserTab, css, open_tab }
-import ./helpers { choose_from_menu, copy_findings, open_show, saved_show }
+import ./helpers { choose_from_menu, copy_findings, open_show, save_form, saved_show }
 import ./rules/sample
 import ./rules/show { Show }
 
@@ -8,18 +8,12 @@ with test_tabs
 
 fn right_of(box: BoundingBox) -> F64 { box.x + box.width }
 
-fn rename(tab: BrowserTab, openers: [Str], name: Str) {
-  for target in openers { tab.click(target) }
-  tab.type("Name", name)
-  tab.click("Save")
-}
-
 fn open_renamed() -> BrowserTab {
   tab = open_tab("/")
-  rename(tab, ["Early bird coupon, 20:12–20:16"], "خصم مبكر")
-  rename(tab, ["Welcome coupon, 20:02–20:07"], "שלום")
-  rename(tab, ["Products", "Edit Headphones"], "سماعات")
-  rename(tab, ["Edit Espresso Maker"], "קפה")
+  save_form(tab, :clip("Early bird coupon, 20:12–20:16"), [:enter("Name", "خصم مبكر")])
+  save_form(tab, :clip("Welcome coupon, 20:02–20:07"), [:enter("Name", "שלום")])
+  save_form(tab, :product("Headphones"), [:enter("Name", "سماعات")])
+  save_form(tab, :product("Espresso Maker"), [:enter("Name", "קפה")])
   tab.click("Findings")
   tab
 }
@@ -116,7 +110,8 @@ test "wherever a name is shown, it's kept apart from what's around it" {
 
 test "a caption has its name and then its discount, even if the name tries to turn the line round" {
   tab = open_renamed()
-  rename(tab, ["Thank you coupon, 21:08–21:13"], each("תודה 7", "\u{2069}תודה", "\u{202e}Thanks"))
+  name = each("תודה 7", "\u{2069}תודה", "\u{202e}Thanks")
+  save_form(tab, :clip("Thank you coupon, 21:08–21:13"), [:enter("Name", name)])
   captions = ".tint-coupon .words"
   expect tab.texts(css(captions))[..2] == ["שלום · $5 off", "خصم مبكر · 15% off"]
 

@@ -1,6 +1,6 @@
 // The box "Paid back to me", in its form, on the timeline and in what's saved.
 import test_tabs { BrowserTab, css, open_tab, wait }
-import ./helpers { open_in_other_browser, open_old_show, switch_paid_back }
+import ./helpers { open_in_other_browser, open_old_show, perform, save_form }
 import ./rules/coupon { Kind }
 
 with test_tabs
@@ -30,20 +30,21 @@ test "the box is off in the sample and for a new coupon, and any kind can have i
   tab = open_tab("/")
   expect marked_captions(tab) == [] and not is_ticked(tab, early_bird)
   tab.click("Add a coupon drop")
-  for (field, text) in [("Name", "Ten"), ("Kind", each(Kind.all).label), ("Amount off", "10")] {
-    tab.type(field, text)
-  }
-
+  perform(tab, [
+    :enter("Name", "Ten"),
+    :enter("Kind", each(Kind.all).label),
+    :enter("Amount off", "10"),
+  ])
   expect not tab.is_checked("Paid back to me")
   for target in ["Paid back to me", "Save"] { tab.click(target) }
   expect marked_captions(tab) == ["Ten · $10 off · paid back"]
-  switch_paid_back(tab, "Ten coupon, 20:37–20:40")
+  save_form(tab, :clip("Ten coupon, 20:37–20:40"), [:click("Paid back to me")])
   expect marked_captions(tab) == []
 }
 
 test "a tick is shared with a second tab, downloaded, undone and kept after a reload" {
   (tab, second) = (open_tab("/"), open_tab("/"))
-  switch_paid_back(tab, early_bird)
+  save_form(tab, :clip(early_bird), [:click("Paid back to me")])
   wait(1s)
   expect marked_captions(tab) == ["Early bird · 15% off · paid back"]
   expect is_ticked(second, early_bird)

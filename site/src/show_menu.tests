@@ -1,25 +1,20 @@
-import test_tabs { BrowserTab, css, open_tab }
+import test_tabs { css, open_tab }
 import ./helpers {
-  choose_from_menu, copy_findings, mug_show, open_file, open_in_other_browser, open_show,
+  choose_from_menu, copy_findings, mug_show, open_file, open_in_other_browser, open_show, save_form,
 }
 
 with test_tabs
 
 test "a show can be moved across midnight, and into another currency" {
   tab = open_tab("/")
-  choose_from_menu(tab, "Settings…")
-  tab.type("Starts at", "23:30")
-  tab.type("Currency", "€ Euro")
-  tab.click("Save")
+  save_form(tab, :settings, [:enter("Starts at", "23:30"), :enter("Currency", "€ Euro")])
   expect tab.texts(css(".topic-loss .finding:first-child .route li:last-child"))
     == ["Buy at 00:02 for €71.40"]
 }
 
 test "a show can't be cut short of its clips, and the playhead stays inside it" {
   tab = open_tab("/")
-  choose_from_menu(tab, "Settings…")
-  tab.type("Length", "60")
-  tab.click("Save")
+  save_form(tab, :settings, [:enter("Length", "60")])
   expect tab.is_visible("Something on the timeline runs until 21:30, after the show ends.")
   tab.type("Length", "120")
   tab.click("Save")
@@ -43,8 +38,7 @@ test "an empty show asks for a product first, and has nothing to report" {
   tab.type("List price", "9.50")
   tab.type("Cost to you", "10")
   tab.click("Save")
-  tab.click("Add a segment")
-  tab.click("Save")
+  save_form(tab, :new_clip(:segment), [])
   expect tab.texts(css(".finding h3")) == ["📦 Mug 20:00–21:00"]
   expect tab.texts(css(".route li")) == ["Join by 20:00", "Buy at 20:00 for $9.50"]
 }

@@ -1,5 +1,5 @@
 import test_tabs { css, open_tab }
-import ../helpers { copy_findings, coupon_drop, mug_claim, mug_show, open_show }
+import ../helpers { copy_findings, coupon_drop, mug_claim, mug_show, open_show, save_form }
 import ../wording { orders_note }
 
 with test_tabs
@@ -88,25 +88,18 @@ test "a minimum spend that two mugs would reach brings a note on the orders that
   expect tab.texts(css("#desk-panel p"))[0] == "No viewer can pay less than an order costs you."
   expect copy_findings(tab)[..3] == ["Mug show", "", "Prices below cost"]
 
-  tab.click("Add a coupon drop")
-  for (field, text) in [
-    ("Name", "Pair"),
-    ("From", "20:00"),
-    ("Until", "20:03"),
-    ("Amount off", "20"),
-    ("Minimum spend", "40"),
-    ("Valid for", "30"),
-  ] {
-    tab.type(field, text)
-  }
-
-  tab.click("Save")
+  save_form(tab, :new_clip(:coupon), [
+    :enter("Name", "Pair"),
+    :enter("From", "20:00"),
+    :enter("Until", "20:03"),
+    :enter("Amount off", "20"),
+    :enter("Minimum spend", "40"),
+    :enter("Valid for", "30"),
+  ])
   expect tab.texts(css("#desk-panel > :first-child")) == [orders_note]
   expect tab.texts(css(".tally span"))[0] == "0 prices below cost"
 
-  tab.click("Pair coupon, 20:00–20:03")
-  tab.type("Minimum spend", "")
-  tab.click("Save")
+  save_form(tab, :clip("Pair coupon, 20:00–20:03"), [:enter("Minimum spend", "")])
   expect not tab.is_visible(orders_note)
   expect tab.texts(css(".finding h3")) == ["☕ Mug 20:00–20:20"]
   expect tab.texts(css(".topic-loss .finding p"))

@@ -1,9 +1,7 @@
 // Losses and worst margins, with coupons that are paid back.
 import test_tabs { BrowserTab, css, open_tab }
-import ../helpers {
-  copy_findings, coupon_drop, findings, mug, mug_show, open_show, switch_paid_back,
-}
-import ../rules/coupon { Coupon }
+import ../helpers { copy_findings, coupon_drop, findings, mug, mug_show, open_show, save_form }
+import ../rules/coupon
 import ../rules/show { Flash, Gift }
 
 with test_tabs
@@ -23,7 +21,7 @@ test "a tick ends a loss and its shading, and leaves the lowest price" {
   expect tab.count(css(".chart :is(.alarm, .loss)")) == 2
   lines = tab.bounding_boxes(css(".chart :is(.price, .cost)"))
 
-  switch_paid_back(tab, "Ten coupon, 20:00–20:03")
+  save_form(tab, :clip("Ten coupon, 20:00–20:03"), [:click("Paid back to me")])
   expect tab.is_visible("Ten · $10 off · paid back")
   expect findings(tab, "loss") == [] and tab.count(css(".chart :is(.alarm, .loss)")) == 0
   expect tab.bounding_boxes(css(".chart :is(.price, .cost)")) == lines
@@ -86,7 +84,7 @@ test "a loss is a new finding when only what's paid back changes" {
 test "with Early bird ticked, the sample's one loss is the Espresso Maker's" {
   tab = open_tab("/")
   espresso = findings(tab, "loss")[4..]
-  switch_paid_back(tab, "Early bird coupon, 20:12–20:16")
+  save_form(tab, :clip("Early bird coupon, 20:12–20:16"), [:click("Paid back to me")])
   expect tab.texts(css(".tally span")) == ["1 price below cost", "2 false claims"]
   expect findings(tab, "loss") == espresso
   expect tab.texts(css(".topic-loss h3")) == ["☕ Espresso Maker 21:08–21:15"]
@@ -122,6 +120,6 @@ test "the all-clear says that it counts what's paid back, if a coupon is ticked"
   text = "No viewer can pay less than an order costs you."
   ticked = "{text} What's paid back to you counts as paid."
   expect tab.texts(css(".topic-loss .all-clear")) == [ticked] and copy_findings(tab).has(ticked)
-  switch_paid_back(tab, "Extra coupon, 20:00–20:03")
+  save_form(tab, :clip("Extra coupon, 20:00–20:03"), [:click("Paid back to me")])
   expect tab.texts(css(".topic-loss .all-clear")) == [text] and copy_findings(tab).has(text)
 }

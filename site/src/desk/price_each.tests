@@ -1,9 +1,9 @@
 // The night's lowest and the host's claims, with orders of several.
 import test_tabs { BrowserTab, css, open_tab, wait }
 import ../helpers {
-  copy_findings, coupon_drop, findings, mug, mug_claim, mug_show, open_show, set_limit,
+  copy_findings, coupon_drop, findings, mug, mug_claim, mug_show, open_show, save_form,
 }
-import ../rules/show { Boast, Content, Flash }
+import ../rules/show { Flash }
 import ../wording
 
 with test_tabs
@@ -52,7 +52,7 @@ test "an order of three makes one claim false and another true, until the limit 
     "Nobody pays less than $13.34 each tonight. A viewer who only joins at 20:12 pays $20.00.",
   ]
 
-  set_limit(tab, "Mug", "2")
+  save_form(tab, :product("Mug"), [:enter("Limit per order", "2")])
   expect findings(tab, "true_claim") == ["20:02–20:06", "Nobody pays less than $15.00 tonight."]
   expect findings(tab, "false_claim") == [
     "20:10–20:15",
@@ -84,7 +84,7 @@ test "a claim holds whatever number gets the lowest, and its words follow its ow
 
 test "three pairs of the sample's Sneakers reach Big spender, in both tabs and until it's undone" {
   (tab, second) = (open_tab("/"), open_tab("/"))
-  set_limit(tab, "Sneakers", "3")
+  save_form(tab, :product("Sneakers"), [:enter("Limit per order", "3")])
   expect tab.texts(css("tbody tr:last-child .amount"))[2..] == ["$50.10 each", "$12.30 at 21:16"]
   expect tab.texts(css(".tally span")) == ["3 prices below cost", "2 false claims"]
 

@@ -1,5 +1,5 @@
 import test_tabs { BrowserTab, css, open_tab }
-import ../helpers { mug, mug_show, open_show }
+import ../helpers { mug, mug_show, open_show, save_form }
 import ../rules/random_shows { bulk_show, random_show }
 import ../rules/show { Flash, Gift }
 
@@ -103,27 +103,21 @@ test "a new product is on sale once it has a segment" {
   tab.click("🍵")
   tab.click("Save")
   expect tab.is_visible("It isn't on sale until it has a segment.")
-  tab.click("Add a segment")
-  tab.type("Product", "Teapot")
-  tab.click("Save")
+  save_form(tab, :new_clip(:segment), [:enter("Product", "Teapot")])
   expect tab.is_visible("🍵 Teapot") and tab.texts(css(".total b")) == ["$29.75"]
 }
 
 test "one cent of cost makes the difference between breaking even and a loss" {
   tab = open_products()
   for (cost, tally) in [("62.10", "3 prices below cost"), ("62.11", "4 prices below cost")] {
-    tab.click("Edit Sneakers")
-    tab.type("Cost to you", cost)
-    tab.click("Save")
+    save_form(tab, :product("Sneakers"), [:enter("Cost to you", cost)])
     expect tab.texts(css(".tally span"))[0] == tally
   }
 }
 
 test "a cost with a point between its thousands is refused, and not read as a small one" {
   tab = open_products()
-  tab.click("Edit Espresso Maker")
-  tab.type("Cost to you", "1.250")
-  tab.click("Save")
+  save_form(tab, :product("Espresso Maker"), [:enter("Cost to you", "1.250")])
   expect tab.texts(css("dialog .alert"))
     == ["“Cost to you” needs an amount such as 19.99, from 0 to a million."]
 }

@@ -1,6 +1,6 @@
 // Losses and worst margins, with orders of several.
 import test_tabs { BrowserTab, css, open_tab }
-import ../helpers { copy_findings, coupon_drop, findings, mug, mug_show, open_show, set_limit }
+import ../helpers { copy_findings, coupon_drop, findings, mug, mug_show, open_show, save_form }
 import ../rules/money { Money }
 import ../rules/show { Flash, Gift }
 
@@ -14,7 +14,7 @@ fn worst_margin(tab: BrowserTab) -> Text {
 test "two mugs reach a minimum spend and lose money, which one or five don't" {
   tab = open_show(mug_show([(0, 3, coupon_drop("Twenty", :amount(20), min_spend: 40))]))
   expect findings(tab, "loss") == []
-  set_limit(tab, "Mug", each("2", "5"))
+  save_form(tab, :product("Mug"), [:enter("Limit per order", each("2", "5"))])
   text = "2 sell for $20.00 and cost $24.00, so you lose $4.00 an order."
   expect findings(tab, "loss") == ["20:00–20:20", text]
   expect tab.texts(css(".route li"))
@@ -70,9 +70,7 @@ test "a cent is lost on an order whose rounded price each equals the cost" {
   tab = open_show(mug_show([(0, 3, coupon_drop("Bulk", :amount(24.01), min_spend: 60))], limit: 3))
   expect findings(tab, "loss")
     == ["20:00–20:20", "3 sell for $35.99 and cost $36.00, so you lose $0.01 an order."]
-  tab.click("Bulk coupon, 20:00–20:03")
-  tab.type("Amount off", "24")
-  tab.click("Save")
+  save_form(tab, :clip("Bulk coupon, 20:00–20:03"), [:enter("Amount off", "24")])
   expect findings(tab, "loss") == [] and worst_margin(tab) == "$0.00 at 20:00"
 }
 
@@ -102,7 +100,7 @@ test "an order can come to more than the highest price" {
 test "showing a product whose limit is 1 leaves the phone at Cheapest" {
   tab = open_tab("/")
   tab.click("Show on phone: Sneakers, 21:17–21:25")
-  set_limit(tab, "Sneakers", "3")
+  save_form(tab, :product("Sneakers"), [:enter("Limit per order", "3")])
   tab.click("Join at the start")
   expect tab.texts(css(".item span, .total b")) == ["Sneakers × 3", "$150.30"]
 }

@@ -1,4 +1,5 @@
 import test_tabs { BrowserTab, css, open_tab }
+import ../helpers { deleting, perform, save_form }
 
 with test_tabs
 
@@ -20,10 +21,9 @@ test "a new coupon starts at the playhead, and reaches the checkout" {
 
 test "a mistake keeps the form open with what was typed, and Cancel changes nothing" {
   tab = open_tab("/")
-  tab.click("Headphones flash price, 20:32–20:42")
-  tab.type("Until", "20:50")
-  tab.type("Flash price", "98.999")
-  tab.click("Save")
+  save_form(tab, :clip("Headphones flash price, 20:32–20:42"), [
+    :enter("Until", "20:50"), :enter("Flash price", "98.999"),
+  ])
   expect tab.is_visible("“Flash price” needs an amount such as 19.99, from 0 to a million.")
   expect tab.value("Until") == "20:50"
   tab.click("Cancel")
@@ -34,29 +34,24 @@ test "a mistake keeps the form open with what was typed, and Cancel changes noth
 
 test "keeping a coupon off flash prices shows in the wallet" {
   tab = open_tab("/")
-  tab.click("Early bird coupon, 20:12–20:16")
-  tab.click("Works on flash prices")
-  tab.click("Save")
+  save_form(tab, :clip("Early bird coupon, 20:12–20:16"), [:click("Works on flash prices")])
   expect tab.texts(css(".total b")) == ["$84.00"]
   expect tab.texts(css(".wallet li"))[1].ends_with("Not on flash prices")
 }
 
 test "a claim about a product that has left the shelf is false" {
   tab = open_tab("/")
-  tab.click("Dew Serum segment, 20:00–20:20")
-  tab.click("Stays on sale until the show ends")
-  tab.click("Save")
-  tab.click("Add a host's claim")
-  tab.type("Product", "Dew Serum")
-  tab.click("Save")
+  save_form(tab, :clip("Dew Serum segment, 20:00–20:20"), [
+    :click("Stays on sale until the show ends"),
+  ])
+  save_form(tab, :new_clip(:boast), [:enter("Product", "Dew Serum")])
   expect tab.texts(css(".topic-false_claim h3"))[1] == "🧴 Dew Serum 20:37–20:45"
   expect tab.is_visible("The host calls it tonight's lowest, but it isn't on sale.")
 }
 
 test "deleting a gift takes it out of the cost" {
   tab = open_tab("/")
-  tab.click("Bean grinder gift, 21:00–21:15")
-  tab.click("Delete")
+  perform(tab, deleting(:clip("Bean grinder gift, 21:00–21:15")))
   expect tab.texts(css(".topic-loss h3"))
     == ["🎧 Headphones 20:32–20:36", "🎧 Headphones 20:36–20:40"]
 }
@@ -64,10 +59,7 @@ test "deleting a gift takes it out of the cost" {
 test "something that's added in the last minute fits in the show" {
   tab = open_tab("/")
   tab.type("Playhead", "89")
-  tab.click("Add a gift")
-  tab.type("Gift", "Socks")
-  tab.type("Cost to you", "2")
-  tab.click("Save")
+  save_form(tab, :new_clip(:gift), [:enter("Gift", "Socks"), :enter("Cost to you", "2")])
   expect tab.is_visible("Socks gift, 21:29–21:30")
   expect tab.texts(css(".backstage dd")) == ["$48.00", "$41.00"]
 }

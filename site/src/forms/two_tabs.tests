@@ -1,80 +1,71 @@
 // Has the same form open in two tabs, and changes a different field in each.
 import test_tabs { BrowserTab, css, open_tab, wait }
-import ../helpers { saved_show }
+import ../helpers { Form, Input, deleting, opening, perform, saved_show }
 
 with test_tabs
 
-// A switch or a picture has no text, and is clicked.
-data Entry { label: Text, text: Text }
+// A form, and a new value for each of its fields.
+data Rewrite { form: Form, entries: List<Input> }
 
-// The clicks that open a form, and a new value for each of its fields.
-data Form { clicks: List<Text>, entries: List<Entry> }
-
-fn form(clicks: [Str], entries: [(Str, Str)]) -> Form {
-  Form {
-    clicks: clicks.map(click => copy click),
-    entries: entries.map(((label, text)) => Entry { label, text }),
-  }
+fn of_clip(words: Str, more: [Input]) -> Rewrite {
+  shared: List<Input> = [
+    :enter("Product", "Espresso Maker"), :enter("From", "20:01"), :enter("Until", "21:29"),
+  ]
+  Rewrite { form: :clip(words), entries: shared + more }
 }
 
-fn clip_form(clip: Str, entries: [(Str, Str)]) -> Form {
-  form([clip], [("Product", "Espresso Maker"), ("From", "20:01"), ("Until", "21:29")] + entries)
-}
-
-const forms: List<Form> = [
-  form(
-    ["Show", "Settings…"],
-    [("Title", "Saturday"), ("Starts at", "09:15"), ("Length", "100"), ("Currency", "€ Euro")],
-  ),
-  form(
-    ["Products", "Edit Headphones"],
-    [
-      ("Name", "Earbuds"), ("List price", "140"), ("Cost to you", "90"), ("Limit per order", "4"),
-      ("🎮", ""),
+const rewrites: List<Rewrite> = [
+  Rewrite {
+    form: :settings,
+    entries: [
+      :enter("Title", "Saturday"), :enter("Starts at", "09:15"), :enter("Length", "100"),
+      :enter("Currency", "€ Euro"),
     ],
-  ),
-  clip_form("Headphones segment, 20:20–20:45", [("Stays on sale until the show ends", "")]),
-  clip_form("Headphones flash price, 20:32–20:42", [("Flash price", "95")]),
-  clip_form("Face mask gift, 20:06–20:18", [("Gift", "Comb"), ("Cost to you", "1")]),
-  clip_form("Headphones claim, 20:32–20:40", []),
-  clip_form("Early bird coupon, 20:12–20:16", [
-    ("Name", "Lark"),
-    ("Discount", "A fixed amount"),
-    ("Valid for", "9"),
-    ("Percent off", "12"),
-    ("Kind", "Brand"),
-    ("Most off", "7"),
-    ("Minimum spend", "50"),
-    ("Works on flash prices", ""),
-    ("Paid back to me", ""),
+  },
+  Rewrite {
+    form: :product("Headphones"),
+    entries: [
+      :enter("Name", "Earbuds"), :enter("List price", "140"), :enter("Cost to you", "90"),
+      :enter("Limit per order", "4"), :click("🎮"),
+    ],
+  },
+  of_clip("Headphones segment", [:click("Stays on sale until the show ends")]),
+  of_clip("Headphones flash price", [:enter("Flash price", "95")]),
+  of_clip("Face mask gift", [:enter("Gift", "Comb"), :enter("Cost to you", "1")]),
+  of_clip("Headphones claim", []),
+  of_clip("Early bird coupon", [
+    :enter("Name", "Lark"),
+    :enter("Discount", "A fixed amount"),
+    :enter("Valid for", "9"),
+    :enter("Percent off", "12"),
+    :enter("Kind", "Brand"),
+    :enter("Most off", "7"),
+    :enter("Minimum spend", "50"),
+    :click("Works on flash prices"),
+    :click("Paid back to me"),
   ]),
 ]
 
-fn open_form(browser: Str, chosen: Form) -> BrowserTab {
+fn open_form(form: Form, browser: Str = "tab") -> BrowserTab {
   tab = open_tab("/", browser: browser)
-  for target in chosen.clicks { tab.click(target) }
+  perform(tab, opening(form))
   tab
-}
-
-fn enter(tab: BrowserTab, entry: Entry) {
-  if entry.text.is_empty() { tab.click(entry.label) } else { tab.type(entry.label, entry.text) }
 }
 
 test "two tabs that each change a field save the show that one would by changing both" {
   set_time_limit(120s)
-  chosen = forms[each(0..forms.size)]
+  chosen = rewrites[each(0..rewrites.size)]
   at = each(0..chosen.entries.size)
   (early, late) = (chosen.entries[at], chosen.entries[(at + 1) % chosen.entries.size])
 
   // A field that's added to a form has to be added here too.
-  alone = open_form("alone", chosen)
+  alone = open_form(chosen.form, browser: "alone")
   expect alone.count(css("dialog :is(input, select, .pictures)")) == chosen.entries.size
-  for entry in [early, late] { enter(alone, entry) }
-  alone.click("Save")
+  perform(alone, [early, late, :click("Save")])
 
-  (first, second) = (open_form("shared", chosen), open_form("shared", chosen))
-  enter(first, early)
-  enter(second, late)
+  (first, second) = (open_form(chosen.form), open_form(chosen.form))
+  perform(first, [early])
+  perform(second, [late])
   for tab in [first, second] {
     tab.click("Save")
     wait(1s)
@@ -85,10 +76,10 @@ test "two tabs that each change a field save the show that one would by changing
 }
 
 test "a clip's form says when its product has been deleted, and can be saved with another" {
-  chosen = each(forms.filter(it => it.entries[0].label == "Product"))
-  (first, second) = (open_form("shared", chosen), open_tab("/", browser: "shared"))
+  chosen = each(rewrites.filter(it => it.form is :clip(_)))
+  (first, second) = (open_form(chosen.form), open_tab("/"))
   first.type("Product", "Headphones")
-  for target in ["Products", "Edit Headphones", "Delete"] { second.click(target) }
+  perform(second, deleting(:product("Headphones")))
   wait(1s)
   expect first.texts(css("[aria-label='Product'] option:checked")) == ["A deleted product"]
   first.click("Save")
@@ -99,10 +90,10 @@ test "a clip's form says when its product has been deleted, and can be saved wit
 }
 
 // Types `mine` in a coupon's form, saves `theirs` in another tab's, and then saves the first.
-fn save_both(clip: Str, mine: [(Str, Str)], theirs: [(Str, Str)]) -> List<BrowserTab> {
+fn save_both(clip: Str, mine: [Input], theirs: [Input]) -> List<BrowserTab> {
   tabs: List<BrowserTab> = [mine, theirs].map(entries => {
-    tab = open_form("shared", form([clip], []))
-    for (label, text) in entries { tab.type(label, text) }
+    tab = open_form(:clip(clip))
+    perform(tab, entries)
     tab
   })
 
@@ -115,17 +106,21 @@ fn save_both(clip: Str, mine: [(Str, Str)], theirs: [(Str, Str)]) -> List<Browse
 }
 
 test "an amount that's typed here isn't made a percentage by another tab" {
-  (mine, caption) =
-    each((("Amount off", "8"), "Welcome · $8 off"), (("Name", "Hello"), "Hello · 20% off"))
-  theirs = [("Discount", "A percentage"), ("Percent off", "20")]
+  (mine, caption) = each(
+    (Input.enter("Amount off", "8"), "Welcome · $8 off"),
+    (Input.enter("Name", "Hello"), "Hello · 20% off"),
+  )
+  theirs: List<Input> = [:enter("Discount", "A percentage"), :enter("Percent off", "20")]
   for tab in save_both("Welcome coupon, 20:02–20:07", [mine], theirs) {
     expect tab.texts(css(".tint-coupon .caption"))[0] == caption
   }
 }
 
 test "a percentage that's typed here keeps its cap, and the other fields follow the other tab" {
-  theirs = [("Discount", "A fixed amount"), ("Amount off", "6"), ("Valid for", "9")]
-  for tab in save_both("Early bird coupon, 20:12–20:16", [("Percent off", "12")], theirs) {
+  theirs: List<Input> = [
+    :enter("Discount", "A fixed amount"), :enter("Amount off", "6"), :enter("Valid for", "9"),
+  ]
+  for tab in save_both("Early bird coupon, 20:12–20:16", [:enter("Percent off", "12")], theirs) {
     expect tab.attribute("Early bird coupon, 20:12–20:16", "data-tip")
       == "Early bird coupon: Platform, 12% off, up to $20, valid for 9 min"
   }

@@ -1,6 +1,6 @@
 // What's paid back and what the shop keeps, under the phone.
 import test_tabs { BrowserTab, css, open_tab }
-import ../helpers { coupon_drop, mug_show, open_show, switch_paid_back }
+import ../helpers { coupon_drop, mug_show, open_show, save_form }
 import ../rules/coupon { Discount }
 
 with test_tabs
@@ -17,7 +17,7 @@ test "a tick changes what the shop keeps, and nothing on her screen" {
   tab.type("Playhead", "5")
   hers = tab.texts(css(".phone"))
   expect sums(tab) == ["She pays $10.00", "You lose $2.00"]
-  switch_paid_back(tab, "Ten coupon, 20:00–20:03")
+  save_form(tab, :clip("Ten coupon, 20:00–20:03"), [:click("Paid back to me")])
   expect sums(tab) == ["She pays $10.00", "Paid back to you $10.00", "You keep $8.00"]
   expect tab.texts(css(".phone")) == hers
 }
@@ -36,7 +36,7 @@ test "what's paid back is what the coupon took off, and not its face value" {
 
 test "nothing is paid back for a coupon that she missed" {
   tab = open_tab("/")
-  switch_paid_back(tab, "Early bird coupon, 20:12–20:16")
+  save_form(tab, :clip("Early bird coupon, 20:12–20:16"), [:click("Paid back to me")])
   expect sums(tab) == ["She pays $71.40", "Paid back to you $12.60", "You keep $0.00"]
   tab.type("Viewer joins", "16")
   expect sums(tab) == ["She pays $89.00", "You keep $5.00"]
@@ -46,6 +46,6 @@ test "the line for what's paid back doesn't push what the shop keeps out of the 
   tab = open_tab("/")
   tab.resize(1440, 900)
   was = tab.bounding_box(css(".backstage > :last-child"))
-  switch_paid_back(tab, "Early bird coupon, 20:12–20:16")
+  save_form(tab, :clip("Early bird coupon, 20:12–20:16"), [:click("Paid back to me")])
   expect tab.bounding_box(css(".backstage > :last-child")) == was and was.y + was.height <= 900.0
 }

@@ -1,6 +1,6 @@
 // The phone, with orders of several.
 import test_tabs { BrowserTab, css, open_tab }
-import ../helpers { coupon_drop, mug, mug_show, open_show, set_limit }
+import ../helpers { coupon_drop, mug, mug_show, open_show, save_form }
 import ../rules/show { Flash, Gift }
 
 with test_tabs
@@ -14,7 +14,7 @@ fn chosen(tab: BrowserTab) -> List<Text> { tab.texts(css(".how-many option:check
 test "How many is there just when the limit is over 1, with each number up to it" {
   tab = open_show(mug_show([(0, 3, twenty)]))
   expect not tab.is_visible("How many") and receipt(tab) == ["Mug $20.00", "She pays $20.00"]
-  set_limit(tab, "Mug", "3")
+  save_form(tab, :product("Mug"), [:enter("Limit per order", "3")])
   expect tab.is_visible("How many") and chosen(tab) == ["Cheapest"]
   expect tab.texts(css(".how-many option")) == ["Cheapest", "1", "2", "3"]
 }
@@ -39,7 +39,7 @@ test "she buys the cheapest order, or the chosen number, or the limit if that's 
   expect receipt(tab)[2..] == ["She pays $40.00", "$13.34 each"]
   expect tab.texts(css(".backstage dd")) == ["$36.00", "$4.00"] and tab.is_visible("You keep")
 
-  set_limit(tab, "Mug", "2")
+  save_form(tab, :product("Mug"), [:enter("Limit per order", "2")])
   expect receipt(tab) == two and chosen(tab) == ["2"]
   tab.click("Undo")
   expect receipt(tab)[0] == "Mug × 3 $60.00" and chosen(tab) == ["3"]
@@ -49,8 +49,8 @@ test "she buys the cheapest order, or the chosen number, or the limit if that's 
 
 test "a chosen number stays as the playhead moves and the product changes, and isn't saved" {
   tab = open_tab("/")
-  set_limit(tab, "Headphones", "4")
-  set_limit(tab, "Espresso Maker", "2")
+  save_form(tab, :product("Headphones"), [:enter("Limit per order", "4")])
+  save_form(tab, :product("Espresso Maker"), [:enter("Limit per order", "2")])
   saved = tab.stored(:local, "show")
   tab.type("How many", "4")
   for (minute, item, number) in [
@@ -72,7 +72,7 @@ test "another show starts at Cheapest" {
   tab = open_show(mug_show([], limit: 5))
   tab.type("How many", "4")
   for step in ["Show", "Load the sample", "Replace"] { tab.click(step) }
-  set_limit(tab, "Dew Serum", "5")
+  save_form(tab, :product("Dew Serum"), [:enter("Limit per order", "5")])
   expect chosen(tab) == ["Cheapest"]
 }
 

@@ -1,6 +1,6 @@
 // "Show on phone", for a loss whose order isn't her cheapest.
 import test_tabs { BrowserTab, css }
-import ../helpers { coupon_drop, mug_show, open_show, switch_paid_back }
+import ../helpers { coupon_drop, mug_show, open_show, save_form }
 
 with test_tabs
 
@@ -38,7 +38,7 @@ test "any change of scene, or of the show, brings back her cheapest order" {
     "joining" => tab.type("Viewer joins", "1")
     "product" => tab.click("Follow the host")
     "number" => tab.type("How many", "1")
-    "show" => switch_paid_back(tab, "Half coupon, 20:00–20:03")
+    "show" => save_form(tab, :clip("Half coupon, 20:00–20:03"), [:click("Paid back to me")])
     else => for target in ["Products", "Show on phone: Mug at its lowest"] { tab.click(target) }
   }
 

@@ -2,7 +2,7 @@
 import json
 import random
 import test_tabs { BrowserTab, css, open_tab, wait }
-import ../helpers { open_show, saved_show }
+import ../helpers { Input, clip_named, deleting, open_show, perform, saved_show, saving }
 import ../rules/coupon { Coupon, Kind }
 import ../rules/money { Money }
 import ../rules/sample { friday_night }
@@ -56,7 +56,7 @@ fn Windows.settle(edit self) {
 }
 
 fn nudge(tab: BrowserTab, coupon: Str, key: Str) {
-  tab.press_in(css(".clip[aria-label^='{coupon} coupon']"), key)
+  tab.press_in(clip_named("{coupon} coupon"), key)
 }
 
 fn has_message(tab: BrowserTab) -> Bool { tab.has_text(css("body"), message) }
@@ -158,56 +158,38 @@ test "an edit that follows another tab's isn't taken for a loss" {
   }
 }
 
-// Each step clicks its target, or types in it if it has a text. A show that has the edit has
-// `mark` in its JSON, or lacks it if the edit is a deletion.
-data Edit { steps: List<(Text, Text)>, mark: Text, is_deletion: Bool = false }
+// A show that has the edit has `mark` in its JSON, or lacks it if the edit is a deletion.
+data Edit { inputs: List<Input>, mark: Text, is_deletion: Bool }
 
-fn in_form(openers: [Str], entries: [(Str, Str)], mark: Str) -> Edit {
-  var steps = List<(Text, Text)>()
-  for target in openers { steps.push((target, "")) }
-  for (label, text) in entries { steps.push((label, text)) }
-  Edit { steps: steps + [("Save", "")], mark }
-}
-
-fn of_clip(name: Str, entries: [(Str, Str)], mark: Str) -> Edit {
-  in_form([css(".clip[aria-label^='{name}']")], entries, mark)
-}
-
-fn of_product(name: Str, entry: (Str, Str), mark: Str) -> Edit {
-  in_form(["Products", "Edit {name}"], [entry], mark)
-}
-
-fn of_settings(entry: (Str, Str), mark: Str) -> Edit {
-  in_form(["Show", "Settings…"], [entry], mark)
-}
-
-fn by_clicks(targets: [Str], mark: Str, is_deletion: Bool = false) -> Edit {
-  Edit { steps: targets.map(target => (copy target, "")), mark, is_deletion }
-}
-
-fn Edit.make(self, tab: BrowserTab) {
-  for (target, text) in @steps {
-    if text.is_empty() { tab.click(target) } else { tab.type(target, text) }
-  }
+fn Edit.new(inputs: [Input], mark: Str, is_deletion: Bool = false) -> Edit {
+  Edit { inputs, mark, is_deletion }
 }
 
 fn Edit.is_in(self, saved: Str) -> Bool { saved.contains(@mark) != @is_deletion }
 
+fn add_socks() -> Edit {
+  Edit(saving(:new_clip(:gift), [:enter("Gift", "Socks"), :enter("Cost to you", "2")]), "Socks")
+}
+
 // No two of these change the same field.
 fn unrelated_edits() -> List<Edit> {
   [
-    of_settings(("Title", "Saturday"), "Saturday"),
-    of_settings(("Length", "100"), `"length":100`),
-    of_product("Headphones", ("Cost to you", "77.77"), "77.77"),
-    of_product("Headphones", ("Limit per order", "3"), `"limit":3`),
-    of_clip("Welcome", [("From", "20:01")], `"start":1,`),
-    of_clip("Welcome", [("Name", "Welcome back")], "Welcome back"),
-    of_clip("Welcome", [("Amount off", "8.88")], "8.88"),
-    of_clip("Sneakers flash", [("Flash price", "66.66")], "66.66"),
-    in_form(["Add a gift"], [("Gift", "Socks"), ("Cost to you", "2")], "Socks"),
-    by_clicks(["Face mask gift, 20:06–20:18", "Delete"], "Face mask", is_deletion: true),
-    by_clicks(["Coupon rules", "Brand + Shop"], `["brand","shop"]`),
-    by_clicks(["Coupon rules", "Brand + Fan club"], `["brand","fan"]`, is_deletion: true),
+    Edit(saving(:settings, [:enter("Title", "Saturday")]), "Saturday"),
+    Edit(saving(:settings, [:enter("Length", "100")]), `"length":100`),
+    Edit(saving(:product("Headphones"), [:enter("Cost to you", "77.77")]), "77.77"),
+    Edit(saving(:product("Headphones"), [:enter("Limit per order", "3")]), `"limit":3`),
+    Edit(saving(:clip("Welcome"), [:enter("From", "20:01")]), `"start":1,`),
+    Edit(saving(:clip("Welcome"), [:enter("Name", "Welcome back")]), "Welcome back"),
+    Edit(saving(:clip("Welcome"), [:enter("Amount off", "8.88")]), "8.88"),
+    Edit(saving(:clip("Sneakers flash"), [:enter("Flash price", "66.66")]), "66.66"),
+    add_socks(),
+    Edit(deleting(:clip("Face mask gift")), "Face mask", is_deletion: true),
+    Edit([:click("Coupon rules"), :click("Brand + Shop")], `["brand","shop"]`),
+    Edit(
+      [:click("Coupon rules"), :click("Brand + Fan club")],
+      `["brand","fan"]`,
+      is_deletion: true,
+    ),
   ]
 }
 
@@ -220,7 +202,7 @@ test "edits to different things are all kept, however late each window hears of 
   var windows = open_windows(2 + seed % 2, friday_night)
   for made in edits {
     expect not made.is_in(json.encode(friday_night))
-    windows.act(rng.below(windows.tabs.size), tab => made.make(tab))
+    windows.act(rng.below(windows.tabs.size), tab => perform(tab, made.inputs))
     at = rng.below(windows.tabs.size)
     unheard = windows.saves.size - 1 - windows.heard[at]
     if unheard > 0 { windows.hear(at, windows.heard[at] + 1 + rng.below(unheard)) }
@@ -233,18 +215,21 @@ test "edits to different things are all kept, however late each window hears of 
 
 // One show can't have both edits of a pair.
 fn rival_edits() -> List<(Edit, Edit)> {
-  removal = by_clicks(["Products", "Edit Headphones", "Delete"], "Headphones", is_deletion: true)
+  removal = Edit(deleting(:product("Headphones")), "Headphones", is_deletion: true)
   [
-    (of_settings(("Title", "Saturday"), "Saturday"), of_settings(("Title", "Sunday"), "Sunday")),
     (
-      of_clip("Early bird", [("Percent off", "12")], "[12,20.00]"),
-      of_clip("Early bird", [("Most off", "7")], "[15,7.00]"),
+      Edit(saving(:settings, [:enter("Title", "Saturday")]), "Saturday"),
+      Edit(saving(:settings, [:enter("Title", "Sunday")]), "Sunday"),
     ),
-    (removal, of_clip("Travel case", [("Gift", "Pouch")], "Pouch")),
-    (removal, in_form(["Add a gift"], [("Gift", "Socks"), ("Cost to you", "2")], "Socks")),
     (
-      by_clicks(["Show", "Start an empty show", "Replace"], "Untitled show"),
-      of_product("Sneakers", ("Cost to you", "44.44"), "44.44"),
+      Edit(saving(:clip("Early bird"), [:enter("Percent off", "12")]), "[12,20.00]"),
+      Edit(saving(:clip("Early bird"), [:enter("Most off", "7")]), "[15,7.00]"),
+    ),
+    (removal, Edit(saving(:clip("Travel case"), [:enter("Gift", "Pouch")]), "Pouch")),
+    (removal, add_socks()),
+    (
+      Edit([:click("Show"), :click("Start an empty show"), :click("Replace")], "Untitled show"),
+      Edit(saving(:product("Sneakers"), [:enter("Cost to you", "44.44")]), "44.44"),
     ),
   ]
 }
@@ -254,7 +239,7 @@ test "of two edits that can't both stand, one is kept and the other's window say
   (one, other) = rival_edits()[each(0..rival_edits().size)]
   edits = if each(true, false) { [one, other] } else { [other, one] }
   var windows = open_windows(2, friday_night)
-  for at, made in edits { windows.act(at, tab => made.make(tab)) }
+  for at, made in edits { windows.act(at, tab => perform(tab, made.inputs)) }
   windows.settle()
   saved = windows.saves[windows.saves.size - 1]
   expect edits.count(made => made.is_in(saved)) == 1
@@ -272,9 +257,9 @@ test "an edit keeps what another tab saved while this one wasn't listening" {
   [other, tab] = open_windows(2, friday_night).tabs else panic("there are two")
   nudge(tab, "Thank you", "right")
   other.store(:local, "show", tab.stored(:local, "show"))
-  theirs.make(other)
+  perform(other, theirs.inputs)
   tab.store(:local, "show", other.stored(:local, "show"), is_heard: false)
-  mine.make(tab)
+  perform(tab, mine.inputs)
   saved = tab.stored(:local, "show") else ""
   expect theirs.is_in(saved) and mine.is_in(saved) and not has_message(tab)
 

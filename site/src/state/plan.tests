@@ -1,6 +1,6 @@
 import random
 import test_tabs { BrowserTab, css, open_tab, wait }
-import ../helpers { saved_show }
+import ../helpers { deleting, perform, save_form, saved_show }
 
 with test_tabs
 
@@ -84,9 +84,7 @@ test "a coupon's form doesn't take back a move that another tab made while it wa
 test "a clip whose form is open moves with the rest when another tab moves the show" {
   (first, second) = (open_tab("/"), open_tab("/"))
   first.click("Welcome coupon, 20:02–20:07")
-  for step in ["Show", "Settings…"] { second.click(step) }
-  second.type("Starts at", "19:30")
-  second.click("Save")
+  save_form(second, :settings, [:enter("Starts at", "19:30")])
   wait(1s)
   first.click("Save")
   expect first.is_visible("Welcome coupon, 19:32–19:37")
@@ -95,7 +93,7 @@ test "a clip whose form is open moves with the rest when another tab moves the s
 test "a coupon can't be saved for a product that another tab has just deleted" {
   (first, second) = (open_tab("/"), open_tab("/"))
   first.click("Audio deal coupon, 20:24–20:28")
-  for step in ["Products", "Edit Headphones", "Delete"] { second.click(step) }
+  perform(second, deleting(:product("Headphones")))
   wait(1s)
   expect first.value("Product") != ""
   first.click("Save")

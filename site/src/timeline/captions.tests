@@ -1,7 +1,7 @@
 import random
 import test_tabs { BoundingBox, BrowserTab, css, wait }
-import ../helpers { coupon_drop, mug, mug_claim, mug_show, open_show }
-import ../rules/show { Boast, Content, Flash, Gift, Segment, Show }
+import ../helpers { coupon_drop, mug, mug_claim, mug_show, open_show, save_form }
+import ../rules/show { Content, Flash, Gift, Segment, Show }
 import ../rules/span { Minute }
 
 with test_tabs
@@ -57,18 +57,14 @@ test "a caption with no room is cut short, until room is made" {
 
 test "a caption that's reworded is given the room that it now needs" {
   tab = open_long(mug_show([(177, 180, tea)]))
-  tab.click("Tea gift, 22:57–23:00")
-  tab.type("Gift", "A tin of breakfast tea")
-  tab.click("Save")
+  save_form(tab, :clip("Tea gift, 22:57–23:00"), [:enter("Gift", "A tin of breakfast tea")])
   expect tab.texts(css(".tint-gift .caption")) == ["☕ A tin of breakfast tea"]
   expect not is_any_cut(tab)
 }
 
 test "a flash's caption is given room for its mark when the list price falls under it" {
   tab = open_long(mug_show([(177, 180, flash)]))
-  for step in ["Products", "Edit Mug"] { tab.click(step) }
-  tab.type("List price", "15")
-  tab.click("Save")
+  save_form(tab, :product("Mug"), [:enter("List price", "15")])
   expect tab.texts(css(".tint-flash .caption")) == ["☕ $15.50 · no effect"]
   expect not is_any_cut(tab)
 }

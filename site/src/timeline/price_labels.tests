@@ -1,6 +1,6 @@
 import random
 import test_tabs { BoundingBox, BrowserTab, css, open_tab, wait }
-import ../helpers { mug, mug_show, open_show }
+import ../helpers { mug, mug_show, open_show, save_form }
 import ../rules/money { Money }
 import ../rules/show { Content, Flash, Show }
 import ../rules/span { Minute }
@@ -37,9 +37,7 @@ fn flash(cents: Int) -> Content { :flash(Flash { product: mug.id, price: Money.u
 
 test "the night's lowest isn't covered by the next minute's price" {
   tab = open_tab("/")
-  tab.click("Welcome coupon, 20:02–20:07")
-  tab.type("Valid for", "27")
-  tab.click("Save")
+  save_form(tab, :clip("Welcome coupon, 20:02–20:07"), [:enter("Valid for", "27")])
   expect tab.texts(css(".tally span")) == ["4 prices below cost", "3 false claims"]
   for width in [1000, 1280, 1400, 1920] {
     resize(tab, width)
@@ -106,8 +104,6 @@ test "no price overlaps another, and one that has room gives way only to a cheap
   }
 
   // An edit can move the prices up and down, and leave them all as they are.
-  for step in ["Products", "Edit Mug"] { tab.click(step) }
-  tab.type("Cost to you", "0")
-  tab.click("Save")
+  save_form(tab, :product("Mug"), [:enter("Cost to you", "0")])
   expect_readable(tab)
 }
