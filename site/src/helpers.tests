@@ -137,3 +137,11 @@ pub fn copy_findings(tab: BrowserTab) -> List<Text> {
   choose_from_menu(tab, "Copy the findings")
   (tab.copied() else "").lines().map(line => copy line)
 }
+
+pub fn nudge(tab: BrowserTab, coupon: Str, key: Str) {
+  tab.press_in(clip_named("{coupon} coupon"), key)
+}
+
+pub const lost_edit_message = "Another tab saved at the same time, and a change made here was lost."
+
+pub fn reports_lost_edit(tab: BrowserTab) -> Bool { tab.has_text(css("body"), lost_edit_message) }

@@ -1,6 +1,6 @@
 import random
 import test_tabs { BrowserTab, css, open_tab, wait }
-import ../helpers { deleting, perform, save_form, saved_show }
+import ../helpers { nudge, reports_lost_edit, saved_show }
 
 with test_tabs
 
@@ -42,69 +42,34 @@ test "Undo goes back through every show of a long session" {
   expect tab.is_disabled("Undo")
 }
 
-test "two tabs keep each other's changes, and one can't undo over the other's" {
-  (first, second) = (open_tab("/"), open_tab("/"))
-  first.press_in("Welcome coupon, 20:02–20:07", "right")
-  wait(1s)
-  second.press_in("Face mask gift, 20:06–20:18", "left")
-  wait(1s)
-  for tab in [first, second] {
-    expect tab.is_visible("Welcome coupon, 20:03–20:08")
-      and tab.is_visible("Face mask gift, 20:05–20:17")
-  }
-
-  expect first.is_disabled("Undo") and not second.is_disabled("Undo")
-}
-
-test "a form that's open while another tab edits keeps that edit when it's saved" {
-  (first, second) = (open_tab("/"), open_tab("/"))
-  first.click("Show")
-  first.click("Settings…")
-  first.type("Title", "Saturday")
-  second.press_in("Welcome coupon, 20:02–20:07", "right")
-  wait(1s)
-  first.click("Save")
-  wait(1s)
-  for tab in [first, second] {
-    expect tab.texts(css("h1")) == ["Saturday"] and tab.is_visible("Welcome coupon, 20:03–20:08")
-  }
-}
-
-test "a coupon's form doesn't take back a move that another tab made while it was open" {
-  (first, second) = (open_tab("/"), open_tab("/"))
-  first.click("Welcome coupon, 20:02–20:07")
-  first.type("Name", "Hello")
-  second.press_in("Welcome coupon, 20:02–20:07", "right")
-  wait(1s)
-  first.click("Save")
-  wait(1s)
-  for tab in [first, second] { expect tab.is_visible("Hello coupon, 20:03–20:08") }
-}
-
-test "a clip whose form is open moves with the rest when another tab moves the show" {
-  (first, second) = (open_tab("/"), open_tab("/"))
-  first.click("Welcome coupon, 20:02–20:07")
-  save_form(second, :settings, [:enter("Starts at", "19:30")])
-  wait(1s)
-  first.click("Save")
-  expect first.is_visible("Welcome coupon, 19:32–19:37")
-}
-
-test "a coupon can't be saved for a product that another tab has just deleted" {
-  (first, second) = (open_tab("/"), open_tab("/"))
-  first.click("Audio deal coupon, 20:24–20:28")
-  perform(second, deleting(:product("Headphones")))
-  wait(1s)
-  expect first.value("Product") != ""
-  first.click("Save")
-  expect first.is_visible("Something on the timeline is for a product that isn't in the show.")
-  expect first.count(css(".clip")) == 15
-}
-
 test "a saved show that can't be read gives way to the sample, and the page says so" {
   tab = open_tab("/")
   expect tab.count(css(".alert")) == 0
   tab.store(:local, "show", `{"title":"Half a show"`)
   tab.reload()
   expect tab.texts(css("h1")) == ["Friday Night Finds"] and tab.count(css(".alert")) == 1
+}
+
+test "a tab doesn't put its edits back in storage that was emptied" {
+  tab = open_tab("/")
+  nudge(tab, "Welcome", "right")
+  tab.store(:local, "show", none)
+  wait(1s)
+  expect tab.stored(:local, "show") is none
+  nudge(tab, "Early bird", "right")
+  expect tab.is_visible("Welcome coupon, 20:02–20:07") and not reports_lost_edit(tab)
+  expect tab.is_visible("Early bird coupon, 20:13–20:17")
+}
+
+test "edits that couldn't be saved stay on the page, and can be undone" {
+  tab = open_tab("/")
+  full_from = each(0, 1)
+  for press in 0..4 {
+    tab.set_storage_full(press >= full_from)
+    nudge(tab, "Welcome", "right")
+  }
+
+  expect tab.is_visible("Welcome coupon, 20:06–20:11")
+  for _ in 0..4 { tab.press("ctrl+z") }
+  expect tab.is_visible("Welcome coupon, 20:02–20:07") and not reports_lost_edit(tab)
 }

@@ -1,17 +1,210 @@
-// Windows that edit the show before they've heard what the others saved.
+// Tabs that share a show: first taking turns, then with a form open while another saves, and last
+// editing before they've heard what the others saved.
 import json
 import random
 import test_tabs { BrowserTab, css, open_tab, wait }
-import ../helpers { Input, clip_named, deleting, open_show, perform, saved_show, saving }
-import ../rules/coupon { Coupon, Kind }
-import ../rules/money { Money }
-import ../rules/sample { friday_night }
-import ../rules/show { Clip, Product, Segment, Show }
-import ../rules/span { Span }
+import ./helpers {
+  Form, Input, deleting, lost_edit_message, nudge, open_show, opening, perform, reports_lost_edit,
+  save_form, saved_show, saving,
+}
+import ./rules/coupon { Coupon, Kind }
+import ./rules/money { Money }
+import ./rules/sample { friday_night }
+import ./rules/show { Clip, Product, Segment, Show }
+import ./rules/span { Span }
 
 with test_tabs
 
-const message = "Another tab saved at the same time, and a change made here was lost."
+test "two tabs keep each other's changes, and one can't undo over the other's" {
+  (first, second) = (open_tab("/"), open_tab("/"))
+  first.press_in("Welcome coupon, 20:02–20:07", "right")
+  wait(1s)
+  second.press_in("Face mask gift, 20:06–20:18", "left")
+  wait(1s)
+  for tab in [first, second] {
+    expect tab.is_visible("Welcome coupon, 20:03–20:08")
+      and tab.is_visible("Face mask gift, 20:05–20:17")
+  }
+
+  expect first.is_disabled("Undo") and not second.is_disabled("Undo")
+}
+
+test "an edit that follows another tab's isn't taken for a loss" {
+  (first, second) = (open_tab("/"), open_tab("/"))
+  nudge(first, "Welcome", "right")
+  wait(1s)
+  nudge(second, "Welcome", "left")
+  wait(1s)
+  for tab in [first, second] {
+    expect tab.is_visible("Welcome coupon, 20:02–20:07") and not reports_lost_edit(tab)
+  }
+}
+
+test "a form that's open while another tab edits keeps that edit when it's saved" {
+  (first, second) = (open_tab("/"), open_tab("/"))
+  perform(first, opening(:settings))
+  first.type("Title", "Saturday")
+  second.press_in("Welcome coupon, 20:02–20:07", "right")
+  wait(1s)
+  first.click("Save")
+  wait(1s)
+  for tab in [first, second] {
+    expect tab.texts(css("h1")) == ["Saturday"] and tab.is_visible("Welcome coupon, 20:03–20:08")
+  }
+}
+
+test "a coupon's form doesn't take back a move that another tab made while it was open" {
+  (first, second) = (open_tab("/"), open_tab("/"))
+  first.click("Welcome coupon, 20:02–20:07")
+  first.type("Name", "Hello")
+  second.press_in("Welcome coupon, 20:02–20:07", "right")
+  wait(1s)
+  first.click("Save")
+  wait(1s)
+  for tab in [first, second] { expect tab.is_visible("Hello coupon, 20:03–20:08") }
+}
+
+test "a clip whose form is open moves with the rest when another tab moves the show" {
+  (first, second) = (open_tab("/"), open_tab("/"))
+  first.click("Welcome coupon, 20:02–20:07")
+  save_form(second, :settings, [:enter("Starts at", "19:30")])
+  wait(1s)
+  first.click("Save")
+  expect first.is_visible("Welcome coupon, 19:32–19:37")
+}
+
+test "a coupon can't be saved for a product that another tab has just deleted" {
+  (first, second) = (open_tab("/"), open_tab("/"))
+  first.click("Audio deal coupon, 20:24–20:28")
+  perform(second, deleting(:product("Headphones")))
+  wait(1s)
+  expect first.value("Product") != ""
+  first.click("Save")
+  expect first.is_visible("Something on the timeline is for a product that isn't in the show.")
+  expect first.count(css(".clip")) == 15
+}
+
+// A form, and a new value for each of its fields.
+data Rewrite { form: Form, entries: List<Input> }
+
+fn of_clip(words: Str, more: [Input]) -> Rewrite {
+  shared: List<Input> = [
+    :enter("Product", "Espresso Maker"), :enter("From", "20:01"), :enter("Until", "21:29"),
+  ]
+  Rewrite { form: :clip(words), entries: shared + more }
+}
+
+const rewrites: List<Rewrite> = [
+  Rewrite {
+    form: :settings,
+    entries: [
+      :enter("Title", "Saturday"), :enter("Starts at", "09:15"), :enter("Length", "100"),
+      :enter("Currency", "€ Euro"),
+    ],
+  },
+  Rewrite {
+    form: :product("Headphones"),
+    entries: [
+      :enter("Name", "Earbuds"), :enter("List price", "140"), :enter("Cost to you", "90"),
+      :enter("Limit per order", "4"), :click("🎮"),
+    ],
+  },
+  of_clip("Headphones segment", [:click("Stays on sale until the show ends")]),
+  of_clip("Headphones flash price", [:enter("Flash price", "95")]),
+  of_clip("Face mask gift", [:enter("Gift", "Comb"), :enter("Cost to you", "1")]),
+  of_clip("Headphones claim", []),
+  of_clip("Early bird coupon", [
+    :enter("Name", "Lark"),
+    :enter("Discount", "A fixed amount"),
+    :enter("Valid for", "9"),
+    :enter("Percent off", "12"),
+    :enter("Kind", "Brand"),
+    :enter("Most off", "7"),
+    :enter("Minimum spend", "50"),
+    :click("Works on flash prices"),
+    :click("Paid back to me"),
+  ]),
+]
+
+fn open_form(form: Form, browser: Str = "tab") -> BrowserTab {
+  tab = open_tab("/", browser: browser)
+  perform(tab, opening(form))
+  tab
+}
+
+test "two tabs that each change a field save the show that one would by changing both" {
+  set_time_limit(120s)
+  chosen = rewrites[each(0..rewrites.size)]
+  at = each(0..chosen.entries.size)
+  (early, late) = (chosen.entries[at], chosen.entries[(at + 1) % chosen.entries.size])
+
+  // A field that's added to a form has to be added here too.
+  alone = open_form(chosen.form, browser: "alone")
+  expect alone.count(css("dialog :is(input, select, .pictures)")) == chosen.entries.size
+  perform(alone, [early, late, :click("Save")])
+
+  (first, second) = (open_form(chosen.form), open_form(chosen.form))
+  perform(first, [early])
+  perform(second, [late])
+  for tab in [first, second] {
+    tab.click("Save")
+    wait(1s)
+    expect tab.count(css("dialog")) == 0
+  }
+
+  expect saved_show(second) == saved_show(alone) and saved_show(alone) is not none
+}
+
+test "a clip's form says when its product has been deleted, and can be saved with another" {
+  chosen = each(rewrites.filter(it => it.form is :clip(_)))
+  (first, second) = (open_form(chosen.form), open_tab("/"))
+  first.type("Product", "Headphones")
+  perform(second, deleting(:product("Headphones")))
+  wait(1s)
+  expect first.texts(css("[aria-label='Product'] option:checked")) == ["A deleted product"]
+  first.click("Save")
+  expect first.count(css("dialog .alert")) == 1
+  first.type("Product", "Espresso Maker")
+  first.click("Save")
+  expect first.count(css("dialog")) == 0
+}
+
+// Types `mine` in a coupon's form, saves `theirs` in another tab's, and then saves the first.
+fn save_both(clip: Str, mine: [Input], theirs: [Input]) -> List<BrowserTab> {
+  tabs: List<BrowserTab> = [mine, theirs].map(entries => {
+    tab = open_form(:clip(clip))
+    perform(tab, entries)
+    tab
+  })
+
+  for tab in reverse tabs {
+    tab.click("Save")
+    wait(1s)
+  }
+
+  tabs
+}
+
+test "an amount that's typed here isn't made a percentage by another tab" {
+  (mine, caption) = each(
+    (Input.enter("Amount off", "8"), "Welcome · $8 off"),
+    (Input.enter("Name", "Hello"), "Hello · 20% off"),
+  )
+  theirs: List<Input> = [:enter("Discount", "A percentage"), :enter("Percent off", "20")]
+  for tab in save_both("Welcome coupon, 20:02–20:07", [mine], theirs) {
+    expect tab.texts(css(".tint-coupon .caption"))[0] == caption
+  }
+}
+
+test "a percentage that's typed here keeps its cap, and the other fields follow the other tab" {
+  theirs: List<Input> = [
+    :enter("Discount", "A fixed amount"), :enter("Amount off", "6"), :enter("Valid for", "9"),
+  ]
+  for tab in save_both("Early bird coupon, 20:12–20:16", [:enter("Percent off", "12")], theirs) {
+    expect tab.attribute("Early bird coupon, 20:12–20:16", "data-tip")
+      == "Early bird coupon: Platform, 12% off, up to $20, valid for 9 min"
+  }
+}
 
 // A busy window reads its own copy of the storage, which lags behind. So each of these is in a
 // browser of its own, and the test carries the saves between them. `heard` has the place in `saves`
@@ -54,12 +247,6 @@ fn Windows.settle(edit self) {
 
   expect @heard.all(save => save == @saves.size - 1)
 }
-
-fn nudge(tab: BrowserTab, coupon: Str, key: Str) {
-  tab.press_in(clip_named("{coupon} coupon"), key)
-}
-
-fn has_message(tab: BrowserTab) -> Bool { tab.has_text(css("body"), message) }
 
 fn large_show() -> Show {
   products = List.filled_by(20, id => Product {
@@ -104,7 +291,7 @@ test "a move is kept though a busy window goes on saving its own" {
   for tab in windows.tabs {
     for is_reloaded in [false, true] {
       if is_reloaded { tab.reload() }
-      expect tab.texts(css("h1")) == ["Large"] and not has_message(tab)
+      expect tab.texts(css("h1")) == ["Large"] and not reports_lost_edit(tab)
       expect tab.is_visible("C0 coupon, 20:10–01:10") and tab.is_visible("C1 coupon, 20:03–01:03")
     }
   }
@@ -122,14 +309,14 @@ test "of two moves of one coupon at once, the window whose move is gone says so 
   windows.settle()
   wait(10m)
   [loser, winner] = windows.tabs else panic("there are two")
-  expect has_message(loser) and not has_message(winner)
+  expect reports_lost_edit(loser) and not reports_lost_edit(winner)
   loser.reload()
-  expect has_message(loser)
+  expect reports_lost_edit(loser)
   loser.click("Dismiss")
   wait(1s)
-  expect not has_message(loser)
+  expect not reports_lost_edit(loser)
   loser.reload()
-  expect not has_message(loser)
+  expect not reports_lost_edit(loser)
 }
 
 test "two losses get one message, which can be closed while a form is open" {
@@ -141,21 +328,10 @@ test "two losses get one message, which can be closed while a form is open" {
   }
 
   tab = windows.tabs[0]
-  expect tab.count(css("[data-kind]", showing: message)) == 1
+  expect tab.count(css("[data-kind]", showing: lost_edit_message)) == 1
   tab.click("OK")
   wait(1s)
-  expect not has_message(tab) and tab.count(css("dialog")) == 1
-}
-
-test "an edit that follows another tab's isn't taken for a loss" {
-  (first, second) = (open_tab("/"), open_tab("/"))
-  nudge(first, "Welcome", "right")
-  wait(1s)
-  nudge(second, "Welcome", "left")
-  wait(1s)
-  for tab in [first, second] {
-    expect tab.is_visible("Welcome coupon, 20:02–20:07") and not has_message(tab)
-  }
+  expect not reports_lost_edit(tab) and tab.count(css("dialog")) == 1
 }
 
 // A show that has the edit has `mark` in its JSON, or lacks it if the edit is a deletion.
@@ -210,7 +386,7 @@ test "edits to different things are all kept, however late each window hears of 
 
   windows.settle()
   for made in edits { expect made.is_in(windows.saves[windows.saves.size - 1]) }
-  for tab in windows.tabs { expect not has_message(tab) }
+  for tab in windows.tabs { expect not reports_lost_edit(tab) }
 }
 
 // One show can't have both edits of a pair.
@@ -244,7 +420,7 @@ test "of two edits that can't both stand, one is kept and the other's window say
   saved = windows.saves[windows.saves.size - 1]
   expect edits.count(made => made.is_in(saved)) == 1
   for at, made in edits {
-    expect has_message(windows.tabs[at]) == not made.is_in(saved)
+    expect reports_lost_edit(windows.tabs[at]) == not made.is_in(saved)
   }
 }
 
@@ -261,33 +437,9 @@ test "an edit keeps what another tab saved while this one wasn't listening" {
   tab.store(:local, "show", other.stored(:local, "show"), is_heard: false)
   perform(tab, mine.inputs)
   saved = tab.stored(:local, "show") else ""
-  expect theirs.is_in(saved) and mine.is_in(saved) and not has_message(tab)
+  expect theirs.is_in(saved) and mine.is_in(saved) and not reports_lost_edit(tab)
 
   // Undo takes back the new edit, and goes no further.
   tab.click("Undo")
   expect saved_show(tab) == saved_show(other) and tab.is_disabled("Undo")
-}
-
-test "a tab doesn't put its edits back in storage that was emptied" {
-  tab = open_tab("/")
-  nudge(tab, "Welcome", "right")
-  tab.store(:local, "show", none)
-  wait(1s)
-  expect tab.stored(:local, "show") is none
-  nudge(tab, "Early bird", "right")
-  expect tab.is_visible("Welcome coupon, 20:02–20:07") and not has_message(tab)
-  expect tab.is_visible("Early bird coupon, 20:13–20:17")
-}
-
-test "edits that couldn't be saved stay on the page, and can be undone" {
-  tab = open_tab("/")
-  full_from = each(0, 1)
-  for press in 0..4 {
-    tab.set_storage_full(press >= full_from)
-    nudge(tab, "Welcome", "right")
-  }
-
-  expect tab.is_visible("Welcome coupon, 20:06–20:11")
-  for _ in 0..4 { tab.press("ctrl+z") }
-  expect tab.is_visible("Welcome coupon, 20:02–20:07") and not has_message(tab)
 }
