@@ -1,12 +1,11 @@
 import json
-import test_tabs { BoundingBox, BrowserTab, css, open_tab }
+import test_tabs { BrowserTab, css, open_tab }
 import ./helpers { choose_from_menu, copy_findings, open_show, save_form, saved_show }
 import ./rules/sample
 import ./rules/show { Show }
+import ./timeline/measuring { right_of }
 
 with test_tabs
-
-fn right_of(box: BoundingBox) -> F64 { box.x + box.width }
 
 fn open_renamed() -> BrowserTab {
   tab = open_tab("/")

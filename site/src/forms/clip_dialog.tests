@@ -1,5 +1,6 @@
 import test_tabs { BrowserTab, css, open_tab }
 import ../helpers { deleting, perform, save_form }
+import ../timeline/measuring { axis_of }
 
 with test_tabs
 
@@ -67,17 +68,16 @@ test "something that's added in the last minute fits in the show" {
 test "a double click on a track adds something at that minute" {
   tab = open_tab("/")
   lane = css(".tint-flash .lane")
-  tab.point_at(lane, tab.bounding_box(lane).width * 47.5 / 90.0, 12.0)
+  tab.point_at(lane, axis_of(tab).pixels(47.5), 12.0)
   tab.double_click(lane)
   expect tab.value("From") == "20:47" and tab.value("Product") == "3"
 }
 
 fn double_click_at(tab: BrowserTab, track: Str, minute: Int) {
   lane = css(".tint-{track} .lane")
-  box = tab.bounding_box(lane)
 
   // No clip reaches the very top of its lane.
-  tab.point_at(lane, box.width * (F64(minute) + 0.5) / 90.0, 1.5)
+  tab.point_at(lane, axis_of(tab).pixels(F64(minute) + 0.5), 1.5)
   tab.double_click(lane)
 }
 

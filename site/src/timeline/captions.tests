@@ -1,8 +1,9 @@
 import random
-import test_tabs { BoundingBox, BrowserTab, css, wait }
+import test_tabs { BrowserTab, css, wait }
 import ../helpers { coupon_drop, mug, mug_claim, mug_show, open_show, save_form }
 import ../rules/show { Content, Flash, Gift, Segment, Show }
 import ../rules/span { Minute }
+import ./measuring { axis_of, right_of }
 
 with test_tabs
 
@@ -22,9 +23,9 @@ test "short clips in a long show can be read whole, and their bars cover just th
   tab = open_long(mug_show([(8, 13, flash), (8, 11, tea)]))
   expect tab.texts(css(".caption")) == ["☕ Mug", "☕ $15.50", "☕ Tea"]
   expect not is_any_cut(tab)
-  minute = tab.bounding_box(css("#ruler")).width / 180.0
-  expect tab.bounding_boxes(css(".clip")).map(bar => (bar.width / minute).to_fixed(1))
-    == ["20.0", "5.0", "3.0"]
+  axis = axis_of(tab, length: 180)
+  expect tab.bounding_boxes(css(".clip")).map(bar => axis.minutes(bar))
+    == [(0.0, 20.0), (8.0, 13.0), (8.0, 11.0)]
 }
 
 test "captions keep clear of a clip that touches theirs, and each bar opens its own clip" {
@@ -90,8 +91,6 @@ fn crowded_show(seed: u64) -> Show {
 
   Show { ..mug_show(clips), length }
 }
-
-fn right_of(box: BoundingBox) -> F64 { box.x + box.width }
 
 test "a caption covers nothing else, and is whole unless its row has no room" {
   set_time_limit(120s)

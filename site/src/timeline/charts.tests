@@ -5,6 +5,7 @@ import ../helpers { open_show }
 import ../rules/model { Night, Stretch, page_show, page_shows, stretches }
 import ../rules/show { Show }
 import ../wording { short_money }
+import ./measuring { axis_of }
 
 with test_tabs
 
@@ -12,16 +13,11 @@ fn boxes(tab: BrowserTab, selector: Str) -> List<BoundingBox> {
   if tab.count(css(selector)) == 0 { [] } else { tab.bounding_boxes(css(selector)) }
 }
 
-// The minutes at which each box starts and ends.
-fn minutes(tab: BrowserTab, plan: Show, selector: Str) -> List<(Int, Int)> {
-  ruler = tab.bounding_box(css("#ruler"))
-  boxes(tab, selector).map(box => {
-    (minute_at(plan, ruler, box.x), minute_at(plan, ruler, box.x + box.width))
-  })
-}
-
-fn minute_at(plan: Show, ruler: BoundingBox, x: F64) -> Int {
-  ((x - ruler.x) / ruler.width * F64(plan.length)).round().to_int() else panic("it's a number")
+// Each box has to start and end at the minutes of its span.
+fn expect_spans(tab: BrowserTab, plan: Show, selector: Str, spans: [(Int, Int)]) {
+  axis = axis_of(tab, length: plan.length)
+  expect boxes(tab, selector).map(box => axis.minutes(box))
+    == spans.map(((start, end)) => (F64(start), F64(end)))
 }
 
 // A product's chart, and the cents at its top and bottom.
@@ -30,7 +26,7 @@ data Chart { selector: Text, high: Int, low: Int }
 // Each level has to cover its own minutes, with its top edge at its amount.
 fn expect_levels(tab: BrowserTab, plan: Show, chart: Chart, class: Str, levels: [Stretch<Int>]) {
   selector = "{chart.selector} .plot {class}"
-  expect minutes(tab, plan, selector) == levels.map(level => (level.start, level.end))
+  expect_spans(tab, plan, selector, levels.map(level => (level.start, level.end)))
   plot = tab.bounding_box(css("{chart.selector} .plot"))
   for at, box in boxes(tab, selector) {
     share = F64(chart.high - levels[at].value) / F64(chart.high - chart.low)
@@ -69,7 +65,7 @@ fn expect_chart(tab: BrowserTab, plan: Show, night: Night, joined: Int) {
     value: it.value.0,
   }))
 
-  expect minutes(tab, plan, "{chart.selector} .alarm") == night.losses.map(it => (it.start, it.end))
+  expect_spans(tab, plan, "{chart.selector} .alarm", night.losses.map(it => (it.start, it.end)))
 
   tab.click("Shop for {product.name}")
   hers = List.filled_by(plan.length, now => {
@@ -99,5 +95,5 @@ test "each chart, and the false minutes of each claim, are drawn as the model sa
     }
   }
 
-  expect minutes(tab, plan, ".verdict.is-false") == marks
+  expect_spans(tab, plan, ".verdict.is-false", marks)
 }

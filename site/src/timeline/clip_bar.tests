@@ -1,6 +1,7 @@
 import test_tabs { BrowserTab, css, open_tab, wait }
 import ../helpers { open_show }
 import ../rules/sample
+import ./measuring { axis_of }
 
 with test_tabs
 
@@ -8,11 +9,11 @@ const early_bird = "Early bird coupon, 20:12–20:16"
 
 // Presses on a clip, `inset` pixels from its left edge, and moves the pointer by some minutes.
 fn pull(tab: BrowserTab, clip: Str, inset: F64, minutes: F64) {
-  (box, ruler) = (tab.bounding_box(clip), tab.bounding_box(css("#ruler")))
+  (box, axis) = (tab.bounding_box(clip), axis_of(tab))
   tab.point_at(clip, inset, 10.0)
   tab.pointer_down()
-  x = box.x + inset - ruler.x + minutes * ruler.width / 90.0
-  tab.point_at(css("#ruler"), x, box.y - ruler.y + 10.0)
+  x = box.x + inset - axis.box.x + axis.pixels(minutes)
+  tab.point_at(css("#ruler"), x, box.y - axis.box.y + 10.0)
 }
 
 test "dragging a coupon earlier mends a loss as it goes, and is one step to undo" {
@@ -91,13 +92,13 @@ test "after a drag, Enter or a click still opens the clip" {
 
 test "a finger moves a clip after resting on it" {
   tab = open_tab("/")
-  (box, ruler) = (tab.bounding_box(early_bird), tab.bounding_box(css("#ruler")))
+  (box, axis) = (tab.bounding_box(early_bird), axis_of(tab))
   tab.finger_down(early_bird, 60.0, 10.0)
   wait(1s)
   tab.finger_move(
     css("#ruler"),
-    box.x + 60.0 - ruler.x + ruler.width / 18.0,
-    box.y - ruler.y + 10.0,
+    box.x + 60.0 - axis.box.x + axis.pixels(5.0),
+    box.y - axis.box.y + 10.0,
   )
   tab.finger_up()
   expect tab.is_visible("Early bird coupon, 20:17–20:21") and tab.count(css("dialog")) == 0

@@ -4,6 +4,7 @@ import ../helpers { mug, mug_show, open_show, save_form }
 import ../rules/money { Money }
 import ../rules/show { Content, Flash, Show }
 import ../rules/span { Minute }
+import ./measuring { axis_of }
 
 with test_tabs
 
@@ -23,11 +24,6 @@ fn read_chart(tab: BrowserTab, product: Str) -> List<Seen> {
   })
 }
 
-fn minute_of(tab: BrowserTab, seen: Seen) -> Text {
-  ruler = tab.bounding_box(css("#ruler"))
-  ((seen.stretch.x - ruler.x) / ruler.width * 90.0).to_fixed(0)
-}
-
 fn resize(tab: BrowserTab, width: Int) {
   tab.resize(width, 900)
   wait(100ms)
@@ -43,7 +39,7 @@ test "the night's lowest isn't covered by the next minute's price" {
     resize(tab, width)
     printed = read_chart(tab, "Headphones").filter(it => it.is_printed)
     lowest = printed.first_where(it => it.text == "$71.40") else panic("it's printed")
-    expect minute_of(tab, lowest) == "32"
+    expect axis_of(tab).minutes(lowest.stretch) == (32.0, 33.0)
     expect printed.filter(it => it.box.overlaps(lowest.box)).map(it => it.text) == ["$71.40"]
   }
 }
@@ -52,7 +48,7 @@ test "of two equal prices that would overlap, only the earlier is printed" {
   tab = open_show(Show { ..mug_show([(10, 11, flash(1555)), (12, 13, flash(1555))]), length: 90 })
   resize(tab, 1400)
   printed = read_chart(tab, "Mug").filter(it => it.is_printed and it.text == "$15.55")
-  expect printed.map(it => minute_of(tab, it)) == ["10"]
+  expect printed.map(it => axis_of(tab).minutes(it.stretch)) == [(10.0, 11.0)]
 }
 
 // Short flashes at a few prices that are drawn near each other, some of them far wider than most.

@@ -1,6 +1,7 @@
 import test_tabs { BrowserTab, css, open_tab }
 import ../helpers { coupon_drop, mug, mug_show, open_show }
 import ../rules/show { Gift }
+import ./measuring { axis_of }
 
 with test_tabs
 
@@ -8,12 +9,12 @@ const headphones = "[aria-label='Lowest prices for Headphones']"
 
 // The minutes that an element starts and ends at, and the whole dollars at its top edge. The
 // headphones' chart goes from 129.00 down to 71.40.
-fn measure(tab: BrowserTab, selector: Str) -> List<Int> {
+fn measure(tab: BrowserTab, selector: Str) -> List<F64> {
   plot = tab.bounding_box(css("{headphones} .plot"))
   box = tab.bounding_box(css("{headphones} {selector}"))
-  across = [box.x, box.x + box.width].map(x => (x - plot.x) / plot.width * 90.0)
+  (start, end) = axis_of(tab).minutes(box)
   dollars = 129.0 - (box.y - plot.y) / plot.height * 57.6
-  [across[0], across[1], dollars].map(number => number.round().to_int_clamped(-999, 999))
+  [start, end, dollars.round()]
 }
 
 test "each product's chart names its prices, and its lowest" {
@@ -26,12 +27,12 @@ test "each product's chart names its prices, and its lowest" {
 
 test "prices, costs and losses are drawn at their own minutes and heights" {
   tab = open_tab("/")
-  expect measure(tab, ".price.lowest") == [32, 40, 71]
-  expect measure(tab, ".loss:has(+ .loss)") == [32, 36, 78]
-  expect measure(tab, ".loss + .loss") == [36, 40, 84]
-  expect measure(tab, ".loss + .cost") == [20, 36, 78]
-  expect measure(tab, ".loss + .cost + .cost") == [36, 48, 84]
-  expect measure(tab, ".alarm + .alarm")[..2] == [36, 40]
+  expect measure(tab, ".price.lowest") == [32.0, 40.0, 71.0]
+  expect measure(tab, ".loss:has(+ .loss)") == [32.0, 36.0, 78.0]
+  expect measure(tab, ".loss + .loss") == [36.0, 40.0, 84.0]
+  expect measure(tab, ".loss + .cost") == [20.0, 36.0, 78.0]
+  expect measure(tab, ".loss + .cost + .cost") == [36.0, 48.0, 84.0]
+  expect measure(tab, ".alarm + .alarm")[..2] == [36.0, 40.0]
 
   // The red reaches from the cost down to the price.
   (loss, price) = (
@@ -46,14 +47,13 @@ test "a late viewer's own prices are drawn where they're higher" {
   expect tab.count(css(".plot .hers")) == 0
   tab.type("Viewer joins", "33")
   expect tab.count(css(".plot .hers")) == 2
-  expect measure(tab, ".cost + .hers") == [33, 42, 99]
-  expect measure(tab, ".hers + .hers") == [42, 46, 129]
+  expect measure(tab, ".cost + .hers") == [33.0, 42.0, 99.0]
+  expect measure(tab, ".hers + .hers") == [42.0, 46.0, 129.0]
 }
 
 test "a click on a chart puts that product and minute on the phone" {
   tab = open_tab("/")
-  lane = css("{headphones} .lane")
-  tab.point_at(lane, tab.bounding_box(lane).width * 70.5 / 90.0, 30.0)
+  tab.point_at(css("{headphones} .lane"), axis_of(tab).pixels(70.5), 30.0)
   tab.pointer_down()
   tab.pointer_up()
   expect tab.texts(css(".clock")) == ["21:10"] and tab.texts(css(".total b")) == ["$116.10"]

@@ -1,19 +1,15 @@
-import test_tabs { BrowserTab, css, open_tab, wait }
+import test_tabs { css, open_tab, wait }
+import ./measuring { axis_of }
 
 with test_tabs
-
-// The minutes at which an element starts and ends.
-fn minutes(tab: BrowserTab, selector: Str) -> Text {
-  (box, ruler) = (tab.bounding_box(css(selector)), tab.bounding_box(css("#ruler")))
-  [box.x, box.x + box.width].map(x => ((x - ruler.x) / ruler.width * 90.0).to_fixed(1)).join(" to ")
-}
 
 test "a coupon is solid while it drops and striped until it expires, and what she missed is shaded" {
   tab = open_tab("/")
   tab.type("Viewer joins", "7")
-  expect minutes(tab, "[aria-label^='Early bird'] .body") == "12.0 to 16.0"
-  expect minutes(tab, "[aria-label^='Early bird']") == "12.0 to 40.0"
-  expect minutes(tab, ".unseen") == "0.0 to 7.0"
+  axis = axis_of(tab)
+  expect axis.minutes(tab.bounding_box(css("[aria-label^='Early bird'] .body"))) == (12.0, 16.0)
+  expect axis.minutes(tab.bounding_box(css("[aria-label^='Early bird']"))) == (12.0, 40.0)
+  expect axis.minutes(tab.bounding_box(css(".unseen"))) == (0.0, 7.0)
 }
 
 test "each clip is on its own track" {
@@ -42,16 +38,16 @@ test "the false minutes of a claim are marked on its clip" {
 test "each coupon on the receipt has a trail from its claim to the playhead" {
   tab = open_tab("/")
   tab.type("Viewer joins", "7")
+  axis = axis_of(tab)
   expect tab.count(css(".trail")) == 2
-  expect minutes(tab, "[aria-label^='Early bird'] .trail") == "15.5 to 37.5"
-  expect minutes(tab, "#playhead") == "37.0 to 38.0"
+  expect axis.minutes(tab.bounding_box(css("[aria-label^='Early bird'] .trail"))) == (15.5, 37.5)
+  expect axis.minutes(tab.bounding_box(css("#playhead"))) == (37.0, 38.0)
 }
 
 test "a click on the ruler puts the playhead in that minute" {
   tab = open_tab("/")
   minute = each(0, 61, 89)
-  ruler = css("#ruler")
-  tab.point_at(ruler, tab.bounding_box(ruler).width * (F64(minute) + 0.7) / 90.0, 15.0)
+  tab.point_at(css("#ruler"), axis_of(tab).pixels(F64(minute) + 0.7), 15.0)
   tab.pointer_down()
   tab.pointer_up()
   expect tab.value("Playhead") == "{minute}"
