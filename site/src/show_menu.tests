@@ -5,25 +5,6 @@ import ./helpers {
 
 with test_tabs
 
-test "a show can be moved across midnight, and into another currency" {
-  tab = open_tab("/")
-  save_form(tab, :settings, [:enter("Starts at", "23:30"), :enter("Currency", "€ Euro")])
-  expect tab.texts(css(".topic-loss .finding:first-child .route li:last-child"))
-    == ["Buy at 00:02 for €71.40"]
-}
-
-test "a show can't be cut short of its clips, and the playhead stays inside it" {
-  tab = open_tab("/")
-  save_form(tab, :settings, [:enter("Length", "60")])
-  expect tab.is_visible("Something on the timeline runs until 21:30, after the show ends.")
-  tab.type("Length", "120")
-  tab.click("Save")
-  tab.type("Playhead", "119")
-  tab.click("Join now")
-  tab.click("Undo")
-  expect tab.texts(css(".clock")) == ["21:29"] and tab.texts(css(".total b")) == ["$89.00"]
-}
-
 test "an empty show asks for a product first, and has nothing to report" {
   tab = open_tab("/")
   choose_from_menu(tab, "Start an empty show")

@@ -4,8 +4,8 @@ import json
 import random
 import test_tabs { BrowserTab, css, open_tab, wait }
 import ./helpers {
-  Form, Input, deleting, lost_edit_message, nudge, open_show, opening, perform, reports_lost_edit,
-  save_form, saved_show, saving,
+  Form, Input, deleting, findings, lost_edit_message, nudge, open_show, opening, perform,
+  reports_lost_edit, save_form, saved_show, saving,
 }
 import ./rules/coupon { Coupon, Kind }
 import ./rules/money { Money }
@@ -82,6 +82,26 @@ test "a coupon can't be saved for a product that another tab has just deleted" {
   first.click("Save")
   expect first.is_visible("Something on the timeline is for a product that isn't in the show.")
   expect first.count(css(".clip")) == 15
+}
+
+test "saving a gift that another tab deleted brings it back, and nothing is lost" {
+  (first, second) = (open_tab("/"), open_tab("/"))
+  perform(first, opening(:clip("Travel case")) + [:enter("Cost to you", "7")])
+  perform(second, deleting(:clip("Travel case")))
+  wait(1s)
+  first.click("Save")
+  wait(1s)
+  for tab in [first, second] {
+    expect tab.is_visible("Travel case gift, 20:36–20:48") and not reports_lost_edit(tab)
+    expect findings(tab, "loss")[..6] == [
+      "20:32–20:36",
+      "It sells for $71.40 and costs $78.00, so you lose $6.60 an order.",
+      "20:36–20:40",
+      "It sells for $71.40 and costs $85.00 with gifts, so you lose $13.60 an order.",
+      "20:40–20:42",
+      "It sells for $84.00 and costs $85.00 with gifts, so you lose $1.00 an order.",
+    ]
+  }
 }
 
 // A form, and a new value for each of its fields.

@@ -1,5 +1,7 @@
 import test_tabs { css, open_tab }
-import ../helpers { copy_findings, coupon_drop, mug_claim, mug_show, open_show, save_form }
+import ../helpers {
+  copy_findings, coupon_drop, findings, mug_claim, mug_show, nudge, open_show, save_form,
+}
 import ../wording { orders_note }
 
 with test_tabs
@@ -111,4 +113,19 @@ test "the sample's copied findings have the note under their title" {
   expect copied[..2] == ["Friday Night Finds", orders_note]
   expect copied[2..].filter(line => not line.starts_with("- ") and not line.starts_with("  "))
     == ["", "Prices below cost", "", "False claims", "", "Claims that hold"]
+}
+
+// This is the example in README.md.
+test "moving Early bird eight minutes earlier leaves just the Espresso Maker's loss and false claim" {
+  tab = open_tab("/")
+  expect tab.texts(css(".tally span")) == ["3 prices below cost", "2 false claims"]
+  for _ in 0..8 { nudge(tab, "Early bird", "left") }
+  expect tab.is_visible("Early bird coupon, 20:04–20:08")
+  expect tab.texts(css(".tally span")) == ["1 price below cost", "1 false claim"]
+  expect tab.texts(css(":is(.topic-loss, .topic-false_claim) h3"))
+    == ["☕ Espresso Maker 21:08–21:15", "☕ Espresso Maker 20:57–21:05"]
+  expect findings(tab, "true_claim")[2..4] == [
+    "20:32–20:40",
+    "Nobody pays less than $84.00 tonight. A viewer who only joins at 20:32 pays $99.00.",
+  ]
 }

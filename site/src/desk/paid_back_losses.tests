@@ -123,3 +123,36 @@ test "the all-clear says that it counts what's paid back, if a coupon is ticked"
   save_form(tab, :clip("Extra coupon, 20:00–20:03"), [:click("Paid back to me")])
   expect tab.texts(css(".topic-loss .all-clear")) == [text] and copy_findings(tab).has(text)
 }
+
+test "the findings, the Products tab and the phone agree on what the shop loses" {
+  tab = open_tab("/")
+  save_form(tab, :product("Espresso Maker"), [
+    :enter("Limit per order", "2"), :enter("Cost to you", "150"),
+  ])
+  save_form(tab, :clip("Thank you"), [:click("Paid back to me")])
+  expect lowest_and_worst(tab, row: 3)[1] == "−$20.00 at 21:00"
+  expect findings(tab, "loss")[4..] == [
+    "20:56–21:00",
+    "2 sell for $298.00 and cost $300.00, so you lose $2.00 an order.",
+    "21:00–21:06",
+    "2 sell for $298.00 and cost $318.00 with gifts, so you lose $20.00 an order.",
+    "21:06–21:08",
+    "It sells for $159.00 and costs $168.00 with gifts, so you lose $9.00 an order.",
+    "21:08–21:15",
+    "It sells for $143.10 plus $15.90 paid back and costs $168.00 with gifts, so you lose $9.00 an order.",
+  ]
+
+  sums = css(".total b, .backstage :is(dt, dd)")
+  tab.click("Show on phone: Espresso Maker, 21:00–21:06")
+  expect tab.texts(sums) == ["$298.00", "Costs you, with gifts", "$318.00", "You lose", "$20.00"]
+  tab.click("Show on phone: Espresso Maker, 21:08–21:15")
+  expect tab.texts(sums) == [
+    "$143.10",
+    "Paid back to you",
+    "$15.90",
+    "Costs you, with gifts",
+    "$168.00",
+    "You lose",
+    "$9.00",
+  ]
+}

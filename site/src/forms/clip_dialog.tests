@@ -1,5 +1,5 @@
 import test_tabs { BrowserTab, css, open_tab }
-import ../helpers { deleting, perform, save_form }
+import ../helpers { clip_named, deleting, opening, perform, save_form }
 import ../timeline/measuring { axis_of }
 
 with test_tabs
@@ -132,4 +132,18 @@ test "a new clip starts with the host's product, however the phone got its own" 
 
     expect tab.texts(css(".phone")) == on_phone
   }
+}
+
+test "a discount keeps its number and cap as its unit changes, and a hidden cap isn't read" {
+  tab = open_tab("/")
+  perform(tab, opening(:clip("Early bird")))
+  tab.type("Discount", "A fixed amount")
+  expect tab.value("Amount off") == "15"
+  tab.type("Discount", "A percentage")
+  expect tab.value("Most off") == "20.00"
+  perform(tab, [:enter("Most off", "x"), :enter("Discount", "A fixed amount"), :click("Save")])
+  expect tab.count(css("dialog")) == 0
+  expect tab.attribute(clip_named("Early bird"), "data-tip")
+    == "Early bird coupon: Platform, $15 off, valid for 25 min"
+  expect tab.texts(css(".clock")) == ["20:37"] and tab.texts(css(".total b")) == ["$69.00"]
 }

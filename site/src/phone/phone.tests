@@ -1,4 +1,5 @@
 import test_tabs { css, open_tab }
+import ../helpers { save_form }
 
 with test_tabs
 
@@ -43,4 +44,19 @@ test "the stream shows the drop that's open, and whether the host is telling the
   tab.click("Forward a minute")
   expect tab.texts(css(".bubbles p"))
     == ["🎟️ Early bird: 15% off", "“Dew Serum: lowest tonight!” True"]
+}
+
+test "the segment that began last is on air, and with none the checkout has the first product" {
+  tab = open_tab("/")
+  save_form(tab, :clip("Sneakers segment"), [:enter("From", "20:30"), :enter("Until", "20:35")])
+  for (minute, on_air, in_checkout, paid) in [
+    (29, "Headphones", "Headphones", "$96.90"),
+    (30, "Sneakers", "Sneakers", "$71.40"),
+    (34, "Sneakers", "Sneakers", "$71.40"),
+    (35, "Headphones", "Headphones", "$71.40"),
+    (75, "Friday Night Finds", "Dew Serum", "$44.10"),
+  ] {
+    tab.type("Playhead", "{minute}")
+    expect tab.texts(css(".stream .title, .item span, .total b")) == [on_air, in_checkout, paid]
+  }
 }

@@ -1,6 +1,6 @@
 import random
 import test_tabs { BrowserTab, css, open_tab, wait }
-import ../helpers { nudge, reports_lost_edit, saved_show }
+import ../helpers { nudge, open_saved, reports_lost_edit, saved_show }
 
 with test_tabs
 
@@ -48,6 +48,16 @@ test "a saved show that can't be read gives way to the sample, and the page says
   tab.store(:local, "show", `{"title":"Half a show"`)
   tab.reload()
   expect tab.texts(css("h1")) == ["Friday Night Finds"] and tab.count(css(".alert")) == 1
+}
+
+test "the next edit ends the warning about an unreadable show, and sets its text aside" {
+  tab = open_saved("not a show")
+  warning = "The show that was saved here couldn't be read, so this is the sample."
+  expect tab.texts(css("h1, .alert")) == ["Friday Night Finds", warning]
+  nudge(tab, "Welcome", "right")
+  expect tab.count(css(".alert")) == 0 and tab.stored(:local, "show.unread") == "not a show"
+  tab.reload()
+  expect tab.is_visible("Welcome coupon, 20:03–20:08")
 }
 
 test "a tab doesn't put its edits back in storage that was emptied" {
