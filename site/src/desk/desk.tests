@@ -1,7 +1,8 @@
 // Reads the desk back on random shows, and compares it with the slow model.
 import test_tabs { BrowserTab, css }
 import ../helpers { copy_findings, open_show }
-import ../rules/model { Night, Order, Stretch, page_show, page_shows }
+import ../page_shows { page_show, page_show_count }
+import ../rules/model { Night, Order }
 import ../rules/money as amounts { Price }
 import ../rules/random_shows { bulk_show, random_show }
 import ../rules/show { Boast, Clip, Content, Product, Show }
@@ -125,7 +126,7 @@ test "each claim that holds gives the most that a newcomer pays during it" (
 
 test "the findings, their steps, their counts and their copy agree with the model" {
   set_time_limit(120s)
-  plan = page_show(each(0..page_shows))
+  plan = page_show(each(0..page_show_count))
   tab = open_show(plan)
   topics = [
     ("loss", in_show_order(plan, losses)),
@@ -212,7 +213,7 @@ test "the findings begin with the note just if some coupon has a minimum spend" 
 
 test "the Products tab agrees with the model" {
   set_time_limit(120s)
-  plan = page_show(each(0..page_shows))
+  plan = page_show(each(0..page_show_count))
   tab = open_show(plan)
   tab.click("Products")
   expect tab.texts(css("tbody .link")) == plan.products.map(it => "{it.emoji} {it.name}")

@@ -2,8 +2,9 @@
 import random
 import test_tabs { BrowserTab, css }
 import ../helpers { open_show }
+import ../page_shows { page_show, page_show_count }
 import ../rules/coupon { Coupon }
-import ../rules/model { Night, Order, is_during, page_show, page_shows }
+import ../rules/model { Night, Order, is_during }
 import ../rules/show { Product, Show }
 import ../wording { backstage, discount, receipt, short_money, time }
 
@@ -125,7 +126,7 @@ fn bubbles(plan: Show, nights: [Night], now: Int) -> List<Text> {
 
 test "the receipt, her coupons and the stream agree with the model, whenever she joins" {
   set_time_limit(120s)
-  seed = each(0..page_shows)
+  seed = each(0..page_show_count)
   plan = page_show(seed)
   nights = plan.products.map(product => model.night(plan, product))
   tab = open_show(plan)

@@ -1,12 +1,7 @@
-// Compares the search and the audit with a slow model on random shows. The model is written from
-// the brief and shares no code with them. It tries every number of items, every set of coupons and
+// A slow model of the sale, which the rules and the page are compared with. It's written from the
+// brief and shares no code with them. It tries every number of items, every set of coupons and
 // every minute of claiming, and counts in plain cents.
-import random
-import ./audit { audit }
-import ./checkout { Purchase, best_purchase, best_purchase_of }
 import ./coupon { Coupon }
-import ./money { Money }
-import ./random_shows { bulk_show, random_show, with_ticks }
 import ./show { Clip, Product, Show }
 
 pub fn is_during(clip: Clip, now: Int) -> Bool { now >= clip.span.start and now < clip.span.end }
@@ -220,7 +215,7 @@ pub fn Sale.kept(self) -> Int { @paid + @paid_back - @cost }
 
 // Of all the orders in a minute, the one that leaves the least, then has the fewest items, and then
 // has the lowest total.
-fn worst_sale(plan: Show, product: Product, now: Int) -> Sale? {
+pub fn worst_sale(plan: Show, product: Product, now: Int) -> Sale? {
   var sales = List<Sale>()
   for items in 1..=product.limit {
     cents = cost(plan, product, items, now)
@@ -296,212 +291,4 @@ pub fn warning(plan: Show, product: Product, held: Stretch<Int>) -> (Int, Int)? 
   }
 
   found
-}
-
-test "every viewer's best price agrees with the model" (seed: u64) {
-  plan = random_show(seed)
-  for product in plan.products {
-    for joined in 0..plan.length by plan.length / 4 {
-      for now in 0..plan.length {
-        expect best_purchase(plan, product, joined, now)?.paid().units
-          == price(plan, product, joined, now)
-      }
-    }
-  }
-}
-
-test "her cheapest order, and her order for any number, agree with the model" (seed: u64) {
-  set_time_limit(120s)
-  plan = bulk_show(seed)
-  var rng = random.stream(seed, 4)
-  for product in plan.products {
-    for now in 0..plan.length by 1 + plan.length / 30 {
-      (joined, wanted) = (rng.below(now + 2) * rng.below(2), 1 + rng.below(10))
-      expect best_purchase(plan, product, joined, now)
-          .map(it => (Int(it.quantity), it.paid().units))
-        == best_orders(plan, product, joined, now).first().map(it => (it.items, it.paid))
-
-      items = min(wanted, product.limit)
-      hers = best_purchase_of(wanted, plan, product, joined, now)
-      expect hers.map(it => (Int(it.quantity), it.paid().units, it.price_each().units))
-        == orders_of(items, plan, product, joined, now)
-          .first()
-          .map(it => (items, it.paid, it.price_each()))
-    }
-  }
-}
-
-fn expect_audits(plan: Show) {
-  for product in plan.products {
-    (checked, expected) = (audit(plan, product), night(plan, product))
-    expect checked.prices.map(entry => entry?.units) == expected.prices
-    expect checked.costs.map(entry => entry?.units) == expected.costs
-    expect checked.lowest.map(it => (it.price_each().units, Int(it.bought_at))) == expected.lowest
-    expect checked.losses.map(it => (Int(it.span.start), Int(it.span.end), it.amount().units))
-      == expected.losses.map(it => (it.start, it.end, -it.value.kept()))
-
-    var false_claims = List<Stretch<Int?>>(), true_claims = List<(Int, Int)>()
-    for run in checked.verdicts {
-      (start, end) = (Int(run.span.start), Int(run.span.end))
-      match run.value {
-        :holds => true_claims.push((start, end))
-        :beaten(best) => false_claims.push(Stretch { start, end, value: some(best.units) })
-        :not_on_sale => false_claims.push(Stretch { start, end, value: none })
-      }
-    }
-
-    expect false_claims == expected.false_claims
-    expect true_claims == expected.true_claims.map(it => (it.start, it.end))
-    expect checked.true_claims.map(
-      it => it.warning.map(late => (late.price_each().units, Int(late.bought_at)))
-    ) == expected.true_claims.map(it => warning(plan, product, it))
-  }
-}
-
-test "the audit agrees with the model in every minute" (seed: u64) {
-  set_time_limit(120s)
-  expect_audits(random_show(seed))
-  expect_audits(bulk_show(seed))
-  expect_audits(with_ticks(bulk_show(seed), seed))
-}
-
-test "the worst margin, and each loss's order, agree with the model" (seed: u64) {
-  set_time_limit(120s)
-  for plan in [random_show(seed), bulk_show(seed)].flat_map(it => [it, with_ticks(it, seed)]) {
-    for product in plan.products {
-      (checked, expected) = (audit(plan, product), night(plan, product))
-      expect checked.worst.map(it => (it.amount.units, Int(it.purchase.bought_at)))
-        == expected.worst
-      expect checked.losses.map(loss => {
-        (items, paid) = (loss.purchase.quantity, loss.purchase.paid().units)
-        Stretch {
-          start: loss.span.start,
-          end: loss.span.end,
-          value: Sale {
-            items,
-            paid,
-            paid_back: loss.purchase.paid_back().units,
-            cost: loss.cost.units,
-          },
-        }
-      }) == expected.losses
-    }
-  }
-}
-
-// A page takes a second or two to open, so most of its comparisons use just the first few seeds.
-const plain_seeds = 60
-const bulk_seeds = 50
-const unticked_shows = plain_seeds + bulk_seeds
-pub const page_shows = unticked_shows + 30
-
-// The first of these have every limit at 1, and only the last have coupons that are paid back.
-pub fn page_show(at: Int) -> Show {
-  if at >= unticked_shows { return with_ticks(bulk_show(u64(at)), u64(at)) }
-  if at < plain_seeds { random_show(u64(at)) } else { bulk_show(u64(at)) }
-}
-
-// The comparisons would all pass on shows in which nothing happens.
-test "the random shows have every sort of finding" {
-  set_time_limit(120s)
-  var seen = Map<Text, Int>()
-  for seed in 0..plain_seeds {
-    plan = random_show(u64(seed))
-    for product in plan.products {
-      found = night(plan, product)
-      warnings = found.true_claims.map(held => warning(plan, product, held))
-      margins = List.filled_by(plan.length, now => worst_sale(plan, product, now)?.kept())
-      best = best_orders(plan, product, 0, found.lowest?.1 else 0)
-      for (sort, is_there) in [
-        ("never on sale", found.lowest is none),
-        ("a price equals its cost", margins.has(0)),
-        ("worst isn't cheapest", found.worst?.1 != found.lowest?.1),
-        ("losses touch", found.losses.any(a => found.losses.any(b => a.end == b.start))),
-        ("claim is beaten", found.false_claims.any(it => it.value is not none)),
-        ("claim while not on sale", found.false_claims.any(it => it.value is none)),
-        ("claim with a warning", warnings.any(it => it is not none)),
-        ("claim with no warning", warnings.any(it => it is none)),
-        ("a flash does nothing", idle_flashes(plan).any(it => it.product == product)),
-        ("three coupons stack", best.any(order => order.savings.size >= 3)),
-      ] {
-        seen.get_or_insert(sort, 0) += if is_there { 1 } else { 0 }
-      }
-    }
-  }
-
-  for sort, count in seen { expect (sort, min(count, 5)) == (sort, 5) }
-}
-
-test "the shows with limits have every way in which an order's size can matter" {
-  set_time_limit(120s)
-  var seen = Map<Text, Int>()
-  for at in plain_seeds..unticked_shows {
-    plan = page_show(at)
-    for product in plan.products {
-      found = night(plan, product)
-      lowest = found.lowest.map(it => best_items(plan, product, 0, it.1)) else 1
-      losing = found.losses.map(it => (it.value.items, best_items(plan, product, 0, it.start)))
-      warnings = found.true_claims.filter_map(held => warning(plan, product, held))
-      for (sort, is_there) in [
-        ("lowest is under the limit", 1 < lowest < product.limit),
-        ("lowest is at the limit", 1 < lowest == product.limit),
-        ("a loss has more than the cheapest", losing.any(it => it.0 > it.1)),
-        ("a loss has fewer than the cheapest", losing.any(it => it.0 < it.1)),
-        ("several beat a claim", lowest > 1 and found.false_claims.any(it => it.value is not none)),
-        ("a newcomer buys several", warnings.any(it => best_items(plan, product, it.1, it.1) > 1)),
-      ] {
-        seen.get_or_insert(sort, 0) += if is_there { 1 } else { 0 }
-      }
-    }
-  }
-
-  for sort, count in seen { expect (sort, min(count, 5)) == (sort, 5) }
-}
-
-test "the shows with ticks have every way in which paying back can matter" {
-  set_time_limit(120s)
-  var seen = Map<Text, Int>()
-  for at in unticked_shows..page_shows {
-    plan = page_show(at)
-    for product in plan.products {
-      found = night(plan, product)
-      is_dearer = found.losses.any(loss => {
-        orders_of(loss.value.items, plan, product, 0, loss.start)[0].paid < loss.value.paid
-      })
-
-      unticked = night(bulk_show(u64(at)), product)
-      for (sort, is_there) in [
-        ("a loss has something paid back", found.losses.any(it => it.value.paid_back > 0)),
-        ("a loss is dearer than her order for that number", is_dearer),
-        ("no loss is left", found.losses.is_empty() and not unticked.losses.is_empty()),
-      ] {
-        seen.get_or_insert(sort, 0) += if is_there { 1 } else { 0 }
-      }
-    }
-  }
-
-  for sort, count in seen { expect (sort, min(count, 5)) == (sort, 5) }
-}
-
-// Which coupons an order spends, and when each is claimed.
-fn steps_of(order: Purchase?) -> (Int, Int, Money, List<(Int, Int)>)? {
-  it = try order
-  (
-    it.bought_at,
-    it.quantity,
-    it.paid(),
-    it.lines.map(line => (line.step.drop.id, Int(line.claimed_at))),
-  )
-}
-
-test "ticks change no price, no verdict, and none of the steps that back them up" (seed: u64) {
-  plain = bulk_show(seed)
-  ticked = with_ticks(plain, seed)
-  for product in plain.products {
-    (was, now) = (audit(plain, product), audit(ticked, product))
-    expect (now.prices, now.costs, now.verdicts) == (was.prices, was.costs, was.verdicts)
-    expect steps_of(now.lowest) == steps_of(was.lowest)
-    expect now.true_claims.map(it => (steps_of(it.best), steps_of(it.warning)))
-      == was.true_claims.map(it => (steps_of(it.best), steps_of(it.warning)))
-  }
 }

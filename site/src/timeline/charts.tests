@@ -2,7 +2,8 @@
 // the slow model.
 import test_tabs { BoundingBox, BrowserTab, css }
 import ../helpers { open_show }
-import ../rules/model { Night, Stretch, page_show, page_shows, stretches }
+import ../page_shows { page_show, page_show_count }
+import ../rules/model { Night, Stretch, stretches }
 import ../rules/show { Show }
 import ../wording { short_money }
 import ./measuring { axis_of }
@@ -78,7 +79,7 @@ fn expect_chart(tab: BrowserTab, plan: Show, night: Night, joined: Int) {
 
 test "each chart, and the false minutes of each claim, are drawn as the model says" {
   set_time_limit(120s)
-  plan = page_show(each(0..page_shows))
+  plan = page_show(each(0..page_show_count))
   nights = plan.products.map(product => model.night(plan, product))
   joined = plan.length / 2
   tab = open_show(plan)
