@@ -1,8 +1,9 @@
 // How the page describes the things in a show.
 import ./names { Phrase }
-import ./rules/checkout { Purchase }
+import ./rules/checkout
 import ./rules/coupon { Coupon, Discount }
 import ./rules/money { Currency }
+import ./rules/order { Purchase }
 import ./rules/show { Content, Show }
 
 pub fn discount(currency: Currency, off: Discount) -> Text {

@@ -1,7 +1,8 @@
 // The lists of prices below cost, of the host's claims, and of flash prices that do nothing.
 import icons { Icon }
 import ../names { Name, Words }
-import ../rules/checkout { Purchase }
+import ../rules/checkout
+import ../rules/order { Purchase }
 import ../rules/show { Product }
 import ../state/plan
 import ../state/rehearsal

@@ -1,8 +1,9 @@
 // Puts the findings into words, each with any purchase that backs it up.
 import ../names { Phrase }
 import ../rules/audit { Audit }
-import ../rules/checkout { Purchase }
+import ../rules/checkout
 import ../rules/losses { Loss }
+import ../rules/order { Purchase }
 import ../rules/runs { Run }
 import ../rules/show { Clip, Product }
 import ../rules/span { Span }

@@ -1,6 +1,7 @@
 // What the viewer sees under the playhead, and what her order means for the shop.
 import ../names { Name }
-import ../rules/checkout { Purchase }
+import ../rules/checkout
+import ../rules/order { Purchase }
 import ../rules/show { Product, Quantity }
 import ../state/plan
 import ../state/rehearsal

@@ -1,7 +1,8 @@
 // The checkout, with each discount in the order that it's applied.
 import ../names { Name, Phrase, Words }
-import ../rules/checkout { Purchase }
+import ../rules/checkout
 import ../rules/money { Money }
+import ../rules/order { Purchase }
 import ../rules/show { Product }
 import ../state/plan
 import ../words

@@ -1,14 +1,15 @@
 // Checks a product's whole night for prices below cost, and for claims of the host's that are
 // false. A viewer who's there from the start can do whatever a later one can, so only her purchases
 // are searched. The claims are about every viewer.
-import ./checkout {
-  Purchase, cheapest_orders, is_best, is_best_price, is_possible, is_repeatable, lowest,
-  orders_all_night,
-}
+import ./checkout { is_best, is_best_price }
 import ./losses { Loss, are_listed_once, find_losses, is_real }
+import ./lowest { lowest, lowest_is_unbeaten }
 import ./margins { Margin, is_unbeaten, kept, worst_is_unbeaten, worst_margin, worst_orders }
 import ./money { Money, per_item }
+import ./night { cheapest_orders, orders_all_night }
+import ./order { Purchase }
 import ./runs { Run, are_distinct }
+import ./sale { is_possible, is_repeatable }
 import ./show { Product, Show }
 import ./span { Minute }
 import ./true_claims { TrueClaim, are_explained, find_true_claims }
@@ -137,7 +138,7 @@ pub fn audit(show: Show, product: Product) -> Audit {
   best_tonight = lowest(bests)
 
   // What beats each minute's best beats every purchase.
-  proof checkout.lowest_is_unbeaten(show, product, bests, best_tonight)
+  proof lowest_is_unbeaten(show, product, bests, best_tonight)
 
   // Joining later never helps.
   prove every joined: Minute {

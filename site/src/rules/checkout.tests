@@ -1,4 +1,3 @@
-import ./runs { runs }
 import ./sample { espresso, friday_night, headphones, serum, sneakers }
 
 fn paid(product: Product, joined: Minute, now: Minute) -> Total? {
@@ -36,28 +35,6 @@ test "a coupon can be kept off flash prices" {
   if edit plan.clips[10].content is :coupon(audio_deal) { audio_deal.works_on_flash = false }
   expect best_purchase(plan, headphones, 20, 31)?.paid() == 119
   expect best_purchase(plan, headphones, 20, 32)?.paid() == 99
-}
-
-fn outline(product: Product, joined: Minute) -> List<Text> {
-  prices = best_purchases(friday_night, product, joined).map(best => best?.paid())
-  runs(prices).map(run => "{run.span.start}: {run.value}")
-}
-
-test "the serum's price follows its flash, and each coupon as it comes and expires" {
-  expect outline(serum, 0) == [
-    "0: 49.00", "2: 44.00", "8: 34.00", "12: 28.90", "18: 37.40", "40: 44.00", "46: 49.00",
-    "68: 44.10", "87: 49.00",
-  ]
-}
-
-test "a latecomer's prices start when she joins" {
-  expect outline(headphones, 30)
-    == ["30: 129.00", "32: 99.00", "42: 129.00", "68: 116.10", "87: 129.00"]
-}
-
-test "the night's best is the first minute of the lowest price" {
-  best = lowest(best_purchases(friday_night, serum, 0))
-  expect best?.paid() == 28.90 and best?.bought_at == 12
 }
 
 test "three reach a minimum spend that two don't, and four cost more each again" {

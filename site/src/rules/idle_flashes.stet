@@ -1,6 +1,8 @@
 // What the producer can rely on when a flash price is marked as doing nothing, and when it isn't.
-import ./checkout { Purchase, is_possible }
+import ./checkout
 import ./edits { is_valid, remove_clip }
+import ./order { Purchase }
+import ./sale { is_possible }
 import ./show { Clip, Product, Show }
 
 pub proof fn is_marked_exactly(plan: Show, product: Product, clip: Clip) {

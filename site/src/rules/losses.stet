@@ -1,8 +1,10 @@
 // Finds the minutes in which an order can cost the shop more than is paid and paid back for it.
-import ./checkout { Purchase, is_repeatable }
+import ./checkout
 import ./margins { Margin, is_worst, is_worst_all_night }
 import ./money { Money, Total }
+import ./order { Purchase }
 import ./runs { runs }
+import ./sale { is_repeatable }
 import ./show { Product, Quantity, Show }
 import ./span { Span }
 

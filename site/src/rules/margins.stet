@@ -1,7 +1,10 @@
 // What the shop keeps on a whole order, with what's paid back, and after the cost of its items and
 // its gifts.
-import ./checkout { Purchase, are_best_orders, are_best_orders_all_night, check_out, is_possible }
+import ./checkout { are_best_orders, are_worst_orders, check_out }
 import ./money { Money }
+import ./night { are_best_orders_all_night }
+import ./order { Purchase }
+import ./sale { is_possible, takings_are_bounded }
 import ./show { Product, Show }
 import ./span { Minute }
 import ./stacking { Till }
@@ -54,7 +57,7 @@ fn worst_order(
   prove every order: Purchase {
     if is_possible(show, product, 0, order) { 0 <= order.cents_back() <= order.subtotal().units }
   } by {
-    checkout.takings_are_bounded(show, product, 0, order)
+    takings_are_bounded(show, product, 0, order)
   }
 
   // Her cheapest orders are the shop's worst too, unless something on them is paid back. Then she
@@ -65,7 +68,7 @@ fn worst_order(
     check_out(edit till, show, product, 0, now)
   }
 
-  prove checkout.are_worst_orders(show, product, 0, now, orders)
+  prove are_worst_orders(show, product, 0, now, orders)
 
   // Each of these orders has the same gifts, so those can't change which is worst.
   purchase = try orders.min_by(order => order.takings() - product.cost * order.quantity)

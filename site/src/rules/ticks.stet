@@ -1,12 +1,14 @@
 // What the producer can rely on when a coupon's box "Paid back to me" is ticked, and when none is.
 import ./audit { audit }
-import ./checkout { Line, Purchase, is_best, is_best_price, is_possible }
+import ./checkout { is_best, is_best_price }
 import ./coupon { Coupon, Drop }
 import ./edits { is_valid, put_clip }
 import ./margins { kept }
 import ./money { Money, Total }
+import ./order { Line, Purchase }
+import ./sale { is_possible }
 import ./show { Clip, Product, Show }
-import ./stacking { Stacking, Step, cents_back, is_receipt, total }
+import ./stacking { Stacking, Step, is_receipt, total }
 import ./verdicts { Verdict, is_fair, is_lowest_tonight }
 
 spec fn cents_off(step: Step) -> Int { step.before.units - step.after.units }

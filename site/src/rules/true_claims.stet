@@ -1,9 +1,11 @@
 // A claim of the host's can be true and still out of a newcomer's reach, which the host should
 // know.
-import ./checkout {
-  Purchase, is_best, is_best_all_night, is_possible, is_repeatable, worst_for_newcomer,
-}
+import ./checkout { is_best }
+import ./newcomer { worst_for_newcomer }
+import ./night { is_best_all_night }
+import ./order { Purchase }
 import ./runs { Run }
+import ./sale { is_possible, is_repeatable }
 import ./show { Product, Show }
 import ./span { Minute, Span }
 import ./verdicts { Verdict, are_fair, is_lowest_tonight }

@@ -1,7 +1,11 @@
 // Judges each minute in which the host says that a price is tonight's lowest.
-import ./checkout { Purchase, is_best_all_night, is_best_price, is_possible, lowest }
+import ./checkout { is_best_price }
+import ./lowest { lowest, lowest_is_unbeaten }
 import ./money { Money }
+import ./night { is_best_all_night }
+import ./order { Purchase }
 import ./runs { Run, are_distinct, runs }
+import ./sale { is_possible }
 import ./show { Product, Show }
 import ./span { Minute }
 
@@ -60,7 +64,7 @@ fn judge(
 
   best_now = bests[now] else return :not_on_sale
   best_tonight = least else panic("there's a purchase now")
-  proof checkout.lowest_is_unbeaten(show, product, bests, best_tonight)
+  proof lowest_is_unbeaten(show, product, bests, best_tonight)
   if best_now.price_each() == best_tonight.price_each() {
     :holds
   } else {

@@ -1,5 +1,6 @@
 // Where the playhead is, and who's watching.
-import ../rules/checkout { Purchase, best_purchase, best_purchase_of }
+import ../rules/checkout { best_purchase, best_purchase_of }
+import ../rules/order { Purchase }
 import ../rules/show { Product, Quantity, Show }
 import ../rules/span { Minute }
 import ./plan

@@ -3,8 +3,9 @@
 import page
 import ../names { Name }
 import ../rules/audit { Audit }
-import ../rules/checkout { best_purchases }
+import ../rules/checkout
 import ../rules/money { Money }
+import ../rules/night { best_purchases }
 import ../rules/runs { Run, runs }
 import ../rules/span { Span }
 import ../state/plan

@@ -1,0 +1,55 @@
+// What it costs a viewer to have collected no coupons.
+import ./checkout { cheapest, check_out, is_best }
+import ./order { Purchase }
+import ./sale { is_possible }
+import ./show { Product, Show }
+import ./span { Span }
+import ./stacking { Till }
+
+// A newcomer joins and buys in the same minute, as cheaply as she can. This is the purchase of the
+// first one in the span who pays the most for each item.
+pub fn worst_for_newcomer(show: Show, product: Product, span: Span) -> Purchase? {
+  claim if result is some(worst) {
+    span.has(worst.bought_at) and is_best(show, product, worst.bought_at, worst.bought_at, worst)
+  }
+
+  // No newcomer has to pay more, and each earlier one can pay less.
+  claim every now in span.start..span.end {
+    if show.is_on_sale(product, now) {
+      result is some(worst) and any hers: Purchase {
+        hers.bought_at == now
+          and is_possible(show, product, now, hers)
+          and hers.price_each() <= worst.price_each()
+          and (if now < worst.bought_at { hers.price_each() < worst.price_each() })
+      }
+    }
+  }
+
+  var till = Till(:payment, show.stacking), found: Purchase? = none
+  for now in span.start..span.end {
+    invariant till.aim is :payment
+      and till.stacking == show.stacking
+      and if found is some(worst) {
+        span.start <= worst.bought_at < now
+          and is_best(show, product, worst.bought_at, worst.bought_at, worst)
+      }
+
+    // No newcomer so far has to pay more than the one who was found.
+    invariant every at in span.start..now {
+      if show.is_on_sale(product, at) {
+        found is some(worst) and any earlier: Purchase {
+          earlier.bought_at == at
+            and is_possible(show, product, at, earlier)
+            and earlier.price_each() <= worst.price_each()
+            and (if at < worst.bought_at { earlier.price_each() < worst.price_each() })
+        }
+      }
+    }
+
+    hers = cheapest(check_out(edit till, show, product, now, now)) else continue
+    if found is some(worst) and hers.price_each() <= worst.price_each() { continue }
+    found = hers
+  }
+
+  found
+}
