@@ -5,7 +5,7 @@ import ./order { Line, Purchase }
 import ./sale { is_possible }
 import ./show { Product, Quantity, Show }
 import ./span { Minute }
-import ./stacking { Till, is_as_low, is_paid_from }
+import ./till { Till, is_as_low, is_paid_from }
 
 fn is_usable(coupon: Coupon, product: Product, shelf_price: Price) -> Bool {
   coupon.covers(product.id) and (coupon.works_on_flash or shelf_price == product.list_price)

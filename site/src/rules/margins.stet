@@ -7,7 +7,7 @@ import ./order { Purchase }
 import ./sale { is_possible, takings_are_bounded }
 import ./show { Product, Show }
 import ./span { Minute }
-import ./stacking { Till }
+import ./till { Till }
 
 pub data Margin { amount: Money, purchase: Purchase }
 

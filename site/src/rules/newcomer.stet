@@ -4,7 +4,7 @@ import ./order { Purchase }
 import ./sale { is_possible }
 import ./show { Product, Show }
 import ./span { Span }
-import ./stacking { Till }
+import ./till { Till }
 
 // A newcomer joins and buys in the same minute, as cheaply as she can. This is the purchase of the
 // first one in the span who pays the most for each item.

@@ -3,7 +3,7 @@ import ./checkout { are_best_orders, cheapest, check_out, is_best }
 import ./order { Purchase }
 import ./show { Product, Show }
 import ./span { Minute }
-import ./stacking { Till }
+import ./till { Till }
 
 pub spec fn is_best_all_night(
   show: Show,

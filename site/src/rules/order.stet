@@ -1,8 +1,8 @@
 // What a viewer buys, and the sums on it.
 import ./money { Money, Price, Total, per_item }
+import ./receipt { Step, cents_back }
 import ./show { Quantity }
 import ./span { Minute }
-import ./stacking { Step, cents_back }
 
 // A coupon on a receipt, and when the viewer claimed it.
 pub data Line { claimed_at: Minute, step: Step }

@@ -2,8 +2,8 @@
 // the claims about prices are all in their terms.
 import ./coupon { can_hold }
 import ./order { Purchase }
+import ./receipt { is_receipt, paid_back_is_bounded }
 import ./show { Clip, Product, Show }
-import ./stacking { is_receipt }
 
 // Whether a viewer who joined at `joined` can make this purchase.
 pub spec fn is_possible(show: Show, product: Product, joined: Int, purchase: Purchase) -> Bool {
@@ -32,9 +32,5 @@ pub proof fn takings_are_bounded(show: Show, product: Product, joined: Int, purc
   require is_possible(show, product, joined, purchase)
   claim 0 <= purchase.cents_back() <= purchase.subtotal().units - purchase.paid().units
 
-  stacking.paid_back_is_bounded(
-    show.stacking,
-    purchase.subtotal(),
-    purchase.lines.map(line => line.step),
-  )
+  paid_back_is_bounded(show.stacking, purchase.subtotal(), purchase.lines.map(line => line.step))
 }

@@ -6,9 +6,10 @@ import ./edits { is_valid, put_clip }
 import ./margins { kept }
 import ./money { Money, Total }
 import ./order { Line, Purchase }
+import ./receipt { Step, is_receipt, total }
 import ./sale { is_possible }
 import ./show { Clip, Product, Show }
-import ./stacking { Stacking, Step, is_receipt, total }
+import ./stacking { Stacking }
 import ./verdicts { Verdict, is_fair, is_lowest_tonight }
 
 spec fn cents_off(step: Step) -> Int { step.before.units - step.after.units }

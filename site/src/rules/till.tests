@@ -1,4 +1,4 @@
-import ./coupon { Coupon, Discount }
+import ./coupon { Coupon, Discount, Kind }
 import ./money { Price }
 import ./span { Span }
 
@@ -8,7 +8,8 @@ fn held(name: Str, kind: Kind, discount: Discount, min_spend: Price = 0) -> Drop
 }
 
 fn receipt(stacking: Stacking, price: Total, wallet: [Drop]) -> List<Text> {
-  cheapest(:payment, stacking, price, wallet).map(step => "{step.drop.coupon.name} {step.after}")
+  optimal_receipt(:payment, stacking, price, wallet)
+    .map(step => "{step.drop.coupon.name} {step.after}")
 }
 
 const ten_off = held("ten off", :shop, :amount(10))
