@@ -51,7 +51,7 @@ test "a file that isn't a show changes nothing" {
   expect tab.is_disabled("Undo")
 }
 
-test "the copied findings have each purchase" {
+test "the copied findings have each order" {
   expect copy_findings(open_tab("/"))[8..10] == [
     "- Espresso Maker, 21:08–21:15. It sells for $143.10 and costs $146.00 with gifts, so you lose $2.90 an order.",
     "  Join by 20:51 > Claim Big spender at 20:51 > Claim Thank you at 21:08 > Buy at 21:08 for $143.10",

@@ -3,7 +3,7 @@ import ./names { Phrase }
 import ./rules/checkout
 import ./rules/coupon { Coupon, Discount }
 import ./rules/money { Currency }
-import ./rules/order { Purchase }
+import ./rules/order { Order }
 import ./rules/show { Content, Show }
 
 pub fn discount(currency: Currency, off: Discount) -> Text {
@@ -25,8 +25,8 @@ pub fn terms(currency: Currency, coupon: Coupon) -> Text {
 }
 
 // What follows a price for one of an order's items.
-pub fn each(purchase: Purchase) -> Str {
-  if purchase.quantity > 1 { " each" } else { "" }
+pub fn each(order: Order) -> Str {
+  if order.quantity > 1 { " each" } else { "" }
 }
 
 // What's added to the words for a flash price that does nothing. Any other clip gets none.

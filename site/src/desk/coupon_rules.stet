@@ -7,9 +7,9 @@ import ../state/plan
 const pairs: List<(Kind, Kind)> = Kind.all.flat_map(a => Kind.all[Int(a) + 1..].map(b => (a, b)))
 
 fn reorder(move: sortable.Move<Kind>) {
-  var order: List<Kind> = plan.show.stacking.order
-  move.apply(edit order, kind => kind)
-  plan.adjust(it => it.stacking.order = order)
+  var sequence: List<Kind> = plan.show.stacking.sequence
+  move.apply(edit sequence, kind => kind)
+  plan.adjust(it => it.stacking.sequence = sequence)
 }
 
 view CouponsOf(kind: Kind) {
@@ -31,7 +31,7 @@ pub view CouponRules() {
         "checked against that. Percentages are rounded down to the smallest coin."
       </p>
       <Sortable
-        items={plan.show.stacking.order}
+        items={plan.show.stacking.sequence}
         id={kind => kind}
         name={kind => kind.label}
         label="Order of discounts"

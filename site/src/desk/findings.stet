@@ -2,7 +2,7 @@
 import icons { Icon }
 import ../names { Name, Words }
 import ../rules/checkout
-import ../rules/order { Purchase }
+import ../rules/order { Order }
 import ../rules/show { Product }
 import ../state/plan
 import ../state/rehearsal
@@ -36,28 +36,28 @@ view Card(finding: Finding) {
       <time>{plan.times(finding.span)}</time>
     </h3>
     <p>{finding.text}</p>
-    if finding.evidence is some(purchase) {
-      <Route purchase={purchase}/>
+    if finding.evidence is some(order) {
+      <Route order={order}/>
       <Replay
         product={finding.product}
-        purchase={purchase}
+        order={order}
         about="{finding.product.name}, {plan.times(finding.span)}"
       />
     }
   </li>
 }
 
-pub view Route(purchase: Purchase) {
+pub view Route(order: Order) {
   <ol class="route">
-    for i, step in report.route(purchase) key i { <li><Words phrase={step}/></li> }
+    for i, step in report.route(order) key i { <li><Words phrase={step}/></li> }
   </ol>
 }
 
-pub view Replay(product: Product, purchase: Purchase, about: Str) {
+pub view Replay(product: Product, order: Order, about: Str) {
   <button
     class="small replay"
     aria-label="Show on phone: {about}"
-    on.click={rehearsal.replay(product, purchase)}
+    on.click={rehearsal.replay(product, order)}
   >
     <Icon name={icons.smartphone}/>"Show on phone"
   </button>

@@ -22,7 +22,7 @@ test "each price below cost is listed with its loss" {
   ]
 }
 
-test "each false claim is listed with the purchase that beats it" {
+test "each false claim is listed with the order that beats it" {
   tab = open_tab("/")
   expect tab.texts(css(".topic-false_claim h3"))
     == ["🧴 Dew Serum 20:09–20:12", "☕ Espresso Maker 20:57–21:05"]
@@ -76,7 +76,7 @@ test "the warning has the most that a newcomer pays, and the first minute of tha
     == ["Nobody pays less than $13.00 tonight. A viewer who only joins at 20:06 pays $20.00."]
 }
 
-test "a finding's purchase can be shown on the phone, even while another product is on air" {
+test "a finding's order can be shown on the phone, even while another product is on air" {
   tab = open_tab("/")
   tab.click("Join now")
   tab.click("Shop for Sneakers")

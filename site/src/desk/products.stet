@@ -82,12 +82,12 @@ view Cell(row: Row, field: Str) {
     </b>
     "margin" => <Amount
       amount={row.margin}
-      note={checked.worst.map(it => "at {plan.time(it.purchase.bought_at)}")}
+      note={checked.worst.map(it => "at {plan.time(it.order.bought_at)}")}
     />
     else => if checked.lowest is some(best) {
       <div class="how">
-        <Route purchase={best}/>
-        <Replay product={product} purchase={best} about="{row.name} at its lowest"/>
+        <Route order={best}/>
+        <Replay product={product} order={best} about="{row.name} at its lowest"/>
       </div>
     } else {
       <span class="muted">"It isn't on sale until it has a segment."</span>

@@ -1,9 +1,9 @@
-// Puts the findings into words, each with any purchase that backs it up.
+// Puts the findings into words, each with any order that backs it up.
 import ../names { Phrase }
 import ../rules/audit { Audit }
 import ../rules/checkout
 import ../rules/losses { Loss }
-import ../rules/order { Purchase }
+import ../rules/order { Order }
 import ../rules/runs { Run }
 import ../rules/show { Clip, Product }
 import ../rules/span { Span }
@@ -25,7 +25,7 @@ pub data Finding {
   product: Product,
   span: Span,
   text: Text,
-  evidence: Purchase?,
+  evidence: Order?,
   // An idle flash has its clip's id, since two of one product's can start in the same minute.
   clip: Int? = none,
 }
@@ -62,8 +62,8 @@ pub fn all_clear(topic: Topic) -> Text? {
 fn describe_loss(product: Product, loss: Loss) -> Finding {
   gifts = plan.show.gifts(product, loss.span.start)
   cost = if gifts.is_empty() { money(loss.cost) } else { "{money(loss.cost)} with gifts" }
-  (quantity, paid_back) = (loss.purchase.quantity, loss.purchase.paid_back())
-  var paid = money(loss.purchase.paid())
+  (quantity, paid_back) = (loss.order.quantity, loss.order.paid_back())
+  var paid = money(loss.order.paid())
   if paid_back > 0 { paid.add(" plus {money(paid_back)} paid back") }
   sale = if quantity == 1 {
     "It sells for {paid} and costs"
@@ -72,10 +72,10 @@ fn describe_loss(product: Product, loss: Loss) -> Finding {
   }
 
   text = "{sale} {cost}, so you lose {money(loss.amount())} an order."
-  Finding { topic: :loss, product, span: loss.span, text, evidence: loss.purchase }
+  Finding { topic: :loss, product, span: loss.span, text, evidence: loss.order }
 }
 
-fn price_each(purchase: Purchase) -> Text { money(purchase.price_each()) + words.each(purchase) }
+fn price_each(order: Order) -> Text { money(order.price_each()) + words.each(order) }
 
 fn describe_false_claim(checked: Audit, run: Run<Verdict>) -> Finding? {
   (product, span) = (checked.product, run.span)
@@ -83,7 +83,7 @@ fn describe_false_claim(checked: Audit, run: Run<Verdict>) -> Finding? {
     :holds => return none
     :not_on_sale => "The host calls it tonight's lowest, but it isn't on sale."
     :beaten(price) => {
-      lowest = checked.lowest else panic("a price is beaten by a purchase")
+      lowest = checked.lowest else panic("a price is beaten by an order")
       cheaper = "{price_each(lowest)} at {time(lowest.bought_at)}"
       "The host calls {money(price)} tonight's lowest, but a viewer can pay {cheaper}."
     }
@@ -110,17 +110,17 @@ fn describe_idle_flash(clip: Clip) -> Finding? {
   Finding { topic: :idle_flash, product, span: clip.span, text, evidence: none, clip: clip.id }
 }
 
-// What a viewer does to make a purchase, in the order that she does it.
-pub fn route(purchase: Purchase) -> List<Phrase> {
-  var steps: List<Phrase> = [Phrase("Join by {time(purchase.join_by())}")]
-  for line in purchase.lines.sorted_by(line => line.claimed_at) {
+// What a viewer does to make an order, from first to last.
+pub fn route(order: Order) -> List<Phrase> {
+  var steps: List<Phrase> = [Phrase("Join by {time(order.join_by())}")]
+  for line in order.lines.sorted_by(line => line.claimed_at) {
     steps.push(
       Phrase("Claim ", name: line.step.drop.coupon.name, after: " at {time(line.claimed_at)}")
     )
   }
 
-  buy: Text = if purchase.quantity == 1 { "Buy" } else { "Buy {purchase.quantity}" }
-  steps.push(Phrase("{buy} at {time(purchase.bought_at)} for {money(purchase.paid())}"))
+  buy: Text = if order.quantity == 1 { "Buy" } else { "Buy {order.quantity}" }
+  steps.push(Phrase("{buy} at {time(order.bought_at)} for {money(order.paid())}"))
   steps
 }
 
@@ -134,8 +134,8 @@ pub fn as_text() -> Text {
     if about(topic).is_empty() and all_clear(topic) is some(text) { lines.push(text) }
     for finding in about(topic) {
       lines.push("- {finding.product.name}, {plan.times(finding.span)}. {finding.text}")
-      if finding.evidence is some(purchase) {
-        lines.push("  {route(purchase).map(step => step.plain()).join(" > ")}")
+      if finding.evidence is some(order) {
+        lines.push("  {route(order).map(step => step.plain()).join(" > ")}")
       }
     }
   }

@@ -1,7 +1,7 @@
 // What the viewer sees under the playhead, and what her order means for the shop.
 import ../names { Name }
 import ../rules/checkout
-import ../rules/order { Purchase }
+import ../rules/order { Order }
 import ../rules/show { Product, Quantity }
 import ../state/plan
 import ../state/rehearsal
@@ -16,8 +16,8 @@ pub view Preview() {
       if rehearsal.product is some(product) {
         <Shelf chosen={product}/>
         if product.limit > 1 { <HowMany limit={product.limit}/> }
-        if rehearsal.purchase is some(best) {
-          <Receipt product={product} purchase={best}/>
+        if rehearsal.order is some(best) {
+          <Receipt product={product} order={best}/>
         } else if rehearsal.now < rehearsal.joined {
           <p class="closed">"She doesn't join until {plan.time(rehearsal.joined)}."</p>
         } else {
@@ -26,15 +26,15 @@ pub view Preview() {
           </p>
         }
         if rehearsal.joined <= rehearsal.now {
-          <Wallet product={product} purchase={rehearsal.purchase}/>
+          <Wallet product={product} order={rehearsal.order}/>
         }
       } else {
         <p class="closed">"Her checkout will show here once there's a product."</p>
       }
     </div>
   </div>
-  if rehearsal.product is some(product) and rehearsal.purchase is some(best) {
-    <Backstage product={product} purchase={best}/>
+  if rehearsal.product is some(product) and rehearsal.order is some(best) {
+    <Backstage product={product} order={best}/>
   }
   if not rehearsal.is_cheapest {
     <p class="replay-note">
@@ -79,15 +79,15 @@ view HowMany(limit: Quantity) {
   </label>
 }
 
-view Backstage(product: Product, purchase: Purchase) {
-  live cost = plan.show.cost(product, purchase.quantity, purchase.bought_at)
-  live margin = purchase.takings() - @cost
+view Backstage(product: Product, order: Order) {
+  live cost = plan.show.cost(product, order.quantity, order.bought_at)
+  live margin = order.takings() - @cost
 
   <dl class="backstage">
-    if purchase.paid_back() > 0 {
+    if order.paid_back() > 0 {
       <div class="paid-back">
         <dt>"Paid back to you"</dt>
-        <dd>{plan.money(purchase.paid_back())}</dd>
+        <dd>{plan.money(order.paid_back())}</dd>
       </div>
     }
     <div><dt>"Costs you, with gifts"</dt><dd>{plan.money(@cost)}</dd></div>

@@ -2,31 +2,31 @@
 import ../names { Name, Phrase, Words }
 import ../rules/checkout
 import ../rules/money { Money }
-import ../rules/order { Purchase }
+import ../rules/order { Order }
 import ../rules/show { Product }
 import ../state/plan
 import ../words
 
-pub view Receipt(product: Product, purchase: Purchase) {
-  live is_several = purchase.quantity > 1
-  live full_price = product.list_price * purchase.quantity
+pub view Receipt(product: Product, order: Order) {
+  live is_several = order.quantity > 1
+  live full_price = product.list_price * order.quantity
 
   <ul class="receipt">
     <li class="item">
       <span>
         <Name name={product.name}/>
-        if @is_several { " × {purchase.quantity}" }
+        if @is_several { " × {order.quantity}" }
       </span>
       " "<b>{plan.money(@full_price)}</b>
     </li>
-    if purchase.shelf_price < product.list_price {
+    if order.shelf_price < product.list_price {
       <Saving
         what={Phrase("⚡ Flash price")}
-        detail="Now {plan.money(purchase.shelf_price)}{words.each(purchase)}"
-        amount={@full_price - purchase.subtotal()}
+        detail="Now {plan.money(order.shelf_price)}{words.each(order)}"
+        amount={@full_price - order.subtotal()}
       />
     }
-    for line in purchase.lines key line.step.drop.id {
+    for line in order.lines key line.step.drop.id {
       coupon = line.step.drop.coupon
       <Saving
         what={Phrase("🎟️ ", name: coupon.name)}
@@ -34,12 +34,12 @@ pub view Receipt(product: Product, purchase: Purchase) {
         amount={line.step.before - line.step.after}
       />
     }
-    for i, gift in plan.show.gifts(product, purchase.bought_at) key i {
+    for i, gift in plan.show.gifts(product, order.bought_at) key i {
       <li><span>"🎁 "<Name name={gift.name}/></span>" "<b>"Free"</b></li>
     }
-    <li class="total"><span>"She pays"</span>" "<b>{plan.money(purchase.paid())}</b></li>
+    <li class="total"><span>"She pays"</span>" "<b>{plan.money(order.paid())}</b></li>
     if @is_several {
-      <li class="each">"{plan.money(purchase.price_each())} each"</li>
+      <li class="each">"{plan.money(order.price_each())} each"</li>
     }
   </ul>
 }

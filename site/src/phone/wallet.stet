@@ -3,13 +3,13 @@ import ../names { Name, Phrase, Words }
 import ../rules/checkout
 import ../rules/coupon { Coupon, Drop }
 import ../rules/money { Total }
-import ../rules/order { Purchase }
+import ../rules/order { Order }
 import ../rules/show { Product }
 import ../state/plan
 import ../state/rehearsal
 import ../words
 
-pub view Wallet(product: Product, purchase: Purchase?) {
+pub view Wallet(product: Product, order: Order?) {
   live dropped = plan.show.drops()
     .filter(drop => drop.span.start <= rehearsal.now)
     .sorted_by(drop => {
@@ -26,7 +26,7 @@ pub view Wallet(product: Product, purchase: Purchase?) {
         <span class="status-text">{status(drop)}</span>" "
         <small>
           {words.terms(plan.show.currency, drop.coupon)}
-          if is_held and purchase is some(best) {
+          if is_held and order is some(best) {
             " · "<Words phrase={outcome(drop, product, best)}/>
           }
         </small>
@@ -46,20 +46,18 @@ fn status(drop: Drop) -> Text {
 }
 
 // Says what became of a coupon that she holds.
-fn outcome(drop: Drop, product: Product, purchase: Purchase) -> Phrase {
-  if purchase.uses(drop.id) { return Phrase("Used") }
+fn outcome(drop: Drop, product: Product, order: Order) -> Phrase {
+  if order.uses(drop.id) { return Phrase("Used") }
   coupon = drop.coupon
   if not coupon.covers(product.id) { return Phrase("For another product") }
-  if purchase.shelf_price < product.list_price and not coupon.works_on_flash {
+  if order.shelf_price < product.list_price and not coupon.works_on_flash {
     return Phrase("Not on flash prices")
   }
 
-  if purchase.subtotal() < coupon.min_spend { return Phrase("Price too low") }
-  if rival(coupon, purchase) is some(used) {
-    return Phrase("Doesn't combine with ", name: used.name)
-  }
+  if order.subtotal() < coupon.min_spend { return Phrase("Price too low") }
+  if rival(coupon, order) is some(used) { return Phrase("Doesn't combine with ", name: used.name) }
 
-  if price_at_turn(coupon, purchase) < coupon.min_spend {
+  if price_at_turn(coupon, order) < coupon.min_spend {
     return Phrase("Price too low after earlier discounts")
   }
 
@@ -67,16 +65,16 @@ fn outcome(drop: Drop, product: Product, purchase: Purchase) -> Phrase {
 }
 
 // What's left to pay where this coupon would come on the receipt.
-fn price_at_turn(coupon: Coupon, purchase: Purchase) -> Total {
+fn price_at_turn(coupon: Coupon, order: Order) -> Total {
   stacking = plan.show.stacking
-  previous = purchase.lines.last_where(line => {
+  previous = order.lines.last_where(line => {
     stacking.rank(line.step.drop.coupon.kind) < stacking.rank(coupon.kind)
   })
 
-  previous?.step.after else purchase.subtotal()
+  previous?.step.after else order.subtotal()
 }
 
-fn rival(coupon: Coupon, purchase: Purchase) -> Coupon? {
-  used = purchase.lines.map(line => line.step.drop.coupon)
+fn rival(coupon: Coupon, order: Order) -> Coupon? {
+  used = order.lines.map(line => line.step.drop.coupon)
   used.first_where(other => not plan.show.stacking.combines(coupon.kind, other.kind))
 }

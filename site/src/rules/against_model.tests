@@ -1,7 +1,7 @@
 // Compares the search and the audit with the slow model, on random shows.
 import random
 import ./audit { audit }
-import ./checkout { best_purchase, best_purchase_of }
+import ./checkout { best_order, best_order_of }
 import ./losses { Loss }
 import ./model { Sale, Stretch }
 import ./random_shows { bulk_show, random_show, with_ticks }
@@ -12,7 +12,7 @@ test "every viewer's best price agrees with the model" (seed: u64) {
   for product in plan.products {
     for joined in 0..plan.length by plan.length / 4 {
       for now in 0..plan.length {
-        expect best_purchase(plan, product, joined, now)?.paid().units
+        expect best_order(plan, product, joined, now)?.paid().units
           == model.price(plan, product, joined, now)
       }
     }
@@ -26,12 +26,11 @@ test "her cheapest order, and her order for any number, agree with the model" (s
   for product in plan.products {
     for now in 0..plan.length by 1 + plan.length / 30 {
       (joined, wanted) = (rng.below(now + 2) * rng.below(2), 1 + rng.below(10))
-      expect best_purchase(plan, product, joined, now)
-          .map(it => (Int(it.quantity), it.paid().units))
+      expect best_order(plan, product, joined, now).map(it => (Int(it.quantity), it.paid().units))
         == model.best_orders(plan, product, joined, now).first().map(it => (it.items, it.paid))
 
       items = min(wanted, product.limit)
-      hers = best_purchase_of(wanted, plan, product, joined, now)
+      hers = best_order_of(wanted, plan, product, joined, now)
       expect hers.map(it => (Int(it.quantity), it.paid().units, it.price_each().units))
         == model.orders_of(items, plan, product, joined, now)
           .first()
@@ -41,7 +40,7 @@ test "her cheapest order, and her order for any number, agree with the model" (s
 }
 
 fn as_modeled(loss: Loss) -> Stretch<Sale> {
-  order = loss.purchase
+  order = loss.order
   sale = Sale {
     items: order.quantity,
     paid: order.paid().units,
@@ -57,7 +56,7 @@ fn expect_audit(plan: Show, product: Product) {
   expect checked.prices.map(entry => entry?.units) == expected.prices
   expect checked.costs.map(entry => entry?.units) == expected.costs
   expect checked.lowest.map(it => (it.price_each().units, Int(it.bought_at))) == expected.lowest
-  expect checked.worst.map(it => (it.amount.units, Int(it.purchase.bought_at))) == expected.worst
+  expect checked.worst.map(it => (it.amount.units, Int(it.order.bought_at))) == expected.worst
   expect checked.losses.map(as_modeled) == expected.losses
   expect checked.losses.map(it => it.amount().units) == expected.losses.map(it => -it.value.kept())
 

@@ -1,13 +1,13 @@
 // Checks a product's whole night for prices below cost, and for claims of the host's that are
-// false. A viewer who's there from the start can do whatever a later one can, so only her purchases
+// false. A viewer who's there from the start can do whatever a later one can, so only her orders
 // are searched. The claims are about every viewer.
 import ./checkout { is_best, is_best_price }
 import ./losses { Loss, are_listed_once, find_losses, is_real }
 import ./lowest { lowest, lowest_is_unbeaten }
 import ./margins { Margin, is_unbeaten, kept, worst_is_unbeaten, worst_margin, worst_orders }
 import ./money { Money, per_item }
-import ./night { cheapest_orders, orders_all_night }
-import ./order { Purchase }
+import ./night { best_of_each_minute, orders_all_night }
+import ./order { Order }
 import ./runs { Run, are_distinct }
 import ./sale { is_possible, is_repeatable }
 import ./show { Product, Show }
@@ -21,7 +21,7 @@ pub data Audit {
   prices: List<Money?>,
   // What that order costs the shop for each item.
   costs: List<Money?>,
-  lowest: Purchase?,
+  lowest: Order?,
   worst: Margin?,
   losses: List<Loss>,
   verdicts: List<Run<Verdict>>,
@@ -29,12 +29,12 @@ pub data Audit {
 }
 
 // This is rounded as the price each is, so it's over that price only if she pays under the cost.
-fn cost_each(show: Show, product: Product, purchase: Purchase) -> Money {
-  per_item(show.cost(product, purchase.quantity, purchase.bought_at), purchase.quantity)
+fn cost_each(show: Show, product: Product, order: Order) -> Money {
+  per_item(show.cost(product, order.quantity, order.bought_at), order.quantity)
 }
 
 spec fn is_cost_of_best(show: Show, product: Product, now: Int, cost: Money) -> Bool {
-  any best: Purchase {
+  any best: Order {
     cents = show.cost(product, best.quantity, now).units
     is_best(show, product, 0, now, best)
       and (cost.units - 1) * best.quantity < cents <= cost.units * best.quantity
@@ -42,7 +42,7 @@ spec fn is_cost_of_best(show: Show, product: Product, now: Int, cost: Money) -> 
 }
 
 spec fn is_made_up(show: Show, product: Product, now: Int) -> Bool {
-  any best: Purchase {
+  any best: Order {
     is_best(show, product, 0, now, best)
       and best.cents_back() > 0
       and kept(show, product, best) >= 0
@@ -53,7 +53,7 @@ pub fn audit(show: Show, product: Product) -> Audit {
   // Tonight's lowest price can be reached, and no viewer ever beats it.
   claim if result.lowest is some(best) { is_repeatable(show, product, best) }
   claim every joined: Minute {
-    every rival: Purchase {
+    every rival: Order {
       if is_possible(show, product, joined, rival) {
         result.lowest is some(best) and best.price_each() <= rival.price_each()
       }
@@ -90,11 +90,11 @@ pub fn audit(show: Show, product: Product) -> Audit {
   // Each loss is real, and no order can lose money without its being listed.
   claim every loss in result.losses { is_real(show, product, loss) }
   claim every joined: Minute {
-    every rival: Purchase {
+    every rival: Order {
       if is_possible(show, product, joined, rival) and kept(show, product, rival) < 0 {
         any loss in result.losses {
           loss.span.has(rival.bought_at)
-            and loss.purchase.cents_taken() - loss.cost.units <= kept(show, product, rival)
+            and loss.order.cents_taken() - loss.cost.units <= kept(show, product, rival)
         }
       }
     }
@@ -102,8 +102,8 @@ pub fn audit(show: Show, product: Product) -> Audit {
 
   // Some order leaves the shop just the worst margin. None leaves less, or as little any earlier.
   claim if result.worst is some(worst) {
-    is_repeatable(show, product, worst.purchase)
-      and worst.amount.units == kept(show, product, worst.purchase)
+    is_repeatable(show, product, worst.order)
+      and worst.amount.units == kept(show, product, worst.order)
   }
 
   claim every joined: Minute { is_unbeaten(show, product, joined, result.worst) }
@@ -114,13 +114,13 @@ pub fn audit(show: Show, product: Product) -> Audit {
   // Each minute of a claim of the host's gets a verdict, and the verdict is right.
   claim are_fair(show, product, result.verdicts)
 
-  // Each claim that holds has its purchase, and a warning just if a newcomer pays more during it.
+  // Each claim that holds has its order, and a warning just if a newcomer pays more during it.
   claim are_explained(show, product, result.verdicts, result.true_claims)
 
   // No order that's given is over the product's limit.
   claim (result.lowest?.quantity else 1) <= product.limit
-    and (result.worst?.purchase.quantity else 1) <= product.limit
-    and (every loss in result.losses { loss.purchase.quantity <= product.limit })
+    and (result.worst?.order.quantity else 1) <= product.limit
+    and (every loss in result.losses { loss.order.quantity <= product.limit })
     and every found in result.true_claims {
       found.best.quantity <= product.limit and (found.warning?.quantity else 1) <= product.limit
     }
@@ -133,16 +133,16 @@ pub fn audit(show: Show, product: Product) -> Audit {
   claim never panics except ["deep recursion", Show.cost, prelude.Slice.sum]
 
   night = orders_all_night(show, product, 0)
-  bests = cheapest_orders(show, product, 0, night)
+  bests = best_of_each_minute(show, product, 0, night)
   margins = worst_orders(show, product, night)
   best_tonight = lowest(bests)
 
-  // What beats each minute's best beats every purchase.
+  // What beats each minute's best beats every order.
   proof lowest_is_unbeaten(show, product, bests, best_tonight)
 
   // Joining later never helps.
   prove every joined: Minute {
-    every rival: Purchase {
+    every rival: Order {
       if is_possible(show, product, joined, rival) { is_possible(show, product, 0, rival) }
     }
   }

@@ -1,7 +1,8 @@
-// Searches one minute for the order that's cheapest for a viewer, or that leaves the shop least.
+// Searches one minute for its orders. Throughout rules/, the best is the viewer's cheapest, and the
+// worst is the one that leaves the shop least.
 import ./coupon { Coupon }
 import ./money { Money, Price, Total }
-import ./order { Line, Purchase }
+import ./order { Line, Order }
 import ./sale { is_possible }
 import ./show { Product, Quantity, Show }
 import ./span { Minute }
@@ -12,19 +13,19 @@ fn is_usable(coupon: Coupon, product: Product, shelf_price: Price) -> Bool {
 }
 
 // The lower price each comes first, then the fewer items, and then the lower total.
-spec fn is_as_cheap(best: Purchase, rival: Purchase) -> Bool {
+spec fn is_as_cheap(best: Order, rival: Order) -> Bool {
   best.price_each() <= rival.price_each()
     and (if best.price_each() == rival.price_each() { best.quantity <= rival.quantity })
     and (if best.quantity == rival.quantity { best.paid() <= rival.paid() })
 }
 
-// Whether `found` is a purchase that the viewer can make at `now`, and none that she can make then
-// is cheaper. It's none only if she can make none at all.
-pub spec fn is_best(show: Show, product: Product, joined: Int, now: Int, found: Purchase?) -> Bool {
+// Whether `found` is an order that the viewer can make at `now`, and none that she can make then is
+// cheaper. It's none only if she can make none at all.
+pub spec fn is_best(show: Show, product: Product, joined: Int, now: Int, found: Order?) -> Bool {
   (if found is some(best) {
     best.bought_at == now and is_possible(show, product, joined, best)
   })
-    and every rival: Purchase {
+    and every rival: Order {
       if rival.bought_at == now and is_possible(show, product, joined, rival) {
         found is some(best) and is_as_cheap(best, rival)
       }
@@ -33,7 +34,7 @@ pub spec fn is_best(show: Show, product: Product, joined: Int, now: Int, found: 
 
 // Whether this is the lowest price each that anyone can get at `now`.
 pub spec fn is_best_price(show: Show, product: Product, now: Int, price: Money) -> Bool {
-  any best: Purchase {
+  any best: Order {
     best.price_each() == price and is_best(show, product, 0, now, best)
   }
 }
@@ -44,7 +45,7 @@ spec fn is_one_of_each(
   product: Product,
   joined: Int,
   now: Int,
-  orders: [Purchase],
+  orders: [Order],
 ) -> Bool {
   every at, order in orders {
     order.quantity == at + 1
@@ -59,9 +60,9 @@ pub spec fn are_best_orders(
   product: Product,
   joined: Int,
   now: Int,
-  orders: [Purchase],
+  orders: [Order],
 ) -> Bool {
-  is_one_of_each(show, product, joined, now, orders) and every rival: Purchase {
+  is_one_of_each(show, product, joined, now, orders) and every rival: Order {
     if rival.bought_at == now and is_possible(show, product, joined, rival) {
       rival.quantity <= orders.size and orders[rival.quantity - 1].paid() <= rival.paid()
     }
@@ -75,16 +76,16 @@ pub spec fn are_worst_orders(
   product: Product,
   joined: Int,
   now: Int,
-  orders: [Purchase],
+  orders: [Order],
 ) -> Bool {
-  is_one_of_each(show, product, joined, now, orders) and every rival: Purchase {
+  is_one_of_each(show, product, joined, now, orders) and every rival: Order {
     if rival.bought_at == now and is_possible(show, product, joined, rival) {
       rival.quantity <= orders.size and takes_as_little(orders[rival.quantity - 1], rival)
     }
   }
 }
 
-pub spec fn takes_as_little(worst: Purchase, rival: Purchase) -> Bool {
+pub spec fn takes_as_little(worst: Order, rival: Order) -> Bool {
   (ours, theirs) = (worst.cents_taken(), rival.cents_taken())
   ours < theirs or (ours == theirs and worst.paid() <= rival.paid())
 }
@@ -96,7 +97,7 @@ pub fn check_out(
   product: Product,
   joined: Minute,
   now: Minute,
-) -> List<Purchase> {
+) -> List<Order> {
   proved require till.stacking == show.stacking
   claim till.aim == old till.aim and till.stacking == show.stacking
   claim match till.aim {
@@ -117,7 +118,7 @@ pub fn check_out(
   receipts = till.ring_up(subtotals, wallet)
 
   // Any rival's coupons are in this wallet too, whenever she claimed them.
-  prove every rival: Purchase {
+  prove every rival: Order {
     if rival.bought_at == now and is_possible(show, product, joined, rival) {
       steps = rival.lines.map(line => line.step)
       is_as_low(till.aim, rival.subtotal(), receipts[rival.quantity - 1], steps)
@@ -128,7 +129,7 @@ pub fn check_out(
 
   orders = List.filled_by(product.limit, at => {
     lines = receipts[at].map(step => Line { claimed_at: step.drop.best_claim(now), step })
-    Purchase { bought_at: now, quantity: at + 1, shelf_price, lines }
+    Order { bought_at: now, quantity: at + 1, shelf_price, lines }
   })
 
   prove every at, order in orders { order.lines.map(line => line.step) == receipts[at] }
@@ -138,10 +139,10 @@ pub fn check_out(
 }
 
 // The orders are by number of items, so the first with the lowest price each has the fewest.
-pub fn cheapest(orders: [Purchase]) -> Purchase? { orders.min_by(order => order.price_each()) }
+pub fn best_of(orders: [Order]) -> Order? { orders.min_by(order => order.price_each()) }
 
-// The cheapest purchase that a viewer who joined at `joined` can make at `now`.
-pub fn best_purchase(show: Show, product: Product, joined: Minute, now: Minute) -> Purchase? {
+// The cheapest order that a viewer who joined at `joined` can make at `now`.
+pub fn best_order(show: Show, product: Product, joined: Minute, now: Minute) -> Order? {
   claim is_best(show, product, joined, now, result)
   claim (result is none) == (now < joined or not show.is_on_sale(product, now))
 
@@ -165,23 +166,23 @@ pub fn best_purchase(show: Show, product: Product, joined: Minute, now: Minute) 
   }
 
   var till = Till(:payment, show.stacking)
-  cheapest(check_out(edit till, show, product, joined, now))
+  best_of(check_out(edit till, show, product, joined, now))
 }
 
-// Her purchase if she wants this many items. She gets the limit if that's fewer.
-pub fn best_purchase_of(
+// Her order if she wants this many items. She gets the limit if that's fewer.
+pub fn best_order_of(
   wanted: Quantity,
   show: Show,
   product: Product,
   joined: Minute,
   now: Minute,
-) -> Purchase? {
+) -> Order? {
   claim (result is none) == (now < joined or not show.is_on_sale(product, now))
   claim if result is some(best) {
     best.quantity == min(wanted, product.limit)
       and best.bought_at == now
       and is_possible(show, product, joined, best)
-      and every rival: Purchase {
+      and every rival: Order {
         if rival.bought_at == now
             and rival.quantity == best.quantity
             and is_possible(show, product, joined, rival) {

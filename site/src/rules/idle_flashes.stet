@@ -1,7 +1,7 @@
 // What the producer can rely on when a flash price is marked as doing nothing, and when it isn't.
 import ./checkout
 import ./edits { is_valid, remove_clip }
-import ./order { Purchase }
+import ./order { Order }
 import ./sale { is_possible }
 import ./show { Clip, Product, Show }
 
@@ -22,18 +22,18 @@ pub proof fn is_marked_exactly(plan: Show, product: Product, clip: Clip) {
   }
 }
 
-// Every viewer can make the same purchases once a marked clip is gone, and no others.
-pub proof fn deleting_changes_no_purchase(
+// Every viewer can make the same orders once a marked clip is gone, and no others.
+pub proof fn deleting_changes_no_order(
   plan: Show,
   clip: Clip,
   product: Product,
   joined: Int,
-  purchase: Purchase,
+  order: Order,
 ) {
   require is_valid(plan) and plan.products.has(product) and plan.clips.has(clip)
   require plan.is_idle_flash(clip.content)
-  claim is_possible(without(plan, clip), product, joined, purchase)
-    == is_possible(plan, product, joined, purchase)
+  claim is_possible(without(plan, clip), product, joined, order)
+    == is_possible(plan, product, joined, order)
 }
 
 spec fn without(plan: Show, clip: Clip) -> Show {

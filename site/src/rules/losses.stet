@@ -2,40 +2,40 @@
 import ./checkout
 import ./margins { Margin, is_worst, is_worst_all_night }
 import ./money { Money, Total }
-import ./order { Purchase }
+import ./order { Order }
 import ./runs { runs }
 import ./sale { is_repeatable }
 import ./show { Product, Quantity, Show }
 import ./span { Span }
 
 // Minutes in which the worst order loses money, and its number, total, amount paid back and cost
-// stay the same. The purchase is in the first of them.
-pub data Loss { span: Span, cost: Money, purchase: Purchase }
+// stay the same. The order is made in the first of them.
+pub data Loss { span: Span, cost: Money, order: Order }
 
 pub fn Loss.amount(self) -> Money {
-  claim @purchase.cents_taken() + result.units == @cost.units
+  claim @order.cents_taken() + result.units == @cost.units
 
-  @cost - @purchase.takings()
+  @cost - @order.takings()
 }
 
-// Whether the worst order at `now` has this purchase's number, total and amount paid back.
-spec fn is_worst_order(show: Show, product: Product, now: Int, purchase: Purchase) -> Bool {
+// Whether the worst order at `now` has this order's number, total and amount paid back.
+spec fn is_worst_order(show: Show, product: Product, now: Int, order: Order) -> Bool {
   any worst: Margin {
-    worst.purchase.quantity == purchase.quantity
-      and worst.purchase.paid() == purchase.paid()
-      and worst.purchase.cents_back() == purchase.cents_back()
+    worst.order.quantity == order.quantity
+      and worst.order.paid() == order.paid()
+      and worst.order.cents_back() == order.cents_back()
       and is_worst(show, product, now, worst)
   }
 }
 
 // Whether a loss is all that it says, in each of its minutes.
 pub spec fn is_real(show: Show, product: Product, loss: Loss) -> Bool {
-  is_repeatable(show, product, loss.purchase)
-    and loss.purchase.bought_at == loss.span.start
-    and loss.purchase.cents_taken() < loss.cost.units
+  is_repeatable(show, product, loss.order)
+    and loss.order.bought_at == loss.span.start
+    and loss.order.cents_taken() < loss.cost.units
     and every now in loss.span.start..loss.span.end {
-      show.cost(product, loss.purchase.quantity, now) == loss.cost
-        and is_worst_order(show, product, now, loss.purchase)
+      show.cost(product, loss.order.quantity, now) == loss.cost
+        and is_worst_order(show, product, now, loss.order)
     }
 }
 
@@ -45,9 +45,9 @@ pub spec fn are_listed_once(losses: [Loss]) -> Bool {
   every later in 0..losses.size {
     every earlier in 0..later {
       (a, b) = (losses[earlier], losses[later])
-      is_changed = a.purchase.quantity != b.purchase.quantity
-        or a.purchase.paid() != b.purchase.paid()
-        or a.purchase.cents_back() != b.purchase.cents_back()
+      is_changed = a.order.quantity != b.order.quantity
+        or a.order.paid() != b.order.paid()
+        or a.order.cents_back() != b.order.cents_back()
         or a.cost != b.cost
       a.span.end < b.span.start or (a.span.end == b.span.start and is_changed)
     }
@@ -59,7 +59,7 @@ data Shortfall { quantity: Quantity, paid: Total, paid_back: Money, cost: Money 
 fn shortfall(entry: Margin?) -> Shortfall? {
   worst = try entry
   if worst.amount >= 0 { return none }
-  order = worst.purchase
+  order = worst.order
   Shortfall {
     quantity: order.quantity,
     paid: order.paid(),
@@ -76,7 +76,7 @@ pub fn find_losses(show: Show, product: Product, margins: [Margin?]) -> List<Los
   claim every now, entry in margins {
     if entry is some(worst) and worst.amount < 0 {
       any loss in result {
-        loss.span.has(now) and loss.purchase.cents_taken() - loss.cost.units == worst.amount.units
+        loss.span.has(now) and loss.order.cents_taken() - loss.cost.units == worst.amount.units
       }
     }
   }
@@ -87,20 +87,20 @@ pub fn find_losses(show: Show, product: Product, margins: [Margin?]) -> List<Los
     invariant losses.size == at and every i, loss in losses {
       is_real(show, product, loss)
         and loss.span == stretches[i].span
-        and loss.purchase.quantity == stretches[i].value.quantity
-        and loss.purchase.paid() == stretches[i].value.paid
-        and loss.purchase.cents_back() == stretches[i].value.paid_back.units
+        and loss.order.quantity == stretches[i].value.quantity
+        and loss.order.paid() == stretches[i].value.paid
+        and loss.order.cents_back() == stretches[i].value.paid_back.units
         and loss.cost == stretches[i].value.cost
     }
 
-    purchase = margins[run.span.start]?.purchase else panic("a shortfall comes from a purchase")
-    prove purchase.quantity == run.value.quantity and purchase.paid() == run.value.paid
+    order = margins[run.span.start]?.order else panic("a shortfall comes from an order")
+    prove order.quantity == run.value.quantity and order.paid() == run.value.paid
     prove every now in run.span.start..run.span.end {
-      show.cost(product, purchase.quantity, now) == run.value.cost
-        and is_worst_order(show, product, now, purchase)
+      show.cost(product, order.quantity, now) == run.value.cost
+        and is_worst_order(show, product, now, order)
     }
 
-    losses.push(Loss { span: run.span, cost: run.value.cost, purchase })
+    losses.push(Loss { span: run.span, cost: run.value.cost, order })
   }
 
   losses

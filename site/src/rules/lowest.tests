@@ -1,7 +1,7 @@
-import ./night { best_purchases }
+import ./night { best_all_night }
 import ./sample { friday_night, serum }
 
 test "the night's best is the first minute of the lowest price" {
-  best = lowest(best_purchases(friday_night, serum, 0))
+  best = lowest(best_all_night(friday_night, serum, 0))
   expect best?.paid() == 28.90 and best?.bought_at == 12
 }

@@ -3,36 +3,35 @@
 import ./checkout { are_best_orders, are_worst_orders, check_out }
 import ./money { Money }
 import ./night { are_best_orders_all_night }
-import ./order { Purchase }
+import ./order { Order }
 import ./sale { is_possible, takings_are_bounded }
 import ./show { Product, Show }
 import ./span { Minute }
 import ./till { Till }
 
-pub data Margin { amount: Money, purchase: Purchase }
+pub data Margin { amount: Money, order: Order }
 
 // The cents that the shop is left with.
-pub spec fn kept(show: Show, product: Product, purchase: Purchase) -> Int {
-  purchase.cents_taken() - show.cost(product, purchase.quantity, purchase.bought_at).units
+pub spec fn kept(show: Show, product: Product, order: Order) -> Int {
+  order.cents_taken() - show.cost(product, order.quantity, order.bought_at).units
 }
 
 // Whether `found` is an order that can be made at `now`, and none then leaves less, or as little
 // with fewer items, or with as many for a lower total. It's none only if there's no order at all.
 pub spec fn is_worst(show: Show, product: Product, now: Int, found: Margin?) -> Bool {
   (if found is some(worst) {
-    worst.purchase.bought_at == now
-      and is_possible(show, product, 0, worst.purchase)
-      and worst.amount.units == kept(show, product, worst.purchase)
+    worst.order.bought_at == now
+      and is_possible(show, product, 0, worst.order)
+      and worst.amount.units == kept(show, product, worst.order)
   })
-    and every rival: Purchase {
+    and every rival: Order {
       if rival.bought_at == now and is_possible(show, product, 0, rival) {
         found is some(worst)
           and worst.amount.units <= kept(show, product, rival)
-          and (if rival.quantity < worst.purchase.quantity
-              or (rival.quantity == worst.purchase.quantity
-                and rival.paid() < worst.purchase.paid()) {
-                  worst.amount.units < kept(show, product, rival)
-                })
+          and (if rival.quantity < worst.order.quantity
+              or (rival.quantity == worst.order.quantity and rival.paid() < worst.order.paid()) {
+                worst.amount.units < kept(show, product, rival)
+              })
       }
     }
 }
@@ -47,14 +46,14 @@ fn worst_order(
   show: Show,
   product: Product,
   now: Minute,
-  bests: [Purchase],
+  bests: [Order],
 ) -> Margin? {
   proved require till.aim is :takings and till.stacking == show.stacking
   proved require are_best_orders(show, product, 0, now, bests)
   claim is_worst(show, product, now, result)
   claim till.aim is :takings and till.stacking == show.stacking
 
-  prove every order: Purchase {
+  prove every order: Order {
     if is_possible(show, product, 0, order) { 0 <= order.cents_back() <= order.subtotal().units }
   } by {
     takings_are_bounded(show, product, 0, order)
@@ -62,7 +61,7 @@ fn worst_order(
 
   // Her cheapest orders are the shop's worst too, unless something on them is paid back. Then she
   // may leave it less by paying more, with a coupon that isn't.
-  orders: [Purchase] = if bests.all(order => order.paid_back() == 0) {
+  orders: [Order] = if bests.all(order => order.paid_back() == 0) {
     bests
   } else {
     check_out(edit till, show, product, 0, now)
@@ -71,12 +70,12 @@ fn worst_order(
   prove are_worst_orders(show, product, 0, now, orders)
 
   // Each of these orders has the same gifts, so those can't change which is worst.
-  purchase = try orders.min_by(order => order.takings() - product.cost * order.quantity)
-  Margin { amount: purchase.takings() - show.cost(product, purchase.quantity, now), purchase }
+  order = try orders.min_by(it => it.takings() - product.cost * it.quantity)
+  Margin { amount: order.takings() - show.cost(product, order.quantity, now), order }
 }
 
 // The order that leaves the least in each minute of the show.
-pub fn worst_orders(show: Show, product: Product, night: [List<Purchase>]) -> List<Margin?> {
+pub fn worst_orders(show: Show, product: Product, night: [List<Order>]) -> List<Margin?> {
   proved require are_best_orders_all_night(show, product, 0, night)
   claim is_worst_all_night(show, product, result)
 
@@ -117,12 +116,12 @@ pub fn worst_margin(margins: [Margin?]) -> Margin? {
 pub spec fn is_unbeaten(show: Show, product: Product, joined: Int, found: Margin?) -> Bool {
   opaque
 
-  every rival: Purchase {
+  every rival: Order {
     if is_possible(show, product, joined, rival) {
       hers = kept(show, product, rival)
       found is some(worst)
         and worst.amount.units <= hers
-        and (if rival.bought_at < worst.purchase.bought_at { worst.amount.units < hers })
+        and (if rival.bought_at < worst.order.bought_at { worst.amount.units < hers })
     }
   }
 }
@@ -132,7 +131,7 @@ pub proof fn worst_is_unbeaten(show: Show, product: Product, margins: [Margin?],
   require is_worst_all_night(show, product, margins) and found == worst_margin(margins)
   claim every joined: Minute { is_unbeaten(show, product, joined, found) }
 
-  prove every rival: Purchase {
+  prove every rival: Order {
     if is_possible(show, product, 0, rival) {
       margins[rival.bought_at] is some(worst) and worst.amount.units <= kept(show, product, rival)
     }

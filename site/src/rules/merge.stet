@@ -63,7 +63,7 @@ fn pick<T: Equal + Copy + Owned>(was: T, mine: T, theirs: T) -> T fails Clash {
 
 fn merge_stacking(was: Stacking, mine: Stacking, theirs: Stacking) -> Stacking fails Clash {
   if theirs == was { return copy mine }
-  var merged = Stacking { ..theirs, order: pick(was.order, mine.order, theirs.order) }
+  var merged = Stacking { ..theirs, sequence: pick(was.sequence, mine.sequence, theirs.sequence) }
   for a in Kind.all {
     for b in Kind.all {
       combines = mine.combines(a, b)

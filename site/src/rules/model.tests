@@ -69,7 +69,7 @@ fn ring_up(
   }
 
   var order = Order { now, items, shelf, savings: [], paid: items * shelf }
-  for kind in plan.stacking.order {
+  for kind in plan.stacking.sequence {
     if kinds.count(it => it == kind) > 1 { return none }
     held = chosen.first_where(it => it.coupon.kind == kind) else continue
     (coupon, cents) = (held.coupon, order.paid)
@@ -93,7 +93,7 @@ fn ring_up(
 // Whether the till would take one more coupon in its turn, after those of the order that go first.
 pub fn would_take(plan: Show, product: Product, order: Order, coupon: Coupon) -> Bool {
   var chosen: List<Held> = [Held { coupon, claimed: order.now }]
-  for kind in plan.stacking.order {
+  for kind in plan.stacking.sequence {
     if kind == coupon.kind { break }
     chosen.append(order.savings.map(it => it.0).filter(held => held.coupon.kind == kind))
   }

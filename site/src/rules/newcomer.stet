@@ -1,14 +1,14 @@
 // What it costs a viewer to have collected no coupons.
-import ./checkout { cheapest, check_out, is_best }
-import ./order { Purchase }
+import ./checkout { best_of, check_out, is_best }
+import ./order { Order }
 import ./sale { is_possible }
 import ./show { Product, Show }
 import ./span { Span }
 import ./till { Till }
 
-// A newcomer joins and buys in the same minute, as cheaply as she can. This is the purchase of the
-// first one in the span who pays the most for each item.
-pub fn worst_for_newcomer(show: Show, product: Product, span: Span) -> Purchase? {
+// A newcomer joins and buys in the same minute, as cheaply as she can. This is what the first one
+// in the span who pays the most for each item buys.
+pub fn worst_for_newcomer(show: Show, product: Product, span: Span) -> Order? {
   claim if result is some(worst) {
     span.has(worst.bought_at) and is_best(show, product, worst.bought_at, worst.bought_at, worst)
   }
@@ -16,7 +16,7 @@ pub fn worst_for_newcomer(show: Show, product: Product, span: Span) -> Purchase?
   // No newcomer has to pay more, and each earlier one can pay less.
   claim every now in span.start..span.end {
     if show.is_on_sale(product, now) {
-      result is some(worst) and any hers: Purchase {
+      result is some(worst) and any hers: Order {
         hers.bought_at == now
           and is_possible(show, product, now, hers)
           and hers.price_each() <= worst.price_each()
@@ -25,7 +25,7 @@ pub fn worst_for_newcomer(show: Show, product: Product, span: Span) -> Purchase?
     }
   }
 
-  var till = Till(:payment, show.stacking), found: Purchase? = none
+  var till = Till(:payment, show.stacking), found: Order? = none
   for now in span.start..span.end {
     invariant till.aim is :payment
       and till.stacking == show.stacking
@@ -37,7 +37,7 @@ pub fn worst_for_newcomer(show: Show, product: Product, span: Span) -> Purchase?
     // No newcomer so far has to pay more than the one who was found.
     invariant every at in span.start..now {
       if show.is_on_sale(product, at) {
-        found is some(worst) and any earlier: Purchase {
+        found is some(worst) and any earlier: Order {
           earlier.bought_at == at
             and is_possible(show, product, at, earlier)
             and earlier.price_each() <= worst.price_each()
@@ -46,7 +46,7 @@ pub fn worst_for_newcomer(show: Show, product: Product, span: Span) -> Purchase?
       }
     }
 
-    hers = cheapest(check_out(edit till, show, product, now, now)) else continue
+    hers = best_of(check_out(edit till, show, product, now, now)) else continue
     if found is some(worst) and hers.price_each() <= worst.price_each() { continue }
     found = hers
   }

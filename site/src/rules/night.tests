@@ -2,7 +2,7 @@ import ./runs { runs }
 import ./sample { friday_night, headphones, serum }
 
 fn outline(product: Product, joined: Minute) -> List<Text> {
-  prices = best_purchases(friday_night, product, joined).map(best => best?.paid())
+  prices = best_all_night(friday_night, product, joined).map(best => best?.paid())
   runs(prices).map(run => "{run.span.start}: {run.value}")
 }
 

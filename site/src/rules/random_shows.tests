@@ -59,9 +59,12 @@ fn Dice.clips_for(edit self, product: Int) -> List<(Span, Content)> {
 // It has up to four products and ten coupons, whose names all differ. Half of the shows are short
 // and crowded, and a few are as long as a show can be.
 pub fn random_show(seed: u64) -> Show {
-  var rng = random.new(seed), order = copy Kind.all, clashes = List<(Kind, Kind)>()
-  rng.shuffle(edit order)
-  for _ in 0..rng.below(4) { clashes.push((order[rng.below(4)], order[rng.below(4)])) }
+  var rng = random.new(seed), sequence = copy Kind.all, clashes = List<(Kind, Kind)>()
+  rng.shuffle(edit sequence)
+  for _ in 0..rng.below(4) {
+    clashes.push((sequence[rng.below(4)], sequence[rng.below(4)]))
+  }
+
   length = match rng.below(16) {
     0 => longest_show
     1..=7 => 10 + rng.below(110)
@@ -86,7 +89,7 @@ pub fn random_show(seed: u64) -> Show {
     starts_at: [0, minutes_a_day - 5, rng.below(minutes_a_day)][rng.below(3)],
     length,
     currency: Currency.all[rng.below(Currency.all.size)],
-    stacking: Stacking { order, clashes },
+    stacking: Stacking { sequence, clashes },
     products,
     clips: List.filled_by(timed.size, id => Clip { id, span: timed[id].0, content: timed[id].1 }),
   }

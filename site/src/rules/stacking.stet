@@ -2,17 +2,17 @@
 import json { Json }
 import ./coupon { Kind }
 
-pub type Order = List<Kind>
+pub type Sequence = List<Kind>
   where it.size == Kind.all.size and Kind.all.all(kind => it.has(kind)),
     "must name each kind of coupon once"
 
-// The show's stated order of discounts, and the pairs of kinds that can't share a checkout.
+// The show's stated sequence of discounts, and the pairs of kinds that can't share a checkout.
 pub data Stacking {
-  order: Order = [:brand, :shop, :platform, :fan],
+  sequence: Sequence = [:brand, :shop, :platform, :fan],
   clashes: List<(Kind, Kind)> = [],
 }
 
-Stacking is Json
+Stacking is Json { sequence as "order" }
 
 pub fn Stacking.combines(self, a: Kind, b: Kind) -> Bool {
   claim result == (a != b and not @clashes.has((a, b)) and not @clashes.has((b, a)))
@@ -21,7 +21,7 @@ pub fn Stacking.combines(self, a: Kind, b: Kind) -> Bool {
 }
 
 pub fn Stacking.set_combines(edit self, a: Kind, b: Kind, combines: Bool) {
-  claim @order == old @order and every first: Kind {
+  claim @sequence == old @sequence and every first: Kind {
     every second: Kind {
       is_this_pair = first != second and ((first, second) == (a, b) or (first, second) == (b, a))
       @combines(first, second)
@@ -41,7 +41,7 @@ pub fn Stacking.allows(self, earlier: Kind, later: Kind) -> Bool {
 }
 
 pub fn Stacking.rank(self, kind: Kind) -> Size {
-  claim result < @order.size and @order[result] == kind
+  claim result < @sequence.size and @sequence[result] == kind
 
-  @order.find(kind) else panic("the order names every kind")
+  @sequence.find(kind) else panic("the sequence names every kind")
 }

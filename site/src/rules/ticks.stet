@@ -5,7 +5,7 @@ import ./coupon { Coupon, Drop }
 import ./edits { is_valid, put_clip }
 import ./margins { kept }
 import ./money { Money, Total }
-import ./order { Line, Purchase }
+import ./order { Line, Order }
 import ./receipt { Step, is_receipt, total }
 import ./sale { is_possible }
 import ./show { Clip, Product, Show }
@@ -15,7 +15,7 @@ import ./verdicts { Verdict, is_fair, is_lowest_tonight }
 spec fn cents_off(step: Step) -> Int { step.before.units - step.after.units }
 
 // The shop gets back what the ticked coupons took off, and is out of pocket for just the others.
-pub proof fn is_paid_back_exactly(plan: Show, product: Product, joined: Int, order: Purchase) {
+pub proof fn is_paid_back_exactly(plan: Show, product: Product, joined: Int, order: Order) {
   require is_possible(plan, product, joined, order)
 
   spec steps = order.lines.map(line => line.step)
@@ -34,7 +34,7 @@ proof fn savings_add_up(rules: Stacking, price: Total, steps: [Step]) {
 }
 
 // With no box ticked, the shop keeps what she pays less the cost, as it did before there were any.
-pub proof fn no_tick_pays_nothing_back(plan: Show, product: Product, joined: Int, order: Purchase) {
+pub proof fn no_tick_pays_nothing_back(plan: Show, product: Product, joined: Int, order: Order) {
   require every clip in plan.clips {
     not (clip.content is :coupon(coupon) and coupon.is_paid_back)
   }
@@ -89,18 +89,18 @@ spec fn line_with_box(line: Line, id: Int, is_paid_back: Bool) -> Line {
   }
 }
 
-spec fn order_with_box(order: Purchase, id: Int, is_paid_back: Bool) -> Purchase {
-  Purchase { ..order, lines: order.lines.map(line => line_with_box(line, id, is_paid_back)) }
+spec fn order_with_box(order: Order, id: Int, is_paid_back: Bool) -> Order {
+  Order { ..order, lines: order.lines.map(line => line_with_box(line, id, is_paid_back)) }
 }
 
-proof fn keeps_purchase(
+proof fn keeps_order(
   before: Show,
   after: Show,
   id: Int,
   is_paid_back: Bool,
   product: Product,
   joined: Int,
-  order: Purchase,
+  order: Order,
 ) {
   require is_set(before, after, id, is_paid_back) and is_possible(before, product, joined, order)
 
@@ -117,8 +117,8 @@ pub proof fn tick_changes_no_price(
   product: Product,
   joined: Int,
   now: Int,
-  was: Purchase?,
-  found: Purchase?,
+  was: Order?,
+  found: Order?,
 ) {
   require is_set(off, on, id, true) and is_set(on, off, id, false)
   require is_best(off, product, joined, now, was) and is_best(on, product, joined, now, found)
@@ -126,8 +126,8 @@ pub proof fn tick_changes_no_price(
     and found?.paid() == was?.paid()
     and found?.price_each() == was?.price_each()
 
-  if was is some(order) { keeps_purchase(off, on, id, true, product, joined, order) }
-  if found is some(order) { keeps_purchase(on, off, id, false, product, joined, order) }
+  if was is some(order) { keeps_order(off, on, id, true, product, joined, order) }
+  if found is some(order) { keeps_order(on, off, id, false, product, joined, order) }
 }
 
 // The night's lowest is the same with a coupon's box on or off.
@@ -135,13 +135,9 @@ pub proof fn tick_changes_no_lowest(off: Show, on: Show, id: Int, product: Produ
   require is_set(off, on, id, true) and is_set(on, off, id, false)
   claim audit(on, product).lowest?.price_each() == audit(off, product).lowest?.price_each()
 
-  if audit(off, product).lowest is some(order) {
-    keeps_purchase(off, on, id, true, product, 0, order)
-  }
+  if audit(off, product).lowest is some(order) { keeps_order(off, on, id, true, product, 0, order) }
 
-  if audit(on, product).lowest is some(order) {
-    keeps_purchase(on, off, id, false, product, 0, order)
-  }
+  if audit(on, product).lowest is some(order) { keeps_order(on, off, id, false, product, 0, order) }
 }
 
 proof fn keeps_verdict(
@@ -158,7 +154,7 @@ proof fn keeps_verdict(
     if is_best_price(before, product, now, price) { is_best_price(after, product, now, price) }
   }
 
-  prove every order: Purchase {
+  prove every order: Order {
     if is_possible(before, product, 0, order) {
       same = order_with_box(order, id, is_paid_back)
       is_possible(after, product, 0, same)
@@ -166,10 +162,10 @@ proof fn keeps_verdict(
         and same.price_each() == order.price_each()
     }
   } by {
-    keeps_purchase(before, after, id, is_paid_back, product, 0, order)
+    keeps_order(before, after, id, is_paid_back, product, 0, order)
   }
 
-  prove every order: Purchase {
+  prove every order: Order {
     if is_possible(after, product, 0, order) {
       same = order_with_box(order, id, not is_paid_back)
       is_possible(before, product, 0, same)
@@ -177,10 +173,10 @@ proof fn keeps_verdict(
         and same.price_each() == order.price_each()
     }
   } by {
-    keeps_purchase(after, before, id, not is_paid_back, product, 0, order)
+    keeps_order(after, before, id, not is_paid_back, product, 0, order)
   }
 
-  prove every order: Purchase {
+  prove every order: Order {
     if is_best(before, product, 0, now, order) {
       is_best(after, product, 0, now, order_with_box(order, id, is_paid_back))
     }

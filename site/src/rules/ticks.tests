@@ -1,7 +1,7 @@
 import ./random_shows { bulk_show, with_ticks }
 
 // Which coupons an order spends, and when each is claimed.
-fn steps_of(order: Purchase?) -> (Int, Int, Money, List<(Int, Int)>)? {
+fn steps_of(order: Order?) -> (Int, Int, Money, List<(Int, Int)>)? {
   it = try order
   (
     it.bought_at,

@@ -19,7 +19,7 @@ expect receipt(Stacking {}, 100, []) == []
 
 test "discounts come off in the stated order, whatever the wallet's" {
   expect receipt(Stacking {}, 100, [half, ten_off]) == ["ten off 90.00", "half 45.00"]
-  platform_first = Stacking { order: [:platform, :shop, :brand, :fan] }
+  platform_first = Stacking { sequence: [:platform, :shop, :brand, :fan] }
   expect receipt(platform_first, 100, [ten_off, half]) == ["half 50.00", "ten off 40.00"]
 }
 

@@ -3,7 +3,7 @@
 import ./checkout { is_best }
 import ./newcomer { worst_for_newcomer }
 import ./night { is_best_all_night }
-import ./order { Purchase }
+import ./order { Order }
 import ./runs { Run }
 import ./sale { is_possible, is_repeatable }
 import ./show { Product, Show }
@@ -12,11 +12,11 @@ import ./verdicts { Verdict, are_fair, is_lowest_tonight }
 
 // Minutes in which the host's claim holds. `best` gets tonight's lowest price in the first of them.
 // If a newcomer has to pay more in any of them, `warning` is what the first who pays the most buys.
-pub data TrueClaim { span: Span, best: Purchase, warning: Purchase? }
+pub data TrueClaim { span: Span, best: Order, warning: Order? }
 
 // Whether a viewer who joins at `now` can buy at once for this many cents each, or fewer.
 spec fn can_newcomer_pay(show: Show, product: Product, now: Int, cents: Int) -> Bool {
-  any hers: Purchase {
+  any hers: Order {
     hers.bought_at == now
       and is_possible(show, product, now, hers)
       and hers.price_each().units <= cents
@@ -28,7 +28,7 @@ spec fn is_backed_up(show: Show, product: Product, found: TrueClaim) -> Bool {
     and is_repeatable(show, product, found.best)
     and is_best(show, product, 0, found.span.start, found.best)
     and every joined: Minute {
-      every rival: Purchase {
+      every rival: Order {
         if is_possible(show, product, joined, rival) {
           found.best.price_each() <= rival.price_each()
         }
@@ -69,7 +69,7 @@ pub spec fn are_explained(
     }
 }
 
-fn explain(show: Show, product: Product, bests: [Purchase?], span: Span) -> TrueClaim {
+fn explain(show: Show, product: Product, bests: [Order?], span: Span) -> TrueClaim {
   proved require is_best_all_night(show, product, 0, bests)
   proved require every now in span.start..span.end { is_lowest_tonight(show, product, now) }
   claim result.span == span
@@ -83,7 +83,7 @@ fn explain(show: Show, product: Product, bests: [Purchase?], span: Span) -> True
 pub fn find_true_claims(
   show: Show,
   product: Product,
-  bests: [Purchase?],
+  bests: [Order?],
   verdicts: [Run<Verdict>],
 ) -> List<TrueClaim> {
   proved require is_best_all_night(show, product, 0, bests) and are_fair(show, product, verdicts)

@@ -3,7 +3,7 @@ import ./checkout { is_best_price }
 import ./lowest { lowest, lowest_is_unbeaten }
 import ./money { Money }
 import ./night { is_best_all_night }
-import ./order { Purchase }
+import ./order { Order }
 import ./runs { Run, are_distinct, runs }
 import ./sale { is_possible }
 import ./show { Product, Show }
@@ -14,12 +14,10 @@ pub type Verdict = holds | beaten(Money) | not_on_sale
 
 // The host tells the truth if someone can pay a price now that nobody beats all night.
 pub spec fn is_lowest_tonight(show: Show, product: Product, now: Int) -> Bool {
-  any purchase: Purchase {
-    purchase.bought_at == now
-      and is_possible(show, product, 0, purchase)
-      and every rival: Purchase {
-        if is_possible(show, product, 0, rival) { purchase.price_each() <= rival.price_each() }
-      }
+  any order: Order {
+    order.bought_at == now and is_possible(show, product, 0, order) and every rival: Order {
+      if is_possible(show, product, 0, rival) { order.price_each() <= rival.price_each() }
+    }
   }
 }
 
@@ -45,13 +43,7 @@ pub spec fn are_fair(show: Show, product: Product, verdicts: [Run<Verdict>]) -> 
     }
 }
 
-fn judge(
-  show: Show,
-  product: Product,
-  bests: [Purchase?],
-  least: Purchase?,
-  now: Minute,
-) -> Verdict {
+fn judge(show: Show, product: Product, bests: [Order?], least: Order?, now: Minute) -> Verdict {
   proved require is_best_all_night(show, product, 0, bests) and now < bests.size
   proved require least == lowest(bests)
   claim is_fair(show, product, now, result)
@@ -59,11 +51,11 @@ fn judge(
   // Whatever is on sale can be bought with no coupons.
   prove if show.is_on_sale(product, now) {
     shelf_price = show.shelf_price(product, now)
-    is_possible(show, product, 0, Purchase { bought_at: now, quantity: 1, shelf_price, lines: [] })
+    is_possible(show, product, 0, Order { bought_at: now, quantity: 1, shelf_price, lines: [] })
   }
 
   best_now = bests[now] else return :not_on_sale
-  best_tonight = least else panic("there's a purchase now")
+  best_tonight = least else panic("there's an order now")
   proof lowest_is_unbeaten(show, product, bests, best_tonight)
   if best_now.price_each() == best_tonight.price_each() {
     :holds
@@ -72,7 +64,7 @@ fn judge(
   }
 }
 
-pub fn judge_boasts(show: Show, product: Product, bests: [Purchase?]) -> List<Run<Verdict>> {
+pub fn judge_boasts(show: Show, product: Product, bests: [Order?]) -> List<Run<Verdict>> {
   proved require is_best_all_night(show, product, 0, bests)
   claim are_fair(show, product, result) and are_distinct(result)
 

@@ -1,6 +1,6 @@
 // Where the playhead is, and who's watching.
-import ../rules/checkout { best_purchase, best_purchase_of }
-import ../rules/order { Purchase }
+import ../rules/checkout { best_order, best_order_of }
+import ../rules/order { Order }
 import ../rules/show { Product, Quantity, Show }
 import ../rules/span { Minute }
 import ./plan
@@ -18,8 +18,8 @@ var picked: Int? = none
 // How many items she buys, or none for her cheapest order. It may be over the product's limit.
 pub var wanted: Quantity? = none
 
-// The purchase that's being played back, and the show that it was found in.
-var replayed: (Purchase, Show)? = none
+// The order that's being played back, and the show that it was found in.
+var replayed: (Order, Show)? = none
 
 // These stay inside the show, even when it's made shorter.
 pub live now: Minute = @playhead.clamp(0, last_minute())
@@ -28,21 +28,21 @@ pub live joined: Minute = @arrival.clamp(0, last_minute())
 // The product in her checkout is the one that was picked, or else the one that the host is showing.
 pub live pinned = @picked.map(id => plan.show.product(id)) else none
 pub live product = @pinned else hosts_product(@now)
-live cheapest = @product.map(it => purchase_of(it)) else none
+live cheapest = @product.map(it => order_of(it)) else none
 
 // Where coupons are paid back, a loss's order may spend other coupons than her cheapest does.
-pub live purchase = if @replayed is some((order, show)) and show == plan.show {
-  order
+pub live order = if @replayed is some((found, show)) and show == plan.show {
+  found
 } else {
   @cheapest
 }
 
-pub live is_cheapest = @purchase == @cheapest
+pub live is_cheapest = @order == @cheapest
 
-fn purchase_of(chosen: Product) -> Purchase? {
+fn order_of(chosen: Product) -> Order? {
   match @wanted {
-    some(quantity) => best_purchase_of(quantity, plan.show, chosen, @joined, @now)
-    none => best_purchase(plan.show, chosen, @joined, @now)
+    some(quantity) => best_order_of(quantity, plan.show, chosen, @joined, @now)
+    none => best_order(plan.show, chosen, @joined, @now)
   }
 }
 
@@ -76,15 +76,15 @@ pub fn join_at(minute: Int) {
   @arrival = minute
 }
 
-// Sets the scene for a purchase: its product and number, the latest that she can join, and when she
+// Sets the scene for an order: its product and number, the latest that she can join, and when she
 // buys. With a limit of 1 there's no number to choose, so none is chosen out of the producer's
 // sight.
-pub fn replay(bought: Product, order: Purchase) {
+pub fn replay(bought: Product, found: Order) {
   pin(bought.id)
-  if bought.limit > 1 { want(order.quantity) }
-  join_at(order.join_by())
-  seek(order.bought_at)
-  @replayed = (order, plan.show)
+  if bought.limit > 1 { want(found.quantity) }
+  join_at(found.join_by())
+  seek(found.bought_at)
+  @replayed = (found, plan.show)
   Window.scroll_into_view("preview")
 }
 

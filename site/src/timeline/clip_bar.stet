@@ -116,17 +116,17 @@ fn press(clip: Int, event: KeyEvent) {
   event.stop_propagation()
 }
 
-// For a coupon that's on the phone's receipt, this runs from her claim to her purchase.
+// For a coupon that's on the phone's receipt, this runs from her claim to when she buys.
 view Trail(placed: Placed) {
-  purchase = rehearsal.purchase else return
-  line = purchase.lines.first_where(it => it.step.drop.id == placed.clip.id) else return
+  order = rehearsal.order else return
+  line = order.lines.first_where(it => it.step.drop.id == placed.clip.id) else return
   start = placed.clip.span.start
   drawn = placed.reach - start
 
   <span
     class="trail"
     style.left="{percent(2 * (line.claimed_at - start) + 1, 2 * drawn)}%"
-    style.width="{percent(purchase.bought_at - line.claimed_at, drawn)}%"
+    style.width="{percent(order.bought_at - line.claimed_at, drawn)}%"
   ></span>
 }
 

@@ -5,7 +5,7 @@ import ../names { Name }
 import ../rules/audit { Audit }
 import ../rules/checkout
 import ../rules/money { Money }
-import ../rules/night { best_purchases }
+import ../rules/night { best_all_night }
 import ../rules/runs { Run, runs }
 import ../rules/span { Span }
 import ../state/plan
@@ -43,7 +43,7 @@ fn scale_for(checked: Audit) -> Scale {
 // The viewer's own best prices, in the minutes when she can't match an earlier viewer's.
 fn latecomers_prices(checked: Audit) -> List<Money?> {
   if rehearsal.joined == 0 { return [] }
-  hers = best_purchases(plan.show, checked.product, rehearsal.joined)
+  hers = best_all_night(plan.show, checked.product, rehearsal.joined)
   List.filled_by(hers.size, now => {
     paid = hers[now]?.price_each()
     if paid == checked.prices[now] { none } else { paid }
