@@ -4,7 +4,7 @@
 import ./checkout { is_best, is_best_price }
 import ./losses { Loss, are_listed_once, find_losses, is_real }
 import ./lowest { lowest, lowest_is_unbeaten }
-import ./margins { Margin, is_unbeaten, kept, worst_is_unbeaten, worst_margin, worst_orders }
+import ./margins { Margin, is_unbeaten, kept, worst_is_unbeaten, worst_margins, worst_of }
 import ./money { Money, per_item }
 import ./night { best_of_each_minute, orders_all_night }
 import ./order { Order }
@@ -41,7 +41,8 @@ spec fn is_cost_of_best(show: Show, product: Product, now: Int, cost: Money) -> 
   }
 }
 
-spec fn is_made_up(show: Show, product: Product, now: Int) -> Bool {
+// Whether the best order at `now` has something paid back, and with that loses no money.
+spec fn is_covered_by_paid_back(show: Show, product: Product, now: Int) -> Bool {
   any best: Order {
     is_best(show, product, 0, now, best)
       and best.cents_back() > 0
@@ -74,8 +75,8 @@ pub fn audit(show: Show, product: Product) -> Audit {
   // The chart has a gap just where there's nothing to buy.
   claim every now, entry in result.prices { (entry is none) == not show.is_on_sale(product, now) }
 
-  // The cost beside each price is that same order's, and is over it only where a loss is listed,
-  // or where what's paid back on the order makes up the difference.
+  // The cost beside each price is that same order's, and is over it only where a loss is listed, or
+  // where what's paid back on the order covers the difference.
   claim result.costs.size == show.length and every now, entry in result.costs {
     (entry is none) == (result.prices[now] is none)
       and if entry is some(cost) { is_cost_of_best(show, product, now, cost) }
@@ -83,7 +84,8 @@ pub fn audit(show: Show, product: Product) -> Audit {
 
   claim every now, entry in result.costs {
     if entry is some(cost) and result.prices[now] is some(price) and price < cost {
-      (any loss in result.losses { loss.span.has(now) }) or is_made_up(show, product, now)
+      (any loss in result.losses { loss.span.has(now) })
+        or is_covered_by_paid_back(show, product, now)
     }
   }
 
@@ -134,7 +136,7 @@ pub fn audit(show: Show, product: Product) -> Audit {
 
   night = orders_all_night(show, product, 0)
   bests = best_of_each_minute(show, product, 0, night)
-  margins = worst_orders(show, product, night)
+  margins = worst_margins(show, product, night)
   best_tonight = lowest(bests)
 
   // What beats each minute's best beats every order.
@@ -147,7 +149,7 @@ pub fn audit(show: Show, product: Product) -> Audit {
     }
   }
 
-  worst_tonight = worst_margin(margins)
+  worst_tonight = worst_of(margins)
   proof worst_is_unbeaten(show, product, margins, worst_tonight)
 
   verdicts = judge_boasts(show, product, bests)
@@ -159,10 +161,10 @@ pub fn audit(show: Show, product: Product) -> Audit {
       and worst.amount < 0
   }
 
-  // A cheapest order that's under its cost is either a loss, or is made up by what's paid back.
+  // A cheapest order that's under its cost is either a loss, or is covered by what's paid back.
   prove every now, entry in bests {
     if entry is some(best) and best.paid() < show.cost(product, best.quantity, now) {
-      (any loss in losses { loss.span.has(now) }) or is_made_up(show, product, now)
+      (any loss in losses { loss.span.has(now) }) or is_covered_by_paid_back(show, product, now)
     }
   } by {
     if entry is some(best) {

@@ -41,7 +41,7 @@ pub spec fn is_worst_all_night(show: Show, product: Product, margins: [Margin?])
     and every now, worst in margins { is_worst(show, product, now, worst) }
 }
 
-fn worst_order(
+fn worst_margin(
   edit till: Till,
   show: Show,
   product: Product,
@@ -74,8 +74,8 @@ fn worst_order(
   Margin { amount: order.takings() - show.cost(product, order.quantity, now), order }
 }
 
-// The order that leaves the least in each minute of the show.
-pub fn worst_orders(show: Show, product: Product, night: [List<Order>]) -> List<Margin?> {
+// The least that the shop keeps in each minute of the show.
+pub fn worst_margins(show: Show, product: Product, night: [List<Order>]) -> List<Margin?> {
   proved require are_best_orders_all_night(show, product, 0, night)
   claim is_worst_all_night(show, product, result)
 
@@ -83,14 +83,14 @@ pub fn worst_orders(show: Show, product: Product, night: [List<Order>]) -> List<
   for now, bests in night {
     invariant margins.size == now and till.aim is :takings and till.stacking == show.stacking
 
-    margins.push(worst_order(edit till, show, product, now, bests))
+    margins.push(worst_margin(edit till, show, product, now, bests))
   }
 
   margins
 }
 
-// The first of the orders that leave the least. It needn't be the cheapest, or the largest.
-pub fn worst_margin(margins: [Margin?]) -> Margin? {
+// The first of the lowest margins. Its order needn't be the cheapest, or the largest.
+pub fn worst_of(margins: [Margin?]) -> Margin? {
   claim result is none or margins.has(result)
   claim if result is some(worst) {
     any at in 0..margins.size {
@@ -128,7 +128,7 @@ pub spec fn is_unbeaten(show: Show, product: Product, joined: Int, found: Margin
 
 // What's under each minute's worst is under every order of the night, whenever she joins.
 pub proof fn worst_is_unbeaten(show: Show, product: Product, margins: [Margin?], found: Margin?) {
-  require is_worst_all_night(show, product, margins) and found == worst_margin(margins)
+  require is_worst_all_night(show, product, margins) and found == worst_of(margins)
   claim every joined: Minute { is_unbeaten(show, product, joined, found) }
 
   prove every rival: Order {

@@ -8,19 +8,20 @@ import ./till { Till }
 
 // A newcomer joins and buys in the same minute, as cheaply as she can. This is what the first one
 // in the span who pays the most for each item buys.
-pub fn worst_for_newcomer(show: Show, product: Product, span: Span) -> Order? {
-  claim if result is some(worst) {
-    span.has(worst.bought_at) and is_best(show, product, worst.bought_at, worst.bought_at, worst)
+pub fn dearest_for_newcomer(show: Show, product: Product, span: Span) -> Order? {
+  claim if result is some(dearest) {
+    span.has(dearest.bought_at)
+      and is_best(show, product, dearest.bought_at, dearest.bought_at, dearest)
   }
 
   // No newcomer has to pay more, and each earlier one can pay less.
   claim every now in span.start..span.end {
     if show.is_on_sale(product, now) {
-      result is some(worst) and any hers: Order {
+      result is some(dearest) and any hers: Order {
         hers.bought_at == now
           and is_possible(show, product, now, hers)
-          and hers.price_each() <= worst.price_each()
-          and (if now < worst.bought_at { hers.price_each() < worst.price_each() })
+          and hers.price_each() <= dearest.price_each()
+          and (if now < dearest.bought_at { hers.price_each() < dearest.price_each() })
       }
     }
   }
@@ -29,25 +30,25 @@ pub fn worst_for_newcomer(show: Show, product: Product, span: Span) -> Order? {
   for now in span.start..span.end {
     invariant till.aim is :payment
       and till.stacking == show.stacking
-      and if found is some(worst) {
-        span.start <= worst.bought_at < now
-          and is_best(show, product, worst.bought_at, worst.bought_at, worst)
+      and if found is some(dearest) {
+        span.start <= dearest.bought_at < now
+          and is_best(show, product, dearest.bought_at, dearest.bought_at, dearest)
       }
 
     // No newcomer so far has to pay more than the one who was found.
     invariant every at in span.start..now {
       if show.is_on_sale(product, at) {
-        found is some(worst) and any earlier: Order {
+        found is some(dearest) and any earlier: Order {
           earlier.bought_at == at
             and is_possible(show, product, at, earlier)
-            and earlier.price_each() <= worst.price_each()
-            and (if at < worst.bought_at { earlier.price_each() < worst.price_each() })
+            and earlier.price_each() <= dearest.price_each()
+            and (if at < dearest.bought_at { earlier.price_each() < dearest.price_each() })
         }
       }
     }
 
     hers = best_of(check_out(edit till, show, product, now, now)) else continue
-    if found is some(worst) and hers.price_each() <= worst.price_each() { continue }
+    if found is some(dearest) and hers.price_each() <= dearest.price_each() { continue }
     found = hers
   }
 

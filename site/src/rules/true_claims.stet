@@ -1,7 +1,7 @@
 // A claim of the host's can be true and still out of a newcomer's reach, which the host should
 // know.
 import ./checkout { is_best }
-import ./newcomer { worst_for_newcomer }
+import ./newcomer { dearest_for_newcomer }
 import ./night { is_best_all_night }
 import ./order { Order }
 import ./runs { Run }
@@ -76,7 +76,7 @@ fn explain(show: Show, product: Product, bests: [Order?], span: Span) -> TrueCla
   claim is_backed_up(show, product, result) and is_warned_rightly(show, product, result)
 
   best = bests[span.start] else panic("a true claim has a price")
-  late = worst_for_newcomer(show, product, span) else panic("it's on sale")
+  late = dearest_for_newcomer(show, product, span) else panic("it's on sale")
   TrueClaim { span, best, warning: if late.price_each() > best.price_each() { late } else { none } }
 }
 

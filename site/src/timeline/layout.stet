@@ -39,7 +39,7 @@ pub fn place(show: Show, track: Track) -> List<Placed> {
 }
 
 // The minutes that the ruler names, which are round times on the clock.
-pub fn ticks(show: Show) -> List<Int> {
+pub fn round_times(show: Show) -> List<Int> {
   gap = if show.length <= 40 { 5 } else if show.length <= 150 { 10 } else { 15 }
   List
     .filled_by(show.length, minute => minute)

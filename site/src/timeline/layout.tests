@@ -10,5 +10,5 @@ test "segments that touch share a row" {
 }
 
 test "the ruler names round times, whenever the show starts" {
-  expect ticks(Show { ..friday_night, starts_at: 20 * 60 + 3, length: 20 }) == [2, 7, 12, 17]
+  expect round_times(Show { ..friday_night, starts_at: 20 * 60 + 3, length: 20 }) == [2, 7, 12, 17]
 }

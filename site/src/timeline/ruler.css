@@ -2,7 +2,7 @@
 .ruler { --mark: #fff; height: 30px; }
 .arrival { --mark: var(--viewer); height: 26px; }
 
-.tick {
+.round-time {
   position: absolute;
   bottom: 0;
   padding: 0 0 5px 4px;

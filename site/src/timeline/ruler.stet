@@ -10,8 +10,8 @@ pub view Ruler() {
   <div class="timeline-row">
     <div class="row-label muted"><Icon name={icons.clock}/><span>"Playhead"</span></div>
     <div id="ruler" class="lane ruler">
-      for minute in layout.ticks(plan.show) {
-        <span class="tick" style.left="{percent(minute, plan.show.length)}%">
+      for minute in layout.round_times(plan.show) {
+        <span class="round-time" style.left="{percent(minute, plan.show.length)}%">
           {plan.time(minute)}
         </span>
       }
