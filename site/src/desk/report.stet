@@ -60,19 +60,20 @@ pub fn all_clear(topic: Topic) -> Text? {
 }
 
 fn describe_loss(product: Product, loss: Loss) -> Finding {
+  margin = loss.margin
+  order = margin.order
   gifts = plan.show.gifts(product, loss.span.start)
-  cost = if gifts.is_empty() { money(loss.cost) } else { "{money(loss.cost)} with gifts" }
-  (quantity, paid_back) = (loss.order.quantity, loss.order.paid_back())
-  var paid = money(loss.order.paid())
-  if paid_back > 0 { paid.add(" plus {money(paid_back)} paid back") }
-  sale = if quantity == 1 {
+  cost = if gifts.is_empty() { money(margin.cost) } else { "{money(margin.cost)} with gifts" }
+  var paid = money(order.paid())
+  if order.paid_back() > 0 { paid.add(" plus {money(order.paid_back())} paid back") }
+  sale = if order.quantity == 1 {
     "It sells for {paid} and costs"
   } else {
-    "{quantity} sell for {paid} and cost"
+    "{order.quantity} sell for {paid} and cost"
   }
 
-  text = "{sale} {cost}, so you lose {money(loss.amount())} an order."
-  Finding { topic: :loss, product, span: loss.span, text, evidence: loss.order }
+  text = "{sale} {cost}, so you lose {money(-margin.amount)} an order."
+  Finding { topic: :loss, product, span: loss.span, text, evidence: order }
 }
 
 fn price_each(order: Order) -> Text { money(order.price_each()) + words.each(order) }

@@ -1,7 +1,7 @@
 // What the viewer sees under the playhead, and what her order means for the shop.
 import ../names { Name }
 import ../rules/checkout
-import ../rules/order { Order }
+import ../rules/margins { Margin }
 import ../rules/show { Product, Quantity }
 import ../state/plan
 import ../state/rehearsal
@@ -34,7 +34,7 @@ pub view Preview() {
     </div>
   </div>
   if rehearsal.product is some(product) and rehearsal.order is some(best) {
-    <Backstage product={product} order={best}/>
+    <Backstage margin={Margin(plan.show, product, best)}/>
   }
   if not rehearsal.is_cheapest {
     <p class="replay-note">
@@ -79,23 +79,20 @@ view HowMany(limit: Quantity) {
   </label>
 }
 
-view Backstage(product: Product, order: Order) {
-  live cost = plan.show.cost(product, order.quantity, order.bought_at)
-  live margin = order.takings() - @cost
-
+view Backstage(margin: Margin) {
   <dl class="backstage">
-    if order.paid_back() > 0 {
+    if margin.order.paid_back() > 0 {
       <div class="paid-back">
         <dt>"Paid back to you"</dt>
-        <dd>{plan.money(order.paid_back())}</dd>
+        <dd>{plan.money(margin.order.paid_back())}</dd>
       </div>
     }
-    <div><dt>"Costs you, with gifts"</dt><dd>{plan.money(@cost)}</dd></div>
-    <div class.losing={@margin < 0}>
+    <div><dt>"Costs you, with gifts"</dt><dd>{plan.money(margin.cost)}</dd></div>
+    <div class.losing={margin.amount < 0}>
       <dt>
-        if @margin < 0 { "You lose" } else { "You keep" }
+        if margin.amount < 0 { "You lose" } else { "You keep" }
       </dt>
-      <dd>{plan.money(@margin.abs())}</dd>
+      <dd>{plan.money(margin.amount.abs())}</dd>
     </div>
   </dl>
 }

@@ -40,12 +40,12 @@ test "her cheapest order, and her order for any number, agree with the model" (s
 }
 
 fn as_modeled(loss: Loss) -> Stretch<Sale> {
-  order = loss.order
+  order = loss.margin.order
   sale = Sale {
     items: order.quantity,
     paid: order.paid().units,
     paid_back: order.paid_back().units,
-    cost: loss.cost.units,
+    cost: loss.margin.cost.units,
   }
 
   Stretch { start: loss.span.start, end: loss.span.end, value: sale }
@@ -58,7 +58,8 @@ fn expect_audit(plan: Show, product: Product) {
   expect checked.lowest.map(it => (it.price_each().units, Int(it.bought_at))) == expected.lowest
   expect checked.worst.map(it => (it.amount.units, Int(it.order.bought_at))) == expected.worst
   expect checked.losses.map(as_modeled) == expected.losses
-  expect checked.losses.map(it => it.amount().units) == expected.losses.map(it => -it.value.kept())
+  expect checked.losses.map(it => it.margin.amount.units)
+    == expected.losses.map(it => it.value.kept())
 
   var false_claims = List<Stretch<Int?>>(), true_claims = List<(Int, Int)>()
   for run in checked.verdicts {

@@ -95,8 +95,7 @@ pub fn audit(show: Show, product: Product) -> Audit {
     every rival: Order {
       if is_possible(show, product, joined, rival) and kept(show, product, rival) < 0 {
         any loss in result.losses {
-          loss.span.has(rival.bought_at)
-            and loss.order.cents_taken() - loss.cost.units <= kept(show, product, rival)
+          loss.span.has(rival.bought_at) and loss.margin.amount.units <= kept(show, product, rival)
         }
       }
     }
@@ -122,7 +121,7 @@ pub fn audit(show: Show, product: Product) -> Audit {
   // No order that's given is over the product's limit.
   claim (result.lowest?.quantity else 1) <= product.limit
     and (result.worst?.order.quantity else 1) <= product.limit
-    and (every loss in result.losses { loss.order.quantity <= product.limit })
+    and (every loss in result.losses { loss.margin.order.quantity <= product.limit })
     and every found in result.true_claims {
       found.best.quantity <= product.limit and (found.warning?.quantity else 1) <= product.limit
     }

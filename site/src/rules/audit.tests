@@ -3,7 +3,8 @@ import ./show { Clip, Gift }
 import ./span { Span }
 
 fn listed_losses(plan: Show, product: Product) -> List<Text> {
-  audit(plan, product).losses.map(loss => "{loss.span.start}-{loss.span.end}: {loss.amount()}")
+  audit(plan, product).losses
+    .map(loss => "{loss.span.start}-{loss.span.end}: {-loss.margin.amount}")
 }
 
 fn rulings(plan: Show, product: Product) -> List<(Int, Int, Verdict)> {

@@ -9,7 +9,18 @@ import ./show { Product, Show }
 import ./span { Minute }
 import ./till { Till }
 
-pub data Margin { amount: Money, order: Order }
+// An order, its cost with its gifts, and the amount that the shop keeps, which is negative for a
+// loss. The findings, the Products tab and the phone all read these.
+pub type Margin { pub readonly order: Order, pub readonly cost: Money, pub readonly amount: Money }
+  claim @amount.units == @order.cents_taken() - @cost.units
+
+// It's inline so that the audit can prove, from what it knows of the order, that the sum fits.
+pub inline fn Margin.new(show: Show, product: Product, take order: Order) -> Margin {
+  claim result.order == order and result.amount.units == kept(show, product, order)
+
+  cost = show.cost(product, order.quantity, order.bought_at)
+  Margin { cost, amount: order.takings() - cost, order }
+}
 
 // The cents that the shop is left with.
 pub spec fn kept(show: Show, product: Product, order: Order) -> Int {
@@ -71,7 +82,7 @@ fn worst_margin(
 
   // Each of these orders has the same gifts, so those can't change which is worst.
   order = try orders.min_by(it => it.takings() - product.cost * it.quantity)
-  Margin { amount: order.takings() - show.cost(product, order.quantity, now), order }
+  Margin(show, product, order)
 }
 
 // The least that the shop keeps in each minute of the show.
