@@ -4,6 +4,7 @@ import ../names { Name, Words }
 import ../rules/checkout
 import ../rules/order { Order }
 import ../rules/show { Product }
+import ../state/notation
 import ../state/plan
 import ../state/rehearsal
 import ./report { Finding, Topic }
@@ -33,7 +34,7 @@ view Card(finding: Finding) {
   <li class="finding">
     <h3>
       "{finding.product.emoji} "<Name name={finding.product.name}/>" "
-      <time>{plan.times(finding.span)}</time>
+      <time>{notation.times(finding.span)}</time>
     </h3>
     <p>{finding.text}</p>
     if finding.evidence is some(order) {
@@ -41,7 +42,7 @@ view Card(finding: Finding) {
       <Replay
         product={finding.product}
         order={order}
-        about="{finding.product.name}, {plan.times(finding.span)}"
+        about="{finding.product.name}, {notation.times(finding.span)}"
       />
     }
   </li>

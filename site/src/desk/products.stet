@@ -6,6 +6,7 @@ import ../names { Name }
 import ../rules/audit { Audit }
 import ../rules/money { Money }
 import ../state/editor
+import ../state/notation
 import ../state/plan
 import ./findings { Replay, Route }
 
@@ -82,7 +83,7 @@ view Cell(row: Row, field: Str) {
     </b>
     "margin" => <Amount
       amount={row.margin}
-      note={checked.worst.map(it => "at {plan.time(it.order.bought_at)}")}
+      note={checked.worst.map(it => "at {notation.time(it.order.bought_at)}")}
     />
     else => if checked.lowest is some(best) {
       <div class="how">
@@ -97,7 +98,7 @@ view Cell(row: Row, field: Str) {
 
 view Amount(amount: Money?, note: Text? = none) {
   <span class="amount" class.negative={(amount else 0) < 0}>
-    <span>{amount.map(plan.money) else "–"}</span>
+    <span>{amount.map(notation.money) else "–"}</span>
     if note is some(words) { " " <span>{words}</span> }
   </span>
 }

@@ -9,7 +9,8 @@ import ../rules/show { Clip, Product }
 import ../rules/span { Span }
 import ../rules/true_claims { TrueClaim }
 import ../rules/verdicts { Verdict }
-import ../state/plan { money, time }
+import ../state/notation { money, time, times }
+import ../state/plan
 import ../words
 
 // A topic with no `if_none` is left out of the copy when it's empty.
@@ -134,7 +135,7 @@ pub fn as_text() -> Text {
     lines.push("\n{topic.heading}")
     if about(topic).is_empty() and all_clear(topic) is some(text) { lines.push(text) }
     for finding in about(topic) {
-      lines.push("- {finding.product.name}, {plan.times(finding.span)}. {finding.text}")
+      lines.push("- {finding.product.name}, {times(finding.span)}. {finding.text}")
       if finding.evidence is some(order) {
         lines.push("  {route(order).map(step => step.plain()).join(" > ")}")
       }

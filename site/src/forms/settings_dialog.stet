@@ -5,6 +5,7 @@ import ../rules/money { Currency }
 import ../rules/show { Show, shortest_show }
 import ../rules/span { longest_show }
 import ../state/editor
+import ../state/notation
 import ../state/plan
 import ./catch_up { catch_up }
 import ./entries
@@ -12,7 +13,7 @@ import ./form_dialog { Field, FormDialog }
 
 pub view SettingsDialog() {
   var title = plan.show.title
-  var starts_at = plan.time(0)
+  var starts_at = notation.time(0)
   var length = "{plan.show.length}"
   var currency = plan.show.currency
   var problem: Text? = none

@@ -3,6 +3,7 @@ import ../names { Name }
 import ../rules/checkout
 import ../rules/margins { Margin }
 import ../rules/show { Product, Quantity }
+import ../state/notation
 import ../state/plan
 import ../state/rehearsal
 import ./receipt { Receipt }
@@ -19,10 +20,10 @@ pub view Preview() {
         if rehearsal.order is some(best) {
           <Receipt product={product} order={best}/>
         } else if rehearsal.now < rehearsal.joined {
-          <p class="closed">"She doesn't join until {plan.time(rehearsal.joined)}."</p>
+          <p class="closed">"She doesn't join until {notation.time(rehearsal.joined)}."</p>
         } else {
           <p class="closed">
-            <Name name={product.name}/>" isn't on sale at {plan.time(rehearsal.now)}."
+            <Name name={product.name}/>" isn't on sale at {notation.time(rehearsal.now)}."
           </p>
         }
         if rehearsal.joined <= rehearsal.now {
@@ -84,15 +85,15 @@ view Backstage(margin: Margin) {
     if margin.order.paid_back() > 0 {
       <div class="paid-back">
         <dt>"Paid back to you"</dt>
-        <dd>{plan.money(margin.order.paid_back())}</dd>
+        <dd>{notation.money(margin.order.paid_back())}</dd>
       </div>
     }
-    <div><dt>"Costs you, with gifts"</dt><dd>{plan.money(margin.cost)}</dd></div>
+    <div><dt>"Costs you, with gifts"</dt><dd>{notation.money(margin.cost)}</dd></div>
     <div class.losing={margin.amount < 0}>
       <dt>
         if margin.amount < 0 { "You lose" } else { "You keep" }
       </dt>
-      <dd>{plan.money(margin.amount.abs())}</dd>
+      <dd>{notation.money(margin.amount.abs())}</dd>
     </div>
   </dl>
 }

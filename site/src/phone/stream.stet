@@ -2,6 +2,7 @@
 import ../names { Name }
 import ../rules/show { Product }
 import ../rules/verdicts { Verdict }
+import ../state/notation
 import ../state/plan
 import ../state/rehearsal
 import ../words
@@ -13,7 +14,7 @@ pub view Stream() {
     <div class="top">
       <span class="live">"LIVE"</span>
       <span class="title"><Name name={@on_air?.name else plan.show.title}/></span>
-      <span>{plan.time(rehearsal.now)}</span>
+      <span>{notation.time(rehearsal.now)}</span>
     </div>
     <span class="star" aria-hidden="true" key={@on_air?.id}>{@on_air?.emoji else "🎙️"}</span>
     <div class="bubbles">

@@ -5,6 +5,7 @@ import ../rules/coupon { Coupon, Drop }
 import ../rules/money { Total }
 import ../rules/order { Order }
 import ../rules/show { Product }
+import ../state/notation
 import ../state/plan
 import ../state/rehearsal
 import ../words
@@ -41,7 +42,7 @@ fn status(drop: Drop) -> Text {
     :missed => "Gone before she joined"
     :held if drop.span.has(rehearsal.now) => "On screen now"
     :held => "{drop.expiry() - rehearsal.now} min left"
-    :expired => "Expired {plan.time(drop.expiry())}"
+    :expired => "Expired {notation.time(drop.expiry())}"
   }
 }
 

@@ -5,13 +5,10 @@ import storage
 import extra/undo
 import widgets/toasts
 import ../rules/audit { Audit, audit }
-import ../rules/clock
 import ../rules/edits { Move, Refusal }
 import ../rules/journal { Journal, Saved }
-import ../rules/money { Money }
 import ../rules/sample
 import ../rules/show { Show }
-import ../rules/span { Span }
 
 live saved = storage.slot(
   "show",
@@ -118,10 +115,3 @@ pub fn redo_change() {
 }
 
 pub fn audit_of(product: Int) -> Audit? { @audits.first_where(it => it.product.id == product) }
-
-// These write times and amounts as this show does.
-pub fn time(minute: Int) -> Text { clock.format(@show.starts_at + minute) }
-
-pub fn times(span: Span) -> Text { "{time(span.start)}–{time(span.end)}" }
-
-pub fn money(amount: Money) -> Text { @show.currency.format(amount) }

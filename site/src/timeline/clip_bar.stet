@@ -6,6 +6,7 @@ import ../rules/edits { Move }
 import ../rules/show { Clip }
 import ../rules/span { Grip }
 import ../state/editor
+import ../state/notation
 import ../state/plan
 import ../state/rehearsal
 import ../words
@@ -63,7 +64,7 @@ pub view ClipBar(placed: Placed, room: Room) {
     class="clip plain"
     class.lifted={@drag.is_lifted}
     class.no-effect={plan.show.is_idle_flash(@clip.content)}
-    aria-label="{words.name(plan.show, @clip.content).plain()}, {plan.times(@clip.span)}{@mark}"
+    aria-label="{words.name(plan.show, @clip.content).plain()}, {notation.times(@clip.span)}{@mark}"
     data-tip={if @drag.is_lifted { none } else { words.details(plan.show, @clip.content) }}
     style.left="{percent(@clip.span.start, plan.show.length)}%"
     style.width="{percent(@drawn, plan.show.length)}%"
@@ -88,7 +89,7 @@ pub view ClipBar(placed: Placed, room: Room) {
         <Words phrase={words.caption(plan.show, @clip.content)}/>
       </span>
     </span>
-    if @drag.is_lifted { <span class="readout">{plan.times(@clip.span)}</span> }
+    if @drag.is_lifted { <span class="readout">{notation.times(@clip.span)}</span> }
   </button>
 }
 

@@ -8,6 +8,7 @@ import ../rules/money { Money }
 import ../rules/night { best_all_night }
 import ../rules/runs { Run, runs }
 import ../rules/span { Span }
+import ../state/notation
 import ../state/plan
 import ../state/rehearsal
 import ../words
@@ -73,7 +74,7 @@ pub view PriceLane(checked: Audit, lane_width: F64) {
         <b><Name name={@product.name}/></b>
         <small>
           if checked.lowest is some(best) {
-            "as low as {plan.money(best.price_each())}{words.each(best)}"
+            "as low as {notation.money(best.price_each())}{words.each(best)}"
           } else {
             "never on sale"
           }

@@ -1,6 +1,7 @@
 // The ruler, and the two marks that slide along it. Each mark is an unseen slider with a flag drawn
 // over its thumb, so it has the browser's own keys and touch.
 import icons { Icon }
+import ../state/notation
 import ../state/plan
 import ../state/rehearsal
 import ./layout { percent }
@@ -12,7 +13,7 @@ pub view Ruler() {
     <div id="ruler" class="lane ruler">
       for minute in layout.round_times(plan.show) {
         <span class="round-time" style.left="{percent(minute, plan.show.length)}%">
-          {plan.time(minute)}
+          {notation.time(minute)}
         </span>
       }
       <Mark label="Playhead" minute={rehearsal.now} on.move={rehearsal.seek(value)}/>
@@ -36,14 +37,14 @@ view Mark(label: Str, minute: Int, on.move: Int) {
   <input
     type="range"
     aria-label={label}
-    aria-valuetext={plan.time(minute)}
+    aria-valuetext={notation.time(minute)}
     min="0"
     max={rehearsal.last_minute()}
     value={minute}
     on.input={on.move(value)}
   />
   <span class="flag" aria-hidden="true" style.--at="{percent(minute, plan.show.length)}%">
-    {plan.time(minute)}
+    {notation.time(minute)}
   </span>
 }
 

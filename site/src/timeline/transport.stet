@@ -1,5 +1,6 @@
 // The buttons that move the playhead and the viewer.
 import icons { Icon }
+import ../state/notation
 import ../state/plan
 import ../state/rehearsal
 
@@ -26,12 +27,12 @@ pub view Transport() {
     >
       <Icon name={icons.chevron_right}/>
     </button>
-    <span class="clock">{plan.time(rehearsal.now)}</span>
+    <span class="clock">{notation.time(rehearsal.now)}</span>
     if not plan.show.drops().is_empty() {
       <span class="hint">"Drag a coupon and watch the prices move. Click it to edit."</span>
     }
     <div class="viewer">
-      <span class="joined">"Viewer joined at " <b>{plan.time(rehearsal.joined)}</b></span>
+      <span class="joined">"Viewer joined at " <b>{notation.time(rehearsal.joined)}</b></span>
       <button class="small" disabled={rehearsal.joined == 0} on.click={rehearsal.join_at(0)}>
         "Join at the start"
       </button>
