@@ -4,6 +4,7 @@ import ../names
 import ../rules/edits
 import ../rules/show { Product, largest_order }
 import ../state/editor
+import ../state/ids { new_id }
 import ../state/plan
 import ./catch_up { catch_up }
 import ./entries
@@ -39,7 +40,7 @@ pub view ProductDialog(existing: Product?) {
   fn save() {
     {
       product = Product {
-        id: existing?.id else editor.new_id(),
+        id: existing?.id else new_id(),
         name: entries.name("Name", @name),
         emoji: @emoji,
         list_price: entries.price("List price", @list_price),

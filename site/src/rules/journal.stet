@@ -11,30 +11,35 @@ pub Saved is Json
 
 fn Saved.has(self, tab: Int, number: Int) -> Bool { number <= (@last_edits.get(tab) else 0) }
 
-data Edit { number: Int, before: Show, after: Show }
+// The show that a tab had, and what it made of it.
+pub data Edit { before: Show, after: Show }
+
+data Entry { number: Int, made: Edit }
+
+pub type Outcome = all_kept | some_lost
 
 // The edits that one tab has made, apart from those that were lost.
-pub type Journal { tab: Int, edits: List<Edit> = [], count: Int = 0 }
+pub type Journal { tab: Int, entries: List<Entry> = [], count: Int = 0 }
 
 pub fn Journal.new(tab: Int) -> Journal { Journal { tab } }
 
-pub fn Journal.record(edit self, before: Show, after: Show) {
+pub fn Journal.record(edit self, take made: Edit) {
   @count += 1
-  @edits.push(Edit { number: @count, before, after })
+  @entries.push(Entry { number: @count, made })
 }
 
-pub fn Journal.clear(edit self) { @edits.clear() }
+pub fn Journal.clear(edit self) { @entries.clear() }
 
-// Makes each edit that `saved` lacks, whole or not at all. Returns false if one is lost.
-pub fn Journal.replay(edit self, edit saved: Saved) -> Bool {
+// Makes each edit that `saved` lacks, whole or not at all. One that clashes with it is lost.
+pub fn Journal.add_missing_edits(edit self, edit saved: Saved) -> Outcome {
   // Either the save now has every edit, or the caller is told.
-  claim if result {
-    every made in old @edits { saved.has(@tab, made.number) }
+  claim if result is :all_kept {
+    every entry in old @entries { saved.has(@tab, entry.number) }
   }
 
   // A save that came after them all is left alone, whatever it did with them.
-  claim if every made in old @edits { (old saved).has(@tab, made.number) } {
-    result and saved == old saved
+  claim if every entry in old @entries { (old saved).has(@tab, entry.number) } {
+    result is :all_kept and saved == old saved
   }
 
   claim every tab: Int {
@@ -42,17 +47,17 @@ pub fn Journal.replay(edit self, edit saved: Saved) -> Bool {
   }
 
   var lost = List<Int>()
-  for made in @edits {
-    if saved.has(@tab, made.number) { continue }
-    merged = merge(made.before, made.after, saved.show.value) catch _ {
-      lost.push(made.number)
+  for entry in @entries {
+    if saved.has(@tab, entry.number) { continue }
+    merged = merge(entry.made.before, entry.made.after, saved.show.value) catch _ {
+      lost.push(entry.number)
       continue
     }
 
     saved.show = Flat(merged)
-    saved.last_edits[@tab] = made.number
+    saved.last_edits[@tab] = entry.number
   }
 
-  @edits.retain(made => not lost.has(made.number))
-  lost.is_empty()
+  @entries.retain(entry => not lost.has(entry.number))
+  if lost.is_empty() { :all_kept } else { :some_lost }
 }

@@ -7,7 +7,7 @@ data Tab { journal: Journal, heard: Int = 0, has_lost: Bool = false }
 
 fn Tab.take_in(edit self, edit saves: List<Saved>, at: Int) {
   var saved = copy saves[at]
-  if not @journal.replay(edit saved) { @has_lost = true }
+  if @journal.add_missing_edits(edit saved) is :some_lost { @has_lost = true }
   @heard = at
   if saved == saves[at] { return }
   saves.push(saved)
@@ -32,7 +32,7 @@ test "every press of a key is kept just once, unless a tab that moved that coupo
     clip = 9 + if is_shared { rng.below(4) } else { at }
     var moved = copy saves[tab.heard].show.value
     edits.move_clip(edit moved, Move { clip, grip: :whole, minutes: 1 })
-    tab.journal.record(saves[tab.heard].show.value, moved)
+    tab.journal.record(Edit { before: saves[tab.heard].show.value, after: moved })
     tab.take_in(edit saves, tab.heard)
     presses.push((at, clip))
   }

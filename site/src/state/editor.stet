@@ -3,6 +3,7 @@ import ../forms/clip_form { ClipForm }
 import ../rules/show { Clip, Product }
 import ../rules/span { Minute, Span }
 import ../timeline/layout { Track }
+import ./ids { new_id }
 import ./plan
 import ./rehearsal
 
@@ -11,9 +12,6 @@ pub type Subject = new_clip(ClipForm) | clip(ClipForm) | product(Product?) | set
 pub var subject: Subject? = none
 
 pub fn close() { @subject = none }
-
-// Ids are random, so that two tabs don't give the same one to different things.
-pub fn new_id() -> Int { Random.below(1 << 48) }
 
 // With none, this adds a product.
 pub fn edit_product(product: Product?) { @subject = :product(product) }

@@ -6,9 +6,10 @@ import extra/undo
 import widgets/toasts
 import ../rules/audit { Audit, audit }
 import ../rules/edits { Move, Refusal }
-import ../rules/journal { Journal, Saved }
+import ../rules/journal { Edit, Journal, Saved }
 import ../rules/sample
 import ../rules/show { Show }
+import ./ids { new_id }
 
 live saved = storage.slot(
   "show",
@@ -17,7 +18,7 @@ live saved = storage.slot(
   on.outside_change: take_outside_change(),
 )
 
-var my_edits = Journal(Random.below(1 << 48))
+var my_edits = Journal(new_id())
 
 // Whether an edit of this tab's was lost, and the message about it is yet to be closed.
 live has_lost_edit = storage.slot("lost edit", false, area: :session, shows_notice: false)
@@ -57,14 +58,14 @@ fn save(plan: Show) -> ignorable Show {
   shown = copy @current
   @saved.read_again()
   newest = copy @current
-  @my_edits.record(shown, plan)
+  @my_edits.record(Edit { before: shown, after: plan })
   save_my_edits()
   newest
 }
 
 fn save_my_edits() {
   var next = copy @saved.value
-  if not @my_edits.replay(edit next) { @has_lost_edit.set(true) }
+  if @my_edits.add_missing_edits(edit next) is :some_lost { @has_lost_edit.set(true) }
   if next != @saved.value { @saved.set(next) }
 }
 
