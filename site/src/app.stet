@@ -9,7 +9,7 @@ import ./forms/settings_dialog { SettingsDialog }
 import ./help { HelpDialog }
 import ./phone/phone { Preview }
 import ./state/editor
-import ./state/plan
+import ./state/saving
 import ./timeline/timeline { Timeline }
 import ./top_bar { TopBar }
 
@@ -21,7 +21,7 @@ view Page() {
     on.keydown={if @listener.press(event, help.commands) is some(chosen) { help.run(chosen) }}
   >
     <TopBar/>
-    if plan.is_unreadable {
+    if saving.is_unreadable {
       <p class="alert warning" role="alert">
         "The show that was saved here couldn't be read, so this is the sample."
       </p>

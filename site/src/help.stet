@@ -2,6 +2,7 @@
 import widgets/dialog
 import widgets/shortcuts { Command }
 import ./state/editor
+import ./state/history
 import ./state/plan
 import ./state/rehearsal
 
@@ -23,8 +24,8 @@ pub fn run(chosen: Action) {
     :back => rehearsal.seek(rehearsal.now - 1)
     :forward => rehearsal.seek(rehearsal.now + 1)
     :join => rehearsal.join_at(rehearsal.now)
-    :undo => plan.undo_change()
-    :redo => plan.redo_change()
+    :undo => history.undo_change()
+    :redo => history.redo_change()
     :help => editor.show_help()
   }
 }

@@ -33,7 +33,7 @@ action replace_with(next: Show) {
     accept: "Replace",
   )
   if not is_sure { return }
-  plan.adjust(it => it = copy next)
+  plan.change_or_panic(it => it = copy next)
   rehearsal.rewind()
 }
 

@@ -4,6 +4,7 @@ import ./desk/findings { Tally }
 import ./names { Name }
 import ./show_menu { ShowMenu }
 import ./state/editor
+import ./state/history
 import ./state/plan
 
 pub view TopBar() {
@@ -19,8 +20,8 @@ pub view TopBar() {
         class="ghost icon"
         aria-label="Undo"
         data-tip="Undo"
-        disabled={not plan.can_undo}
-        on.click={plan.undo_change()}
+        disabled={not history.can_undo}
+        on.click={history.undo_change()}
       >
         <Icon name={icons.undo_2}/>
       </button>
@@ -28,8 +29,8 @@ pub view TopBar() {
         class="ghost icon"
         aria-label="Redo"
         data-tip="Redo"
-        disabled={not plan.can_redo}
-        on.click={plan.redo_change()}
+        disabled={not history.can_redo}
+        on.click={history.redo_change()}
       >
         <Icon name={icons.redo_2}/>
       </button>

@@ -463,3 +463,15 @@ test "an edit keeps what another tab saved while this one wasn't listening" {
   tab.click("Undo")
   expect saved_show(tab) == saved_show(other) and tab.is_disabled("Undo")
 }
+
+test "Undo keeps what another tab saved while this one wasn't listening" {
+  [other, tab] = open_windows(2, friday_night).tabs else panic("there are two")
+  nudge(tab, "Thank you", "right")
+  other.store(:local, "show", tab.stored(:local, "show"))
+  nudge(other, "Welcome", "right")
+  tab.store(:local, "show", other.stored(:local, "show"), is_heard: false)
+  tab.click("Undo")
+  tab.reload()
+  expect tab.is_visible("Thank you coupon, 21:08–21:13") and not reports_lost_edit(tab)
+  expect tab.is_visible("Welcome coupon, 20:03–20:08")
+}

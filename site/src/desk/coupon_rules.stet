@@ -9,7 +9,7 @@ const pairs: List<(Kind, Kind)> = Kind.all.flat_map(a => Kind.all[Int(a) + 1..].
 fn reorder(move: sortable.Move<Kind>) {
   var sequence: List<Kind> = plan.show.stacking.sequence
   move.apply(edit sequence, kind => kind)
-  plan.adjust(it => it.stacking.sequence = sequence)
+  plan.change_or_panic(it => it.stacking.sequence = sequence)
 }
 
 view CouponsOf(kind: Kind) {
@@ -57,7 +57,7 @@ pub view CouponRules() {
               type="checkbox"
               role="switch"
               checked={plan.show.stacking.combines(a, b)}
-              on.change={plan.adjust(it => it.stacking.set_combines(a, b, checked))}
+              on.change={plan.change_or_panic(it => it.stacking.set_combines(a, b, checked))}
             />
             "{a.label} + {b.label}"
           </label>

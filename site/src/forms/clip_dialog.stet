@@ -40,7 +40,7 @@ pub view ClipDialog(initial: ClipForm, is_new: Bool) {
   }
 
   fn remove() {
-    plan.adjust(it => edits.remove_clip(edit it, initial.id))
+    plan.change_or_panic(it => edits.remove_clip(edit it, initial.id))
     editor.close()
   }
 

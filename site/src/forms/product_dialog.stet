@@ -57,7 +57,7 @@ pub view ProductDialog(existing: Product?) {
 
   fn remove() {
     product = existing else return
-    plan.adjust(it => edits.remove_product(edit it, product.id))
+    plan.change_or_panic(it => edits.remove_product(edit it, product.id))
     editor.close()
     toasts.show(
       "Deleted {names.marked(product.name)} and its part of the timeline. Undo brings them back."

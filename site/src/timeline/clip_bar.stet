@@ -5,6 +5,7 @@ import ../names { Words }
 import ../rules/edits { Move }
 import ../rules/show { Clip }
 import ../rules/span { Grip }
+import ../state/drag_preview
 import ../state/editor
 import ../state/notation
 import ../state/plan
@@ -25,15 +26,15 @@ pub view ClipBar(placed: Placed, room: Room) {
   live drag = dragging.drag<Grip>(
     on.lift: lift(value),
     on.follow: follow(),
-    on.drop: plan.finish_move(),
-    on.cancel: plan.preview_move(none),
+    on.drop: if drag_preview.finish() is some(move) { save_move(move) },
+    on.cancel: drag_preview.clear(),
   )
 
   task call_off {
     run while @drag.is_lifted
 
     await Window.wait_for_key("Escape")
-    plan.preview_move(none)
+    drag_preview.clear()
     @drag.stop()
   }
 
@@ -52,7 +53,7 @@ pub view ClipBar(placed: Placed, room: Room) {
 
   fn follow() {
     minutes = (minute_under(@drag.pointer.x) - @grabbed_at).round().to_int_clamped(-999, 999)
-    plan.preview_move(Move { clip: @clip.id, grip: @grip, minutes: i32(minutes) })
+    drag_preview.set(Move { clip: @clip.id, grip: @grip, minutes: i32(minutes) })
   }
 
   // The browser ends a drag with a click. One that a key makes has no count.
@@ -99,14 +100,16 @@ fn minute_under(client_x: F64) -> F64 {
   (client_x - ruler.x) / max(ruler.width, 1.0) * F64(plan.show.length)
 }
 
+fn save_move(move: Move) { plan.change_or_panic(it => edits.move_clip(edit it, move)) }
+
 // The arrows move a clip, or with Shift its end.
 fn press(clip: Int, event: KeyEvent) {
   if event.ctrl or event.alt or event.meta { return }
   grip: Grip = if event.shift { :end } else { :whole }
   match event.key {
-    "ArrowLeft" => plan.adjust(it => edits.move_clip(edit it, Move { clip, grip, minutes: -1 }))
-    "ArrowRight" => plan.adjust(it => edits.move_clip(edit it, Move { clip, grip, minutes: 1 }))
-    "Delete" | "Backspace" => plan.adjust(it => edits.remove_clip(edit it, clip))
+    "ArrowLeft" => save_move(Move { clip, grip, minutes: -1 })
+    "ArrowRight" => save_move(Move { clip, grip, minutes: 1 })
+    "Delete" | "Backspace" => plan.change_or_panic(it => edits.remove_clip(edit it, clip))
     else => return
   }
 
