@@ -4,13 +4,13 @@ import json
 import random
 import test_tabs { BrowserTab, css, open_tab, wait }
 import ./helpers {
-  Form, Input, deleting, findings, lost_edit_message, nudge, open_show, opening, perform,
+  Form, Input, deleting, findings, lost_edit_message, nudge, open_file, open_show, opening, perform,
   reports_lost_edit, save_form, saved_show, saving,
 }
 import ./rules/coupon { Coupon, Kind }
 import ./rules/money { Money }
 import ./rules/sample { friday_night }
-import ./rules/show { Clip, Product, Segment, Show }
+import ./rules/show { Clip, Gift, Product, Segment, Show }
 import ./rules/span { Span }
 
 with test_tabs
@@ -102,6 +102,20 @@ test "saving a gift that another tab deleted brings it back, and nothing is lost
       "It sells for $84.00 and costs $85.00 with gifts, so you lose $1.00 an order.",
     ]
   }
+}
+
+// Only a file that was written by hand can give a clip's id to another sort of clip.
+test "a clip's form shows the fields that it would save, if another tab's file changes its track" {
+  (first, second) = (open_tab("/"), open_tab("/"))
+  perform(first, opening(:clip("Headphones flash price")))
+  var plan = friday_night
+  plan.clips[5].content = :gift(Gift { product: 2, name: "Strap", cost: 4 })
+  open_file(second, json.encode(plan))
+  second.click("Replace")
+  wait(1s)
+  expect first.texts(css("dialog h2")) == ["Edit the gift"] and first.value("Cost to you") == "4.00"
+  first.click("Save")
+  expect first.count(css("dialog")) == 0 and saved_show(first) == plan
 }
 
 // A form, and a new value for each of its fields.

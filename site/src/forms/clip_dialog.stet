@@ -45,27 +45,27 @@ pub view ClipDialog(initial: ClipForm, is_new: Bool) {
   }
 
   <FormDialog
-    title="{if is_new { "Add a" } else { "Edit the" }} {initial.track.noun}"
+    title="{if is_new { "Add a" } else { "Edit the" }} {@entered.track.noun}"
     problem={@problem}
     removal={if is_new { none } else { "Delete" }}
     on.save={save()}
     on.remove={remove()}
   >
-    <p class="full muted">{meaning(initial.track)}</p>
-    if initial.track is :coupon { <Field label="Name" text={edit @entered.name}/> }
-    <ProductChoice product={edit @entered.product} allows_all={initial.track is :coupon}/>
+    <p class="full muted">{meaning(@entered.track)}</p>
+    if @entered.track is :coupon { <Field label="Name" text={edit @entered.name}/> }
+    <ProductChoice product={edit @entered.product} allows_all={@entered.track is :coupon}/>
     <Field label="From" text={edit @entered.from}/>
     <Field label="Until" text={edit @entered.until}/>
-    match initial.track {
+    match @entered.track {
       :segment => <label class="full">
         <input type="checkbox" checked={edit @entered.stays_listed}/>
         "Stays on sale until the show ends"
       </label>
-      :flash => <Field label="Flash price" inputmode="decimal" text={edit @entered.amount}/>
+      :flash => <Field label="Flash price" inputmode="decimal" text={edit @entered.flash_price}/>
       :coupon => <CouponFields entered={edit @entered}/>
       :gift => {
         <Field label="Gift" text={edit @entered.name}/>
-        <Field label="Cost to you" inputmode="decimal" text={edit @entered.amount}/>
+        <Field label="Cost to you" inputmode="decimal" text={edit @entered.gift_cost}/>
       }
       :boast => {}
     }
@@ -101,15 +101,15 @@ view CouponFields(edit entered: ClipForm) {
   </label>
   <label>
     "Discount"
-    <select aria-label="Discount" value={edit @entered.unit}>
+    <select aria-label="Discount" value={edit @entered.discount.unit}>
       <option value="amount">"A fixed amount"</option>
       <option value="percent">"A percentage"</option>
     </select>
   </label>
   <Field
-    label={if @entered.unit is :percent { "Percent off" } else { "Amount off" }}
+    label={if @entered.discount.unit is :percent { "Percent off" } else { "Amount off" }}
     inputmode="decimal"
-    text={edit @entered.amount}
+    text={edit @entered.discount.number}
   />
   <Field
     label="Minimum spend"
@@ -118,8 +118,13 @@ view CouponFields(edit entered: ClipForm) {
     inputmode="decimal"
     text={edit @entered.min_spend}
   />
-  if @entered.unit is :percent {
-    <Field label="Most off" placeholder="No limit" inputmode="decimal" text={edit @entered.cap}/>
+  if @entered.discount.unit is :percent {
+    <Field
+      label="Most off"
+      placeholder="No limit"
+      inputmode="decimal"
+      text={edit @entered.discount.cap}
+    />
   }
   <label class="full">
     <input type="checkbox" checked={edit @entered.works_on_flash}/>"Works on flash prices"

@@ -10,6 +10,30 @@ import ./entries
 
 pub type Unit = amount | percent
 
+// A coupon's discount, which counts as one field. Its number and cap stay as the unit is switched.
+pub data DiscountField { unit: Unit = :amount, number: Text = "", cap: Text = "" }
+
+fn discount_field(discount: Discount) -> DiscountField {
+  match discount {
+    :amount(amount) => DiscountField { number: "{amount}" }
+    :percent(rate, cap) => DiscountField {
+      unit: :percent,
+      number: "{rate}",
+      cap: cap.map(most => "{most}") else "",
+    }
+  }
+}
+
+fn DiscountField.read(self) -> Discount {
+  match @unit {
+    :amount => :amount(entries.price("Amount off", @number))
+    :percent => :percent(
+      entries.whole_number("Percent off", @number, 1, 100),
+      entries.optional_price("Most off", @cap),
+    )
+  }
+}
+
 // Each track uses only some of these fields.
 pub data ClipForm {
   id: Int,
@@ -18,12 +42,11 @@ pub data ClipForm {
   until: Text,
   product: Int?,
   stays_listed: Bool = true,
+  flash_price: Text = "",
   name: Text = "",
-  // This is a flash price, a gift's cost or a coupon's discount.
-  amount: Text = "",
+  gift_cost: Text = "",
   kind: Kind = :shop,
-  unit: Unit = :amount,
-  cap: Text = "",
+  discount: DiscountField = DiscountField {},
   min_spend: Text = "",
   valid_for: Text = "20",
   works_on_flash: Bool = true,
@@ -40,50 +63,41 @@ pub fn filled(plan: Show, clip: Clip) -> ClipForm {
   form = blank(plan, clip.id, track_of(clip.content), clip.span, clip.content.product())
   match clip.content {
     :segment(segment) => ClipForm { ..form, stays_listed: segment.stays_listed }
-    :flash(flash) => ClipForm { ..form, amount: "{flash.price}" }
-    :coupon(coupon) => with_coupon(form, coupon)
-    :gift(gift) => ClipForm { ..form, name: gift.name, amount: "{gift.cost}" }
+    :flash(flash) => ClipForm { ..form, flash_price: "{flash.price}" }
+    :coupon(coupon) => ClipForm {
+      ..form,
+      name: coupon.name,
+      kind: coupon.kind,
+      discount: discount_field(coupon.discount),
+      min_spend: if coupon.min_spend > 0 { "{coupon.min_spend}" } else { "" },
+      valid_for: "{coupon.valid_for}",
+      works_on_flash: coupon.works_on_flash,
+      is_paid_back: coupon.is_paid_back,
+    }
+    :gift(gift) => ClipForm { ..form, name: gift.name, gift_cost: "{gift.cost}" }
     :boast(_) => form
   }
-}
-
-fn with_coupon(take form: ClipForm, coupon: Coupon) -> ClipForm {
-  (form.name, form.kind, form.works_on_flash) = (coupon.name, coupon.kind, coupon.works_on_flash)
-  (form.valid_for, form.is_paid_back) = ("{coupon.valid_for}", coupon.is_paid_back)
-  if coupon.min_spend > 0 { form.min_spend = "{coupon.min_spend}" }
-  match coupon.discount {
-    :amount(amount) => form.amount = "{amount}"
-    :percent(rate, cap) => {
-      (form.unit, form.amount) = (:percent, "{rate}")
-      if cap is some(most) { form.cap = "{most}" }
-    }
-  }
-
-  form
 }
 
 // `was` and `now` are the saved clip, before and after another tab's edit.
 pub fn ClipForm.follow(edit self, was: ClipForm, now: ClipForm) {
   // The discount is all this form's if any of it was changed here, and else all the other tab's.
-  spec is_changed = old @unit != was.unit or old @amount != was.amount or old @cap != was.cap
-  spec source = if is_changed { old self } else { now }
-  claim @unit == source.unit and @amount == source.amount and @cap == source.cap
+  claim @discount == if old @discount != was.discount { old @discount } else { now.discount }
 
   catch_up(edit @track, was.track, now.track)
   catch_up(edit @from, was.from, now.from)
   catch_up(edit @until, was.until, now.until)
   catch_up(edit @product, was.product, now.product)
   catch_up(edit @stays_listed, was.stays_listed, now.stays_listed)
+  catch_up(edit @flash_price, was.flash_price, now.flash_price)
   catch_up(edit @name, was.name, now.name)
+  catch_up(edit @gift_cost, was.gift_cost, now.gift_cost)
   catch_up(edit @kind, was.kind, now.kind)
+  catch_up(edit @discount, was.discount, now.discount)
   catch_up(edit @min_spend, was.min_spend, now.min_spend)
   catch_up(edit @valid_for, was.valid_for, now.valid_for)
   catch_up(edit @works_on_flash, was.works_on_flash, now.works_on_flash)
   catch_up(edit @is_paid_back, was.is_paid_back, now.is_paid_back)
-
-  var discount = (@unit, copy @amount, copy @cap)
-  catch_up(edit discount, (was.unit, was.amount, was.cap), (now.unit, now.amount, now.cap))
-  (@unit, @amount, @cap) = discount
 }
 
 pub fn ClipForm.to_clip(self, plan: Show) -> Clip fails Refusal {
@@ -104,7 +118,7 @@ fn ClipForm.content(self, plan: Show) -> Content {
     :gift => :gift(Gift {
       product: @chosen(plan).id,
       name: entries.name("Gift", @name),
-      cost: entries.price("Cost to you", @amount),
+      cost: entries.price("Cost to you", @gift_cost),
     })
     :boast => :boast(Boast { product: @chosen(plan).id })
   }
@@ -116,7 +130,7 @@ fn ClipForm.chosen(self, plan: Show) -> Product {
 }
 
 fn ClipForm.flash(self, plan: Show) -> Flash {
-  (product, price) = (@chosen(plan), entries.price("Flash price", @amount))
+  (product, price) = (@chosen(plan), entries.price("Flash price", @flash_price))
   if price >= product.list_price {
     list_price = plan.currency.format(product.list_price)
     fail Refusal { reason: "“Flash price” has to be under the list price of {list_price}." }
@@ -129,21 +143,11 @@ fn ClipForm.coupon(self) -> Coupon {
   Coupon {
     name: entries.name("Name", @name),
     kind: @kind,
-    discount: @discount(),
+    discount: @discount.read(),
     min_spend: entries.optional_price("Minimum spend", @min_spend) else 0,
     valid_for: entries.whole_number("Valid for", @valid_for, 1, longest_show),
     product: @product,
     works_on_flash: @works_on_flash,
     is_paid_back: @is_paid_back,
-  }
-}
-
-fn ClipForm.discount(self) -> Discount {
-  match @unit {
-    :amount => :amount(entries.price("Amount off", @amount))
-    :percent => :percent(
-      entries.whole_number("Percent off", @amount, 1, 100),
-      entries.optional_price("Most off", @cap),
-    )
   }
 }

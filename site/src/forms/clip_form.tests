@@ -22,13 +22,16 @@ test "each mistake gets a sentence of its own" {
     == "“Until” needs a time from 20:00 to 21:30."
   expect refusal(ClipForm { ..flash, until: "20:08" }) == "“Until” has to be later than “From”."
   expect refusal(ClipForm { ..flash, product: 99 }) == "Choose a product."
-  expect refusal(ClipForm { ..flash, amount: "49" })
+  expect refusal(ClipForm { ..flash, flash_price: "49" })
     == "“Flash price” has to be under the list price of $49.00."
 
   coupon = filled(friday_night, friday_night.clips[9])
   expect refusal(ClipForm { ..coupon, name: " " }) == "“Name” needs from 1 to 40 characters."
-  expect refusal(ClipForm { ..coupon, amount: "101" })
-    == "“Percent off” needs a whole number from 1 to 100."
+  expect refusal(ClipForm {
+    ..coupon,
+    discount: DiscountField { ..coupon.discount, number: "101" },
+  }) == "“Percent off” needs a whole number from 1 to 100."
+
   expect refusal(ClipForm { ..coupon, valid_for: "0" })
     == "“Valid for” needs a whole number from 1 to 360."
 }
