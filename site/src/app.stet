@@ -44,8 +44,9 @@ view OpenDialog() {
   match subject {
     :new_clip(entered) => <ClipDialog key={entered.id} initial={entered} is_new={true}/>
     :clip(entered) => <ClipDialog key={entered.id} initial={entered} is_new={false}/>
-    :product(existing) => <ProductDialog key={existing?.id} existing={existing}/>
-    :settings => <SettingsDialog/>
+    :new_product(entered) => <ProductDialog key={entered.id} initial={entered} is_new={true}/>
+    :product(entered) => <ProductDialog key={entered.id} initial={entered} is_new={false}/>
+    :settings(entered) => <SettingsDialog initial={entered}/>
     :help => <HelpDialog/>
   }
 }

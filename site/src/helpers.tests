@@ -85,10 +85,10 @@ pub fn perform(tab: BrowserTab, inputs: [Input]) {
 // The clip whose label starts with these words.
 pub fn clip_named(words: Str) -> Text { css(".clip[aria-label^='{words}']") }
 
-pub type Form = clip(Text) | new_clip(Track) | product(Text) | new_product | settings
+pub type FormName = clip(Text) | new_clip(Track) | product(Text) | new_product | settings
 
 // A product's form leaves the Products tab open.
-pub fn opening(form: Form) -> List<Input> {
+pub fn opening(form: FormName) -> List<Input> {
   match form {
     :clip(words) => [:click(clip_named(words))]
     :new_clip(track) => [:click("Add a {track.noun}")]
@@ -98,13 +98,13 @@ pub fn opening(form: Form) -> List<Input> {
   }
 }
 
-pub fn saving(form: Form, entries: [Input]) -> List<Input> {
+pub fn saving(form: FormName, entries: [Input]) -> List<Input> {
   opening(form) + entries + [:click("Save")]
 }
 
-pub fn deleting(form: Form) -> List<Input> { opening(form) + [:click("Delete")] }
+pub fn deleting(form: FormName) -> List<Input> { opening(form) + [:click("Delete")] }
 
-pub fn save_form(tab: BrowserTab, form: Form, entries: [Input]) {
+pub fn save_form(tab: BrowserTab, form: FormName, entries: [Input]) {
   perform(tab, saving(form, entries))
 }
 

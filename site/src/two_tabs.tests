@@ -4,8 +4,8 @@ import json
 import random
 import test_tabs { BrowserTab, css, open_tab, wait }
 import ./helpers {
-  Form, Input, deleting, findings, lost_edit_message, nudge, open_file, open_show, opening, perform,
-  reports_lost_edit, save_form, saved_show, saving,
+  FormName, Input, deleting, findings, lost_edit_message, nudge, open_file, open_show, opening,
+  perform, reports_lost_edit, save_form, saved_show, saving,
 }
 import ./rules/coupon { Coupon, Kind }
 import ./rules/money { Money }
@@ -119,7 +119,7 @@ test "a clip's form shows the fields that it would save, if another tab's file c
 }
 
 // A form, and a new value for each of its fields.
-data Rewrite { form: Form, entries: List<Input> }
+data Rewrite { form: FormName, entries: List<Input> }
 
 fn of_clip(words: Str, more: [Input]) -> Rewrite {
   shared: List<Input> = [
@@ -160,7 +160,7 @@ const rewrites: List<Rewrite> = [
   ]),
 ]
 
-fn open_form(form: Form, browser: Str = "tab") -> BrowserTab {
+fn open_form(form: FormName, browser: Str = "tab") -> BrowserTab {
   tab = open_tab("/", browser: browser)
   perform(tab, opening(form))
   tab

@@ -57,7 +57,7 @@ pub view Products() {
   >
     view cell(row, field) { <Cell row={row} field={field}/> }
   </data_table.Table>
-  <button class="add" on.click={editor.edit_product(none)}>
+  <button class="add" on.click={editor.add_product()}>
     <Icon name={icons.plus}/>"Add a product"
   </button>
 }

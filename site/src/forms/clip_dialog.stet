@@ -17,27 +17,6 @@ table meaning(track: Track) -> Str {
 
 pub view ClipDialog(initial: ClipForm, is_new: Bool) {
   var entered = copy initial
-  var problem: Text? = none
-  var last_seen = copy initial
-
-  task follow_other_tabs {
-    restart on plan.show
-
-    clip = plan.show.clips.first_where(it => it.id == initial.id) else return
-    now = clip_form.filled(plan.show, clip)
-    @entered.follow(@last_seen, now)
-    @last_seen = now
-  }
-
-  fn save() {
-    {
-      clip = @entered.to_clip(plan.show)
-      plan.change(it => edits.put_clip(edit it, clip))
-      editor.close()
-    } catch refusal {
-      @problem = refusal.reason
-    }
-  }
 
   fn remove() {
     plan.change_or_panic(it => edits.remove_clip(edit it, initial.id))
@@ -46,9 +25,8 @@ pub view ClipDialog(initial: ClipForm, is_new: Bool) {
 
   <FormDialog
     title="{if is_new { "Add a" } else { "Edit the" }} {@entered.track.noun}"
-    problem={@problem}
+    entered={edit @entered}
     removal={if is_new { none } else { "Delete" }}
-    on.save={save()}
     on.remove={remove()}
   >
     <p class="full muted">{meaning(@entered.track)}</p>

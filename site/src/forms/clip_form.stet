@@ -1,12 +1,12 @@
-// A clip as its form holds it, which is as text that may not make sense yet.
+// A clip as its form holds it.
 import ../rules/clock
 import ../rules/coupon { Coupon, Discount, Kind }
 import ../rules/edits { Refusal }
 import ../rules/show { Boast, Clip, Content, Flash, Gift, Product, Segment, Show }
 import ../rules/span { Span, longest_show }
 import ../timeline/layout { Track, track_of }
-import ./catch_up { catch_up }
 import ./entries
+import ./form { Form, catch_up }
 
 pub type Unit = amount | percent
 
@@ -79,28 +79,38 @@ pub fn filled(plan: Show, clip: Clip) -> ClipForm {
   }
 }
 
-// `was` and `now` are the saved clip, before and after another tab's edit.
-pub fn ClipForm.follow(edit self, was: ClipForm, now: ClipForm) {
-  // The discount is all this form's if any of it was changed here, and else all the other tab's.
-  claim @discount == if old @discount != was.discount { old @discount } else { now.discount }
+pub ClipForm is Form {
+  fn reopened(self, plan: Show) -> ClipForm? {
+    filled(plan, try plan.clips.first_where(clip => clip.id == @id))
+  }
 
-  catch_up(edit @track, was.track, now.track)
-  catch_up(edit @from, was.from, now.from)
-  catch_up(edit @until, was.until, now.until)
-  catch_up(edit @product, was.product, now.product)
-  catch_up(edit @stays_listed, was.stays_listed, now.stays_listed)
-  catch_up(edit @flash_price, was.flash_price, now.flash_price)
-  catch_up(edit @name, was.name, now.name)
-  catch_up(edit @gift_cost, was.gift_cost, now.gift_cost)
-  catch_up(edit @kind, was.kind, now.kind)
-  catch_up(edit @discount, was.discount, now.discount)
-  catch_up(edit @min_spend, was.min_spend, now.min_spend)
-  catch_up(edit @valid_for, was.valid_for, now.valid_for)
-  catch_up(edit @works_on_flash, was.works_on_flash, now.works_on_flash)
-  catch_up(edit @is_paid_back, was.is_paid_back, now.is_paid_back)
+  fn follow(edit self, was: ClipForm, now: ClipForm) {
+    // The discount is all this form's if any of it was changed here, and else all the other tab's.
+    claim @discount == if old @discount != was.discount { old @discount } else { now.discount }
+
+    catch_up(edit @track, was.track, now.track)
+    catch_up(edit @from, was.from, now.from)
+    catch_up(edit @until, was.until, now.until)
+    catch_up(edit @product, was.product, now.product)
+    catch_up(edit @stays_listed, was.stays_listed, now.stays_listed)
+    catch_up(edit @flash_price, was.flash_price, now.flash_price)
+    catch_up(edit @name, was.name, now.name)
+    catch_up(edit @gift_cost, was.gift_cost, now.gift_cost)
+    catch_up(edit @kind, was.kind, now.kind)
+    catch_up(edit @discount, was.discount, now.discount)
+    catch_up(edit @min_spend, was.min_spend, now.min_spend)
+    catch_up(edit @valid_for, was.valid_for, now.valid_for)
+    catch_up(edit @works_on_flash, was.works_on_flash, now.works_on_flash)
+    catch_up(edit @is_paid_back, was.is_paid_back, now.is_paid_back)
+  }
+
+  fn save_to(self, edit plan: Show) fails Refusal {
+    clip = @to_clip(plan)
+    edits.put_clip(edit plan, clip)
+  }
 }
 
-pub fn ClipForm.to_clip(self, plan: Show) -> Clip fails Refusal {
+fn ClipForm.to_clip(self, plan: Show) -> Clip fails Refusal {
   content = @content(plan)
   (start, end) = (entries.minute("From", @from, plan), entries.minute("Until", @until, plan))
   if end <= start {

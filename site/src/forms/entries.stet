@@ -3,7 +3,7 @@ import unicode
 import ../rules/clock
 import ../rules/edits { Refusal }
 import ../rules/money { Money, Price }
-import ../rules/show { Show, minutes_a_day }
+import ../rules/show { Show, TimeOfDay, minutes_a_day }
 import ../rules/span { Minute }
 
 const longest_name = 40
@@ -38,6 +38,10 @@ pub fn whole_number(label: Str, text: Str, least: Int, most: Int) -> Int {
 
   if text.trim().to_int() is some(number) and least <= number <= most { return number }
   fail Refusal { reason: "“{label}” needs a whole number from {least} to {most}." }
+}
+
+pub fn time_of_day(label: Str, text: Str) -> TimeOfDay {
+  clock.parse(text) else fail Refusal { reason: "“{label}” needs a time such as 20:00." }
 }
 
 // Turns a time on the clock into a minute of the show.

@@ -1,11 +1,11 @@
 import test_tabs { css, open_tab }
-import ../helpers { Form, nudge, save_form }
+import ../helpers { FormName, nudge, save_form }
 
 with test_tabs
 
 test "saving a form that wasn't touched isn't an edit" {
   tab = open_tab("/")
-  for form in [Form.clip("Welcome"), :product("Sneakers"), :settings] {
+  for form in [FormName.clip("Welcome"), :product("Sneakers"), :settings] {
     save_form(tab, form, [])
     expect tab.count(css("dialog")) == 0
   }

@@ -1,5 +1,7 @@
 // Which dialog is open, and the ways to open one.
 import ../forms/clip_form { ClipForm }
+import ../forms/product_form { ProductForm }
+import ../forms/settings_form { SettingsForm }
 import ../rules/show { Clip, Product }
 import ../rules/span { Minute, Span }
 import ../timeline/layout { Track }
@@ -7,16 +9,23 @@ import ./ids { new_id }
 import ./plan
 import ./rehearsal
 
-pub type Subject = new_clip(ClipForm) | clip(ClipForm) | product(Product?) | settings | help
+pub type Subject =
+  | new_clip(ClipForm)
+  | clip(ClipForm)
+  | new_product(ProductForm)
+  | product(ProductForm)
+  | settings(SettingsForm)
+  | help
 
 pub var subject: Subject? = none
 
 pub fn close() { @subject = none }
 
-// With none, this adds a product.
-pub fn edit_product(product: Product?) { @subject = :product(product) }
+pub fn edit_product(product: Product) { @subject = :product(product_form.filled(product)) }
 
-pub fn edit_settings() { @subject = :settings }
+pub fn add_product() { @subject = :new_product(product_form.blank(new_id())) }
+
+pub fn edit_settings() { @subject = :settings(settings_form.filled(plan.show)) }
 
 pub fn show_help() { @subject = :help }
 

@@ -13,7 +13,7 @@ pub live audits = @show.products.map(product => audit(@show, product))
 pub fn audit_of(product: Int) -> Audit? { @audits.first_where(it => it.product.id == product) }
 
 // Every edit goes through here, as one step that can be undone.
-pub fn change(make_change: fn(edit Show)) fails Refusal {
+pub fn change(make_change: fn(edit Show) fails Refusal) fails Refusal {
   var made = Edit { before: saving.show, after: saving.show }
   make_change(edit made.after)
   edits.check(made.after)

@@ -50,7 +50,7 @@ pub view Timeline() {
 view FirstSteps() {
   <div class="first-steps">
     <p>"Start with something to sell. Then give it a segment, and drop a few coupons."</p>
-    <button class="primary" on.click={editor.edit_product(none)}>"Add the first product"</button>
+    <button class="primary" on.click={editor.add_product()}>"Add the first product"</button>
   </div>
 }
 
