@@ -3,7 +3,6 @@ import widgets/dialog
 import widgets/shortcuts { Command }
 import ./state/editor
 import ./state/history
-import ./state/plan
 import ./state/rehearsal
 
 pub type Action = play | back | forward | join | undo | redo | help

@@ -1,6 +1,5 @@
 // How the page describes the things in a show.
 import ./names { Phrase }
-import ./rules/checkout
 import ./rules/coupon { Coupon, Discount }
 import ./rules/money { Currency }
 import ./rules/order { Order }

@@ -1,11 +1,9 @@
 // The lists of prices below cost, of the host's claims, and of flash prices that do nothing.
 import icons { Icon }
 import ../names { Name, Words }
-import ../rules/checkout
 import ../rules/order { Order }
 import ../rules/show { Product }
 import ../state/notation
-import ../state/plan
 import ../state/rehearsal
 import ./report { Finding, Topic }
 

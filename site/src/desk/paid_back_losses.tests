@@ -1,7 +1,6 @@
 // Losses and worst margins, with coupons that are paid back.
 import test_tabs { BrowserTab, css, open_tab }
 import ../helpers { copy_findings, coupon_drop, findings, mug, mug_show, open_show, save_form }
-import ../rules/coupon
 import ../rules/show { Flash, Gift }
 
 with test_tabs

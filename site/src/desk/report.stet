@@ -1,7 +1,6 @@
 // Puts the findings into words, each with any order that backs it up.
 import ../names { Phrase }
 import ../rules/audit { Audit }
-import ../rules/checkout
 import ../rules/losses { Loss }
 import ../rules/order { Order }
 import ../rules/runs { Run }

@@ -1,6 +1,5 @@
 // What the viewer sees under the playhead, and what her order means for the shop.
 import ../names { Name }
-import ../rules/checkout
 import ../rules/margins { Margin }
 import ../rules/show { Product, Quantity }
 import ../state/notation

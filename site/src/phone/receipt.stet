@@ -1,6 +1,5 @@
 // The checkout, with each discount in the order that it's applied.
 import ../names { Name, Phrase, Words }
-import ../rules/checkout
 import ../rules/money { Money }
 import ../rules/order { Order }
 import ../rules/show { Product }

@@ -1,6 +1,5 @@
 // Every coupon that has been dropped so far, and why it is or isn't on her receipt.
 import ../names { Name, Phrase, Words }
-import ../rules/checkout
 import ../rules/coupon { Coupon, Drop }
 import ../rules/money { Total }
 import ../rules/order { Order }

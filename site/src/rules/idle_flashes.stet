@@ -1,5 +1,4 @@
 // What the producer can rely on when a flash price is marked as doing nothing, and when it isn't.
-import ./checkout
 import ./edits { is_valid, remove_clip }
 import ./order { Order }
 import ./sale { is_possible }

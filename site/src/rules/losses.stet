@@ -1,5 +1,4 @@
 // Finds the minutes in which an order can cost the shop more than is paid and paid back for it.
-import ./checkout
 import ./margins { Margin, is_worst, is_worst_all_night }
 import ./money { Money, Total }
 import ./order { Order }
@@ -60,7 +59,6 @@ pub fn find_losses(show: Show, product: Product, margins: [Margin?]) -> List<Los
   claim every loss in result { is_real(show, product, loss) }
   claim are_listed_once(result)
   claim every loss in result { margins[loss.span.start] is some(worst) and worst.amount < 0 }
-
   claim every now, entry in margins {
     if entry is some(worst) and worst.amount < 0 {
       any loss in result { loss.span.has(now) and loss.margin.amount == worst.amount }

@@ -3,7 +3,6 @@
 import page
 import ../names { Name }
 import ../rules/audit { Audit }
-import ../rules/checkout
 import ../rules/money { Money }
 import ../rules/night { best_all_night }
 import ../rules/runs { Run, runs }
